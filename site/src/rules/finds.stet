@@ -1,0 +1,67 @@
+// The things that a specialist records: fragments, and the layers, boxes and clays that they name.
+import json { Json }
+import extra/text_order { sort_key }
+import ./measures { Diameter, Share }
+
+// Grouping takes memory in proportion to the largest id, so a file can't name just any number. A
+// browser's storage fills up long before the ids run out.
+pub const max_id = 9_999_999
+
+pub type Id = Int where 1 <= it <= max_id
+
+pub data Layer is Json { dig: Text, name: Text, description: Text = "" }
+
+pub fn Layer.title(self) -> Text { "{@dig}, layer {@name}" }
+
+pub fn Layer.order(self) -> (Text, Text) { (sort_key(@dig), sort_key(@name)) }
+
+pub data StorageBox is Json { label: Text, rack: Text, shelf: Text }
+
+pub fn StorageBox.place(self) -> Text { "Rack {@rack}, shelf {@shelf}" }
+
+// The order in which someone walks past the boxes, where shelf 2 comes before shelf 10.
+pub fn StorageBox.order(self) -> (Text, Text, Text) {
+  (sort_key(@rack), sort_key(@shelf), sort_key(@label))
+}
+
+pub table Tint | label: Str | color: Literal {
+  red          | "Red"      | "#b8492e"
+  orange       | "Orange"   | "#dc8a4c"
+  pink         | "Pink"     | "#dba08c"
+  buff         | "Buff"     | "#d8b77e"
+  cream        | "Cream"    | "#e6d9b8"
+  olive        | "Olive"    | "#8f9160"
+  gray         | "Gray"     | "#8d9499"
+  brown        | "Brown"    | "#86593c"
+  black        | "Black"    | "#45403f"
+}
+
+pub Tint is Json
+
+pub data Clay is Json { name: Text, tint: Tint }
+
+pub data Rim is Json { diameter: Diameter, share: Share }
+
+// A chip is a piece of rim that's too small to measure.
+pub type Part = rim(Rim) | chip | neck | body | handle | base
+pub Part is Json
+
+pub data Findspot is Json { layer: Id, square: Text = "" }
+
+pub data Fragment is Json {
+  key id: Id,
+  number: Text,
+  findspot: Findspot,
+  home_box: Id,
+  clay: Id,
+  part: Part,
+  note: Text = "",
+}
+
+pub fn Fragment.rim_share(self) -> Int {
+  if @part is :rim(rim) { rim.share } else { 0 }
+}
+
+pub fn Fragment.diameter(self) -> Diameter? {
+  if @part is :rim(rim) { rim.diameter } else { none }
+}
