@@ -1,0 +1,71 @@
+part of joins
+
+proof fn join_has_one_leader(joins: [Join], a: Int, b: Int) {
+  require are_joined(joins, a, b)
+  claim leader_of(joins, a) == leader_of(joins, b)
+
+  earlier = joins[..joins.size - 1]
+  if are_joined(earlier, a, b) { join_has_one_leader(earlier, a, b) }
+}
+
+proof fn chain_has_one_leader(joins: [Join], chain: Chain, a: Int, b: Int) {
+  require chain.leads(joins, a, b)
+  claim leader_of(joins, a) == leader_of(joins, b)
+
+  prove every i in 0..chain.ids.size { leader_of(joins, chain.ids[i]) == leader_of(joins, a) } by {
+    if i > 0 { join_has_one_leader(joins, chain.ids[i - 1], chain.ids[i]) }
+  }
+}
+
+// If the earlier joins don't connect two fragments of a group, the chain crosses the last join.
+spec fn chain_between(joins: [Join], a: Int, b: Int) -> Chain {
+  if joins.size == 0 { return Chain { ids: [a] } }
+  earlier = joins[..joins.size - 1]
+  if leader_of(earlier, a) == leader_of(earlier, b) { return chain_between(earlier, a, b) }
+  (near, far) = ends_from(earlier, joins[joins.size - 1].pair, a)
+  Chain { ids: chain_between(earlier, a, near).ids + chain_between(earlier, far, b).ids }
+}
+
+// A pair's two ends, beginning with the one that's in the same group as `id`.
+spec fn ends_from(joins: [Join], pair: Pair, id: Int) -> (Int, Int) {
+  if leader_of(joins, id) == leader_of(joins, pair.first) { return (pair.first, pair.second) }
+  (pair.second, pair.first)
+}
+
+proof fn one_leader_has_chain(joins: [Join], a: Int, b: Int) {
+  require leader_of(joins, a) == leader_of(joins, b)
+  claim chain_between(joins, a, b).leads(joins, a, b)
+
+  if joins.size == 0 { return }
+  earlier = joins[..joins.size - 1]
+  if leader_of(earlier, a) == leader_of(earlier, b) {
+    one_leader_has_chain(earlier, a, b)
+    chain_outlasts_join(joins, chain_between(earlier, a, b), a, b)
+  } else {
+    (near, far) = ends_from(earlier, joins[joins.size - 1].pair, a)
+    (start, rest) = (chain_between(earlier, a, near), chain_between(earlier, far, b))
+    one_leader_has_chain(earlier, a, near)
+    one_leader_has_chain(earlier, far, b)
+    chain_outlasts_join(joins, start, a, near)
+    chain_outlasts_join(joins, rest, far, b)
+    chains_link_up(joins, start, rest, a, near, far, b)
+  }
+}
+
+proof fn chain_outlasts_join(joins: [Join], chain: Chain, a: Int, b: Int) {
+  require joins.size > 0 and chain.leads(joins[..joins.size - 1], a, b)
+  claim chain.leads(joins, a, b)
+}
+
+proof fn chains_link_up(
+  joins: [Join],
+  start: Chain,
+  rest: Chain,
+  a: Int,
+  near: Int,
+  far: Int,
+  b: Int,
+) {
+  require start.leads(joins, a, near) and are_joined(joins, near, far) and rest.leads(joins, far, b)
+  claim Chain { ids: start.ids + rest.ids }.leads(joins, a, b)
+}
