@@ -45,6 +45,8 @@ pub spec fn are_connected(joins: [Join], a: Int, b: Int) -> Bool {
 
 // A group is known by its leader, which is the first of its fragments to have been recorded.
 pub spec fn leader_of(joins: [Join], id: Int) -> Int {
+  claim result == id or 1 <= result < id
+
   if joins.size == 0 { return id }
   earlier = joins[..joins.size - 1]
   pair = joins[joins.size - 1].pair

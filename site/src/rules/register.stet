@@ -1,0 +1,185 @@
+// The register, and every change that can be made to it. A change that's refused leaves it as it
+// was.
+import unicode { name_key }
+import ./finds { Clay, Fragment, Id, Layer, StorageBox }
+import ./joins { Certainty, Join, Pair }
+import ./rims { overfull_rim, rims_fit, rims_fit_fewer_joins }
+
+pub type Register {
+  pub readonly layers: Map<Id, Layer> = Map(),
+  pub readonly boxes: Map<Id, StorageBox> = Map(),
+  pub readonly clays: Map<Id, Clay> = Map(),
+  pub readonly fragments: Map<Id, Fragment> = Map(),
+  pub readonly joins: List<Join> = [],
+}
+  // A vessel's rim pieces never total more than a full circle.
+  claim rims_fit(@fragments.values(), @joins)
+  // Nothing names a layer, a box, a clay or a fragment that isn't there.
+  claim every id, it in @fragments {
+    it.id == id
+      and @layers.has(it.findspot.layer)
+      and @boxes.has(it.home_box)
+      and @clays.has(it.clay)
+  }
+  claim every it in @joins {
+    @fragments.has(it.pair.first) and @fragments.has(it.pair.second)
+  }
+
+pub type Refusal =
+  | rim_overfull(total: Int)
+  | already_joined
+  | name_taken(Text)
+  | in_use
+  | missing
+  | full
+
+pub fn Register.new() -> Register { Register {} }
+
+pub fn next_id<T>(taken: Map<Id, T>) -> Id {
+  claim if succeeds { not taken.has(result) }
+
+  last: Int = taken.keys().max() else 0
+  Id.of(last + 1) else fail Refusal.full
+}
+
+// The id to save a record under, which is a new one if it has none yet.
+fn id_for<T>(id: Id?, taken: Map<Id, T>) -> Id {
+  known = id else return next_id(taken)
+  if not taken.has(known) { fail Refusal.missing }
+  known
+}
+
+pub fn Register.save_layer(edit self, known: Id?, layer: Layer) -> Id {
+  id = id_for(known, @layers)
+  if @layers.any((other, it) => other != id and it.identity() == layer.identity()) {
+    fail Refusal.name_taken(layer.title())
+  }
+
+  @layers[id] = layer
+  id
+}
+
+pub fn Register.save_box(edit self, known: Id?, box: StorageBox) -> Id {
+  id = id_for(known, @boxes)
+  if @boxes.any((other, it) => other != id and name_key(it.label) == name_key(box.label)) {
+    fail Refusal.name_taken("Box {box.label}")
+  }
+
+  @boxes[id] = box
+  id
+}
+
+pub fn Register.save_clay(edit self, known: Id?, clay: Clay) -> Id {
+  id = id_for(known, @clays)
+  if @clays.any((other, it) => other != id and name_key(it.name) == name_key(clay.name)) {
+    fail Refusal.name_taken(clay.name)
+  }
+
+  @clays[id] = clay
+  id
+}
+
+pub fn Register.remove_layer(edit self, id: Id) {
+  if @fragments.any((_, it) => it.findspot.layer == id) { fail Refusal.in_use }
+  @layers.retain((other, _) => other != id)
+}
+
+pub fn Register.remove_box(edit self, id: Id) {
+  if @fragments.any((_, it) => it.home_box == id) { fail Refusal.in_use }
+  @boxes.retain((other, _) => other != id)
+}
+
+pub fn Register.remove_clay(edit self, id: Id) {
+  if @fragments.any((_, it) => it.clay == id) { fail Refusal.in_use }
+  @clays.retain((other, _) => other != id)
+}
+
+// Adds a fragment, or corrects the one whose id is `known`. The id in `entered` is ignored.
+pub fn Register.save_fragment(edit self, known: Id?, entered: Fragment) -> Id {
+  claim if fails { identical(self, old self) }
+  claim if succeeds { @fragments.get(result) == Fragment { ..entered, id: result } }
+  claim every id, it in old @fragments { known == id or @fragments.get(id) == it }
+  claim @joins == old @joins
+
+  id = id_for(known, @fragments)
+  if not @has_all_named_by(entered) { fail Refusal.missing }
+  if @find(entered.number) is some(other) and other != id {
+    fail Refusal.name_taken(entered.number)
+  }
+
+  var fragments = @fragments
+  fragments[id] = Fragment { ..entered, id }
+  if overfull_rim(fragments.values(), @joins) is some(total) { fail Refusal.rim_overfull(total) }
+  @fragments = fragments
+  id
+}
+
+fn Register.has_all_named_by(self, it: Fragment) -> Bool {
+  @layers.has(it.findspot.layer) and @boxes.has(it.home_box) and @clays.has(it.clay)
+}
+
+// Finds a fragment by the number that's written on it.
+pub fn Register.find(self, number: Str) -> Id? {
+  wanted = name_key(number)
+  for id, fragment in @fragments {
+    if name_key(fragment.number) == wanted { return id }
+  }
+
+  none
+}
+
+// A fragment's joins go with it.
+pub fn Register.remove_fragment(edit self, id: Id) {
+  claim not @fragments.has(id)
+  claim every other, it in old @fragments { other == id or @fragments.get(other) == it }
+  claim @joins == (old @joins).filter(it => not it.pair.has(id))
+
+  @joins.retain(it => not it.pair.has(id))
+  proof rims_fit_fewer_joins(@fragments.values(), @joins, old @joins)
+  @fragments.retain((other, _) => other != id)
+}
+
+// Grouping never changes a fragment's findspot or home box, or anything else but the joins.
+spec fn only_joins_differ(a: Register, b: Register) -> Bool {
+  identical(a.fragments, b.fragments)
+    and identical(a.layers, b.layers)
+    and identical(a.boxes, b.boxes)
+    and identical(a.clays, b.clays)
+}
+
+pub fn Register.add_join(edit self, join: Join) {
+  claim only_joins_differ(self, old self)
+  claim @joins == if succeeds { old @joins + [join] } else { old @joins }
+  claim succeeds
+    == (@fragments.has(join.pair.first)
+      and @fragments.has(join.pair.second)
+      and (every it in old @joins { it.pair != join.pair })
+      and rims_fit(@fragments.values(), old @joins + [join]))
+
+  if not (@fragments.has(join.pair.first) and @fragments.has(join.pair.second)) {
+    fail Refusal.missing
+  }
+
+  if @joins.any(it => it.pair == join.pair) { fail Refusal.already_joined }
+  extended = @joins + [join]
+  if overfull_rim(@fragments.values(), extended) is some(total) { fail Refusal.rim_overfull(total) }
+  @joins = extended
+}
+
+pub fn Register.remove_join(edit self, pair: Pair) {
+  claim only_joins_differ(self, old self)
+  claim @joins == (old @joins).filter(it => it.pair != pair)
+
+  @joins.retain(it => it.pair != pair)
+  proof rims_fit_fewer_joins(@fragments.values(), @joins, old @joins)
+}
+
+pub fn Register.set_certainty(edit self, pair: Pair, certainty: Certainty) {
+  claim only_joins_differ(self, old self)
+  claim @joins.size == old @joins.size
+  claim every at in 0..@joins.size { @joins[at].pair == (old @joins)[at].pair }
+
+  position = @joins.find_where(it => it.pair == pair) else fail Refusal.missing
+  @joins[position].certainty = certainty
+  proof rims_fit_fewer_joins(@fragments.values(), @joins, old @joins)
+}

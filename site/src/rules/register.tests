@@ -1,0 +1,68 @@
+import ./fixtures { join, pair, piece, register_of, rim }
+
+test "a rim can be closed exactly, but not overfilled, even by way of a body piece" {
+  pieces = [piece(rim(20, 60)), piece(rim(20, 40)), piece(:body), piece(rim(20, 1))]
+  var register = register_of(pieces, [join(1, 2), join(3, 4)])
+  before = copy register
+  expect register.add_join(
+    join(2, 3, each(Certainty.physical, :probable))
+  ) fails Refusal.rim_overfull(1010)
+  expect register == before
+}
+
+test "a join inside a full vessel doesn't count its rim twice" {
+  var register =
+    register_of([piece(rim(20, 60)), piece(rim(20, 40)), piece(:body)], [join(1, 3), join(2, 3)])
+  register.add_join(join(1, 2))
+  expect register.joins.size == 3
+}
+
+test "a corrected share can't overfill its vessel" {
+  var register = register_of([piece(rim(20, 60)), piece(rim(20, 30))], [join(1, 2)])
+  expect register.save_fragment(2, piece(rim(20, 41))) fails Refusal.rim_overfull(1010)
+  expect register.save_fragment(2, piece(rim(20, 40))) == 2
+}
+
+test "two fragments are joined once, and both have to be there" {
+  var register = register_of([piece(:body), piece(:base)], [join(1, 2)])
+  expect register.add_join(join(2, 1, :probable)) fails Refusal.already_joined
+  expect register.add_join(join(1, 3)) fails Refusal.missing
+  register.set_certainty(pair(1, 2), :probable)
+  expect register.joins == [join(1, 2, :probable)]
+}
+
+test "a removed fragment takes its joins with it, and can't be corrected afterward" {
+  var register =
+    register_of([piece(:body), piece(:body), piece(:body)], [join(1, 2), join(2, 3), join(1, 3)])
+  register.remove_fragment(2)
+  expect register.joins == [join(1, 3)]
+  expect register.save_fragment(2, piece(:body)) fails Refusal.missing
+}
+
+test "no two records of a kind share a name, whatever its case" {
+  var register = register_of([piece(:body)])
+  expect register.save_fragment(none, Fragment {
+    ..piece(:body),
+    number: "f1",
+  }) fails Refusal.name_taken(_)
+
+  expect register.save_clay(2, Clay { name: "RED", tint: :pink }) fails Refusal.name_taken(_)
+  expect register.save_layer(none, Layer { dig: "hill", name: "1" }) fails Refusal.name_taken(_)
+  expect register.save_box(none, StorageBox {
+    label: "1",
+    rack: "Z",
+    shelf: "9",
+  }) fails Refusal.name_taken(_)
+
+  expect register.save_layer(none, Layer { dig: "Ditch", name: "1" }) == 4
+  expect register.save_clay(1, Clay { name: "RED", tint: :pink }) == 1
+}
+
+test "a layer, a box or a clay stays while a fragment names it" {
+  var register = register_of([piece(:body, clay: 1, layer: 2, box: 3)])
+  expect register.remove_clay(1) fails Refusal.in_use
+  expect register.remove_layer(2) fails Refusal.in_use
+  expect register.remove_box(3) fails Refusal.in_use
+  register.remove_box(1)
+  expect register.save_fragment(none, piece(:body, box: 1)) fails Refusal.missing
+}
