@@ -91,3 +91,23 @@ pub proof fn fewer_joins_only_split(fewer: [Join], joins: [Join], a: Int, b: Int
   one_leader_has_chain(fewer, a, b)
   chain_has_one_leader(joins, chain_between(fewer, a, b), a, b)
 }
+
+// Removing a join splits nothing if other joins still connect its two ends.
+pub proof fn spare_join_splits_nothing(joins: [Join], removed: Pair, a: Int, b: Int) {
+  require are_connected(joins.filter(it => it.pair != removed), removed.first, removed.second)
+  claim are_connected(joins.filter(it => it.pair != removed), a, b) == are_connected(joins, a, b)
+
+  rest = joins.filter(it => it.pair != removed)
+  groups_follow_chains(rest, removed.first, removed.second)
+  groups_follow_chains(rest, a, b)
+  groups_follow_chains(joins, a, b)
+  prove every it in joins {
+    leader_of(rest, it.pair.first) == leader_of(rest, it.pair.second)
+  } by {
+    if it.pair != removed { join_has_one_leader(rest, it.pair.first, it.pair.second) }
+  }
+
+  leader_stays_in_reach(joins, rest, a)
+  leader_stays_in_reach(joins, rest, b)
+  if leader_of(rest, a) == leader_of(rest, b) { fewer_joins_only_split(rest, joins, a, b) }
+}

@@ -69,3 +69,18 @@ proof fn chains_link_up(
   require start.leads(joins, a, near) and are_joined(joins, near, far) and rest.leads(joins, far, b)
   claim Chain { ids: start.ids + rest.ids }.leads(joins, a, b)
 }
+
+// If `others` connect the ends of every join, they connect each fragment to its leader.
+proof fn leader_stays_in_reach(joins: [Join], others: [Join], id: Int) {
+  require every it in joins {
+    leader_of(others, it.pair.first) == leader_of(others, it.pair.second)
+  }
+
+  claim leader_of(others, leader_of(joins, id)) == leader_of(others, id)
+
+  if joins.size == 0 { return }
+  (earlier, pair) = (joins[..joins.size - 1], joins[joins.size - 1].pair)
+  leader_stays_in_reach(earlier, others, id)
+  leader_stays_in_reach(earlier, others, pair.first)
+  leader_stays_in_reach(earlier, others, pair.second)
+}
