@@ -1,9 +1,12 @@
 // The register, and every change that can be made to it. A change that's refused leaves it as it
 // was.
+import json { Json }
 import unicode { name_key }
 import ./finds { Clay, Fragment, Id, Layer, StorageBox }
 import ./joins { Certainty, Join, Pair }
 import ./rims { overfull_rim, rims_fit, rims_fit_fewer_joins }
+
+part saving
 
 pub type Register {
   pub readonly layers: Map<Id, Layer> = Map(),
@@ -26,7 +29,7 @@ pub type Register {
   }
 
 pub type Refusal =
-  | rim_overfull(total: Int)
+  | rim_overfull(number: Text, total: Int)
   | already_joined
   | name_taken(Text)
   | in_use
@@ -47,6 +50,14 @@ fn id_for<T>(id: Id?, taken: Map<Id, T>) -> Id {
   known = id else return next_id(taken)
   if not taken.has(known) { fail Refusal.missing }
   known
+}
+
+fn check_rims(fragments: [Fragment], joins: [Join]) {
+  claim succeeds == rims_fit(fragments, joins)
+
+  if overfull_rim(fragments, joins) is some((number, total)) {
+    fail Refusal.rim_overfull(number, total)
+  }
 }
 
 pub fn Register.save_layer(edit self, known: Id?, layer: Layer) -> Id {
@@ -109,7 +120,7 @@ pub fn Register.save_fragment(edit self, known: Id?, entered: Fragment) -> Id {
 
   var fragments = @fragments
   fragments[id] = Fragment { ..entered, id }
-  if overfull_rim(fragments.values(), @joins) is some(total) { fail Refusal.rim_overfull(total) }
+  check_rims(fragments.values(), @joins)
   @fragments = fragments
   id
 }
@@ -162,7 +173,7 @@ pub fn Register.add_join(edit self, join: Join) {
 
   if @joins.any(it => it.pair == join.pair) { fail Refusal.already_joined }
   extended = @joins + [join]
-  if overfull_rim(@fragments.values(), extended) is some(total) { fail Refusal.rim_overfull(total) }
+  check_rims(@fragments.values(), extended)
   @joins = extended
 }
 

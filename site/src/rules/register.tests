@@ -6,7 +6,7 @@ test "a rim can be closed exactly, but not overfilled, even by way of a body pie
   before = copy register
   expect register.add_join(
     join(2, 3, each(Certainty.physical, :probable))
-  ) fails Refusal.rim_overfull(1010)
+  ) fails Refusal.rim_overfull("F1", 1010)
   expect register == before
 }
 
@@ -19,7 +19,7 @@ test "a join inside a full vessel doesn't count its rim twice" {
 
 test "a corrected share can't overfill its vessel" {
   var register = register_of([piece(rim(20, 60)), piece(rim(20, 30))], [join(1, 2)])
-  expect register.save_fragment(2, piece(rim(20, 41))) fails Refusal.rim_overfull(1010)
+  expect register.save_fragment(2, piece(rim(20, 41))) fails Refusal.rim_overfull("F1", 1010)
   expect register.save_fragment(2, piece(rim(20, 40))) == 2
 }
 
@@ -65,4 +65,17 @@ test "a layer, a box or a clay stays while a fragment names it" {
   expect register.remove_box(3) fails Refusal.in_use
   register.remove_box(1)
   expect register.save_fragment(none, piece(:body, box: 1)) fails Refusal.missing
+}
+
+test "a saved register reads back, unless it has been edited to break a rule" {
+  register = register_of([piece(rim(20, 60)), piece(rim(20, 40), box: 2)], [join(1, 2)])
+  saved = json.encode(register)
+  expect json.try_decode<Register>(saved) == register
+  (good, bad) = each(
+    (`"share":400`, `"share":401`),
+    (`"home_box":2`, `"home_box":9`),
+    (`"second":2`, `"second":3`),
+    (`"F2"`, `"f1"`),
+  )
+  expect json.try_decode<Register>(saved.replace(good, bad)) is none
 }

@@ -21,8 +21,8 @@ pub fn leaders_for(fragments: [Fragment], joins: [Join]) -> List<Size> {
   find_leaders(joins, last_id + 1)
 }
 
-// Gives the rim total of a group that has too much, if there is one.
-pub fn overfull_rim(fragments: [Fragment], joins: [Join]) -> Int? {
+// If a group has too much rim, gives the number of its first piece, and its total.
+pub fn overfull_rim(fragments: [Fragment], joins: [Join]) -> (Text, Int)? {
   claim (result is none) == rims_fit(fragments, joins)
 
   leaders = leaders_for(fragments, joins)
@@ -35,8 +35,9 @@ pub fn overfull_rim(fragments: [Fragment], joins: [Join]) -> Int? {
     totals.get_or_insert(leaders[fragment.id], 0) += fragment.rim_share()
   }
 
-  for _, total in totals {
-    if total > full_circle { return total }
+  for fragment in fragments {
+    total = totals.get(leaders[fragment.id]) else 0
+    if total > full_circle { return (fragment.number, total) }
   }
 
   none
