@@ -1,6 +1,5 @@
 // The things that a specialist records: fragments, and the layers, boxes and clays that they name.
 import json { Json }
-import unicode { name_key }
 import extra/text_order { sort_key }
 import ./measures { Diameter, Share }
 
@@ -13,9 +12,6 @@ pub type Id = Int where 1 <= it <= max_id
 pub data Layer is Json { dig: Text, name: Text, description: Text = "" }
 
 pub fn Layer.title(self) -> Text { "{@dig}, layer {@name}" }
-
-// Two digs may each have a layer 3, but one dig can't have two.
-pub fn Layer.identity(self) -> (Text, Text) { (name_key(@dig), name_key(@name)) }
 
 pub fn Layer.order(self) -> (Text, Text) { (sort_key(@dig), sort_key(@name)) }
 

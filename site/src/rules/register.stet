@@ -4,8 +4,10 @@ import json { Json }
 import unicode { name_key }
 import ./finds { Clay, Fragment, Id, Layer, StorageBox }
 import ./joins { Certainty, Join, Pair }
+import ./measures { percent }
 import ./rims { overfull_rim, rims_fit, rims_fit_fewer_joins }
 
+part names
 part saving
 
 pub type Register {
@@ -36,6 +38,18 @@ pub type Refusal =
   | missing
   | full
 
+pub fn Refusal.explanation(self) -> Text {
+  match self {
+    :rim_overfull(number, total) =>
+      "The vessel with {number} would have {percent(total)} of a rim, which is over a full circle."
+    :already_joined => "Those two fragments are already joined."
+    :name_taken(name) => "{name} is already in the register."
+    :in_use => "It can't be removed while fragments are recorded under it."
+    :missing => "Something that this needs has been removed from the register."
+    :full => "The register is full."
+  }
+}
+
 pub fn Register.new() -> Register { Register {} }
 
 pub fn next_id<T>(taken: Map<Id, T>) -> Id {
@@ -62,9 +76,7 @@ fn check_rims(fragments: [Fragment], joins: [Join]) {
 
 pub fn Register.save_layer(edit self, known: Id?, layer: Layer) -> Id {
   id = id_for(known, @layers)
-  if @layers.any((other, it) => other != id and it.identity() == layer.identity()) {
-    fail Refusal.name_taken(layer.title())
-  }
+  if @find_layer(layer) is some(other) and other != id { fail Refusal.name_taken(layer.title()) }
 
   @layers[id] = layer
   id
@@ -72,7 +84,7 @@ pub fn Register.save_layer(edit self, known: Id?, layer: Layer) -> Id {
 
 pub fn Register.save_box(edit self, known: Id?, box: StorageBox) -> Id {
   id = id_for(known, @boxes)
-  if @boxes.any((other, it) => other != id and name_key(it.label) == name_key(box.label)) {
+  if @find_box(box.label) is some(other) and other != id {
     fail Refusal.name_taken("Box {box.label}")
   }
 
@@ -82,9 +94,7 @@ pub fn Register.save_box(edit self, known: Id?, box: StorageBox) -> Id {
 
 pub fn Register.save_clay(edit self, known: Id?, clay: Clay) -> Id {
   id = id_for(known, @clays)
-  if @clays.any((other, it) => other != id and name_key(it.name) == name_key(clay.name)) {
-    fail Refusal.name_taken(clay.name)
-  }
+  if @find_clay(clay.name) is some(other) and other != id { fail Refusal.name_taken(clay.name) }
 
   @clays[id] = clay
   id
@@ -114,7 +124,7 @@ pub fn Register.save_fragment(edit self, known: Id?, entered: Fragment) -> Id {
 
   id = id_for(known, @fragments)
   if not @has_all_named_by(entered) { fail Refusal.missing }
-  if @find(entered.number) is some(other) and other != id {
+  if @find_fragment(entered.number) is some(other) and other != id {
     fail Refusal.name_taken(entered.number)
   }
 
@@ -127,16 +137,6 @@ pub fn Register.save_fragment(edit self, known: Id?, entered: Fragment) -> Id {
 
 fn Register.has_all_named_by(self, it: Fragment) -> Bool {
   @layers.has(it.findspot.layer) and @boxes.has(it.home_box) and @clays.has(it.clay)
-}
-
-// Finds a fragment by the number that's written on it.
-pub fn Register.find(self, number: Str) -> Id? {
-  wanted = name_key(number)
-  for id, fragment in @fragments {
-    if name_key(fragment.number) == wanted { return id }
-  }
-
-  none
 }
 
 // A fragment's joins go with it.

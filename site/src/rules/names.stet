@@ -1,0 +1,24 @@
+part of register
+
+// Finds a fragment by the number that's written on it. Like every name here, it may be in any case.
+pub fn Register.find_fragment(self, number: Str) -> Id? {
+  find_named(@fragments, number, it => it.number)
+}
+
+// Two digs may each have a layer 3, so a layer is known by both names.
+pub fn Register.find_layer(self, layer: Layer) -> Id? {
+  find_named(@layers, layer.title(), it => it.title())
+}
+
+pub fn Register.find_box(self, label: Str) -> Id? { find_named(@boxes, label, it => it.label) }
+
+pub fn Register.find_clay(self, name: Str) -> Id? { find_named(@clays, name, it => it.name) }
+
+fn find_named<T>(records: Map<Id, T>, name: Str, name_of: fn(T) -> Text) -> Id? {
+  wanted = name_key(name)
+  for id, record in records {
+    if name_key(name_of(record)) == wanted { return id }
+  }
+
+  none
+}

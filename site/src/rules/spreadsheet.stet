@@ -1,0 +1,199 @@
+// The register as a spreadsheet, with a row for each fragment.
+import csv
+import unicode { name_key }
+import ./finds { Clay, Findspot, Fragment, Id, Layer, StorageBox, Tint }
+import ./joins { Certainty, Join, Pair }
+import ./parts { BadMeasure, PartKind, TypedPart }
+import ./register { Refusal, Register, next_id }
+
+const headings: List<Text> = [
+  "Number", "Dig", "Layer", "Square", "Box", "Rack", "Shelf", "Clay", "Part", "Diameter", "Share",
+  "Joins", "Probably with", "Note",
+]
+
+pub fn to_csv(register: Register) -> Text {
+  var partners = Map<(Id, Certainty), List<Text>>()
+  for join in register.joins {
+    for id in [join.pair.first, join.pair.second] {
+      partner = register.fragments[join.pair.other_than(id)]
+      partners.get_or_insert((id, join.certainty), []).push(partner.number)
+    }
+  }
+
+  var sheet = csv.Writer.for_people(',', headings.map(_ => csv.ColumnFormat.words))
+  sheet.write_row(headings)
+  for id, it in register.fragments {
+    (layer, box) = (register.layers[it.findspot.layer], register.boxes[it.home_box])
+    part = TypedPart.of(it.part)
+    physical = list_cell(partners.get((id, :physical)) else [])
+    probable = list_cell(partners.get((id, :probable)) else [])
+    sheet.write_row([
+      it.number,
+      layer.dig,
+      layer.name,
+      it.findspot.square,
+      box.label,
+      box.rack,
+      box.shelf,
+      register.clays[it.clay].name,
+      part.kind.label,
+      part.diameter,
+      part.share,
+      physical,
+      probable,
+      it.note,
+    ])
+  }
+
+  // Excel needs this mark to read the file as UTF-8.
+  "\u{feff}{sheet.take_text()}"
+}
+
+// Several numbers share a cell with semicolons between them. One that has its own is quoted.
+fn list_cell(numbers: [Text]) -> Text {
+  var cell = csv.Writer.for_programs(';')
+  for number in numbers { cell.write_cell(number) }
+  cell.take_text().trim()
+}
+
+fn numbers_in(cell: Str) -> List<Text> {
+  rows = csv.rows(cell, ';') catch _ { return [cell] }
+  rows.flat_map(row => row.map(number => Text(unicode.trim(number)))).filter(it => it != "")
+}
+
+pub data BadSheet { reason: Text }
+
+// A join that a row asks for. Its other fragment may be in a later row.
+data Mention { line: Int, from: Id, number: Text, certainty: Certainty }
+
+// Gives the register with the sheet's fragments added, and any layers, boxes and clays that are
+// new.
+pub fn with_rows_from(original: Register, sheet: Str) -> Register fails BadSheet {
+  var register = copy original
+  add_rows(edit register, sheet) catch problem {
+    match problem {
+      BadSheet(bad) => fail bad
+      Refusal(refusal) => fail BadSheet { reason: refusal.explanation() }
+      csv.ParseError(error) => fail BadSheet { reason: "It can't be read as CSV: {error}." }
+    }
+  }
+
+  register
+}
+
+fn add_rows(edit register: Register, sheet: Str) {
+  separator = csv.guess_separator(sheet)
+  repaired = csv.repair(sheet, separator)
+  var rows = csv.named_reader(repaired, separator)
+  rows.rename_columns(name => name.trim().lower_ascii())
+
+  var ids = Map.of(register.fragments.values(), it => (name_key(it.number), it.id))
+  var fragments = List<Fragment>(), mentions = List<Mention>()
+  first_id = next_id(register.fragments)
+  while rows.next() {
+    if rows.row.all(text => text.is_blank()) { continue }
+    id = Id.of(first_id + fragments.size) else fail Refusal.full
+    fragment = read_fragment(edit register, rows, id)
+    if ids.put(name_key(fragment.number), id) is not none {
+      fail at_line(rows.line, Refusal.name_taken(fragment.number).explanation())
+    }
+
+    fragments.push(fragment)
+    mentions.append(read_mentions(rows, id, "joins", :physical))
+    mentions.append(read_mentions(rows, id, "probably with", :probable))
+  }
+
+  if fragments.is_empty() {
+    fail BadSheet { reason: "It has no rows under its headings." }
+  }
+
+  register.add_all(fragments, joins_from(mentions, ids))
+}
+
+fn at_line(line: Int, reason: Str) -> BadSheet { BadSheet { reason: "Line {line}: {reason}" } }
+
+fn optional(row: csv.Reader, column: Str) -> Text {
+  unicode.trim(csv.unescape_formula(row.get(column) else ""))
+}
+
+fn required(row: csv.Reader, column: Str) -> Text {
+  text = optional(row, column)
+  if text.is_empty() { fail at_line(row.line, "The {column} is missing.") }
+  text
+}
+
+fn read_fragment(edit register: Register, row: csv.Reader, id: Id) -> Fragment {
+  Fragment {
+    id,
+    number: required(row, "number"),
+    findspot: Findspot { layer: read_layer(edit register, row), square: optional(row, "square") },
+    home_box: read_box(edit register, row),
+    clay: read_clay(edit register, row),
+    part: read_part(row),
+    note: optional(row, "note"),
+  }
+}
+
+fn read_part(row: csv.Reader) -> finds.Part {
+  name = required(row, "part")
+  kind = PartKind.all.first_where(it => name_key(it.label) == name_key(name)) else fail at_line(
+    row.line,
+    "The part has to be one of {PartKind.all.map(it => it.label).join(", ")}.",
+  )
+
+  typed = TypedPart { kind, diameter: optional(row, "diameter"), share: optional(row, "share") }
+  if kind != :rim and typed != (TypedPart { kind }) {
+    fail at_line(row.line, "Only a rim has a diameter and a share.")
+  }
+
+  typed.read() catch bad { fail at_line(row.line, bad.advice) }
+}
+
+fn read_layer(edit register: Register, row: csv.Reader) -> Id {
+  layer = Layer { dig: required(row, "dig"), name: required(row, "layer") }
+  register.find_layer(layer) else register.save_layer(none, layer)
+}
+
+fn read_box(edit register: Register, row: csv.Reader) -> Id {
+  box = StorageBox {
+    label: required(row, "box"),
+    rack: required(row, "rack"),
+    shelf: required(row, "shelf"),
+  }
+
+  id = register.find_box(box.label) else register.save_box(none, box)
+  known_place = register.boxes[id].place()
+  if name_key(known_place) != name_key(box.place()) {
+    fail at_line(row.line, "Box {box.label} already has another place: {known_place}.")
+  }
+
+  id
+}
+
+fn read_clay(edit register: Register, row: csv.Reader) -> Id {
+  name = required(row, "clay")
+  if register.find_clay(name) is some(id) { return id }
+  named_tint = Tint.all.first_where(tint => name.lower_ascii().words().list().has(tint.name))
+  register.save_clay(none, Clay {
+    name,
+    tint: named_tint else Tint.all[register.clays.size % Tint.all.size],
+  })
+}
+
+fn read_mentions(row: csv.Reader, from: Id, column: Str, certainty: Certainty) -> List<Mention> {
+  numbers_in(optional(row, column))
+    .map(number => Mention { line: row.line, from, number, certainty })
+}
+
+// Either fragment's row may mention a join, or both. It's physical if either of them says so.
+fn joins_from(mentions: [Mention], ids: Map<Text, Id>) -> List<Join> {
+  var found = Map<Pair, Certainty>()
+  for it in mentions {
+    other =
+      ids.get(name_key(it.number)) else fail at_line(it.line, "There's no fragment {it.number}.")
+    pair = Pair.between(it.from, other) else fail at_line(it.line, "A fragment can't join itself.")
+    if it.certainty == :physical or not found.has(pair) { found[pair] = it.certainty }
+  }
+
+  found.map((pair, certainty) => Join { pair, certainty })
+}
