@@ -1,7 +1,7 @@
 part of register
 
 // A register as it's saved in the browser, or in a backup.
-data Saved is Json {
+pub data Saved is Json {
   layers: Map<Id, Layer>,
   boxes: Map<Id, StorageBox>,
   clays: Map<Id, Clay>,

@@ -1,0 +1,34 @@
+// A storehouse for the page tests, which is small enough to work out by hand.
+import json
+import test_tabs { BrowserTab, open_tab }
+import ./rules/register { Register }
+import ./rules/spreadsheet
+import ./storehouse { Contents, storage_key }
+
+// A1, A2 and A3 join in a ring, and A4 probably goes with them. B1 and B2 are a second red pot.
+// C1 and C2 can't be one pot, as their diameters differ. L1 to L3 are loose.
+pub const sample = """
+  Number,Dig,Layer,Square,Box,Rack,Shelf,Clay,Part,Diameter,Share,Joins,Probably with,Note
+  A1,Hill,2,C4,1,B,1,Red,Rim,20,25,A2;A3,,Painted
+  A2,Hill,10,,2,A,10,Red,Rim,21,37.5,A3,,
+  A3,Ditch,1,,3,A,2,Red,Body,,,,A4,
+  A4,Hill,2,,1,B,1,Red,Base,,,,,
+  B1,Hill,2,,1,B,1,Red,Rim,20,45,B2,,
+  B2,Hill,2,,1,B,1,Red,Body,,,,,
+  C1,Hill,10,,2,A,10,Gray,Rim,12,10,,C2,
+  C2,Ditch,1,,3,A,2,Gray,Rim,30,5,,,
+  L1,Hill,10,,3,A,2,Red,Rim,20,37.5,,,
+  L2,Hill,2,,2,A,10,Gray,Body,,,,,
+  L3,Ditch,1,,3,A,2,Red,Rim,28,10,,,
+  """
+
+pub fn open_with(register: Register, address: Str) -> BrowserTab {
+  tab = open_tab("/")
+  tab.store(:unsent, storage_key, json.encode(Contents { register }))
+  tab.visit(address)
+  tab
+}
+
+pub fn open_sample(address: Str) -> BrowserTab {
+  open_with(spreadsheet.with_rows_from(Register(), sample), address)
+}

@@ -1,0 +1,26 @@
+input[type="search"] { max-inline-size: 24rem }
+
+.gallery {
+  display: grid;
+  grid-template-columns: repeat(auto-fill, minmax(min(12.5rem, 45%), 1fr));
+  gap: 1rem;
+  padding: 0;
+  list-style: none;
+}
+
+.vessel-card {
+  position: relative;
+  margin: 0;
+  padding-block-end: 0.9rem;
+  overflow: hidden;
+  border: 1px solid var(--border);
+  border-radius: 0.8rem;
+  background: var(--card);
+  transition: box-shadow 150ms;
+}
+
+.vessel-card:hover, .vessel-card:focus-within { box-shadow: 0 6px 20px #4a2c1426 }
+.vessel-card.impossible { border-color: var(--destructive) }
+.vessel-card h2 { margin: 0.75rem 0.9rem 0.3rem; font-size: 1.15rem; overflow-wrap: anywhere }
+.vessel-card p { margin: 0.1rem 0.9rem; font-size: 0.85rem; gap: 0 0.7rem }
+.vessel-card :global(.badge) { position: absolute; inset: 0.5rem auto auto 0.5rem }

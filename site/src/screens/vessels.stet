@@ -1,0 +1,103 @@
+// The first screen, with the storehouse's totals and a card for each vessel.
+import text_search
+import extra/data_table/pagination { Pagination }
+import ../app { Frame }
+import ../views/labels { ClayLabel, StandingBadge }
+import ../rules/groups { Group }
+import ../rules/lots { lots_from }
+import ../rules/measures { percent }
+import ../rules/minimum { working_for }
+import ../storehouse
+
+const cards_per_page = 30
+
+view Vessels(edit search: Text = "", edit page: Int = 1) at "/" in Frame {
+  // Impossible groups come first, since they need attention, and then the largest vessels.
+  live joined = storehouse.groups
+    .filter(it => not it.is_loose())
+    .sorted_by(it => (it.conflicts().is_empty(), -it.pieces.size))
+  live found = @joined.filter(it => matches(it, @search))
+  live page_count = max(@found.size.ceil_div(cards_per_page), 1)
+  live shown_page = @page.clamp(1, @page_count)
+  live shown = @found[
+    (@shown_page - 1) * cards_per_page..min(@shown_page * cards_per_page, @found.size)
+  ].list()
+
+  <title>"Vessels · Pottery Fragment Register"</title>
+  <header>
+    <hgroup>
+      <h1>"Vessels"</h1>
+      <p>"Pots put back together from the joins, wherever their pieces were found or are kept."</p>
+    </hgroup>
+  </header>
+  <Totals/>
+  if @joined.is_empty() {
+    <p class="empty">
+      "There are no vessels yet. Record some fragments, and then join two of them."
+    </p>
+  } else {
+    <input
+      type="search"
+      aria-label="Search vessels"
+      placeholder="Search by fragment number, clay or note"
+      value={edit @search}
+      on.input={@page = 1}
+    />
+    if @found.is_empty() { <p class="empty">"No vessel matches that."</p> }
+    <ul class="gallery">
+      for group in @shown { <VesselCard group={group}/> }
+    </ul>
+    if @page_count > 1 {
+      <Pagination page={@shown_page} page_count={@page_count} on.change={@page = value}/>
+    }
+  }
+}
+
+fn matches(group: Group, search: Str) -> Bool {
+  search.is_blank() or group.pieces.any(it => {
+    text_search.contains(
+      "{it.number} {storehouse.register.clays[it.clay].name} {it.note}",
+      search.trim(),
+    )
+  })
+}
+
+view Totals() {
+  live standings = storehouse.groups.map(it => it.standing())
+  live impossible = @standings.count(it => it == :impossible)
+  live minimum = working_for(lots_from(storehouse.groups, none)).sum(line => line.pots)
+
+  <dl class="stats">
+    <div><dt>"Fragments"</dt><dd>{storehouse.register.fragments.size.with_commas()}</dd></div>
+    <div><dt>"Still loose"</dt><dd>{@standings.count(it => it == :loose).with_commas()}</dd></div>
+    <div>
+      <dt>"Vessels"</dt><dd>{@standings.count(it => it is :certain | :probable).with_commas()}</dd>
+    </div>
+    <div><dt>"Impossible groups"</dt><dd class.danger={@impossible > 0}>{@impossible}</dd></div>
+    <div><dt>"Pots, at least"</dt><dd>{@minimum.with_commas()}</dd></div>
+  </dl>
+}
+
+view VesselCard(group: Group) {
+  live standing = group.standing()
+
+  <li class="vessel-card" class.impossible={@standing == :impossible}>
+    <h2>{group.title()}</h2>
+    <StandingBadge standing={@standing}/>
+    <p class="row">
+      for id in Set.of(group.pieces.map(it => it.clay)) {
+        <ClayLabel clay={storehouse.register.clays[id]}/>
+      }
+    </p>
+    <p class="muted rim">
+      if group.diameters() is some(span) {
+        "{percent(group.rim_total())} of rim · Ø {span.text()}"
+      } else {
+        "No measured rim"
+      }
+    </p>
+    <p class="muted spread">
+      "{group.pieces.size} pieces in {group.boxes().size.with_noun("box", "boxes")}"
+    </p>
+  </li>
+}
