@@ -14,7 +14,6 @@ h1, h2, .brand, .stats dd { font-family: var(--font-heading) }
 h1 { font-size: 2.1rem; overflow-wrap: anywhere }
 h2 { font-size: 1.3rem }
 .brand { font-size: 1.15rem }
-.brand svg { color: var(--primary-text) }
 
 .clay { display: inline-flex; align-items: center; gap: 0.45em }
 

@@ -1,4 +1,4 @@
-input[type="search"] { max-inline-size: 24rem }
+input[type="search"] { inline-size: min(24rem, 100%); margin-block-start: 0.75rem }
 
 .gallery {
   display: grid;
@@ -23,4 +23,4 @@ input[type="search"] { max-inline-size: 24rem }
 .vessel-card.impossible { border-color: var(--destructive) }
 .vessel-card h2 { margin: 0.75rem 0.9rem 0.3rem; font-size: 1.15rem; overflow-wrap: anywhere }
 .vessel-card p { margin: 0.1rem 0.9rem; font-size: 0.85rem; gap: 0 0.7rem }
-.vessel-card :global(.badge) { position: absolute; inset: 0.5rem auto auto 0.5rem }
+.vessel-card :global(.badge) { margin: 0.5rem 0.9rem 0 }

@@ -3,6 +3,7 @@ import text_search
 import extra/data_table/pagination { Pagination }
 import ../app { Frame }
 import ../views/labels { ClayLabel, StandingBadge }
+import ../drawing/pot { PotSketch }
 import ../rules/groups { Group }
 import ../rules/lots { lots_from }
 import ../rules/measures { percent }
@@ -82,8 +83,8 @@ view VesselCard(group: Group) {
   live standing = group.standing()
 
   <li class="vessel-card" class.impossible={@standing == :impossible}>
+    <PotSketch group={group}/>
     <h2>{group.title()}</h2>
-    <StandingBadge standing={@standing}/>
     <p class="row">
       for id in Set.of(group.pieces.map(it => it.clay)) {
         <ClayLabel clay={storehouse.register.clays[id]}/>
@@ -99,5 +100,6 @@ view VesselCard(group: Group) {
     <p class="muted spread">
       "{group.pieces.size} pieces in {group.boxes().size.with_noun("box", "boxes")}"
     </p>
+    <StandingBadge standing={@standing}/>
   </li>
 }
