@@ -25,3 +25,26 @@ h2 { font-size: 1.3rem }
   box-shadow: 0 0 0 1px var(--tray-line);
   print-color-adjust: exact;
 }
+
+.beside-drawing {
+  display: grid;
+  grid-template-columns: minmax(0, 5fr) minmax(0, 6fr);
+  align-items: start;
+  gap: 1.5rem 2.5rem;
+  margin-block-start: 0.75rem;
+}
+
+.beside-drawing > figure { position: sticky; inset-block-start: 4.5rem; margin: 0 }
+.beside-drawing .pot { border-radius: 0.8rem }
+
+@media screen and (width < 48rem) {
+  .beside-drawing { grid-template-columns: minmax(0, 1fr) }
+  .beside-drawing > figure { position: static }
+}
+
+@media print {
+  :root { --background: white }
+  .screen-only, [role="tablist"], figure button { display: none }
+  .beside-drawing { grid-template-columns: minmax(0, 1fr) minmax(0, 2fr) }
+  .beside-drawing > figure { position: static }
+}

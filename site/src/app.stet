@@ -1,6 +1,8 @@
 // A storehouse's register of pottery fragments. This file has the frame round every screen.
 import calls { CallError }
 import icons { Icon }
+import widgets/tooltips { Tooltips }
+import ./screens/vessel
 import ./screens/vessels
 
 pub view Frame(children: view()) {
@@ -12,11 +14,16 @@ pub view Frame(children: view()) {
       </nav>
     </header>
     <main class="flow">children()</main>
+    <Tooltips/>
   </div>
 }
 
 view NotFound(_error: CallError) at else in Frame {
-  <title>"Not found"</title>
-  <h1>"There's nothing at this address"</h1>
+  <Missing what="page"/>
+}
+
+pub view Missing(what: Str) {
+  <title>"Not found · Pottery Fragment Register"</title>
+  <h1>"There's no such {what}"</h1>
   <p><a href="/">"See the vessels"</a></p>
 }

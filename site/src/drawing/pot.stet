@@ -1,6 +1,8 @@
 // Drawings of a group as one pot.
+import ../rules/finds { Id }
 import ../rules/groups { Group }
 import ../rules/measures { percent }
+import ../rules/parts { describe }
 import ../storehouse
 import ./plan { Sherd, lay_out, rim_radius, wall_radius }
 
@@ -11,6 +13,52 @@ pub view PotSketch(group: Group) {
     for id, sherd in @sherds key id { <SherdShape sherd={sherd}/> }
     <WheelMarks/>
   </Tray>
+}
+
+// The sketch with a line for each join, and with the pieces numbered as they come in `order`.
+pub view PotDiagram(group: Group, order: [Id], edit pointed_at: Id?) {
+  live sherds = lay_out(group)
+  live marker_size = min(8.5, 42.0 / F64(group.pieces.size).sqrt())
+
+  <Tray group={group}>
+    for id, sherd in @sherds key id {
+      <SherdShape
+        sherd={sherd}
+        class.pointed-at={@pointed_at == id}
+        data-tip="{sherd.piece.number}: {describe(sherd.piece.part)}"
+        on.pointerenter={@pointed_at = id}
+        on.pointerleave={@pointed_at = none}
+      />
+    }
+    <WheelMarks/>
+    for join in group.joins {
+      (from, to) = (@sherds[join.pair.first].center, @sherds[join.pair.second].center)
+      <line class="join-halo" x1={from.x} y1={from.y} x2={to.x} y2={to.y}/>
+      <line
+        class="join"
+        class.probable={join.certainty == :probable}
+        x1={from.x}
+        y1={from.y}
+        x2={to.x}
+        y2={to.y}
+      />
+    }
+    for at, id in order key id {
+      center = @sherds[id].center
+      <g class="marker" class.pointed-at={@pointed_at == id}>
+        <circle cx={center.x} cy={center.y} r={@marker_size}/>
+        <text x={center.x} y={center.y} font-size={@marker_size}>{at + 1}</text>
+      </g>
+    }
+  </Tray>
+}
+
+pub view Legend() {
+  <figcaption class="row muted">
+    <span><span class="line"></span>"Physically joins"</span>
+    <span><span class="line dashed"></span>"Probably belongs"</span>
+    <span>"Shares of the rim are to scale. The rest is a sketch."</span>
+  </figcaption>
 }
 
 view Tray(group: Group, children: view()) {

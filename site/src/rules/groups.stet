@@ -123,5 +123,6 @@ pub fn Group.standing(self) -> Standing {
 
 // A group goes by the number of its first piece, so its name lasts as pieces are added.
 pub fn Group.title(self) -> Text {
-  "{if @conflicts().is_empty() { "Vessel" } else { "Group" }} {@pieces[0].number}"
+  kind = if @is_loose() { "Fragment" } else if @conflicts().is_empty() { "Vessel" } else { "Group" }
+  "{kind} {@pieces[0].number}"
 }

@@ -2,7 +2,7 @@
 import text_search
 import extra/data_table/pagination { Pagination }
 import ../app { Frame }
-import ../views/labels { ClayLabel, StandingBadge }
+import ../views/labels { ClayLabel, GroupClays, StandingBadge }
 import ../drawing/pot { PotSketch }
 import ../rules/groups { Group }
 import ../rules/lots { lots_from }
@@ -84,12 +84,8 @@ view VesselCard(group: Group) {
 
   <li class="vessel-card" class.impossible={@standing == :impossible}>
     <PotSketch group={group}/>
-    <h2>{group.title()}</h2>
-    <p class="row">
-      for id in Set.of(group.pieces.map(it => it.clay)) {
-        <ClayLabel clay={storehouse.register.clays[id]}/>
-      }
-    </p>
+    <h2><a href="/vessels/{group.leader}">{group.title()}</a></h2>
+    <p class="row"><GroupClays group={group}/></p>
     <p class="muted rim">
       if group.diameters() is some(span) {
         "{percent(group.rim_total())} of rim · Ø {span.text()}"

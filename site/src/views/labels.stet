@@ -1,6 +1,7 @@
 // Small labels that several screens share.
-import ../rules/finds { Clay }
-import ../rules/groups { Standing }
+import ../rules/finds { Clay, Findspot }
+import ../rules/groups { Group, Standing }
+import ../storehouse
 
 pub view ClayLabel(clay: Clay) {
   <span class="clay">
@@ -17,4 +18,15 @@ pub view StandingBadge(standing: Standing) {
   >
     {standing.label}
   </span>
+}
+
+pub view GroupClays(group: Group) {
+  for id in Set.of(group.pieces.map(it => it.clay)) {
+    <ClayLabel clay={storehouse.register.clays[id]}/>
+  }
+}
+
+pub fn findspot_text(findspot: Findspot) -> Text {
+  layer = storehouse.register.layers[findspot.layer].title()
+  if findspot.square.is_empty() { layer } else { "{layer}, square {findspot.square}" }
 }

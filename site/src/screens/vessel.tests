@@ -1,0 +1,59 @@
+import test_tabs { css }
+import ../helpers { open_sample }
+
+with test_tabs
+
+test "opening a vessel lists its pieces in shelf order" {
+  tab = open_sample("/")
+  tab.click("Vessel A1")
+  expect tab.texts(css(".stats dd")) == ["4", "62.5%", "20–21 cm", "3 layers", "3 boxes"]
+  expect tab.is_visible("From 2 digs")
+  expect tab.texts(css(".stop .place"))
+    == ["Rack A, shelf 2", "Rack A, shelf 10", "Rack B, shelf 1"]
+  expect tab.texts(css(".stop h3, .stop .what")) == [
+    "Box 3",
+    "A3 Body",
+    "Box 2",
+    "A2 Rim, 37.5% of Ø 21 cm",
+    "Box 1",
+    "A1 Rim, 25% of Ø 20 cm",
+    "A4 Base",
+  ]
+  expect tab.texts(css(".findspot"))
+    == ["Ditch, layer 1", "Hill, layer 10", "Hill, layer 2, square C4", "Hill, layer 2"]
+}
+
+test "ticks last through a reload, and are cleared for one vessel at a time" {
+  tab = open_sample("/vessels/5")
+  tab.click("Fetched B2")
+  tab.visit("/vessels/3")
+  for number in ["A1", "A2", "A3", "A2"] { tab.click("Fetched {number}") }
+  tab.reload()
+  expect tab.is_visible("2 of 4 fetched") and tab.is_checked("Fetched A3")
+  tab.click("Clear ticks")
+  expect tab.is_visible("0 of 4 fetched")
+  tab.visit("/vessels/5")
+  expect tab.is_visible("1 of 2 fetched")
+}
+
+test "the drawing has each piece and join, and is numbered as the list is" {
+  tab = open_sample("/vessels/1")
+  expect [".sherd", ".sherd.rim", "line.join", "line.probable"].map(it => tab.count(css(it)))
+    == [4, 2, 4, 1]
+
+  // The probable join is from A3, which is fetched first, to A4, which is fetched last.
+  for (end, marker) in [("1", "1"), ("2", "4")] {
+    for axis in ["x", "y"] {
+      expect tab.attribute(css("line.probable"), "{axis}{end}")
+        == tab.attribute(css(".pot text", text: marker), axis)
+    }
+  }
+
+  tab.hover("Fetched A2")
+  expect tab.attribute(css(".sherd.pointed-at"), "data-tip") == "A2: Rim, 37.5% of Ø 21 cm"
+  expect tab.texts(css("g.pointed-at")) == ["2"]
+}
+
+test "an address with no vessel says so" {
+  expect open_sample("/vessels/99").is_visible("There's no such vessel")
+}

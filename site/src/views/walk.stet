@@ -1,0 +1,67 @@
+// A vessel's pieces in shelf order, to tick off on the way round the store.
+import icons { Icon }
+import storage
+import ../rules/fetching { Pick }
+import ../rules/finds { Fragment, Id }
+import ../rules/parts { describe }
+import ./labels { findspot_text }
+
+// The numbers of the pieces that have been fetched. They're kept apart from the register, since a
+// piece that's out on the table still has the same home box.
+live fetched = storage.slot("fetched", Set<Text>())
+
+fn mark(numbers: [Text], is_fetched: Bool) {
+  @fetched.change(ticked => {
+    for number in numbers {
+      if is_fetched { _ = ticked.add(number) } else { _ = ticked.swap_remove(number) }
+    }
+  })
+}
+
+pub view FetchList(picks: [Pick], edit pointed_at: Id?) {
+  live numbers = picks.map(it => it.piece.number)
+  live fetched_count = @numbers.count(number => @fetched.value.has(number))
+  live stops = List.filled_by(picks.size, at => at).group_by(at => picks[at].piece.home_box)
+
+  <div class="row screen-only">
+    <p role="status" class="progress">"{@fetched_count} of {picks.size} fetched"</p>
+    <button class="ghost small end" disabled={@fetched_count == 0} on.click={mark(@numbers, false)}>
+      "Clear ticks"
+    </button>
+    <button class="small" on.click={Window.print()}><Icon name={icons.printer}/>"Print"</button>
+  </div>
+  <ol class="walk">
+    for box_id, positions in @stops key box_id {
+      box = picks[positions[0]].box
+      <li class="stop">
+        <div><h3>"Box {box.label}"</h3><p class="place">{box.place()}</p></div>
+        <ul>
+          for at in positions key picks[at].piece.id {
+            <PickRow piece={picks[at].piece} marker={at + 1} pointed_at={edit @pointed_at}/>
+          }
+        </ul>
+      </li>
+    }
+  </ol>
+}
+
+view PickRow(piece: Fragment, marker: Int, edit pointed_at: Id?) {
+  <li
+    class="pick"
+    class.pointed-at={@pointed_at == piece.id}
+    on.pointerenter={@pointed_at = piece.id}
+    on.pointerleave={@pointed_at = none}
+  >
+    <span class="marker">{marker}</span>
+    <div>
+      <p class="what"><b>{piece.number}</b>" {describe(piece.part)}"</p>
+      <small class="findspot muted">{findspot_text(piece.findspot)}</small>
+    </div>
+    <input
+      type="checkbox"
+      aria-label="Fetched {piece.number}"
+      checked={@fetched.value.has(piece.number)}
+      on.change={mark([piece.number], checked)}
+    />
+  </li>
+}
