@@ -48,3 +48,6 @@ h2 { font-size: 1.3rem }
   .beside-drawing { grid-template-columns: minmax(0, 1fr) minmax(0, 2fr) }
   .beside-drawing > figure { position: static }
 }
+
+.tight { --gap: 0.35rem }
+.list > li > div:first-child { flex: 1; min-inline-size: 0; overflow-wrap: anywhere }

@@ -1,19 +1,62 @@
 // A storehouse's register of pottery fragments. This file has the frame round every screen.
 import calls { CallError }
 import icons { Icon }
+import widgets/shortcuts { Command }
+import widgets/toasts { ToastList }
 import widgets/tooltips { Tooltips }
 import ./screens/vessel
 import ./screens/vessels
+import ./storehouse
+
+type Action = undo | redo
+
+const commands: List<Command<Action>> = [
+  Command { id: Action.undo, label: "Undo", keys: "mod+z" },
+  Command { id: Action.redo, label: "Redo", keys: "mod+shift+z" },
+]
+
+fn run(action: Action) {
+  match action {
+    :undo => storehouse.undo_change()
+    :redo => storehouse.redo_change()
+  }
+}
 
 pub view Frame(children: view()) {
-  <div class="shell">
+  var listener = shortcuts.Listener()
+
+  <div
+    class="shell"
+    on.keydown={if @listener.press(event, commands) is some(action) { run(action) }}
+  >
     <header>
       <a class="brand" href="/"><Icon name={icons.amphora}/>"Fragment Register"</a>
       <nav>
         <a href="/" aria-current="page"><Icon name={icons.amphora}/>"Vessels"</a>
       </nav>
+      <div class="row tight screen-only">
+        <button
+          class="ghost icon"
+          aria-label="Undo"
+          data-tip="Undo"
+          disabled={not storehouse.can_undo}
+          on.click={run(:undo)}
+        >
+          <Icon name={icons.undo_2}/>
+        </button>
+        <button
+          class="ghost icon"
+          aria-label="Redo"
+          data-tip="Redo"
+          disabled={not storehouse.can_redo}
+          on.click={run(:redo)}
+        >
+          <Icon name={icons.redo_2}/>
+        </button>
+      </div>
     </header>
     <main class="flow">children()</main>
+    <ToastList/>
     <Tooltips/>
   </div>
 }

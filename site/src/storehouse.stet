@@ -1,6 +1,8 @@
-// The register that's saved in this browser, and what's derived from it.
+// The register that's saved in this browser. Every change goes through here, and can be undone.
 import json { Json }
 import storage
+import extra/undo { History }
+import widgets/toasts
 import ./example { example_register }
 import ./rules/groups { groups_in }
 import ./rules/register { Register }
@@ -9,12 +11,59 @@ pub const storage_key = "pottery-register"
 
 pub data Contents is Json { register: Register, is_example: Bool = false }
 
-// The area :unsent is the one that outlasts a crash of the browser.
+// The area :unsent is the one that outlasts a crash of the browser. Once another tab has saved, an
+// undo here would erase its work, so the history is forgotten.
 live saved = storage.slot(
   storage_key,
   Contents { register: example_register(), is_example: true },
   area: :unsent,
+  on.outside_change: @history.clear(),
 )
+
+// The contents at one time, and the change that led to them.
+data Version { contents: Contents, summary: Text }
+
+var history = History<Version>.new(max_steps: 50)
+var last_summary = ""
 
 pub live register = @saved.value.register
 pub live groups = groups_in(@register)
+pub live can_undo = @history.can_undo()
+pub live can_redo = @history.can_redo()
+
+// Makes a change, and tells the person its summary. If it fails, nothing is saved.
+pub fn change<R: Owned, E>(summary: Str, make: pure fn(edit Register) -> R fails E) -> R fails E {
+  (before, answer) = @saved.change(contents => {
+    earlier = copy contents
+    (earlier, make(edit contents.register))
+  })
+
+  remember(before, summary)
+  answer
+}
+
+fn remember(before: Contents, summary: Str) {
+  if before == @saved.value { return }
+  @history.record(Version { contents: before, summary: @last_summary })
+  @last_summary = summary
+  toasts.show(summary, kind: :success)
+}
+
+pub fn undo_change() {
+  var version = Version { contents: @saved.value, summary: @last_summary }
+  if not @history.undo(edit version) { return }
+  toasts.show("Undone: {@last_summary}")
+  restore(version)
+}
+
+pub fn redo_change() {
+  var version = Version { contents: @saved.value, summary: @last_summary }
+  if not @history.redo(edit version) { return }
+  toasts.show("Redone: {version.summary}")
+  restore(version)
+}
+
+fn restore(version: Version) {
+  @saved.set(version.contents)
+  @last_summary = version.summary
+}

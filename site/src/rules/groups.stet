@@ -106,6 +106,13 @@ pub spec fn Group.could_be_one_pot(self) -> Bool {
   }
 }
 
+// The probable joins of which any one, if it were removed, would leave no conflict.
+pub fn Group.suspect_joins(self) -> List<Join> {
+  @joins.filter(join => {
+    join.certainty == :probable and @without(join.pair).all(part => part.conflicts().is_empty())
+  })
+}
+
 pub table Standing | label: Str {
   impossible       | "Impossible"
   certain          | "Certain"

@@ -1,14 +1,21 @@
 // One vessel, which is found by the id of any of its pieces, so its address lasts as it grows.
+import router
 import extra/zoomable { Zoomable }
+import widgets/tabs
 import ../app { Frame, Missing }
 import ../drawing/pot { Legend, PotDiagram }
 import ../rules/fetching { fetch_list }
 import ../rules/finds { Id }
 import ../rules/groups { Group }
+import ../rules/joins { Pair }
 import ../rules/measures { percent }
 import ../storehouse
+import ../views/conflicts { ConflictAlert }
+import ../views/join_list { JoinList, remove_join }
 import ../views/walk { FetchList }
 import ../views/labels { GroupClays, StandingBadge }
+
+type Panel = fetching | joins
 
 view Vessel(id: Id) at "/vessels/{id}" in Frame {
   live found = storehouse.groups.first_where(it => it.has(id))
@@ -17,8 +24,19 @@ view Vessel(id: Id) at "/vessels/{id}" in Frame {
 }
 
 view Workbench(group: Group) {
+  var panel = Panel.fetching
   var pointed_at: Id? = none
   live picks = fetch_list(group.pieces, storehouse.register.boxes)
+
+  // If the vessel splits, the screen stays with the larger part.
+  fn remove(pair: Pair) {
+    parts = group.without(pair)
+    remove_join(pair)
+    if parts is [one, other] {
+      larger = if other.pieces.size > one.pieces.size { other } else { one }
+      router.replace("/vessels/{larger.leader}")
+    }
+  }
 
   <title>"{group.title()} · Pottery Fragment Register"</title>
   <header>
@@ -27,6 +45,7 @@ view Workbench(group: Group) {
       <p class="row"><StandingBadge standing={group.standing()}/><GroupClays group={group}/></p>
     </hgroup>
   </header>
+  <ConflictAlert group={group} on.remove={remove(value)}/>
   <Measures group={group}/>
   <div class="beside-drawing">
     <figure>
@@ -40,7 +59,23 @@ view Workbench(group: Group) {
       <Legend/>
     </figure>
     <div class="stack">
-      <FetchList picks={@picks} pointed_at={edit @pointed_at}/>
+      <tabs.Tabs
+        id="vessel"
+        aria-label="Lists"
+        items={Panel.all}
+        selected={@panel}
+        on.select={@panel = value}
+      >
+        view label(item) {
+          if item == :fetching { "Fetch list" } else { "Joins ({group.joins.size})" }
+        }
+      </tabs.Tabs>
+      <tabs.Panel id="vessel" class="stack">
+        match @panel {
+          :fetching => <FetchList picks={@picks} pointed_at={edit @pointed_at}/>
+          :joins => <JoinList group={group} joins={group.joins} on.remove={remove(value)}/>
+        }
+      </tabs.Panel>
     </div>
   </div>
 }

@@ -57,3 +57,35 @@ test "the drawing has each piece and join, and is numbered as the list is" {
 test "an address with no vessel says so" {
   expect open_sample("/vessels/99").is_visible("There's no such vessel")
 }
+
+test "each join says whether removing it would split the vessel, and it does just that" {
+  tab = open_sample("/vessels/1")
+  tab.click("Joins (4)")
+  spare = "Other joins connect these too."
+  expect tab.texts(css(".joins b")) == ["A1 and A2", "A1 and A3", "A2 and A3", "A3 and A4"]
+  expect tab.texts(css(".joins small"))
+    == [spare, spare, spare, "Removing it splits the pieces into 3 and 1."]
+  tab.double_click("Remove the join of A1 and A2")
+  expect tab.is_visible("Joins (3)") and tab.texts(css(".stats dd"))[..2] == ["4", "62.5%"]
+  tab.click("Remove the join of A1 and A3")
+  expect tab.texts(css("h1")) == ["Vessel A2"]
+    and tab.texts(css(".stats dd"))[..2] == ["3", "37.5%"]
+}
+
+test "confirming its last probable join makes a vessel certain" {
+  tab = open_sample("/vessels/1")
+  tab.click("Joins (4)")
+  tab.type("Join of A3 and A4", "Physical")
+  expect tab.texts(css("hgroup .badge")) == ["Certain"]
+}
+
+test "an impossible group says why, and offers to remove the join that's in doubt" {
+  tab = open_sample("/")
+  tab.click("Group C1")
+  expect tab.texts(css(".conflict"))
+    == ["C1 measures 12 cm and C2 measures 30 cm, but one rim varies by 2 cm at most."]
+  tab.click("Separate C1 and C2")
+  expect tab.count(css(".conflict")) == 0
+  tab.visit("/")
+  expect tab.texts(css(".stats dd")) == ["11", "5", "2", "0", "5"]
+}

@@ -1,0 +1,59 @@
+// A list of some of a group's joins, which says what removing each one would do.
+import icons { Icon }
+import widgets/toasts
+import ../rules/groups { Group }
+import ../rules/joins { Certainty, Join, Pair }
+import ../storehouse
+
+pub fn pair_text(pair: Pair) -> Text {
+  fragments = storehouse.register.fragments
+  "{fragments[pair.first].number} and {fragments[pair.second].number}"
+}
+
+pub fn remove_join(pair: Pair) {
+  storehouse.change(
+    "Removed the join of {pair_text(pair)}.",
+    register => register.remove_join(pair),
+  )
+}
+
+fn set_certainty(pair: Pair, certainty: Certainty) {
+  summary = "Marked the join of {pair_text(pair)} as {certainty.name}."
+  storehouse.change(summary, register => register.set_certainty(pair, certainty)) catch refusal {
+    toasts.show(refusal.explanation(), kind: :error)
+  }
+}
+
+pub view JoinList(group: Group, joins: [Join], on.remove: Pair) {
+  <ul class="list joins" tabindex="-1">
+    for join in joins {
+      names = pair_text(join.pair)
+      <li>
+        <div><b>{names}</b><small>{effect_of_removing(group, join.pair)}</small></div>
+        <select
+          aria-label="Join of {names}"
+          value={join.certainty}
+          on.change={set_certainty(join.pair, value)}
+        >
+          <option value="physical">"Physical"</option>
+          <option value="probable">"Probable"</option>
+        </select>
+        <button
+          class="ghost icon"
+          aria-label="Remove the join of {names}"
+          data-tip="Remove this join"
+          on.click={on.remove(join.pair)}
+        >
+          <Icon name={icons.unlink}/>
+        </button>
+      </li>
+    }
+  </ul>
+}
+
+fn effect_of_removing(group: Group, pair: Pair) -> Text {
+  match group.without(pair) {
+    [one, other] => "Removing it splits the pieces into {one.pieces.size} and {other.pieces.size}."
+    else => "Other joins connect these too."
+  }
+}
