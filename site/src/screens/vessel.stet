@@ -1,9 +1,11 @@
 // One vessel, which is found by the id of any of its pieces, so its address lasts as it grows.
+import icons { Icon }
 import router
 import extra/zoomable { Zoomable }
 import widgets/tabs
 import ../app { Frame, Missing }
 import ../drawing/pot { Legend, PotDiagram }
+import ../forms/join_form { JoinForm }
 import ../rules/fetching { fetch_list }
 import ../rules/finds { Id }
 import ../rules/groups { Group }
@@ -24,6 +26,7 @@ view Vessel(id: Id) at "/vessels/{id}" in Frame {
 }
 
 view Workbench(group: Group) {
+  var is_joining = false
   var panel = Panel.fetching
   var pointed_at: Id? = none
   live picks = fetch_list(group.pieces, storehouse.register.boxes)
@@ -44,7 +47,11 @@ view Workbench(group: Group) {
       <h1>{group.title()}</h1>
       <p class="row"><StandingBadge standing={group.standing()}/><GroupClays group={group}/></p>
     </hgroup>
+    <button class="primary screen-only" on.click={@is_joining = true}>
+      <Icon name={icons.link}/>"Record a join"
+    </button>
   </header>
+  if @is_joining { <JoinForm on.close={@is_joining = false}/> }
   <ConflictAlert group={group} on.remove={remove(value)}/>
   <Measures group={group}/>
   <div class="beside-drawing">

@@ -1,9 +1,11 @@
 // The first screen, with the storehouse's totals and a card for each vessel.
+import icons { Icon }
 import text_search
 import extra/data_table/pagination { Pagination }
 import ../app { Frame }
 import ../views/labels { ClayLabel, GroupClays, StandingBadge }
 import ../drawing/pot { PotSketch }
+import ../forms/join_form { JoinForm }
 import ../rules/groups { Group }
 import ../rules/lots { lots_from }
 import ../rules/measures { percent }
@@ -13,6 +15,8 @@ import ../storehouse
 const cards_per_page = 30
 
 view Vessels(edit search: Text = "", edit page: Int = 1) at "/" in Frame {
+  var is_joining = false
+
   // Impossible groups come first, since they need attention, and then the largest vessels.
   live joined = storehouse.groups
     .filter(it => not it.is_loose())
@@ -30,7 +34,11 @@ view Vessels(edit search: Text = "", edit page: Int = 1) at "/" in Frame {
       <h1>"Vessels"</h1>
       <p>"Pots put back together from the joins, wherever their pieces were found or are kept."</p>
     </hgroup>
+    <button class="primary screen-only" on.click={@is_joining = true}>
+      <Icon name={icons.link}/>"Record a join"
+    </button>
   </header>
+  if @is_joining { <JoinForm on.close={@is_joining = false}/> }
   <Totals/>
   if @joined.is_empty() {
     <p class="empty">

@@ -1,0 +1,142 @@
+// The form that records a join. It shows what the join would make before anything is saved.
+import text_search
+import widgets/combobox { Combobox }
+import ../drawing/pot { PotSketch }
+import ../rules/finds { Fragment }
+import ../rules/groups { Group, groups_in }
+import ../rules/joins { Certainty, Join, Pair }
+import ../rules/measures { percent }
+import ../rules/parts { describe }
+import ../rules/register { Refusal, Register }
+import ../storehouse
+import ../views/conflicts { explain }
+import ../views/join_list { pair_text }
+import ./form_dialog { FormDialog }
+
+type Preview = unready(hint: Text) | refused(Refusal) | ready(Join, Group)
+
+fn preview(original: Register, numbers: (Str, Str), certainty: Certainty) -> Preview {
+  first = original.find_fragment(numbers.0) else return not_found(numbers.0)
+  second = original.find_fragment(numbers.1) else return not_found(numbers.1)
+  pair = Pair.between(first, second) else return :unready("A fragment can't join itself.")
+  join = Join { pair, certainty }
+  var trial = copy original
+  trial.add_join(join) catch refusal { return :refused(refusal) }
+  :ready(join, groups_in(trial).first_where(it => it.has(first)) else panic("it has a group"))
+}
+
+fn not_found(number: Str) -> Preview {
+  if number.is_blank() {
+    return :unready("Choose two fragments to see what they would make.")
+  }
+
+  :unready("No fragment has the number {number.trim()}.")
+}
+
+pub view JoinForm(first_number: Str = "", second_number: Str = "", on.close) {
+  var first: Text = first_number
+  var second: Text = second_number
+  var certainty = Certainty.physical
+  var problem: Text? = none
+  live outcome = preview(storehouse.register, (@first, @second), @certainty)
+
+  fn save() {
+    :ready(join, _) = copy @outcome else return
+    storehouse.change("Joined {pair_text(join.pair)}.", it => it.add_join(join)) catch refusal {
+      @problem = refusal.explanation()
+      return
+    }
+
+    on.close()
+  }
+
+  <FormDialog title="Record a join" problem={@problem} on.save={save()} on.close={on.close()}>
+    <div class="fields">
+      <FragmentField label="First fragment" number={edit @first} has_focus={first_number == ""}/>
+      <FragmentField
+        label="Second fragment"
+        number={edit @second}
+        has_focus={first_number != "" and second_number == ""}
+      />
+    </div>
+    <fieldset>
+      <legend class="sr-only">"How sure is it?"</legend>
+      <label>
+        <input
+          type="radio"
+          name="certainty"
+          checked={@certainty == :physical}
+          on.change={@certainty = :physical}
+        />
+        "They physically join"
+      </label>
+      <label>
+        <input
+          type="radio"
+          name="certainty"
+          checked={@certainty == :probable}
+          on.change={@certainty = :probable}
+        />
+        "They probably belong together"
+      </label>
+    </fieldset>
+    <Outcome outcome={@outcome}/>
+    view buttons() {
+      <button class="primary" disabled={@outcome is not :ready(_, _)}>"Save join"</button>
+    }
+  </FormDialog>
+}
+
+view Outcome(outcome: Preview) {
+  <div class="outcome" role="status">
+    match outcome {
+      :unready(hint) => <p class="muted">{hint}</p>
+      :refused(refusal) => <p class="danger">{refusal.explanation()}</p>
+      :ready(_, group) => {
+        <PotSketch group={group}/>
+        <div>
+          <p>
+            "{group.title()} would have {group.pieces.size} pieces and {percent(group.rim_total())} of its rim."
+          </p>
+          if group.standing() == :impossible {
+            <p class="danger">
+              "It would be flagged as impossible. {group.conflicts().map(it => explain(it)).join(" ")}"
+            </p>
+          }
+        </div>
+      }
+    }
+  </div>
+}
+
+const most_suggestions = 30
+
+view FragmentField(label: Str, edit number: Text, has_focus: Bool) {
+  live suggestions = suggest(@number)
+
+  <label>
+    {label}
+    <Combobox
+      aria-label={label}
+      text={@number}
+      options={@suggestions}
+      mode={:auto_highlight}
+      autofocus={has_focus}
+      on.input={@number = value}
+      on.pick={@number = value.number}
+    >
+      view row(it) {
+        <span><b>{it.number}</b><small class="muted">" {describe(it.part)}"</small></span>
+      }
+    </Combobox>
+  </label>
+}
+
+// Shorter numbers come first, so that Enter after "K1" picks K1 and not K10.
+fn suggest(typed: Str) -> List<Fragment> {
+  var found = storehouse.register.fragments.values()
+    .filter(it => text_search.contains(it.number, typed.trim()))
+  found.sort_by(it => it.number.size)
+  found.truncate(most_suggestions)
+  found
+}

@@ -1,0 +1,60 @@
+import test_tabs { BrowserTab, css }
+import ../helpers { open_sample }
+
+with test_tabs
+
+fn propose(tab: BrowserTab, first: Str, second: Str) -> List<Text> {
+  tab.type("First fragment", first)
+  tab.type("Second fragment", second)
+  tab.focus("They physically join")
+  tab.texts(css(".outcome p"))
+}
+
+test "a join closes a rim, and its pieces keep their findspots and boxes" {
+  tab = open_sample("/vessels/1")
+  tab.click("Record a join")
+  expect propose(tab, "l1", "A2") == ["Vessel A1 would have 5 pieces and 100% of its rim."]
+  tab.click("They probably belong together")
+  tab.click("Save join")
+  expect tab.texts(css(".stats dd"))[..2] == ["5", "100%"]
+  expect tab.texts(css(".stop h3, .stop b"))
+    == ["Box 3", "A3", "L1", "Box 2", "A2", "Box 1", "A1", "A4"]
+  expect tab.texts(css(".findspot"))[..2] == ["Ditch, layer 1", "Hill, layer 10"]
+  tab.click("Joins (5)")
+  expect tab.value("Join of A2 and L1") == "probable"
+}
+
+test "a join that can't be made says why, and can't be saved" {
+  (first, second, reason) = each(
+    ("A4", "B2", "The vessel with A1 would have 107.5% of a rim, which is over a full circle."),
+    ("A2", "A1", "Those two fragments are already joined."),
+    ("A1", "a1", "A fragment can't join itself."),
+    ("A1", "Z9", "No fragment has the number Z9."),
+    ("A1", "", "Choose two fragments to see what they would make."),
+  )
+  tab = open_sample("/")
+  tab.click("Record a join")
+  expect propose(tab, first, second) == [reason] and tab.is_disabled("Save join")
+}
+
+test "a join of two clays is warned about, and flagged once it's saved" {
+  tab = open_sample("/")
+  tab.click("Record a join")
+  expect propose(tab, "B2", "L2")[1]
+    == "It would be flagged as impossible. B1 is Red, but L2 is Gray."
+  tab.click("Save join")
+  expect tab.texts(css(".impossible h2")) == ["Group B1", "Group C1"]
+}
+
+test "a join can be recorded from the keyboard, by the start of each number" {
+  tab = open_sample("/")
+  tab.click("Record a join")
+  expect tab.is_focused("First fragment")
+  for (field, typed) in [("First fragment", "b"), ("Second fragment", "l")] {
+    tab.type(field, typed)
+    tab.press("enter")
+  }
+
+  tab.press("enter")
+  expect tab.is_visible("Joined B1 and L1.")
+}
