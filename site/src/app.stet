@@ -1,9 +1,11 @@
 // A storehouse's register of pottery fragments. This file has the frame round every screen.
 import calls { CallError }
 import icons { Icon }
+import router
 import widgets/shortcuts { Command }
 import widgets/toasts { ToastList }
 import widgets/tooltips { Tooltips }
+import ./screens/layers
 import ./screens/vessel
 import ./screens/vessels
 import ./storehouse
@@ -24,6 +26,7 @@ fn run(action: Action) {
 
 pub view Frame(children: view()) {
   var listener = shortcuts.Listener()
+  live section = router.segments().first() else "vessels"
 
   <div
     class="shell"
@@ -32,7 +35,12 @@ pub view Frame(children: view()) {
     <header>
       <a class="brand" href="/"><Icon name={icons.amphora}/>"Fragment Register"</a>
       <nav>
-        <a href="/" aria-current="page"><Icon name={icons.amphora}/>"Vessels"</a>
+        <a href="/" aria-current={if @section == "vessels" { "page" }}>
+          <Icon name={icons.amphora}/>"Vessels"
+        </a>
+        <a href="/layers" aria-current={if @section == "layers" { "page" }}>
+          <Icon name={icons.layers}/>"Layers"
+        </a>
       </nav>
       <div class="row tight screen-only">
         <button

@@ -1,4 +1,5 @@
 import widgets/dialog { AlertDialog }
+import ../rules/finds { Id }
 
 // The frame of every form. A click outside it does nothing, so a slip can't lose what was typed.
 pub view FormDialog(
@@ -21,3 +22,8 @@ pub view FormDialog(
     </form>
   </AlertDialog>
 }
+
+pub view RemoveButton(...button) {<button type="button" class="ghost danger" ...>"Remove"</button>}
+
+// The record that a form starts from, which is none for a form that adds one.
+pub fn existing<T: Copy + Owned>(records: Map<Id, T>, id: Id?) -> T? { copy records.get(try id) }

@@ -1,6 +1,7 @@
 // The form that records a join. It shows what the join would make before anything is saved.
 import text_search
 import widgets/combobox { Combobox }
+import ../changes
 import ../drawing/pot { PotSketch }
 import ../rules/finds { Fragment }
 import ../rules/groups { Group, groups_in }
@@ -10,7 +11,7 @@ import ../rules/parts { describe }
 import ../rules/register { Refusal, Register }
 import ../storehouse
 import ../views/conflicts { explain }
-import ../views/join_list { pair_text }
+import ../views/labels { pair_text }
 import ./form_dialog { FormDialog }
 
 type Preview = unready(hint: Text) | refused(Refusal) | ready(Join, Group)
@@ -42,7 +43,7 @@ pub view JoinForm(first_number: Str = "", second_number: Str = "", on.close) {
 
   fn save() {
     :ready(join, _) = copy @outcome else return
-    storehouse.change("Joined {pair_text(join.pair)}.", it => it.add_join(join)) catch refusal {
+    changes.add_join(join) catch refusal {
       @problem = refusal.explanation()
       return
     }

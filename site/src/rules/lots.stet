@@ -1,7 +1,7 @@
 // A lot is what the count takes to be from one pot: a vessel, or a fragment by itself.
 import ./finds { Fragment, Id }
 import ./groups { Group }
-import ./measures { Span, diameter_tolerance, full_circle, max_diameter }
+import ./measures { Diameter, Span, diameter_tolerance, full_circle, max_diameter }
 
 pub data Lot { key first_piece: Id, is_vessel: Bool, clay: Id, rim: Size, diameters: Span? }
 
@@ -9,6 +9,10 @@ pub data Lot { key first_piece: Id, is_vessel: Bool, clay: Id, rim: Size, diamet
 pub fn Lot.least_size(self) -> Int { Int(@diameters?.widest else 1) - diameter_tolerance }
 
 pub fn Lot.most_size(self) -> Int { @diameters?.narrowest else max_diameter }
+
+pub fn Lot.extremes(self) -> List<Diameter> {
+  if @diameters is some(span) { [span.narrowest, span.widest] } else { [] }
+}
 
 // Two such lots can't be from one pot.
 pub fn Lot.is_over_half(self) -> Bool { @rim > full_circle / 2 }

@@ -4,6 +4,7 @@ import router
 import extra/zoomable { Zoomable }
 import widgets/tabs
 import ../app { Frame, Missing }
+import ../changes
 import ../drawing/pot { Legend, PotDiagram }
 import ../forms/join_form { JoinForm }
 import ../rules/fetching { fetch_list }
@@ -13,7 +14,7 @@ import ../rules/joins { Pair }
 import ../rules/measures { percent }
 import ../storehouse
 import ../views/conflicts { ConflictAlert }
-import ../views/join_list { JoinList, remove_join }
+import ../views/join_list { JoinList }
 import ../views/walk { FetchList }
 import ../views/labels { GroupClays, StandingBadge }
 
@@ -34,7 +35,7 @@ view Workbench(group: Group) {
   // If the vessel splits, the screen stays with the larger part.
   fn remove(pair: Pair) {
     parts = group.without(pair)
-    remove_join(pair)
+    changes.remove_join(pair)
     if parts is [one, other] {
       larger = if other.pieces.size > one.pieces.size { other } else { one }
       router.replace("/vessels/{larger.leader}")

@@ -5,7 +5,7 @@ import ../rules/groups { Conflict, Group }
 import ../rules/joins { Pair }
 import ../rules/measures { centimeters, diameter_tolerance }
 import ../storehouse
-import ./join_list { pair_text }
+import ./labels { pair_text }
 
 pub fn explain(conflict: Conflict) -> Text {
   match conflict {

@@ -1,25 +1,13 @@
 // A list of some of a group's joins, which says what removing each one would do.
 import icons { Icon }
 import widgets/toasts
+import ../changes
 import ../rules/groups { Group }
 import ../rules/joins { Certainty, Join, Pair }
-import ../storehouse
-
-pub fn pair_text(pair: Pair) -> Text {
-  fragments = storehouse.register.fragments
-  "{fragments[pair.first].number} and {fragments[pair.second].number}"
-}
-
-pub fn remove_join(pair: Pair) {
-  storehouse.change(
-    "Removed the join of {pair_text(pair)}.",
-    register => register.remove_join(pair),
-  )
-}
+import ./labels { pair_text }
 
 fn set_certainty(pair: Pair, certainty: Certainty) {
-  summary = "Marked the join of {pair_text(pair)} as {certainty.name}."
-  storehouse.change(summary, register => register.set_certainty(pair, certainty)) catch refusal {
+  changes.set_certainty(pair, certainty) catch refusal {
     toasts.show(refusal.explanation(), kind: :error)
   }
 }

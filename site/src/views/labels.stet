@@ -1,6 +1,7 @@
 // Small labels that several screens share.
 import ../rules/finds { Clay, Findspot }
 import ../rules/groups { Group, Standing }
+import ../rules/joins { Pair }
 import ../storehouse
 
 pub view ClayLabel(clay: Clay) {
@@ -29,4 +30,9 @@ pub view GroupClays(group: Group) {
 pub fn findspot_text(findspot: Findspot) -> Text {
   layer = storehouse.register.layers[findspot.layer].title()
   if findspot.square.is_empty() { layer } else { "{layer}, square {findspot.square}" }
+}
+
+pub fn pair_text(pair: Pair) -> Text {
+  fragments = storehouse.register.fragments
+  "{fragments[pair.first].number} and {fragments[pair.second].number}"
 }

@@ -1,0 +1,24 @@
+// The changes that a person can make, each with the words that report it and its undoing.
+import ./rules/finds { Id, Layer }
+import ./rules/joins { Certainty, Join, Pair }
+import ./storehouse { change }
+import ./views/labels { pair_text }
+
+pub fn add_join(join: Join) {
+  change("Joined {pair_text(join.pair)}.", it => it.add_join(join))
+}
+
+pub fn remove_join(pair: Pair) {
+  change("Removed the join of {pair_text(pair)}.", it => it.remove_join(pair))
+}
+
+pub fn set_certainty(pair: Pair, certainty: Certainty) {
+  summary = "Marked the join of {pair_text(pair)} as {certainty.name}."
+  change(summary, it => it.set_certainty(pair, certainty))
+}
+
+pub fn save_layer(id: Id?, layer: Layer) -> Id {
+  change("Saved {layer.title()}.", it => it.save_layer(id, layer))
+}
+
+pub fn remove_layer(id: Id) { change("Removed a layer.", it => it.remove_layer(id)) }

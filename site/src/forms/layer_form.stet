@@ -1,0 +1,75 @@
+import text_search
+import unicode { trim }
+import widgets/combobox { Combobox }
+import ../changes
+import ../rules/finds { Id, Layer }
+import ../storehouse
+import ./form_dialog { FormDialog, RemoveButton, existing }
+
+// Edits the layer that has this id, or else adds one.
+pub view LayerForm(id: Id? = none, on.saved: Id, on.close) {
+  var typed = existing(storehouse.register.layers, id) else Layer { dig: "", name: "" }
+  var problem: Text? = none
+  live digs = Set.of(storehouse.layers.map(((_, it)) => it.dig))
+    .filter(dig => text_search.contains(dig, @typed.dig))
+    .keys()
+
+  fn save() {
+    layer = Layer {
+      dig: trim(@typed.dig),
+      name: trim(@typed.name),
+      description: trim(@typed.description),
+    }
+
+    if layer.dig == "" or layer.name == "" {
+      @problem = "Give both the dig and the layer."
+      return
+    }
+
+    saved = changes.save_layer(id, layer) catch refusal {
+      @problem = refusal.explanation()
+      return
+    }
+
+    on.saved(saved)
+    on.close()
+  }
+
+  fn remove(known: Id) {
+    changes.remove_layer(known) catch refusal {
+      @problem = refusal.explanation()
+      return
+    }
+
+    on.close()
+  }
+
+  <FormDialog
+    title={if id is none { "Add a layer" } else { "Edit layer" }}
+    problem={@problem}
+    on.save={save()}
+    on.close={on.close()}
+  >
+    <div class="fields">
+      <label>
+        "Dig"
+        <Combobox
+          aria-label="Dig"
+          text={@typed.dig}
+          options={@digs}
+          no_options=""
+          on.input={@typed.dig = value}
+          on.pick={@typed.dig = value}
+        >
+          view row(dig) { {dig} }
+        </Combobox>
+      </label>
+      <label>"Layer name or number" <input value={edit @typed.name}/></label>
+    </div>
+    <label>"Description (optional)" <input value={edit @typed.description}/></label>
+    view buttons() {
+      if id is some(known) { <RemoveButton on.click={remove(known)}/> }
+      <button class="primary">"Save layer"</button>
+    }
+  </FormDialog>
+}

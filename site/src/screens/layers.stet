@@ -1,0 +1,118 @@
+// Each layer's minimum vessel count, which opens to show its working.
+import icons { Icon }
+import unicode { name_key }
+import ../app { Frame }
+import ../forms/layer_form { LayerForm }
+import ../rules/finds { Id }
+import ../rules/lots { lots_from }
+import ../rules/minimum { Line, working_for }
+import ../storehouse
+import ../views/working { Working }
+
+view Layers() at "/layers" in Frame {
+  var is_adding = false
+  live digs = storehouse.layers.group_by(((_, layer)) => name_key(layer.dig))
+
+  <title>"Layers · Pottery Fragment Register"</title>
+  <header>
+    <hgroup>
+      <h1>"Layers"</h1>
+      <p>"How many pots each layer held, at least. Open one to see the working."</p>
+    </hgroup>
+    <button class="primary screen-only" on.click={@is_adding = true}>
+      <Icon name={icons.plus}/>"Add a layer"
+    </button>
+  </header>
+  if @is_adding { <LayerForm on.close={@is_adding = false}/> }
+  for dig, layers in @digs key dig {
+    <div class="dig">
+      <h2>{layers[0].1.dig}</h2>
+      for (id, layer) in layers key id {
+        <Stratum layer={id} title="Layer {layer.name}" description={layer.description}/>
+      }
+    </div>
+  }
+  if @digs.is_empty() {
+    <p class="empty">"There are no layers yet."</p>
+  } else {
+    <div class="dig">
+      <h2>"All digs"</h2>
+      <Stratum
+        layer={none}
+        title="Whole storehouse"
+        description="A pot in several layers counts once"
+      />
+    </div>
+  }
+  <Method/>
+}
+
+// One layer, or with none, all of them together.
+view Stratum(layer: Id?, title: Str, description: Str) {
+  var is_open = false
+  var is_editing = false
+  live lots = lots_from(storehouse.groups, layer)
+  live lines = working_for(@lots).sorted_by(line => line.band.clay)
+  live pots = @lines.sum(line => line.pots)
+  live fragments =
+    storehouse.register.fragments.count((_, it) => layer is none or it.findspot.layer == layer)
+
+  <div class="stratum">
+    <button class="plain" aria-expanded={@is_open} on.click={@is_open = not @is_open}>
+      <Icon name={if @is_open { icons.chevron_down } else { icons.chevron_right }}/>
+      <span class="name"><b>{title}</b><small>{description}</small></span>
+      <PotRow lines={@lines}/>
+      <span class="tally">
+        <b class="count">{@pots.with_noun("pot", "pots")}</b>
+        <small class="fragments">"from {@fragments.with_noun("fragment", "fragments")}"</small>
+      </span>
+    </button>
+    if @is_open {
+      <div class="stack working">
+        <Working lines={@lines} lots={@lots}/>
+        if layer is not none {
+          <p class="screen-only">
+            <button class="small" on.click={@is_editing = true}>"Edit this layer"</button>
+          </p>
+        }
+      </div>
+    }
+    if @is_editing { <LayerForm id={layer} on.close={@is_editing = false}/> }
+  </div>
+}
+
+const most_pots_drawn = 40
+
+view PotRow(lines: [Line]) {
+  clays = lines.flat_map(line => List.filled(line.pots, line.band.clay))
+
+  <span class="pots" aria-hidden="true">
+    for at, clay in clays[..min(clays.size, most_pots_drawn)] key at {
+      <svg viewBox="0 0 24 28" style.color={storehouse.register.clays[clay].tint.color}>
+        <path d="M7 2h10l-1.5 3.5C20 7 22 10 22 14c0 5-4 9-6.5 12h-7C6 23 2 19 2 14c0-4 2-7 6.5-8.5z"/>
+        <path d="M8.5 5.5h7M2.5 11h19"/>
+      </svg>
+    }
+    if clays.size > most_pots_drawn { <small>"and {clays.size - most_pots_drawn} more"</small> }
+  </span>
+}
+
+view Method() {
+  <section>
+    <h2>"How the pots are counted"</h2>
+    <div class="columns">
+      <p>
+        <b>"Different pots. "</b>
+        "Pieces of different clays can't be one pot, and nor can rims that measure more than 2 cm apart."
+      </p>
+      <p>
+        <b>"Too much rim. "</b>
+        "Rims that are alike need a pot for each circle that they begin, so 130% is two pots. Two vessels that each have over half a rim are two pots."
+      </p>
+      <p>
+        <b>"Joins. "</b>
+        "A vessel counts in each layer that has a piece of it, with its whole rim. Probable joins are taken as right. An impossible group's pieces count singly."
+      </p>
+    </div>
+  </section>
+}

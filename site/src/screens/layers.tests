@@ -1,0 +1,52 @@
+import test_tabs { css, role }
+import ../helpers { open_sample, open_with }
+import ../rules/fixtures { piece, register_of, rim }
+
+with test_tabs
+
+test "each layer has its count, and the whole storehouse counts a shared pot once" {
+  tab = open_sample("/layers")
+  expect tab.texts(css(".dig h2, .name b"))
+    == ["Ditch", "Layer 1", "Hill", "Layer 2", "Layer 10", "All digs", "Whole storehouse"]
+  expect tab.texts(css(".count")) == ["3 pots", "3 pots", "2 pots", "5 pots"]
+  expect tab.texts(css(".fragments")) == [3, 5, 3, 11].map(count => "from {count} fragments")
+  expect tab.count(css(".pots svg")) == 13
+}
+
+test "a layer's working names its evidence" {
+  tab = open_sample("/layers")
+  tab.click(css(".name b", text: "Layer 2"))
+  expect tab.texts(css("td")) == [
+    "Red", "20–21 cm", "Vessel A1 (62.5%), Vessel B1 (45%)", "107.5% of a rim", "2",
+    "Gray", "Unknown", "L2", "This clay is present", "1",
+  ]
+}
+
+test "the working says when large rims decide the count, and what was left out" {
+  tab = open_with(register_of(List.filled(3, piece(rim(20, 60))) + [piece(:body)]), "/layers")
+  tab.click(css(".name b", text: "Layer 1"))
+  expect tab.is_visible("3 have over half a rim each")
+  expect tab.is_visible("1 other piece or vessel doesn't raise the count.")
+}
+
+test "a layer is added, renamed and removed, but not while it has fragments" {
+  tab = open_sample("/layers")
+  tab.click("Add a layer")
+  tab.type("Dig", "Hill")
+  tab.press_in("Layer name or number", "enter")
+  expect tab.texts(role(:alert)) == ["Give both the dig and the layer."]
+  tab.type("Layer name or number", " 3 ")
+  tab.click("Save layer")
+  tab.click(css(".name b", text: "Layer 3"))
+  tab.click("Edit this layer")
+  tab.type("Layer name or number", "4")
+  tab.click("Save layer")
+  expect tab.texts(css(".name b"))[1..4] == ["Layer 2", "Layer 4", "Layer 10"]
+  tab.click("Edit this layer")
+  tab.click("Remove")
+  expect tab.count(css(".stratum")) == 4
+  tab.click(css(".name b", text: "Layer 2"))
+  tab.click("Edit this layer")
+  tab.click("Remove")
+  expect tab.texts(role(:alert)) == ["It can't be removed while fragments are recorded under it."]
+}
