@@ -5,6 +5,7 @@ import router
 import widgets/shortcuts { Command }
 import widgets/toasts { ToastList }
 import widgets/tooltips { Tooltips }
+import ./screens/boxes
 import ./screens/layers
 import ./screens/vessel
 import ./screens/vessels
@@ -40,6 +41,9 @@ pub view Frame(children: view()) {
         </a>
         <a href="/layers" aria-current={if @section == "layers" { "page" }}>
           <Icon name={icons.layers}/>"Layers"
+        </a>
+        <a href="/boxes" aria-current={if @section == "boxes" { "page" }}>
+          <Icon name={icons.archive}/>"Boxes"
         </a>
       </nav>
       <div class="row tight screen-only">

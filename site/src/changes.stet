@@ -1,5 +1,5 @@
 // The changes that a person can make, each with the words that report it and its undoing.
-import ./rules/finds { Id, Layer }
+import ./rules/finds { Id, Layer, StorageBox }
 import ./rules/joins { Certainty, Join, Pair }
 import ./storehouse { change }
 import ./views/labels { pair_text }
@@ -22,3 +22,9 @@ pub fn save_layer(id: Id?, layer: Layer) -> Id {
 }
 
 pub fn remove_layer(id: Id) { change("Removed a layer.", it => it.remove_layer(id)) }
+
+pub fn save_box(id: Id?, box: StorageBox) -> Id {
+  change("Saved box {box.label}.", it => it.save_box(id, box))
+}
+
+pub fn remove_box(id: Id) { change("Removed a box.", it => it.remove_box(id)) }

@@ -29,6 +29,7 @@ var last_summary = ""
 pub live register = @saved.value.register
 pub live groups = groups_in(@register)
 pub live layers = @register.layers.map((id, it) => (id, it)).sorted_by(((_, it)) => it.order())
+pub live boxes = @register.boxes.map((id, it) => (id, it)).sorted_by(((_, it)) => it.order())
 pub live can_undo = @history.can_undo()
 pub live can_redo = @history.can_redo()
 
