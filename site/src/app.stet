@@ -6,6 +6,7 @@ import widgets/shortcuts { Command }
 import widgets/toasts { ToastList }
 import widgets/tooltips { Tooltips }
 import ./screens/boxes
+import ./screens/fragments
 import ./screens/layers
 import ./screens/vessel
 import ./screens/vessels
@@ -38,6 +39,9 @@ pub view Frame(children: view()) {
       <nav>
         <a href="/" aria-current={if @section == "vessels" { "page" }}>
           <Icon name={icons.amphora}/>"Vessels"
+        </a>
+        <a href="/fragments" aria-current={if @section == "fragments" { "page" }}>
+          <Icon name={icons.puzzle}/>"Fragments"
         </a>
         <a href="/layers" aria-current={if @section == "layers" { "page" }}>
           <Icon name={icons.layers}/>"Layers"

@@ -25,16 +25,18 @@ test "a join closes a rim, and its pieces keep their findspots and boxes" {
 }
 
 test "a join that can't be made says why, and can't be saved" {
-  (first, second, reason) = each(
+  attempts = [
     ("A4", "B2", "The vessel with A1 would have 107.5% of a rim, which is over a full circle."),
     ("A2", "A1", "Those two fragments are already joined."),
     ("A1", "a1", "A fragment can't join itself."),
     ("A1", "Z9", "No fragment has the number Z9."),
     ("A1", "", "Choose two fragments to see what they would make."),
-  )
+  ]
   tab = open_sample("/")
   tab.click("Record a join")
-  expect propose(tab, first, second) == [reason] and tab.is_disabled("Save join")
+  for (first, second, reason) in attempts {
+    expect propose(tab, first, second) == [reason] and tab.is_disabled("Save join")
+  }
 }
 
 test "a join of two clays is warned about, and flagged once it's saved" {

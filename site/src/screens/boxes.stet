@@ -5,6 +5,7 @@ import ../app { Frame }
 import ../forms/box_form { BoxForm }
 import ../rules/finds { Fragment, Id, StorageBox }
 import ../storehouse
+import ./fragments { address_of_box }
 
 view Boxes() at "/boxes" in Frame {
   var is_adding = false
@@ -55,7 +56,7 @@ view Carton(box: StorageBox, contents: [Fragment], on.open) {
     </div>
     <div class="ticket">
       <div>
-        <b>"Box {box.label}"</b>
+        <b><a href={address_of_box(box.label)}>"Box {box.label}"</a></b>
         <small>{contents.size.with_noun("fragment", "fragments")}</small>
       </div>
       <button

@@ -1,0 +1,111 @@
+// Every fragment, in a table whose search, filters and order are kept in the address.
+import fields
+import extra/data_table { Column, DataTable, Query, column }
+import ../app { Frame }
+import ../rules/finds { Clay, Fragment, Id }
+import ../rules/groups { Group }
+import ../storehouse
+import ../views/labels { ClayLabel }
+import ../rules/parts { kind_of }
+
+type Tenths = Decimal(1)
+
+data Row is fields.Fields {
+  id: Id,
+  number: Text,
+  part: Text,
+  diameter: Tenths?,
+  share: Tenths?,
+  clay: Text,
+  clay_id: Id,
+  layer: Text,
+  square: Text,
+  box: Text,
+  vessel: Text,
+  standing: Text,
+  note: Text,
+}
+
+const columns: List<Column> = [
+  column("number", "Number", also_shows: ["note"]),
+  column("part", "Part", filter: true),
+  column("diameter", "Ø cm"),
+  column("share", "Rim %"),
+  column("clay", "Clay", filter: true),
+  column("layer", "Layer", filter: true),
+  column("square", "Square"),
+  column("box", "Box", filter: true),
+  column("vessel", "Vessel"),
+  column("standing", "Standing", filter: true),
+]
+
+// The address of the table with just one box's fragments.
+pub fn address_of_box(label: Str) -> Href {
+  "/fragments?filter={Query {}.with_filter_value("box", label).filter}"
+}
+
+fn rows_for(group: Group) -> List<Row> {
+  register = storehouse.register
+  vessel = if group.is_loose() { "" } else { group.title() }
+  standing = group.standing()
+  group.pieces.map(it => Row {
+    id: it.id,
+    number: it.number,
+    part: kind_of(it.part).label,
+    diameter: it.diameter().map(tenths => Tenths.units(tenths)),
+    share: if it.part is :rim(rim) { Tenths.units(rim.share) } else { none },
+    clay: register.clays[it.clay].name,
+    clay_id: it.clay,
+    layer: register.layers[it.findspot.layer].title(),
+    square: it.findspot.square,
+    box: register.boxes[it.home_box].label,
+    vessel,
+    standing: standing.label,
+    note: it.note,
+  })
+}
+
+view Fragments(
+  edit search: Text = "",
+  edit filter: Text = "",
+  edit sort: Text = "",
+  edit page: Int = 1,
+  edit page_size: Int = 25,
+) at "/fragments" in Frame {
+  live rows = storehouse.groups.flat_map(group => rows_for(group))
+  live query = Query {
+    search: @search,
+    filter: @filter,
+    sort: @sort,
+    page: @page,
+    page_size: @page_size,
+  }
+
+  live table = data_table.table(
+    @rows,
+    row => "{row.id}",
+    columns,
+    @query,
+    default_sort: "number",
+    on.query: (@search, @filter, @sort, @page, @page_size) = value.parts(),
+  )
+
+  <title>"Fragments · Pottery Fragment Register"</title>
+  <header>
+    <hgroup>
+      <h1>"Fragments"</h1>
+      <p>"Every piece, with where it was found and where it's kept."</p>
+    </hgroup>
+  </header>
+  <DataTable table={@table} label="Fragments" empty="There are no fragments yet.">
+    view cell(row, field) {
+      match field {
+        "clay" => if storehouse.register.clays.get(row.clay_id) is some(clay) {
+          <ClayLabel clay={clay}/>
+        }
+        "vessel" => if row.vessel != "" { <a href="/vessels/{row.id}">{row.vessel}</a> }
+        else => "{@table.cell_text(row, field)}"
+      }
+    }
+  </DataTable>
+}

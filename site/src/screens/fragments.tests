@@ -1,0 +1,17 @@
+import test_tabs { css }
+import ../helpers { open_sample }
+
+with test_tabs
+
+test "a fragment's row has what was recorded, and its vessel" {
+  tab = open_sample("/fragments?search=painted")
+  expect tab.texts(css("td"))
+    == ["A1", "Rim", "20.0", "25.0", "Red", "Hill, layer 2", "C4", "1", "Vessel A1", "Probable"]
+}
+
+test "a box opens to the fragments that are kept in it" {
+  tab = open_sample("/boxes")
+  tab.click("Box 2")
+  expect tab.texts(css("td:first-child")) == ["A2", "C1", "L2"]
+  expect tab.texts(css("td:last-child")) == ["Probable", "Impossible", "Loose"]
+}
