@@ -1,5 +1,5 @@
 // The changes that a person can make, each with the words that report it and its undoing.
-import ./rules/finds { Id, Layer, StorageBox }
+import ./rules/finds { Clay, Fragment, Id, Layer, StorageBox }
 import ./rules/joins { Certainty, Join, Pair }
 import ./storehouse { change }
 import ./views/labels { pair_text }
@@ -28,3 +28,13 @@ pub fn save_box(id: Id?, box: StorageBox) -> Id {
 }
 
 pub fn remove_box(id: Id) { change("Removed a box.", it => it.remove_box(id)) }
+
+pub fn save_clay(id: Id?, clay: Clay) -> Id {
+  change("Saved {clay.name}.", it => it.save_clay(id, clay))
+}
+
+pub fn remove_clay(id: Id) { change("Removed a clay.", it => it.remove_clay(id)) }
+
+pub fn save_fragment(id: Id?, fragment: Fragment) -> Id {
+  change("Saved fragment {fragment.number}.", it => it.save_fragment(id, fragment))
+}

@@ -30,6 +30,7 @@ pub live register = @saved.value.register
 pub live groups = groups_in(@register)
 pub live layers = @register.layers.map((id, it) => (id, it)).sorted_by(((_, it)) => it.order())
 pub live boxes = @register.boxes.map((id, it) => (id, it)).sorted_by(((_, it)) => it.order())
+pub live clays = @register.clays.map((id, it) => (id, it))
 pub live can_undo = @history.can_undo()
 pub live can_redo = @history.can_redo()
 

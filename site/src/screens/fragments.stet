@@ -1,7 +1,11 @@
 // Every fragment, in a table whose search, filters and order are kept in the address.
 import fields
+import icons { Icon }
 import extra/data_table { Column, DataTable, Query, column }
+import widgets/menus { Menu, MenuItem }
 import ../app { Frame }
+import ../forms/clay_form { ClayForm }
+import ../forms/fragment_form { FragmentForm }
 import ../rules/finds { Clay, Fragment, Id }
 import ../rules/groups { Group }
 import ../storehouse
@@ -72,6 +76,7 @@ view Fragments(
   edit page: Int = 1,
   edit page_size: Int = 25,
 ) at "/fragments" in Frame {
+  var is_adding = false
   live rows = storehouse.groups.flat_map(group => rows_for(group))
   live query = Query {
     search: @search,
@@ -96,7 +101,12 @@ view Fragments(
       <h1>"Fragments"</h1>
       <p>"Every piece, with where it was found and where it's kept."</p>
     </hgroup>
+    <ClayMenu/>
+    <button class="primary screen-only" on.click={@is_adding = true}>
+      <Icon name={icons.plus}/>"Add a fragment"
+    </button>
   </header>
+  if @is_adding { <FragmentForm on.close={@is_adding = false}/> }
   <DataTable table={@table} label="Fragments" empty="There are no fragments yet.">
     view cell(row, field) {
       match field {
@@ -108,4 +118,18 @@ view Fragments(
       }
     }
   </DataTable>
+}
+
+view ClayMenu() {
+  var is_open = false
+  var chosen: Id? = none
+
+  <Menu>
+    view label() { "Clay types" <Icon name={icons.chevron_down}/> }
+    for (id, clay) in storehouse.clays key id {
+      <MenuItem on.click={(@is_open, @chosen) = (true, id)}><ClayLabel clay={clay}/></MenuItem>
+    }
+    <MenuItem on.click={(@is_open, @chosen) = (true, none)}>"Add a clay…"</MenuItem>
+  </Menu>
+  if @is_open { <ClayForm id={@chosen} on.close={@is_open = false}/> }
 }

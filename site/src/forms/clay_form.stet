@@ -1,0 +1,66 @@
+import unicode { trim }
+import ../changes
+import ../rules/finds { Clay, Id, Tint }
+import ../storehouse
+import ../views/labels { ClayLabel }
+import ./form_dialog { FormDialog, RemoveButton, existing }
+
+// Edits the clay that has this id, or else adds one.
+pub view ClayForm(id: Id? = none, on.saved: Id, on.close) {
+  var typed = existing(storehouse.register.clays, id) else Clay { name: "", tint: :red }
+  var problem: Text? = none
+
+  fn save() {
+    clay = Clay { name: trim(@typed.name), tint: @typed.tint }
+    if clay.name == "" {
+      @problem = "Give the clay a name."
+      return
+    }
+
+    saved = changes.save_clay(id, clay) catch refusal {
+      @problem = refusal.explanation()
+      return
+    }
+
+    on.saved(saved)
+    on.close()
+  }
+
+  fn remove(known: Id) {
+    changes.remove_clay(known) catch refusal {
+      @problem = refusal.explanation()
+      return
+    }
+
+    on.close()
+  }
+
+  <FormDialog
+    title={if id is none { "Add a clay" } else { "Edit clay" }}
+    problem={@problem}
+    on.save={save()}
+    on.close={on.close()}
+  >
+    <label>"Name" <input value={edit @typed.name}/></label>
+    <fieldset>
+      <legend>"Color in drawings"</legend>
+      <div class="fields">
+        for tint in Tint.all {
+          <label>
+            <input
+              type="radio"
+              name="tint"
+              checked={@typed.tint == tint}
+              on.change={@typed.tint = tint}
+            />
+            <ClayLabel clay={Clay { name: tint.label, tint }}/>
+          </label>
+        }
+      </div>
+    </fieldset>
+    view buttons() {
+      if id is some(known) { <RemoveButton on.click={remove(known)}/> }
+      <button class="primary">"Save clay"</button>
+    }
+  </FormDialog>
+}

@@ -1,0 +1,135 @@
+import icons { Icon }
+import ../changes
+import ../rules/entry { Entry }
+import ../rules/finds { Id }
+import ../rules/parts { PartKind, TypedPart }
+import ../storehouse
+import ./box_form { BoxForm }
+import ./clay_form { ClayForm }
+import ./form_dialog { FormDialog, existing }
+import ./layer_form { LayerForm }
+
+type Extra = clay | layer | box
+
+// Corrects the fragment that has this id, or else adds one.
+pub view FragmentForm(id: Id? = none, on.close) {
+  var typed = existing(storehouse.register.fragments, id).map(it => Entry.of(it)) else Entry {}
+  var problem: Text? = none
+  var adding: Extra? = none
+  live clays = storehouse.clays.map(((clay, it)) => (clay, it.name))
+  live layers = storehouse.layers.map(((layer, it)) => (layer, it.title()))
+  live boxes = storehouse.boxes
+    .sorted_by(((_, it)) => it.order().2)
+    .map(((box, it)) => (box, "Box {it.label}"))
+
+  fn save() -> Bool {
+    fragment = @typed.read() catch unfinished {
+      @problem = unfinished.advice
+      return false
+    }
+
+    @problem = none
+    _ = changes.save_fragment(id, fragment) catch refusal { @problem = refusal.explanation() }
+    @problem is none
+  }
+
+  fn save_and_go_on() {
+    if not save() { return }
+    @typed = @typed.next()
+    Window.focus("fragment-number")
+  }
+
+  <FormDialog
+    title={if id is none { "Add a fragment" } else { "Edit fragment" }}
+    problem={@problem}
+    on.save={if save() { on.close() }}
+    on.close={on.close()}
+  >
+    <label>
+      "Fragment number" <input id="fragment-number" autocomplete="off" value={edit @typed.number}/>
+    </label>
+    <PartFields part={edit @typed.part}/>
+    <div class="fields">
+      <Choice
+        label="Clay type"
+        options={@clays}
+        chosen={edit @typed.clay}
+        on.add={@adding = :clay}
+      />
+      <Choice
+        label="Home box"
+        options={@boxes}
+        chosen={edit @typed.home_box}
+        on.add={@adding = :box}
+      />
+    </div>
+    <div class="fields">
+      <Choice
+        label="Find layer"
+        options={@layers}
+        chosen={edit @typed.layer}
+        on.add={@adding = :layer}
+      />
+      <label>"Grid square (optional)" <input value={edit @typed.square}/></label>
+    </div>
+    <label>"Note (optional)" <textarea value={edit @typed.note}></textarea></label>
+    view buttons() {
+      if id is none {
+        <button type="button" on.click={save_and_go_on()}>"Save and add another"</button>
+      }
+      <button class="primary">"Save fragment"</button>
+    }
+  </FormDialog>
+  match @adding {
+    some(:clay) => <ClayForm on.saved={@typed.clay = value} on.close={@adding = none}/>
+    some(:layer) => <LayerForm on.saved={@typed.layer = value} on.close={@adding = none}/>
+    some(:box) => <BoxForm on.saved={@typed.home_box = value} on.close={@adding = none}/>
+    none => {}
+  }
+}
+
+view PartFields(edit part: TypedPart) {
+  <fieldset>
+    <legend>"Part of the pot"</legend>
+    <div class="row">
+      for kind in PartKind.all {
+        <label>
+          <input
+            type="radio"
+            name="part"
+            checked={@part.kind == kind}
+            on.change={@part.kind = kind}
+          />
+          {kind.label}
+        </label>
+      }
+    </div>
+  </fieldset>
+  if @part.kind == :rim {
+    <div class="fields">
+      <label>"Rim diameter in cm" <input inputmode="decimal" value={edit @part.diameter}/></label>
+      <label>"Share of the rim in %" <input inputmode="decimal" value={edit @part.share}/></label>
+    </div>
+  } else if @part.kind == :chip {
+    <p class="muted">"A chip is a piece of rim that's too small to measure."</p>
+  }
+}
+
+// A select with a button beside it, which adds an option without losing what's in the form.
+view Choice(label: Str, options: [(Id, Text)], edit chosen: Id?, on.add) {
+  <div class="choice">
+    <label>
+      {label}
+      <select value={edit @chosen}>
+        <option value="">
+          if options.is_empty() { "None yet. Add one with +" } else { "Choose…" }
+        </option>
+        for (id, name) in options key id { <option value="{id}">{name}</option> }
+      </select>
+    </label>
+    tip = "New {label.lower_ascii()}"
+    <button type="button" class="icon" aria-label={tip} data-tip={tip} on.click={on.add()}>
+      <Icon name={icons.plus}/>
+    </button>
+  </div>
+}

@@ -1,0 +1,79 @@
+import test_tabs { BrowserTab, css, role }
+import ../helpers { open_sample, open_with }
+import ../rules/register { Register }
+
+with test_tabs
+
+fn fill(tab: BrowserTab, entries: [(Str, Str)]) {
+  for (label, text) in entries { tab.type(label, text) }
+}
+
+test "the first fragment is recorded with its new clay, box and layer" {
+  tab = open_with(Register(), "/fragments")
+  tab.click("Add a fragment")
+  fill(tab, [
+    ("Fragment number", " N1 "),
+    ("Rim diameter in cm", "18,5"),
+    ("Share of the rim in %", "7.5"),
+  ])
+  tab.click("New clay type")
+  tab.type("Name", "Sandy")
+  tab.click("Save clay")
+  tab.click("New home box")
+  fill(tab, [("Box label", "8"), ("Rack", "A"), ("Shelf", "1")])
+  tab.click("Save box")
+  tab.click("New find layer")
+  fill(tab, [("Dig", "Hill"), ("Layer name or number", "4")])
+  tab.click("Save layer")
+  tab.type("Grid square (optional)", "B2")
+  tab.click("Save fragment")
+  expect tab.texts(css("td"))[..8]
+    == ["N1", "Rim", "18.5", "7.5", "Sandy", "Hill, layer 4", "B2", "8"]
+}
+
+test "a form that's half filled in says what it still needs" {
+  tab = open_sample("/fragments")
+  tab.click("Add a fragment")
+  steps = [
+    ("Note (optional)", "Burnt", "Give the number"),
+    ("Fragment number", "a1", "Give the rim's diameter"),
+    ("Rim diameter in cm", "20", "Give the share"),
+    ("Share of the rim in %", "101", "Give the share"),
+    ("Share of the rim in %", "10", "Choose its clay"),
+    ("Clay type", "Gray", "Choose the layer"),
+    ("Find layer", "Hill, layer 2", "Choose the box"),
+    ("Home box", "Box 2", "a1 is already in the register"),
+  ]
+  for (label, text, advice) in steps {
+    tab.type(label, text)
+    tab.click("Save fragment")
+    expect tab.has_text(role(:alert), advice)
+  }
+
+  tab.click("Close")
+  expect tab.count(css("tbody tr")) == 11
+}
+
+test "adding another keeps the place and counts on, and a second press saves no copy" {
+  tab = open_sample("/fragments")
+  tab.click("Add a fragment")
+  fill(tab, [
+    ("Fragment number", "N09"), ("Clay type", "Red"), ("Find layer", "Hill, layer 2"),
+    ("Home box", "Box 2"),
+  ])
+  tab.click(role(:radio, "Body"))
+  tab.click("Save and add another")
+  expect tab.value("Fragment number") == "N10" and tab.value("Home box") == "2"
+  tab.click("Save and add another")
+  tab.press("escape")
+  expect tab.count(css("tbody tr")) == 12
+}
+
+test "renaming a clay renames it on every fragment" {
+  tab = open_sample("/fragments")
+  tab.click("Clay types")
+  tab.click(role(:menuitem, "Gray"))
+  tab.type("Name", "Ashen")
+  tab.click("Save clay")
+  expect tab.count(css("td .clay", text: "Ashen")) == 3
+}
