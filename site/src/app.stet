@@ -2,10 +2,12 @@
 import calls { CallError }
 import icons { Icon }
 import router
+import widgets/dialog { ConfirmDialog }
 import widgets/shortcuts { Command }
 import widgets/toasts { ToastList }
 import widgets/tooltips { Tooltips }
 import ./screens/boxes
+import ./screens/fragment
 import ./screens/fragments
 import ./screens/layers
 import ./screens/vessel
@@ -72,6 +74,7 @@ pub view Frame(children: view()) {
       </div>
     </header>
     <main class="flow">children()</main>
+    <ConfirmDialog/>
     <ToastList/>
     <Tooltips/>
   </div>

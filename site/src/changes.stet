@@ -38,3 +38,7 @@ pub fn remove_clay(id: Id) { change("Removed a clay.", it => it.remove_clay(id))
 pub fn save_fragment(id: Id?, fragment: Fragment) -> Id {
   change("Saved fragment {fragment.number}.", it => it.save_fragment(id, fragment))
 }
+
+pub fn remove_fragment(fragment: Fragment) {
+  change("Removed fragment {fragment.number}.", it => it.remove_fragment(fragment.id))
+}

@@ -15,6 +15,7 @@
 .shade-2 { --shade: 86% }
 .sherd.rim { fill: color-mix(in oklab, currentColor 86%, light-dark(black, white)) }
 .sherd.pointed-at { fill: color-mix(in oklab, currentColor 55%, #ffe9a8) }
+.sherd.faded { opacity: 0.25 }
 
 .join { stroke: var(--ink); stroke-width: 1.3; pointer-events: none }
 .join.probable { stroke-dasharray: 3.5 3 }

@@ -6,11 +6,13 @@ import ../rules/parts { describe }
 import ../storehouse
 import ./plan { Sherd, lay_out, rim_radius, wall_radius }
 
-pub view PotSketch(group: Group) {
+pub view PotSketch(group: Group, singled_out: Id? = none) {
   live sherds = lay_out(group)
 
   <Tray group={group}>
-    for id, sherd in @sherds key id { <SherdShape sherd={sherd}/> }
+    for id, sherd in @sherds key id {
+      <SherdShape sherd={sherd} class.faded={singled_out is some(chosen) and chosen != id}/>
+    }
     <WheelMarks/>
   </Tray>
 }

@@ -113,6 +113,11 @@ pub fn Group.suspect_joins(self) -> List<Join> {
   })
 }
 
+pub fn Group.could_merge_with(self, other: Group) -> Bool {
+  merged = Group { leader: @leader, pieces: @pieces + other.pieces, joins: [] }
+  merged.rim_total() <= full_circle and merged.conflicts().is_empty()
+}
+
 pub table Standing | label: Str {
   impossible       | "Impossible"
   certain          | "Certain"

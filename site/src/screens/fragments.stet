@@ -110,6 +110,7 @@ view Fragments(
   <DataTable table={@table} label="Fragments" empty="There are no fragments yet.">
     view cell(row, field) {
       match field {
+        "number" => <a href="/fragments/{row.id}">{row.number}</a>
         "clay" => if storehouse.register.clays.get(row.clay_id) is some(clay) {
           <ClayLabel clay={clay}/>
         }

@@ -1,5 +1,6 @@
 // A vessel's pieces in shelf order, to tick off on the way round the store.
 import icons { Icon }
+import json { Json }
 import storage
 import ../rules/fetching { Pick }
 import ../rules/finds { Fragment, Id }
@@ -8,19 +9,25 @@ import ./labels { findspot_text }
 
 // The numbers of the pieces that have been fetched. They're kept apart from the register, since a
 // piece that's out on the table still has the same home box.
-live fetched = storage.slot("fetched", Set<Text>())
+data Fetched is Json { numbers: Set<Text> = Set() }
+
+live fetched = storage.slot("fetched", Fetched {})
 
 fn mark(numbers: [Text], is_fetched: Bool) {
   @fetched.change(ticked => {
     for number in numbers {
-      if is_fetched { _ = ticked.add(number) } else { _ = ticked.swap_remove(number) }
+      if is_fetched {
+        _ = ticked.numbers.add(number)
+      } else {
+        _ = ticked.numbers.swap_remove(number)
+      }
     }
   })
 }
 
 pub view FetchList(picks: [Pick], edit pointed_at: Id?) {
   live numbers = picks.map(it => it.piece.number)
-  live fetched_count = @numbers.count(number => @fetched.value.has(number))
+  live fetched_count = @numbers.count(number => @fetched.value.numbers.has(number))
   live stops = List.filled_by(picks.size, at => at).group_by(at => picks[at].piece.home_box)
 
   <div class="row screen-only">
@@ -54,13 +61,15 @@ view PickRow(piece: Fragment, marker: Int, edit pointed_at: Id?) {
   >
     <span class="marker">{marker}</span>
     <div>
-      <p class="what"><b>{piece.number}</b>" {describe(piece.part)}"</p>
+      <p class="what">
+        <b><a href="/fragments/{piece.id}">{piece.number}</a></b>" {describe(piece.part)}"
+      </p>
       <small class="findspot muted">{findspot_text(piece.findspot)}</small>
     </div>
     <input
       type="checkbox"
       aria-label="Fetched {piece.number}"
-      checked={@fetched.value.has(piece.number)}
+      checked={@fetched.value.numbers.has(piece.number)}
       on.change={mark([piece.number], checked)}
     />
   </li>

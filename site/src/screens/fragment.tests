@@ -1,0 +1,65 @@
+import test_tabs { css, open_tab, role }
+import ../helpers { open_sample }
+
+with test_tabs
+
+test "joining and unjoining a suggested piece leaves the fragment's record as it was" {
+  tab = open_sample("/fragments")
+  tab.click("L1")
+  record: List<Text> = ["Rim, 37.5% of Ø 20 cm", "Red", "Hill, layer 10", "Box 3 · Rack A, shelf 2"]
+  expect tab.texts(css(".record dd")) == record
+  expect tab.texts(css(".suggestions a")) == ["A1", "A2", "B1", "A3", "A4", "B2"]
+  tab.click("Join to B1")
+  tab.click("Save join")
+  expect tab.is_visible("Vessel B1") and tab.texts(css(".record dd")) == record
+  expect tab.count(css(".sherd.faded")) == 2
+  tab.click("Remove the join of B1 and L1")
+  expect tab.is_visible("Loose") and tab.texts(css(".record dd")) == record
+}
+
+test "a corrected share may close the rim, but not pass it" {
+  tab = open_sample("/vessels/1")
+  tab.click("A1")
+  tab.click("Edit")
+  tab.type("Share of the rim in %", "62.6")
+  tab.click("Save fragment")
+  expect tab.has_text(role(:alert), "would have 100.1% of a rim")
+  tab.type("Share of the rim in %", "62.5")
+  tab.click("Save fragment")
+  expect tab.texts(css(".record dd")) == [
+    "Rim, 62.5% of Ø 20 cm",
+    "Red",
+    "Hill, layer 2, square C4",
+    "Box 1 · Rack B, shelf 1",
+    "Painted",
+  ]
+}
+
+test "correcting a diameter turns an impossible group into a vessel" {
+  tab = open_sample("/fragments/8")
+  expect tab.is_visible("Group C1")
+  tab.click("Edit")
+  tab.type("Rim diameter in cm", "13")
+  tab.click("Save fragment")
+  expect tab.is_visible("Vessel C1") and tab.count(css(".conflict")) == 0
+}
+
+test "a removed fragment takes its joins, and Undo brings them all back" {
+  tab = open_sample("/fragments/3")
+  tab.click("Remove")
+  expect tab.is_visible("Its 3 joins will go with it.")
+  tab.click("Remove it")
+  tab.click("Vessels")
+  expect tab.texts(css(".stats dd"))[..2] == ["10", "4"]
+  tab.click("Undo")
+  expect tab.is_visible("4 pieces in 3 boxes")
+}
+
+test "a correction doesn't bring back a fragment that another tab has removed" {
+  first = open_sample("/fragments/3")
+  first.click("Edit")
+  second = open_tab("/fragments/3")
+  second.click("Remove")
+  second.click("Remove it")
+  expect first.is_visible("There's no such fragment") and first.count(role(:dialog)) == 0
+}
