@@ -7,12 +7,14 @@ import widgets/shortcuts { Command }
 import widgets/toasts { ToastList }
 import widgets/tooltips { Tooltips }
 import ./screens/boxes
+import ./screens/files
 import ./screens/fragment
 import ./screens/fragments
 import ./screens/layers
 import ./screens/vessel
 import ./screens/vessels
 import ./storehouse
+import ./views/banners { StorageWarnings }
 
 type Action = undo | redo
 
@@ -51,6 +53,9 @@ pub view Frame(children: view()) {
         <a href="/boxes" aria-current={if @section == "boxes" { "page" }}>
           <Icon name={icons.archive}/>"Boxes"
         </a>
+        <a href="/files" aria-current={if @section == "files" { "page" }}>
+          <Icon name={icons.folder_open}/>"Files"
+        </a>
       </nav>
       <div class="row tight screen-only">
         <button
@@ -73,7 +78,10 @@ pub view Frame(children: view()) {
         </button>
       </div>
     </header>
-    <main class="flow">children()</main>
+    <main class="flow">
+      <StorageWarnings/>
+      children()
+    </main>
     <ConfirmDialog/>
     <ToastList/>
     <Tooltips/>

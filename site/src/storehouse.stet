@@ -17,6 +17,7 @@ live saved = storage.slot(
   storage_key,
   Contents { register: example_register(), is_example: true },
   area: :unsent,
+  shows_notice: false,
   on.outside_change: @history.clear(),
 )
 
@@ -31,6 +32,9 @@ pub live groups = groups_in(@register)
 pub live layers = @register.layers.map((id, it) => (id, it)).sorted_by(((_, it)) => it.order())
 pub live boxes = @register.boxes.map((id, it) => (id, it)).sorted_by(((_, it)) => it.order())
 pub live clays = @register.clays.map((id, it) => (id, it))
+pub live is_example = @saved.value.is_example
+pub live is_unreadable = @saved.is_unreadable
+pub live has_save_failed = @saved.has_failed
 pub live can_undo = @history.can_undo()
 pub live can_redo = @history.can_redo()
 
@@ -45,11 +49,19 @@ pub fn change<R: Owned, E>(summary: Str, make: pure fn(edit Register) -> R fails
   answer
 }
 
+pub fn replace_all(contents: Contents, summary: Str) {
+  remember(@saved.change(it => replace(edit it, contents)), summary)
+}
+
 fn remember(before: Contents, summary: Str) {
   if before == @saved.value { return }
   @history.record(Version { contents: before, summary: @last_summary })
   @last_summary = summary
-  toasts.show(summary, kind: :success)
+  if @saved.has_failed {
+    toasts.show("That change couldn't be saved in this browser.", kind: :error)
+  } else {
+    toasts.show(summary, kind: :success)
+  }
 }
 
 pub fn undo_change() {

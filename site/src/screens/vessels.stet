@@ -3,6 +3,7 @@ import icons { Icon }
 import text_search
 import extra/data_table/pagination { Pagination }
 import ../app { Frame }
+import ../views/banners { ExampleBanner }
 import ../views/labels { ClayLabel, GroupClays, StandingBadge }
 import ../drawing/pot { PotSketch }
 import ../forms/join_form { JoinForm }
@@ -29,6 +30,7 @@ view Vessels(edit search: Text = "", edit page: Int = 1) at "/" in Frame {
   ].list()
 
   <title>"Vessels · Pottery Fragment Register"</title>
+  <ExampleBanner/>
   <header>
     <hgroup>
       <h1>"Vessels"</h1>

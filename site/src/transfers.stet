@@ -1,0 +1,75 @@
+// Moving the register to and from files, and starting over.
+import browser
+import json
+import locale
+import widgets/dialog
+import ./example { example_register }
+import ./rules/register { Register }
+import ./rules/spreadsheet
+import ./storehouse { Contents, storage_key }
+
+fn download(text: Str, ending: Str) {
+  day = locale.local_date(Clock.now()).map(date => "-{date}") else ""
+  Files.download(File([text], "pottery-register{day}.{ending}"))
+}
+
+pub fn download_backup() {
+  download(json.encode(Contents { register: storehouse.register }), "json")
+}
+
+pub fn download_spreadsheet() { download(spreadsheet.to_csv(storehouse.register), "csv") }
+
+pub fn download_unreadable() {
+  if Storage.get(:unsent, storage_key) is some(text) { download(text, "damaged.json") }
+}
+
+// Gives what was wrong with the file, if anything.
+pub fn open_backup(file: File) -> Text? {
+  refusal = "{Files.name(file)} isn't a backup of a register, or it's damaged. Nothing was changed."
+  text = await Files.read_text(file) else return refusal
+  contents = json.try_decode<Contents>(text) else return refusal
+  await replace_with(contents, "Opened {Files.name(file)}.")
+  none
+}
+
+// Gives what was wrong with the file, if anything.
+pub fn add_spreadsheet(file: File) -> Text? {
+  name = Files.name(file)
+  sheet = await Files.read_text(file)
+    else return "Nothing was added. Save {name} as “CSV UTF-8”, and try again."
+  storehouse.change(
+    "Added the fragments in {name}.",
+    it => it = spreadsheet.with_rows_from(it, sheet),
+  ) catch bad {
+    return "Nothing was added from {name}. {bad.reason}"
+  }
+
+  none
+}
+
+pub fn start_empty() {
+  await replace_with(Contents { register: Register() }, "Started an empty register.")
+}
+
+pub fn load_example() {
+  await replace_with(
+    Contents { register: example_register(), is_example: true },
+    "Loaded the example.",
+  )
+}
+
+fn replace_with(contents: Contents, summary: Str) {
+  if storehouse.register != Register() and storehouse.register != example_register() {
+    count = storehouse.register.fragments.size.with_noun("fragment", "fragments")
+    detail = "It has {count}. To keep it, download a backup first."
+    is_sure = await dialog.confirm(
+      "Replace this register?",
+      detail: detail,
+      accept: "Replace it",
+      is_destructive: true,
+    )
+    if not is_sure { return }
+  }
+
+  storehouse.replace_all(contents, summary)
+}
