@@ -18,7 +18,7 @@ pub view PotSketch(group: Group, singled_out: Id? = none) {
 }
 
 // The sketch with a line for each join, and with the pieces numbered as they come in `order`.
-pub view PotDiagram(group: Group, order: [Id], edit pointed_at: Id?) {
+pub view PotDiagram(group: Group, order: [Id], edit pointed_at: List<Id>) {
   live sherds = lay_out(group)
   live marker_size = min(8.5, 42.0 / F64(group.pieces.size).sqrt())
 
@@ -26,10 +26,10 @@ pub view PotDiagram(group: Group, order: [Id], edit pointed_at: Id?) {
     for id, sherd in @sherds key id {
       <SherdShape
         sherd={sherd}
-        class.pointed-at={@pointed_at == id}
+        class.pointed-at={@pointed_at.has(id)}
         data-tip="{sherd.piece.number}: {describe(sherd.piece.part)}"
-        on.pointerenter={@pointed_at = id}
-        on.pointerleave={@pointed_at = none}
+        on.pointerenter={@pointed_at = [id]}
+        on.pointerleave={@pointed_at = []}
       />
     }
     <WheelMarks/>
@@ -47,7 +47,7 @@ pub view PotDiagram(group: Group, order: [Id], edit pointed_at: Id?) {
     }
     for at, id in order key id {
       center = @sherds[id].center
-      <g class="marker" class.pointed-at={@pointed_at == id}>
+      <g class="marker" class.pointed-at={@pointed_at.has(id)}>
         <circle cx={center.x} cy={center.y} r={@marker_size}/>
         <text x={center.x} y={center.y} font-size={@marker_size}>{at + 1}</text>
       </g>

@@ -20,16 +20,19 @@ import ../views/labels { GroupClays, StandingBadge }
 
 type Panel = fetching | joins
 
-view Vessel(id: Id) at "/vessels/{id}" in Frame {
+view Vessel(id: Id, edit panel: Panel = :fetching) at "/vessels/{id}" in Frame {
   live found = storehouse.groups.first_where(it => it.has(id))
 
-  if @found is some(group) { <Workbench group={group}/> } else { <Missing what="vessel"/> }
+  if @found is some(group) {
+    <Workbench group={group} panel={edit @panel}/>
+  } else {
+    <Missing what="vessel"/>
+  }
 }
 
-view Workbench(group: Group) {
+view Workbench(group: Group, edit panel: Panel) {
   var is_joining = false
-  var panel = Panel.fetching
-  var pointed_at: Id? = none
+  var pointed_at = List<Id>()
   live picks = fetch_list(group.pieces, storehouse.register.boxes)
 
   // If the vessel splits, the screen stays with the larger part.
@@ -38,7 +41,7 @@ view Workbench(group: Group) {
     changes.remove_join(pair)
     if parts is [one, other] {
       larger = if other.pieces.size > one.pieces.size { other } else { one }
-      router.replace("/vessels/{larger.leader}")
+      router.replace("/vessels/{larger.leader}?panel={@panel.name}")
     }
   }
 
@@ -81,7 +84,12 @@ view Workbench(group: Group) {
       <tabs.Panel id="vessel" class="stack">
         match @panel {
           :fetching => <FetchList picks={@picks} pointed_at={edit @pointed_at}/>
-          :joins => <JoinList group={group} joins={group.joins} on.remove={remove(value)}/>
+          :joins => <JoinList
+            group={group}
+            joins={group.joins}
+            on.point={@pointed_at = value}
+            on.remove={remove(value)}
+          />
         }
       </tabs.Panel>
     </div>

@@ -89,3 +89,11 @@ test "an impossible group says why, and offers to remove the join that's in doub
   tab.visit("/")
   expect tab.texts(css(".stats dd")) == ["11", "5", "2", "0", "5"]
 }
+
+test "pointing at a join lights up its two pieces, and the list stays open after a split" {
+  tab = open_sample("/vessels/4?panel=joins")
+  tab.hover("Remove the join of A3 and A4")
+  expect tab.texts(css("g.pointed-at")) == ["1", "4"]
+  tab.click("Remove the join of A3 and A4")
+  expect tab.texts(css(".joins b")) == ["A1 and A2", "A1 and A3", "A2 and A3"]
+}

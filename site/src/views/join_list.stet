@@ -2,6 +2,7 @@
 import icons { Icon }
 import widgets/toasts
 import ../changes
+import ../rules/finds { Id }
 import ../rules/groups { Group }
 import ../rules/joins { Certainty, Join, Pair }
 import ./labels { pair_text }
@@ -12,11 +13,15 @@ fn set_certainty(pair: Pair, certainty: Certainty) {
   }
 }
 
-pub view JoinList(group: Group, joins: [Join], on.remove: Pair) {
+// `on.point` is given the two fragments of the join that the pointer is on, or none as it leaves.
+pub view JoinList(group: Group, joins: [Join], on.remove: Pair, on.point: List<Id>) {
   <ul class="list joins" tabindex="-1">
     for join in joins {
       names = pair_text(join.pair)
-      <li>
+      <li
+        on.pointerenter={on.point([join.pair.first, join.pair.second])}
+        on.pointerleave={on.point([])}
+      >
         <div><b>{names}</b><small>{effect_of_removing(group, join.pair)}</small></div>
         <select
           aria-label="Join of {names}"

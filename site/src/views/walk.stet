@@ -25,7 +25,7 @@ fn mark(numbers: [Text], is_fetched: Bool) {
   })
 }
 
-pub view FetchList(picks: [Pick], edit pointed_at: Id?) {
+pub view FetchList(picks: [Pick], edit pointed_at: List<Id>) {
   live numbers = picks.map(it => it.piece.number)
   live fetched_count = @numbers.count(number => @fetched.value.numbers.has(number))
   live stops = List.filled_by(picks.size, at => at).group_by(at => picks[at].piece.home_box)
@@ -52,12 +52,12 @@ pub view FetchList(picks: [Pick], edit pointed_at: Id?) {
   </ol>
 }
 
-view PickRow(piece: Fragment, marker: Int, edit pointed_at: Id?) {
+view PickRow(piece: Fragment, marker: Int, edit pointed_at: List<Id>) {
   <li
     class="pick"
-    class.pointed-at={@pointed_at == piece.id}
-    on.pointerenter={@pointed_at = piece.id}
-    on.pointerleave={@pointed_at = none}
+    class.pointed-at={@pointed_at.has(piece.id)}
+    on.pointerenter={@pointed_at = [piece.id]}
+    on.pointerleave={@pointed_at = []}
   >
     <span class="marker">{marker}</span>
     <div>
