@@ -6,7 +6,7 @@
   --font-heading: "Iowan Old Style", "Palatino Linotype", Palatino, Georgia, "Liberation Serif", serif;
   --background: light-dark(#fbf8f3, #181513);
   /* The sand tray in which pieces are laid out. */
-  --tray: light-dark(#f1e9db, #2a2521);
+  --tray: light-dark(#f1e9db, #231f1c);
   --tray-line: light-dark(#bfb09a, #62584e);
 }
 
@@ -38,6 +38,9 @@ h2 { font-size: 1.3rem }
 .beside-drawing .pot { border-radius: 0.8rem }
 
 @media screen and (width < 48rem) {
+  .stats { grid-template-columns: repeat(3, auto); gap: 0.5rem 1rem }
+  .stats dt { font-size: 0.8rem }
+  .stats dd { font-size: 1.25rem }
   .beside-drawing { grid-template-columns: minmax(0, 1fr) }
   .beside-drawing > figure { position: static }
 }

@@ -32,7 +32,6 @@ fn run(action: Action) {
 
 pub view Frame(children: view()) {
   var listener = shortcuts.Listener()
-  live section = router.segments().first() else "vessels"
 
   <div
     class="shell"
@@ -41,21 +40,13 @@ pub view Frame(children: view()) {
     <header>
       <a class="brand" href="/"><Icon name={icons.amphora}/>"Fragment Register"</a>
       <nav>
-        <a href="/" aria-current={if @section == "vessels" { "page" }}>
-          <Icon name={icons.amphora}/>"Vessels"
-        </a>
-        <a href="/fragments" aria-current={if @section == "fragments" { "page" }}>
+        <NavLink href="/" section="vessels"><Icon name={icons.amphora}/>"Vessels"</NavLink>
+        <NavLink href="/fragments" section="fragments">
           <Icon name={icons.puzzle}/>"Fragments"
-        </a>
-        <a href="/layers" aria-current={if @section == "layers" { "page" }}>
-          <Icon name={icons.layers}/>"Layers"
-        </a>
-        <a href="/boxes" aria-current={if @section == "boxes" { "page" }}>
-          <Icon name={icons.archive}/>"Boxes"
-        </a>
-        <a href="/files" aria-current={if @section == "files" { "page" }}>
-          <Icon name={icons.folder_open}/>"Files"
-        </a>
+        </NavLink>
+        <NavLink href="/layers" section="layers"><Icon name={icons.layers}/>"Layers"</NavLink>
+        <NavLink href="/boxes" section="boxes"><Icon name={icons.archive}/>"Boxes"</NavLink>
+        <NavLink href="/files" section="files"><Icon name={icons.folder_open}/>"Files"</NavLink>
       </nav>
       <div class="row tight screen-only">
         <button
@@ -86,6 +77,14 @@ pub view Frame(children: view()) {
     <ToastList/>
     <Tooltips/>
   </div>
+}
+
+view NavLink(section: Str, children: view(), ...a) {
+  live current = router.segments().first() else "vessels"
+
+  <a aria-current={if @current == section { "page" }} ...>
+    children()
+  </a>
 }
 
 view NotFound(_error: CallError) at else in Frame {

@@ -1,9 +1,27 @@
 import test_tabs { css, open_tab }
+import ./helpers { open_sample }
 
 with test_tabs
+
+const screens = ["/", "/vessels/1", "/fragments", "/fragments/1", "/layers", "/boxes", "/files"]
 
 test "a first visit shows an example, with a pot that lies in ten boxes" {
   tab = open_tab("/")
   expect tab.count(css(".vessel-card")) == 10
   expect tab.is_visible("15 pieces in 10 boxes")
+}
+
+test "every screen fits a phone" {
+  set_time_limit(2m)
+  tab = open_tab("/")
+  tab.resize(360, 800)
+  for address in screens {
+    tab.visit(address)
+    expect not tab.overflows_horizontally(css("html"))
+  }
+}
+
+test "no run of clicks and keys breaks the page" {
+  set_time_limit(3m)
+  open_sample(screens[each(0..screens.size)]).run_random_steps(40)
 }

@@ -92,7 +92,12 @@ view Outcome(outcome: Preview) {
   <div class="outcome" role="status">
     match outcome {
       :unready(hint) => <p class="muted">{hint}</p>
-      :refused(refusal) => <p class="danger">{refusal.explanation()}</p>
+      :refused(refusal) => <div>
+        <p class="danger">{refusal.explanation()}</p>
+        if refusal is :rim_overfull(_, _) {
+          <small>"If these two do belong together, then a share or another join is wrong."</small>
+        }
+      </div>
       :ready(_, group) => {
         <PotSketch group={group}/>
         <div>

@@ -33,7 +33,7 @@ pub table Tint | label: Str | color: Literal {
   olive        | "Olive"    | "#8f9160"
   gray         | "Gray"     | "#8d9499"
   brown        | "Brown"    | "#86593c"
-  black        | "Black"    | "#45403f"
+  black        | "Black"    | "#4d4746"
 }
 
 pub Tint is Json

@@ -7,9 +7,9 @@ import ../app { Frame }
 import ../forms/clay_form { ClayForm }
 import ../forms/fragment_form { FragmentForm }
 import ../rules/finds { Clay, Fragment, Id }
-import ../rules/groups { Group }
+import ../rules/groups { Group, Standing }
 import ../storehouse
-import ../views/labels { ClayLabel }
+import ../views/labels { ClayLabel, StandingBadge }
 import ../rules/parts { kind_of }
 
 type Tenths = Decimal(1)
@@ -26,7 +26,7 @@ data Row is fields.Fields {
   square: Text,
   box: Text,
   vessel: Text,
-  standing: Text,
+  standing: Standing,
   note: Text,
 }
 
@@ -40,7 +40,10 @@ const columns: List<Column> = [
   column("square", "Square"),
   column("box", "Box", filter: true),
   column("vessel", "Vessel"),
-  column("standing", "Standing", filter: true),
+  column("standing", "Standing", options: Standing.all.map(it => data_table.FilterOption {
+    value: it.name,
+    label: it.label,
+  })),
 ]
 
 // The address of the table with just one box's fragments.
@@ -64,7 +67,7 @@ fn rows_for(group: Group) -> List<Row> {
     square: it.findspot.square,
     box: register.boxes[it.home_box].label,
     vessel,
-    standing: standing.label,
+    standing,
     note: it.note,
   })
 }
@@ -115,6 +118,7 @@ view Fragments(
           <ClayLabel clay={clay}/>
         }
         "vessel" => if row.vessel != "" { <a href="/vessels/{row.id}">{row.vessel}</a> }
+        "standing" => <StandingBadge standing={row.standing}/>
         else => "{@table.cell_text(row, field)}"
       }
     }

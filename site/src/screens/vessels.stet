@@ -45,6 +45,7 @@ view Vessels(edit search: Text = "", edit page: Int = 1) at "/" in Frame {
   if @joined.is_empty() {
     <p class="empty">
       "There are no vessels yet. Record some fragments, and then join two of them."
+      <a class="button" href="/fragments">"Go to the fragments"</a>
     </p>
   } else {
     <input

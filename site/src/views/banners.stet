@@ -5,7 +5,7 @@ import ../transfers
 pub view ExampleBanner() {
   if not storehouse.is_example { return }
   <div class="example row screen-only">
-    <span>"This is a made-up storehouse, for you to try things on."</span>
+    <span>"This storehouse is made up, so try anything."</span>
     <button class="link" on.click={await transfers.start_empty()}>"Start my own register"</button>
   </div>
 }
