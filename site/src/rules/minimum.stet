@@ -2,7 +2,7 @@
 import ./bands { Band, best_bands }
 import ./finds { Id }
 import ./lots { Lot }
-import ./measures { full_circle }
+import ./measures { Diameter, diameter_tolerance, full_circle }
 
 part proofs/minimum
 
@@ -10,11 +10,15 @@ part proofs/minimum
 pub data Line { band: Band, lots: List<Lot>, pots: Size }
 
 // A pot as it may once have been, with the lots that came from it.
-pub spec data Pot { clay: Id, size: Int, lots: List<Lot> }
+pub spec data Pot { clay: Id, size: Diameter, lots: List<Lot> }
 
+// A pot has one clay and one circle of rim, all of which measures within the tolerance of its size.
 pub spec fn Pot.is_possible(self) -> Bool {
   @lots.sum(lot => lot.rim) <= full_circle and every lot in @lots {
-    lot.clay == @clay and lot.least_size() <= @size <= lot.most_size()
+    lot.clay == @clay
+      and if lot.diameters is some(span) {
+        @size <= span.narrowest and span.widest <= @size + diameter_tolerance
+      }
   }
 }
 

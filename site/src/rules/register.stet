@@ -122,6 +122,11 @@ pub fn Register.save_fragment(edit self, known: Id?, entered: Fragment) -> Id {
   claim every id, it in old @fragments { known == id or @fragments.get(id) == it }
   claim @joins == old @joins
 
+  // A new fragment never takes another's place, or inherits its joins.
+  claim if succeeds and known is none {
+    not (old @fragments).has(result) and every it in @joins { not it.pair.has(result) }
+  }
+
   id = id_for(known, @fragments)
   if not @has_all_named_by(entered) { fail Refusal.missing }
   if @find_fragment(entered.number) is some(other) and other != id {
