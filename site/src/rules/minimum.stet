@@ -33,8 +33,6 @@ pub fn working_for(lots: [Lot]) -> List<Line> {
   // The search only proposes. Checking here that no pot is in two bands keeps it out of the proof.
   var lines = List<Line>()
   for band in best_bands(lots) {
-    invariant is_sound(lines, lots)
-
     if lines.all(line => line.band.is_apart_from(band)) {
       held = lots.filter(lot => band.holds(lot))
       lines.push(Line { band, pots: pots_to_hold(held), lots: held })

@@ -58,9 +58,10 @@ pub proof fn rims_fit_fewer_joins(fragments: [Fragment], fewer: [Join], joins: [
         fewer_joins_only_split(fewer, joins, it.id, member.id)
       }
 
-      prove rim_total(fragments, fewer, leader) <= rim_total(fragments, joins, whole)
-      prove rim_total(fragments, joins, whole) <= full_circle
+      // The group is part of one that there was before, and that one fitted.
+      prove rim_total(fragments, fewer, leader) <= rim_total(fragments, joins, whole) <= full_circle
     } else {
+      // This id leads no group.
       prove rim_total(fragments, fewer, leader) == 0
     }
   }

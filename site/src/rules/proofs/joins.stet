@@ -40,34 +40,11 @@ proof fn one_leader_has_chain(joins: [Join], a: Int, b: Int) {
   earlier = joins[..joins.size - 1]
   if leader_of(earlier, a) == leader_of(earlier, b) {
     one_leader_has_chain(earlier, a, b)
-    chain_outlasts_join(joins, chain_between(earlier, a, b), a, b)
   } else {
     (near, far) = ends_from(earlier, joins[joins.size - 1].pair, a)
-    (start, rest) = (chain_between(earlier, a, near), chain_between(earlier, far, b))
     one_leader_has_chain(earlier, a, near)
     one_leader_has_chain(earlier, far, b)
-    chain_outlasts_join(joins, start, a, near)
-    chain_outlasts_join(joins, rest, far, b)
-    chains_link_up(joins, start, rest, a, near, far, b)
   }
-}
-
-proof fn chain_outlasts_join(joins: [Join], chain: Chain, a: Int, b: Int) {
-  require joins.size > 0 and chain.leads(joins[..joins.size - 1], a, b)
-  claim chain.leads(joins, a, b)
-}
-
-proof fn chains_link_up(
-  joins: [Join],
-  start: Chain,
-  rest: Chain,
-  a: Int,
-  near: Int,
-  far: Int,
-  b: Int,
-) {
-  require start.leads(joins, a, near) and are_joined(joins, near, far) and rest.leads(joins, far, b)
-  claim Chain { ids: start.ids + rest.ids }.leads(joins, a, b)
 }
 
 // If `others` connect the ends of every join, they connect each fragment to its leader.

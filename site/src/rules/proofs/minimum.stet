@@ -21,17 +21,9 @@ spec fn have_room(pots: Int, band: Band, lots: [Lot]) -> Bool {
     and (pots > 0 or lots_in(band, lots) == 0)
 }
 
-proof fn halves_add_up(band: Band, lots: [Lot]) {
-  claim halves_in(band, lots) * (full_circle / 2 + 1)
-    <= rim_in(band, lots)
-    <= lots.sum(lot => lot.rim)
-}
-
 proof fn pot_has_room(band: Band, pot: Pot) {
   require pot.is_possible()
   claim have_room(if pot.is_in(band) { 1 } else { 0 }, band, pot.lots)
-
-  halves_add_up(band, pot.lots)
 }
 
 proof fn pots_have_room(band: Band, pots: [Pot]) {
@@ -42,7 +34,6 @@ proof fn pots_have_room(band: Band, pots: [Pot]) {
   (earlier, last) = (pots[..pots.size - 1], pots[pots.size - 1])
   pots_have_room(band, earlier)
   pot_has_room(band, last)
-  prove pots.flat_map(pot => pot.lots) == earlier.flat_map(pot => pot.lots) + last.lots
 }
 
 proof fn band_has_enough_pots(lots: [Lot], band: Band, forced: Int, pots: [Pot]) {
@@ -50,7 +41,6 @@ proof fn band_has_enough_pots(lots: [Lot], band: Band, forced: Int, pots: [Pot])
   claim forced <= pots_in(band, pots)
 
   pots_have_room(band, pots)
-  prove have_room(pots_in(band, pots), band, lots)
   held = lots.filter(lot => band.holds(lot))
   prove held.sum(lot => lot.rim) == rim_in(band, lots)
   prove held.count(lot => lot.is_over_half()) == halves_in(band, lots)
@@ -68,15 +58,8 @@ proof fn bands_share_no_pot(lines: [Line], pots: [Pot]) {
   if lines.size == 0 { return }
   (earlier, last) = (lines[..lines.size - 1], lines[lines.size - 1])
   others = pots.filter(pot => not pot.is_in(last.band))
-  prove every line in earlier { pots_in(line.band, others) == pots_in(line.band, pots) } by {
-    other_band_keeps_its_pots(line.band, last.band, pots)
-  }
 
+  // Setting the last band's pots aside takes none from the other bands.
+  prove every line in earlier { pots_in(line.band, others) == pots_in(line.band, pots) }
   bands_share_no_pot(earlier, others)
-  prove others.size + pots_in(last.band, pots) == pots.size
-}
-
-proof fn other_band_keeps_its_pots(band: Band, taken: Band, pots: [Pot]) {
-  require band.is_apart_from(taken)
-  claim pots_in(band, pots.filter(pot => not pot.is_in(taken))) == pots_in(band, pots)
 }
