@@ -68,3 +68,9 @@ test "after any joins and removals, a group has what a slow search finds" (steps
     expect group.joins == register.joins.filter(it => reached.has(it.pair.second))
   }
 }
+
+test "a suspect join is a probable one that stands between the pieces in conflict" {
+  pieces = [piece(rim(12, 5)), piece(:body), piece(rim(30, 5)), piece(:base)]
+  joins = [join(1, 2), join(2, 3, :probable), join(3, 4, :probable)]
+  expect groups_in(register_of(pieces, joins))[0].suspect_joins() == [join(2, 3, :probable)]
+}

@@ -72,3 +72,10 @@ test "smashing some pots never counts as more pots than were smashed" (smashed: 
     <= count(pieces)
     <= smashed.count(it => it is not none)
 }
+
+test "a loose rim has to agree with all of a vessel's rim to be from the same pot" {
+  counts = [17, 18, 20, 21].map(diameter => count([18, 20, diameter].map(it => piece(rim(it, 5))), [
+    join(1, 2),
+  ]))
+  expect counts == [2, 1, 1, 2]
+}

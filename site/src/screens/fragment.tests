@@ -9,6 +9,8 @@ test "joining and unjoining a suggested piece leaves the fragment's record as it
   record: List<Text> = ["Rim, 37.5% of Ø 20 cm", "Red", "Hill, layer 10", "Box 3 · Rack A, shelf 2"]
   expect tab.texts(css(".record dd")) == record
   expect tab.texts(css(".suggestions a")) == ["A1", "A2", "B1", "A3", "A4", "B2"]
+  expect tab.texts(css(".suggestions small"))[1..4]
+    == ["Its rim agrees · in box 2", "Its rim agrees · in box 1", "Same clay · in box 3"]
   tab.click("Join to B1")
   tab.click("Save join")
   expect tab.is_visible("Vessel B1") and tab.texts(css(".record dd")) == record

@@ -97,3 +97,14 @@ test "pointing at a join lights up its two pieces, and the list stays open after
   tab.click("Remove the join of A3 and A4")
   expect tab.texts(css(".joins b")) == ["A1 and A2", "A1 and A3", "A2 and A3"]
 }
+
+test "a rim piece is drawn across its share of the circle, in its clay's color" {
+  // 45% of a circle reaches 81 degrees to each side of the top, and the lip's radius is 150.
+  tab = open_sample("/vessels/5")
+  points = tab.attribute(css(".sherd.rim"), "points") else ""
+  expect points.starts_with("-148.2,-23.5 ") and points.contains(" 148.2,-23.5 ")
+
+  red = tab.attribute(css(".sherd.rim"), "style")
+  tab.visit("/vessels/10")
+  expect tab.attribute(css(".sherd"), "style") != red
+}
