@@ -13,7 +13,7 @@
 h1, h2, .brand, .stats dd { font-family: var(--font-heading) }
 h1 { font-size: 2.1rem; overflow-wrap: anywhere }
 h2 { font-size: 1.3rem }
-.brand { font-size: 1.15rem }
+.brand { font-size: 1.15rem; line-height: 1.05 }
 
 .clay { display: inline-flex; align-items: center; gap: 0.45em }
 
@@ -57,4 +57,4 @@ h2 { font-size: 1.3rem }
 
 .form-dialog { inline-size: 36rem }
 .fields { display: grid; grid-template-columns: repeat(auto-fit, minmax(8.5rem, 1fr)); align-items: start; gap: 0.9rem }
-.fields :is(input, select) { inline-size: 100%; min-inline-size: 0 }
+.fields :is(input:not([type="radio"]), select) { inline-size: 100%; min-inline-size: 0 }

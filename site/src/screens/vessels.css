@@ -25,4 +25,5 @@ input[type="search"] { inline-size: min(24rem, 100%); margin-block-start: 0.75re
 .vessel-card a { color: inherit; text-decoration: none }
 .vessel-card a::after { content: ""; position: absolute; inset: 0 }
 .vessel-card p { margin: 0.1rem 0.9rem; font-size: 0.85rem; gap: 0 0.7rem }
+.vessel-card .rim span { white-space: nowrap }
 .vessel-card :global(.badge) { margin: 0.5rem 0.9rem 0 }

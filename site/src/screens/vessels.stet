@@ -43,10 +43,10 @@ view Vessels(edit search: Text = "", edit page: Int = 1) at "/" in Frame {
   if @is_joining { <JoinForm on.close={@is_joining = false}/> }
   <Totals/>
   if @joined.is_empty() {
-    <p class="empty">
-      "There are no vessels yet. Record some fragments, and then join two of them."
+    <div class="empty">
+      <p>"There are no vessels yet. Record some fragments, and then join two of them."</p>
       <a class="button" href="/fragments">"Go to the fragments"</a>
-    </p>
+    </div>
   } else {
     <input
       type="search"
@@ -99,7 +99,7 @@ view VesselCard(group: Group) {
     <p class="row"><GroupClays group={group}/></p>
     <p class="muted rim">
       if group.diameters() is some(span) {
-        "{percent(group.rim_total())} of rim · Ø {span.text()}"
+        "{percent(group.rim_total())} of rim · " <span>"Ø {span.text()}"</span>
       } else {
         "No measured rim"
       }
