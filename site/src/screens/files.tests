@@ -1,5 +1,9 @@
+import csv
 import test_tabs { BrowserTab, css, open_tab, role }
-import ../helpers { open_sample }
+import ../helpers { open_sample, open_with }
+import ../rules/finds { Layer }
+import ../rules/fixtures { register_of }
+import ../rules/register { Register }
 import ../storehouse { storage_key }
 
 with test_tabs
@@ -12,6 +16,41 @@ fn choose(tab: BrowserTab, ending: Str, text: Str) {
 fn totals(tab: BrowserTab) -> Text {
   tab.click(role(:link, "Vessels"))
   tab.texts(css(".stats dd")).join(" ")
+}
+
+// Records a rim with this diameter and share, or else a rim chip.
+fn record(tab: BrowserTab, number: Str, measures: (Str, Str)?, layer: Str = "1", note: Str = "") {
+  tab.visit("/fragments")
+  tab.click("Add a fragment")
+  tab.type("Fragment number", number)
+  if measures is some((diameter, share)) {
+    tab.type("Rim diameter in cm", diameter)
+    tab.type("Share of the rim in %", share)
+  } else {
+    tab.click(role(:radio, "Rim chip"))
+  }
+
+  tab.type("Clay type", "Red")
+  tab.type("Home box", "Box 1")
+  tab.type("Find layer", "Hill, layer {layer}")
+  tab.type("Note (optional)", note)
+  tab.click("Save fragment")
+}
+
+fn download_csv(tab: BrowserTab) -> Text {
+  tab.click(role(:link, "Files"))
+  tab.click("Download as CSV")
+  tab.downloads().last()?.text() else panic("nothing was downloaded")
+}
+
+// Each row's cells in these columns, as another program finds them, with any apostrophes left on.
+fn cells(sheet: Str, columns: [Str]) -> List<List<Text>> {
+  var rows = csv.named_reader(sheet, ','), found = List<List<Text>>()
+  while rows.next() {
+    found.push(columns.map(it => Text(rows.get(it) else panic("a column is missing"))))
+  }
+
+  found
 }
 
 test "a backup brings the register back after it has been emptied" {
@@ -34,6 +73,69 @@ test "a spreadsheet carries the register to another browser, but only once" {
   expect second.texts(role(:alert))
     == ["Nothing was added from finds.csv. Line 2: A1 is already in the register."]
   expect totals(second) == "11 3 2 1 5" and not second.is_visible("Start my own register")
+}
+
+test "the example's shares are downloaded as numbers, which add up as in the register" {
+  sheet = download_csv(open_tab("/"))
+  rows = cells(sheet, ["Number", "Diameter", "Share"])
+  expect rows[1] == ["K62.2", "18", "12.5"]
+  expect rows[2] == ["K62.3", "34", "7.5"]
+  shares = rows.filter_map(row => row[2].to_float())
+  expect shares.size == 38 and shares.sum() == 686.0
+  expect rows.count(row => row[2] == "") == 48
+}
+
+test "a typed measure is downloaded as a plain number, and a chip's cells are empty" {
+  tab = open_with(register_of([]), "/")
+  record(tab, "N1", ("18,5", "33,3"))
+  record(tab, "N2", ("0.1", "0.1"))
+  record(tab, "N3", ("300", "100"))
+  record(tab, "N4", none)
+  expect cells(download_csv(tab), ["Diameter", "Share"])
+    == [["18.5", "33.3"], ["0.1", "0.1"], ["300", "100"], ["", ""]]
+}
+
+test "apostrophes guard names and notes but not measures, and come off when the file is added" {
+  var register = register_of([])
+  _ = register.save_layer(none, Layer { dig: "Hill", name: "3.10" })
+  tab = open_with(register, "/")
+  record(tab, "007", ("18.5", "12.5"), layer: "3.10", note: "=1+1")
+  sheet = download_csv(tab)
+  expect cells(sheet, ["Number", "Layer", "Diameter", "Share", "Note"])
+    == [["'007", "'3.10", "18.5", "12.5", "'=1+1"]]
+
+  tab.click("Start an empty register")
+  tab.click("Replace it")
+  choose(tab, "csv", sheet)
+  tab.visit("/fragments")
+  expect tab.texts(css("td"))[..6] == ["007", "Rim", "18.5", "12.5", "Red", "Hill, layer 3.10"]
+  tab.visit("/fragments/1")
+  expect tab.is_visible("=1+1")
+}
+
+test "an older download, with apostrophes on its measures, is still read" {
+  tab = open_with(Register(), "/files")
+  choose(
+    tab,
+    "csv",
+    """
+      Number,Dig,Layer,Square,Box,Rack,Shelf,Clay,Part,Diameter,Share,Joins,Probably with,Note
+      N1,Hill,1,,1,B,1,Red,Rim,"'18.5","'12.5",,,
+      """,
+  )
+  tab.visit("/fragments/1")
+  expect tab.is_visible("Rim, 12.5% of Ø 18.5 cm")
+  expect cells(download_csv(tab), ["Diameter", "Share"]) == [["18.5", "12.5"]]
+}
+
+test "the example's download gives an empty register the same totals" {
+  tab = open_tab("/")
+  sheet = download_csv(tab)
+  tab.click("Start an empty register")
+  expect totals(tab) == "0 0 0 0 0"
+  tab.click("Files")
+  choose(tab, "csv", sheet)
+  expect totals(tab) == "86 21 8 2 17"
 }
 
 test "a backup that overfills a rim is refused" {
