@@ -1,4 +1,6 @@
+import ./finds { Part, Rim }
 import ./fixtures { join, piece, register_of, rim }
+import ./measures { full_circle, max_diameter }
 
 const top = "Number,Dig,Layer,Box,Rack,Shelf,Clay,Part,Diameter,Share,Joins\n"
 
@@ -45,4 +47,52 @@ test "a sheet reads back as it was written, even with odd numbers and notes" {
   _ = register.save_fragment(2, Fragment { ..piece(:chip), number, note: "Burnt,\n\"sooty\"" })
   read_back = with_rows_from(Register(), to_csv(register))
   expect read_back.fragments == register.fragments and read_back.joins == register.joins
+}
+
+// A cell as a strict program reads a number, without the page's allowance for marks and units.
+fn plain_number(cell: Str) -> F64? {
+  if cell.bytes.all(it => it.is_digit() or it == '.') { cell.to_float() } else { none }
+}
+
+test "every possible measure is written as that number, and a piece without one has empty cells" {
+  var parts: List<Part> = [:chip, :neck, :body, :handle, :base]
+  for diameter in 1..=max_diameter { parts.push(:rim(Rim { diameter, share: 1 })) }
+  for share in 1..=full_circle { parts.push(:rim(Rim { diameter: 1, share })) }
+
+  // A cell that needs guarding can change how the rest of its row is written.
+  prefix = each("F", "00", "=", `a,"`)
+  var register = register_of([])
+  register.add_all(
+    List.filled_by(parts.size, at => Fragment {
+      ..piece(parts[at]),
+      id: at + 1,
+      number: "{prefix}{at}",
+    }),
+    [],
+  )
+
+  sheet = to_csv(register)
+  var rows = csv.named_reader(sheet, ',')
+  for part in parts {
+    expect rows.next()
+    diameter = rows.get("Diameter") else panic("there's no Diameter column")
+    share = rows.get("Share") else panic("there's no Share column")
+    if part is :rim(measured) {
+      expect plain_number(diameter) == F64(measured.diameter) / 10.0
+      expect plain_number(share) == F64(measured.share) / 10.0
+    } else {
+      expect diameter == "" and share == ""
+    }
+  }
+}
+
+test "a name or a note that looks like a number gets an apostrophe, in whichever column" {
+  sheet = """
+    Number,Dig,Layer,Square,Box,Rack,Shelf,Clay,Part,Diameter,Share,Joins,Probably with,Note
+    01,1.10,2.10,3.10,4.10,5.10,6.10,7.10,Rim,18.5,12.5,02,03,8.10
+    02,Hill,1,,1,B,1,Red,Body,,,,,
+    03,Hill,1,,1,B,1,Red,Body,,,,,
+    """
+  expect csv.rows(to_csv(with_rows_from(Register(), sheet)), ',')[1].join(" ")
+    == "'01 '1.10 '2.10 '3.10 '4.10 '5.10 '6.10 '7.10 Rim 18.5 12.5 '02 '03 '8.10"
 }
