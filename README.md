@@ -52,6 +52,8 @@ All the rest is only tested: what the screens show and draw, the forms, unique n
 - If two tabs correct the same record, the later save wins.
 - Only the rim shares in a drawing are to scale.
 - CSV leaves out the layers' descriptions and the clays' colors, and a column that the page doesn't know is ignored. A backup has the whole register.
+- In a downloaded CSV, an apostrophe guards a name that a spreadsheet would change, such as `007` or `3.10`, and text that it would run as a formula, such as `=1+1`. Other programs may show it, and the page takes it off when the file is added.
+- Diameter and Share have no apostrophe. Each is a plain number, with a point for any decimal, or is empty if the piece has no measured rim. A file that has `'12.5` there, as older downloads do, is read as 12.5.
 
 ## The code
 

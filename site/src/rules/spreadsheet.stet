@@ -11,6 +11,13 @@ const headings: List<Text> = [
   "Joins", "Probably with", "Note",
 ]
 
+// Words get an apostrophe where a spreadsheet would change them, as it would layer 3.10. Measures
+// go without, or they couldn't be added up.
+table format_under(heading: Str) -> csv.ColumnFormat {
+  "Diameter" or "Share" => :general
+  else                  => :words
+}
+
 pub fn to_csv(register: Register) -> Text {
   var partners = Map<(Id, Certainty), List<Text>>()
   for join in register.joins {
@@ -20,7 +27,7 @@ pub fn to_csv(register: Register) -> Text {
     }
   }
 
-  var sheet = csv.Writer.for_people(',', headings.map(_ => csv.ColumnFormat.words))
+  var sheet = csv.Writer.for_people(',', headings.map(it => format_under(it)))
   sheet.write_row(headings)
   for id, it in register.fragments {
     (layer, box) = (register.layers[it.findspot.layer], register.boxes[it.home_box])
