@@ -96,3 +96,9 @@ test "a name or a note that looks like a number gets an apostrophe, in whichever
   expect csv.rows(to_csv(with_rows_from(Register(), sheet)), ',')[1].join(" ")
     == "'01 '1.10 '2.10 '3.10 '4.10 '5.10 '6.10 '7.10 Rim 18.5 12.5 '02 '03 '8.10"
 }
+
+test "a sheet reads back when the lines of a note have semicolons" {
+  note = "Worn.\nInside: slip; soot\nOutside: band; wave\nBreak: old; clean"
+  register = register_of([Fragment { ..piece(:body), note }])
+  expect with_rows_from(Register(), to_csv(register)).fragments == register.fragments
+}
