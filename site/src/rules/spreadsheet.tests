@@ -102,3 +102,83 @@ test "a sheet reads back when the lines of a note have semicolons" {
   register = register_of([Fragment { ..piece(:body), note }])
   expect with_rows_from(Register(), to_csv(register)).fragments == register.fragments
 }
+
+// Bits of text that mean something to a CSV reader or to a spreadsheet.
+const scraps: List<Text> = [
+  "a", "É", "12", "007", "3.10", "true", "=", "+", "-", "@", "'", "\"", "\\", ",", ";", "|", " ",
+  "\t", "\n", "\r", "\r\n", "\u{feff}",
+]
+
+type Scrap = Int where 0 <= it < scraps.size
+
+// Its one name serves for its dig, layer, box, rack, shelf and clay.
+data DrawnFragment {
+  number: List<Scrap>,
+  name: List<Scrap>,
+  square: Text,
+  part: Part,
+  note: List<Scrap>,
+}
+
+// The forms trim what's typed.
+fn as_typed(picked: [Scrap]) -> Text { unicode.trim(picked.map(it => scraps[it]).join("")) }
+
+// Records a fragment, unless the forms would refuse it.
+fn record(edit register: Register, drawn: DrawnFragment) {
+  (number, name) = (as_typed(drawn.number), as_typed(drawn.name))
+  if number == "" or name == "" or register.find_fragment(number) is not none { return }
+
+  (layer, box) = (Layer { dig: name, name }, StorageBox { label: name, rack: name, shelf: name })
+  fragment = Fragment {
+    id: 1,
+    number,
+    findspot: Findspot {
+      layer: register.find_layer(layer) else register.save_layer(none, layer),
+      square: unicode.trim(drawn.square),
+    },
+    home_box: register.find_box(name) else register.save_box(none, box),
+    clay: register.find_clay(name) else register.save_clay(none, Clay { name, tint: :red }),
+    part: drawn.part,
+    note: as_typed(drawn.note),
+  }
+
+  _ = register.save_fragment(none, fragment)
+}
+
+test "any register's sheet gives an empty register the same fragments and joins" (
+  fragments: List<DrawnFragment>,
+  joins: List<(u8, u8, Certainty)>,
+) {
+  var register = Register()
+  for it in fragments { record(edit register, it) }
+  count = register.fragments.size
+  if count == 0 { return }
+
+  for (a, b, certainty) in joins {
+    pair = Pair.between(Int(a) % count + 1, Int(b) % count + 1) else continue
+    register.add_join(Join { pair, certainty }) catch refusal {
+      expect refusal is :already_joined | :rim_overfull(_, _)
+    }
+  }
+
+  read_back = with_rows_from(Register(), to_csv(register))
+  expect read_back.fragments == register.fragments
+  expect read_back.layers == register.layers and read_back.boxes == register.boxes
+  expect read_back.clays.map((_, it) => it.name) == register.clays.map((_, it) => it.name)
+  expect read_back.joins.size == register.joins.size
+  expect register.joins.all(it => read_back.joins.has(it))
+}
+
+test "a sheet is split as its headings are, whatever its notes hold" {
+  separator = each(",", ";", "\t", "|")
+  line_end = each("\n", "\r\n", "\r")
+  note = "Worn.{"\nslip{each(",", ";", "\t", "|")} soot".repeat(each(0, 5))}"
+  unknown = each("Weight", "\"Weight,\nin g\"")
+  rows: List<List<Text>> = [
+    [unknown, " NUMBER", "Dig", "Layer", "Box", "Rack", "Shelf", "Clay", "Part", "Note"],
+    ["40", "N1", "Hill", "1", "1", "B", "1", "Red", "Body", "\"{note}\""],
+  ]
+  sheet = rows.map(row => row.join(separator)).join(line_end)
+  expect with_rows_from(Register(), sheet).fragments.map((_, it) => (it.number, it.note))
+    == [("N1", note)]
+}
