@@ -89,10 +89,10 @@ pub fn with_rows_from(original: Register, sheet: Str) -> Register fails BadSheet
 }
 
 fn add_rows(edit register: Register, sheet: Str) {
-  separator = csv.guess_separator(sheet)
+  separator = separator_of(sheet)
   repaired = csv.repair(sheet, separator)
   var rows = csv.named_reader(repaired, separator)
-  rows.rename_columns(name => name.trim().lower_ascii())
+  rows.rename_columns(it => column_name(it))
 
   var ids = Map.of(register.fragments.values(), it => (name_key(it.number), it.id))
   var fragments = List<Fragment>(), mentions = List<Mention>()
@@ -115,6 +115,22 @@ fn add_rows(edit register: Register, sheet: Str) {
   }
 
   register.add_all(fragments, joins_from(mentions, ids))
+}
+
+fn column_name(heading: Str) -> Text { heading.trim().lower_ascii() }
+
+const separators: List<csv.Separator> = [',', ';', '\t', '|']
+
+// The headings decide, since a guess can take the lines of a note for rows. A sheet that has no
+// Number heading will be refused, and there the guess only helps to say why.
+fn separator_of(sheet: Str) -> csv.Separator {
+  separators.first_where(it => has_number_heading(sheet, it)) else csv.guess_separator(sheet)
+}
+
+fn has_number_heading(sheet: Str, separator: csv.Separator) -> Bool {
+  repaired = csv.repair(sheet, separator)
+  rows = csv.named_reader(repaired, separator) catch _ { return false }
+  rows.names.any(it => column_name(it) == "number")
 }
 
 fn at_line(line: Int, reason: Str) -> BadSheet { BadSheet { reason: "Line {line}: {reason}" } }
