@@ -22,8 +22,10 @@ Undo takes back the last 50 changes, until the page is reloaded or another tab s
 
 ## Where the brief was open
 
+The owner has confirmed the first four of these choices.
+
 - **Too much rim is refused, and other impossibilities are flagged.** The brief asks both that rims never pass a full circle and that impossible groups are flagged. So a join, a correction or a file that would overfill a rim is refused, with the total. A group is flagged if it mixes clays, if its rims differ by more than 2 cm in diameter, or if it has an unmeasured rim chip beside a complete rim.
-- **The 2 cm is our choice,** and a specialist should confirm it. It can't be changed on the page.
+- **Two pieces of one rim may measure up to 2 cm apart.** That can't be changed on the page.
 - **Probable joins are taken as right,** both in grouping and in counting. A vessel that needs one is marked Probable.
 - **A vessel counts in every layer that has a piece of it,** with its whole rim, and once for the whole storehouse. An impossible group's pieces count singly.
 - **The count is a floor, and not always the highest one.** It sorts rims by clay and into bands of diameter that no pot could span. A band needs a pot for each circle of rim that it begins, or for each vessel or piece with over half a rim, whichever is more. A clay with no measured rim needs one pot. It doesn't try every way of fitting rims together.
