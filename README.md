@@ -46,7 +46,7 @@ The rules are in site/src/rules. These are proved for every input, for calls tha
 | Given the vessels and loose pieces to count, no possible set of pots is smaller than the count. Finding those for a layer is only tested, and so is the count's being as high as the method above makes it. | minimum |
 | A fetch list has each piece once, at its home box, and is sorted. That the order is by rack and then shelf, with 2 before 10, is only tested. | fetching |
 
-All the rest is only tested: what the screens show and draw, the forms, unique numbers and names, Certain and Probable, the suggestions, undo, two tabs, backups and CSV. The printed page and the dark colors have only been looked at. It has only been run in Chromium.
+All the rest is only tested: what the screens show and draw, the forms, unique numbers and names, Certain and Probable, the suggestions, undo, two tabs, backups and CSV. The tests of CSV write every possible diameter and share, and read generated registers back. The printed page and the dark colors have only been looked at. It has only been run in Chromium.
 
 ## Limits
 
