@@ -29,6 +29,14 @@ pub type Register {
   claim every it in @joins {
     @fragments.has(it.pair.first) and @fragments.has(it.pair.second)
   }
+  // Two fragments are joined once at most, so a pair has just one certainty.
+  claim @joins.all_distinct(it => it.pair)
+  // No two fragments have the same number, in any case.
+  claim every id, it in @fragments {
+    every other_id, other in @fragments {
+      id == other_id or name_key(it.number) != name_key(other.number)
+    }
+  }
 
 pub type Refusal =
   | rim_overfull(number: Text, total: Int)
@@ -194,6 +202,12 @@ pub fn Register.set_certainty(edit self, pair: Pair, certainty: Certainty) {
   claim only_joins_differ(self, old self)
   claim @joins.size == old @joins.size
   claim every at in 0..@joins.size { @joins[at].pair == (old @joins)[at].pair }
+  claim succeeds == any it in old @joins { it.pair == pair }
+
+  // This pair's join gets the certainty, and every other join keeps its own.
+  claim every at, it in @joins {
+    it.certainty == if it.pair == pair { certainty } else { (old @joins)[at].certainty }
+  }
 
   position = @joins.find_where(it => it.pair == pair) else fail Refusal.missing
   @joins[position].certainty = certainty

@@ -79,3 +79,29 @@ test "a saved register reads back, unless it has been edited to break a rule" {
   )
   expect json.try_decode<Register>(saved.replace(good, bad)) is none
 }
+
+test "only the join that's named changes its certainty" {
+  var register =
+    register_of(List.filled(4, piece(:body)), [join(1, 2), join(1, 3), join(2, 3, :probable)])
+  register.set_certainty(pair(1, 3), :probable)
+  register.set_certainty(pair(1, 2), :physical)
+  expect register.set_certainty(pair(1, 4), :probable) fails Refusal.missing
+  expect register.joins == [join(1, 2), join(1, 3, :probable), join(2, 3, :probable)]
+}
+
+test "many fragments and joins are added after the earlier ones, all of them or none" {
+  var register = register_of([piece(rim(20, 60)), piece(:body)], [join(1, 2)])
+  before = copy register
+  added = [
+    Fragment { ..piece(rim(20, 40), layer: 2), id: 9, number: "N9" },
+    Fragment { ..piece(rim(20, 1), box: 3), id: 4, number: "N4" },
+  ]
+
+  (twice, unknown, overfull) = (join(1, 2, :probable), join(4, 5), join(4, 9))
+  expect register.add_all(added, [join(2, 9), each(twice, unknown, overfull)]) fails _
+  expect register == before
+
+  register.add_all(added, [join(2, 9, :probable)])
+  expect register.fragments.values() == before.fragments.values() + added
+  expect register.joins == [join(1, 2), join(2, 9, :probable)]
+}

@@ -24,6 +24,8 @@ pub Register is StandIn {
   }
 
   fn from_stand_in(take saved: Saved) -> Register? {
+    claim if result is some(register) { register.stand_in() == old saved }
+
     var register = Register { layers: saved.layers, boxes: saved.boxes, clays: saved.clays }
     register.add_all(saved.fragments, saved.joins) catch _ { return none }
     register
@@ -35,9 +37,31 @@ pub fn Register.add_all(edit self, new_fragments: [Fragment], new_joins: [Join])
   claim if fails { identical(self, old self) }
   claim every id, it in old @fragments { @fragments.get(id) == it }
 
+  // It adds just what it's given, as it's given.
+  claim if succeeds {
+    @fragments.values() == (old @fragments).values() + new_fragments
+  }
+
+  claim if succeeds { @joins == old @joins + new_joins }
+  claim identical((@layers, @boxes, @clays), old (@layers, @boxes, @clays))
+
+  // It refuses nothing that would keep the register's rules.
+  claim if (old self).could_hold(
+    (old @fragments).values() + new_fragments,
+    old @joins + new_joins,
+  ) {
+    succeeds
+  }
+
   var fragments = @fragments
   var numbers = Set.of(@fragments.map((_, it) => name_key(it.number)))
-  for it in new_fragments {
+  for at, it in new_fragments {
+    invariant fragments.values() == @fragments.values() + new_fragments[..at]
+    invariant every _, piece in fragments { numbers.has(name_key(piece.number)) }
+    invariant every number in numbers {
+      any piece in @fragments.values() + new_fragments[..at] { name_key(piece.number) == number }
+    }
+
     if fragments.has(it.id) or not numbers.add(name_key(it.number)) {
       fail Refusal.name_taken(it.number)
     }
@@ -47,7 +71,13 @@ pub fn Register.add_all(edit self, new_fragments: [Fragment], new_joins: [Join])
   }
 
   var pairs = Set.of(@joins.map(it => it.pair))
-  for it in new_joins {
+  for at, it in new_joins {
+    invariant (@joins + new_joins[..at]).all_distinct(join => join.pair)
+    invariant every join in @joins + new_joins[..at] { pairs.has(join.pair) }
+    invariant every pair in pairs {
+      any join in @joins + new_joins[..at] { join.pair == pair }
+    }
+
     if not (fragments.has(it.pair.first) and fragments.has(it.pair.second)) { fail Refusal.missing }
     if not pairs.add(it.pair) { fail Refusal.already_joined }
   }
@@ -56,4 +86,25 @@ pub fn Register.add_all(edit self, new_fragments: [Fragment], new_joins: [Join])
   check_rims(fragments.values(), extended)
   @fragments = fragments
   @joins = extended
+}
+
+spec fn Register.could_hold(self, fragments: [Fragment], joins: [Join]) -> Bool {
+  (every it in fragments { @has_all_named_by(it) })
+    and (every later in 0..fragments.size {
+      every at in 0..later {
+        fragments[at].id != fragments[later].id
+          and name_key(fragments[at].number) != name_key(fragments[later].number)
+      }
+    })
+    and (every join in joins {
+      (any it in fragments { it.id == join.pair.first })
+        and any it in fragments { it.id == join.pair.second }
+    })
+    and joins.all_distinct(it => it.pair)
+    and rims_fit(fragments, joins)
+}
+
+// Every register passes the checks that it meets when it's opened, and loses nothing in them.
+pub proof fn saved_register_opens(register: Register) {
+  claim Register.from_stand_in(register.stand_in()) == register
 }
