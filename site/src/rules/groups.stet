@@ -1,10 +1,15 @@
 // Groups are worked out from the joins whenever they're needed, and are never stored. A group of
 // one piece is a loose fragment. A larger one is a vessel, unless its records conflict.
 import ./finds { Fragment, Id }
-import ./joins { Join, Pair, leader_of }
+import ./joins {
+  Join, Pair, are_connected, groups_follow_chains, join_has_one_leader, leader_of,
+  other_groups_dont_matter, removal_leaves_two_sides,
+}
 import ./measures { Span, diameter_tolerance, full_circle }
 import ./register { Register }
-import ./rims { leaders_for }
+import ./rims { leaders_for, rim_total, rims_fit }
+
+part proofs/groups
 
 pub type Group {
   pub readonly key leader: Size,
@@ -12,20 +17,31 @@ pub type Group {
   pub readonly joins: List<Join>,
 }
   claim @pieces.size > 0
+  // No vessel that the page shows has more than a full circle of rim.
+  claim @pieces.sum(it => it.rim_share()) <= full_circle
+  // Its joins are between its pieces, and hold all of them together.
+  claim are_between(@joins, @pieces)
+  claim every it in @pieces { leader_of(@joins, it.id) == @leader }
+
+pub spec fn are_between(joins: [Join], pieces: [Fragment]) -> Bool {
+  every join in joins {
+    (any it in pieces { it.id == join.pair.first })
+      and any it in pieces { it.id == join.pair.second }
+  }
+}
 
 pub fn groups_in(register: Register) -> List<Group> {
   claim are_grouped(result, register.fragments.values(), register.joins)
-
-  // No vessel that the page shows has more than a full circle of rim.
-  claim every group in result { group.rim_total() <= full_circle }
 
   gather(register.fragments.values(), register.joins)
 }
 
 // Each fragment is in just one group, exactly as it was recorded, with those that share its leader.
+// A group has all of its pieces' joins, as they were recorded, and no others.
 pub spec fn are_grouped(groups: [Group], fragments: [Fragment], joins: [Join]) -> Bool {
   (every group in groups {
     group.pieces == fragments.filter(it => leader_of(joins, it.id) == group.leader)
+      and group.joins == joins.filter(it => leader_of(joins, it.pair.first) == group.leader)
   })
     and (every it in fragments {
       any group in groups { group.leader == leader_of(joins, it.id) }
@@ -36,28 +52,41 @@ pub spec fn are_grouped(groups: [Group], fragments: [Fragment], joins: [Join]) -
 }
 
 fn gather(fragments: [Fragment], joins: [Join]) -> List<Group> {
+  proved require are_between(joins, fragments) and rims_fit(fragments, joins)
   claim are_grouped(result, fragments, joins)
 
   leaders = leaders_for(fragments, joins)
   joins_by_leader = joins.group_by(join => leaders[join.pair.first])
   pieces_by_leader = fragments.group_by(it => leaders[it.id])
-  pieces_by_leader.map((leader, pieces) => Group {
-    leader,
-    pieces,
-    joins: joins_by_leader.get(leader) else [],
+  pieces_by_leader.map((leader, pieces) => {
+    own_joins = joins_by_leader.get(leader) else []
+    proof leader_makes_a_group(fragments, joins, leader, pieces, own_joins)
+    Group { leader, pieces, joins: own_joins }
   })
 }
 
 // What the group would be without one of its joins: still one group, or else two.
 pub fn Group.without(self, pair: Pair) -> List<Group> {
-  gather(@pieces, @joins.filter(join => join.pair != pair))
+  spec others = @joins.filter(join => join.pair != pair)
+  claim are_grouped(result, @pieces, others)
+  claim if any join in @joins { join.pair == pair } {
+    result.size == if are_connected(others, pair.first, pair.second) { 1 } else { 2 }
+  }
+
+  parts = gather(@pieces, @joins.filter(join => join.pair != pair))
+  proof removal_leaves_one_part_or_two(self, pair, parts)
+  parts
 }
 
 pub fn Group.is_loose(self) -> Bool { @pieces.size == 1 }
 
 pub fn Group.has(self, id: Id) -> Bool { @pieces.any(it => it.id == id) }
 
-pub fn Group.rim_total(self) -> Int { @pieces.sum(it => it.rim_share()) }
+pub fn Group.rim_total(self) -> Int {
+  claim result <= full_circle
+
+  @pieces.sum(it => it.rim_share())
+}
 
 pub fn Group.diameters(self) -> Span? { Span.of(@pieces.filter_map(it => it.diameter())) }
 
@@ -72,21 +101,28 @@ pub type Conflict =
   | no_room_for(chip: Fragment)
 
 pub fn Group.conflicts(self) -> List<Conflict> {
-  claim result.is_empty() == @could_be_one_pot()
+  claim result.is_empty() == could_be_one_pot(@pieces)
+
+  conflicts_among(@pieces)
+}
+
+fn conflicts_among(pieces: [Fragment]) -> List<Conflict> {
+  claim result.is_empty() == could_be_one_pot(pieces)
 
   var found = List<Conflict>()
-  if @pieces.first_where(it => it.clay != @pieces[0].clay) is some(other) {
-    found.push(:mixed_clay(@pieces[0], other))
+  if pieces.first_where(it => it.clay != pieces[0].clay) is some(other) {
+    found.push(:mixed_clay(pieces[0], other))
   }
 
-  measured = @pieces.filter(it => it.diameter() is not none)
+  measured = pieces.filter(it => it.diameter() is not none)
   if measured.min_by(width) is some(narrowest)
       and measured.max_by(width) is some(widest)
       and width(widest) - width(narrowest) > diameter_tolerance {
     found.push(:mixed_diameters(narrowest, widest))
   }
 
-  if @rim_total() >= full_circle and @pieces.first_where(it => it.part == :chip) is some(chip) {
+  rim = pieces.sum(it => it.rim_share())
+  if rim >= full_circle and pieces.first_where(it => it.part == :chip) is some(chip) {
     found.push(:no_room_for(chip))
   }
 
@@ -95,9 +131,10 @@ pub fn Group.conflicts(self) -> List<Conflict> {
 
 fn width(piece: Fragment) -> Int { piece.diameter() else 0 }
 
-pub spec fn Group.could_be_one_pot(self) -> Bool {
-  every a in @pieces {
-    (a.part != :chip or @rim_total() < full_circle) and every b in @pieces {
+pub spec fn could_be_one_pot(pieces: [Fragment]) -> Bool {
+  rim = pieces.sum(it => it.rim_share())
+  every a in pieces {
+    (a.part != :chip or rim < full_circle) and every b in pieces {
       a.clay == b.clay
         and if a.part is :rim(one) and b.part is :rim(other) {
           one.diameter - other.diameter <= diameter_tolerance
@@ -114,8 +151,8 @@ pub fn Group.suspect_joins(self) -> List<Join> {
 }
 
 pub fn Group.could_merge_with(self, other: Group) -> Bool {
-  merged = Group { leader: @leader, pieces: @pieces + other.pieces, joins: [] }
-  merged.rim_total() <= full_circle and merged.conflicts().is_empty()
+  merged = @pieces + other.pieces
+  merged.sum(it => it.rim_share()) <= full_circle and conflicts_among(merged).is_empty()
 }
 
 pub table Standing | label: Str {
@@ -127,10 +164,54 @@ pub table Standing | label: Str {
 
 // A vessel is certain if its physical joins alone hold it together.
 pub fn Group.standing(self) -> Standing {
+  claim (result == :loose) == (@pieces.size == 1)
+  claim (result == :impossible) == not could_be_one_pot(@pieces)
+  claim if result is :certain | :probable {
+    (result == :certain) == physically_connect(@joins, @pieces)
+  }
+
   if @is_loose() { return :loose }
   if not @conflicts().is_empty() { return :impossible }
   physical = @joins.filter(join => join.certainty == :physical)
-  if gather(@pieces, physical).size == 1 { :certain } else { :probable }
+  parts = gather(@pieces, physical)
+  proof one_part_means_connected(parts, @pieces, physical)
+  if parts.size == 1 { :certain } else { :probable }
+}
+
+pub spec fn physically_connect(joins: [Join], pieces: [Fragment]) -> Bool {
+  connect_all(joins.filter(join => join.certainty == :physical), pieces)
+}
+
+pub spec fn connect_all(joins: [Join], pieces: [Fragment]) -> Bool {
+  every a in pieces {
+    every b in pieces { are_connected(joins, a.id, b.id) }
+  }
+}
+
+// A group answers from its own joins. All the register's joins would give the same answers, both
+// about what's certain and about what's left when a join is removed.
+pub proof fn group_agrees_with_register(groups: [Group], register: Register, at: Size, pair: Pair) {
+  require are_grouped(groups, register.fragments.values(), register.joins) and at < groups.size
+
+  spec group = groups[at]
+  claim physically_connect(group.joins, group.pieces)
+    == physically_connect(register.joins, group.pieces)
+  claim connect_alike(
+    group.joins.filter(join => join.pair != pair),
+    register.joins.filter(join => join.pair != pair),
+    group.pieces,
+  )
+
+  own_joins_connect_alike(group, register.joins, join => join.certainty == :physical)
+  own_joins_connect_alike(group, register.joins, join => join.pair != pair)
+}
+
+pub spec fn connect_alike(one: [Join], other: [Join], pieces: [Fragment]) -> Bool {
+  every a in pieces {
+    every b in pieces {
+      are_connected(one, a.id, b.id) == are_connected(other, a.id, b.id)
+    }
+  }
 }
 
 // A group goes by the number of its first piece, so its name lasts as pieces are added.

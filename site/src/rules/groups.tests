@@ -74,3 +74,30 @@ test "a suspect join is a probable one that stands between the pieces in conflic
   joins = [join(1, 2), join(2, 3, :probable), join(3, 4, :probable)]
   expect groups_in(register_of(pieces, joins))[0].suspect_joins() == [join(2, 3, :probable)]
 }
+
+test "a group's standing and its spare joins are as a slow search finds" (
+  links: List<(FewId, FewId, joins.Certainty)>,
+) {
+  var register = register_of(List.filled(6, piece(:body)))
+  for (a, b, certainty) in links {
+    if a != b {
+      register.add_join(join(a, b, certainty)) catch :already_joined {}
+    }
+  }
+
+  groups = groups_in(register)
+  for group in groups.filter(it => not it.is_loose()) {
+    physical = register.joins.filter(it => it.certainty == :physical)
+    is_certain = reached_from(group.pieces[0].id, physical).size == group.pieces.size
+    expect group.standing() == if is_certain { Standing.certain } else { :probable }
+
+    // What the group foretells of each removal is what then happens.
+    for it in group.joins {
+      var after = copy register
+      after.remove_join(it.pair)
+      is_spare = reached_from(it.pair.first, after.joins).has(it.pair.second)
+      expect group.without(it.pair).size == if is_spare { 1 } else { 2 }
+      expect group.without(it.pair) == groups_in(after).filter(part => group.has(part.pieces[0].id))
+    }
+  }
+}

@@ -1,6 +1,6 @@
 part of joins
 
-proof fn join_has_one_leader(joins: [Join], a: Int, b: Int) {
+pub proof fn join_has_one_leader(joins: [Join], a: Int, b: Int) {
   require are_joined(joins, a, b)
   claim leader_of(joins, a) == leader_of(joins, b)
 
@@ -60,4 +60,52 @@ proof fn leader_stays_in_reach(joins: [Join], others: [Join], id: Int) {
   leader_stays_in_reach(earlier, others, id)
   leader_stays_in_reach(earlier, others, pair.first)
   leader_stays_in_reach(earlier, others, pair.second)
+}
+
+// Of any selection of the joins, only those in a fragment's own group decide its leader.
+pub proof fn other_groups_dont_matter(selected: [Join], joins: [Join], leader: Int, id: Int) {
+  require every it in selected {
+    leader_of(joins, it.pair.first) == leader_of(joins, it.pair.second)
+  }
+
+  require leader_of(joins, id) == leader
+  claim leader_of(selected.filter(it => leader_of(joins, it.pair.first) == leader), id)
+    == leader_of(selected, id)
+
+  if selected.size == 0 { return }
+  (earlier, pair) = (selected[..selected.size - 1], selected[selected.size - 1].pair)
+  other_groups_dont_matter(earlier, joins, leader, id)
+  own = selected.filter(it => leader_of(joins, it.pair.first) == leader)
+  own_earlier = earlier.filter(it => leader_of(joins, it.pair.first) == leader)
+  if leader_of(joins, pair.first) == leader {
+    other_groups_dont_matter(earlier, joins, leader, pair.first)
+    other_groups_dont_matter(earlier, joins, leader, pair.second)
+    prove own == own_earlier + [selected[selected.size - 1]]
+    prove own[..own.size - 1] == own_earlier
+  } else {
+    prove own == own_earlier
+    leader_stays_in_reach(earlier, joins, id)
+    leader_stays_in_reach(earlier, joins, pair.first)
+    leader_stays_in_reach(earlier, joins, pair.second)
+  }
+}
+
+// When a join is removed, each fragment of its group stays with one of its two ends.
+pub proof fn removal_leaves_two_sides(joins: [Join], rest: [Join], pair: Pair, id: Int) {
+  require rest == joins.filter(it => it.pair != pair)
+  require leader_of(joins, id) == leader_of(joins, pair.first)
+  claim is_with_an_end(rest, pair, id)
+
+  one_leader_has_chain(joins, pair.first, id)
+  ids = chain_between(joins, pair.first, id).ids
+  prove every i in 0..ids.size { is_with_an_end(rest, pair, ids[i]) } by {
+    if i > 0 and ids[i] != pair.first and ids[i] != pair.second {
+      join_has_one_leader(rest, ids[i - 1], ids[i])
+    }
+  }
+}
+
+pub spec fn is_with_an_end(joins: [Join], pair: Pair, id: Int) -> Bool {
+  leader_of(joins, id) == leader_of(joins, pair.first)
+    or leader_of(joins, id) == leader_of(joins, pair.second)
 }
