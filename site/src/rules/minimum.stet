@@ -1,13 +1,32 @@
 // The minimum vessel count: a number of pots that there must have been, at least.
 import ./bands { Band, best_bands }
 import ./finds { Id }
-import ./lots { Lot }
+import ./groups { Group }
+import ./lots { Lot, counted_together, lots_from, stand_for }
 import ./measures { Diameter, diameter_tolerance, full_circle }
 
 part proofs/minimum
 
 // One line of the working: the lots in a band, and how many pots it takes to hold them.
 pub data Line { band: Band, lots: List<Lot>, pots: Size }
+
+// A count as the page shows it, with what was counted and the working.
+pub type Count {
+  pub readonly lots: List<Lot>,
+  pub readonly lines: List<Line>,
+  pub readonly pots: Int,
+}
+  claim is_sound(@lines, @lots)
+  claim @pots == @lines.sum(line => line.pots)
+
+// Counts one layer's pots, or the whole storehouse's if no layer is given.
+pub fn count_pots(groups: [Group], layer: Id?) -> Count {
+  claim stand_for(result.lots, groups.flat_map(group => counted_together(group, layer)))
+
+  lots = lots_from(groups, layer)
+  lines = working_for(lots).sorted_by(line => line.band.clay)
+  Count { lots, pots: lines.sum(line => line.pots), lines }
+}
 
 // A pot as it may once have been, with the lots that came from it.
 pub spec data Pot { clay: Id, size: Diameter, lots: List<Lot> }
@@ -26,8 +45,7 @@ pub spec fn accounts_for(pots: [Pot], lots: [Lot]) -> Bool {
   is_permutation(pots.flat_map(pot => pot.lots), lots) and every pot in pots { pot.is_possible() }
 }
 
-// The count is the sum of these lines' pots.
-pub fn working_for(lots: [Lot]) -> List<Line> {
+fn working_for(lots: [Lot]) -> List<Line> {
   claim is_sound(result, lots)
 
   // The search only proposes. Checking here that no pot is in two bands keeps it out of the proof.

@@ -2,10 +2,9 @@ import ./finds { Fragment }
 import ./fixtures { join, piece, register_of, rim }
 import ./groups { groups_in }
 import ./joins { Join }
-import ./lots { lots_from }
 
 fn count(pieces: [Fragment], joins: [Join] = [], layer: Id? = none) -> Int {
-  working_for(lots_from(groups_in(register_of(pieces, joins)), layer)).sum(line => line.pots)
+  count_pots(groups_in(register_of(pieces, joins)), layer).pots
 }
 
 test "pieces with no rim need one pot for each clay" {

@@ -4,8 +4,7 @@ import unicode { name_key }
 import ../app { Frame }
 import ../forms/layer_form { LayerForm }
 import ../rules/finds { Id }
-import ../rules/lots { lots_from }
-import ../rules/minimum { Line, working_for }
+import ../rules/minimum { Line, count_pots }
 import ../storehouse
 import ../views/working { Working }
 
@@ -51,9 +50,7 @@ view Layers() at "/layers" in Frame {
 view Stratum(layer: Id?, title: Str, description: Str) {
   var is_open = false
   var is_editing = false
-  live lots = lots_from(storehouse.groups, layer)
-  live lines = working_for(@lots).sorted_by(line => line.band.clay)
-  live pots = @lines.sum(line => line.pots)
+  live count = count_pots(storehouse.groups, layer)
   live fragments =
     storehouse.register.fragments.count((_, it) => layer is none or it.findspot.layer == layer)
 
@@ -61,15 +58,15 @@ view Stratum(layer: Id?, title: Str, description: Str) {
     <button class="plain" aria-expanded={@is_open} on.click={@is_open = not @is_open}>
       <Icon name={if @is_open { icons.chevron_down } else { icons.chevron_right }}/>
       <span class="name"><b>{title}</b><small>{description}</small></span>
-      <PotRow lines={@lines}/>
+      <PotRow lines={@count.lines}/>
       <span class="tally">
-        <b class="count">{@pots.with_noun("pot", "pots")}</b>
+        <b class="count">{@count.pots.with_noun("pot", "pots")}</b>
         <small class="fragments">"from {@fragments.with_noun("fragment", "fragments")}"</small>
       </span>
     </button>
     if @is_open {
       <div class="stack working">
-        <Working lines={@lines} lots={@lots}/>
+        <Working lines={@count.lines} lots={@count.lots}/>
         if layer is not none {
           <p class="screen-only">
             <button class="small" on.click={@is_editing = true}>"Edit this layer"</button>

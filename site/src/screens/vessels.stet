@@ -8,9 +8,8 @@ import ../views/labels { ClayLabel, GroupClays, StandingBadge }
 import ../drawing/pot { PotSketch }
 import ../forms/join_form { JoinForm }
 import ../rules/groups { Group }
-import ../rules/lots { lots_from }
 import ../rules/measures { percent }
-import ../rules/minimum { working_for }
+import ../rules/minimum { count_pots }
 import ../storehouse
 
 const cards_per_page = 30
@@ -77,7 +76,7 @@ fn matches(group: Group, search: Str) -> Bool {
 view Totals() {
   live standings = storehouse.groups.map(it => it.standing())
   live impossible = @standings.count(it => it == :impossible)
-  live minimum = working_for(lots_from(storehouse.groups, none)).sum(line => line.pots)
+  live minimum = count_pots(storehouse.groups, none).pots
 
   <dl class="stats">
     <div><dt>"Fragments"</dt><dd>{storehouse.register.fragments.size.with_commas()}</dd></div>
