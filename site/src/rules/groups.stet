@@ -107,6 +107,7 @@ pub fn Group.conflicts(self) -> List<Conflict> {
 }
 
 fn conflicts_among(pieces: [Fragment]) -> List<Conflict> {
+  proved require pieces.sum(it => it.rim_share()) <= full_circle
   claim result.is_empty() == could_be_one_pot(pieces)
 
   var found = List<Conflict>()
@@ -131,9 +132,11 @@ fn conflicts_among(pieces: [Fragment]) -> List<Conflict> {
 
 fn width(piece: Fragment) -> Int { piece.diameter() else 0 }
 
+// What every claim means by a possible pot. It has one clay, and at most a circle of rim, whose
+// diameters agree. If that circle is complete, it has no rim chip as well.
 pub spec fn could_be_one_pot(pieces: [Fragment]) -> Bool {
   rim = pieces.sum(it => it.rim_share())
-  every a in pieces {
+  rim <= full_circle and every a in pieces {
     (a.part != :chip or rim < full_circle) and every b in pieces {
       a.clay == b.clay
         and if a.part is :rim(one) and b.part is :rim(other) {
@@ -151,6 +154,8 @@ pub fn Group.suspect_joins(self) -> List<Join> {
 }
 
 pub fn Group.could_merge_with(self, other: Group) -> Bool {
+  claim result == could_be_one_pot(@pieces + other.pieces)
+
   merged = @pieces + other.pieces
   merged.sum(it => it.rim_share()) <= full_circle and conflicts_among(merged).is_empty()
 }

@@ -1,11 +1,14 @@
 // The minimum vessel count: a number of pots that there must have been, at least.
 import ./bands { Band, best_bands }
-import ./finds { Id }
-import ./groups { Group }
-import ./lots { Lot, counted_together, lots_from, stand_for }
-import ./measures { Diameter, diameter_tolerance, full_circle }
+import ./finds { Fragment, Id }
+import ./groups { Group, are_grouped, could_be_one_pot, groups_in }
+import ./joins { Join, are_connected, groups_follow_chains, leader_of }
+import ./lots { Lot, counted_together, lots_from, stand_for, was_found_in }
+import ./measures { full_circle }
+import ./register { Register }
 
 part proofs/minimum
+part proofs/pots
 
 // One line of the working: the lots in a band, and how many pots it takes to hold them.
 pub data Line { band: Band, lots: List<Lot>, pots: Size }
@@ -26,23 +29,6 @@ pub fn count_pots(groups: [Group], layer: Id?) -> Count {
   lots = lots_from(groups, layer)
   lines = working_for(lots).sorted_by(line => line.band.clay)
   Count { lots, pots: lines.sum(line => line.pots), lines }
-}
-
-// A pot as it may once have been, with the lots that came from it.
-pub spec data Pot { clay: Id, size: Diameter, lots: List<Lot> }
-
-// A pot has one clay and one circle of rim, all of which measures within the tolerance of its size.
-pub spec fn Pot.is_possible(self) -> Bool {
-  @lots.sum(lot => lot.rim) <= full_circle and every lot in @lots {
-    lot.clay == @clay
-      and if lot.diameters is some(span) {
-        @size <= span.narrowest and span.widest <= @size + diameter_tolerance
-      }
-  }
-}
-
-pub spec fn accounts_for(pots: [Pot], lots: [Lot]) -> Bool {
-  is_permutation(pots.flat_map(pot => pot.lots), lots) and every pot in pots { pot.is_possible() }
 }
 
 fn working_for(lots: [Lot]) -> List<Line> {
@@ -87,14 +73,44 @@ fn pots_to_hold(lots: [Lot]) -> Size {
   }.pots()
 }
 
-// However the lots were really shared among pots, there were no fewer pots than the count says.
-pub proof fn count_is_never_too_high(lots: [Lot], lines: [Line], pots: [Pot]) {
-  require is_sound(lines, lots) and accounts_for(pots, lots)
-  claim lines.sum(line => line.pots) <= pots.size
+// A pot as it may once have been, with the ids of the fragments that came from it.
+pub spec data Pot { ids: List<Id> }
 
-  prove every line in lines { line.pots <= pots_in(line.band, pots) } by {
-    band_has_enough_pots(lots, line.band, line.pots, pots)
+pub spec fn Pot.pieces(self, fragments: [Fragment]) -> [Fragment] {
+  fragments.filter(it => @ids.has(it.id))
+}
+
+// Joins are taken as right, so a pot has all that's connected to any of its pieces, unless that
+// group is impossible.
+pub spec fn Pot.is_possible(self, fragments: [Fragment], joins: [Join]) -> Bool {
+  could_be_one_pot(@pieces(fragments)) and every piece in fragments {
+    group = connected_to(piece, fragments, joins)
+    if @ids.has(piece.id) and could_be_one_pot(group) {
+      every it in group { @ids.has(it.id) }
+    }
   }
+}
 
-  bands_share_no_pot(lines, pots)
+pub spec fn connected_to(piece: Fragment, fragments: [Fragment], joins: [Join]) -> [Fragment] {
+  fragments.filter(it => are_connected(joins, piece.id, it.id))
+}
+
+// The pots are possible, and each fragment that was found in the layer came from one of them.
+pub spec fn accounts_for(pots: [Pot], fragments: [Fragment], joins: [Join], layer: Id?) -> Bool {
+  (every pot in pots { pot.is_possible(fragments, joins) }) and every it in fragments {
+    if was_found_in(it, layer) {
+      any pot in pots { pot.ids.has(it.id) }
+    }
+  }
+}
+
+// Whichever pots a layer's fragments really came from, there were no fewer than its count says.
+pub proof fn count_is_never_too_high(register: Register, layer: Id?, pots: [Pot]) {
+  require accounts_for(pots, register.fragments.values(), register.joins, layer)
+  claim count_pots(groups_in(register), layer).pots <= pots.size
+
+  groups = groups_in(register)
+  count = count_pots(groups, layer)
+  pots_hold_the_lots(pots, register.fragments.values(), register.joins, groups, layer, count.lots)
+  lines_need_no_more(pots, count.lines, count.lots)
 }

@@ -78,3 +78,10 @@ test "a loose rim has to agree with all of a vessel's rim to be from the same po
   ]))
   expect counts == [2, 1, 1, 2]
 }
+
+test "a chip can't join a complete rim, but the method counts no second pot for it" {
+  pieces = [piece(rim(20, 100)), piece(:chip)]
+  groups = groups_in(register_of(pieces))
+  expect not groups[0].could_merge_with(groups[1])
+  expect count(pieces) == 1 and count(pieces, [join(1, 2)]) == 1
+}

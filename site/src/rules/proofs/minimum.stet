@@ -1,53 +1,78 @@
+// Pots that hold the lots are at least as many as the working says.
 part of minimum
 
-spec fn Pot.is_in(self, band: Band) -> Bool { @clay == band.clay and band.from <= @size <= band.to }
-
-spec fn pots_in(band: Band, pots: [Pot]) -> Int { pots.count(pot => pot.is_in(band)) }
-
-spec fn rim_in(band: Band, lots: [Lot]) -> Int {
-  lots.sum(lot => if band.holds(lot) { lot.rim } else { 0 })
+spec fn Pot.is_in(self, band: Band, lots: [Lot]) -> Bool {
+  any lot in lots { @has(lot) and band.holds(lot) }
 }
 
-spec fn halves_in(band: Band, lots: [Lot]) -> Int {
-  lots.count(lot => band.holds(lot) and lot.is_over_half())
+spec fn pots_in(band: Band, pots: [Pot], lots: [Lot]) -> Int {
+  pots.count(pot => pot.is_in(band, lots))
 }
 
-spec fn lots_in(band: Band, lots: [Lot]) -> Int { lots.count(lot => band.holds(lot)) }
+proof fn lines_need_no_more(pots: [Pot], lines: [Line], lots: [Lot]) {
+  require is_sound(lines, lots) and hold(pots, lots)
+  claim lines.sum(line => line.pots) <= pots.size
 
-// Whether so many pots have room for those of the lots that are in the band.
-spec fn have_room(pots: Int, band: Band, lots: [Lot]) -> Bool {
-  rim_in(band, lots) <= pots * full_circle
-    and halves_in(band, lots) <= pots
-    and (pots > 0 or lots_in(band, lots) == 0)
+  prove every line in lines { line.pots <= pots_in(line.band, pots, lots) } by {
+    band_has_enough_pots(lots, line.band, line.pots, pots)
+  }
+
+  bands_share_no_pot(lines, pots, lots)
 }
 
-proof fn pot_has_room(band: Band, pot: Pot) {
-  require pot.is_possible()
-  claim have_room(if pot.is_in(band) { 1 } else { 0 }, band, pot.lots)
+// Whether so many pots have room for these lots.
+spec fn have_room(pots: Int, lots: [Lot]) -> Bool {
+  lots.sum(lot => lot.rim) <= pots * full_circle
+    and lots.count(lot => lot.is_over_half()) <= pots
+    and (pots > 0 or lots.size == 0)
 }
 
-proof fn pots_have_room(band: Band, pots: [Pot]) {
-  require every pot in pots { pot.is_possible() }
-  claim have_room(pots_in(band, pots), band, pots.flat_map(pot => pot.lots))
+proof fn one_circle_has_room(lots: [Lot]) {
+  require lots.sum(lot => lot.rim) <= full_circle
+  claim have_room(1, lots)
+}
 
-  if pots.size == 0 { return }
+proof fn pots_have_room(pots: [Pot], lots: [Lot]) {
+  require cover(pots, lots) and every pot in pots { pot.rim_of_lots(lots) <= full_circle }
+  claim have_room(pots.size, lots)
+  decreases pots.size
+
+  if pots.size == 0 {
+    if lots.size > 0 {
+      prove any pot in pots { pot.has(lots[0]) }
+    }
+
+    return
+  }
+
   (earlier, last) = (pots[..pots.size - 1], pots[pots.size - 1])
-  pots_have_room(band, earlier)
-  pot_has_room(band, last)
+  (taken, left) = (lots.filter(lot => last.has(lot)), lots.filter(lot => not last.has(lot)))
+  prove every pot in earlier { pot.rim_of_lots(left) <= pot.rim_of_lots(lots) }
+  pots_have_room(earlier, left)
+  prove taken.sum(lot => lot.rim) == last.rim_of_lots(lots)
+  one_circle_has_room(taken)
+  room_adds_up(lots, lot => last.has(lot), 1, earlier.size)
+}
+
+proof fn room_adds_up(lots: [Lot], is_taken: fn(Lot) -> Bool, for_taken: Int, for_rest: Int) {
+  require for_taken > 0 and have_room(for_taken, lots.filter(is_taken))
+  require have_room(for_rest, lots.filter(lot => not is_taken(lot)))
+  claim have_room(for_taken + for_rest, lots)
 }
 
 proof fn band_has_enough_pots(lots: [Lot], band: Band, forced: Int, pots: [Pot]) {
-  require accounts_for(pots, lots) and is_forced(forced, lots.filter(lot => band.holds(lot)))
-  claim forced <= pots_in(band, pots)
+  require hold(pots, lots) and is_forced(forced, lots.filter(lot => band.holds(lot)))
+  claim forced <= pots_in(band, pots, lots)
 
-  pots_have_room(band, pots)
   held = lots.filter(lot => band.holds(lot))
-  prove held.sum(lot => lot.rim) == rim_in(band, lots)
-  prove held.count(lot => lot.is_over_half()) == halves_in(band, lots)
+  inside = pots.filter(pot => pot.is_in(band, lots))
+  prove every pot in pots { pot.rim_of_lots(held) <= pot.rim_of_lots(lots) }
+  pots_have_room(inside, held)
 }
 
-proof fn bands_share_no_pot(lines: [Line], pots: [Pot]) {
-  require every line in lines { line.pots <= pots_in(line.band, pots) }
+proof fn bands_share_no_pot(lines: [Line], pots: [Pot], lots: [Lot]) {
+  require every pot in pots { pot.has_only_alike(lots) }
+  require every line in lines { line.pots <= pots_in(line.band, pots, lots) }
   require every later in 0..lines.size {
     every at in 0..later { lines[at].band.is_apart_from(lines[later].band) }
   }
@@ -57,9 +82,16 @@ proof fn bands_share_no_pot(lines: [Line], pots: [Pot]) {
 
   if lines.size == 0 { return }
   (earlier, last) = (lines[..lines.size - 1], lines[lines.size - 1])
-  others = pots.filter(pot => not pot.is_in(last.band))
+  others = pots.filter(pot => not pot.is_in(last.band, lots))
 
   // Setting the last band's pots aside takes none from the other bands.
-  prove every line in earlier { pots_in(line.band, others) == pots_in(line.band, pots) }
-  bands_share_no_pot(earlier, others)
+  prove every line in earlier {
+    pots_in(line.band, others, lots) == pots_in(line.band, pots, lots)
+  } by {
+    prove every pot in pots {
+      not (pot.is_in(line.band, lots) and pot.is_in(last.band, lots))
+    }
+  }
+
+  bands_share_no_pot(earlier, others, lots)
 }
