@@ -85,3 +85,31 @@ test "a chip can't join a complete rim, but the method counts no second pot for 
   expect not groups[0].could_merge_with(groups[1])
   expect count(pieces) == 1 and count(pieces, [join(1, 2)]) == 1
 }
+
+type NearWidth = Int where 100 <= it <= 180
+
+// README.md's method for one clay's loose rims. It tries every lowest band, and all that could
+// follow.
+fn slow_count(rims: [finds.Rim]) -> Int {
+  var most = 0
+  for low in rims {
+    for high in rims.filter(it => it.diameter >= low.diameter) {
+      band = rims.filter(it => low.diameter <= it.diameter <= high.diameter)
+      pots = max(band.sum(it => it.share).ceil_div(1000), band.count(it => it.share > 500))
+      most = max(most, pots + slow_count(rims.filter(it => it.diameter > high.diameter + 20)))
+    }
+  }
+
+  most
+}
+
+test "the count is what trying every choice of bands gives" (
+  drawn: [(Bool, NearWidth, Percent)?; 9],
+) {
+  rims = drawn
+    .filter_map(it => it)
+    .map(((is_gray, diameter, percent)) => (is_gray, finds.Rim { diameter, share: percent * 10 }))
+  pieces = rims.map(((is_gray, it)) => piece(:rim(it), clay: if is_gray { 2 } else { 1 }))
+  expect count(pieces)
+    == [false, true].sum(is_gray => slow_count(rims.filter(it => it.0 == is_gray).map(it => it.1)))
+}
