@@ -1,10 +1,12 @@
 // The minimum vessel count: a number of pots that there must have been, at least.
-import ./bands { Band, best_bands }
+import ./bands {
+  Band, Rival, Tally, are_apart, best_bands, no_bands_need_more, pots_needed, total_need,
+}
 import ./finds { Fragment, Id }
 import ./groups { Group, are_grouped, could_be_one_pot, groups_in }
 import ./joins { Join, are_connected, groups_follow_chains, leader_of }
 import ./lots { Lot, counted_together, lots_from, stand_for, was_found_in }
-import ./measures { full_circle }
+import ./measures { diameter_tolerance, full_circle, max_diameter }
 import ./register { Register }
 
 part proofs/minimum
@@ -21,6 +23,8 @@ pub type Count {
 }
   claim is_sound(@lines, @lots)
   claim @pots == @lines.sum(line => line.pots)
+  // It's as high as the method can make it, whichever bands are chosen.
+  claim no_bands_need_more(@pots, @lots)
 
 // Counts one layer's pots, or the whole storehouse's if no layer is given.
 pub fn count_pots(groups: [Group], layer: Id?) -> Count {
@@ -32,45 +36,37 @@ pub fn count_pots(groups: [Group], layer: Id?) -> Count {
 }
 
 fn working_for(lots: [Lot]) -> List<Line> {
-  claim is_sound(result, lots)
+  claim is_sound(result, lots) and no_bands_need_more(result.sum(line => line.pots), lots)
 
-  // The search only proposes. Checking here that no pot is in two bands keeps it out of the proof.
-  var lines = List<Line>()
-  for band in best_bands(lots) {
-    if lines.all(line => line.band.is_apart_from(band)) {
-      held = lots.filter(lot => band.holds(lot))
-      lines.push(Line { band, pots: pots_to_hold(held), lots: held })
-    }
-  }
-
+  best = best_bands(lots)
+  lines = best.map(band => line_for(band, lots))
+  prove lines.sum(line => line.pots) == total_need(best, lots)
   lines
 }
 
+// Each line has its band's lots and the pots that they need, and no pot could be in two of the
+// bands.
 pub spec fn is_sound(lines: [Line], lots: [Lot]) -> Bool {
   (every line in lines {
-    line.lots == lots.filter(lot => line.band.holds(lot)) and is_forced(line.pots, line.lots)
+    line.lots == lots.filter(lot => line.band.holds(lot)) and line.pots == pots_needed(line.lots)
   })
     and every later in 0..lines.size {
       every at in 0..later { lines[at].band.is_apart_from(lines[later].band) }
     }
 }
 
-// Lots need a pot if there are any, one for each circle of rim that they begin, and one for each of
-// them that has over half a rim.
-pub spec fn is_forced(pots: Int, lots: [Lot]) -> Bool {
-  pots <= min(lots.size, 1)
-    or (pots - 1) * full_circle < lots.sum(lot => lot.rim)
-    or pots <= lots.count(lot => lot.is_over_half())
-}
+fn line_for(band: Band, lots: [Lot]) -> Line {
+  claim result.band == band and result.lots == lots.filter(lot => band.holds(lot))
+  claim result.pots == pots_needed(result.lots) and result.pots == band.needs(lots)
 
-fn pots_to_hold(lots: [Lot]) -> Size {
-  claim is_forced(result, lots)
+  held = lots.filter(lot => band.holds(lot))
+  tally = Tally {
+    lots: held.size,
+    rim: held.sum(lot => lot.rim),
+    over_half: held.count(lot => lot.is_over_half()),
+  }
 
-  bands.Tally {
-    lots: lots.size,
-    rim: lots.sum(lot => lot.rim),
-    over_half: lots.count(lot => lot.is_over_half()),
-  }.pots()
+  Line { band, lots: held, pots: tally.pots() }
 }
 
 // A pot as it may once have been, with the ids of the fragments that came from it.
@@ -113,4 +109,35 @@ pub proof fn count_is_never_too_high(register: Register, layer: Id?, pots: [Pot]
   count = count_pots(groups, layer)
   pots_hold_the_lots(pots, register.fragments.values(), register.joins, groups, layer, count.lots)
   lines_need_no_more(pots, count.lines, count.lots)
+}
+
+// Fragments that differ in clay, or by over 2 cm of diameter, are never counted as one pot. So a
+// layer that has any fragment has a pot, and it has one for each of its clays.
+pub proof fn unlike_pieces_all_count(register: Register, layer: Id?, pieces: [Fragment]) {
+  require every it in pieces {
+    register.fragments.values().has(it) and was_found_in(it, layer)
+  }
+
+  require every later in 0..pieces.size {
+    every at in 0..later { are_unlike(pieces[at], pieces[later]) }
+  }
+
+  claim count_pots(groups_in(register), layer).pots >= pieces.size
+
+  groups = groups_in(register)
+  count = count_pots(groups, layer)
+  prove every it in pieces { band_around(it).needs(count.lots) >= 1 } by {
+    piece_needs_a_pot(it, register.fragments.values(), register.joins, groups, layer, count.lots)
+  }
+
+  rival = Rival { bands: pieces.map(it => band_around(it)) }
+  prove are_apart(rival.bands)
+  prove total_need(rival.bands, count.lots) >= pieces.size
+}
+
+pub spec fn are_unlike(a: Fragment, b: Fragment) -> Bool {
+  a.clay != b.clay
+    or (a.part is :rim(one)
+      and b.part is :rim(other)
+      and (one.diameter - other.diameter).abs() > 20)
 }

@@ -1,4 +1,4 @@
-// Pots that hold the lots are at least as many as the working says.
+// Pots that hold the lots are at least as many as the working says, and each fragment needs one.
 part of minimum
 
 spec fn Pot.is_in(self, band: Band, lots: [Lot]) -> Bool {
@@ -61,7 +61,7 @@ proof fn room_adds_up(lots: [Lot], is_taken: fn(Lot) -> Bool, for_taken: Int, fo
 }
 
 proof fn band_has_enough_pots(lots: [Lot], band: Band, forced: Int, pots: [Pot]) {
-  require hold(pots, lots) and is_forced(forced, lots.filter(lot => band.holds(lot)))
+  require hold(pots, lots) and forced == pots_needed(lots.filter(lot => band.holds(lot)))
   claim forced <= pots_in(band, pots, lots)
 
   held = lots.filter(lot => band.holds(lot))
@@ -94,4 +94,37 @@ proof fn bands_share_no_pot(lines: [Line], pots: [Pot], lots: [Lot]) {
   }
 
   bands_share_no_pot(earlier, others, lots)
+}
+
+spec fn band_around(piece: Fragment) -> Band {
+  if piece.part is :rim(rim) {
+    Band { clay: piece.clay, from: rim.diameter - diameter_tolerance, to: rim.diameter }
+  } else {
+    Band { clay: piece.clay, from: -diameter_tolerance, to: max_diameter }
+  }
+}
+
+proof fn piece_needs_a_pot(
+  piece: Fragment,
+  fragments: [Fragment],
+  joins: [Join],
+  groups: [Group],
+  layer: Id?,
+  lots: [Lot],
+) {
+  spec lists = groups.flat_map(group => counted_together(group, layer))
+
+  require fragments.has(piece) and was_found_in(piece, layer)
+  require are_grouped(groups, fragments, joins) and stand_for(lots, lists)
+
+  claim band_around(piece).needs(lots) >= 1
+
+  group = groups.first_where(it => it.leader == leader_of(joins, piece.id)) else return
+  prove group.pieces.filter(it => was_found_in(it, layer)).has(piece)
+  prove any list in counted_together(group, layer) { list.has(piece) }
+  prove any list in lists { list.has(piece) }
+  at = lists.find_where(list => list.has(piece)) else return
+  band = band_around(piece)
+  prove band.holds(lots[at])
+  prove lots.filter(lot => band.holds(lot)).has(lots[at])
 }
