@@ -5,7 +5,7 @@ import ./finds { Fragment, Id, StorageBox }
 pub data Pick { box: StorageBox, piece: Fragment }
 
 // The box's id keeps its pieces together, even beside a box whose label sorts the same.
-pub fn Pick.order(self) -> ((Text, Text, Text), Id, Text) {
+pub fn Pick.order(self) -> (((Text, Text), (Text, Text), Text), Id, Text) {
   (@box.order(), @piece.home_box, sort_key(@piece.number))
 }
 

@@ -10,3 +10,17 @@ test "pieces are fetched by rack, then shelf, then number" {
     "Rack B, shelf 1: F1",
   ]
 }
+
+// Fetches a piece from a box at each of these places, and gives the places in the order of the
+// walk.
+fn walk(places: [(Str, Str)]) -> List<Text> {
+  var boxes = Map<Id, StorageBox>()
+  for at, (rack, shelf) in places { boxes[at + 1] = StorageBox { label: "{at}", rack, shelf } }
+  fetch_list(boxes.map((id, _) => piece(:body, box: id)), boxes)
+    .map(pick => "{pick.box.rack}/{pick.box.shelf}")
+}
+
+test "a rack or a shelf is finished before one whose name sorts the same" {
+  expect walk([("A", "1"), ("Å", "2"), ("a", "3")]) == ["A/1", "a/3", "Å/2"]
+  expect walk([("A", "2"), ("A", "02"), ("A", "2")]) == ["A/02", "A/2", "A/2"]
+}

@@ -1,5 +1,6 @@
 // The things that a specialist records: fragments, and the layers, boxes and clays that they name.
 import json { Json }
+import unicode { name_key }
 import extra/text_order { sort_key }
 import ./measures { Diameter, Share }
 
@@ -20,8 +21,14 @@ pub data StorageBox is Json { label: Text, rack: Text, shelf: Text }
 pub fn StorageBox.place(self) -> Text { "Rack {@rack}, shelf {@shelf}" }
 
 // The order in which someone walks past the boxes, where shelf 2 comes before shelf 10.
-pub fn StorageBox.order(self) -> (Text, Text, Text) {
-  (sort_key(@rack), sort_key(@shelf), sort_key(@label))
+pub fn StorageBox.order(self) -> ((Text, Text), (Text, Text), Text) {
+  (place_order(@rack), place_order(@shelf), sort_key(@label))
+}
+
+// Racks A and Å sort the same, but are two racks, so their names break the tie.
+fn place_order(name: Str) -> (Text, Text) {
+  known_as = name_key(name)
+  (sort_key(known_as), known_as)
 }
 
 pub table Tint | label: Str | color: Literal {
