@@ -82,7 +82,28 @@ fn check_rims(fragments: [Fragment], joins: [Join]) {
   }
 }
 
+// The record is under the id that it was known by, or else a new one, and no other has changed.
+spec fn is_saved_in<T: Equal + Copy>(
+  now: Map<Id, T>,
+  was: Map<Id, T>,
+  known: Id?,
+  id: Id,
+  record: T,
+) -> Bool {
+  now.get(id) == record
+    and (if known is none { not was.has(id) } else { known == id })
+    and every other: Id { other == id or now.get(other) == was.get(other) }
+}
+
+spec fn is_gone_from<T: Equal + Copy>(now: Map<Id, T>, was: Map<Id, T>, id: Id) -> Bool {
+  not now.has(id) and every other: Id { other == id or now.get(other) == was.get(other) }
+}
+
 pub fn Register.save_layer(edit self, known: Id?, layer: Layer) -> Id {
+  claim if fails { identical(self, old self) }
+  claim if succeeds { is_saved_in(@layers, old @layers, known, result, layer) }
+  claim identical((@boxes, @clays, @fragments, @joins), old (@boxes, @clays, @fragments, @joins))
+
   id = id_for(known, @layers)
   if @find_layer(layer) is some(other) and other != id { fail Refusal.name_taken(layer.title()) }
 
@@ -91,6 +112,10 @@ pub fn Register.save_layer(edit self, known: Id?, layer: Layer) -> Id {
 }
 
 pub fn Register.save_box(edit self, known: Id?, box: StorageBox) -> Id {
+  claim if fails { identical(self, old self) }
+  claim if succeeds { is_saved_in(@boxes, old @boxes, known, result, box) }
+  claim identical((@layers, @clays, @fragments, @joins), old (@layers, @clays, @fragments, @joins))
+
   id = id_for(known, @boxes)
   if @find_box(box.label) is some(other) and other != id {
     fail Refusal.name_taken("Box {box.label}")
@@ -101,6 +126,10 @@ pub fn Register.save_box(edit self, known: Id?, box: StorageBox) -> Id {
 }
 
 pub fn Register.save_clay(edit self, known: Id?, clay: Clay) -> Id {
+  claim if fails { identical(self, old self) }
+  claim if succeeds { is_saved_in(@clays, old @clays, known, result, clay) }
+  claim identical((@layers, @boxes, @fragments, @joins), old (@layers, @boxes, @fragments, @joins))
+
   id = id_for(known, @clays)
   if @find_clay(clay.name) is some(other) and other != id { fail Refusal.name_taken(clay.name) }
 
@@ -109,16 +138,28 @@ pub fn Register.save_clay(edit self, known: Id?, clay: Clay) -> Id {
 }
 
 pub fn Register.remove_layer(edit self, id: Id) {
+  claim fails == any _, it in @fragments { it.findspot.layer == id }
+  claim if fails { identical(self, old self) } else { is_gone_from(@layers, old @layers, id) }
+  claim identical((@boxes, @clays, @fragments, @joins), old (@boxes, @clays, @fragments, @joins))
+
   if @fragments.any((_, it) => it.findspot.layer == id) { fail Refusal.in_use }
   @layers.retain((other, _) => other != id)
 }
 
 pub fn Register.remove_box(edit self, id: Id) {
+  claim fails == any _, it in @fragments { it.home_box == id }
+  claim if fails { identical(self, old self) } else { is_gone_from(@boxes, old @boxes, id) }
+  claim identical((@layers, @clays, @fragments, @joins), old (@layers, @clays, @fragments, @joins))
+
   if @fragments.any((_, it) => it.home_box == id) { fail Refusal.in_use }
   @boxes.retain((other, _) => other != id)
 }
 
 pub fn Register.remove_clay(edit self, id: Id) {
+  claim fails == any _, it in @fragments { it.clay == id }
+  claim if fails { identical(self, old self) } else { is_gone_from(@clays, old @clays, id) }
+  claim identical((@layers, @boxes, @fragments, @joins), old (@layers, @boxes, @fragments, @joins))
+
   if @fragments.any((_, it) => it.clay == id) { fail Refusal.in_use }
   @clays.retain((other, _) => other != id)
 }
@@ -129,6 +170,11 @@ pub fn Register.save_fragment(edit self, known: Id?, entered: Fragment) -> Id {
   claim if succeeds { @fragments.get(result) == Fragment { ..entered, id: result } }
   claim every id, it in old @fragments { known == id or @fragments.get(id) == it }
   claim @joins == old @joins
+  claim if succeeds {
+    is_saved_in(@fragments, old @fragments, known, result, Fragment { ..entered, id: result })
+  }
+
+  claim identical((@layers, @boxes, @clays), old (@layers, @boxes, @clays))
 
   // A new fragment never takes another's place, or inherits its joins.
   claim if succeeds and known is none {
@@ -157,6 +203,7 @@ pub fn Register.remove_fragment(edit self, id: Id) {
   claim not @fragments.has(id)
   claim every other, it in old @fragments { other == id or @fragments.get(other) == it }
   claim @joins == (old @joins).filter(it => not it.pair.has(id))
+  claim identical((@layers, @boxes, @clays), old (@layers, @boxes, @clays))
 
   @joins.retain(it => not it.pair.has(id))
   proof rims_fit_fewer_joins(@fragments.values(), @joins, old @joins)
