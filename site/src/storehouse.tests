@@ -1,5 +1,8 @@
-import test_tabs { BrowserTab, open_tab }
+import json
+import test_tabs { BrowserTab, css, open_tab }
 import ./helpers { open_sample }
+import ./rules/fixtures { join }
+import ./rules/register { Saved }
 
 with test_tabs
 
@@ -29,4 +32,69 @@ test "two tabs keep each other's changes, and neither can undo the other's" {
   second.click("Joins (3)")
   second.click("Remove the join of A3 and A4")
   expect first.is_visible("Joins (2)") and first.is_disabled("Undo")
+}
+
+fn stored_register(tab: BrowserTab) -> Register {
+  json.decode<Contents>(tab.stored(:unsent, storage_key) else panic("nothing is saved")).register
+}
+
+fn propose_join(tab: BrowserTab, first: Str, second: Str) {
+  tab.click("Record a join")
+  tab.type("First fragment", first)
+  tab.type("Second fragment", second)
+  tab.focus("They physically join")
+}
+
+test "adding, confirming and removing joins saves those joins, and changes nothing else" {
+  tab = open_sample("/vessels/1?panel=joins")
+  before = stored_register(tab).stand_in()
+  propose_join(tab, "L1", "A4")
+  tab.click("Save join")
+  tab.type("Join of A3 and A4", "Physical")
+  tab.type("Join of A1 and A3", "Probable")
+  tab.click("Remove the join of A1 and A2")
+  expect stored_register(tab).stand_in() == Saved {
+    ..before,
+    joins: [
+      join(1, 3, :probable), join(2, 3), join(3, 4), join(5, 6), join(7, 8, :probable), join(4, 9),
+    ],
+  }
+}
+
+test "two tabs can't overfill a rim by joins that would each fit alone" {
+  (first, second) = (open_sample("/"), open_tab("/"))
+  propose_join(first, "L1", "A1")
+  propose_join(second, "L1", "B1")
+  expect not second.is_disabled("Save join")
+  first.click("Save join")
+  expect second.has_text(css(".outcome"), "145% of a rim") and second.is_disabled("Save join")
+  second.press("enter")
+  expect stored_register(second).joins.filter(it => it.pair.has(9)) == [join(1, 9)]
+}
+
+test "if two tabs correct the same box, the later save wins" {
+  set_time_limit(2m)
+  (first, second) = (open_sample("/boxes"), open_tab("/boxes"))
+  first.click("Edit box 1")
+  second.click("Edit box 1")
+  first.type("Rack", "C")
+  second.type("Shelf", "7")
+  first.click("Save box")
+  second.click("Save box")
+  expect stored_register(first).boxes[1].place() == "Rack B, shelf 7"
+}
+
+test "undo takes back the last 50 changes, and no more" {
+  set_time_limit(2m)
+  tab = open_sample("/vessels/5?panel=joins")
+  for at in 0..51 {
+    tab.type("Join of B1 and B2", if at % 2 == 0 { "Probable" } else { "Physical" })
+  }
+
+  for _ in 0..50 {
+    expect not tab.is_disabled("Undo")
+    tab.click("Undo")
+  }
+
+  expect tab.is_disabled("Undo") and tab.value("Join of B1 and B2") == "probable"
 }
