@@ -28,6 +28,10 @@ pub fn open_backup(file: File) -> Text? {
   refusal = "{Files.name(file)} isn't a backup of a register, or it's damaged. Nothing was changed."
   text = await Files.read_text(file) else return refusal
   contents = json.try_decode<Contents>(text) else return refusal
+  if contents.register.repeated_name() is some(name) {
+    return "{name} is in {Files.name(file)} twice. Nothing was changed."
+  }
+
   await replace_with(contents, "Opened {Files.name(file)}.")
   none
 }

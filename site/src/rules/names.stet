@@ -22,3 +22,21 @@ fn find_named<T>(records: Map<Id, T>, name: Str, name_of: fn(T) -> Text) -> Id? 
 
   none
 }
+
+// A name that two layers, two boxes or two clays share, as they may in a file that's been edited.
+pub fn Register.repeated_name(self) -> Text? {
+  kinds = [
+    @layers.map((_, it) => it.title()),
+    @boxes.map((_, it) => "Box {unicode.trim(it.label)}"),
+    @clays.map((_, it) => it.name),
+  ]
+
+  for names in kinds {
+    var seen = Set<Text>()
+    for name in names {
+      if not seen.add(name_key(name)) { return name }
+    }
+  }
+
+  none
+}

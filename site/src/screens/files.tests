@@ -145,6 +145,20 @@ test "a backup that overfills a rim is refused" {
   expect tab.has_text(role(:alert), "it's damaged") and totals(tab) == "11 3 2 1 5"
 }
 
+test "a backup that gives two layers, boxes or clays the same name is refused" {
+  (good, bad, name) = each(
+    (`"name":"10"`, `"name":"2"`, "Hill, layer 2"),
+    (`"label":"3"`, `"label":"1"`, "Box 1"),
+    (`"name":"Gray"`, `"name":"RED"`, "RED"),
+  )
+
+  tab = open_sample("/files")
+  tab.click("Download a backup")
+  choose(tab, "json", tab.downloads()[0].text().replace(good, bad))
+  expect tab.texts(role(:alert)) == ["{name} is in finds.json twice. Nothing was changed."]
+  expect totals(tab) == "11 3 2 1 5"
+}
+
 test "replacing the register can be declined, or undone" {
   tab = open_sample("/files")
   tab.click("Load the example")
