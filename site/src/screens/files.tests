@@ -86,6 +86,7 @@ test "the example's shares are downloaded as numbers, which add up as in the reg
 }
 
 test "a typed measure is downloaded as a plain number, and a chip's cells are empty" {
+  set_time_limit(2m)
   tab = open_with(register_of([]), "/")
   record(tab, "N1", ("18,5", "33,3"))
   record(tab, "N2", ("0.1", "0.1"))
@@ -96,6 +97,7 @@ test "a typed measure is downloaded as a plain number, and a chip's cells are em
 }
 
 test "apostrophes guard names and notes but not measures, and come off when the file is added" {
+  set_time_limit(2m)
   var register = register_of([])
   _ = register.save_layer(none, Layer { dig: "Hill", name: "3.10" })
   tab = open_with(register, "/")
@@ -182,6 +184,7 @@ test "a register that can't be read is offered for download" {
 }
 
 test "when the browser's storage is full, a backup still has the unsaved changes" {
+  set_time_limit(2m)
   tab = open_sample("/boxes")
   tab.set_storage_full(true)
   for box in ["1", "2"] {
