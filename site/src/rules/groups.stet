@@ -56,12 +56,17 @@ fn gather(fragments: [Fragment], joins: [Join]) -> List<Group> {
   claim are_grouped(result, fragments, joins)
 
   leaders = leaders_for(fragments, joins)
+  prove every join in joins {
+    join.pair.first < leaders.size and leaders[join.pair.first] == leader_of(joins, join.pair.first)
+  }
+
   joins_by_leader = joins.group_by(join => leaders[join.pair.first])
   pieces_by_leader = fragments.group_by(it => leaders[it.id])
-  pieces_by_leader.map((leader, pieces) => {
-    own_joins = joins_by_leader.get(leader) else []
-    proof leader_makes_a_group(fragments, joins, leader, pieces, own_joins)
-    Group { leader, pieces, joins: own_joins }
+  proof each_leader_makes_a_group(fragments, joins, pieces_by_leader, joins_by_leader)
+  pieces_by_leader.map((leader, pieces) => Group {
+    leader,
+    pieces,
+    joins: joins_by_leader.get(leader) else [],
   })
 }
 

@@ -1,5 +1,32 @@
 part of groups
 
+proof fn each_leader_makes_a_group(
+  fragments: [Fragment],
+  joins: [Join],
+  pieces_by_leader: Map<Size, List<Fragment>>,
+  joins_by_leader: Map<Size, List<Join>>,
+) {
+  require are_between(joins, fragments) and rims_fit(fragments, joins)
+  require every leader, pieces in pieces_by_leader {
+    pieces == fragments.filter(it => leader_of(joins, it.id) == leader)
+  }
+
+  require every leader, own in joins_by_leader {
+    own == joins.filter(it => leader_of(joins, it.pair.first) == leader)
+  }
+
+  require every it in joins { joins_by_leader.has(leader_of(joins, it.pair.first)) }
+  claim every leader, pieces in pieces_by_leader {
+    own = joins_by_leader.get(leader) else []
+    own == joins.filter(it => leader_of(joins, it.pair.first) == leader)
+      and pieces.sum(it => it.rim_share()) <= full_circle
+      and are_between(own, pieces)
+      and every it in pieces { leader_of(own, it.id) == leader }
+  } by {
+    leader_makes_a_group(fragments, joins, leader, pieces, joins_by_leader.get(leader) else [])
+  }
+}
+
 proof fn leader_makes_a_group(
   fragments: [Fragment],
   joins: [Join],

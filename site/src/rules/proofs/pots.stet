@@ -174,12 +174,27 @@ proof fn lists_repeat_no_rim(pot: Pot, groups: [Group], layer: Id?) {
   if groups.size == 0 { return }
   (earlier, last) = (groups[..groups.size - 1], groups[groups.size - 1])
   lists_repeat_no_rim(pot, earlier, layer)
-  here = last.pieces.filter(it => was_found_in(it, layer))
-  prove every it in here {
-    pot.rim_of([it]) == if pot.ids.has(it.id) { it.rim_share() } else { 0 }
-  }
+  group_lists_repeat_no_rim(pot, last, layer)
+}
 
-  prove counted_together(last, layer).sum(list => pot.rim_of(list)) <= pot.rim_of(last.pieces)
+proof fn group_lists_repeat_no_rim(pot: Pot, group: Group, layer: Id?) {
+  claim counted_together(group, layer).sum(list => pot.rim_of(list)) <= pot.rim_of(group.pieces)
+
+  here = group.pieces.filter(it => was_found_in(it, layer))
+  if here.size > 0 and could_be_one_pot(group.pieces) { return }
+  singles_have_the_same_rim(pot, here, counted_together(group, layer))
+  prove pot.rim_of(here) <= pot.rim_of(group.pieces)
+}
+
+proof fn singles_have_the_same_rim(pot: Pot, pieces: [Fragment], singles: [List<Fragment>]) {
+  require singles.size == pieces.size and every at in 0..pieces.size { singles[at] == [pieces[at]] }
+  claim singles.sum(list => pot.rim_of(list)) == pot.rim_of(pieces)
+  decreases pieces.size
+
+  last = pieces.size - 1
+  if last >= 0 {
+    singles_have_the_same_rim(pot, pieces[..last], singles[..last])
+  }
 }
 
 proof fn groups_repeat_no_rim(pot: Pot, groups: [Group], fragments: [Fragment], joins: [Join]) {
