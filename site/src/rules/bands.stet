@@ -80,6 +80,7 @@ pub fn best_bands(lots: [Lot]) -> List<Band> {
   by_clay = lots.group_by(lot => lot.clay)
   clays = by_clay.keys()
   for at, clay in clays {
+    // No band has two clays, so the best for each of them are the best for all.
     invariant are_best_for(clays[..at], found, lots)
 
     telling = telling_lots(by_clay[clay])
@@ -126,10 +127,8 @@ fn best_for_clay(clay: Id, lots: [Lot]) -> List<Band> {
   proof no_lots_need_no_pots(lots)
   for at, to in sizes {
     invariant choices.size == at + 1 and are_kept_so_far(choices, clay, lots)
-    invariant choices[at].up_to == if at == 0 { Int.min_value() } else { sizes[at - 1] }
 
     best = best_up_to(to, clay, lots, choices)
-    proof one_more_is_kept(choices, best, clay, lots)
     choices.push(best)
   }
 
@@ -157,8 +156,11 @@ fn best_up_to(to: Int, clay: Id, lots: [Lot], choices: [Choice]) -> Choice {
   var best = Choice { ..choices[choices.size - 1], up_to: to }, tally = Tally {}
   for at, lot in lots {
     invariant tally.is_of(fitting(lots[..at], to))
-    invariant best.up_to == to and best.is_valid(clay, lots)
-    invariant every last in 0..at { has_tried(best.pots, lots, last, to) }
+
+    // The best choice's bands do need its pots, and no choice that's been tried needs more.
+    invariant best.up_to == to
+      and best.is_valid(clay, lots)
+      and every last in 0..at { has_tried(best.pots, lots, last, to) }
 
     if lot.most_size() > to { continue }
     tally.add(lot)
@@ -166,7 +168,6 @@ fn best_up_to(to: Int, clay: Id, lots: [Lot], choices: [Choice]) -> Choice {
     position = choices.partition_point(it => it.up_to < from) - 1
     below = choices[position]
     (pots, held) = (below.pots + tally.pots(), below.lots + tally.lots)
-    prove tally.is_of(fitting(lots[..at + 1], to))
     prove pots == below.pots + pots_needed(fitting(lots[..at + 1], to))
     proof trial_is_counted(choices, position, clay, lots, at, to, pots)
     proof trials_stay_counted(lots, at, to, best.pots, pots)

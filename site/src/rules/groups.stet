@@ -2,8 +2,8 @@
 // one piece is a loose fragment. A larger one is a vessel, unless its records conflict.
 import ./finds { Fragment, Id }
 import ./joins {
-  Join, Pair, are_connected, groups_follow_chains, join_has_one_leader, leader_of,
-  other_groups_dont_matter, removal_leaves_two_sides,
+  Join, Pair, are_connected, groups_follow_chains, leader_of, other_groups_dont_matter,
+  removal_leaves_two_sides,
 }
 import ./measures { Span, diameter_tolerance, full_circle }
 import ./register { Register }

@@ -99,7 +99,6 @@ pub proof fn spare_join_splits_nothing(joins: [Join], removed: Pair, a: Int, b: 
 
   rest = joins.filter(it => it.pair != removed)
   groups_follow_chains(rest, removed.first, removed.second)
-  groups_follow_chains(joins, a, b)
   prove every it in joins {
     leader_of(rest, it.pair.first) == leader_of(rest, it.pair.second)
   } by {

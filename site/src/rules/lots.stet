@@ -32,19 +32,7 @@ pub fn lots_from(groups: [Group], layer: Id?) -> List<Lot> {
   claim stand_for(result, groups.flat_map(group => counted_together(group, layer)))
 
   var found = List<Lot>()
-  for at, group in groups {
-    invariant stand_for(found, groups[..at].flat_map(it => counted_together(it, layer)))
-
-    more = lots_of_group(group, layer)
-    proof stand_for_both(
-      found,
-      groups[..at].flat_map(it => counted_together(it, layer)),
-      more,
-      counted_together(group, layer),
-    )
-    found.append(more)
-  }
-
+  for group in groups { found.append(lots_of_group(group, layer)) }
   found
 }
 
@@ -85,16 +73,6 @@ pub spec fn Lot.stands_for(self, pieces: [Fragment]) -> Bool {
 
 pub spec fn any_measures(pieces: [Fragment], diameter: Int) -> Bool {
   any it in pieces { it.part is :rim(rim) and rim.diameter == diameter }
-}
-
-proof fn stand_for_both(
-  lots: [Lot],
-  lists: [List<Fragment>],
-  more_lots: [Lot],
-  more_lists: [List<Fragment>],
-) {
-  require stand_for(lots, lists) and stand_for(more_lots, more_lists)
-  claim stand_for(lots + more_lots, lists + more_lists)
 }
 
 fn lots_of_group(group: Group, layer: Id?) -> List<Lot> {

@@ -38,10 +38,7 @@ pub fn count_pots(groups: [Group], layer: Id?) -> Count {
 fn working_for(lots: [Lot]) -> List<Line> {
   claim is_sound(result, lots) and no_bands_need_more(result.sum(line => line.pots), lots)
 
-  best = best_bands(lots)
-  lines = best.map(band => line_for(band, lots))
-  prove lines.sum(line => line.pots) == total_need(best, lots)
-  lines
+  best_bands(lots).map(band => line_for(band, lots))
 }
 
 // Each line has its band's lots and the pots that they need, and no pot could be in two of the
@@ -132,6 +129,8 @@ pub proof fn unlike_pieces_all_count(register: Register, layer: Id?, pieces: [Fr
 
   rival = Rival { bands: pieces.map(it => band_around(it)) }
   prove are_apart(rival.bands)
+
+  // A band round each piece needs this many pots, and the count beats any rival.
   prove total_need(rival.bands, count.lots) >= pieces.size
 }
 

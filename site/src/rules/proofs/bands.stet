@@ -129,15 +129,11 @@ proof fn one_more_is_picked(lots: [Lot], at: Int, picks: fn(Lot) -> Bool) {
 proof fn unused_band_needs_nothing(band: Band, lots: [Lot]) {
   require not band.is_used(lots)
   claim band.needs(lots) == 0
-
-  prove lots.filter(lot => band.holds(lot)).size == 0
 }
 
 proof fn unused_bands_need_nothing(bands: [Band], lots: [Lot]) {
   require every band in bands { not band.is_used(lots) }
   claim total_need(bands, lots) == 0
-
-  prove every band in bands { band.needs(lots) == 0 } by { unused_band_needs_nothing(band, lots) }
 }
 
 proof fn no_lots_need_no_pots(lots: [Lot]) {
@@ -210,8 +206,6 @@ proof fn trial_is_valid(below: Choice, trial: Choice, band: Band, lots: [Lot], a
     lots.size,
     lot => band.holds(lot),
   )
-  prove pots_needed(fitting(lots[..at + 1], band.to)) <= band.needs(lots)
-  prove total_need(trial.bands, lots) == total_need(below.bands, lots) + band.needs(lots)
 }
 
 proof fn trials_miss_nothing(pots: Int, clay: Id, lots: [Lot], to: Int) {
@@ -275,13 +269,6 @@ proof fn rival_was_tried(bands: [Band], pots: Int, clay: Id, lots: [Lot], to: In
   prove are_apart(others.bands)
   prove hold_nothing_above(others.bands, lots, lots[last].least_size() - 1)
   prove total_need(others.bands, lots) <= pots - tried
-  prove total_need(bands, lots) == total_need(others.bands, lots) + top.needs(lots)
-}
-
-proof fn one_more_is_kept(choices: [Choice], next: Choice, clay: Id, lots: [Lot]) {
-  require choices.size > 0 and are_kept_so_far(choices, clay, lots) and next.is_best(clay, lots)
-  require is_next_size(choices[choices.size - 1].up_to, next.up_to, lots)
-  claim are_kept_so_far(choices + [next], clay, lots)
 }
 
 proof fn last_choice_is_best(last: Choice, clay: Id, lots: [Lot]) {
@@ -310,9 +297,6 @@ proof fn rimless_lots_add_nothing(lots: [Lot]) {
     spec few = with_rims.filter(lot => band.holds(lot))
     spec all = lots.filter(lot => band.holds(lot))
     rimless_lots_add_no_rim(band, lots)
-    if all.size > 0 {
-      prove few.has(if all[0].diameters is none { with_rims[0] } else { all[0] })
-    }
 
     prove pots_needed(few) == pots_needed(all)
   }
@@ -377,12 +361,6 @@ proof fn best_of_clays_add_up(
   }
 
   prove total_need(more, telling) == total_need(more, lots)
-  prove every rival: Rival {
-    need_in(done + [clay], rival.bands, lots)
-      == need_in(done, rival.bands, lots) + total_need(rival.bands, telling)
-  }
-
-  prove are_apart(found + more)
 }
 
 proof fn best_for_every_clay(lots: [Lot], clays: [Id], found: [Band]) {
@@ -391,11 +369,5 @@ proof fn best_for_every_clay(lots: [Lot], clays: [Id], found: [Band]) {
 
   prove every band: Band {
     if not clays.has(band.clay) { band.needs(lots) == 0 }
-  } by {
-    unused_band_needs_nothing(band, lots)
-  }
-
-  prove every rival: Rival {
-    need_in(clays, rival.bands, lots) == total_need(rival.bands, lots)
   }
 }

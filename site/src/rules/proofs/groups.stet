@@ -52,8 +52,6 @@ proof fn leader_makes_a_group(
 proof fn ends_share_a_leader(joins: [Join]) {
   claim every it in joins {
     leader_of(joins, it.pair.first) == leader_of(joins, it.pair.second)
-  } by {
-    join_has_one_leader(joins, it.pair.first, it.pair.second)
   }
 }
 
@@ -70,7 +68,6 @@ proof fn own_joins_connect_alike(group: Group, joins: [Join], keeps: fn(Join) ->
   }
 
   leaders_follow_chains(own, group.pieces)
-  leaders_follow_chains(all, group.pieces)
 }
 
 proof fn leaders_follow_chains(joins: [Join], pieces: [Fragment]) {
@@ -95,8 +92,6 @@ proof fn one_part_means_connected(parts: [Group], pieces: [Fragment], joins: [Jo
   claim (parts.size == 1) == connect_all(joins, pieces)
 
   leaders_follow_chains(joins, pieces)
-  each_part_has_a_piece(parts, pieces, joins)
-  prove any part in parts { part.leader == leader_of(joins, pieces[0].id) }
   if parts.size > 1 { prove parts[0].leader != parts[1].leader }
 }
 
@@ -118,8 +113,6 @@ proof fn removal_leaves_one_part_or_two(group: Group, pair: Pair, parts: [Group]
 
   (one, other) = (leader_of(rest, pair.first), leader_of(rest, pair.second))
   prove every part in parts { part.leader == one or part.leader == other }
-  prove any part in parts { part.leader == one }
-  prove any part in parts { part.leader == other }
   if parts.size > 1 { prove parts[0].leader != parts[1].leader }
   if parts.size > 2 {
     prove parts[2].leader != parts[0].leader and parts[2].leader != parts[1].leader

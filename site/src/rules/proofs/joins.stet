@@ -1,6 +1,6 @@
 part of joins
 
-pub proof fn join_has_one_leader(joins: [Join], a: Int, b: Int) {
+proof fn join_has_one_leader(joins: [Join], a: Int, b: Int) {
   require are_joined(joins, a, b)
   claim leader_of(joins, a) == leader_of(joins, b)
 
@@ -75,15 +75,10 @@ pub proof fn other_groups_dont_matter(selected: [Join], joins: [Join], leader: I
   if selected.size == 0 { return }
   (earlier, pair) = (selected[..selected.size - 1], selected[selected.size - 1].pair)
   other_groups_dont_matter(earlier, joins, leader, id)
-  own = selected.filter(it => leader_of(joins, it.pair.first) == leader)
-  own_earlier = earlier.filter(it => leader_of(joins, it.pair.first) == leader)
   if leader_of(joins, pair.first) == leader {
     other_groups_dont_matter(earlier, joins, leader, pair.first)
     other_groups_dont_matter(earlier, joins, leader, pair.second)
-    prove own == own_earlier + [selected[selected.size - 1]]
-    prove own[..own.size - 1] == own_earlier
   } else {
-    prove own == own_earlier
     leader_stays_in_reach(earlier, joins, id)
     leader_stays_in_reach(earlier, joins, pair.first)
     leader_stays_in_reach(earlier, joins, pair.second)

@@ -37,17 +37,10 @@ proof fn pots_have_room(pots: [Pot], lots: [Lot]) {
   claim have_room(pots.size, lots)
   decreases pots.size
 
-  if pots.size == 0 {
-    if lots.size > 0 {
-      prove any pot in pots { pot.has(lots[0]) }
-    }
-
-    return
-  }
+  if pots.size == 0 { return }
 
   (earlier, last) = (pots[..pots.size - 1], pots[pots.size - 1])
   (taken, left) = (lots.filter(lot => last.has(lot)), lots.filter(lot => not last.has(lot)))
-  prove every pot in earlier { pot.rim_of_lots(left) <= pot.rim_of_lots(lots) }
   pots_have_room(earlier, left)
   prove taken.sum(lot => lot.rim) == last.rim_of_lots(lots)
   one_circle_has_room(taken)
@@ -87,10 +80,6 @@ proof fn bands_share_no_pot(lines: [Line], pots: [Pot], lots: [Lot]) {
   // Setting the last band's pots aside takes none from the other bands.
   prove every line in earlier {
     pots_in(line.band, others, lots) == pots_in(line.band, pots, lots)
-  } by {
-    prove every pot in pots {
-      not (pot.is_in(line.band, lots) and pot.is_in(last.band, lots))
-    }
   }
 
   bands_share_no_pot(earlier, others, lots)
@@ -125,6 +114,5 @@ proof fn piece_needs_a_pot(
   prove any list in lists { list.has(piece) }
   at = lists.find_where(list => list.has(piece)) else return
   band = band_around(piece)
-  prove band.holds(lots[at])
   prove lots.filter(lot => band.holds(lot)).has(lots[at])
 }

@@ -67,7 +67,6 @@ proof fn pots_hold_the_lots(
     lots_have_their_lists_rim(pot, fragments, lots, lists)
     lists_repeat_no_rim(pot, groups, layer)
     groups_repeat_no_rim(pot, groups, fragments, joins)
-    prove pot.rim_of(fragments) == pot.pieces(fragments).sum(it => it.rim_share())
   }
 
   prove every pot in pots { pot.has_only_alike(lots) } by {
@@ -88,8 +87,6 @@ proof fn pots_hold_the_lots(
   } by {
     if lists[at].first_where(it => was_found_in(it, layer)) is some(found) {
       lists_are_recorded(groups, fragments, joins, layer)
-      prove fragments.has(found)
-      prove any pot in pots { pot.ids.has(found.id) }
     }
   }
 }
@@ -125,8 +122,6 @@ proof fn vessel_is_kept_whole(
       groups_follow_chains(joins, piece.id, it.id)
     }
   }
-
-  if could_be_one_pot(group.pieces) { prove pot.keeps_whole(group.pieces, fragments) }
 }
 
 proof fn lots_of_a_pot_are_alike(
@@ -141,9 +136,6 @@ proof fn lots_of_a_pot_are_alike(
   require pot.has(a) and a.stands_for(of_a) and pot.keeps_whole(of_a, fragments)
   require pot.has(b) and b.stands_for(of_b) and pot.keeps_whole(of_b, fragments)
   claim a.clay == b.clay and a.least_size() <= b.most_size()
-
-  prove every it in of_a { pot.pieces(fragments).has(it) }
-  prove every it in of_b { pot.pieces(fragments).has(it) }
 }
 
 proof fn lots_have_their_lists_rim(
@@ -160,11 +152,6 @@ proof fn lots_have_their_lists_rim(
   last = lots.size - 1
   lots_have_their_lists_rim(pot, fragments, lots[..last], lists[..last])
   prove lots[last].stands_for(lists[last]) and pot.keeps_whole(lists[last], fragments)
-  if pot.has(lots[last]) {
-    prove pot.rim_of(lists[last]) == lots[last].rim
-  } else {
-    prove pot.rim_of(lists[last]) == 0
-  }
 }
 
 proof fn lists_repeat_no_rim(pot: Pot, groups: [Group], layer: Id?) {
@@ -183,7 +170,6 @@ proof fn group_lists_repeat_no_rim(pot: Pot, group: Group, layer: Id?) {
   here = group.pieces.filter(it => was_found_in(it, layer))
   if here.size > 0 and could_be_one_pot(group.pieces) { return }
   singles_have_the_same_rim(pot, here, counted_together(group, layer))
-  prove pot.rim_of(here) <= pot.rim_of(group.pieces)
 }
 
 proof fn singles_have_the_same_rim(pot: Pot, pieces: [Fragment], singles: [List<Fragment>]) {
@@ -212,7 +198,6 @@ proof fn groups_repeat_no_rim(pot: Pot, groups: [Group], fragments: [Fragment], 
   }
 
   groups_repeat_no_rim(pot, earlier, others, joins)
-  prove pot.rim_of(others) + pot.rim_of(last.pieces) == pot.rim_of(fragments)
 }
 
 proof fn group_outlasts_another(fragments: [Fragment], joins: [Join], kept: Int, gone: Int) {
