@@ -140,3 +140,15 @@ pub spec fn are_unlike(a: Fragment, b: Fragment) -> Bool {
       and b.part is :rim(other)
       and (one.diameter - other.diameter).abs() > 20)
 }
+
+// Fragments that could all be one pot never count as two. This also shows that there are pots which
+// meet `accounts_for`, without which `count_is_never_too_high` would say nothing.
+pub proof fn one_pot_counts_once(register: Register, layer: Id?) {
+  require could_be_one_pot(register.fragments.values())
+  claim count_pots(groups_in(register), layer).pots <= 1
+
+  fragments = register.fragments.values()
+  pot = Pot { ids: fragments.map(it => it.id) }
+  prove pot.pieces(fragments) == fragments
+  count_is_never_too_high(register, layer, [pot])
+}
