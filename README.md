@@ -28,30 +28,59 @@ The owner has confirmed the first four of these choices.
 - **Two pieces of one rim may measure up to 2 cm apart.** That can't be changed on the page.
 - **Probable joins are taken as right,** both in grouping and in counting. A vessel that needs one is marked Probable.
 - **A vessel counts in every layer that has a piece of it,** with its whole rim, and once for the whole storehouse. An impossible group's pieces count singly.
-- **The count is a floor, and not always the highest one.** It sorts rims by clay and into bands of diameter that no pot could span. A band needs a pot for each circle of rim that it begins, or for each vessel or piece with over half a rim, whichever is more. A clay with no measured rim needs one pot. It doesn't try every way of fitting rims together.
+- **The count is a floor, and not always the highest one.** It sorts rims by clay and into bands of diameter that no pot could span. A band needs a pot for each circle of rim that it begins, or for each vessel or piece with over half a rim, whichever is more. A clay with no measured rim needs one pot. It takes the bands that need the most pots. It doesn't try every way of fitting rims together, and it gives a rim chip no share. So a complete rim and a chip of the same clay count as one pot, though they must be two.
 
 ## The rules, and what's proved
 
-The rules are in site/src/rules. These are proved for every input, for calls that return:
+The rules are in site/src/rules. Those in the tables are proved for every input, for calls that return. In all of them, a *possible pot* has one clay, at most a full circle of rim, diameters within 2 cm of each other, and no rim chip beside a complete rim.
 
-| Rule | Where |
+| The register | Where |
 |-|-|
 | A vessel's rim pieces never total more than a full circle, after any change, or in anything that's read from storage or a file. | register, saving, rims, groups |
+| No fragment or join names something that isn't in the register. No two fragments share a number, and no two are joined twice. | register |
 | A join is refused only if a fragment is missing, the two are already joined, or it would overfill a rim. | register |
-| Each fragment is in just one group, and two share a group exactly when a chain of joins connects them. | groups, joins |
 | Removing a join removes no other, and splits nothing if other joins still connect its two fragments. | register, joins |
-| Adding, removing or confirming a join changes no fragment, layer, box or clay, and so no findspot or home box. A group holds its fragments as they were recorded. | register, groups |
-| No fragment or join names something that isn't in the register. | register |
-| A group has a conflict exactly when it's impossible in one of the three ways above. | groups |
-| Given the vessels and loose pieces to count, no possible set of pots is smaller than the count. Finding those for a layer is only tested, and so is the count's being as high as the method above makes it. | minimum |
-| A fetch list has each piece once, at its home box, and is sorted. That the order is by rack and then shelf, with 2 before 10, is only tested. | fetching |
+| Marking a join as physical or probable marks that join so, and no other. | register |
+| Adding, removing or confirming a join changes no fragment, layer, box or clay, and so no findspot or home box. | register |
+| Saving or removing a fragment, layer, box or clay changes that record alone, except that a fragment's joins go with it. If it's refused, nothing changes. | register |
+| Adding many fragments and joins adds just those, as they were given, or else nothing. It's refused only if it would break one of the first two rules. | saving |
+| Any register passes the checks that it meets when it's read from storage, and loses nothing in them. | saving |
 
-All the rest is only tested: what the screens show and draw, the forms, unique numbers and names, Certain and Probable, the suggestions, undo, two tabs, backups and CSV. The tests of CSV write every possible diameter and share, and read generated registers back. The printed page and the dark colors have only been looked at. It has only been run in Chromium.
+| Vessels | Where |
+|-|-|
+| Each fragment is in just one group, and two share a group exactly when a chain of joins connects them. A group has its fragments and all their joins, as they were recorded, and no others. | groups, joins |
+| A group has a conflict, and is Impossible, exactly when it isn't a possible pot. | groups |
+| A vessel is Certain if physical joins alone connect all its pieces, and otherwise Probable. | groups |
+| Without one of its joins, a group is one part if other joins connect that join's two fragments, and otherwise just two. The parts are those that the register's remaining joins would make. | groups |
+| The pieces worth trying are just those of the other groups that could be one pot with this one. | matching |
+| A fetch list has each piece once, at its home box. It goes by rack, then shelf, then box, then number, and never returns to a rack, a shelf or a box that it has left. | fetching |
+
+| The count, for a layer or the whole storehouse | Where |
+|-|-|
+| It counts each vessel that has a piece there, with its whole rim, and each other piece that was found there, singly. | lots |
+| It's never too high. Any possible pots that have all the fragments found there, and keep each vessel whole, are at least as many as the count. | minimum |
+| It's as high as the method above makes it. Each line of the working has just the pots that its band needs, and no other choice of bands needs more. | minimum, bands |
+| Fragments found there that all differ from one another, in clay or by over 2 cm, count a pot each. So a layer with any fragment has at least one. | minimum |
+
+### Where the proofs stop
+
+These feed the proved code or use its answers, and are only tested:
+
+- **The screens:** that they show and draw what the rules give them, and that a control makes the change that it names and saves it. That includes the wording of a conflict, of the working, and of what removing a join would do.
+- **Which of two names comes first,** as with shelf 2 before shelf 10, or rack a before rack B, and which names count as the same. The claims leave both to Stet's libraries. The tests walk racks and shelves numbered 0 to 1099, and racks A to Z.
+- **Text:** writing and reading JSON and CSV, and reading a form. The tests of CSV write every possible diameter and share, and read generated registers back.
+- **That a valid fragment, layer, box or clay is accepted** when it's saved by itself, and that layers, boxes and clays have unique names.
+- **The measures themselves.** The code and most claims share the full circle, the 2 cm tolerance, and the function that reads a piece's share.
+
+All the rest is only tested too: which pieces a conflict names, the joins that it suspects, the order of the suggestions, undo, and two tabs. The printed page and the dark colors have only been looked at. It has only been run in Chromium.
+
+At run time, each change or file that could overfill a rim is checked, and refused if it would. That check is proved right. A backup is also checked for a repeated layer, box or clay name as it's opened, and that check is only tested.
 
 ## Limits
 
 - A browser's storage should hold some 25,000 fragments that have no notes, and the page warns if a save fails. With 5,000, it opened in about half a second, and each step that we timed took about a quarter of a second or less.
 - If two tabs correct the same record, the later save wins.
+- Racks or shelves whose names differ only by an accent or a leading zero, such as A and Å, or 2 and 02, are different places. A fetch list finishes one before it starts the other.
 - Only the rim shares in a drawing are to scale.
 - CSV leaves out the layers' descriptions and the clays' colors, and a column that the page doesn't know is ignored. A backup has the whole register.
 - In a downloaded CSV, an apostrophe guards a name that a spreadsheet would change, such as `007` or `3.10`, and text that it would run as a formula, such as `=1+1`. Other programs may show it, and the page takes it off when the file is added.
@@ -59,6 +88,6 @@ All the rest is only tested: what the screens show and draw, the forms, unique n
 
 ## The code
 
-In site/src, rules/ has no state or views. storehouse.stet holds the saved register and its history, and changes.stet and transfers.stet are what a person can do to it. drawing/ lays out the pots, and screens/, forms/ and views/ are the page.
+In site/src, rules/ has no state or views, and rules/proofs/ has the lemmas behind its claims. storehouse.stet holds the saved register and its history, and changes.stet and transfers.stet are what a person can do to it. drawing/ lays out the pots, and screens/, forms/ and views/ are the page.
 
 It uses Stet's look, icons, data table, pagination, zoomable, undo, dialogs, toasts, tabs, menus, tooltips, shortcuts, combobox and file button. Two parts that might have fitted were left out. The racks and the digs aren't a tree_view, since they read better drawn as shelves and strata. The join form has two comboboxes and not a MultiSelect, since a join has exactly two ends.
