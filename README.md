@@ -43,7 +43,7 @@ The rules are in site/src/rules. Those in the tables are proved for every input,
 | Marking a join as physical or probable marks that join so, and no other. | register |
 | Adding, removing or confirming a join changes no fragment, layer, box or clay, and so no findspot or home box. | register |
 | Saving or removing a fragment, layer, box or clay changes that record alone, except that a fragment's joins go with it. If it's refused, nothing changes. | register |
-| Adding many fragments and joins adds just those, as they were given, or else nothing. It's refused only if it would break one of the first two rules. | saving |
+| Adding many fragments and joins adds just those, as they were given, or else nothing. It's refused only if it would break one of the first two rules, or give two fragments the same internal id. | saving |
 | Any register passes the checks that it meets when it's read from storage, and loses nothing in them. | saving |
 
 | Vessels | Where |
