@@ -1,5 +1,5 @@
 import json
-import test_tabs { BrowserTab, css, open_tab }
+import test_tabs { BrowserTab, css, open_tab, role }
 import ./helpers { open_sample }
 import ./rules/fixtures { join }
 import ./rules/register { Saved }
@@ -72,7 +72,9 @@ test "two tabs can't overfill a rim by joins that would each fit alone" {
   expect stored_register(second).joins.filter(it => it.pair.has(9)) == [join(1, 9)]
 }
 
-test "if two tabs correct the same box, the later save wins" {
+const changed_elsewhere = "It has been changed in another tab"
+
+test "a form doesn't take back what another tab has corrected since it was opened" {
   set_time_limit(2m)
   (first, second) = (open_sample("/boxes"), open_tab("/boxes"))
   first.click("Edit box 1")
@@ -81,7 +83,39 @@ test "if two tabs correct the same box, the later save wins" {
   second.type("Shelf", "7")
   first.click("Save box")
   second.click("Save box")
-  expect stored_register(first).boxes[1].place() == "Rack B, shelf 7"
+  expect stored_register(first).boxes[1].place() == "Rack C, shelf 1"
+  expect second.has_text(role(:alert), changed_elsewhere) and second.value("Shelf") == "7"
+}
+
+test "saving a note doesn't move a fragment back to the box that another tab took it from" {
+  set_time_limit(2m)
+  (first, second) = (open_sample("/fragments/1"), open_tab("/fragments/1"))
+  first.click("Edit")
+  second.click("Edit")
+  second.type("Home box", "Box 2")
+  second.click("Save fragment")
+  first.type("Note (optional)", "Burnt")
+  first.click("Save fragment")
+  expect stored_register(first).fragments[1].home_box == 2
+  expect first.has_text(role(:alert), changed_elsewhere)
+}
+
+test "agreeing to remove a fragment doesn't remove one that another tab has recorded since" {
+  set_time_limit(2m)
+  (first, second) = (open_sample("/fragments/11"), open_tab("/fragments/11"))
+  first.click("Remove")
+  second.click("Remove")
+  second.click("Remove it")
+  second.click("Add a fragment")
+  second.type("Fragment number", "N1")
+  second.click(role(:radio, "Body"))
+  second.type("Clay type", "Red")
+  second.type("Home box", "Box 1")
+  second.type("Find layer", "Hill, layer 2")
+  second.click("Save fragment")
+  first.click("Remove it")
+  expect stored_register(first).find_fragment("N1") is not none
+  expect first.has_text(css("body"), changed_elsewhere)
 }
 
 test "undo takes back the last 50 changes, and no more" {
