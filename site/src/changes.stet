@@ -1,6 +1,7 @@
 // The changes that a person can make, each with the words that report it and its undoing.
 import ./rules/finds { Clay, Fragment, Id, Layer, StorageBox }
 import ./rules/joins { Certainty, Join, Pair }
+import ./rules/register { Seen }
 import ./storehouse { change }
 import ./views/labels { pair_text }
 
@@ -17,28 +18,28 @@ pub fn set_certainty(pair: Pair, certainty: Certainty) {
   change(summary, it => it.set_certainty(pair, certainty))
 }
 
-pub fn save_layer(id: Id?, layer: Layer) -> Id {
-  change("Saved {layer.title()}.", it => it.save_layer(id, layer))
+pub fn save_layer(known: Seen<Layer>?, layer: Layer) -> Id {
+  change("Saved {layer.title()}.", it => it.save_layer(known, layer))
 }
 
-pub fn remove_layer(id: Id) { change("Removed a layer.", it => it.remove_layer(id)) }
+pub fn remove_layer(seen: Seen<Layer>) { change("Removed a layer.", it => it.remove_layer(seen)) }
 
-pub fn save_box(id: Id?, box: StorageBox) -> Id {
-  change("Saved box {box.label}.", it => it.save_box(id, box))
+pub fn save_box(known: Seen<StorageBox>?, box: StorageBox) -> Id {
+  change("Saved box {box.label}.", it => it.save_box(known, box))
 }
 
-pub fn remove_box(id: Id) { change("Removed a box.", it => it.remove_box(id)) }
+pub fn remove_box(seen: Seen<StorageBox>) { change("Removed a box.", it => it.remove_box(seen)) }
 
-pub fn save_clay(id: Id?, clay: Clay) -> Id {
-  change("Saved {clay.name}.", it => it.save_clay(id, clay))
+pub fn save_clay(known: Seen<Clay>?, clay: Clay) -> Id {
+  change("Saved {clay.name}.", it => it.save_clay(known, clay))
 }
 
-pub fn remove_clay(id: Id) { change("Removed a clay.", it => it.remove_clay(id)) }
+pub fn remove_clay(seen: Seen<Clay>) { change("Removed a clay.", it => it.remove_clay(seen)) }
 
-pub fn save_fragment(id: Id?, fragment: Fragment) -> Id {
-  change("Saved fragment {fragment.number}.", it => it.save_fragment(id, fragment))
+pub fn save_fragment(known: Seen<Fragment>?, fragment: Fragment) -> Id {
+  change("Saved fragment {fragment.number}.", it => it.save_fragment(known, fragment))
 }
 
-pub fn remove_fragment(fragment: Fragment) {
-  change("Removed fragment {fragment.number}.", it => it.remove_fragment(fragment.id))
+pub fn remove_fragment(seen: Seen<Fragment>) {
+  change("Removed fragment {seen.record.number}.", it => it.remove_fragment(seen))
 }

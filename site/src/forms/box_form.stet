@@ -1,13 +1,14 @@
 import unicode { trim }
 import ../changes
 import ../rules/finds { Id, StorageBox }
+import ../rules/register { Seen, seen_in }
 import ../storehouse
-import ./form_dialog { FormDialog, RemoveButton, existing }
+import ./form_dialog { FormDialog, RemoveButton }
 
 // Edits the box that has this id, or else adds one.
 pub view BoxForm(id: Id? = none, on.saved: Id, on.close) {
-  var typed = existing(storehouse.register.boxes, id)
-    else StorageBox { label: "", rack: "", shelf: "" }
+  var opened = seen_in(storehouse.register.boxes, id)
+  var typed = @opened?.record else StorageBox { label: "", rack: "", shelf: "" }
   var problem: Text? = none
 
   fn save() {
@@ -22,7 +23,7 @@ pub view BoxForm(id: Id? = none, on.saved: Id, on.close) {
       return
     }
 
-    saved = changes.save_box(id, box) catch refusal {
+    saved = changes.save_box(@opened, box) catch refusal {
       @problem = refusal.explanation()
       return
     }
@@ -31,7 +32,7 @@ pub view BoxForm(id: Id? = none, on.saved: Id, on.close) {
     on.close()
   }
 
-  fn remove(known: Id) {
+  fn remove(known: Seen<StorageBox>) {
     changes.remove_box(known) catch refusal {
       @problem = refusal.explanation()
       return
@@ -52,7 +53,7 @@ pub view BoxForm(id: Id? = none, on.saved: Id, on.close) {
       <label>"Shelf" <input value={edit @typed.shelf}/></label>
     </div>
     view buttons() {
-      if id is some(known) { <RemoveButton on.click={remove(known)}/> }
+      if @opened is some(known) { <RemoveButton on.click={remove(known)}/> }
       <button class="primary">"Save box"</button>
     }
   </FormDialog>

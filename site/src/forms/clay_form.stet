@@ -1,13 +1,15 @@
 import unicode { trim }
 import ../changes
 import ../rules/finds { Clay, Id, Tint }
+import ../rules/register { Seen, seen_in }
 import ../storehouse
 import ../views/labels { ClayLabel }
-import ./form_dialog { FormDialog, RemoveButton, existing }
+import ./form_dialog { FormDialog, RemoveButton }
 
 // Edits the clay that has this id, or else adds one.
 pub view ClayForm(id: Id? = none, on.saved: Id, on.close) {
-  var typed = existing(storehouse.register.clays, id) else Clay { name: "", tint: :red }
+  var opened = seen_in(storehouse.register.clays, id)
+  var typed = @opened?.record else Clay { name: "", tint: :red }
   var problem: Text? = none
 
   fn save() {
@@ -17,7 +19,7 @@ pub view ClayForm(id: Id? = none, on.saved: Id, on.close) {
       return
     }
 
-    saved = changes.save_clay(id, clay) catch refusal {
+    saved = changes.save_clay(@opened, clay) catch refusal {
       @problem = refusal.explanation()
       return
     }
@@ -26,7 +28,7 @@ pub view ClayForm(id: Id? = none, on.saved: Id, on.close) {
     on.close()
   }
 
-  fn remove(known: Id) {
+  fn remove(known: Seen<Clay>) {
     changes.remove_clay(known) catch refusal {
       @problem = refusal.explanation()
       return
@@ -59,7 +61,7 @@ pub view ClayForm(id: Id? = none, on.saved: Id, on.close) {
       </div>
     </fieldset>
     view buttons() {
-      if id is some(known) { <RemoveButton on.click={remove(known)}/> }
+      if @opened is some(known) { <RemoveButton on.click={remove(known)}/> }
       <button class="primary">"Save clay"</button>
     }
   </FormDialog>

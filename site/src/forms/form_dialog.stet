@@ -1,5 +1,4 @@
 import widgets/dialog { AlertDialog }
-import ../rules/finds { Id }
 
 // The frame of every form. A click outside it does nothing, so a slip can't lose what was typed.
 pub view FormDialog(
@@ -24,6 +23,3 @@ pub view FormDialog(
 }
 
 pub view RemoveButton(...button) {<button type="button" class="ghost danger" ...>"Remove"</button>}
-
-// The record that a form starts from, which is none for a form that adds one.
-pub fn existing<T: Copy + Owned>(records: Map<Id, T>, id: Id?) -> T? { copy records.get(try id) }

@@ -3,17 +3,19 @@ import ../changes
 import ../rules/entry { Entry }
 import ../rules/finds { Id }
 import ../rules/parts { PartKind, TypedPart }
+import ../rules/register { seen_in }
 import ../storehouse
 import ./box_form { BoxForm }
 import ./clay_form { ClayForm }
-import ./form_dialog { FormDialog, existing }
+import ./form_dialog { FormDialog }
 import ./layer_form { LayerForm }
 
 type Extra = clay | layer | box
 
 // Corrects the fragment that has this id, or else adds one.
 pub view FragmentForm(id: Id? = none, on.close) {
-  var typed = existing(storehouse.register.fragments, id).map(it => Entry.of(it)) else Entry {}
+  var opened = seen_in(storehouse.register.fragments, id)
+  var typed = @opened.map(it => Entry.of(it.record)) else Entry {}
   var problem: Text? = none
   var adding: Extra? = none
   live clays = storehouse.clays.map(((clay, it)) => (clay, it.name))
@@ -29,7 +31,7 @@ pub view FragmentForm(id: Id? = none, on.close) {
     }
 
     @problem = none
-    _ = changes.save_fragment(id, fragment) catch refusal { @problem = refusal.explanation() }
+    _ = changes.save_fragment(@opened, fragment) catch refusal { @problem = refusal.explanation() }
     @problem is none
   }
 

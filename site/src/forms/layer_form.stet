@@ -3,12 +3,14 @@ import unicode { trim }
 import widgets/combobox { Combobox }
 import ../changes
 import ../rules/finds { Id, Layer }
+import ../rules/register { Seen, seen_in }
 import ../storehouse
-import ./form_dialog { FormDialog, RemoveButton, existing }
+import ./form_dialog { FormDialog, RemoveButton }
 
 // Edits the layer that has this id, or else adds one.
 pub view LayerForm(id: Id? = none, on.saved: Id, on.close) {
-  var typed = existing(storehouse.register.layers, id) else Layer { dig: "", name: "" }
+  var opened = seen_in(storehouse.register.layers, id)
+  var typed = @opened?.record else Layer { dig: "", name: "" }
   var problem: Text? = none
   live digs = Set.of(storehouse.layers.map(((_, it)) => it.dig))
     .filter(dig => text_search.contains(dig, @typed.dig))
@@ -26,7 +28,7 @@ pub view LayerForm(id: Id? = none, on.saved: Id, on.close) {
       return
     }
 
-    saved = changes.save_layer(id, layer) catch refusal {
+    saved = changes.save_layer(@opened, layer) catch refusal {
       @problem = refusal.explanation()
       return
     }
@@ -35,7 +37,7 @@ pub view LayerForm(id: Id? = none, on.saved: Id, on.close) {
     on.close()
   }
 
-  fn remove(known: Id) {
+  fn remove(known: Seen<Layer>) {
     changes.remove_layer(known) catch refusal {
       @problem = refusal.explanation()
       return
@@ -68,7 +70,7 @@ pub view LayerForm(id: Id? = none, on.saved: Id, on.close) {
     </div>
     <label>"Description (optional)" <input value={edit @typed.description}/></label>
     view buttons() {
-      if id is some(known) { <RemoveButton on.click={remove(known)}/> }
+      if @opened is some(known) { <RemoveButton on.click={remove(known)}/> }
       <button class="primary">"Save layer"</button>
     }
   </FormDialog>

@@ -1,7 +1,7 @@
 // Small registers for the rules' tests.
 import ./finds { Clay, Findspot, Fragment, Id, Layer, Part, Rim, StorageBox }
 import ./joins { Certainty, Join, Pair }
-import ./register { Register }
+import ./register { Register, Seen }
 
 pub fn rim(centimeters: Int, percent: Int) -> Part {
   :rim(Rim { diameter: centimeters * 10, share: percent * 10 })
@@ -15,6 +15,10 @@ pub fn pair(a: Id, b: Id) -> Pair { Pair.between(a, b) else panic("a pair needs 
 
 pub fn join(a: Id, b: Id, certainty: Certainty = :physical) -> Join {
   Join { pair: pair(a, b), certainty }
+}
+
+pub fn seen<T: Copy + Owned>(records: Map<Id, T>, id: Id) -> Seen<T> {
+  Seen { id, record: records[id] }
 }
 
 // The fragments get the ids 1, 2, 3… and the numbers F1, F2, F3…. The boxes stand in the order 3,

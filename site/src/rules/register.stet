@@ -60,6 +60,22 @@ pub fn Refusal.explanation(self) -> Text {
 
 pub fn Register.new() -> Register { Register {} }
 
+// A record as a person saw it, when they chose to correct or remove it. By the time that they save,
+// another tab may have changed it, or given its id to a new record.
+pub data Seen<T> { id: Id, record: T }
+
+pub fn seen_in<T: Copy + Owned>(records: Map<Id, T>, id: Id?) -> Seen<T>? {
+  known = try id
+  Seen { id: known, record: try records.get(known) }
+}
+
+// Nothing is overwritten or removed but the very record that the person saw.
+spec fn spares_unseen<T: Equal + Copy>(now: Map<Id, T>, was: Map<Id, T>, seen: Seen<T>?) -> Bool {
+  every id, it in was {
+    now.get(id) == it or (seen is some(one) and one.id == id and one.record == it)
+  }
+}
+
 pub fn next_id<T>(taken: Map<Id, T>) -> Id {
   claim if succeeds { not taken.has(result) }
 
@@ -68,10 +84,10 @@ pub fn next_id<T>(taken: Map<Id, T>) -> Id {
 }
 
 // The id to save a record under, which is a new one if it has none yet.
-fn id_for<T>(id: Id?, taken: Map<Id, T>) -> Id {
-  known = id else return next_id(taken)
-  if not taken.has(known) { fail Refusal.missing }
-  known
+fn id_for<T>(known: Seen<T>?, taken: Map<Id, T>) -> Id {
+  seen = known else return next_id(taken)
+  if not taken.has(seen.id) { fail Refusal.missing }
+  seen.id
 }
 
 fn check_rims(fragments: [Fragment], joins: [Join]) {
@@ -86,12 +102,12 @@ fn check_rims(fragments: [Fragment], joins: [Join]) {
 spec fn is_saved_in<T: Equal + Copy>(
   now: Map<Id, T>,
   was: Map<Id, T>,
-  known: Id?,
+  known: Seen<T>?,
   id: Id,
   record: T,
 ) -> Bool {
   now.get(id) == record
-    and (if known is none { not was.has(id) } else { known == id })
+    and (if known is some(seen) { seen.id == id } else { not was.has(id) })
     and every other: Id { other == id or now.get(other) == was.get(other) }
 }
 
@@ -99,7 +115,8 @@ spec fn is_gone_from<T: Equal + Copy>(now: Map<Id, T>, was: Map<Id, T>, id: Id) 
   not now.has(id) and every other: Id { other == id or now.get(other) == was.get(other) }
 }
 
-pub fn Register.save_layer(edit self, known: Id?, layer: Layer) -> Id {
+pub fn Register.save_layer(edit self, known: Seen<Layer>?, layer: Layer) -> Id {
+  claim spares_unseen(@layers, old @layers, known)
   claim if fails { identical(self, old self) }
   claim if succeeds { is_saved_in(@layers, old @layers, known, result, layer) }
   claim identical((@boxes, @clays, @fragments, @joins), old (@boxes, @clays, @fragments, @joins))
@@ -111,7 +128,8 @@ pub fn Register.save_layer(edit self, known: Id?, layer: Layer) -> Id {
   id
 }
 
-pub fn Register.save_box(edit self, known: Id?, box: StorageBox) -> Id {
+pub fn Register.save_box(edit self, known: Seen<StorageBox>?, box: StorageBox) -> Id {
+  claim spares_unseen(@boxes, old @boxes, known)
   claim if fails { identical(self, old self) }
   claim if succeeds { is_saved_in(@boxes, old @boxes, known, result, box) }
   claim identical((@layers, @clays, @fragments, @joins), old (@layers, @clays, @fragments, @joins))
@@ -125,7 +143,8 @@ pub fn Register.save_box(edit self, known: Id?, box: StorageBox) -> Id {
   id
 }
 
-pub fn Register.save_clay(edit self, known: Id?, clay: Clay) -> Id {
+pub fn Register.save_clay(edit self, known: Seen<Clay>?, clay: Clay) -> Id {
+  claim spares_unseen(@clays, old @clays, known)
   claim if fails { identical(self, old self) }
   claim if succeeds { is_saved_in(@clays, old @clays, known, result, clay) }
   claim identical((@layers, @boxes, @fragments, @joins), old (@layers, @boxes, @fragments, @joins))
@@ -137,38 +156,42 @@ pub fn Register.save_clay(edit self, known: Id?, clay: Clay) -> Id {
   id
 }
 
-pub fn Register.remove_layer(edit self, id: Id) {
-  claim fails == any _, it in @fragments { it.findspot.layer == id }
-  claim if fails { identical(self, old self) } else { is_gone_from(@layers, old @layers, id) }
+pub fn Register.remove_layer(edit self, seen: Seen<Layer>) {
+  claim spares_unseen(@layers, old @layers, seen)
+  claim fails == any _, it in @fragments { it.findspot.layer == seen.id }
+  claim if fails { identical(self, old self) } else { is_gone_from(@layers, old @layers, seen.id) }
   claim identical((@boxes, @clays, @fragments, @joins), old (@boxes, @clays, @fragments, @joins))
 
-  if @fragments.any((_, it) => it.findspot.layer == id) { fail Refusal.in_use }
-  @layers.retain((other, _) => other != id)
+  if @fragments.any((_, it) => it.findspot.layer == seen.id) { fail Refusal.in_use }
+  @layers.retain((other, _) => other != seen.id)
 }
 
-pub fn Register.remove_box(edit self, id: Id) {
-  claim fails == any _, it in @fragments { it.home_box == id }
-  claim if fails { identical(self, old self) } else { is_gone_from(@boxes, old @boxes, id) }
+pub fn Register.remove_box(edit self, seen: Seen<StorageBox>) {
+  claim spares_unseen(@boxes, old @boxes, seen)
+  claim fails == any _, it in @fragments { it.home_box == seen.id }
+  claim if fails { identical(self, old self) } else { is_gone_from(@boxes, old @boxes, seen.id) }
   claim identical((@layers, @clays, @fragments, @joins), old (@layers, @clays, @fragments, @joins))
 
-  if @fragments.any((_, it) => it.home_box == id) { fail Refusal.in_use }
-  @boxes.retain((other, _) => other != id)
+  if @fragments.any((_, it) => it.home_box == seen.id) { fail Refusal.in_use }
+  @boxes.retain((other, _) => other != seen.id)
 }
 
-pub fn Register.remove_clay(edit self, id: Id) {
-  claim fails == any _, it in @fragments { it.clay == id }
-  claim if fails { identical(self, old self) } else { is_gone_from(@clays, old @clays, id) }
+pub fn Register.remove_clay(edit self, seen: Seen<Clay>) {
+  claim spares_unseen(@clays, old @clays, seen)
+  claim fails == any _, it in @fragments { it.clay == seen.id }
+  claim if fails { identical(self, old self) } else { is_gone_from(@clays, old @clays, seen.id) }
   claim identical((@layers, @boxes, @fragments, @joins), old (@layers, @boxes, @fragments, @joins))
 
-  if @fragments.any((_, it) => it.clay == id) { fail Refusal.in_use }
-  @clays.retain((other, _) => other != id)
+  if @fragments.any((_, it) => it.clay == seen.id) { fail Refusal.in_use }
+  @clays.retain((other, _) => other != seen.id)
 }
 
-// Adds a fragment, or corrects the one whose id is `known`. The id in `entered` is ignored.
-pub fn Register.save_fragment(edit self, known: Id?, entered: Fragment) -> Id {
+// Adds a fragment, or corrects the one that's `known`. The id in `entered` is ignored.
+pub fn Register.save_fragment(edit self, known: Seen<Fragment>?, entered: Fragment) -> Id {
+  claim spares_unseen(@fragments, old @fragments, known)
   claim if fails { identical(self, old self) }
   claim if succeeds { @fragments.get(result) == Fragment { ..entered, id: result } }
-  claim every id, it in old @fragments { known == id or @fragments.get(id) == it }
+  claim every id, it in old @fragments { known?.id == id or @fragments.get(id) == it }
   claim @joins == old @joins
   claim if succeeds {
     is_saved_in(@fragments, old @fragments, known, result, Fragment { ..entered, id: result })
@@ -199,15 +222,16 @@ fn Register.has_all_named_by(self, it: Fragment) -> Bool {
 }
 
 // A fragment's joins go with it.
-pub fn Register.remove_fragment(edit self, id: Id) {
-  claim not @fragments.has(id)
-  claim every other, it in old @fragments { other == id or @fragments.get(other) == it }
-  claim @joins == (old @joins).filter(it => not it.pair.has(id))
+pub fn Register.remove_fragment(edit self, seen: Seen<Fragment>) {
+  claim spares_unseen(@fragments, old @fragments, seen)
+  claim not @fragments.has(seen.id)
+  claim every other, it in old @fragments { other == seen.id or @fragments.get(other) == it }
+  claim @joins == (old @joins).filter(it => not it.pair.has(seen.id))
   claim identical((@layers, @boxes, @clays), old (@layers, @boxes, @clays))
 
-  @joins.retain(it => not it.pair.has(id))
+  @joins.retain(it => not it.pair.has(seen.id))
   proof rims_fit_fewer_joins(@fragments.values(), @joins, old @joins)
-  @fragments.retain((other, _) => other != id)
+  @fragments.retain((other, _) => other != seen.id)
 }
 
 // Grouping never changes a fragment's findspot or home box, or anything else but the joins.

@@ -1,4 +1,4 @@
-import ./fixtures { join, pair, piece, register_of, rim }
+import ./fixtures { join, pair, piece, register_of, rim, seen }
 
 test "a rim can be closed exactly, but not overfilled, even by way of a body piece" {
   pieces = [piece(rim(20, 60)), piece(rim(20, 40)), piece(:body), piece(rim(20, 1))]
@@ -19,8 +19,9 @@ test "a join inside a full vessel doesn't count its rim twice" {
 
 test "a corrected share can't overfill its vessel" {
   var register = register_of([piece(rim(20, 60)), piece(rim(20, 30))], [join(1, 2)])
-  expect register.save_fragment(2, piece(rim(20, 41))) fails Refusal.rim_overfull("F1", 1010)
-  expect register.save_fragment(2, piece(rim(20, 40))) == 2
+  second = seen(register.fragments, 2)
+  expect register.save_fragment(second, piece(rim(20, 41))) fails Refusal.rim_overfull("F1", 1010)
+  expect register.save_fragment(second, piece(rim(20, 40))) == 2
 }
 
 test "two fragments are joined once, and both have to be there" {
@@ -34,9 +35,10 @@ test "two fragments are joined once, and both have to be there" {
 test "a removed fragment takes its joins with it, and can't be corrected afterward" {
   var register =
     register_of([piece(:body), piece(:body), piece(:body)], [join(1, 2), join(2, 3), join(1, 3)])
-  register.remove_fragment(2)
+  second = seen(register.fragments, 2)
+  register.remove_fragment(second)
   expect register.joins == [join(1, 3)]
-  expect register.save_fragment(2, piece(:body)) fails Refusal.missing
+  expect register.save_fragment(second, piece(:body)) fails Refusal.missing
 }
 
 test "no two records of a kind share a name, whatever its case" {
@@ -46,7 +48,8 @@ test "no two records of a kind share a name, whatever its case" {
     number: "f1",
   }) fails Refusal.name_taken(_)
 
-  expect register.save_clay(2, Clay { name: "RED", tint: :pink }) fails Refusal.name_taken(_)
+  (red, gray) = (seen(register.clays, 1), seen(register.clays, 2))
+  expect register.save_clay(gray, Clay { name: "RED", tint: :pink }) fails Refusal.name_taken(_)
   expect register.save_layer(none, Layer { dig: "hill", name: "1" }) fails Refusal.name_taken(_)
   expect register.save_box(none, StorageBox {
     label: "1",
@@ -55,15 +58,15 @@ test "no two records of a kind share a name, whatever its case" {
   }) fails Refusal.name_taken(_)
 
   expect register.save_layer(none, Layer { dig: "Ditch", name: "1" }) == 4
-  expect register.save_clay(1, Clay { name: "RED", tint: :pink }) == 1
+  expect register.save_clay(red, Clay { name: "RED", tint: :pink }) == 1
 }
 
 test "a layer, a box or a clay stays while a fragment names it" {
   var register = register_of([piece(:body, clay: 1, layer: 2, box: 3)])
-  expect register.remove_clay(1) fails Refusal.in_use
-  expect register.remove_layer(2) fails Refusal.in_use
-  expect register.remove_box(3) fails Refusal.in_use
-  register.remove_box(1)
+  expect register.remove_clay(seen(register.clays, 1)) fails Refusal.in_use
+  expect register.remove_layer(seen(register.layers, 2)) fails Refusal.in_use
+  expect register.remove_box(seen(register.boxes, 3)) fails Refusal.in_use
+  register.remove_box(seen(register.boxes, 1))
   expect register.save_fragment(none, piece(:body, box: 1)) fails Refusal.missing
 }
 

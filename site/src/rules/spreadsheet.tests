@@ -1,5 +1,5 @@
 import ./finds { Part, Rim }
-import ./fixtures { join, piece, register_of, rim }
+import ./fixtures { join, piece, register_of, rim, seen }
 import ./measures { full_circle, max_diameter }
 
 const top = "Number,Dig,Layer,Box,Rack,Shelf,Clay,Part,Diameter,Share,Joins\n"
@@ -44,7 +44,8 @@ test "a sheet reads back as it was written, even with odd numbers and notes" {
     [join(1, 2), join(1, 3), join(2, 3, :probable)],
   )
   number = each("=1+1", "3-4", "007", `a;"b`, "'tis")
-  _ = register.save_fragment(2, Fragment { ..piece(:chip), number, note: "Burnt,\n\"sooty\"" })
+  odd = Fragment { ..piece(:chip), number, note: "Burnt,\n\"sooty\"" }
+  _ = register.save_fragment(seen(register.fragments, 2), odd)
   read_back = with_rows_from(Register(), to_csv(register))
   expect read_back.fragments == register.fragments and read_back.joins == register.joins
 }

@@ -11,6 +11,7 @@ import ../rules/finds { Fragment, Id }
 import ../rules/groups { Group }
 import ../rules/matching { clue_between, worth_trying }
 import ../rules/parts { describe }
+import ../rules/register { Seen }
 import ../storehouse
 import ../views/conflicts { ConflictAlert }
 import ../views/join_list { JoinList }
@@ -41,7 +42,7 @@ action remove(piece: Fragment, join_count: Int) {
     accept: "Remove it",
     is_destructive: true,
   ) {
-    changes.remove_fragment(piece)
+    changes.remove_fragment(Seen { id: piece.id, record: piece })
     router.replace("/fragments")
   }
 }
