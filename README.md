@@ -43,6 +43,7 @@ The rules are in site/src/rules. Those in the tables are proved for every input,
 | Marking a join as physical or probable marks that join so, and no other. | register |
 | Adding, removing or confirming a join changes no fragment, layer, box or clay, and so no findspot or home box. | register |
 | Saving or removing a fragment, layer, box or clay changes that record alone, except that a fragment's joins go with it. If it's refused, nothing changes. | register |
+| A correction or a removal touches only the record that the person saw. It's refused if that record has changed or gone since then, as it may in another tab. | register |
 | Adding many fragments and joins adds just those, as they were given, or else nothing. It's refused only if it would break one of the first two rules, or give two fragments the same internal id. | saving |
 | Any register passes the checks that it meets when it's read from storage, and loses nothing in them. | saving |
 
@@ -79,7 +80,7 @@ At run time, each change or file that could overfill a rim is checked, and refus
 ## Limits
 
 - A browser's storage should hold some 25,000 fragments that have no notes, and the page warns if a save fails. With 5,000, it opened in about half a second, and each step that we timed took about a quarter of a second or less.
-- If two tabs correct the same record, the later save wins.
+- If two tabs correct the same record, the later save is refused, and its form has to be opened again.
 - Racks or shelves whose names differ only by an accent or a leading zero, such as A and Å, or 2 and 02, are different places. A fetch list finishes one before it starts the other.
 - Only the rim shares in a drawing are to scale.
 - CSV leaves out the layers' descriptions and the clays' colors, and a column that the page doesn't know is ignored. A backup has the whole register.

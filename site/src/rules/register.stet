@@ -44,6 +44,7 @@ pub type Refusal =
   | name_taken(Text)
   | in_use
   | missing
+  | outdated
   | full
 
 pub fn Refusal.explanation(self) -> Text {
@@ -54,6 +55,8 @@ pub fn Refusal.explanation(self) -> Text {
     :name_taken(name) => "{name} is already in the register."
     :in_use => "It can't be removed while fragments are recorded under it."
     :missing => "Something that this needs has been removed from the register."
+    :outdated =>
+      "It has been changed in another tab since this was opened. Open it again to see how."
     :full => "The register is full."
   }
 }
@@ -67,6 +70,15 @@ pub data Seen<T> { id: Id, record: T }
 pub fn seen_in<T: Copy + Owned>(records: Map<Id, T>, id: Id?) -> Seen<T>? {
   known = try id
   Seen { id: known, record: try records.get(known) }
+}
+
+spec fn is_current<T: Equal + Copy>(seen: Seen<T>, records: Map<Id, T>) -> Bool {
+  records.get(seen.id) == seen.record
+}
+
+fn check_current<T: Equal>(seen: Seen<T>, records: Map<Id, T>) {
+  record = records.get(seen.id) else fail Refusal.missing
+  if record != seen.record { fail Refusal.outdated }
 }
 
 // Nothing is overwritten or removed but the very record that the person saw.
@@ -84,9 +96,9 @@ pub fn next_id<T>(taken: Map<Id, T>) -> Id {
 }
 
 // The id to save a record under, which is a new one if it has none yet.
-fn id_for<T>(known: Seen<T>?, taken: Map<Id, T>) -> Id {
+fn id_for<T: Equal>(known: Seen<T>?, taken: Map<Id, T>) -> Id {
   seen = known else return next_id(taken)
-  if not taken.has(seen.id) { fail Refusal.missing }
+  check_current(seen, taken)
   seen.id
 }
 
@@ -158,30 +170,37 @@ pub fn Register.save_clay(edit self, known: Seen<Clay>?, clay: Clay) -> Id {
 
 pub fn Register.remove_layer(edit self, seen: Seen<Layer>) {
   claim spares_unseen(@layers, old @layers, seen)
-  claim fails == any _, it in @fragments { it.findspot.layer == seen.id }
+  claim succeeds
+    == (is_current(seen, old @layers)
+      and every _, it in @fragments { it.findspot.layer != seen.id })
   claim if fails { identical(self, old self) } else { is_gone_from(@layers, old @layers, seen.id) }
   claim identical((@boxes, @clays, @fragments, @joins), old (@boxes, @clays, @fragments, @joins))
 
+  check_current(seen, @layers)
   if @fragments.any((_, it) => it.findspot.layer == seen.id) { fail Refusal.in_use }
   @layers.retain((other, _) => other != seen.id)
 }
 
 pub fn Register.remove_box(edit self, seen: Seen<StorageBox>) {
   claim spares_unseen(@boxes, old @boxes, seen)
-  claim fails == any _, it in @fragments { it.home_box == seen.id }
+  claim succeeds
+    == (is_current(seen, old @boxes) and every _, it in @fragments { it.home_box != seen.id })
   claim if fails { identical(self, old self) } else { is_gone_from(@boxes, old @boxes, seen.id) }
   claim identical((@layers, @clays, @fragments, @joins), old (@layers, @clays, @fragments, @joins))
 
+  check_current(seen, @boxes)
   if @fragments.any((_, it) => it.home_box == seen.id) { fail Refusal.in_use }
   @boxes.retain((other, _) => other != seen.id)
 }
 
 pub fn Register.remove_clay(edit self, seen: Seen<Clay>) {
   claim spares_unseen(@clays, old @clays, seen)
-  claim fails == any _, it in @fragments { it.clay == seen.id }
+  claim succeeds
+    == (is_current(seen, old @clays) and every _, it in @fragments { it.clay != seen.id })
   claim if fails { identical(self, old self) } else { is_gone_from(@clays, old @clays, seen.id) }
   claim identical((@layers, @boxes, @fragments, @joins), old (@layers, @boxes, @fragments, @joins))
 
+  check_current(seen, @clays)
   if @fragments.any((_, it) => it.clay == seen.id) { fail Refusal.in_use }
   @clays.retain((other, _) => other != seen.id)
 }
@@ -224,11 +243,16 @@ fn Register.has_all_named_by(self, it: Fragment) -> Bool {
 // A fragment's joins go with it.
 pub fn Register.remove_fragment(edit self, seen: Seen<Fragment>) {
   claim spares_unseen(@fragments, old @fragments, seen)
-  claim not @fragments.has(seen.id)
-  claim every other, it in old @fragments { other == seen.id or @fragments.get(other) == it }
-  claim @joins == (old @joins).filter(it => not it.pair.has(seen.id))
+  claim succeeds == is_current(seen, old @fragments)
+  claim if fails { identical(self, old self) }
+  claim if succeeds { is_gone_from(@fragments, old @fragments, seen.id) }
+  claim if succeeds {
+    @joins == (old @joins).filter(it => not it.pair.has(seen.id))
+  }
+
   claim identical((@layers, @boxes, @clays), old (@layers, @boxes, @clays))
 
+  check_current(seen, @fragments)
   @joins.retain(it => not it.pair.has(seen.id))
   proof rims_fit_fewer_joins(@fragments.values(), @joins, old @joins)
   @fragments.retain((other, _) => other != seen.id)

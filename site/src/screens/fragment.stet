@@ -2,6 +2,7 @@
 import icons { Icon }
 import router
 import widgets/dialog
+import widgets/toasts
 import ../app { Frame, Missing }
 import ../changes
 import ../drawing/pot { PotSketch }
@@ -42,7 +43,11 @@ action remove(piece: Fragment, join_count: Int) {
     accept: "Remove it",
     is_destructive: true,
   ) {
-    changes.remove_fragment(Seen { id: piece.id, record: piece })
+    changes.remove_fragment(Seen { id: piece.id, record: piece }) catch refusal {
+      toasts.show(refusal.explanation(), kind: :error)
+      return
+    }
+
     router.replace("/fragments")
   }
 }
