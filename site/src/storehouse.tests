@@ -118,6 +118,23 @@ test "agreeing to remove a fragment doesn't remove one that another tab has reco
   expect first.has_text(css("body"), changed_elsewhere)
 }
 
+fn move_box(tab: BrowserTab, label: Str, rack: Str) {
+  tab.click("Edit box {label}")
+  tab.type("Rack", rack)
+  tab.click("Save box")
+}
+
+test "undo in a tab that couldn't save doesn't erase what another tab has saved since" {
+  set_time_limit(2m)
+  (first, second) = (open_sample("/boxes"), open_tab("/boxes"))
+  first.set_storage_full(true)
+  move_box(first, "1", "Annex")
+  first.set_storage_full(false)
+  move_box(second, "2", "Cellar")
+  first.click("Undo")
+  expect stored_register(second).boxes[2].rack == "Cellar"
+}
+
 test "undo takes back the last 50 changes, and no more" {
   set_time_limit(2m)
   tab = open_sample("/vessels/5?panel=joins")
