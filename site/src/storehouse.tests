@@ -135,6 +135,31 @@ test "undo in a tab that couldn't save doesn't erase what another tab has saved 
   expect stored_register(second).boxes[2].rack == "Cellar"
 }
 
+type Deed = change | undo | redo
+
+test "whatever a tab does after a failed save, another tab's move of a box is kept" {
+  set_time_limit(3m)
+  (first, second) = (open_sample("/vessels/5?panel=joins"), open_tab("/boxes"))
+  first.type("Join of B1 and B2", "Probable")
+  first.set_storage_full(true)
+  do_deed(first, each(Deed.change, :undo))
+  first.set_storage_full(false)
+  move_box(second, "2", "Cellar")
+  for deed in [each(Deed.change, :undo, :redo), :undo] {
+    do_deed(first, deed)
+    expect stored_register(second).boxes[2].rack == "Cellar"
+  }
+}
+
+fn do_deed(tab: BrowserTab, deed: Deed) {
+  is_physical = tab.value("Join of B1 and B2") == "physical"
+  match deed {
+    :change => tab.type("Join of B1 and B2", if is_physical { "Probable" } else { "Physical" })
+    :undo => tab.press("ctrl+z")
+    :redo => tab.press("ctrl+shift+z")
+  }
+}
+
 test "undo takes back the last 50 changes, and no more" {
   set_time_limit(2m)
   tab = open_sample("/vessels/5?panel=joins")
