@@ -81,6 +81,7 @@ At run time, each change or file that could overfill a rim is checked, and refus
 
 - A browser's storage should hold some 25,000 fragments that have no notes, and the page warns if a save fails. With 5,000, it opened in about half a second, and each step that we timed took about a quarter of a second or less.
 - If two tabs correct the same record, the later save is refused, and its form has to be opened again.
+- If a tab's save fails and another tab then saves, the first tab saves nothing more. It keeps its warning, and its changes can be downloaded as a backup until it's reloaded.
 - Racks or shelves whose names differ only by an accent or a leading zero, such as A and Å, or 2 and 02, are different places. A fetch list finishes one before it starts the other.
 - Only the rim shares in a drawing are to scale.
 - CSV leaves out the layers' descriptions and the clays' colors, and a column that the page doesn't know is ignored. A backup has the whole register.

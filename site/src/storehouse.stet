@@ -78,7 +78,9 @@ pub fn redo_change() {
   restore(version)
 }
 
+// A tab whose save has failed doesn't hear of other tabs' saves. `set` would write over them, and
+// `change` won't.
 fn restore(version: Version) {
-  @saved.set(version.contents)
+  @saved.change(it => it = copy version.contents)
   @last_summary = version.summary
 }
