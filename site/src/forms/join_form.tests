@@ -1,5 +1,6 @@
 import test_tabs { BrowserTab, css }
-import ../helpers { open_sample }
+import ../helpers { open_sample, open_with }
+import ../rules/fixtures { piece, register_of }
 
 with test_tabs
 
@@ -59,4 +60,27 @@ test "a join can be recorded from the keyboard, by the start of each number" {
 
   tab.press("enter")
   expect tab.is_visible("Joined B1 and L1.")
+}
+
+fn register_numbered(numbers: [Text]) -> Register {
+  var register = register_of([])
+  for number in numbers {
+    if register.find_fragment(number) is none {
+      _ = register.save_fragment(none, Fragment { ..piece(:body), number })
+    }
+  }
+
+  register
+}
+
+test "Enter keeps a whole number, though another differs from it only by an accent" {
+  tab = open_with(register_numbered(["A1", "Å1", "B1"]), "/")
+  tab.click("Record a join")
+  for (field, typed) in [("First fragment", "Å1"), ("Second fragment", "B1")] {
+    tab.type(field, typed)
+    tab.press("enter")
+  }
+
+  tab.press("enter")
+  expect tab.is_visible("Joined Å1 and B1.")
 }
