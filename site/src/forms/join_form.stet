@@ -118,7 +118,7 @@ view Outcome(outcome: Preview) {
 const most_suggestions = 30
 
 view FragmentField(label: Str, edit number: Text, has_focus: Bool) {
-  live suggestions = suggest(@number)
+  live suggestions = suggest(storehouse.register, @number)
 
   <label>
     {label}
@@ -139,9 +139,8 @@ view FragmentField(label: Str, edit number: Text, has_focus: Bool) {
 }
 
 // Shorter numbers come first, so that Enter after "K1" picks K1 and not K10.
-fn suggest(typed: Str) -> List<Fragment> {
-  var found = storehouse.register.fragments.values()
-    .filter(it => text_search.contains(it.number, typed.trim()))
+fn suggest(among: Register, typed: Str) -> List<Fragment> {
+  var found = among.fragments.values().filter(it => text_search.contains(it.number, typed.trim()))
   found.sort_by(it => it.number.size)
   found.truncate(most_suggestions)
   found

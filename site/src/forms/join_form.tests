@@ -84,3 +84,18 @@ test "Enter keeps a whole number, though another differs from it only by an acce
   tab.press("enter")
   expect tab.is_visible("Joined Å1 and B1.")
 }
+
+// Bits of a number that a search, or the register, may take for one another.
+const scraps: List<Text> = ["a", "A", "Å", "A\u{30a}", "α", "ά", "ss", "ß", "1", "10", ".", "-"]
+
+type Scrap = Int where 0 <= it < scraps.size
+
+test "a number that's typed in full is the first suggestion, whatever the others are" (
+  drawn: List<(Scrap, Scrap?)>,
+) {
+  numbers = drawn.map(((start, end)) => scraps[start] + (end.map(it => scraps[it]) else ""))
+  register = register_numbered(numbers)
+  for number in numbers {
+    expect suggest(register, number).first()?.id == register.find_fragment(number)
+  }
+}
