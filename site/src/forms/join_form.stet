@@ -138,10 +138,12 @@ view FragmentField(label: Str, edit number: Text, has_focus: Bool) {
   </label>
 }
 
-// Shorter numbers come first, so that Enter after "K1" picks K1 and not K10.
+// Enter picks the first. So that's the fragment with just this number, and then the shortest.
 fn suggest(among: Register, typed: Str) -> List<Fragment> {
-  var found = among.fragments.values().filter(it => text_search.contains(it.number, typed.trim()))
-  found.sort_by(it => it.number.size)
+  named = among.find_fragment(typed)
+  var found = among.fragments.values()
+    .filter(it => it.id == named or text_search.contains(it.number, typed.trim()))
+  found.sort_by(it => (it.id != named, it.number.size))
   found.truncate(most_suggestions)
   found
 }
