@@ -1,5 +1,7 @@
 import test_tabs { css }
-import ../helpers { open_sample }
+import ../helpers { open_sample, open_with, sample }
+import ../rules/register { Register }
+import ../rules/spreadsheet
 
 with test_tabs
 
@@ -21,6 +23,14 @@ test "opening a vessel lists its pieces in shelf order" {
   ]
   expect tab.texts(css(".findspot"))
     == ["Ditch, layer 1", "Hill, layer 10", "Hill, layer 2, square C4", "Hill, layer 2"]
+}
+
+test "a dig that's written in two ways is one dig, as it is under Layers" {
+  sheet = sample.replace("A2,Hill", "A2,HILL")
+  tab = open_with(spreadsheet.with_rows_from(Register(), sheet), "/layers")
+  expect tab.texts(css(".dig h2")) == ["Ditch", "Hill", "All digs"]
+  tab.visit("/vessels/1")
+  expect tab.texts(css(".stats dt"))[3] == "From 2 digs"
 }
 
 test "ticks last through a reload, and are cleared for one vessel at a time" {
