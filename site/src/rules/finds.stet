@@ -14,6 +14,9 @@ pub data Layer is Json { dig: Text, name: Text, description: Text = "" }
 
 pub fn Layer.title(self) -> Text { "{@dig}, layer {@name}" }
 
+// Like any name here, a dig's may be written in any case.
+pub fn Layer.dig_key(self) -> Text { name_key(@dig) }
+
 pub fn Layer.order(self) -> (Text, Text) { (sort_key(@dig), sort_key(@name)) }
 
 pub data StorageBox is Json { label: Text, rack: Text, shelf: Text }

@@ -1,6 +1,5 @@
 // Each layer's minimum vessel count, which opens to show its working.
 import icons { Icon }
-import unicode { name_key }
 import ../app { Frame }
 import ../forms/layer_form { LayerForm }
 import ../rules/finds { Id }
@@ -10,7 +9,7 @@ import ../views/working { Working }
 
 view Layers() at "/layers" in Frame {
   var is_adding = false
-  live digs = storehouse.layers.group_by(((_, layer)) => name_key(layer.dig))
+  live digs = storehouse.layers.group_by(((_, layer)) => layer.dig_key())
 
   <title>"Layers · Pottery Fragment Register"</title>
   <header>

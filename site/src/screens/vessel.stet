@@ -97,7 +97,7 @@ view Workbench(group: Group, edit panel: Panel) {
 }
 
 view Measures(group: Group) {
-  digs = Set.of(group.pieces.map(it => storehouse.register.layers[it.findspot.layer].dig))
+  digs = Set.of(group.pieces.map(it => storehouse.register.layers[it.findspot.layer].dig_key()))
 
   <dl class="stats">
     <div><dt>"Pieces"</dt><dd>{group.pieces.size}</dd></div>
