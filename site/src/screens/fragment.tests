@@ -1,5 +1,6 @@
 import test_tabs { css, open_tab, role }
-import ../helpers { open_sample }
+import ../helpers { open_sample, open_with }
+import ../rules/fixtures { join, piece, register_of }
 
 with test_tabs
 
@@ -64,4 +65,17 @@ test "a correction doesn't bring back a fragment that another tab has removed" {
   second.click("Remove")
   second.click("Remove it")
   expect first.is_visible("There's no such fragment") and first.count(role(:dialog)) == 0
+}
+
+test "an empty list of suggestions doesn't blame the clay or the rim when neither is the reason" {
+  // L2 is a gray body piece, so it could go with C1 or with C2, but their group is impossible. The
+  // two pieces of the other register have nothing left to join but each other.
+  tab = if each(true, false) {
+    open_sample("/fragments/10")
+  } else {
+    open_with(register_of([piece(:body), piece(:base)], [join(1, 2)]), "/fragments/1")
+  }
+
+  expect tab.texts(css("p.muted")).last()
+    == "No loose fragment or other vessel could be from its pot."
 }
