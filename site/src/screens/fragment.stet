@@ -128,7 +128,7 @@ view Suggestions(piece: Fragment, group: Group, on.choose: Text) {
       if group.standing() == :impossible {
         "Settle its group's conflict first."
       } else {
-        "Its clay or its rim rules out every other fragment."
+        "No loose fragment or other vessel could be from its pot."
       }
     </p>
     return
