@@ -1,4 +1,4 @@
-import test_tabs { css }
+import test_tabs { BrowserTab, css }
 import ../helpers { open_sample, open_with, sample }
 import ../rules/register { Register }
 import ../rules/spreadsheet
@@ -44,6 +44,23 @@ test "ticks last through a reload, and are cleared for one vessel at a time" {
   expect tab.is_visible("0 of 4 fetched")
   tab.visit("/vessels/5")
   expect tab.is_visible("1 of 2 fetched")
+}
+
+fn renumber(tab: BrowserTab, id: Id, number: Str) {
+  tab.visit("/fragments/{id}")
+  tab.click("Edit")
+  tab.type("Fragment number", number)
+  tab.click("Save fragment")
+}
+
+test "a tick stays with its piece when two numbers are corrected" {
+  set_time_limit(2m)
+  tab = open_sample("/vessels/5")
+  tab.click("Fetched B1")
+  renumber(tab, 5, "B3")
+  renumber(tab, 6, "B1")
+  tab.visit("/vessels/5")
+  expect (tab.is_checked("Fetched B3"), tab.is_checked("Fetched B1")) == (true, false)
 }
 
 test "the drawing has each piece and join, and is numbered as the list is" {
