@@ -83,6 +83,7 @@ At run time, each change or file that could overfill a rim is checked, and refus
 - If two tabs correct the same record, the later save is refused, and its form has to be opened again.
 - If a tab's save fails and another tab then saves, the first tab saves nothing more. It keeps its warning, and its changes can be downloaded as a backup until it's reloaded.
 - Racks or shelves whose names differ only by an accent or a leading zero, such as A and Å, or 2 and 02, are different places. A fetch list finishes one before it starts the other.
+- A tick on a fetch list goes by the piece's number, and follows a correction to it. Ticks aren't in a backup, and stay when the register is replaced, so a new piece with a ticked number shows as fetched.
 - Only the rim shares in a drawing are to scale.
 - CSV leaves out the layers' descriptions and the clays' colors, and a column that the page doesn't know is ignored. A backup has the whole register.
 - In a downloaded CSV, an apostrophe guards a name that a spreadsheet would change, such as `007` or `3.10`, and text that it would run as a formula, such as `=1+1`. Other programs may show it, and the page takes it off when the file is added.
@@ -90,6 +91,6 @@ At run time, each change or file that could overfill a rim is checked, and refus
 
 ## The code
 
-In site/src, rules/ has no state or views, and rules/proofs/ has the lemmas behind its claims. storehouse.stet holds the saved register and its history, and changes.stet and transfers.stet are what a person can do to it. drawing/ lays out the pots, and screens/, forms/ and views/ are the page.
+In site/src, rules/ has no state or views, and rules/proofs/ has the lemmas behind its claims. storehouse.stet holds the saved register and its history, ticks.stet the ticks on fetch lists, and changes.stet and transfers.stet are what a person can do to it. drawing/ lays out the pots, and screens/, forms/ and views/ are the page.
 
 It uses Stet's look, icons, data table, pagination, zoomable, undo, dialogs, toasts, tabs, menus, tooltips, shortcuts, combobox and file button. Two parts that might have fitted were left out. The racks and the digs aren't a tree_view, since they read better drawn as shelves and strata. The join form has two comboboxes and not a MultiSelect, since a join has exactly two ends.

@@ -6,6 +6,7 @@ import widgets/toasts
 import ./example { example_register }
 import ./rules/groups { groups_in }
 import ./rules/register { Register }
+import ./ticks
 
 pub const storage_key = "pottery-register"
 
@@ -55,6 +56,7 @@ pub fn replace_all(contents: Contents, summary: Str) {
 
 fn remember(before: Contents, summary: Str) {
   if before == @saved.value { return }
+  ticks.follow_renumbering(before.register, @register)
   @history.record(Version { contents: before, summary: @last_summary })
   @last_summary = summary
   if @saved.has_failed {
@@ -81,6 +83,7 @@ pub fn redo_change() {
 // A tab whose save has failed doesn't hear of other tabs' saves. `set` would write over them, and
 // `change` won't.
 fn restore(version: Version) {
-  @saved.change(it => it = copy version.contents)
+  before = @saved.change(it => replace(edit it, version.contents))
+  ticks.follow_renumbering(before.register, @register)
   @last_summary = version.summary
 }

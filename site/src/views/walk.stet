@@ -1,33 +1,14 @@
 // A vessel's pieces in shelf order, to tick off on the way round the store.
 import icons { Icon }
-import json { Json }
-import storage
 import ../rules/fetching { Pick }
 import ../rules/finds { Fragment, Id }
 import ../rules/parts { describe }
+import ../ticks { is_ticked, mark }
 import ./labels { findspot_text }
-
-// The numbers of the pieces that have been fetched. They're kept apart from the register, since a
-// piece that's out on the table still has the same home box.
-data Fetched is Json { numbers: Set<Text> = Set() }
-
-live fetched = storage.slot("fetched", Fetched {})
-
-fn mark(numbers: [Text], is_fetched: Bool) {
-  @fetched.change(ticked => {
-    for number in numbers {
-      if is_fetched {
-        _ = ticked.numbers.add(number)
-      } else {
-        _ = ticked.numbers.swap_remove(number)
-      }
-    }
-  })
-}
 
 pub view FetchList(picks: [Pick], edit pointed_at: List<Id>) {
   live numbers = picks.map(it => it.piece.number)
-  live fetched_count = @numbers.count(number => @fetched.value.numbers.has(number))
+  live fetched_count = @numbers.count(number => is_ticked(number))
   live stops = List.filled_by(picks.size, at => at).group_by(at => picks[at].piece.home_box)
 
   <div class="row screen-only">
@@ -69,7 +50,7 @@ view PickRow(piece: Fragment, marker: Int, edit pointed_at: List<Id>) {
     <input
       type="checkbox"
       aria-label="Fetched {piece.number}"
-      checked={@fetched.value.numbers.has(piece.number)}
+      checked={is_ticked(piece.number)}
       on.change={mark([piece.number], checked)}
     />
   </li>
