@@ -140,6 +140,24 @@ test "the example's download gives an empty register the same totals" {
   expect totals(tab) == "86 21 8 2 17"
 }
 
+// A sheet of two pieces, whose last column names the other piece.
+fn sheet_ending_in(heading: Str) -> Text {
+  """
+    Number,Dig,Layer,Box,Rack,Shelf,Clay,Part,{heading}
+    N1,Hill,1,1,B,1,Red,Body,N2
+    N2,Hill,1,1,B,1,Red,Body,
+    """
+}
+
+test "adding a sheet says that a misspelled column was left out" {
+  tab = open_with(Register(), "/files")
+  choose(tab, "csv", sheet_ending_in("Join"))
+  expect tab.texts(role(:alert)) == [
+    "The fragments in finds.csv were added without “Join”. If that's a mistake, undo, correct the headings, and add the file again.",
+  ]
+  expect totals(tab) == "2 2 0 0 1"
+}
+
 test "a backup that overfills a rim is refused" {
   tab = open_sample("/files")
   tab.click("Download a backup")
