@@ -158,6 +158,26 @@ test "adding a sheet says that a misspelled column was left out" {
   expect totals(tab) == "2 2 0 0 1"
 }
 
+test "under any heading, a cell is either read or said to be left out" {
+  set_time_limit(2m)
+  (heading, left_out) = each(
+    (" JOINS", ""),
+    ("Joins\u{a0}", ""),
+    ("Probably with", ""),
+    ("Probably_with", "“Probably_with”"),
+    ("Weight", "“Weight”"),
+    ("", "column 9"),
+  )
+
+  tab = open_with(Register(), "/files")
+  choose(tab, "csv", sheet_ending_in(heading))
+  if left_out == "" {
+    expect tab.count(role(:alert)) == 0 and totals(tab) == "2 0 1 0 1"
+  } else {
+    expect tab.has_text(role(:alert), "without {left_out}.")
+  }
+}
+
 test "a backup that overfills a rim is refused" {
   tab = open_sample("/files")
   tab.click("Download a backup")
