@@ -85,7 +85,8 @@ At run time, each change or file that could overfill a rim is checked, and refus
 - Racks or shelves whose names differ only by an accent or a leading zero, such as A and Å, or 2 and 02, are different places. A fetch list finishes one before it starts the other.
 - A tick on a fetch list goes by the piece's number, and follows a correction to it. Ticks aren't in a backup, and stay when the register is replaced, so a new piece with a ticked number shows as fetched.
 - Only the rim shares in a drawing are to scale.
-- CSV leaves out the layers' descriptions and the clays' colors, and a column that the page doesn't know is ignored. A backup has the whole register.
+- CSV leaves out the layers' descriptions, the clays' colors, and any layer, box or clay that has no fragment. A backup has the whole register.
+- When a CSV is added, a column that the page doesn't know is left out, and the page names it.
 - In a downloaded CSV, an apostrophe guards a name that a spreadsheet would change, such as `007` or `3.10`, and text that it would run as a formula, such as `=1+1`. Other programs may show it, and the page takes it off when the file is added.
 - Diameter and Share have no apostrophe. Each is a plain number, with a point for any decimal, or is empty if the piece has no measured rim. A file that has `'12.5` there, as older downloads do, is read as 12.5.
 

@@ -48,7 +48,9 @@ pub fn add_spreadsheet(file: File) -> Text? {
     return "Nothing was added from {name}. {bad.reason}"
   }
 
-  none
+  unread = spreadsheet.unread_columns(sheet) catch _ { panic("the sheet has just been read") }
+  if unread.is_empty() { return none }
+  "The fragments in {name} were added without {unread.join(", ")}. If that's a mistake, undo, correct the headings, and add the file again."
 }
 
 pub fn start_empty() {

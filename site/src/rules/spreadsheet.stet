@@ -117,7 +117,23 @@ fn add_rows(edit register: Register, sheet: Str) {
   register.add_all(fragments, joins_from(mentions, ids))
 }
 
-fn column_name(heading: Str) -> Text { heading.trim().lower_ascii() }
+// Names the columns that have something in them, but aren't read.
+pub fn unread_columns(sheet: Str) -> List<Text> {
+  separator = separator_of(sheet)
+  repaired = csv.repair(sheet, separator)
+  var reader = csv.named_reader(repaired, separator)
+  rows = reader.read_all()
+  var unread = List<Text>()
+  for at, heading in reader.names {
+    is_read = headings.any(it => column_name(it) == column_name(heading))
+    if is_read or rows.all(row => row[at].is_blank()) { continue }
+    unread.push(if heading.is_blank() { "column {at + 1}" } else { "“{heading}”" })
+  }
+
+  unread
+}
+
+fn column_name(heading: Str) -> Text { name_key(heading) }
 
 const separators: List<csv.Separator> = [',', ';', '\t', '|']
 

@@ -183,3 +183,8 @@ test "a sheet is split as its headings are, whatever its notes hold" {
   expect with_rows_from(Register(), sheet).fragments.map((_, it) => (it.number, it.note))
     == [("N1", note)]
 }
+
+test "a download has no unread column, and an empty one isn't worth naming" {
+  expect unread_columns(to_csv(register_of([piece(rim(20, 60))]))).is_empty()
+  expect unread_columns("Number;Weight;;Drawn;\nN1;40;;;\nN2;;; ;x") == ["“Weight”", "column 5"]
+}
