@@ -43,6 +43,8 @@ The rules are in site/src/rules. Those in the tables are proved for every input,
 | Marking a join as physical or probable marks that join so, and no other. | register |
 | Adding, removing or confirming a join changes no fragment, layer, box or clay, and so no findspot or home box. | register |
 | Saving or removing a fragment, layer, box or clay changes that record alone, except that a fragment's joins go with it. If it's refused, nothing changes. | register |
+| A valid fragment, layer, box or clay is accepted, while ids remain. It's valid if its name is free and all that it names is there, and a corrected fragment also has to leave its vessel's rim within a circle. | register |
+| If no two layers, boxes or clays share a name, saving one keeps it so. | register |
 | A correction or a removal touches only the record that the person saw. It's refused if that record has changed or gone since then, as it may in another tab. | register |
 | Adding many fragments and joins adds just those, as they were given, or else nothing. It's refused only if it would break one of the first two rules, or give two fragments the same internal id. | saving |
 | Any register passes the checks that it meets when it's read from storage, and loses nothing in them. | saving |
@@ -67,13 +69,12 @@ The rules are in site/src/rules. Those in the tables are proved for every input,
 
 These feed the proved code or use its answers, and are only tested:
 
-- **The screens:** that they show and draw what the rules give them, and that a control makes the change that it names and saves it. That includes the wording of a conflict, of the working, and of what removing a join would do.
+- **The screens:** that they show and draw what the rules give them, and that a control makes the change that it names and saves it, and that a form passes on the record that it opened with. That includes the wording of a conflict, of the working, and of what removing a join would do.
 - **Which of two names comes first,** as with shelf 2 before shelf 10, or rack a before rack B, and which names count as the same. The claims leave both to Stet's libraries. The tests walk racks and shelves numbered 0 to 1099, and racks A to Z.
 - **Text:** writing and reading JSON and CSV, and reading a form. The tests of CSV write every possible diameter and share, and read generated registers back.
-- **That a valid fragment, layer, box or clay is accepted** when it's saved by itself, and that layers, boxes and clays have unique names.
 - **The measures themselves.** The code and most claims share the full circle, the 2 cm tolerance, and the function that reads a piece's share.
 
-All the rest is only tested too: which pieces a conflict names, the joins that it suspects, the order of the suggestions, undo, and two tabs. The printed page and the dark colors have only been looked at. It has only been run in Chromium.
+All the rest is only tested too: which pieces a conflict names, the joins that it suspects, the order of the suggestions, the ticks, undo, and the rest of what two tabs do. The printed page and the dark colors have only been looked at. It has only been run in Chromium.
 
 At run time, each change or file that could overfill a rim is checked, and refused if it would. That check is proved right. A backup is also checked for a repeated layer, box or clay name as it's opened, and that check is only tested.
 

@@ -2,10 +2,10 @@
 // was.
 import json { Json }
 import unicode { name_key }
-import ./finds { Clay, Fragment, Id, Layer, StorageBox }
+import ./finds { Clay, Fragment, Id, Layer, StorageBox, max_id }
 import ./joins { Certainty, Join, Pair }
 import ./measures { percent }
-import ./rims { overfull_rim, rims_fit, rims_fit_fewer_joins }
+import ./rims { loose_piece_fits, overfull_rim, rims_fit, rims_fit_fewer_joins }
 
 part names
 part saving
@@ -123,11 +123,44 @@ spec fn is_saved_in<T: Equal + Copy>(
     and every other: Id { other == id or now.get(other) == was.get(other) }
 }
 
+// A correction is to a record that's still as it was seen, and a new record needs an id to be left.
+spec fn has_place<T: Equal + Copy>(known: Seen<T>?, records: Map<Id, T>) -> Bool {
+  if known is some(seen) { is_current(seen, records) } else { not records.has(max_id) }
+}
+
+spec fn is_name_free<T>(
+  records: Map<Id, T>,
+  known: Seen<T>?,
+  record: T,
+  name_of: fn(T) -> Text,
+) -> Bool {
+  every id, it in records {
+    known?.id == id or name_key(name_of(it)) != name_key(name_of(record))
+  }
+}
+
+spec fn have_own_names<T>(records: Map<Id, T>, name_of: fn(T) -> Text) -> Bool {
+  every id, it in records {
+    every other_id, other in records {
+      id == other_id or name_key(name_of(it)) != name_key(name_of(other))
+    }
+  }
+}
+
 spec fn is_gone_from<T: Equal + Copy>(now: Map<Id, T>, was: Map<Id, T>, id: Id) -> Bool {
   not now.has(id) and every other: Id { other == id or now.get(other) == was.get(other) }
 }
 
 pub fn Register.save_layer(edit self, known: Seen<Layer>?, layer: Layer) -> Id {
+  claim if has_place(known, old @layers)
+      and is_name_free(old @layers, known, layer, it => it.title()) {
+    succeeds
+  }
+
+  claim if have_own_names(old @layers, it => it.title()) {
+    have_own_names(@layers, it => it.title())
+  }
+
   claim spares_unseen(@layers, old @layers, known)
   claim if fails { identical(self, old self) }
   claim if succeeds { is_saved_in(@layers, old @layers, known, result, layer) }
@@ -141,6 +174,11 @@ pub fn Register.save_layer(edit self, known: Seen<Layer>?, layer: Layer) -> Id {
 }
 
 pub fn Register.save_box(edit self, known: Seen<StorageBox>?, box: StorageBox) -> Id {
+  claim if has_place(known, old @boxes) and is_name_free(old @boxes, known, box, it => it.label) {
+    succeeds
+  }
+
+  claim if have_own_names(old @boxes, it => it.label) { have_own_names(@boxes, it => it.label) }
   claim spares_unseen(@boxes, old @boxes, known)
   claim if fails { identical(self, old self) }
   claim if succeeds { is_saved_in(@boxes, old @boxes, known, result, box) }
@@ -156,6 +194,11 @@ pub fn Register.save_box(edit self, known: Seen<StorageBox>?, box: StorageBox) -
 }
 
 pub fn Register.save_clay(edit self, known: Seen<Clay>?, clay: Clay) -> Id {
+  claim if has_place(known, old @clays) and is_name_free(old @clays, known, clay, it => it.name) {
+    succeeds
+  }
+
+  claim if have_own_names(old @clays, it => it.name) { have_own_names(@clays, it => it.name) }
   claim spares_unseen(@clays, old @clays, known)
   claim if fails { identical(self, old self) }
   claim if succeeds { is_saved_in(@clays, old @clays, known, result, clay) }
@@ -223,6 +266,15 @@ pub fn Register.save_fragment(edit self, known: Seen<Fragment>?, entered: Fragme
     not (old @fragments).has(result) and every it in @joins { not it.pair.has(result) }
   }
 
+  // A valid fragment is accepted, unless it's a correction that would overfill a rim.
+  spec is_valid = has_place(known, old @fragments)
+    and (old self).has_all_named_by(entered)
+    and is_name_free(old @fragments, known, entered, it => it.number)
+  claim if is_valid and known is none { succeeds }
+  claim if is_valid and known is some(seen) {
+    succeeds == rims_fit(corrected(old @fragments, seen.id, entered), old @joins)
+  }
+
   id = id_for(known, @fragments)
   if not @has_all_named_by(entered) { fail Refusal.missing }
   if @find_fragment(entered.number) is some(other) and other != id {
@@ -231,9 +283,14 @@ pub fn Register.save_fragment(edit self, known: Seen<Fragment>?, entered: Fragme
 
   var fragments = @fragments
   fragments[id] = Fragment { ..entered, id }
+  proof if known is none { loose_piece_fits(@fragments.values(), fragments[id], @joins) }
   check_rims(fragments.values(), @joins)
   @fragments = fragments
   id
+}
+
+spec fn corrected(fragments: Map<Id, Fragment>, id: Id, entered: Fragment) -> [Fragment] {
+  fragments.values().map(it => if it.id == id { Fragment { ..entered, id } } else { it })
 }
 
 fn Register.has_all_named_by(self, it: Fragment) -> Bool {

@@ -1,5 +1,5 @@
 // The rule that no group of fragments has more than a full circle of rim.
-import ./finds { Fragment }
+import ./finds { Fragment, Id }
 import ./joins { Join, are_joined, fewer_joins_only_split, find_leaders, leader_of }
 import ./measures { full_circle }
 
@@ -65,4 +65,29 @@ pub proof fn rims_fit_fewer_joins(fragments: [Fragment], fewer: [Join], joins: [
       prove rim_total(fragments, fewer, leader) == 0
     }
   }
+}
+
+// A new piece has no joins, so it can't overfill a rim.
+pub proof fn loose_piece_fits(fragments: [Fragment], piece: Fragment, joins: [Join]) {
+  require rims_fit(fragments, joins) and every it in fragments { it.id != piece.id }
+  require every join in joins { not join.pair.has(piece.id) }
+  claim rims_fit(fragments + [piece], joins)
+
+  prove every id: Int { (leader_of(joins, id) == piece.id) == (id == piece.id) } by {
+    loose_piece_leads_itself(joins, piece.id, id)
+  }
+
+  prove rim_total(fragments, joins, piece.id) == 0
+}
+
+proof fn loose_piece_leads_itself(joins: [Join], loose: Id, id: Int) {
+  require every join in joins { not join.pair.has(loose) }
+  claim (leader_of(joins, id) == loose) == (id == loose)
+  decreases joins.size
+
+  if joins.size == 0 { return }
+  (earlier, pair) = (joins[..joins.size - 1], joins[joins.size - 1].pair)
+  loose_piece_leads_itself(earlier, loose, id)
+  loose_piece_leads_itself(earlier, loose, pair.first)
+  loose_piece_leads_itself(earlier, loose, pair.second)
 }
