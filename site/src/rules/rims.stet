@@ -76,8 +76,6 @@ pub proof fn loose_piece_fits(fragments: [Fragment], piece: Fragment, joins: [Jo
   prove every id: Int { (leader_of(joins, id) == piece.id) == (id == piece.id) } by {
     loose_piece_leads_itself(joins, piece.id, id)
   }
-
-  prove rim_total(fragments, joins, piece.id) == 0
 }
 
 proof fn loose_piece_leads_itself(joins: [Join], loose: Id, id: Int) {
