@@ -7,6 +7,12 @@ An excavation storehouse's register of pottery fragments, joins and boxes. It wo
     stet test           # runs the tests, which need Node 22.15 or later, and Chromium
     stet release        # writes site/dist, for a host that answers every address with index.html
 
+## Open questions for the owner
+
+- **Should the count be the exact fewest pots?** It's never too high, but it can be too low. A complete rim and a chip count as 1, though the page flags them as impossible if they're joined. Five rims of 40% count as 2, and need 3. Rims of 18 and 22 cm beside a complete one of 20 cm count as 2, and need 3. On the example, every layer's count is exact. The alternative is to search every way of fitting the rims together, which can be very slow on a large layer, and has no short working to show.
+- **Are shelves 2 and 02 one place, and are racks ever in Roman numerals?** Today those are two places, and IX is walked before V.
+- **Should a saved register that can't be read block all changes?** Today the page warns, offers it for download, and shows the example. After the first change the offer is gone, and the old text is only in the browser's storage, under `pottery-register.unread`.
+
 ## Using it
 
 It opens on a made-up storehouse. Try things there, and then choose **Start my own register**.
@@ -81,6 +87,8 @@ At run time, each change or file that could overfill a rim is checked, and refus
 ## Limits
 
 - A browser's storage should hold some 25,000 fragments that have no notes, and the page warns if a save fails. With 5,000, it opened in about half a second, and each step that we timed took about a quarter of a second or less.
+- The time to draw a vessel grows with the square of its pieces. A page with one of 300 pieces opens in about a second, and with one of 1,000 in about five.
+- A layer is known by its whole title. So a CSV takes layer "2" of a dig named "Hill, layer 1" for layer "1, layer 2" of "Hill".
 - If two tabs correct the same record, the later save is refused, and its form has to be opened again.
 - If a tab's save fails and another tab then saves, the first tab saves nothing more. It keeps its warning, and its changes can be downloaded as a backup until it's reloaded.
 - Racks or shelves whose names differ only by an accent or a leading zero, such as A and Å, or 2 and 02, are different places. A fetch list finishes one before it starts the other.
