@@ -1,6 +1,6 @@
 // A storehouse for the page tests, which is small enough to work out by hand.
 import json
-import test_tabs { BrowserTab, open_tab }
+import test_tabs { BrowserTab, css, open_tab, role }
 import ./rules/register { Register }
 import ./rules/spreadsheet
 import ./storehouse { Contents, storage_key }
@@ -22,6 +22,13 @@ pub const sample = """
   L3,Ditch,1,,3,A,2,Red,Rim,28,10,,,
   """
 
+// Two pieces that join.
+pub const the_pair = """
+  Number,Dig,Layer,Box,Rack,Shelf,Clay,Part,Diameter,Share,Joins
+  N1,Hill,1,1,A,1,Red,Rim,20,30,
+  N2,Hill,1,2,A,2,Red,Body,,,N1
+  """
+
 pub fn open_with(register: Register, address: Str) -> BrowserTab {
   tab = open_tab("/")
   tab.store(:unsent, storage_key, json.encode(Contents { register }))
@@ -31,4 +38,16 @@ pub fn open_with(register: Register, address: Str) -> BrowserTab {
 
 pub fn open_sample(address: Str) -> BrowserTab {
   open_with(spreadsheet.with_rows_from(Register(), sample), address)
+}
+
+// Opens a backup or adds a sheet, on the Files screen.
+pub fn choose(tab: BrowserTab, ending: Str, text: Str) {
+  tab.add_file("finds.{ending}", "text/plain", text.bytes)
+  tab.type(css("input[accept^='.{ending}']"), "finds.{ending}")
+}
+
+// The figures on the first screen, which begin with the number of fragments.
+pub fn totals(tab: BrowserTab) -> Text {
+  tab.click(role(:link, "Vessels"))
+  tab.texts(css(".stats dd")).join(" ")
 }

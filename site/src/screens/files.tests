@@ -1,22 +1,12 @@
 import csv
 import test_tabs { BrowserTab, css, open_tab, role }
-import ../helpers { open_sample, open_with }
+import ../helpers { choose, open_sample, open_with, totals }
 import ../rules/finds { Layer }
 import ../rules/fixtures { register_of }
 import ../rules/register { Register }
 import ../storehouse { storage_key }
 
 with test_tabs
-
-fn choose(tab: BrowserTab, ending: Str, text: Str) {
-  tab.add_file("finds.{ending}", "text/plain", text.bytes)
-  tab.type(css("input[accept^='.{ending}']"), "finds.{ending}")
-}
-
-fn totals(tab: BrowserTab) -> Text {
-  tab.click(role(:link, "Vessels"))
-  tab.texts(css(".stats dd")).join(" ")
-}
 
 // Records a rim with this diameter and share, or else a rim chip.
 fn record(tab: BrowserTab, number: Str, measures: (Str, Str)?, layer: Str = "1", note: Str = "") {
