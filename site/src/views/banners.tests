@@ -62,3 +62,56 @@ test "a register that an older version of the page put out of reach is offered a
   tab.reload()
   expect offered(tab) == ["scrambled"]
 }
+
+const spoiled: List<Text> = ["scrambled", "", "\u{feff} \{\"register\": \"Å\r\n"]
+
+type Spoiled = Int where 0 <= it < spoiled.size
+
+type Step =
+  | spoil(Spoiled)
+  | spoil_while_open(Spoiled)
+  | start_empty
+  | load_example
+  | add_sheet
+  | undo
+  | redo
+  | reload
+  | set_full(Bool)
+
+type Steps = List<Step> where it.size <= 8
+
+fn replace_register(tab: BrowserTab, button: Str) {
+  tab.click(button)
+  if tab.is_visible("Replace it") { tab.click("Replace it") }
+}
+
+test "whatever is done, just the texts that couldn't be read are offered, as they were" (
+  steps: Steps,
+) {
+  set_time_limit(3m)
+  tab = open_unreadable("first")
+  var kept = Set.of([Text("first")]), is_full = false
+  for step in steps {
+    match step {
+      // With no room for a copy, no page could save a text from being written over by hand.
+      :spoil(_) | :spoil_while_open(_) if is_full => continue
+      :spoil(at) | :spoil_while_open(at) => {
+        tab.store(:unsent, storage_key, spoiled[at])
+        if step is :spoil(_) { tab.reload() }
+        _ = kept.add(spoiled[at])
+      }
+      :start_empty => replace_register(tab, "Start an empty register")
+      :load_example => replace_register(tab, "Load the example")
+      :add_sheet => choose(tab, "csv", the_pair)
+      :undo => tab.press("ctrl+z")
+      :redo => tab.press("ctrl+shift+z")
+      :reload => tab.reload()
+      :set_full(now) => {
+        is_full = now
+        tab.set_storage_full(now)
+      }
+    }
+
+    expect offered(tab).sorted() == kept.keys().sorted()
+  }
+}
