@@ -14,7 +14,11 @@ import ./screens/layers
 import ./screens/vessel
 import ./screens/vessels
 import ./storehouse
+import ./unreadable
 import ./views/banners { StorageWarnings }
+
+// A register that can't be read is discarded only once the person has agreed.
+claim before unreadable.discard(_) { dialog.confirm returned true }
 
 type Action = undo | redo
 

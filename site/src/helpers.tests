@@ -25,8 +25,8 @@ pub const sample = """
 // Two pieces that join.
 pub const the_pair = """
   Number,Dig,Layer,Box,Rack,Shelf,Clay,Part,Diameter,Share,Joins
-  N1,Hill,1,1,A,1,Red,Rim,20,30,
-  N2,Hill,1,2,A,2,Red,Body,,,N1
+  N1,Hill,1,P1,A,1,Red,Rim,20,30,
+  N2,Hill,1,P2,A,2,Red,Body,,,N1
   """
 
 pub fn open_with(register: Register, address: Str) -> BrowserTab {

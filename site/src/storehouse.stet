@@ -7,6 +7,7 @@ import ./example { example_register }
 import ./rules/groups { groups_in }
 import ./rules/register { Register }
 import ./ticks
+import ./unreadable
 
 pub const storage_key = "pottery-register"
 
@@ -28,20 +29,24 @@ data Version { contents: Contents, summary: Text }
 var history = History<Version>.new(max_steps: 50)
 var last_summary = ""
 
+pub live contents = @saved.value
 pub live register = @saved.value.register
 pub live groups = groups_in(@register)
 pub live layers = @register.layers.map((id, it) => (id, it)).sorted_by(((_, it)) => it.order())
 pub live boxes = @register.boxes.map((id, it) => (id, it)).sorted_by(((_, it)) => it.order())
 pub live clays = @register.clays.map((id, it) => (id, it))
 pub live is_example = @saved.value.is_example
-pub live is_unreadable = @saved.is_unreadable
+pub live is_untouched_example = @is_example and @register == example_register()
+
+// After a failed save, the slot no longer follows what's stored.
+pub live may_be_unreadable = @saved.is_unreadable or @saved.has_failed
 pub live has_save_failed = @saved.has_failed
 pub live can_undo = @history.can_undo()
 pub live can_redo = @history.can_redo()
 
 // Makes a change, and tells the person its summary. If it fails, nothing is saved.
 pub fn change<R: Owned, E>(summary: Str, make: pure fn(edit Register) -> R fails E) -> R fails E {
-  (before, answer) = @saved.change(contents => {
+  (before, answer) = save(contents => {
     earlier = copy contents
     (earlier, make(edit contents.register))
   })
@@ -51,8 +56,19 @@ pub fn change<R: Owned, E>(summary: Str, make: pure fn(edit Register) -> R fails
 }
 
 pub fn replace_all(contents: Contents, summary: Str) {
-  remember(@saved.change(it => replace(edit it, contents)), summary)
+  remember(save(it => replace(edit it, contents)), summary)
 }
+
+// A tab whose save has failed doesn't hear of other tabs' saves. `set` would write over them, and
+// `change` won't.
+fn save<R: Owned, E>(make: pure fn(edit Contents) -> R fails E) -> R fails E {
+  answer = @saved.change(make)
+  unreadable.look()
+  answer
+}
+
+// This writes over whatever is stored, so it's only for a place that has just been emptied.
+pub fn save_afresh(shown: Contents) { @saved.set(shown) }
 
 fn remember(before: Contents, summary: Str) {
   if before == @saved.value { return }
@@ -80,10 +96,8 @@ pub fn redo_change() {
   restore(version)
 }
 
-// A tab whose save has failed doesn't hear of other tabs' saves. `set` would write over them, and
-// `change` won't.
 fn restore(version: Version) {
-  before = @saved.change(it => replace(edit it, version.contents))
+  before = save(it => replace(edit it, version.contents))
   ticks.follow_renumbering(before.register, @register)
   @last_summary = version.summary
 }

@@ -6,7 +6,8 @@ import widgets/dialog
 import ./example { example_register }
 import ./rules/register { Register }
 import ./rules/spreadsheet
-import ./storehouse { Contents, storage_key }
+import ./storehouse { Contents }
+import ./unreadable
 
 fn download(text: Str, ending: Str) {
   day = locale.local_date(Clock.now()).map(date => "-{date}") else ""
@@ -19,8 +20,16 @@ pub fn download_backup() {
 
 pub fn download_spreadsheet() { download(spreadsheet.to_csv(storehouse.register), "csv") }
 
-pub fn download_unreadable() {
-  if Storage.get(:unsent, storage_key) is some(text) { download(text, "damaged.json") }
+pub fn download_unreadable(text: Str) { download(text, "damaged.json") }
+
+pub fn discard_unreadable(text: Text) {
+  is_sure = await dialog.confirm(
+    "Discard this copy?",
+    detail: "It has {text.size.with_noun("byte", "bytes")}, and can't be brought back. To keep it, download it first.",
+    accept: "Discard it",
+    is_destructive: true,
+  )
+  if is_sure { unreadable.discard(text) }
 }
 
 // Gives what was wrong with the file, if anything.

@@ -1,6 +1,7 @@
 // Notices about the register as a whole.
 import ../storehouse
 import ../transfers
+import ../unreadable
 
 pub view ExampleBanner() {
   if not storehouse.is_example { return }
@@ -19,14 +20,32 @@ pub view StorageWarnings() {
       <button class="small" on.click={transfers.download_backup()}>"Download it now"</button>
     </div>
   }
-  if storehouse.is_unreadable {
-    <div class="alert danger" role="alert">
-      <span>
-        "The register that was saved here can't be read, so this is the example. Keep a copy before you change anything, since it may be possible to mend it."
-      </span>
-      <button class="small" on.click={transfers.download_unreadable()}>
-        "Download what was saved"
-      </button>
-    </div>
-  }
+  if not unreadable.texts.is_empty() { <UnreadableCopies texts={unreadable.texts}/> }
+}
+
+view UnreadableCopies(texts: [Text]) {
+  <div class="alert danger screen-only" role="alert">
+    <span>
+      if texts.size == 1 {
+        "A register that was saved here can't be read. It's kept until you discard it, since it may be possible to mend it."
+      } else {
+        "{texts.size} registers that were saved here can't be read. Each is kept until you discard it, since it may be possible to mend it."
+      }
+      if storehouse.is_untouched_example { " For now, this is the example." }
+    </span>
+    for at, text in texts key text {
+      <div class="copy row" role="group" aria-label="Copy {at + 1}">
+        if texts.size > 1 {
+          <b>"Copy {at + 1}"</b>
+          <span>{text.size.with_noun("byte", "bytes")}</span>
+        }
+        <button class="small" on.click={transfers.download_unreadable(text)}>
+          "Download what was saved"
+        </button>
+        <button class="small" on.click={await transfers.discard_unreadable(text)}>
+          "Discard this copy"
+        </button>
+      </div>
+    }
+  </div>
 }

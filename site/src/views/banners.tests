@@ -1,5 +1,5 @@
-import test_tabs { BrowserTab, in_row, open_tab, role }
-import ../helpers { choose, the_pair, totals }
+import test_tabs { BrowserTab, in_row, open_tab, role, wait }
+import ../helpers { choose, open_sample, the_pair, totals }
 import ../storehouse { storage_key }
 
 with test_tabs
@@ -24,13 +24,10 @@ fn of_copy(tab: BrowserTab, place: Int, button: Str) -> Text {
 
 // Downloads all that's on offer.
 fn offered(tab: BrowserTab) -> List<Text> {
-  var texts = List<Text>()
-  for place in 1..=tab.count(role(:button, download)) {
-    tab.click(of_copy(tab, place, download))
-    texts.push(tab.downloads().last()?.text() else panic("nothing was downloaded"))
-  }
-
-  texts
+  wait(2s)  // A browser drops what comes after ten downloads in a burst.
+  earlier = tab.downloads().size
+  for place in 1..=tab.count(role(:button, download)) { tab.click(of_copy(tab, place, download)) }
+  tab.downloads()[earlier..].map(it => it.text())
 }
 
 fn calls_it_the_example(tab: BrowserTab) -> Bool {
@@ -47,13 +44,15 @@ test "an unreadable register is still offered after starting another, and after 
   for _ in 0..2 { expect offered(tab) == ["scrambled"] }
 }
 
-test "a second unreadable register is offered beside the first" {
+test "a second unreadable register is offered beside the first, and each is discarded alone" {
   tab = open_unreadable("scrambled")
   tab.click("Start my own register")
   spoil(tab, "second")
   tab.click("Start my own register")
   tab.reload()
   expect offered(tab) == ["scrambled", "second"]
+  discard(tab, 1)
+  expect offered(tab) == ["second"]
 }
 
 test "a register that an older version of the page put out of reach is offered again" {
@@ -63,6 +62,108 @@ test "a register that an older version of the page put out of reach is offered a
   expect offered(tab) == ["scrambled"]
 }
 
+fn discard(tab: BrowserTab, place: Int) {
+  tab.click(of_copy(tab, place, "Discard this copy"))
+  tab.click("Discard it")
+}
+
+test "a copy is discarded only once that's confirmed, and the register stays" {
+  tab = open_unreadable("scrambled")
+  tab.click("Start my own register")
+  choose(tab, "csv", the_pair)
+  tab.reload()
+  tab.click("Discard this copy")
+  tab.click("Cancel")
+  expect offered(tab) == ["scrambled"]
+  discard(tab, 1)
+  expect offered(tab).is_empty()
+  tab.reload()
+  expect offered(tab).is_empty() and totals(tab) == "2 0 1 0 1"
+}
+
+test "the offer is on every screen" {
+  set_time_limit(2m)
+  tab = open_unreadable("scrambled")
+  tab.click("Start my own register")
+  for address in ["/", "/vessels/1", "/fragments", "/fragments/1", "/layers", "/boxes", "/none"] {
+    tab.visit(address)
+    expect tab.is_visible(download)
+  }
+}
+
+test "the warning says that this is the example only while it is" {
+  tab = open_unreadable("scrambled")
+  choose(tab, "csv", the_pair)
+  expect not calls_it_the_example(tab)
+  tab.click("Undo")
+  expect calls_it_the_example(tab)
+}
+
+test "a register that's spoiled while it's open stays, and is saved once the text is discarded" {
+  tab = open_sample("/vessels/5?panel=joins")
+  tab.type("Join of B1 and B2", "Probable")
+  tab.store(:unsent, storage_key, "scrambled")
+  expect offered(tab) == ["scrambled"] and not calls_it_the_example(tab)
+  discard(tab, 1)
+  expect tab.is_enabled("Undo")
+  tab.reload()
+  expect offered(tab).is_empty() and totals(tab) == "11 3 2 1 5"
+}
+
+test "two tabs offer the same copies, and a question in one is about the copy that it was asked of" {
+  first = open_unreadable("scrambled")
+  first.click("Start my own register")
+  second = open_tab("/")
+  spoil(first, "second")
+  expect offered(second) == ["scrambled", "second"]
+  first.click(of_copy(first, 1, "Discard this copy"))
+  discard(second, 1)
+  first.click("Discard it")
+  expect offered(first) == ["second"] and offered(second) == ["second"]
+  discard(first, 1)
+  expect offered(first).is_empty() and offered(second).is_empty()
+}
+
+const save_failed = "Download it now"
+
+// The text comes when the storage is already full, so it has no copy.
+fn open_with_no_room() -> BrowserTab {
+  tab = open_tab("/files")
+  tab.store(:unsent, storage_key, "scrambled", is_heard: false)
+  tab.set_storage_full(true)
+  tab.reload()
+  tab
+}
+
+test "with no room for a change, the text is kept and the page warns" {
+  set_time_limit(2m)
+  tab = if each(true, false) { open_with_no_room() } else { open_unreadable("scrambled") }
+  tab.set_storage_full(true)
+  tab.click("Start my own register")
+  expect tab.is_visible(save_failed) and not calls_it_the_example(tab)
+  expect offered(tab) == ["scrambled"]
+  if each(true, false) {
+    tab.set_storage_full(false)
+    choose(tab, "csv", the_pair)
+    expect not tab.is_visible(save_failed)
+  }
+
+  tab.reload()
+  expect offered(tab) == ["scrambled"]
+}
+
+test "discarding a text to make room saves the change that didn't fit" {
+  set_time_limit(2m)
+  tab = open_with_no_room()
+  tab.click("Start my own register")
+  choose(tab, "csv", the_pair)
+  tab.set_storage_full(false)
+  discard(tab, 1)
+  expect not tab.is_visible(save_failed)
+  tab.reload()
+  expect offered(tab).is_empty() and totals(tab) == "2 0 1 0 1"
+}
+
 const spoiled: List<Text> = ["scrambled", "", "\u{feff} \{\"register\": \"Å\r\n"]
 
 type Spoiled = Int where 0 <= it < spoiled.size
@@ -70,6 +171,7 @@ type Spoiled = Int where 0 <= it < spoiled.size
 type Step =
   | spoil(Spoiled)
   | spoil_while_open(Spoiled)
+  | discard(u8)
   | start_empty
   | load_example
   | add_sheet
@@ -99,6 +201,11 @@ test "whatever is done, just the texts that couldn't be read are offered, as the
         tab.store(:unsent, storage_key, spoiled[at])
         if step is :spoil(_) { tab.reload() }
         _ = kept.add(spoiled[at])
+      }
+      :discard(drawn) => if not kept.is_empty() {
+        at = Int(drawn) % kept.size
+        _ = kept.swap_remove(offered(tab)[at])
+        discard(tab, at + 1)
       }
       :start_empty => replace_register(tab, "Start an empty register")
       :load_example => replace_register(tab, "Load the example")
