@@ -164,6 +164,20 @@ test "discarding a text to make room saves the change that didn't fit" {
   expect offered(tab).is_empty() and totals(tab) == "2 0 1 0 1"
 }
 
+// A browser holds 5,242,880 characters, so neither text fits twice.
+test "a large unreadable register blocks a change only if there's no room for both" {
+  set_time_limit(3m)
+  (size, has_room) = each((3_000_000, true), (5_242_780, false))
+  text = "x".repeat(size)
+  tab = open_unreadable(text)
+  tab.click("Start my own register")
+  choose(tab, "csv", the_pair)
+  expect tab.is_visible(save_failed) != has_room
+  tab.reload()
+  expect offered(tab) == [text]
+  expect totals(tab) == if has_room { "2 0 1 0 1" } else { "86 21 8 2 17" }
+}
+
 const spoiled: List<Text> = ["scrambled", "", "\u{feff} \{\"register\": \"Å\r\n"]
 
 type Spoiled = Int where 0 <= it < spoiled.size
