@@ -63,6 +63,8 @@ pub fn replace_all(contents: Contents, summary: Str) {
 // `change` won't.
 fn save<R: Owned, E>(make: pure fn(edit Contents) -> R fails E) -> R fails E {
   answer = @saved.change(make)
+  shown = @saved.value
+  if @saved.has_failed and unreadable.move_aside() { save_afresh(shown) }
   unreadable.look()
   answer
 }

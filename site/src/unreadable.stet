@@ -26,6 +26,24 @@ pub fn look() {
   @texts = found.keys()
 }
 
+// Empties the register's place of a text that can't be read, and keeps that text. This needs no room
+// for two of it. Gives false if it has changed nothing.
+pub fn move_aside() -> Bool {
+  text = text_in_place() else return false
+  if copies().has(text) { return store(storage_key, none) }
+
+  // Once there's room for the new key, the text fits in the room that it leaves.
+  key = free_key()
+  if not store(key, "") { return false }
+  _ = store(storage_key, none)
+  if store(key, text) { return true }
+
+  // Another tab has taken the room meanwhile.
+  _ = store(key, none)
+  _ = store(storage_key, text)
+  false
+}
+
 pub fn discard(text: Str) {
   if text_in_place() == text { 
     shown = storehouse.contents
