@@ -1,3 +1,4 @@
+import random
 import test_tabs { BrowserTab, in_row, open_tab, role, wait }
 import ../helpers { choose, open_sample, the_pair, totals }
 import ../storehouse { storage_key }
@@ -180,44 +181,41 @@ test "a large unreadable register blocks a change only if there's no room for bo
 
 const spoiled: List<Text> = ["scrambled", "", "\u{feff} \{\"register\": \"Å\r\n"]
 
-type Spoiled = Int where 0 <= it < spoiled.size
-
 type Step =
-  | spoil(Spoiled)
-  | spoil_while_open(Spoiled)
-  | discard(u8)
+  | spoil
+  | spoil_while_open
+  | discard
   | start_empty
   | load_example
   | add_sheet
   | undo
   | redo
   | reload
-  | set_full(Bool)
-
-type Steps = List<Step> where it.size <= 8
+  | fill_or_free
 
 fn replace_register(tab: BrowserTab, button: Str) {
   tab.click(button)
   if tab.is_visible("Replace it") { tab.click("Replace it") }
 }
 
-test "whatever is done, just the texts that couldn't be read are offered, as they were" (
-  steps: Steps,
-) {
+test "whatever is done, just the texts that couldn't be read are offered, as they were" {
   set_time_limit(3m)
+  var dice = random.new(each(1, 2, 3, 4, 5, 6))
   tab = open_unreadable("first")
   var kept = Set.of([Text("first")]), is_full = false
-  for step in steps {
+  for _ in 0..25 {
+    step = Step.all[dice.below(Step.all.size)]
     match step {
       // With no room for a copy, no page could save a text from being written over by hand.
-      :spoil(_) | :spoil_while_open(_) if is_full => continue
-      :spoil(at) | :spoil_while_open(at) => {
-        tab.store(:unsent, storage_key, spoiled[at])
-        if step is :spoil(_) { tab.reload() }
-        _ = kept.add(spoiled[at])
+      :spoil | :spoil_while_open if is_full => continue
+      :spoil | :spoil_while_open => {
+        text = spoiled[dice.below(spoiled.size)]
+        tab.store(:unsent, storage_key, text)
+        if step == :spoil { tab.reload() }
+        _ = kept.add(text)
       }
-      :discard(drawn) => if not kept.is_empty() {
-        at = Int(drawn) % kept.size
+      :discard => if not kept.is_empty() {
+        at = dice.below(kept.size)
         _ = kept.swap_remove(offered(tab)[at])
         discard(tab, at + 1)
       }
@@ -227,9 +225,9 @@ test "whatever is done, just the texts that couldn't be read are offered, as the
       :undo => tab.press("ctrl+z")
       :redo => tab.press("ctrl+shift+z")
       :reload => tab.reload()
-      :set_full(now) => {
-        is_full = now
-        tab.set_storage_full(now)
+      :fill_or_free => {
+        is_full = not is_full
+        tab.set_storage_full(is_full)
       }
     }
 
