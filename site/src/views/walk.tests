@@ -1,6 +1,8 @@
+import random
 import test_tabs { BrowserTab, css, open_tab, role }
 import ../helpers { choose, open_with, the_pair }
 import ../rules/register { Register }
+import ../rules/spreadsheet { with_rows_from }
 
 with test_tabs
 
@@ -41,6 +43,12 @@ fn download_backup(tab: BrowserTab) -> Text {
   go_to(tab, "Files")
   tab.click("Download a backup")
   tab.downloads().last()?.text() else panic("nothing was downloaded")
+}
+
+fn choose_backup(tab: BrowserTab, backup: Str, answer: Str) {
+  go_to(tab, "Files")
+  choose(tab, "json", backup)
+  tab.click(answer)
 }
 
 fn remove(tab: BrowserTab, number: Str) {
@@ -106,10 +114,79 @@ test "opening a backup leaves no piece ticked, unless it's cancelled" {
   open_list(tab)
   correct(tab, "N2", "Note (optional)", "Burnt")
   for (answer, expected) in [("Cancel", "1 of 2 fetched, N1"), ("Replace it", "0 of 2 fetched")] {
-    go_to(tab, "Files")
-    choose(tab, "json", backup)
-    tab.click(answer)
+    choose_backup(tab, backup, answer)
     open_list(tab)
     expect fetched(tab) == expected
+  }
+}
+
+// A piece as the model knows it. No two ever have the same serial.
+data Piece { serial: Int, number: Text }
+
+type Step = tick | add | remove | renumber | open_backup | undo | redo | reload
+
+// Ticking and adding come more often, so that there's something to mix up.
+const steps: List<Step> = Step.all + [:tick, :tick, :add, :undo]
+
+const numbers: List<Text> = ["N1", "N2", "N3", "N4"]
+
+test "whatever is done, just the pieces that were ticked show as fetched" {
+  set_time_limit(3m)
+  var dice = random.new(each(1, 2, 3, 4, 5, 6))
+  tab = open_with(with_rows_from(Register(), the_pair), "/")
+  backup = download_backup(tab)
+  open_list(tab)
+
+  var pieces: List<Piece> = [Piece { serial: -2, number: "N1" }, Piece { serial: -1, number: "N2" }]
+  var earlier = List<List<Piece>>(), later = List<List<Piece>>(), ticked = Set<Int>()
+  for turn in 0..40 {
+    before = copy pieces
+    at = dice.below(pieces.size)
+    free = numbers.first_where(number => pieces.all(it => it.number != number))
+    step = steps[dice.below(steps.size)]
+    match step {
+      :tick => {
+        tab.click("Fetched {pieces[at].number}")
+        if not ticked.add(pieces[at].serial) { _ = ticked.swap_remove(pieces[at].serial) }
+      }
+      :add => if free is some(number) {
+        row = "{number},Hill,1,P2,A,2,Red,Body,,,{pieces[0].number}"
+        add_sheet(tab, "{the_pair.lines()[0]}\n{row}")
+        pieces.push(Piece { serial: 2 * turn, number })
+      }
+      // The first two stay, so that there's always a vessel.
+      :remove => if at >= 2 { remove(tab, pieces.remove(at).number) }
+      :renumber => if free is some(number) {
+        correct(tab, pieces[at].number, "Fragment number", number)
+        pieces[at].number = number
+      }
+      :open_backup => {
+        choose_backup(tab, backup, "Replace it")
+        if pieces.map(it => it.number) != ["N1", "N2"] {
+          pieces = List.filled_by(2, it => Piece { serial: 2 * turn + it, number: numbers[it] })
+        }
+      }
+      :undo => if earlier.pop() is some(version) {
+        tab.click("Undo")
+        later.push(replace(edit pieces, version))
+      }
+      :redo => if later.pop() is some(version) {
+        tab.click("Redo")
+        earlier.push(replace(edit pieces, version))
+      }
+      :reload => {
+        tab.reload()
+        (earlier, later) = ([], [])
+      }
+    }
+
+    if step is not :undo | :redo and pieces != before {
+      earlier.push(before)
+      later.clear()
+    }
+
+    open_list(tab)
+    expect tab.texts(css(".pick:has(:checked) b")).sorted()
+      == pieces.filter(it => ticked.has(it.serial)).map(it => it.number).sorted()
   }
 }
