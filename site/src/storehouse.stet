@@ -5,13 +5,17 @@ import extra/undo { History }
 import widgets/toasts
 import ./example { example_register }
 import ./rules/groups { groups_in }
+import ./rules/origins { Origins, Stamp }
 import ./rules/register { Register }
-import ./ticks
 import ./unreadable
 
 pub const storage_key = "pottery-register"
 
-pub data Contents is Json { register: Register, is_example: Bool = false }
+pub data Contents is Json {
+  register: Register,
+  is_example: Bool = false,
+  origins: Origins = Origins(),
+}
 
 // The area :unsent is the one that outlasts a crash of the browser. Once another tab has saved, an
 // undo here would erase its work, so the history is forgotten.
@@ -31,6 +35,7 @@ var last_summary = ""
 
 pub live contents = @saved.value
 pub live register = @saved.value.register
+pub live origins = @saved.value.origins
 pub live groups = groups_in(@register)
 pub live layers = @register.layers.map((id, it) => (id, it)).sorted_by(((_, it)) => it.order())
 pub live boxes = @register.boxes.map((id, it) => (id, it)).sorted_by(((_, it)) => it.order())
@@ -46,18 +51,33 @@ pub live can_redo = @history.can_redo()
 
 // Makes a change, and tells the person its summary. If it fails, nothing is saved.
 pub fn change<R: Owned, E>(summary: Str, make: pure fn(edit Register) -> R fails E) -> R fails E {
+  stamp = new_stamp()
   (before, answer) = save(contents => {
     earlier = copy contents
-    (earlier, make(edit contents.register))
+    made = make(edit contents.register)
+    contents.origins.follow(earlier.register, contents.register, stamp)
+    (earlier, made)
   })
 
   remember(before, summary)
   answer
 }
 
-pub fn replace_all(contents: Contents, summary: Str) {
-  remember(save(it => replace(edit it, contents)), summary)
+// The pieces all count as new, unless this changes nothing.
+pub fn replace_all(register: Register, is_example: Bool, summary: Str) {
+  stamp = new_stamp()
+  before = save(contents => {
+    earlier = replace(edit contents, Contents { ..contents, register, is_example })
+    if contents != earlier { contents.origins = Origins.all_from(stamp) }
+    earlier
+  })
+
+  remember(before, summary)
 }
+
+// A count wouldn't do, since a change that's undone, or that isn't saved, would give its stamp
+// back.
+fn new_stamp() -> Stamp { Random.below(1_000_000_000_000) }
 
 // A tab whose save has failed doesn't hear of other tabs' saves. `set` would write over them, and
 // `change` won't.
@@ -74,7 +94,6 @@ pub fn save_afresh(shown: Contents) { @saved.set(shown) }
 
 fn remember(before: Contents, summary: Str) {
   if before == @saved.value { return }
-  ticks.follow_renumbering(before.register, @register)
   @history.record(Version { contents: before, summary: @last_summary })
   @last_summary = summary
   if @saved.has_failed {
@@ -99,7 +118,6 @@ pub fn redo_change() {
 }
 
 fn restore(version: Version) {
-  before = save(it => replace(edit it, version.contents))
-  ticks.follow_renumbering(before.register, @register)
+  save(it => it = version.contents)
   @last_summary = version.summary
 }

@@ -2,33 +2,35 @@
 // the table still has the same home box.
 import json { Json }
 import storage
-import ./rules/register { Register }
+import ./rules/finds { Fragment, Id }
+import ./rules/origins { Stamp }
+import ./storehouse
 
-// Ticks go by number, since an id is used again, and means another piece in another register.
-data Fetched is Json { numbers: Set<Text> = Set() }
+// The identities of the pieces that were ticked. A piece that has gone stays here, since an undo
+// may bring it back.
+data Fetched is Json { numbers: Set<Text> = Set(), stamped: Set<(Stamp, Id)> = Set() }
 
 live fetched = storage.slot("fetched", Fetched {})
 
-pub fn is_ticked(number: Str) -> Bool { @fetched.value.numbers.has(number) }
+pub fn is_ticked(piece: Fragment) -> Bool {
+  match storehouse.origins.identity(piece) {
+    :stamped(stamp, id) => @fetched.value.stamped.has((stamp, id))
+    :numbered(number) => @fetched.value.numbers.has(number)
+  }
+}
 
-pub fn mark(numbers: [Text], is_fetched: Bool) {
+pub fn mark(pieces: [Fragment], is_fetched: Bool) {
+  identities = pieces.map(it => storehouse.origins.identity(it))
   @fetched.change(ticked => {
-    for number in numbers {
-      if is_fetched {
-        _ = ticked.numbers.add(number)
-      } else {
-        _ = ticked.numbers.swap_remove(number)
+    for identity in identities {
+      match identity {
+        :stamped(stamp, id) => set_member(edit ticked.stamped, (stamp, id), is_fetched)
+        :numbered(number) => set_member(edit ticked.numbers, number, is_fetched)
       }
     }
   })
 }
 
-// If the registers differ by a correction to one fragment's number, its tick goes with it.
-pub fn follow_renumbering(before: Register, after: Register) {
-  changed = after.fragments.values().filter(it => before.fragments.get(it.id) != it)
-  [now] = changed else return
-  was = before.fragments.get(now.id) else return
-  if was.number == now.number { return }
-  mark([now.number], is_ticked(was.number))
-  mark([was.number], false)
+fn set_member<T: Key + Copy + Owned>(edit members: Set<T>, item: T, is_member: Bool) {
+  _ = if is_member { members.add(item) } else { members.swap_remove(item) }
 }

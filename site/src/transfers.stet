@@ -1,13 +1,17 @@
 // Moving the register to and from files, and starting over.
 import browser
-import json
+import json { Json }
 import locale
 import widgets/dialog
 import ./example { example_register }
 import ./rules/register { Register }
 import ./rules/spreadsheet
-import ./storehouse { Contents }
+import ./storehouse
 import ./unreadable
+
+// A backup leaves out the pieces' origins, which only serve this browser's ticks.
+data Backup { register: Register, is_example: Bool = false }
+Backup is Json { is_saved = true }
 
 fn download(text: Str, ending: Str) {
   day = locale.local_date(Clock.now()).map(date => "-{date}") else ""
@@ -15,7 +19,7 @@ fn download(text: Str, ending: Str) {
 }
 
 pub fn download_backup() {
-  download(json.encode(Contents { register: storehouse.register }), "json")
+  download(json.encode(Backup { register: storehouse.register }), "json")
 }
 
 pub fn download_spreadsheet() { download(spreadsheet.to_csv(storehouse.register), "csv") }
@@ -36,12 +40,12 @@ pub fn discard_unreadable(text: Text) {
 pub fn open_backup(file: File) -> Text? {
   refusal = "{Files.name(file)} isn't a backup of a register, or it's damaged. Nothing was changed."
   text = await Files.read_text(file) else return refusal
-  contents = json.try_decode<Contents>(text) else return refusal
-  if contents.register.repeated_name() is some(name) {
+  backup = json.try_decode<Backup>(text) else return refusal
+  if backup.register.repeated_name() is some(name) {
     return "{name} is in {Files.name(file)} twice. Nothing was changed."
   }
 
-  await replace_with(contents, "Opened {Files.name(file)}.")
+  await replace_with(backup, "Opened {Files.name(file)}.")
   none
 }
 
@@ -63,17 +67,17 @@ pub fn add_spreadsheet(file: File) -> Text? {
 }
 
 pub fn start_empty() {
-  await replace_with(Contents { register: Register() }, "Started an empty register.")
+  await replace_with(Backup { register: Register() }, "Started an empty register.")
 }
 
 pub fn load_example() {
   await replace_with(
-    Contents { register: example_register(), is_example: true },
+    Backup { register: example_register(), is_example: true },
     "Loaded the example.",
   )
 }
 
-fn replace_with(contents: Contents, summary: Str) {
+fn replace_with(backup: Backup, summary: Str) {
   if storehouse.register != Register() and storehouse.register != example_register() {
     count = storehouse.register.fragments.size.with_noun("fragment", "fragments")
     detail = "It has {count}. To keep it, download a backup first."
@@ -86,5 +90,5 @@ fn replace_with(contents: Contents, summary: Str) {
     if not is_sure { return }
   }
 
-  storehouse.replace_all(contents, summary)
+  storehouse.replace_all(backup.register, backup.is_example, summary)
 }

@@ -26,8 +26,8 @@ pub fn look() {
   @texts = found.keys()
 }
 
-// Empties the register's place of a text that can't be read, and keeps that text. This needs no room
-// for two of it. Gives false if it has changed nothing.
+// Empties the register's place of a text that can't be read, and keeps that text. This needs no
+// room for two of it. Gives false if it has changed nothing.
 pub fn move_aside() -> Bool {
   text = text_in_place() else return false
   if copies().has(text) { return store(storage_key, none) }
@@ -45,7 +45,7 @@ pub fn move_aside() -> Bool {
 }
 
 pub fn discard(text: Str) {
-  if text_in_place() == text { 
+  if text_in_place() == text {
     shown = storehouse.contents
     _ = store(storage_key, none)
     storehouse.save_afresh(shown)
@@ -67,7 +67,9 @@ fn text_in_place() -> Text? {
 
 fn copies() -> List<Text> { copy_keys().filter_map(key => stored(key)) }
 
-fn copy_keys() -> List<Text> { Storage.keys(:unsent).filter(key => key.starts_with(first_copy_key)) }
+fn copy_keys() -> List<Text> {
+  Storage.keys(:unsent).filter(key => key.starts_with(first_copy_key))
+}
 
 fn free_key() -> Text {
   var key = Text(first_copy_key), count = 1

@@ -7,13 +7,13 @@ import ../ticks { is_ticked, mark }
 import ./labels { findspot_text }
 
 pub view FetchList(picks: [Pick], edit pointed_at: List<Id>) {
-  live numbers = picks.map(it => it.piece.number)
-  live fetched_count = @numbers.count(number => is_ticked(number))
+  live pieces = picks.map(it => it.piece)
+  live fetched_count = @pieces.count(piece => is_ticked(piece))
   live stops = List.filled_by(picks.size, at => at).group_by(at => picks[at].piece.home_box)
 
   <div class="row screen-only">
     <p role="status" class="progress">"{@fetched_count} of {picks.size} fetched"</p>
-    <button class="ghost small end" disabled={@fetched_count == 0} on.click={mark(@numbers, false)}>
+    <button class="ghost small end" disabled={@fetched_count == 0} on.click={mark(@pieces, false)}>
       "Clear ticks"
     </button>
     <button class="small" on.click={Window.print()}><Icon name={icons.printer}/>"Print"</button>
@@ -50,8 +50,8 @@ view PickRow(piece: Fragment, marker: Int, edit pointed_at: List<Id>) {
     <input
       type="checkbox"
       aria-label="Fetched {piece.number}"
-      checked={is_ticked(piece.number)}
-      on.change={mark([piece.number], checked)}
+      checked={is_ticked(piece)}
+      on.change={mark([piece], checked)}
     />
   </li>
 }

@@ -3,6 +3,7 @@ import test_tabs { BrowserTab, css, open_tab, role }
 import ../helpers { choose, open_with, the_pair }
 import ../rules/register { Register }
 import ../rules/spreadsheet { with_rows_from }
+import ../storehouse { storage_key }
 
 with test_tabs
 
@@ -118,6 +119,85 @@ test "opening a backup leaves no piece ticked, unless it's cancelled" {
     open_list(tab)
     expect fetched(tab) == expected
   }
+}
+
+test "a backup has no ticks, and one that's refused or changes nothing leaves them" {
+  set_time_limit(2m)
+  tab = open_pair()
+  tab.click("Fetched N1")
+  backup = download_backup(tab)
+  expect backup == saved_before_stamps
+  choose(tab, "json", "scrambled")
+  expect tab.has_text(role(:alert), "it's damaged")
+  choose_backup(tab, backup, "Replace it")
+  open_list(tab)
+  expect fetched(tab) == "1 of 2 fetched, N1"
+}
+
+// The pair, as the page saved it while ticks went by number.
+const saved_before_stamps =
+  `{"register":{"layers":[[1,{"dig":"Hill","name":"1","description":""}]],`
+    + `"boxes":[[1,{"label":"P1","rack":"A","shelf":"1"}],[2,{"label":"P2","rack":"A","shelf":"2"}]],`
+    + `"clays":[[1,{"name":"Red","tint":"red"}]],"fragments":[`
+    + `{"id":1,"number":"N1","findspot":{"layer":1,"square":""},"home_box":1,"clay":1,`
+    + `"part":{"rim":{"diameter":200,"share":300}},"note":""},`
+    + `{"id":2,"number":"N2","findspot":{"layer":1,"square":""},"home_box":2,"clay":1,`
+    + `"part":"body","note":""}],`
+    + `"joins":[{"pair":{"first":1,"second":2},"certainty":"physical"}]},"is_example":false}`
+
+test "ticks that were saved by number are kept, and stay with their pieces" {
+  set_time_limit(2m)
+  tab = open_tab("/")
+  tab.store(:local, "fetched", `{"numbers":["N1","N9"]}`)
+  tab.store(:unsent, storage_key, saved_before_stamps)
+  tab.visit("/vessels/1")
+  expect fetched(tab) == "1 of 2 fetched, N1"
+  correct(tab, "N2", "Fragment number", "N9")
+  open_list(tab)
+  correct(tab, "N1", "Fragment number", "N2")
+  tab.visit("/vessels/1")
+  expect fetched(tab) == "1 of 2 fetched, N2"
+}
+
+test "loading the example clears its ticks, unless it's there unchanged" {
+  set_time_limit(2m)
+  tab = open_tab("/")
+  tab.store(:local, "fetched", `{"numbers":["K62.2"]}`)
+  tab.visit("/files")
+  is_unchanged = each(true, false)
+  if not is_unchanged { tab.click("Start an empty register") }
+  tab.click("Load the example")
+  tab.visit("/vessels/2")
+  expect fetched(tab) == if is_unchanged { "1 of 5 fetched, K62.2" } else { "0 of 5 fetched" }
+}
+
+test "a tick on a piece that couldn't be saved goes to no other piece" {
+  set_time_limit(2m)
+  tab = open_pair()
+  tab.set_storage_full(true)
+  start_empty(tab)
+  add_sheet(tab, other_pair)
+  tab.set_storage_full(false)
+  tab.click("Fetched N1")
+  tab.reload()
+  expect tab.is_visible("Box P1") and fetched(tab) == "0 of 2 fetched"
+  start_empty(tab)
+  add_sheet(tab, the_pair)
+  expect fetched(tab) == "0 of 2 fetched"
+}
+
+test "two tabs share their ticks, and a tick in one lasts through the other's undo" {
+  set_time_limit(2m)
+  (first, second) = (open_pair(), open_tab("/vessels/1"))
+  first.click("Fetched N1")
+  start_empty(first)
+  add_sheet(first, other_pair)
+  expect fetched(second) == "0 of 2 fetched"
+  second.click("Fetched N2")
+  for _ in 0..2 { first.click("Undo") }
+  expect fetched(second) == "1 of 2 fetched, N1"
+  for _ in 0..2 { first.click("Redo") }
+  expect fetched(first) == "1 of 2 fetched, N2"
 }
 
 // A piece as the model knows it. No two ever have the same serial.
