@@ -171,6 +171,20 @@ test "loading the example clears its ticks, unless it's there unchanged" {
   expect fetched(tab) == if is_unchanged { "1 of 5 fetched, K62.2" } else { "0 of 5 fetched" }
 }
 
+test "the example that stands in for an unreadable register doesn't get its ticks" {
+  set_time_limit(2m)
+  tab = open_with(with_rows_from(Register(), the_pair.replace("N1", "K62.2")), "/vessels/1")
+  tab.click("Fetched K62.2")
+  tab.store(:unsent, storage_key, "scrambled")
+  tab.visit("/vessels/2")
+  expect fetched(tab) == "0 of 5 fetched"
+  tab.click("Fetched K62.15")
+  tab.click("Discard this copy")
+  tab.click("Discard it")
+  tab.reload()
+  expect fetched(tab) == "1 of 5 fetched, K62.15"
+}
+
 test "a tick on a piece that couldn't be saved goes to no other piece" {
   set_time_limit(2m)
   tab = open_pair()
