@@ -17,11 +17,19 @@ pub data Contents is Json {
   origins: Origins = Origins(),
 }
 
+// If a register has been saved here, any ticks by number may be its own. So the example that stands
+// in for it, when it can't be read, has a stamp.
+var example_origins = if Storage.keys(:unsent).any(key => key.starts_with(storage_key)) {
+  Origins.all_from(0)
+} else {
+  Origins()
+}
+
 // The area :unsent is the one that outlasts a crash of the browser. Once another tab has saved, an
 // undo here would erase its work, so the history is forgotten.
 live saved = storage.slot(
   storage_key,
-  Contents { register: example_register(), is_example: true },
+  Contents { register: example_register(), is_example: true, origins: @example_origins },
   area: :unsent,
   shows_notice: false,
   on.outside_change: @history.clear(),
