@@ -38,6 +38,11 @@ test "a sheet that's wrong says where and why" {
   expect problem_with("N1,Hill").starts_with("It can't be read as CSV")
 }
 
+test "a box's place has to match in both its rack and its shelf" {
+  rows = `N1,Hill,1,9,"A, shelf 1",2,Red,Body,,,` + "\n" + `N2,Hill,1,9,A,"1, shelf 2",Red,Body,,,`
+  expect problem_with(rows) == "Line 3: Box 9 already has another place: Rack A, shelf 1, shelf 2."
+}
+
 test "a sheet reads back as it was written, even with odd numbers and notes" {
   var register = register_of(
     [piece(rim(20, 60)), piece(:chip), piece(:base)],

@@ -1,10 +1,11 @@
 import csv
+import json
 import test_tabs { BrowserTab, css, open_tab, role }
-import ../helpers { choose, open_sample, open_with, totals }
+import ../helpers { choose, open_sample, open_with, the_pair, totals }
 import ../rules/finds { Layer }
 import ../rules/fixtures { register_of }
 import ../rules/register { Register }
-import ../storehouse { storage_key }
+import ../storehouse { Contents, storage_key }
 
 with test_tabs
 
@@ -166,6 +167,42 @@ test "under any heading, a cell is either read or said to be left out" {
   } else {
     expect tab.has_text(role(:alert), "without {left_out}.")
   }
+}
+
+fn sheet_of(rows: [Str]) -> Text {
+  "Number,Dig,Layer,Box,Rack,Shelf,Clay,Part\n{rows.join("\n")}"
+}
+
+// The titles of all the layers, even those that have no fragment.
+fn layer_titles(tab: BrowserTab) -> List<Text> {
+  tab.visit("/files")
+  tab.click("Download a backup")
+  backup = tab.downloads().last()?.text() else panic("nothing was downloaded")
+  json.decode<Contents>(backup).register.layers.map((_, it) => it.title())
+}
+
+test "a row is refused if only its layer's whole title matches another's" {
+  set_time_limit(2m)
+  first = `N1,"Hill, layer 1",2,1,A,1,Red,Body`
+  second = `N2,Hill,"1, layer 2",1,A,1,Red,Body`
+  clash =
+    "Its layer clashes with Hill, layer 1, layer 2, which is layer “2” of the dig “Hill, layer 1”."
+  tab = open_with(Register(), "/files")
+  choose(tab, "csv", sheet_of([first, second]))
+  expect tab.texts(role(:alert)) == ["Nothing was added from finds.csv. Line 3: {clash}"]
+  expect totals(tab) == "0 0 0 0 0" and layer_titles(tab).is_empty()
+  choose(tab, "csv", sheet_of([first]))
+  expect tab.count(role(:alert)) == 0
+  choose(tab, "csv", sheet_of([second]))
+  expect tab.texts(role(:alert)) == ["Nothing was added from finds.csv. Line 2: {clash}"]
+  expect cells(download_csv(tab), ["Number", "Dig", "Layer"]) == [["N1", "Hill, layer 1", "2"]]
+}
+
+test "a row goes into a layer whose dig is written in other capitals" {
+  tab = open_with(Register(), "/files")
+  choose(tab, "csv", the_pair)
+  choose(tab, "csv", sheet_of(["N3,HILL,1,P1,A,1,Red,Body"]))
+  expect totals(tab) == "3 1 1 0 1" and layer_titles(tab) == ["Hill, layer 1"]
 }
 
 test "a backup that overfills a rim is refused" {
