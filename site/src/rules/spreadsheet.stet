@@ -161,7 +161,28 @@ fn required(row: csv.Reader, column: Str) -> Text {
   text
 }
 
+spec fn says(row: csv.Reader, column: Str, name: Str) -> Bool {
+  name_key(optional(row, column)) == name_key(name)
+}
+
 fn read_fragment(edit register: Register, row: csv.Reader, id: Id) -> Fragment {
+  // The fragment has the dig and the layer that its row gives, and its box is where the row says.
+  claim if succeeds {
+    register.layers.get(result.findspot.layer) is some(layer)
+      and says(row, "dig", layer.dig)
+      and says(row, "layer", layer.name)
+  }
+
+  claim if succeeds {
+    register.boxes.get(result.home_box) is some(box)
+      and says(row, "rack", box.rack)
+      and says(row, "shelf", box.shelf)
+  }
+
+  // No later row changes that.
+  claim every known, it in old register.layers { register.layers.get(known) == it }
+  claim every known, it in old register.boxes { register.boxes.get(known) == it }
+
   Fragment {
     id,
     number: required(row, "number"),

@@ -193,3 +193,31 @@ test "a download has no unread column, and an empty one isn't worth naming" {
   expect unread_columns(to_csv(register_of([piece(rim(20, 60))]))).is_empty()
   expect unread_columns("Number;Weight;;Drawn;\nN1;40;;;\nN2;;; ;x") == ["“Weight”", "column 5"]
 }
+
+// Names that run together in many ways, when they're put in a layer's title.
+const tangled: List<Text> = ["a", " A ", "a, layer a", "A, LAYER a", "a, layer a, layer a", "b"]
+
+type Tangled = Int where 0 <= it < tangled.size
+
+test "each fragment gets its row's dig and layer, or the first row that clashes is refused" (
+  drawn: List<(Tangled, Tangled)>,
+) {
+  if drawn.is_empty() { return }
+  var sheet = Text(top), wanted = List<(Text, Text)>(), clash: Int? = none
+  for at, (dig, layer) in drawn {
+    sheet.add("N{at},\"{tangled[dig]}\",\"{tangled[layer]}\",1,B,1,Red,Body,,,\n")
+    spot = (tangled[dig].trim().lower_ascii(), tangled[layer].trim().lower_ascii())
+    is_clash = wanted.any(it => it != spot and "{it.0}, layer {it.1}" == "{spot.0}, layer {spot.1}")
+    if is_clash and clash is none { clash = at + 2 }
+    wanted.push(spot)
+  }
+
+  register = with_rows_from(Register(), sheet) catch bad {
+    expect clash is some(line) and bad.reason.starts_with("Line {line}: Its layer clashes")
+    return
+  }
+
+  layers = register.fragments.map((_, it) => register.layers[it.findspot.layer])
+  expect layers.map(it => (it.dig.lower_ascii(), it.name.lower_ascii())) == wanted
+  expect register.layers.size == Set.of(wanted).size
+}
