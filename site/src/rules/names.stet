@@ -5,7 +5,8 @@ pub fn Register.find_fragment(self, number: Str) -> Id? {
   find_named(@fragments, number, it => it.number)
 }
 
-// Two digs may each have a layer 3, so a layer is known by both names.
+// Two digs may each have a layer 3, so a layer is known by its title, which has both names. Other
+// names can make the same title, so the layer that's found may not be of the same dig.
 pub fn Register.find_layer(self, layer: Layer) -> Id? {
   find_named(@layers, layer.title(), it => it.title())
 }

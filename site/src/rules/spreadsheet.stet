@@ -211,7 +211,16 @@ fn read_part(row: csv.Reader) -> finds.Part {
 
 fn read_layer(edit register: Register, row: csv.Reader) -> Id {
   layer = Layer { dig: required(row, "dig"), name: required(row, "layer") }
-  register.find_layer(layer) else register.save_layer(none, layer)
+  id = register.find_layer(layer) else register.save_layer(none, layer)
+  known = register.layers[id]
+  if known.dig_key() != layer.dig_key() or name_key(known.name) != name_key(layer.name) {
+    fail at_line(
+      row.line,
+      "Its layer clashes with {known.title()}, which is layer “{known.name}” of the dig “{known.dig}”.",
+    )
+  }
+
+  id
 }
 
 fn read_box(edit register: Register, row: csv.Reader) -> Id {
@@ -222,9 +231,9 @@ fn read_box(edit register: Register, row: csv.Reader) -> Id {
   }
 
   id = register.find_box(box.label) else register.save_box(none, box)
-  known_place = register.boxes[id].place()
-  if name_key(known_place) != name_key(box.place()) {
-    fail at_line(row.line, "Box {box.label} already has another place: {known_place}.")
+  known = register.boxes[id]
+  if name_key(known.rack) != name_key(box.rack) or name_key(known.shelf) != name_key(box.shelf) {
+    fail at_line(row.line, "Box {box.label} already has another place: {known.place()}.")
   }
 
   id
