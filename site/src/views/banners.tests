@@ -155,9 +155,10 @@ test "with no room for a change, the text is kept and the page warns" {
 
 test "discarding a text to make room saves the change that didn't fit" {
   set_time_limit(2m)
-  tab = open_with_no_room()
+  tab = if each(true, false) { open_with_no_room() } else { open_unreadable("x".repeat(5_242_780)) }
   tab.click("Start my own register")
   choose(tab, "csv", the_pair)
+  expect tab.is_visible(save_failed)
   tab.set_storage_full(false)
   discard(tab, 1)
   expect not tab.is_visible(save_failed)
