@@ -7,12 +7,6 @@ An excavation storehouse's register of pottery fragments, joins and boxes. It wo
     stet test           # runs the tests, which need Node 22.15 or later, and Chromium
     stet release        # writes site/dist, for a host that answers every address with index.html
 
-## Open questions for the owner
-
-- **Should the count be the exact fewest pots?** It's never too high, but it can be too low. A complete rim and a chip count as 1, though the page flags them as impossible if they're joined. Five rims of 40% count as 2, and need 3. Rims of 18 and 22 cm beside a complete one of 20 cm count as 2, and need 3. On the example, every layer's count is exact. The alternative is to search every way of fitting the rims together, which can be very slow on a large layer, and has no short working to show.
-- **Are shelves 2 and 02 one place, and are racks ever in Roman numerals?** Today those are two places, and IX is walked before V.
-- **Should a saved register that can't be read block all changes?** Today the page warns, offers it for download, and shows the example. After the first change the offer is gone, and the old text is only in the browser's storage, under `pottery-register.unread`.
-
 ## Using it
 
 It opens on a made-up storehouse. Try things there, and then choose **Start my own register**.
@@ -26,15 +20,26 @@ It opens on a made-up storehouse. Try things there, and then choose **Start my o
 
 Undo takes back the last 50 changes, until the page is reloaded or another tab saves.
 
+**A saved register that can't be read** is offered for download on every screen, exactly as it was saved, until you discard it and confirm that. If there are several, each is offered and discarded separately, and two that are the same text count as one. The warning calls the register the example only while it's the example, unchanged, and the warning isn't printed.
+
+**A tick belongs to the piece that was ticked.** It follows a corrected number, lasts through a reload, and isn't in a backup. A piece that's recorded or imported starts unticked, whatever its number. Starting an empty register, loading the example or opening a backup leaves no piece ticked, unless that changes nothing. Opening a backup of the example over the example does change something, since it becomes your own register. Undo and redo bring pieces back with their ticks.
+
+**A sheet's row goes into an existing layer** only if its dig and its layer name both match, whatever their capitals and surrounding spaces. If only the whole titles match, as with layer "2" of "Hill, layer 1" and layer "1, layer 2" of "Hill", the sheet is refused at that line. A box's rack and shelf each have to match too.
+
 ## Where the brief was open
 
-The owner has confirmed the first four of these choices.
+The owner has settled all of these.
 
 - **Too much rim is refused, and other impossibilities are flagged.** The brief asks both that rims never pass a full circle and that impossible groups are flagged. So a join, a correction or a file that would overfill a rim is refused, with the total. A group is flagged if it mixes clays, if its rims differ by more than 2 cm in diameter, or if it has an unmeasured rim chip beside a complete rim.
 - **Two pieces of one rim may measure up to 2 cm apart.** That can't be changed on the page.
 - **Probable joins are taken as right,** both in grouping and in counting. A vessel that needs one is marked Probable.
 - **A vessel counts in every layer that has a piece of it,** with its whole rim, and once for the whole storehouse. An impossible group's pieces count singly.
-- **The count is a floor, and not always the highest one.** It sorts rims by clay and into bands of diameter that no pot could span. A band needs a pot for each circle of rim that it begins, or for each vessel or piece with over half a rim, whichever is more. A clay with no measured rim needs one pot. It takes the bands that need the most pots. It doesn't try every way of fitting rims together, and it gives a rim chip no share. So a complete rim and a chip of the same clay count as one pot, though they must be two.
+- **The count is a floor, and not always the highest one.** It sorts rims by clay and into bands of diameter that no pot could span. A band needs a pot for each circle of rim that it begins, or for each vessel or piece with over half a rim, whichever is more. A clay with no measured rim needs one pot. It takes the bands that need the most pots. It doesn't try every way of fitting rims together, and it gives a rim chip no share. So it's never too high, but it can be too low. A complete rim and a loose chip of the same clay count as 1, though they must be two, and five rims of 40% count as 2, though they need 3. In return it has a short working.
+- **Shelves 2 and 02 are two places,** as are racks A and Å. A fetch list finishes one before it starts the other.
+- **Racks and layers aren't read as Roman numerals,** since a rack C or V may be a letter. So IX comes before V.
+- **An unreadable register doesn't block changes.** Its text takes up room until it's discarded. If the browser has no room for both it and a change, the text is kept, and the page warns of a failed save.
+- **Very large vessels are slow to draw.** The time grows with the square of the pieces. A page with a vessel of 300 opens in about a second, and with one of 1,000 in about five.
+- **If a tab's save fails and another tab then saves, the first tab saves nothing more.** It keeps its warning, and its changes can be downloaded as a backup until it's reloaded.
 
 ## The rules, and what's proved
 
@@ -54,6 +59,8 @@ The rules are in site/src/rules. Those in the tables are proved for every input,
 | A correction or a removal touches only the record that the person saw. It's refused if that record has changed or gone since then, as it may in another tab. | register |
 | Adding many fragments and joins adds just those, as they were given, or else nothing. It's refused only if it would break one of the first two rules, or give two fragments the same internal id. | saving |
 | Any register passes the checks that it meets when it's read from storage, and loses nothing in them. | saving |
+| The fragment that's read from a sheet's row has the dig and the layer that the row gives, and a box on the rack and shelf that it gives. Reading a row changes no layer or box that was there. | spreadsheet |
+| A piece that's added, or that comes in a replacement of the register, gets that change's stamp, whatever its number. Any other keeps its identity, however it's corrected, so long as the new pieces' ids are above its own. | origins |
 
 | Vessels | Where |
 |-|-|
@@ -71,6 +78,8 @@ The rules are in site/src/rules. Those in the tables are proved for every input,
 | It's as high as the method above makes it. Each line of the working has just the pots that its band needs, and no other choice of bands needs more. | minimum, bands |
 | Fragments found there that all differ from one another, in clay or by over 2 cm, count a pot each. So a layer with any fragment has at least one. | minimum |
 
+It's also proved, in app.stet, that the function that discards an unreadable register is called only after a yes to a question.
+
 ### Where the proofs stop
 
 These feed the proved code or use its answers, and are only tested:
@@ -78,21 +87,19 @@ These feed the proved code or use its answers, and are only tested:
 - **The screens:** that they show and draw what the rules give them, and that a control makes the change that it names and saves it, and that a form passes on the record that it opened with. That includes the wording of a conflict, of the working, and of what removing a join would do.
 - **Which of two names comes first,** as with shelf 2 before shelf 10, or rack a before rack B, and which names count as the same. The claims leave both to Stet's libraries. The tests walk racks and shelves numbered 0 to 1099, and racks A to Z.
 - **Text:** writing and reading JSON and CSV, and reading a form. The tests of CSV write every possible diameter and share, and read generated registers back.
+- **Sheets as a whole:** that each row's fragment goes into the register, and that a row whose layer doesn't clash is accepted.
+- **The ticks,** which are kept by those identities: that every change passes on a fresh stamp, that new ids are above the others, and that a list shows just the pieces that were ticked. A stamp is one of a trillion, drawn at random.
 - **The measures themselves.** The code and most claims share the full circle, the 2 cm tolerance, and the function that reads a piece's share.
 
-All the rest is only tested too: which pieces a conflict names, the joins that it suspects, the order of the suggestions, the ticks, undo, and the rest of what two tabs do. The printed page and the dark colors have only been looked at. It has only been run in Chromium.
+All the rest is only tested too: which pieces a conflict names, the joins that it suspects, the order of the suggestions, keeping and offering unreadable registers, undo, and the rest of what two tabs do. The printed page and the dark colors have only been looked at. It has only been run in Chromium.
 
 At run time, each change or file that could overfill a rim is checked, and refused if it would. That check is proved right. A backup is also checked for a repeated layer, box or clay name as it's opened, and that check is only tested.
 
 ## Limits
 
-- A browser's storage should hold some 25,000 fragments that have no notes, and the page warns if a save fails. With 5,000, it opened in about half a second, and each step that we timed took about a quarter of a second or less.
-- The time to draw a vessel grows with the square of its pieces. A page with one of 300 pieces opens in about a second, and with one of 1,000 in about five.
-- A layer is known by its whole title. So a CSV takes layer "2" of a dig named "Hill, layer 1" for layer "1, layer 2" of "Hill".
+- A browser's storage should hold some 25,000 fragments that have no notes, or about a tenth fewer if each was recorded by hand, and the page warns if a save fails. With 5,000, it opened in about half a second, and each step that we timed took about a quarter of a second or less.
+- No two layers can have the same title, even if their digs differ.
 - If two tabs correct the same record, the later save is refused, and its form has to be opened again.
-- If a tab's save fails and another tab then saves, the first tab saves nothing more. It keeps its warning, and its changes can be downloaded as a backup until it's reloaded.
-- Racks or shelves whose names differ only by an accent or a leading zero, such as A and Å, or 2 and 02, are different places. A fetch list finishes one before it starts the other.
-- A tick on a fetch list goes by the piece's number, and follows a correction to it. Ticks aren't in a backup, and stay when the register is replaced, so a new piece with a ticked number shows as fetched.
 - Only the rim shares in a drawing are to scale.
 - CSV leaves out the layers' descriptions, the clays' colors, and any layer, box or clay that has no fragment. A backup has the whole register.
 - When a CSV is added, a column that the page doesn't know is left out, and the page names it.
@@ -101,6 +108,6 @@ At run time, each change or file that could overfill a rim is checked, and refus
 
 ## The code
 
-In site/src, rules/ has no state or views, and rules/proofs/ has the lemmas behind its claims. storehouse.stet holds the saved register and its history, ticks.stet the ticks on fetch lists, and changes.stet and transfers.stet are what a person can do to it. drawing/ lays out the pots, and screens/, forms/ and views/ are the page.
+In site/src, rules/ has no state or views, and rules/proofs/ has the lemmas behind its claims. storehouse.stet holds the saved register and its history, unreadable.stet the saved texts that can't be read, ticks.stet the ticks on fetch lists, and changes.stet and transfers.stet are what a person can do to it. drawing/ lays out the pots, and screens/, forms/ and views/ are the page.
 
 It uses Stet's look, icons, data table, pagination, zoomable, undo, dialogs, toasts, tabs, menus, tooltips, shortcuts, combobox and file button. Two parts that might have fitted were left out. The racks and the digs aren't a tree_view, since they read better drawn as shelves and strata. The join form has two comboboxes and not a MultiSelect, since a join has exactly two ends.
