@@ -26,6 +26,15 @@ Undo takes back the last 50 changes, until the page is reloaded or another tab s
 
 **A sheet's row goes into an existing layer** only if its dig and its layer name both match, whatever their capitals and surrounding spaces. If only the whole titles match, as with layer "2" of "Hill, layer 1" and layer "1, layer 2" of "Hill", the sheet is refused at that line. A box's rack and shelf each have to match too.
 
+## Forms
+
+- **A fragment has one form, or none,** which means that it could be any. The list of forms follows the rules of the clays, without colors. A new fragment starts with none, also after "Save and add another". No join ever changes a recorded form.
+- **A vessel has the form that's recorded on any of its pieces.** A group with two forms is Impossible, and its pieces count singly, each with its own form. Such a join or correction is allowed. A piece isn't worth trying if the two groups would have two forms between them.
+- **A band of the count is for all forms, or for one.** A band for one form holds only the vessels and single pieces of that form. Two bands of one clay may share sizes only if they're for two different forms. A form with no measured rim in a clay can have a band of every size, which needs one pot. No count is ever higher than the fewest pots that there could have been, where a pot has one form.
+- **Each layer, and the whole storehouse, has a table by form,** with a last row for no form. A vessel's pieces go under the vessel's form. A row has the fragments found there, the rim of just those, and the count of that form's vessels and single pieces alone, with each vessel's whole rim. **Download the counts** gives all the rows as one CSV.
+- **The fragments CSV has each piece's recorded form,** after its clay. In an added sheet that column is optional, an empty cell is no form, and a new name joins the list.
+- **A register with no forms** has the vessels, flags, suggestions and counts that it had before there were forms. Registers, backups and sheets from then open with no forms, and lose nothing.
+
 ## Where the brief was open
 
 The owner has settled all of these.
