@@ -1,4 +1,5 @@
-// The things that a specialist records: fragments, and the layers, boxes and clays that they name.
+// The things that a specialist records: fragments, and the layers, boxes, clays and forms that they
+// name.
 import json { Json }
 import unicode { name_key }
 import extra/text_order { sort_key }
@@ -50,6 +51,9 @@ pub Tint is Json
 
 pub data Clay is Json { name: Text, tint: Tint }
 
+// A kind of pot, such as a bowl or a jar.
+pub data Form is Json { name: Text }
+
 pub data Rim is Json { diameter: Diameter, share: Share }
 
 // A chip is a piece of rim that's too small to measure.
@@ -64,6 +68,8 @@ pub data Fragment is Json {
   findspot: Findspot,
   home_box: Id,
   clay: Id,
+  // With none, it could be from a pot of any form.
+  form: Id? = none,
   part: Part,
   note: Text = "",
 }

@@ -15,6 +15,8 @@ pub fn Register.find_box(self, label: Str) -> Id? { find_named(@boxes, label, it
 
 pub fn Register.find_clay(self, name: Str) -> Id? { find_named(@clays, name, it => it.name) }
 
+pub fn Register.find_form(self, name: Str) -> Id? { find_named(@forms, name, it => it.name) }
+
 fn find_named<T>(records: Map<Id, T>, name: Str, name_of: fn(T) -> Text) -> Id? {
   wanted = name_key(name)
   for id, record in records {
@@ -24,12 +26,13 @@ fn find_named<T>(records: Map<Id, T>, name: Str, name_of: fn(T) -> Text) -> Id? 
   none
 }
 
-// A name that two layers, two boxes or two clays share, as they may in a file that's been edited.
+// A name that two layers, boxes, clays or forms share, as they may in a file that's been edited.
 pub fn Register.repeated_name(self) -> Text? {
   kinds = [
     @layers.map((_, it) => it.title()),
     @boxes.map((_, it) => "Box {unicode.trim(it.label)}"),
     @clays.map((_, it) => it.name),
+    @forms.map((_, it) => it.name),
   ]
 
   for names in kinds {

@@ -2,7 +2,7 @@
 // was.
 import json { Json }
 import unicode { name_key }
-import ./finds { Clay, Fragment, Id, Layer, StorageBox, max_id }
+import ./finds { Clay, Form, Fragment, Id, Layer, StorageBox, max_id }
 import ./joins { Certainty, Join, Pair }
 import ./measures { percent }
 import ./rims { loose_piece_fits, overfull_rim, rims_fit, rims_fit_fewer_joins }
@@ -14,17 +14,19 @@ pub type Register {
   pub readonly layers: Map<Id, Layer> = Map(),
   pub readonly boxes: Map<Id, StorageBox> = Map(),
   pub readonly clays: Map<Id, Clay> = Map(),
+  pub readonly forms: Map<Id, Form> = Map(),
   pub readonly fragments: Map<Id, Fragment> = Map(),
   pub readonly joins: List<Join> = [],
 }
   // A vessel's rim pieces never total more than a full circle.
   claim rims_fit(@fragments.values(), @joins)
-  // Nothing names a layer, a box, a clay or a fragment that isn't there.
+  // Nothing names a layer, a box, a clay, a form or a fragment that isn't there.
   claim every id, it in @fragments {
     it.id == id
       and @layers.has(it.findspot.layer)
       and @boxes.has(it.home_box)
       and @clays.has(it.clay)
+      and if it.form is some(form) { @forms.has(form) }
   }
   claim every it in @joins {
     @fragments.has(it.pair.first) and @fragments.has(it.pair.second)
@@ -164,7 +166,10 @@ pub fn Register.save_layer(edit self, known: Seen<Layer>?, layer: Layer) -> Id {
   claim spares_unseen(@layers, old @layers, known)
   claim if fails { identical(self, old self) }
   claim if succeeds { is_saved_in(@layers, old @layers, known, result, layer) }
-  claim identical((@boxes, @clays, @fragments, @joins), old (@boxes, @clays, @fragments, @joins))
+  claim identical(
+    (@boxes, @clays, @forms, @fragments, @joins),
+    old (@boxes, @clays, @forms, @fragments, @joins),
+  )
 
   id = id_for(known, @layers)
   if @find_layer(layer) is some(other) and other != id { fail Refusal.name_taken(layer.title()) }
@@ -182,7 +187,10 @@ pub fn Register.save_box(edit self, known: Seen<StorageBox>?, box: StorageBox) -
   claim spares_unseen(@boxes, old @boxes, known)
   claim if fails { identical(self, old self) }
   claim if succeeds { is_saved_in(@boxes, old @boxes, known, result, box) }
-  claim identical((@layers, @clays, @fragments, @joins), old (@layers, @clays, @fragments, @joins))
+  claim identical(
+    (@layers, @clays, @forms, @fragments, @joins),
+    old (@layers, @clays, @forms, @fragments, @joins),
+  )
 
   id = id_for(known, @boxes)
   if @find_box(box.label) is some(other) and other != id {
@@ -202,12 +210,36 @@ pub fn Register.save_clay(edit self, known: Seen<Clay>?, clay: Clay) -> Id {
   claim spares_unseen(@clays, old @clays, known)
   claim if fails { identical(self, old self) }
   claim if succeeds { is_saved_in(@clays, old @clays, known, result, clay) }
-  claim identical((@layers, @boxes, @fragments, @joins), old (@layers, @boxes, @fragments, @joins))
+  claim identical(
+    (@layers, @boxes, @forms, @fragments, @joins),
+    old (@layers, @boxes, @forms, @fragments, @joins),
+  )
 
   id = id_for(known, @clays)
   if @find_clay(clay.name) is some(other) and other != id { fail Refusal.name_taken(clay.name) }
 
   @clays[id] = clay
+  id
+}
+
+pub fn Register.save_form(edit self, known: Seen<Form>?, form: Form) -> Id {
+  claim if has_place(known, old @forms) and is_name_free(old @forms, known, form, it => it.name) {
+    succeeds
+  }
+
+  claim if have_own_names(old @forms, it => it.name) { have_own_names(@forms, it => it.name) }
+  claim spares_unseen(@forms, old @forms, known)
+  claim if fails { identical(self, old self) }
+  claim if succeeds { is_saved_in(@forms, old @forms, known, result, form) }
+  claim identical(
+    (@layers, @boxes, @clays, @fragments, @joins),
+    old (@layers, @boxes, @clays, @fragments, @joins),
+  )
+
+  id = id_for(known, @forms)
+  if @find_form(form.name) is some(other) and other != id { fail Refusal.name_taken(form.name) }
+
+  @forms[id] = form
   id
 }
 
@@ -217,7 +249,10 @@ pub fn Register.remove_layer(edit self, seen: Seen<Layer>) {
     == (is_current(seen, old @layers)
       and every _, it in @fragments { it.findspot.layer != seen.id })
   claim if fails { identical(self, old self) } else { is_gone_from(@layers, old @layers, seen.id) }
-  claim identical((@boxes, @clays, @fragments, @joins), old (@boxes, @clays, @fragments, @joins))
+  claim identical(
+    (@boxes, @clays, @forms, @fragments, @joins),
+    old (@boxes, @clays, @forms, @fragments, @joins),
+  )
 
   check_current(seen, @layers)
   if @fragments.any((_, it) => it.findspot.layer == seen.id) { fail Refusal.in_use }
@@ -229,7 +264,10 @@ pub fn Register.remove_box(edit self, seen: Seen<StorageBox>) {
   claim succeeds
     == (is_current(seen, old @boxes) and every _, it in @fragments { it.home_box != seen.id })
   claim if fails { identical(self, old self) } else { is_gone_from(@boxes, old @boxes, seen.id) }
-  claim identical((@layers, @clays, @fragments, @joins), old (@layers, @clays, @fragments, @joins))
+  claim identical(
+    (@layers, @clays, @forms, @fragments, @joins),
+    old (@layers, @clays, @forms, @fragments, @joins),
+  )
 
   check_current(seen, @boxes)
   if @fragments.any((_, it) => it.home_box == seen.id) { fail Refusal.in_use }
@@ -241,11 +279,29 @@ pub fn Register.remove_clay(edit self, seen: Seen<Clay>) {
   claim succeeds
     == (is_current(seen, old @clays) and every _, it in @fragments { it.clay != seen.id })
   claim if fails { identical(self, old self) } else { is_gone_from(@clays, old @clays, seen.id) }
-  claim identical((@layers, @boxes, @fragments, @joins), old (@layers, @boxes, @fragments, @joins))
+  claim identical(
+    (@layers, @boxes, @forms, @fragments, @joins),
+    old (@layers, @boxes, @forms, @fragments, @joins),
+  )
 
   check_current(seen, @clays)
   if @fragments.any((_, it) => it.clay == seen.id) { fail Refusal.in_use }
   @clays.retain((other, _) => other != seen.id)
+}
+
+pub fn Register.remove_form(edit self, seen: Seen<Form>) {
+  claim spares_unseen(@forms, old @forms, seen)
+  claim succeeds
+    == (is_current(seen, old @forms) and every _, it in @fragments { it.form != seen.id })
+  claim if fails { identical(self, old self) } else { is_gone_from(@forms, old @forms, seen.id) }
+  claim identical(
+    (@layers, @boxes, @clays, @fragments, @joins),
+    old (@layers, @boxes, @clays, @fragments, @joins),
+  )
+
+  check_current(seen, @forms)
+  if @fragments.any((_, it) => it.form == seen.id) { fail Refusal.in_use }
+  @forms.retain((other, _) => other != seen.id)
 }
 
 // Adds a fragment, or corrects the one that's `known`. The id in `entered` is ignored.
@@ -259,7 +315,7 @@ pub fn Register.save_fragment(edit self, known: Seen<Fragment>?, entered: Fragme
     is_saved_in(@fragments, old @fragments, known, result, Fragment { ..entered, id: result })
   }
 
-  claim identical((@layers, @boxes, @clays), old (@layers, @boxes, @clays))
+  claim identical((@layers, @boxes, @clays, @forms), old (@layers, @boxes, @clays, @forms))
 
   // A new fragment never takes another's place, or inherits its joins.
   claim if succeeds and known is none {
@@ -294,7 +350,10 @@ spec fn corrected(fragments: Map<Id, Fragment>, id: Id, entered: Fragment) -> [F
 }
 
 fn Register.has_all_named_by(self, it: Fragment) -> Bool {
-  @layers.has(it.findspot.layer) and @boxes.has(it.home_box) and @clays.has(it.clay)
+  @layers.has(it.findspot.layer)
+    and @boxes.has(it.home_box)
+    and @clays.has(it.clay)
+    and if it.form is some(form) { @forms.has(form) } else { true }
 }
 
 // A fragment's joins go with it.
@@ -307,7 +366,7 @@ pub fn Register.remove_fragment(edit self, seen: Seen<Fragment>) {
     @joins == (old @joins).filter(it => not it.pair.has(seen.id))
   }
 
-  claim identical((@layers, @boxes, @clays), old (@layers, @boxes, @clays))
+  claim identical((@layers, @boxes, @clays, @forms), old (@layers, @boxes, @clays, @forms))
 
   check_current(seen, @fragments)
   @joins.retain(it => not it.pair.has(seen.id))
@@ -315,12 +374,13 @@ pub fn Register.remove_fragment(edit self, seen: Seen<Fragment>) {
   @fragments.retain((other, _) => other != seen.id)
 }
 
-// Grouping never changes a fragment's findspot or home box, or anything else but the joins.
+// Grouping never changes a fragment's findspot, home box or form, or anything else but the joins.
 spec fn only_joins_differ(a: Register, b: Register) -> Bool {
   identical(a.fragments, b.fragments)
     and identical(a.layers, b.layers)
     and identical(a.boxes, b.boxes)
     and identical(a.clays, b.clays)
+    and identical(a.forms, b.forms)
 }
 
 pub fn Register.add_join(edit self, join: Join) {

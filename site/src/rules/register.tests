@@ -1,4 +1,4 @@
-import ./fixtures { join, pair, piece, register_of, rim, seen }
+import ./fixtures { bowl, jar, join, pair, piece, register_of, rim, seen }
 
 test "a rim can be closed exactly, but not overfilled, even by way of a body piece" {
   pieces = [piece(rim(20, 60)), piece(rim(20, 40)), piece(:body), piece(rim(20, 1))]
@@ -107,4 +107,20 @@ test "many fragments and joins are added after the earlier ones, all of them or 
   register.add_all(added, [join(2, 9, :probable)])
   expect register.fragments.values() == before.fragments.values() + added
   expect register.joins == [join(1, 2), join(2, 9, :probable)]
+}
+
+test "a form has its own name, and stays while a fragment has it" {
+  var register = register_of([piece(:body, form: jar), piece(:base)])
+  expect register.save_form(none, Form { name: "JAR" }) fails Refusal.name_taken("JAR")
+  expect register.save_form(seen(register.forms, jar), Form { name: "JAR" }) == jar
+  expect register.remove_form(seen(register.forms, jar)) fails Refusal.in_use
+  register.remove_form(seen(register.forms, bowl))
+  expect register.forms.values() == [Form { name: "JAR" }]
+  expect register.save_fragment(none, piece(:body, form: bowl)) fails Refusal.missing
+}
+
+test "a saved register keeps its forms, even one that nothing has" {
+  register = register_of([piece(:body, form: jar), piece(:base)])
+  expect register.forms.size == 2
+  expect json.try_decode<Register>(json.encode(register)) == register
 }

@@ -5,6 +5,7 @@ pub data Saved is Json {
   layers: Map<Id, Layer>,
   boxes: Map<Id, StorageBox>,
   clays: Map<Id, Clay>,
+  forms: Map<Id, Form> = Map(),
   fragments: List<Fragment>,
   joins: List<Join>,
 }
@@ -18,6 +19,7 @@ pub Register is StandIn {
       layers: @layers,
       boxes: @boxes,
       clays: @clays,
+      forms: @forms,
       fragments: @fragments.values(),
       joins: @joins,
     }
@@ -26,7 +28,13 @@ pub Register is StandIn {
   fn from_stand_in(take saved: Saved) -> Register? {
     claim if result is some(register) { register.stand_in() == old saved }
 
-    var register = Register { layers: saved.layers, boxes: saved.boxes, clays: saved.clays }
+    var register = Register {
+      layers: saved.layers,
+      boxes: saved.boxes,
+      clays: saved.clays,
+      forms: saved.forms,
+    }
+
     register.add_all(saved.fragments, saved.joins) catch _ { return none }
     register
   }
@@ -43,7 +51,7 @@ pub fn Register.add_all(edit self, new_fragments: [Fragment], new_joins: [Join])
   }
 
   claim if succeeds { @joins == old @joins + new_joins }
-  claim identical((@layers, @boxes, @clays), old (@layers, @boxes, @clays))
+  claim identical((@layers, @boxes, @clays, @forms), old (@layers, @boxes, @clays, @forms))
 
   // It refuses nothing that would keep the register's rules.
   claim if (old self).could_hold(

@@ -3,7 +3,7 @@ import json
 import test_tabs { BrowserTab, css, open_tab, role }
 import ../helpers { choose, open_sample, open_with, the_pair, totals }
 import ../rules/finds { Layer }
-import ../rules/fixtures { register_of }
+import ../rules/fixtures { jar, piece, register_of }
 import ../rules/register { Register }
 import ../storehouse { Contents, storage_key }
 
@@ -224,6 +224,60 @@ test "a backup that gives two layers, boxes or clays the same name is refused" {
   choose(tab, "json", tab.downloads()[0].text().replace(good, bad))
   expect tab.texts(role(:alert)) == ["{name} is in finds.json twice. Nothing was changed."]
   expect totals(tab) == "11 3 2 1 5"
+}
+
+test "a backup is refused if a fragment's form isn't in its list, or a form is there twice" {
+  (good, bad, problem) = each(
+    (`"form":2`, `"form":3`, "finds.json isn't a backup of a register, or it's damaged."),
+    (`"name":"Bowl"`, `"name":"JAR"`, "Jar is in finds.json twice."),
+  )
+
+  tab = open_with(register_of([piece(:base, form: jar)]), "/files")
+  saved = tab.stored(:unsent, storage_key)
+  tab.click("Download a backup")
+  choose(tab, "json", tab.downloads()[0].text().replace(good, bad))
+  expect tab.texts(role(:alert)) == ["{problem} Nothing was changed."]
+  expect tab.stored(:unsent, storage_key) == saved and totals(tab) == "1 1 0 0 1"
+}
+
+// A, B that joins A, and C of 30 cm, as the page wrote them before there were forms.
+const register_before_forms = `{"layers":[[1,{"dig":"Hill","name":"1","description":""}]],`
+  + `"boxes":[[1,{"label":"1","rack":"A","shelf":"1"}]],"clays":[[1,{"name":"Red","tint":"red"}]],`
+  + `"fragments":[{"id":1,"number":"A","findspot":{"layer":1,"square":""},"home_box":1,"clay":1,`
+  + `"part":{"rim":{"diameter":200,"share":100}},"note":""},`
+  + `{"id":2,"number":"B","findspot":{"layer":1,"square":""},"home_box":1,"clay":1,`
+  + `"part":{"rim":{"diameter":200,"share":100}},"note":""},`
+  + `{"id":3,"number":"C","findspot":{"layer":1,"square":""},"home_box":1,"clay":1,`
+  + `"part":{"rim":{"diameter":300,"share":100}},"note":""}],`
+  + `"joins":[{"pair":{"first":1,"second":2},"certainty":"physical"}]}`
+
+const sheet_before_forms = """
+  \u{feff}Number,Dig,Layer,Square,Box,Rack,Shelf,Clay,Part,Diameter,Share,Joins,Probably with,Note\r
+  A,Hill,1,,1,A,1,Red,Rim,20,10,B,,\r
+  B,Hill,1,,1,A,1,Red,Rim,20,10,A,,\r
+  C,Hill,1,,1,A,1,Red,Rim,30,10,,,\r
+  """
+
+test "a saved register, a backup and a sheet from before there were forms all lose nothing" {
+  set_time_limit(2m)
+  contents = `{"register":` + register_before_forms + `,"is_example":false`
+  tab = open_with(Register(), "/files")
+  match each("saved", "backup", "sheet") {
+    "saved" => {
+      origins = `,"origins":{"arrivals":[[1,354022820416]],"first_numbers":[]}}`
+      tab.store(:unsent, storage_key, contents + origins)
+      tab.store(:local, "fetched", `{"numbers":[],"stamped":[[354022820416,1]]}`)
+      tab.visit("/vessels/1")
+      expect tab.is_checked("Fetched A") and not tab.is_checked("Fetched B")
+    }
+    "backup" => choose(tab, "json", contents + `}`)
+    else => choose(tab, "csv", sheet_before_forms)
+  }
+
+  expect tab.count(css(".alert")) == 0 and totals(tab) == "3 1 1 0 2"
+  tab.click("Files")
+  tab.click("Download a backup")
+  expect tab.downloads()[0].text().replace(`"forms":[],`, "") == contents + `}`
 }
 
 test "replacing the register can be declined, or undone" {
