@@ -17,6 +17,11 @@ pub fn Register.find_clay(self, name: Str) -> Id? { find_named(@clays, name, it 
 
 pub fn Register.find_form(self, name: Str) -> Id? { find_named(@forms, name, it => it.name) }
 
+// No form has no name.
+pub fn Register.form_name(self, form: Id?) -> Text {
+  if form is some(id) { @forms[id].name } else { "" }
+}
+
 fn find_named<T>(records: Map<Id, T>, name: Str, name_of: fn(T) -> Text) -> Id? {
   wanted = name_key(name)
   for id, record in records {

@@ -1,14 +1,14 @@
 // The register as a spreadsheet, with a row for each fragment.
 import csv
 import unicode { name_key }
-import ./finds { Clay, Findspot, Fragment, Id, Layer, StorageBox, Tint }
+import ./finds { Clay, Findspot, Form, Fragment, Id, Layer, StorageBox, Tint }
 import ./joins { Certainty, Join, Pair }
 import ./parts { BadMeasure, PartKind, TypedPart }
 import ./register { Refusal, Register, next_id }
 
 const headings: List<Text> = [
-  "Number", "Dig", "Layer", "Square", "Box", "Rack", "Shelf", "Clay", "Part", "Diameter", "Share",
-  "Joins", "Probably with", "Note",
+  "Number", "Dig", "Layer", "Square", "Box", "Rack", "Shelf", "Clay", "Form", "Part", "Diameter",
+  "Share", "Joins", "Probably with", "Note",
 ]
 
 // Words get an apostrophe where a spreadsheet would change them, as it would layer 3.10. Measures
@@ -43,6 +43,7 @@ pub fn to_csv(register: Register) -> Text {
       box.rack,
       box.shelf,
       register.clays[it.clay].name,
+      register.form_name(it.form),
       part.kind.label,
       part.diameter,
       part.share,
@@ -73,8 +74,8 @@ pub data BadSheet { reason: Text }
 // A join that a row asks for. Its other fragment may be in a later row.
 data Mention { line: Int, from: Id, number: Text, certainty: Certainty }
 
-// Gives the register with the sheet's fragments added, and any layers, boxes and clays that are
-// new.
+// Gives the register with the sheet's fragments added, and any layers, boxes, clays and forms that
+// are new.
 pub fn with_rows_from(original: Register, sheet: Str) -> Register fails BadSheet {
   var register = copy original
   add_rows(edit register, sheet) catch problem {
@@ -179,9 +180,19 @@ fn read_fragment(edit register: Register, row: csv.Reader, id: Id) -> Fragment {
       and says(row, "shelf", box.shelf)
   }
 
+  // It has the form that its row names, or none if the row names none.
+  claim if succeeds {
+    if result.form is some(known) {
+      register.forms.get(known) is some(form) and says(row, "form", form.name)
+    } else {
+      optional(row, "form") == ""
+    }
+  }
+
   // No later row changes that.
   claim every known, it in old register.layers { register.layers.get(known) == it }
   claim every known, it in old register.boxes { register.boxes.get(known) == it }
+  claim every known, it in old register.forms { register.forms.get(known) == it }
 
   Fragment {
     id,
@@ -189,6 +200,7 @@ fn read_fragment(edit register: Register, row: csv.Reader, id: Id) -> Fragment {
     findspot: Findspot { layer: read_layer(edit register, row), square: optional(row, "square") },
     home_box: read_box(edit register, row),
     clay: read_clay(edit register, row),
+    form: read_form(edit register, row),
     part: read_part(row),
     note: optional(row, "note"),
   }
@@ -247,6 +259,12 @@ fn read_clay(edit register: Register, row: csv.Reader) -> Id {
     name,
     tint: named_tint else Tint.all[register.clays.size % Tint.all.size],
   })
+}
+
+fn read_form(edit register: Register, row: csv.Reader) -> Id? {
+  name = optional(row, "form")
+  if name.is_empty() { return none }
+  register.find_form(name) else register.save_form(none, Form { name })
 }
 
 fn read_mentions(row: csv.Reader, from: Id, column: Str, certainty: Certainty) -> List<Mention> {

@@ -1,5 +1,5 @@
 import ./finds { Part, Rim }
-import ./fixtures { join, piece, register_of, rim, seen }
+import ./fixtures { jar, join, piece, register_of, rim, seen }
 import ./measures { full_circle, max_diameter }
 
 const top = "Number,Dig,Layer,Box,Rack,Shelf,Clay,Part,Diameter,Share,Joins\n"
@@ -20,6 +20,18 @@ test "a sheet adds fragments, with joins to earlier ones and whatever else is ne
   ) == [(1, 1, 1, 600), (2, 4, 3, 125), (4, 4, 1, 0)]
   expect register.clays[3] == Clay { name: "Fine black", tint: :black }
   expect register.joins == [join(1, 2), join(2, 3)]
+}
+
+test "a sheet's form is found whatever its capitals, or else is new, and an empty cell is none" {
+  var sheet = Text("Number,Dig,Layer,Box,Rack,Shelf,Clay,Part,FORM")
+  for at, form in [" jar ", "Lamp", " ", "LAMP"] {
+    sheet.add("\nN{at},Hill,1,1,B,1,Red,Body,{form}")
+  }
+
+  register = with_rows_from(register_of([piece(:base, form: jar)]), sheet)
+  expect register.forms.map((_, it) => it.name) == ["Bowl", "Jar", "Lamp"]
+  expect register.fragments.map((_, it) => it.form) == [jar, jar, 3, none, 3]
+  expect unread_columns(sheet).is_empty()
 }
 
 test "a sheet that's wrong says where and why" {
@@ -94,13 +106,13 @@ test "every possible measure is written as that number, and a piece without one 
 
 test "a name or a note that looks like a number gets an apostrophe, in whichever column" {
   sheet = """
-    Number,Dig,Layer,Square,Box,Rack,Shelf,Clay,Part,Diameter,Share,Joins,Probably with,Note
-    01,1.10,2.10,3.10,4.10,5.10,6.10,7.10,Rim,18.5,12.5,02,03,8.10
-    02,Hill,1,,1,B,1,Red,Body,,,,,
-    03,Hill,1,,1,B,1,Red,Body,,,,,
+    Number,Dig,Layer,Square,Box,Rack,Shelf,Clay,Form,Part,Diameter,Share,Joins,Probably with,Note
+    01,1.10,2.10,3.10,4.10,5.10,6.10,7.10,9.10,Rim,18.5,12.5,02,03,8.10
+    02,Hill,1,,1,B,1,Red,,Body,,,,,
+    03,Hill,1,,1,B,1,Red,,Body,,,,,
     """
   expect csv.rows(to_csv(with_rows_from(Register(), sheet)), ',')[1].join(" ")
-    == "'01 '1.10 '2.10 '3.10 '4.10 '5.10 '6.10 '7.10 Rim 18.5 12.5 '02 '03 '8.10"
+    == "'01 '1.10 '2.10 '3.10 '4.10 '5.10 '6.10 '7.10 '9.10 Rim 18.5 12.5 '02 '03 '8.10"
 }
 
 test "a sheet reads back when the lines of a note have semicolons" {
@@ -121,6 +133,7 @@ type Scrap = Int where 0 <= it < scraps.size
 data DrawnFragment {
   number: List<Scrap>,
   name: List<Scrap>,
+  form: List<Scrap>,
   square: Text,
   part: Part,
   note: List<Scrap>,
@@ -135,6 +148,7 @@ fn record(edit register: Register, drawn: DrawnFragment) {
   if number == "" or name == "" or register.find_fragment(number) is not none { return }
 
   (layer, box) = (Layer { dig: name, name }, StorageBox { label: name, rack: name, shelf: name })
+  form = Form { name: as_typed(drawn.form) }
   fragment = Fragment {
     id: 1,
     number,
@@ -144,6 +158,11 @@ fn record(edit register: Register, drawn: DrawnFragment) {
     },
     home_box: register.find_box(name) else register.save_box(none, box),
     clay: register.find_clay(name) else register.save_clay(none, Clay { name, tint: :red }),
+    form: if form.name == "" {
+      none
+    } else {
+      register.find_form(form.name) else register.save_form(none, form)
+    },
     part: drawn.part,
     note: as_typed(drawn.note),
   }
@@ -171,6 +190,7 @@ test "any register's sheet gives an empty register the same fragments and joins"
   expect read_back.fragments == register.fragments
   expect read_back.layers == register.layers and read_back.boxes == register.boxes
   expect read_back.clays.map((_, it) => it.name) == register.clays.map((_, it) => it.name)
+  expect read_back.forms == register.forms
   expect read_back.joins.size == register.joins.size
   expect register.joins.all(it => read_back.joins.has(it))
 }

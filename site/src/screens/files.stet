@@ -57,7 +57,7 @@ view Spreadsheets() {
   <section>
     <h2>"Spreadsheet"</h2>
     <p>
-      "A CSV file has a row for each fragment. Adding one also adds any layers, boxes and clays that are new. If a row is wrong, nothing is added."
+      "A CSV file has a row for each fragment. Adding one also adds any layers, boxes, clays and forms that are new. If a row is wrong, nothing is added."
     </p>
     <div class="row">
       <button on.click={transfers.download_spreadsheet()}>
@@ -73,7 +73,7 @@ view Spreadsheets() {
     </div>
     if @problem is some(message) { <p class="alert danger" role="alert">{message}</p> }
     <p class="muted">
-      "It needs the columns Number, Dig, Layer, Box, Rack, Shelf, Clay and Part. A rim also needs Diameter, in cm, and Share, in %. It may have Square, Note, Joins and “Probably with”. Those last two list fragments' numbers, with semicolons between them."
+      "It needs the columns Number, Dig, Layer, Box, Rack, Shelf, Clay and Part. A rim also needs Diameter, in cm, and Share, in %. It may have Form, Square, Note, Joins and “Probably with”. Those last two list fragments' numbers, with semicolons between them."
     </p>
   </section>
 }
