@@ -1,5 +1,5 @@
 // The changes that a person can make, each with the words that report it and its undoing.
-import ./rules/finds { Clay, Fragment, Id, Layer, StorageBox }
+import ./rules/finds { Clay, Form, Fragment, Id, Layer, StorageBox }
 import ./rules/joins { Certainty, Join, Pair }
 import ./rules/register { Seen }
 import ./storehouse { change }
@@ -35,6 +35,12 @@ pub fn save_clay(known: Seen<Clay>?, clay: Clay) -> Id {
 }
 
 pub fn remove_clay(seen: Seen<Clay>) { change("Removed a clay.", it => it.remove_clay(seen)) }
+
+pub fn save_form(known: Seen<Form>?, form: Form) -> Id {
+  change("Saved {form.name}.", it => it.save_form(known, form))
+}
+
+pub fn remove_form(seen: Seen<Form>) { change("Removed a form.", it => it.remove_form(seen)) }
 
 pub fn save_fragment(known: Seen<Fragment>?, fragment: Fragment) -> Id {
   change("Saved fragment {fragment.number}.", it => it.save_fragment(known, fragment))

@@ -40,6 +40,16 @@ pub fn open_sample(address: Str) -> BrowserTab {
   open_with(spreadsheet.with_rows_from(Register(), sample), address)
 }
 
+// Red pieces from Hill, layer 1. Each row has a number, a form, a part, a diameter, a share and joins.
+pub fn red_sheet(rows: [Str]) -> Text {
+  "Dig,Layer,Box,Rack,Shelf,Clay,Number,Form,Part,Diameter,Share,Joins"
+    + rows.map(row => "\nHill,1,1,A,1,Red,{row}").join("")
+}
+
+pub fn open_red(rows: [Str], address: Str) -> BrowserTab {
+  open_with(spreadsheet.with_rows_from(Register(), red_sheet(rows)), address)
+}
+
 // Opens a backup or adds a sheet, on the Files screen.
 pub fn choose(tab: BrowserTab, ending: Str, text: Str) {
   tab.add_file("finds.{ending}", "text/plain", text.bytes)

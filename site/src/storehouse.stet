@@ -48,6 +48,7 @@ pub live groups = groups_in(@register)
 pub live layers = @register.layers.map((id, it) => (id, it)).sorted_by(((_, it)) => it.order())
 pub live boxes = @register.boxes.map((id, it) => (id, it)).sorted_by(((_, it)) => it.order())
 pub live clays = @register.clays.map((id, it) => (id, it))
+pub live forms = @register.forms.map((id, it) => (id, it)).sorted_by(((_, it)) => it.order())
 pub live is_example = @saved.value.is_example
 pub live is_untouched_example = @is_example and @register == example_register()
 

@@ -8,9 +8,10 @@ import ../storehouse
 import ./box_form { BoxForm }
 import ./clay_form { ClayForm }
 import ./form_dialog { FormDialog }
+import ./form_form { FormForm }
 import ./layer_form { LayerForm }
 
-type Extra = clay | layer | box
+type Extra = clay | form | layer | box
 
 // Corrects the fragment that has this id, or else adds one.
 pub view FragmentForm(id: Id? = none, on.close) {
@@ -19,6 +20,7 @@ pub view FragmentForm(id: Id? = none, on.close) {
   var problem: Text? = none
   var adding: Extra? = none
   live clays = storehouse.clays.map(((clay, it)) => (clay, it.name))
+  live forms = storehouse.forms.map(((form, it)) => (form, it.name))
   live layers = storehouse.layers.map(((layer, it)) => (layer, it.title()))
   live boxes = storehouse.boxes
     .sorted_by(((_, it)) => it.order().2)
@@ -59,10 +61,11 @@ pub view FragmentForm(id: Id? = none, on.close) {
         on.add={@adding = :clay}
       />
       <Choice
-        label="Home box"
-        options={@boxes}
-        chosen={edit @typed.home_box}
-        on.add={@adding = :box}
+        label="Pot form"
+        blank="None: can't tell"
+        options={@forms}
+        chosen={edit @typed.form}
+        on.add={@adding = :form}
       />
     </div>
     <div class="fields">
@@ -74,6 +77,12 @@ pub view FragmentForm(id: Id? = none, on.close) {
       />
       <label>"Grid square (optional)" <input value={edit @typed.square}/></label>
     </div>
+    <Choice
+      label="Home box"
+      options={@boxes}
+      chosen={edit @typed.home_box}
+      on.add={@adding = :box}
+    />
     <label>"Note (optional)" <textarea value={edit @typed.note}></textarea></label>
     view buttons() {
       if id is none {
@@ -84,6 +93,7 @@ pub view FragmentForm(id: Id? = none, on.close) {
   </FormDialog>
   match @adding {
     some(:clay) => <ClayForm on.saved={@typed.clay = value} on.close={@adding = none}/>
+    some(:form) => <FormForm on.saved={@typed.form = value} on.close={@adding = none}/>
     some(:layer) => <LayerForm on.saved={@typed.layer = value} on.close={@adding = none}/>
     some(:box) => <BoxForm on.saved={@typed.home_box = value} on.close={@adding = none}/>
     none => {}
@@ -117,14 +127,21 @@ view PartFields(edit part: TypedPart) {
   }
 }
 
-// A select with a button beside it, which adds an option without losing what's in the form.
-view Choice(label: Str, options: [(Id, Text)], edit chosen: Id?, on.add) {
+// A select with a button beside it, which adds an option without losing what's in the form. If
+// it may be left blank, `blank` says what that means.
+view Choice(label: Str, options: [(Id, Text)], edit chosen: Id?, blank: Str? = none, on.add) {
   <div class="choice">
     <label>
       {label}
       <select value={edit @chosen}>
         <option value="">
-          if options.is_empty() { "None yet. Add one with +" } else { "Choose…" }
+          if blank is some(meaning) {
+            {meaning}
+          } else if options.is_empty() {
+            "None yet. Add one with +"
+          } else {
+            "Choose…"
+          }
         </option>
         for (id, name) in options key id { <option value="{id}">{name}</option> }
       </select>

@@ -1,5 +1,5 @@
-import test_tabs { BrowserTab, css, role }
-import ../helpers { open_sample, open_with }
+import test_tabs { BrowserTab, css, open_tab, role }
+import ../helpers { open_red, open_sample, open_with }
 import ../rules/register { Register }
 
 with test_tabs
@@ -8,7 +8,7 @@ fn fill(tab: BrowserTab, entries: [(Str, Str)]) {
   for (label, text) in entries { tab.type(label, text) }
 }
 
-test "the first fragment is recorded with its new clay, box and layer" {
+test "the first fragment is recorded with its new clay, form, box and layer" {
   tab = open_with(Register(), "/fragments")
   tab.click("Add a fragment")
   fill(tab, [
@@ -19,6 +19,9 @@ test "the first fragment is recorded with its new clay, box and layer" {
   tab.click("New clay type")
   tab.type("Name", "Sandy")
   tab.click("Save clay")
+  tab.click("New pot form")
+  tab.type("Name", " Bowl ")
+  tab.click("Save form")
   tab.click("New home box")
   fill(tab, [("Box label", "8"), ("Rack", "A"), ("Shelf", "1")])
   tab.click("Save box")
@@ -27,8 +30,8 @@ test "the first fragment is recorded with its new clay, box and layer" {
   tab.click("Save layer")
   tab.type("Grid square (optional)", "B2")
   tab.click("Save fragment")
-  expect tab.texts(css("td"))[..8]
-    == ["N1", "Rim", "18.5", "7.5", "Sandy", "Hill, layer 4", "B2", "8"]
+  expect tab.texts(css("td"))[..9]
+    == ["N1", "Rim", "18.5", "7.5", "Sandy", "Bowl", "Hill, layer 4", "B2", "8"]
 }
 
 test "a form that's half filled in says what it still needs" {
@@ -76,4 +79,59 @@ test "renaming a clay renames it on every fragment" {
   tab.type("Name", "Ashen")
   tab.click("Save clay")
   expect tab.count(css("td .clay", text: "Ashen")) == 3
+}
+
+test "a new fragment starts with no form, also after adding another" {
+  tab = open_red(["A,Bowl,Base,,,"], "/fragments")
+  tab.click("Add a fragment")
+  expect tab.value("Pot form") == ""
+  fill(tab, [
+    ("Fragment number", "N1"), ("Clay type", "Red"), ("Pot form", "Bowl"),
+    ("Find layer", "Hill, layer 1"), ("Home box", "Box 1"),
+  ])
+  tab.click(role(:radio, "Body"))
+  tab.click("Save and add another")
+  expect tab.value("Pot form") == ""
+  tab.click(role(:radio, "Body"))
+  tab.click("Save fragment")
+  expect tab.texts(css("td:nth-child(6)")) == ["Bowl", "Bowl", ""]
+}
+
+test "a correction keeps the form, unless it takes it off" {
+  tab = open_red(["A,Bowl,Base,,,"], "/fragments/1")
+  for (label, text, record) in [
+    ("Grid square (optional)", "B2", "Base Red Bowl"),
+    ("Pot form", "None: can't tell", "Base Red Hill"),
+  ] {
+    tab.click("Edit")
+    tab.type(label, text)
+    tab.click("Save fragment")
+    expect tab.texts(css(".record dd")).join(" ").starts_with(record)
+  }
+}
+
+test "a form needs a name of its own, and isn't saved over another tab's correction" {
+  set_time_limit(2m)
+  tabs = [open_red(["A,Bowl,Base,,,", "B,Jar,Base,,,"], "/fragments"), open_tab("/fragments")]
+  for tab in tabs {
+    tab.click("Forms")
+    tab.click(role(:menuitem, "Jar"))
+  }
+
+  for (name, problem) in [
+    (" ", "Give the form a name."),
+    ("bowl", "bowl is already in the register."),
+  ] {
+    tabs[0].type("Name", name)
+    tabs[0].click("Save form")
+    expect tabs[0].texts(role(:alert)) == [problem]
+  }
+
+  for at, name in ["Jug", "Urn"] {
+    tabs[at].type("Name", name)
+    tabs[at].click("Save form")
+  }
+
+  expect tabs[1].has_text(role(:alert), "changed in another tab")
+  expect tabs[0].texts(css("td:nth-child(6)")) == ["Bowl", "Jug"]
 }

@@ -9,6 +9,7 @@ pub data Entry {
   square: Text = "",
   home_box: Id? = none,
   clay: Id? = none,
+  form: Id? = none,
   part: TypedPart = TypedPart { kind: :rim },
   note: Text = "",
 }
@@ -22,6 +23,7 @@ pub fn Entry.of(fragment: Fragment) -> Entry {
     square: fragment.findspot.square,
     home_box: fragment.home_box,
     clay: fragment.clay,
+    form: fragment.form,
     part: TypedPart.of(fragment.part),
     note: fragment.note,
   }
@@ -39,13 +41,15 @@ pub fn Entry.read(self) -> Fragment {
   layer = @layer else fail Unfinished { advice: "Choose the layer that it was found in." }
   home_box = @home_box else fail Unfinished { advice: "Choose the box that it's kept in." }
   findspot = Findspot { layer, square: trim(@square) }
-  Fragment { id: 1, number, findspot, home_box, clay, part, note: trim(@note) }
+  Fragment { id: 1, number, findspot, home_box, clay, form: @form, part, note: trim(@note) }
 }
 
 // The next fragment is usually from the same bag. Its part starts blank, so that a second press of
-// the button can't save a copy.
+// the button can't save a copy. So does its form, since a wrong one could raise the count.
 pub fn Entry.next(self) -> Entry {
-  Entry { ..self, number: number_after(trim(@number)), part: TypedPart { kind: :rim }, note: "" }
+  claim result.form is none
+
+  Entry { ..self, number: number_after(trim(@number)), form: none, part: TypedPart { kind: :rim }, note: "" }
 }
 
 fn number_after(number: Str) -> Text {

@@ -54,6 +54,8 @@ pub data Clay is Json { name: Text, tint: Tint }
 // A kind of pot, such as a bowl or a jar.
 pub data Form is Json { name: Text }
 
+pub fn Form.order(self) -> Text { sort_key(@name) }
+
 pub data Rim is Json { diameter: Diameter, share: Share }
 
 // A chip is a piece of rim that's too small to measure.

@@ -1,7 +1,7 @@
 import csv
 import json
 import test_tabs { BrowserTab, css, open_tab, role }
-import ../helpers { choose, open_sample, open_with, the_pair, totals }
+import ../helpers { choose, open_sample, open_with, red_sheet, the_pair, totals }
 import ../rules/finds { Layer }
 import ../rules/fixtures { jar, piece, register_of }
 import ../rules/register { Register }
@@ -101,7 +101,7 @@ test "apostrophes guard names and notes but not measures, and come off when the 
   tab.click("Replace it")
   choose(tab, "csv", sheet)
   tab.visit("/fragments")
-  expect tab.texts(css("td"))[..6] == ["007", "Rim", "18.5", "12.5", "Red", "Hill, layer 3.10"]
+  expect tab.texts(css("td"))[..7] == ["007", "Rim", "18.5", "12.5", "Red", "", "Hill, layer 3.10"]
   tab.visit("/fragments/1")
   expect tab.is_visible("=1+1")
 }
@@ -224,6 +224,51 @@ test "a backup that gives two layers, boxes or clays the same name is refused" {
   choose(tab, "json", tab.downloads()[0].text().replace(good, bad))
   expect tab.texts(role(:alert)) == ["{name} is in finds.json twice. Nothing was changed."]
   expect totals(tab) == "11 3 2 1 5"
+}
+
+fn edit_form(tab: BrowserTab, item: Str) {
+  tab.click(role(:link, "Fragments"))
+  tab.click("Forms")
+  tab.click(role(:menuitem, item))
+}
+
+// The list of forms, and then each fragment's.
+fn forms_shown(tab: BrowserTab) -> (List<Text>, List<Text>) {
+  tab.click(role(:link, "Fragments"))
+  tab.click("Forms")
+  listed = tab.texts(role(:menuitem)).filter(it => it != "Add a form…")
+  tab.press("escape")
+  (listed, tab.texts(css("td:nth-child(6)")))
+}
+
+test "a sheet's forms join the list, which a backup keeps whole, and a CSV as far as it's used" {
+  set_time_limit(2m)
+  tab = open_with(Register(), "/files")
+  choose(tab, "csv", red_sheet(["A,Bowl,Rim,20,10,", "B, BOWL ,Rim,20,10,", "C,,Rim,20,10,"]))
+  expect forms_shown(tab) == (["Bowl"], ["Bowl", "Bowl", ""]) and totals(tab) == "3 3 0 0 1"
+  edit_form(tab, "Bowl")
+  tab.click("Remove")
+  expect tab.texts(role(:alert)) == ["It can't be removed while fragments are recorded under it."]
+  tab.type("Name", "Deep bowl")
+  tab.click("Save form")
+  edit_form(tab, "Add a form…")
+  tab.type("Name", "Cup")
+  tab.click("Save form")
+  recorded: List<Text> = ["Deep bowl", "Deep bowl", ""]
+  expect forms_shown(tab) == (["Cup", "Deep bowl"], recorded)
+
+  sheet = download_csv(tab)
+  expect sheet.contains(",Clay,Form,Part,")
+  tab.click("Download a backup")
+  tab.click("Start an empty register")
+  tab.click("Replace it")
+  if each(true, false) {
+    choose(tab, "json", tab.downloads()[1].text())
+    expect forms_shown(tab) == (["Cup", "Deep bowl"], recorded)
+  } else {
+    choose(tab, "csv", sheet)
+    expect forms_shown(tab) == (["Deep bowl"], recorded)
+  }
 }
 
 test "a backup is refused if a fragment's form isn't in its list, or a form is there twice" {

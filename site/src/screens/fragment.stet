@@ -108,6 +108,10 @@ view Record(piece: Fragment) {
   <dl class="record">
     <dt>"Part"</dt><dd>{describe(piece.part)}</dd>
     <dt>"Clay"</dt><dd><ClayLabel clay={storehouse.register.clays[piece.clay]}/></dd>
+    if piece.form is not none {
+      <dt>"Form"</dt>
+      <dd>{storehouse.register.form_name(piece.form)}</dd>
+    }
     <dt>"Findspot"</dt><dd>{findspot_text(piece.findspot)}</dd>
     <dt>"Home box"</dt><dd>"Box {box.label} · {box.place()}"</dd>
     if piece.note != "" {

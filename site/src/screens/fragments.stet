@@ -1,10 +1,11 @@
 // Every fragment, in a table whose search, filters and order are kept in the address.
 import fields
 import icons { Icon }
-import extra/data_table { Column, DataTable, Query, column }
+import extra/data_table { DataTable, FilterOption, Query, column }
 import widgets/menus { Menu, MenuItem }
 import ../app { Frame }
 import ../forms/clay_form { ClayForm }
+import ../forms/form_form { FormForm }
 import ../forms/fragment_form { FragmentForm }
 import ../rules/finds { Clay, Fragment, Id }
 import ../rules/groups { Group, Standing }
@@ -22,6 +23,7 @@ data Row is fields.Fields {
   share: Tenths?,
   clay: Text,
   clay_id: Id,
+  form: Text,
   layer: Text,
   square: Text,
   box: Text,
@@ -30,17 +32,26 @@ data Row is fields.Fields {
   note: Text,
 }
 
-const columns: List<Column> = [
+// The table can't filter by an empty text, and no form can have a space for its name.
+const no_form = " "
+
+live form_options = storehouse.forms.map(((_, it)) => FilterOption {
+  value: it.name,
+  label: it.name,
+}) + [FilterOption { value: no_form, label: "No form" }]
+
+live columns = [
   column("number", "Number", also_shows: ["note"]),
   column("part", "Part", filter: true),
   column("diameter", "Ø cm"),
   column("share", "Rim %"),
   column("clay", "Clay", filter: true),
+  column("form", "Form", options: @form_options),
   column("layer", "Layer", filter: true),
   column("square", "Square"),
   column("box", "Box", filter: true),
   column("vessel", "Vessel"),
-  column("standing", "Standing", options: Standing.all.map(it => data_table.FilterOption {
+  column("standing", "Standing", options: Standing.all.map(it => FilterOption {
     value: it.name,
     label: it.label,
   })),
@@ -63,6 +74,7 @@ fn rows_for(group: Group) -> List<Row> {
     share: if it.part is :rim(rim) { Tenths.units(rim.share) } else { none },
     clay: register.clays[it.clay].name,
     clay_id: it.clay,
+    form: if it.form is some(id) { register.forms[id].name } else { no_form },
     layer: register.layers[it.findspot.layer].title(),
     square: it.findspot.square,
     box: register.boxes[it.home_box].label,
@@ -92,7 +104,7 @@ view Fragments(
   live table = data_table.table(
     @rows,
     row => "{row.id}",
-    columns,
+    @columns,
     @query,
     default_sort: "number",
     on.query: (@search, @filter, @sort, @page, @page_size) = value.parts(),
@@ -105,6 +117,7 @@ view Fragments(
       <p>"Every piece, with where it was found and where it's kept."</p>
     </hgroup>
     <ClayMenu/>
+    <FormMenu/>
     <button class="primary screen-only" on.click={@is_adding = true}>
       <Icon name={icons.plus}/>"Add a fragment"
     </button>
@@ -137,4 +150,18 @@ view ClayMenu() {
     <MenuItem on.click={(@is_open, @chosen) = (true, none)}>"Add a clay…"</MenuItem>
   </Menu>
   if @is_open { <ClayForm id={@chosen} on.close={@is_open = false}/> }
+}
+
+view FormMenu() {
+  var is_open = false
+  var chosen: Id? = none
+
+  <Menu>
+    view label() { "Forms" <Icon name={icons.chevron_down}/> }
+    for (id, form) in storehouse.forms key id {
+      <MenuItem on.click={(@is_open, @chosen) = (true, id)}>{form.name}</MenuItem>
+    }
+    <MenuItem on.click={(@is_open, @chosen) = (true, none)}>"Add a form…"</MenuItem>
+  </Menu>
+  if @is_open { <FormForm id={@chosen} on.close={@is_open = false}/> }
 }
