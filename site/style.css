@@ -16,6 +16,7 @@ h2 { font-size: 1.3rem }
 .brand { font-size: 1.15rem; line-height: 1.05 }
 
 .clay { display: inline-flex; align-items: center; gap: 0.45em }
+.form { min-inline-size: 0; font-weight: 600; overflow-wrap: anywhere }
 
 .swatch {
   flex: none;

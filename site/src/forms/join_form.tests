@@ -1,5 +1,5 @@
 import test_tabs { BrowserTab, css }
-import ../helpers { open_sample, open_with }
+import ../helpers { open_red, open_sample, open_with }
 import ../rules/fixtures { piece, register_of }
 
 with test_tabs
@@ -47,6 +47,34 @@ test "a join of two clays is warned about, and flagged once it's saved" {
     == "It would be flagged as impossible. B1 is Red, but L2 is Gray."
   tab.click("Save join")
   expect tab.texts(css(".impossible h2")) == ["Group B1", "Group C1"]
+}
+
+test "a join of two forms is warned about and flagged, and no join changes a recorded form" {
+  set_time_limit(2m)
+  tab = open_red(["A,Bowl,Rim,20,10,", "B,,Body,,,", "C,Jar,Base,,,"], "/fragments/2")
+  record = tab.texts(css(".record dd"))
+  expect tab.texts(css(".suggestions a")) == ["A", "C"]
+  tab.click("Join to A")
+  tab.click("Save join")
+  expect tab.is_visible("Certain") and tab.texts(css(".record dd")) == record
+  expect tab.count(css(".suggestions a")) == 0
+  tab.visit("/files")
+  tab.click("Download as CSV")
+  expect tab.downloads()[0].text().contains("B,Hill,1,,1,A,1,Red,,Body,,,A,,")
+
+  tab.visit("/vessels/2")
+  expect tab.texts(css("h1, .form")) == ["Vessel A", "Bowl"]
+  tab.click("Record a join")
+  conflict = "A has the form Bowl, but C has the form Jar."
+  expect propose(tab, "B", "C")[1] == "It would be flagged as impossible. {conflict}"
+  tab.click("Save join")
+  expect tab.is_visible("Impossible") and tab.texts(css(".conflict")) == [conflict]
+
+  tab.click("Joins (2)")
+  tab.click("Remove the join of A and B")
+  expect tab.texts(css("h1, .form")) == ["Vessel B", "Jar"]
+  tab.visit("/fragments/2")
+  expect tab.texts(css(".record dd")) == record
 }
 
 test "a join can be recorded from the keyboard, by the start of each number" {

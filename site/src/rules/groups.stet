@@ -99,9 +99,12 @@ pub fn Group.layers(self) -> Set<Id> { Set.of(@pieces.map(it => it.findspot.laye
 
 pub fn Group.boxes(self) -> Set<Id> { Set.of(@pieces.map(it => it.home_box)) }
 
+pub fn Group.forms(self) -> Set<Id> { Set.of(@pieces.filter_map(it => it.form)) }
+
 // A reason why a group can't be one pot, with pieces that show it.
 pub type Conflict =
   | mixed_clay(Fragment, Fragment)
+  | mixed_forms(one_of_each: List<Fragment>)
   | mixed_diameters(narrowest: Fragment, widest: Fragment)
   | no_room_for(chip: Fragment)
 
@@ -118,6 +121,12 @@ fn conflicts_among(pieces: [Fragment]) -> List<Conflict> {
   var found = List<Conflict>()
   if pieces.first_where(it => it.clay != pieces[0].clay) is some(other) {
     found.push(:mixed_clay(pieces[0], other))
+  }
+
+  if pieces.first_where(it => it.form is not none) is some(first)
+      and pieces.any(it => it.form is not none and it.form != first.form) {
+    by_form = pieces.filter(it => it.form is not none).group_by(it => it.form)
+    found.push(:mixed_forms(by_form.map((_, alike) => alike[0])))
   }
 
   measured = pieces.filter(it => it.diameter() is not none)
@@ -137,13 +146,14 @@ fn conflicts_among(pieces: [Fragment]) -> List<Conflict> {
 
 fn width(piece: Fragment) -> Int { piece.diameter() else 0 }
 
-// What every claim means by a possible pot. It has one clay, and at most a circle of rim, whose
-// diameters agree. If that circle is complete, it has no rim chip as well.
+// What every claim means by a possible pot. It has one clay, one form, and at most a circle of rim,
+// whose diameters agree. If that circle is complete, it has no rim chip as well.
 pub spec fn could_be_one_pot(pieces: [Fragment]) -> Bool {
   rim = pieces.sum(it => it.rim_share())
   rim <= full_circle and every a in pieces {
     (a.part != :chip or rim < full_circle) and every b in pieces {
       a.clay == b.clay
+        and (a.form is none or b.form is none or a.form == b.form)
         and if a.part is :rim(one) and b.part is :rim(other) {
           one.diameter - other.diameter <= diameter_tolerance
         }

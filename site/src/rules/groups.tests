@@ -1,5 +1,5 @@
 import ./finds { Part, Rim }
-import ./fixtures { join, pair, piece, register_of, rim }
+import ./fixtures { bowl, cup, jar, join, pair, piece, register_of, rim }
 
 fn ids(groups: [Group]) -> List<List<Id>> { groups.map(group => group.pieces.map(it => it.id)) }
 
@@ -34,6 +34,15 @@ test "a group is impossible with two clays, two sizes, or a chip beside a whole 
     is [:mixed_diameters(_, _)]
   expect chained([piece(rim(18, 99)), piece(:chip)]).title() == "Vessel F1"
   expect chained([piece(rim(18, 100)), piece(:chip)]).title() == "Group F1"
+}
+
+test "a group with two forms is impossible, and a piece with none goes with any" {
+  (of_bowl, of_jar, unknown) = (piece(:neck, form: bowl), piece(:base, form: jar), piece(:body))
+  expect chained([unknown, of_bowl, unknown, of_bowl]).standing() == :certain
+  expect chained([unknown, of_bowl, unknown, of_jar]).standing() == :impossible
+  expect chained([unknown, of_bowl, of_bowl, of_jar, piece(:body, form: cup)]).conflicts()
+      is [:mixed_forms(pieces)]
+    and pieces.map(it => it.id) == [2, 4, 5]
 }
 
 type FewId = Int where 1 <= it <= 6

@@ -1,5 +1,5 @@
 import test_tabs { css, open_tab, role }
-import ../helpers { open_sample, open_with }
+import ../helpers { open_red, open_sample, open_with }
 import ../rules/fixtures { join, piece, register_of }
 
 with test_tabs
@@ -78,4 +78,17 @@ test "an empty list of suggestions doesn't blame the clay or the rim when neithe
 
   expect tab.texts(css("p.muted")).last()
     == "No loose fragment or other vessel could be from its pot."
+}
+
+test "a correction may give a group another form, and the flag names them all" {
+  tab = open_red(
+    ["A,Bowl,Neck,,,B", "B,,Body,,,C", "C,Jar,Base,,,", "D,Cup,Base,,,"],
+    "/fragments/2",
+  )
+  expect tab.texts(css(".conflict")) == ["A has the form Bowl, but C has the form Jar."]
+  tab.click("Edit")
+  tab.type("Pot form", "Cup")
+  tab.click("Save fragment")
+  expect tab.texts(css(".conflict"))
+    == ["A has the form Bowl, but B has the form Cup and C has the form Jar."]
 }

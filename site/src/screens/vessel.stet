@@ -16,7 +16,7 @@ import ../storehouse
 import ../views/conflicts { ConflictAlert }
 import ../views/join_list { JoinList }
 import ../views/walk { FetchList }
-import ../views/labels { GroupClays, StandingBadge }
+import ../views/labels { GroupClays, GroupForms, StandingBadge }
 
 type Panel = fetching | joins
 
@@ -49,7 +49,7 @@ view Workbench(group: Group, edit panel: Panel) {
   <header>
     <hgroup>
       <h1>{group.title()}</h1>
-      <p class="row"><StandingBadge standing={group.standing()}/><GroupClays group={group}/></p>
+      <p class="row"><StandingBadge standing={group.standing()}/><GroupForms group={group}/><GroupClays group={group}/></p>
     </hgroup>
     <button class="primary screen-only" on.click={@is_joining = true}>
       <Icon name={icons.link}/>"Record a join"

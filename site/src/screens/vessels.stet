@@ -4,7 +4,7 @@ import text_search
 import extra/data_table/pagination { Pagination }
 import ../app { Frame }
 import ../views/banners { ExampleBanner }
-import ../views/labels { ClayLabel, GroupClays, StandingBadge }
+import ../views/labels { ClayLabel, GroupClays, GroupForms, StandingBadge }
 import ../drawing/pot { PotSketch }
 import ../forms/join_form { JoinForm }
 import ../rules/groups { Group }
@@ -50,7 +50,7 @@ view Vessels(edit search: Text = "", edit page: Int = 1) at "/" in Frame {
     <input
       type="search"
       aria-label="Search vessels"
-      placeholder="Search by fragment number, clay or note"
+      placeholder="Search by fragment number, clay, form or note"
       value={edit @search}
       on.input={@page = 1}
     />
@@ -69,7 +69,7 @@ fn matches(group: Group, search: Str) -> Bool {
     text_search.contains(
       "{it.number} {storehouse.register.clays[it.clay].name} {it.note}",
       search.trim(),
-    )
+    ) or text_search.contains(storehouse.register.form_name(it.form), search.trim())
   })
 }
 
@@ -95,7 +95,7 @@ view VesselCard(group: Group) {
   <li class="vessel-card" class.impossible={@standing == :impossible}>
     <PotSketch group={group}/>
     <h2><a href="/vessels/{group.leader}">{group.title()}</a></h2>
-    <p class="row"><GroupClays group={group}/></p>
+    <p class="row"><GroupForms group={group}/><GroupClays group={group}/></p>
     <p class="muted rim">
       if group.diameters() is some(span) {
         "{percent(group.rim_total())} of rim · " <span>"Ø {span.text()}"</span>

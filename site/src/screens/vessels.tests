@@ -1,5 +1,5 @@
 import test_tabs { css }
-import ../helpers { open_sample, open_with }
+import ../helpers { open_red, open_sample, open_with }
 import ../rules/fixtures { join, piece, register_of }
 
 with test_tabs
@@ -36,4 +36,13 @@ test "an empty register says what to do" {
   tab = open_with(register_of([]), "/")
   expect tab.texts(css(".stats dd")) == ["0", "0", "0", "0", "0"]
   expect tab.has_text(css(".empty"), "There are no vessels yet.")
+}
+
+test "a vessel shows the form of any of its pieces, and is found by it" {
+  rows = ["A,,Body,,,B", "B,Deep bowl,Base,,,", "C,,Body,,,D", "D,,Base,,,"]
+  tab = open_red(rows, "/")
+  expect tab.count(css(".vessel-card")) == 2 and tab.texts(css(".form")) == ["Deep bowl"]
+  tab.type("Search vessels", "BOWL")
+  tab.click(css(".vessel-card a"))
+  expect tab.texts(css("h1, .form")) == ["Vessel A", "Deep bowl"]
 }

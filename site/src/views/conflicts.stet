@@ -10,6 +10,7 @@ import ./labels { pair_text }
 pub fn explain(conflict: Conflict) -> Text {
   match conflict {
     :mixed_clay(one, other) => "{clay_of(one)}, but {clay_of(other)}."
+    :mixed_forms(pieces) => "{form_of(pieces[0])}, but {pieces[1..].map(it => form_of(it)).join(" and ")}."
     :mixed_diameters(narrowest, widest) => "{diameter_of(narrowest)} and {diameter_of(widest)}, but one rim varies by {centimeters(diameter_tolerance)} at most."
     :no_room_for(chip) =>
       "The rim is already complete, so there's no room for the chip {chip.number}."
@@ -18,6 +19,10 @@ pub fn explain(conflict: Conflict) -> Text {
 
 fn clay_of(piece: Fragment) -> Text {
   "{piece.number} is {storehouse.register.clays[piece.clay].name}"
+}
+
+fn form_of(piece: Fragment) -> Text {
+  "{piece.number} has the form {storehouse.register.form_name(piece.form)}"
 }
 
 fn diameter_of(piece: Fragment) -> Text {

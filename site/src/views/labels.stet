@@ -27,6 +27,11 @@ pub view GroupClays(group: Group) {
   }
 }
 
+// A vessel has one at most. An impossible group shows all that are recorded on its pieces.
+pub view GroupForms(group: Group) {
+  for id in group.forms() { <b class="form">{storehouse.register.forms[id].name}</b> }
+}
+
 pub fn findspot_text(findspot: Findspot) -> Text {
   layer = storehouse.register.layers[findspot.layer].title()
   if findspot.square.is_empty() { layer } else { "{layer}, square {findspot.square}" }
