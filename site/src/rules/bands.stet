@@ -1,28 +1,33 @@
-// A band is a clay and a range of pot sizes. No pot is in two bands that are apart, so the pots
-// that each of them needs can be added up. Fixed classes of diameter wouldn't do, since a pot whose
-// pieces measure 19 and 20 cm could fall on both sides of a boundary, and be counted twice.
+// A band is a clay, a range of pot sizes, and either one form or all of them. No pot is in two
+// bands that are apart, so the pots that each of them needs can be added up. Fixed classes of
+// diameter wouldn't do, since a pot whose pieces measure 19 and 20 cm could fall on both sides of a
+// boundary, and be counted twice.
 import ./finds { Id }
 import ./lots { Lot }
 import ./measures { diameter_tolerance, full_circle }
 
+part stretches
+part sweeps
 part proofs/bands
 
-pub data Band { clay: Id, from: Int, to: Int }
+// With no form, it's for all of them, and for the lots that have none.
+pub data Band { clay: Id, form: Id? = none, from: Int, to: Int }
 
 // Whether the lot's pot has to be in this band.
 pub fn Band.holds(self, lot: Lot) -> Bool {
   claim if lot.diameters is some(span) {
     result
-      == (lot.clay == @clay and span.narrowest <= @to and span.widest >= @from + diameter_tolerance)
+      == (lot.clay == @clay and (@form is none or lot.form == @form) and span.narrowest <= @to and span.widest >= @from + diameter_tolerance)
   }
 
-  lot.clay == @clay and @from <= lot.least_size() and lot.most_size() <= @to
+  lot.clay == @clay and (@form is none or lot.form == @form) and @from <= lot.least_size() and lot.most_size() <= @to
 }
 
 pub fn Band.is_apart_from(self, other: Band) -> Bool {
-  claim result != (@clay == other.clay and @from <= other.to and other.from <= @to)
+  claim result != (@clay == other.clay and (@form is none or other.form is none or @form == other.form) and @from <= other.to and other.from <= @to)
 
-  @clay != other.clay or @to < other.from or other.to < @from
+  are_two_forms = @form is not none and other.form is not none and @form != other.form
+  @clay != other.clay or are_two_forms or @to < other.from or other.to < @from
 }
 
 pub data Tally { lots: Int = 0, rim: Int = 0, over_half: Int = 0 }
@@ -93,16 +98,21 @@ pub fn best_bands(lots: [Lot]) -> List<Band> {
   found
 }
 
-// A lot with no rim could be from any pot of its clay, so it only counts if there's no other. The
-// largest come first.
+// A lot with no rim could be from any pot of its clay and its form, so it only counts if no such
+// pot has a measured rim. The largest come first.
 fn telling_lots(of_clay: [Lot]) -> List<Lot> {
   proved require every lot in of_clay { lot.clay == of_clay[0].clay }
   claim need_the_same(result, of_clay) and are_largest_first(result)
   claim every lot in result { of_clay.has(lot) }
 
   with_rims = of_clay.filter(lot => lot.diameters is not none)
+  measured_forms = Set.of(with_rims.map(lot => lot.form))
+  telling = of_clay.filter(lot => {
+    lot.diameters is not none or (lot.form is not none and not measured_forms.has(lot.form))
+  })
+
   proof rimless_lots_add_nothing(of_clay)
-  largest_first(if with_rims.is_empty() { of_clay } else { with_rims })
+  largest_first(if with_rims.is_empty() { of_clay } else { telling })
 }
 
 fn largest_first(lots: [Lot]) -> List<Lot> {
@@ -124,11 +134,13 @@ fn best_for_clay(clay: Id, lots: [Lot]) -> List<Band> {
 
   sizes = upper_ends(lots)
   var choices: List<Choice> = [Choice {}]
+  rising = lots.sorted_by(lot => lot.most_size())
+  var stretches: List<Stretch> = [Stretch { floor: Int.min_value() }]
   proof no_lots_need_no_pots(lots)
   for at, to in sizes {
     invariant choices.size == at + 1 and are_kept_so_far(choices, clay, lots)
 
-    best = best_up_to(to, clay, lots, choices)
+    best = try_stretches(best_up_to(to, clay, lots, choices), choices, edit stretches, rising)
     choices.push(best)
   }
 
@@ -146,7 +158,7 @@ fn upper_ends(lots: [Lot]) -> List<Int> {
   Set.of(lots.map(lot => lot.most_size())).keys().sorted()
 }
 
-// Tries each band that ends at this size, on top of the best choice that's below it.
+// Tries each band for all forms that ends at this size, on top of the best choice that's below it.
 fn best_up_to(to: Int, clay: Id, lots: [Lot], choices: [Choice]) -> Choice {
   proved require are_largest_first(lots) and every lot in lots { lot.clay == clay }
   proved require choices.size > 0 and are_kept_so_far(choices, clay, lots)

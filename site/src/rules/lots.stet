@@ -7,6 +7,7 @@ pub type Lot {
   pub readonly key first_piece: Id,
   pub readonly is_vessel: Bool,
   pub readonly clay: Id,
+  pub readonly form: Id?,
   pub readonly rim: Size,
   pub readonly diameters: Span?,
 }
@@ -54,7 +55,8 @@ pub spec fn stand_for(lots: [Lot], lists: [List<Fragment>]) -> Bool {
   lots.size == lists.size and every at in 0..lots.size { lots[at].stands_for(lists[at]) }
 }
 
-// The lot has these pieces' clay, their whole rim, and their narrowest and widest diameters.
+// The lot has these pieces' clay, any form that they have, their whole rim, and their narrowest and
+// widest diameters.
 pub spec fn Lot.stands_for(self, pieces: [Fragment]) -> Bool {
   pieces.size > 0
     and @first_piece == pieces[0].id
@@ -62,10 +64,12 @@ pub spec fn Lot.stands_for(self, pieces: [Fragment]) -> Bool {
     and @rim == pieces.sum(it => it.rim_share())
     and (every it in pieces {
       it.clay == @clay
+        and (it.form is none or it.form == @form)
         and if it.part is :rim(rim) {
           @diameters is some(span) and span.narrowest <= rim.diameter <= span.widest
         }
     })
+    and (any it in pieces { it.form == @form })
     and if @diameters is some(span) {
       any_measures(pieces, span.narrowest) and any_measures(pieces, span.widest)
     }
@@ -94,6 +98,7 @@ fn lot_of_piece(piece: Fragment) -> Lot {
     first_piece: piece.id,
     is_vessel: false,
     clay: piece.clay,
+    form: piece.form,
     rim: piece.rim_share(),
     diameters,
   }
@@ -106,6 +111,7 @@ fn lot_of_vessel(vessel: Group) -> Lot {
   Lot {
     ..lot_of_piece(vessel.pieces[0]),
     is_vessel: true,
+    form: vessel.pieces.first_where(it => it.form is not none)?.form,
     rim: vessel.rim_total(),
     diameters: vessel.diameters(),
   }

@@ -99,7 +99,7 @@ view Method() {
     <div class="columns">
       <p>
         <b>"Different pots. "</b>
-        "Pieces of different clays can't be one pot, and nor can rims that measure more than 2 cm apart."
+        "Pieces of different clays or forms can't be one pot, and nor can rims that measure more than 2 cm apart. A piece with no form could be from a pot of any."
       </p>
       <p>
         <b>"Too much rim. "</b>

@@ -1,5 +1,5 @@
 import test_tabs { css, role }
-import ../helpers { open_sample, open_with }
+import ../helpers { open_red, open_sample, open_with }
 import ../rules/fixtures { piece, register_of, rim }
 
 with test_tabs
@@ -17,8 +17,8 @@ test "a layer's working names its evidence" {
   tab = open_sample("/layers")
   tab.click(css(".name b", text: "Layer 2"))
   expect tab.texts(css("td")) == [
-    "Red", "20–21 cm", "Vessel A1 (62.5%), Vessel B1 (45%)", "107.5% of a rim", "2",
-    "Gray", "Unknown", "L2", "This clay is present", "1",
+    "Red", "", "20–21 cm", "Vessel A1 (62.5%), Vessel B1 (45%)", "107.5% of a rim", "2",
+    "Gray", "", "Unknown", "L2", "This clay is present", "1",
   ]
 }
 
@@ -27,6 +27,17 @@ test "the working says when large rims decide the count, and what was left out" 
   tab.click(css(".name b", text: "Layer 1"))
   expect tab.is_visible("3 have over half a rim each")
   expect tab.is_visible("1 other piece or vessel doesn't raise the count.")
+}
+
+test "the working names each line's form, if it has one" {
+  rows = ["A,Bowl,Rim,20,10,", "B,Jar,Rim,20,10,", "C,,Rim,22.1,10,", "D,Bowl,Rim,19,5,"]
+  tab = open_red(rows, "/layers")
+  tab.click(css(".name b", text: "Layer 1"))
+  expect tab.texts(css("td")) == [
+    "Red", "Bowl", "19–20 cm", "A (10%), D (5%)", "15% of a rim", "1",
+    "Red", "Jar", "20 cm", "B (10%)", "10% of a rim", "1",
+    "Red", "", "22.1 cm", "C (10%)", "10% of a rim", "1",
+  ]
 }
 
 test "a layer is added, renamed and removed, but not while it has fragments" {

@@ -9,6 +9,7 @@ import ../storehouse
 data Row is fields.Fields {
   id: Text,
   clay: Text,
+  form: Text,
   diameter: Text,
   evidence: Text,
   reason: Text,
@@ -17,6 +18,7 @@ data Row is fields.Fields {
 
 const columns: List<Column> = [
   column("clay", "Clay", sortable: false),
+  column("form", "Form", sortable: false),
   column("diameter", "Rim diameter", sortable: false),
   column("evidence", "Evidence", sortable: false, width: 400, cell_class: "wrap"),
   column("reason", "Why", sortable: false, cell_class: "wrap"),
@@ -29,8 +31,9 @@ fn row_for(line: Line) -> Row {
   var names = line.lots[..min(line.lots.size, most_lots_named)].map(lot => name_of(lot))
   if line.lots.size > names.size { names.push("and {line.lots.size - names.size} more") }
   Row {
-    id: "{line.band.clay} {line.band.from}",
+    id: "{line.band.clay} {line.band.form else 0} {line.band.from}",
     clay: storehouse.register.clays[line.band.clay].name,
+    form: storehouse.register.form_name(line.band.form),
     diameter: Span.of(line.lots.flat_map(lot => lot.extremes()))?.text() else "Unknown",
     evidence: names.join(", "),
     reason: reason_for(line),
@@ -46,7 +49,7 @@ fn name_of(lot: Lot) -> Text {
 
 fn reason_for(line: Line) -> Text {
   rim = line.lots.sum(lot => lot.rim)
-  if rim == 0 { return "This clay is present" }
+  if rim == 0 { return "This {if line.band.form is none { "clay" } else { "form" }} is present" }
   if line.pots > rim.ceil_div(full_circle) { return "{line.pots} have over half a rim each" }
   "{percent(rim)} of a rim"
 }
