@@ -101,6 +101,15 @@ pub fn Group.boxes(self) -> Set<Id> { Set.of(@pieces.map(it => it.home_box)) }
 
 pub fn Group.forms(self) -> Set<Id> { Set.of(@pieces.filter_map(it => it.form)) }
 
+// A vessel has the form that's recorded on any of its pieces.
+pub fn Group.form(self) -> Id? {
+  proved require could_be_one_pot(@pieces)
+  claim every it in @pieces { it.form is none or it.form == result }
+  claim any it in @pieces { it.form == result }
+
+  @pieces.first_where(it => it.form is not none)?.form
+}
+
 // A reason why a group can't be one pot, with pieces that show it.
 pub type Conflict =
   | mixed_clay(Fragment, Fragment)

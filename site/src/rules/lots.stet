@@ -111,7 +111,7 @@ fn lot_of_vessel(vessel: Group) -> Lot {
   Lot {
     ..lot_of_piece(vessel.pieces[0]),
     is_vessel: true,
-    form: vessel.pieces.first_where(it => it.form is not none)?.form,
+    form: vessel.form(),
     rim: vessel.rim_total(),
     diameters: vessel.diameters(),
   }

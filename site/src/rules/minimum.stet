@@ -30,7 +30,19 @@ pub type Count {
 pub fn count_pots(groups: [Group], layer: Id?) -> Count {
   claim stand_for(result.lots, groups.flat_map(group => counted_together(group, layer)))
 
-  lots = lots_from(groups, layer)
+  count_lots(lots_from(groups, layer))
+}
+
+// Counts the pots of one form, from its own vessels and single pieces alone.
+pub fn count_form(lots: [Lot], form: Id) -> Count {
+  claim result.lots == lots.filter(lot => lot.form == form)
+
+  count_lots(lots.filter(lot => lot.form == form))
+}
+
+fn count_lots(take lots: List<Lot>) -> Count {
+  claim result.lots == old lots
+
   lines = working_for(lots).sorted_by(line => line.band.clay)
   Count { lots, pots: lines.sum(line => line.pots), lines }
 }

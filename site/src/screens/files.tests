@@ -320,6 +320,9 @@ test "a saved register, a backup and a sheet from before there were forms all lo
   }
 
   expect tab.count(css(".alert")) == 0 and totals(tab) == "3 1 1 0 2"
+  tab.click("Layers")
+  tab.click(css(".name b", text: "Layer 1"))
+  expect tab.texts(css(".by-form td")) == ["No form", "3", "30%", ""]
   tab.click("Files")
   tab.click("Download a backup")
   expect tab.downloads()[0].text().replace(`"forms":[],`, "") == contents + `}`

@@ -5,6 +5,7 @@ import ../forms/layer_form { LayerForm }
 import ../rules/finds { Id }
 import ../rules/minimum { Line, count_pots }
 import ../storehouse
+import ../views/form_table { FormTable }
 import ../views/working { Working }
 
 view Layers() at "/layers" in Frame {
@@ -15,7 +16,9 @@ view Layers() at "/layers" in Frame {
   <header>
     <hgroup>
       <h1>"Layers"</h1>
-      <p>"How many pots each layer held, at least. Open one to see the working."</p>
+      <p>
+        "How many pots each layer held, at least. Open one to see the working, and its figures by form."
+      </p>
     </hgroup>
     <button class="primary screen-only" on.click={@is_adding = true}>
       <Icon name={icons.plus}/>"Add a layer"
@@ -66,6 +69,7 @@ view Stratum(layer: Id?, title: Str, description: Str) {
     if @is_open {
       <div class="stack working">
         <Working lines={@count.lines} lots={@count.lots}/>
+        <FormTable layer={layer}/>
         if layer is not none {
           <p class="screen-only">
             <button class="small" on.click={@is_editing = true}>"Edit this layer"</button>

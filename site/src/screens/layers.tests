@@ -16,7 +16,7 @@ test "each layer has its count, and the whole storehouse counts a shared pot onc
 test "a layer's working names its evidence" {
   tab = open_sample("/layers")
   tab.click(css(".name b", text: "Layer 2"))
-  expect tab.texts(css("td")) == [
+  expect tab.texts(css(".lines td")) == [
     "Red", "", "20–21 cm", "Vessel A1 (62.5%), Vessel B1 (45%)", "107.5% of a rim", "2",
     "Gray", "", "Unknown", "L2", "This clay is present", "1",
   ]
@@ -33,11 +33,24 @@ test "the working names each line's form, if it has one" {
   rows = ["A,Bowl,Rim,20,10,", "B,Jar,Rim,20,10,", "C,,Rim,22.1,10,", "D,Bowl,Rim,19,5,"]
   tab = open_red(rows, "/layers")
   tab.click(css(".name b", text: "Layer 1"))
-  expect tab.texts(css("td")) == [
+  expect tab.texts(css(".lines td")) == [
     "Red", "Bowl", "19–20 cm", "A (10%), D (5%)", "15% of a rim", "1",
     "Red", "Jar", "20 cm", "B (10%)", "10% of a rim", "1",
     "Red", "", "22.1 cm", "C (10%)", "10% of a rim", "1",
   ]
+}
+
+test "a layer and the storehouse each have a table by form, which says why it may add up to less" {
+  rows = ["A,Bowl,Rim,20,60,", "B,Jar,Rim,20,10,", "C,,Rim,20,60,", "D,,Rim,20,60,"]
+  tab = open_red(rows, "/layers")
+  tab.click(css(".name b", text: each("Layer 1", "Whole storehouse")))
+  expect tab.texts(css(".count")) == ["3 pots", "3 pots"]
+  expect tab.texts(css(".by-form td")) == [
+    "Bowl", "1", "60%", "1",
+    "Jar", "1", "10%", "1",
+    "No form", "2", "120%", "",
+  ]
+  expect tab.has_text(css(".working"), "The rows' pots may add up to less than the count.")
 }
 
 test "a layer is added, renamed and removed, but not while it has fragments" {

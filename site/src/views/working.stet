@@ -59,7 +59,7 @@ pub view Working(lines: [Line], lots: [Lot]) {
   live table = data_table.table(@rows, row => row.id, columns, is_paged: false)
   live others = lots.size - lines.sum(line => line.lots.size)
 
-  <data_table.Table table={@table} label="Working" empty="No fragments are recorded here yet."/>
+  <data_table.Table table={@table} label="Working" class="lines" empty="No fragments are recorded here yet."/>
   if @others > 0 {
     <p class="muted others">
       "{@others.with_noun("other piece or vessel doesn't", "other pieces or vessels don't")} raise the count."
