@@ -46,6 +46,7 @@ pub live register = @saved.value.register
 pub live origins = @saved.value.origins
 pub live groups = groups_in(@register)
 pub live layers = @register.layers.map((id, it) => (id, it)).sorted_by(((_, it)) => it.order())
+pub live digs = @layers.group_by(((_, it)) => it.dig_key())
 pub live boxes = @register.boxes.map((id, it) => (id, it)).sorted_by(((_, it)) => it.order())
 pub live clays = @register.clays.map((id, it) => (id, it))
 pub live forms = @register.forms.map((id, it) => (id, it)).sorted_by(((_, it)) => it.order())

@@ -5,6 +5,7 @@ import locale
 import widgets/dialog
 import ./example { example_register }
 import ./rules/register { Register }
+import ./rules/report
 import ./rules/spreadsheet
 import ./storehouse
 import ./unreadable
@@ -23,6 +24,12 @@ pub fn download_backup() {
 }
 
 pub fn download_spreadsheet() { download(spreadsheet.to_csv(storehouse.register), "csv") }
+
+// The layers go dig by dig, as on their screen.
+pub fn download_counts() {
+  layers = storehouse.digs.values().flat_map(of_dig => of_dig.map(((id, _)) => id))
+  download(report.to_csv(storehouse.register, storehouse.groups, layers), "counts.csv")
+}
 
 pub fn download_unreadable(text: Str) { download(text, "damaged.json") }
 

@@ -5,12 +5,12 @@ import ../forms/layer_form { LayerForm }
 import ../rules/finds { Id }
 import ../rules/minimum { Line, count_pots }
 import ../storehouse
+import ../transfers
 import ../views/form_table { FormTable }
 import ../views/working { Working }
 
 view Layers() at "/layers" in Frame {
   var is_adding = false
-  live digs = storehouse.layers.group_by(((_, layer)) => layer.dig_key())
 
   <title>"Layers · Pottery Fragment Register"</title>
   <header>
@@ -20,12 +20,15 @@ view Layers() at "/layers" in Frame {
         "How many pots each layer held, at least. Open one to see the working, and its figures by form."
       </p>
     </hgroup>
+    <button class="screen-only" on.click={transfers.download_counts()}>
+      <Icon name={icons.download}/>"Download the counts"
+    </button>
     <button class="primary screen-only" on.click={@is_adding = true}>
       <Icon name={icons.plus}/>"Add a layer"
     </button>
   </header>
   if @is_adding { <LayerForm on.close={@is_adding = false}/> }
-  for dig, layers in @digs key dig {
+  for dig, layers in storehouse.digs key dig {
     <div class="dig">
       <h2>{layers[0].1.dig}</h2>
       for (id, layer) in layers key id {
@@ -33,7 +36,7 @@ view Layers() at "/layers" in Frame {
       }
     </div>
   }
-  if @digs.is_empty() {
+  if storehouse.digs.is_empty() {
     <p class="empty">"There are no layers yet."</p>
   } else {
     <div class="dig">

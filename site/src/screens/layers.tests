@@ -1,6 +1,9 @@
-import test_tabs { css, role }
+import csv
+import test_tabs { BrowserTab, css, role }
 import ../helpers { open_red, open_sample, open_with }
 import ../rules/fixtures { piece, register_of, rim }
+import ../rules/register { Register }
+import ../rules/spreadsheet { with_rows_from }
 
 with test_tabs
 
@@ -51,6 +54,59 @@ test "a layer and the storehouse each have a table by form, which says why it ma
     "No form", "2", "120%", "",
   ]
   expect tab.has_text(css(".working"), "The rows' pots may add up to less than the count.")
+}
+
+const headings = "Dig,Layer,Form,Fragments,Rim %,Pots,Pots of all forms"
+
+fn counts(tab: BrowserTab) -> List<Text> {
+  tab.click("Download the counts")
+  sheet = tab.downloads()[0].text()
+  (sheet.strip_prefix("\u{feff}") else panic("Excel needs the mark")).lines().map(it => Text(it))
+}
+
+test "the counts download with each layer's own rim, and its vessels' whole rims in its pots" {
+  sheet = """
+    Number,Dig,Layer,Box,Rack,Shelf,Clay,Form,Part,Diameter,Share,Joins
+    A,Hill,1,1,B,1,Red,Bowl,Rim,20,30,
+    D,Hill,1,1,B,1,Red,Jar,Rim,20,12.5,
+    E,Hill,1,1,B,1,Red,,Body,,,
+    B,Hill,2,1,B,1,Red,,Rim,20,25,A
+    C,Hill,2,1,B,1,Red,Bowl,Rim,20,50,
+    F,Hill,2,1,B,1,Gray,Bowl,Rim,20,10,
+    """
+  expect counts(open_with(with_rows_from(register_of([]), sheet), "/layers")) == [
+    headings,
+    "Hill,1,Bowl,1,30,1,2",
+    "Hill,1,Jar,1,12.5,1,2",
+    "Hill,1,,1,0,,2",
+    "Hill,2,Bowl,3,85,3,3",
+    ",,Bowl,4,115,3,4",
+    ",,Jar,1,12.5,1,4",
+    ",,,1,0,,4",
+  ]
+}
+
+test "the counts go in the screen's order, even for digs whose names sort alike" {
+  var sheet = Text("Number,Dig,Layer,Box,Rack,Shelf,Clay,Part")
+  for at, place in ["As,10", "Ås,3", "as,2", "Ås,11"] {
+    sheet.add("\nN{at},{place},1,B,1,Red,Body")
+  }
+
+  tab = open_with(with_rows_from(Register(), sheet), "/layers")
+  expect tab.texts(css(".name b"))[..4] == ["Layer 2", "Layer 10", "Layer 3", "Layer 11"]
+  expect counts(tab)[1..]
+    == ["as,2,,1,0,,1", "As,10,,1,0,,1", "Ås,3,,1,0,,1", "Ås,11,,1,0,,1", ",,,4,0,,1"]
+}
+
+test "the counts guard names but not numbers, and an empty register has just the headings" {
+  if each(true, false) {
+    expect counts(open_with(Register(), "/layers")) == [headings]
+    return
+  }
+
+  sheet = "Number,Dig,Layer,Box,Rack,Shelf,Clay,Form,Part,Diameter,Share\nA,007,3.10,1,B,1,Red,=1+1,Rim,20,12.5"
+  rows = counts(open_with(with_rows_from(Register(), sheet), "/layers"))
+  expect csv.rows(rows[1], ',') == [["'007", "'3.10", "'=1+1", "1", "12.5", "1", "1"]]
 }
 
 test "a layer is added, renamed and removed, but not while it has fragments" {
