@@ -9,6 +9,7 @@ test "a first visit shows an example, with a pot that lies in ten boxes" {
   tab = open_tab("/")
   expect tab.count(css(".vessel-card")) == 10
   expect tab.is_visible("15 pieces in 10 boxes")
+  expect tab.texts(css(".form"))[1..4] == ["Krater", "Cup", "Amphora"]
 }
 
 test "every screen fits a phone" {

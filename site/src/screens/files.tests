@@ -128,7 +128,7 @@ test "the example's download gives an empty register the same totals" {
   expect totals(tab) == "0 0 0 0 0"
   tab.click("Files")
   choose(tab, "csv", sheet)
-  expect totals(tab) == "86 21 8 2 17"
+  expect totals(tab) == "86 21 8 2 20"
 }
 
 // A sheet of two pieces, whose last column names the other piece.

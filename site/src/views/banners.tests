@@ -177,7 +177,7 @@ test "a large unreadable register blocks a change only if there's no room for bo
   expect tab.is_visible(save_failed) != has_room
   tab.reload()
   expect offered(tab) == [text]
-  expect totals(tab) == if has_room { "2 0 1 0 1" } else { "86 21 8 2 17" }
+  expect totals(tab) == if has_room { "2 0 1 0 1" } else { "86 21 8 2 20" }
 }
 
 const spoiled: List<Text> = ["scrambled", "", "\u{feff} \{\"register\": \"Å\r\n"]
