@@ -126,7 +126,7 @@ test "a backup has no ticks, and one that's refused or changes nothing leaves th
   tab = open_pair()
   tab.click("Fetched N1")
   backup = download_backup(tab)
-  expect backup == saved_before_stamps
+  expect backup == saved_before_stamps.replace(`"fragments":`, `"forms":[],"fragments":`)
   choose(tab, "json", "scrambled")
   expect tab.has_text(role(:alert), "it's damaged")
   choose_backup(tab, backup, "Replace it")
