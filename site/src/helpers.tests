@@ -40,7 +40,8 @@ pub fn open_sample(address: Str) -> BrowserTab {
   open_with(spreadsheet.with_rows_from(Register(), sample), address)
 }
 
-// Red pieces from Hill, layer 1. Each row has a number, a form, a part, a diameter, a share and joins.
+// Red pieces from Hill, layer 1. Each row has a number, a form, a part, a diameter, a share and
+// joins.
 pub fn red_sheet(rows: [Str]) -> Text {
   "Dig,Layer,Box,Rack,Shelf,Clay,Number,Form,Part,Diameter,Share,Joins"
     + rows.map(row => "\nHill,1,1,A,1,Red,{row}").join("")

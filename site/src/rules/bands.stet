@@ -17,14 +17,24 @@ pub data Band { clay: Id, form: Id? = none, from: Int, to: Int }
 pub fn Band.holds(self, lot: Lot) -> Bool {
   claim if lot.diameters is some(span) {
     result
-      == (lot.clay == @clay and (@form is none or lot.form == @form) and span.narrowest <= @to and span.widest >= @from + diameter_tolerance)
+      == (lot.clay == @clay
+        and (@form is none or lot.form == @form)
+        and span.narrowest <= @to
+        and span.widest >= @from + diameter_tolerance)
   }
 
-  lot.clay == @clay and (@form is none or lot.form == @form) and @from <= lot.least_size() and lot.most_size() <= @to
+  lot.clay == @clay
+    and (@form is none or lot.form == @form)
+    and @from <= lot.least_size()
+    and lot.most_size() <= @to
 }
 
 pub fn Band.is_apart_from(self, other: Band) -> Bool {
-  claim result != (@clay == other.clay and (@form is none or other.form is none or @form == other.form) and @from <= other.to and other.from <= @to)
+  claim result
+    != (@clay == other.clay
+      and (@form is none or other.form is none or @form == other.form)
+      and @from <= other.to
+      and other.from <= @to)
 
   are_two_forms = @form is not none and other.form is not none and @form != other.form
   @clay != other.clay or are_two_forms or @to < other.from or other.to < @from

@@ -49,7 +49,13 @@ pub fn Entry.read(self) -> Fragment {
 pub fn Entry.next(self) -> Entry {
   claim result.form is none
 
-  Entry { ..self, number: number_after(trim(@number)), form: none, part: TypedPart { kind: :rim }, note: "" }
+  Entry {
+    ..self,
+    number: number_after(trim(@number)),
+    form: none,
+    part: TypedPart { kind: :rim },
+    note: "",
+  }
 }
 
 fn number_after(number: Str) -> Text {

@@ -41,7 +41,12 @@ fn Stretch.on_top_of(self, below: Choice, up_to: Int) -> Choice {
 
 // Tries the stretch above each earlier choice, and takes one only if it needs more pots than the
 // best so far. It leaves a new stretch, which is above the result.
-fn try_stretches(take so_far: Choice, choices: [Choice], edit stretches: List<Stretch>, rising: [Lot]) -> Choice {
+fn try_stretches(
+  take so_far: Choice,
+  choices: [Choice],
+  edit stretches: List<Stretch>,
+  rising: [Lot],
+) -> Choice {
   var best = so_far
   to = best.up_to
   stretches[0].extend(rising, to)

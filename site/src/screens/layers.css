@@ -29,6 +29,8 @@
 
 .working { margin: 0 0.6rem 0.6rem; padding: 0.6rem 1rem 1rem; border-radius: 0.5rem; background: var(--background) }
 
+.working :global(h3) { margin-block: 0.6rem 0 }
+
 @media (width < 48rem) {
   .stratum > button { grid-template-columns: auto 1fr auto }
   .pots { grid-area: 2 / 2 / 3 / 4 }

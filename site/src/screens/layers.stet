@@ -17,7 +17,7 @@ view Layers() at "/layers" in Frame {
     <hgroup>
       <h1>"Layers"</h1>
       <p>
-        "How many pots each layer held, at least. Open one to see the working, and its figures by form."
+        "How many pots each layer held, at least. Open one to see its figures by form, and the working."
       </p>
     </hgroup>
     <button class="screen-only" on.click={transfers.download_counts()}>
@@ -71,8 +71,9 @@ view Stratum(layer: Id?, title: Str, description: Str) {
     </button>
     if @is_open {
       <div class="stack working">
-        <Working lines={@count.lines} lots={@count.lots}/>
         <FormTable layer={layer}/>
+        <h3>"Working"</h3>
+        <Working lines={@count.lines} lots={@count.lots}/>
         if layer is not none {
           <p class="screen-only">
             <button class="small" on.click={@is_editing = true}>"Edit this layer"</button>

@@ -20,8 +20,8 @@ test "a layer's working names its evidence" {
   tab = open_sample("/layers")
   tab.click(css(".name b", text: "Layer 2"))
   expect tab.texts(css(".lines td")) == [
-    "Red", "", "20–21 cm", "Vessel A1 (62.5%), Vessel B1 (45%)", "107.5% of a rim", "2",
-    "Gray", "", "Unknown", "L2", "This clay is present", "1",
+    "Red", "All forms", "20–21 cm", "Vessel A1 (62.5%), Vessel B1 (45%)", "107.5% of a rim", "2",
+    "Gray", "All forms", "Unknown", "L2", "This clay is present", "1",
   ]
 }
 
@@ -39,7 +39,7 @@ test "the working names each line's form, if it has one" {
   expect tab.texts(css(".lines td")) == [
     "Red", "Bowl", "19–20 cm", "A (10%), D (5%)", "15% of a rim", "1",
     "Red", "Jar", "20 cm", "B (10%)", "10% of a rim", "1",
-    "Red", "", "22.1 cm", "C (10%)", "10% of a rim", "1",
+    "Red", "All forms", "22.1 cm", "C (10%)", "10% of a rim", "1",
   ]
 }
 

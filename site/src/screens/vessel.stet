@@ -49,7 +49,11 @@ view Workbench(group: Group, edit panel: Panel) {
   <header>
     <hgroup>
       <h1>{group.title()}</h1>
-      <p class="row"><StandingBadge standing={group.standing()}/><GroupForms group={group}/><GroupClays group={group}/></p>
+      <p class="row">
+        <StandingBadge standing={group.standing()}/>
+        <GroupForms group={group}/>
+        <GroupClays group={group}/>
+      </p>
     </hgroup>
     <button class="primary screen-only" on.click={@is_joining = true}>
       <Icon name={icons.link}/>"Record a join"

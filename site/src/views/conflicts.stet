@@ -10,7 +10,8 @@ import ./labels { pair_text }
 pub fn explain(conflict: Conflict) -> Text {
   match conflict {
     :mixed_clay(one, other) => "{clay_of(one)}, but {clay_of(other)}."
-    :mixed_forms(pieces) => "{form_of(pieces[0])}, but {pieces[1..].map(it => form_of(it)).join(" and ")}."
+    :mixed_forms(pieces) =>
+      "{form_of(pieces[0])}, but {pieces[1..].map(it => form_of(it)).join(" and ")}."
     :mixed_diameters(narrowest, widest) => "{diameter_of(narrowest)} and {diameter_of(widest)}, but one rim varies by {centimeters(diameter_tolerance)} at most."
     :no_room_for(chip) =>
       "The rim is already complete, so there's no room for the chip {chip.number}."

@@ -6,7 +6,7 @@ import ../rules/measures { percent }
 import ../rules/report { rows_by_form }
 import ../storehouse
 
-data Row is fields.Fields { form: Id?, fragments: Int, rim: Text, pots: Int? }
+data Row is fields.Fields { id: Id?, form: Text, fragments: Int, rim: Text, pots: Int? }
 
 const columns: List<Column> = [
   column("form", "Form", sortable: false, cell_class: "wrap"),
@@ -16,20 +16,24 @@ const columns: List<Column> = [
 ]
 
 pub view FormTable(layer: Id?) {
-  live rows = rows_by_form(storehouse.groups, layer, storehouse.register.forms)
-    .map(it => Row { form: it.form, fragments: it.fragments, rim: percent(it.rim), pots: it.pots })
-  live table = data_table.table(@rows, row => "{row.form else 0}", columns, is_paged: false)
+  live rows = rows_by_form(storehouse.groups, layer, storehouse.register.forms).map(it => Row {
+    id: it.form,
+    form: storehouse.register.form_name(it.form),
+    fragments: it.fragments,
+    rim: percent(it.rim),
+    pots: it.pots,
+  })
+
+  live table = data_table.table(@rows, row => "{row.id else 0}", columns, is_paged: false)
 
   if @rows.is_empty() { return }
   <h3>"By form"</h3>
   <data_table.Table table={@table} label="By form" class="by-form">
     view cell(row, field) {
-      if field != "form" {
-        "{@table.cell_text(row, field)}"
-      } else if row.form is some(id) {
-        "{storehouse.register.forms.get(id)?.name else ""}"
-      } else {
+      if field == "form" and row.id is none {
         <i>"No form"</i>
+      } else {
+        "{@table.cell_text(row, field)}"
       }
     }
   </data_table.Table>

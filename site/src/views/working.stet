@@ -33,7 +33,7 @@ fn row_for(line: Line) -> Row {
   Row {
     id: "{line.band.clay} {line.band.form else 0} {line.band.from}",
     clay: storehouse.register.clays[line.band.clay].name,
-    form: storehouse.register.form_name(line.band.form),
+    form: if line.band.form is some(id) { storehouse.register.forms[id].name } else { "All forms" },
     diameter: Span.of(line.lots.flat_map(lot => lot.extremes()))?.text() else "Unknown",
     evidence: names.join(", "),
     reason: reason_for(line),
@@ -49,7 +49,10 @@ fn name_of(lot: Lot) -> Text {
 
 fn reason_for(line: Line) -> Text {
   rim = line.lots.sum(lot => lot.rim)
-  if rim == 0 { return "This {if line.band.form is none { "clay" } else { "form" }} is present" }
+  if rim == 0 {
+    return "This {if line.band.form is none { "clay" } else { "form" }} is present"
+  }
+
   if line.pots > rim.ceil_div(full_circle) { return "{line.pots} have over half a rim each" }
   "{percent(rim)} of a rim"
 }
@@ -59,7 +62,12 @@ pub view Working(lines: [Line], lots: [Lot]) {
   live table = data_table.table(@rows, row => row.id, columns, is_paged: false)
   live others = lots.size - lines.sum(line => line.lots.size)
 
-  <data_table.Table table={@table} label="Working" class="lines" empty="No fragments are recorded here yet."/>
+  <data_table.Table
+    table={@table}
+    label="Working"
+    class="lines"
+    empty="No fragments are recorded here yet."
+  />
   if @others > 0 {
     <p class="muted others">
       "{@others.with_noun("other piece or vessel doesn't", "other pieces or vessels don't")} raise the count."
