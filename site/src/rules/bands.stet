@@ -4,11 +4,13 @@
 // boundary, and be counted twice.
 import ./finds { Id }
 import ./lots { Lot }
-import ./measures { diameter_tolerance, full_circle }
+import ./measures { diameter_tolerance, full_circle, max_diameter }
 
 part stretches
 part sweeps
 part proofs/bands
+part proofs/stretches
+part proofs/sweeps
 
 // With no form, it's for all of them, and for the lots that have none.
 pub data Band { clay: Id, form: Id? = none, from: Int, to: Int }
@@ -121,7 +123,7 @@ fn telling_lots(of_clay: [Lot]) -> List<Lot> {
     lot.diameters is not none or (lot.form is not none and not measured_forms.has(lot.form))
   })
 
-  proof rimless_lots_add_nothing(of_clay)
+  proof rimless_lots_add_nothing(of_clay, measured_forms)
   largest_first(if with_rims.is_empty() { of_clay } else { telling })
 }
 
@@ -145,12 +147,18 @@ fn best_for_clay(clay: Id, lots: [Lot]) -> List<Band> {
   sizes = upper_ends(lots)
   var choices: List<Choice> = [Choice {}]
   rising = lots.sorted_by(lot => lot.most_size())
-  var stretches: List<Stretch> = [Stretch { floor: Int.min_value() }]
+  var stretches: List<Stretch> = [Stretch { clay, floor: Int.min_value() }]
   proof no_lots_need_no_pots(lots)
   for at, to in sizes {
     invariant choices.size == at + 1 and are_kept_so_far(choices, clay, lots)
+    invariant are_above(stretches, choices, clay, rising, choices[at].up_to)
 
-    best = try_stretches(best_up_to(to, clay, lots, choices), choices, edit stretches, rising)
+    for_all_forms = best_up_to(to, clay, lots, choices)
+    proof order_changes_no_choice(for_all_forms, clay, rising, lots)
+    proof stretches_can_go_on(stretches, choices, clay, rising, choices[at].up_to, to)
+    best = try_stretches(for_all_forms, clay, rising, choices, edit stretches)
+    proof order_changes_no_choice(best, clay, rising, lots)
+    proof trials_miss_nothing(for_all_forms.pots, best.pots, choices, clay, lots, rising, to)
     choices.push(best)
   }
 
@@ -173,7 +181,8 @@ fn best_up_to(to: Int, clay: Id, lots: [Lot], choices: [Choice]) -> Choice {
   proved require are_largest_first(lots) and every lot in lots { lot.clay == clay }
   proved require choices.size > 0 and are_kept_so_far(choices, clay, lots)
   proved require is_next_size(choices[choices.size - 1].up_to, to, lots)
-  claim result.up_to == to and result.is_best(clay, lots)
+  claim result.up_to == to and result.is_valid(clay, lots)
+  claim every last in 0..lots.size { has_tried(result.pots, lots, last, to) }
 
   var best = Choice { ..choices[choices.size - 1], up_to: to }, tally = Tally {}
   for at, lot in lots {
@@ -200,6 +209,5 @@ fn best_up_to(to: Int, clay: Id, lots: [Lot], choices: [Choice]) -> Choice {
     }
   }
 
-  proof trials_miss_nothing(best.pots, clay, lots, to)
   best
 }

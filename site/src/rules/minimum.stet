@@ -120,6 +120,36 @@ pub proof fn count_is_never_too_high(register: Register, layer: Id?, pots: [Pot]
   lines_need_no_more(pots, count.lines, count.lots)
 }
 
+// Of those pots, no fewer were of a form than that form's count says.
+pub proof fn form_count_is_never_too_high(register: Register, layer: Id?, form: Id, pots: [Pot]) {
+  spec fragments = register.fragments.values()
+
+  require accounts_for(pots, fragments, register.joins, layer)
+
+  claim count_form(lots_from(groups_in(register), layer), form).pots
+    <= pots.count(pot => pot.has_form(form, fragments))
+
+  groups = groups_in(register)
+  lots = lots_from(groups, layer)
+  lists = groups.flat_map(group => counted_together(group, layer))
+  count = count_form(lots, form)
+  pots_hold_the_lots(pots, fragments, register.joins, groups, layer, lots)
+  prove every pot in pots {
+    every at in 0..lots.size {
+      if pot.has(lots[at]) and lots[at].form == form { pot.has_form(form, fragments) }
+    }
+  } by {
+    pot_has_its_lots_form(pot, fragments, lots[at], lists[at], form)
+  }
+
+  pots_of_a_form_hold_its_lots(pots, fragments, lots, form)
+  lines_need_no_more(pots.filter(pot => pot.has_form(form, fragments)), count.lines, count.lots)
+}
+
+pub spec fn Pot.has_form(self, form: Id, fragments: [Fragment]) -> Bool {
+  any it in fragments { @ids.has(it.id) and it.form == form }
+}
+
 // Fragments that differ in clay, or by over 2 cm of diameter, are never counted as one pot. So a
 // layer that has any fragment has a pot, and it has one for each of its clays.
 pub proof fn unlike_pieces_all_count(register: Register, layer: Id?, pieces: [Fragment]) {

@@ -192,7 +192,7 @@ proof fn trial_is_valid(below: Choice, trial: Choice, band: Band, lots: [Lot], a
   spec clay = band.clay
 
   require 0 <= at < lots.size and are_largest_first(lots) and every lot in lots { lot.clay == clay }
-  require band.from == lots[at].least_size() and band.to == trial.up_to
+  require band.form is none and band.from == lots[at].least_size() and band.to == trial.up_to
   require below.is_valid(clay, lots) and below.up_to < band.from <= band.to
   require trial.bands == below.bands + [band]
   require trial.pots == below.pots + pots_needed(fitting(lots[..at + 1], band.to))
@@ -208,9 +208,80 @@ proof fn trial_is_valid(below: Choice, trial: Choice, band: Band, lots: [Lot], a
   )
 }
 
-proof fn trials_miss_nothing(pots: Int, clay: Id, lots: [Lot], to: Int) {
-  require pots >= 0 and every lot in lots { lot.clay == clay }
-  require every last in 0..lots.size { has_tried(pots, lots, last, to) }
+proof fn rival_is_beaten(bands: [Band], pots: Int, lots: [Lot], up_to: Int) {
+  require is_unbeaten(pots, lots, up_to)
+  require are_apart(bands) and hold_nothing_above(bands, lots, up_to)
+  claim total_need(bands, lots) <= pots
+
+  rival = Rival { bands }
+  prove total_need(rival.bands, lots) <= pots
+}
+
+proof fn others_are_apart(bands: [Band], at: Int) {
+  require are_apart(bands) and 0 <= at < bands.size
+  claim are_apart(bands.without(at))
+  claim every band in bands.without(at) { bands.has(band) and band.is_apart_from(bands[at]) }
+}
+
+proof fn joined_bands_are_apart(one: [Band], other: [Band]) {
+  require are_apart(one) and are_apart(other)
+  require every a in one {
+    every b in other { a.is_apart_from(b) }
+  }
+
+  claim are_apart(one + other)
+}
+
+proof fn bands_split(bands: [Band], picks: fn(Band) -> Bool, lots: [Lot]) {
+  require are_apart(bands)
+
+  spec picked = bands.filter(picks)
+  spec others = bands.filter(band => not picks(band))
+  claim are_apart(picked) and are_apart(others)
+  claim total_need(bands, lots) == total_need(picked, lots) + total_need(others, lots)
+}
+
+proof fn filter_hides_nothing(band: Band, lots: [Lot], keeps: fn(Lot) -> Bool) {
+  require every lot in lots {
+    if band.holds(lot) { keeps(lot) }
+  }
+
+  claim lots.filter(keeps).filter(lot => band.holds(lot)) == lots.filter(lot => band.holds(lot))
+
+  if lots.size > 0 { filter_hides_nothing(band, lots[..lots.size - 1], keeps) }
+}
+
+// Each top band for all forms was tried, and so was each stretch.
+spec fn is_all_tried(
+  for_all_forms: Int,
+  pots: Int,
+  choices: [Choice],
+  clay: Id,
+  lots: [Lot],
+  rising: [Lot],
+  to: Int,
+) -> Bool {
+  (every lot in lots { lot.clay == clay })
+    and (every last in 0..lots.size { has_tried(for_all_forms, lots, last, to) })
+    and for_all_forms <= pots
+    and choices.size > 0
+    and choices[0].up_to == Int.min_value()
+    and are_kept_so_far(choices, clay, lots)
+    and is_next_size(choices[choices.size - 1].up_to, to, lots)
+    and is_permutation(rising, lots)
+    and stretches_need_at_most(pots, choices, rising, to)
+}
+
+proof fn trials_miss_nothing(
+  for_all_forms: Int,
+  pots: Int,
+  choices: [Choice],
+  clay: Id,
+  lots: [Lot],
+  rising: [Lot],
+  to: Int,
+) {
+  require is_all_tried(for_all_forms, pots, choices, clay, lots, rising, to)
   claim is_unbeaten(pots, lots, to)
 
   prove every rival: Rival {
@@ -218,35 +289,109 @@ proof fn trials_miss_nothing(pots: Int, clay: Id, lots: [Lot], to: Int) {
       total_need(rival.bands, lots) <= pots
     }
   } by {
-    rival_was_tried(rival.bands, pots, clay, lots, to)
+    rival_was_tried(rival.bands, for_all_forms, pots, choices, clay, lots, rising, to)
   }
 }
 
-// The position of the highest band that holds a lot, or -1.
+spec fn Band.is_used_for_all(self, lots: [Lot]) -> Bool { @form is none and @is_used(lots) }
+
+// The position of the highest band for all forms that holds a lot, or -1.
 spec fn top_used(bands: [Band], lots: [Lot]) -> Int {
-  claim -1 <= result < bands.size and if result >= 0 { bands[result].is_used(lots) }
+  claim -1 <= result < bands.size and if result >= 0 { bands[result].is_used_for_all(lots) }
   claim every band in bands {
-    if band.is_used(lots) { result >= 0 and band.to <= bands[result].to }
+    if band.is_used_for_all(lots) { result >= 0 and band.to <= bands[result].to }
   }
 
   last = bands.size - 1
   if last < 0 { return -1 }
   top = top_used(bands[..last], lots)
-  if bands[last].is_used(lots) and (top < 0 or bands[last].to > bands[top].to) { last } else { top }
+  is_higher = top < 0 or bands[last].to > bands[top].to
+  if bands[last].is_used_for_all(lots) and is_higher { last } else { top }
 }
 
-// A rival's top band needs no more than one that was tried, and its others all lie below that.
-proof fn rival_was_tried(bands: [Band], pots: Int, clay: Id, lots: [Lot], to: Int) {
-  require pots >= 0 and every lot in lots { lot.clay == clay }
-  require every last in 0..lots.size { has_tried(pots, lots, last, to) }
+// A rival ends either in a band for all forms, or in a stretch above the last such band.
+proof fn rival_was_tried(
+  bands: [Band],
+  for_all_forms: Int,
+  pots: Int,
+  choices: [Choice],
+  clay: Id,
+  lots: [Lot],
+  rising: [Lot],
+  to: Int,
+) {
+  require is_all_tried(for_all_forms, pots, choices, clay, lots, rising, to)
   require are_apart(bands) and hold_nothing_above(bands, lots, to)
   claim total_need(bands, lots) <= pots
 
   at = top_used(bands, lots)
   if at < 0 {
-    unused_bands_need_nothing(bands, lots)
+    stretch_was_tried(bands, Int.min_value(), choices[0], pots, lots, rising, to)
     return
   }
+
+  top = bands[at]
+  if bands.all(band => not (band.is_used(lots) and top.to < band.from)) {
+    top_band_was_tried(bands, at, for_all_forms, clay, lots, to)
+    return
+  }
+
+  prove Int.min_value() < top.to < to
+  position = choices.find_last_where(it => it.up_to <= top.to) else return
+  below = choices[position]
+  prove every lot in lots {
+    if lot.most_size() <= top.to { lot.most_size() <= below.up_to }
+  }
+
+  stays_unbeaten(lots, below.pots, below.up_to, below.pots, top.to)
+  others_are_apart(bands, at)
+  prove every i in 0..bands.size {
+    if bands[i].is_used(lots) {
+      bands[i].to <= top.to or bands[i].is_for_a_form_above(top.to)
+    }
+  }
+
+  stretch_was_tried(bands, top.to, below, pots, lots, rising, to)
+}
+
+proof fn stretch_was_tried(
+  bands: [Band],
+  size: Int,
+  below: Choice,
+  pots: Int,
+  lots: [Lot],
+  rising: [Lot],
+  to: Int,
+) {
+  require are_apart(bands) and hold_nothing_above(bands, lots, to) and is_permutation(rising, lots)
+  require every band in bands {
+    if band.is_used(lots) { band.to <= size or band.is_for_a_form_above(size) }
+  }
+
+  require below.up_to <= size and is_unbeaten(below.pots, lots, size)
+  require forms_need_at_most(pots - below.pots, rising, below.up_to, to)
+  claim total_need(bands, lots) <= pots
+
+  upper = bands.filter(band => band.is_for_a_form_above(size))
+  lower = bands.filter(band => not band.is_for_a_form_above(size))
+  bands_split(bands, band => band.is_for_a_form_above(size), lots)
+  rival_is_beaten(lower, below.pots, lots, size)
+  form_bands_are_beaten(upper, pots - below.pots, rising, below.up_to, to)
+  order_changes_no_need(rising, lots)
+  prove total_need(upper, rising) == total_need(upper, lots)
+}
+
+// A rival's top band needs no more than one that was tried, and its others all lie below that.
+proof fn top_band_was_tried(bands: [Band], at: Int, pots: Int, clay: Id, lots: [Lot], to: Int) {
+  require every lot in lots { lot.clay == clay }
+  require every last in 0..lots.size { has_tried(pots, lots, last, to) }
+  require are_apart(bands) and hold_nothing_above(bands, lots, to)
+  require 0 <= at < bands.size and bands[at].is_used_for_all(lots)
+  require every band in bands {
+    if band.is_used(lots) { band.from <= bands[at].to }
+  }
+
+  claim total_need(bands, lots) <= pots
 
   top = bands[at]
   last = lots.find_last_where(lot => top.holds(lot)) else return
@@ -261,14 +406,17 @@ proof fn rival_was_tried(bands: [Band], pots: Int, clay: Id, lots: [Lot], to: In
   prove top.needs(lots) <= tried
   prove is_unbeaten(pots - tried, lots, lots[last].least_size() - 1)
 
-  others = Rival { bands: bands.without(at) }
-  prove every band in others.bands {
-    band.is_apart_from(top) and if band.is_used(lots) { band.to <= top.to }
-  }
+  others_are_apart(bands, at)
+  prove hold_nothing_above(bands.without(at), lots, lots[last].least_size() - 1)
+  rival_is_beaten(bands.without(at), pots - tried, lots, lots[last].least_size() - 1)
+}
 
-  prove are_apart(others.bands)
-  prove hold_nothing_above(others.bands, lots, lots[last].least_size() - 1)
-  prove total_need(others.bands, lots) <= pots - tried
+proof fn order_changes_no_choice(choice: Choice, clay: Id, one: [Lot], other: [Lot]) {
+  require is_permutation(one, other)
+  claim choice.is_valid(clay, one) == choice.is_valid(clay, other)
+
+  order_changes_no_need(one, other)
+  prove total_need(choice.bands, one) == total_need(choice.bands, other)
 }
 
 proof fn last_choice_is_best(last: Choice, clay: Id, lots: [Lot]) {
@@ -285,30 +433,51 @@ proof fn order_changes_no_need(one: [Lot], other: [Lot]) {
   }
 }
 
-// A band that holds a lot with no rim spans every size, so it holds the lots with rims too.
-proof fn rimless_lots_add_nothing(lots: [Lot]) {
-  require every lot in lots { lot.clay == lots[0].clay }
+spec fn is_telling(lot: Lot, measured_forms: Set<Id?>) -> Bool {
+  lot.diameters is not none or (lot.form is not none and not measured_forms.has(lot.form))
+}
 
+// A band that holds a lot with no rim spans every size, so it holds that form's rims too.
+proof fn rimless_lots_add_nothing(lots: [Lot], measured_forms: Set<Id?>) {
   spec with_rims = lots.filter(lot => lot.diameters is not none)
-  claim with_rims.size == 0 or need_the_same(with_rims, lots)
+  spec telling = lots.filter(lot => is_telling(lot, measured_forms))
+
+  require every lot in lots { lot.clay == lots[0].clay }
+  require every form in measured_forms {
+    any lot in with_rims { lot.form == form }
+  }
+
+  claim with_rims.size == 0 or need_the_same(telling, lots)
 
   if with_rims.size == 0 { return }
-  prove every band: Band { band.needs(with_rims) == band.needs(lots) } by {
-    spec few = with_rims.filter(lot => band.holds(lot))
+  prove every band: Band { band.needs(telling) == band.needs(lots) } by {
+    spec few = telling.filter(lot => band.holds(lot))
     spec all = lots.filter(lot => band.holds(lot))
-    rimless_lots_add_no_rim(band, lots)
+    rimless_lots_add_no_rim(band, lots, measured_forms)
+    if lots.first_where(lot => band.holds(lot)) is some(held) {
+      if is_telling(held, measured_forms) {
+        prove few.has(held)
+      } else if with_rims.first_where(lot => held.form is none or lot.form == held.form)
+          is some(measured) {
+        prove few.has(measured)
+      }
+
+      prove few.size > 0
+    }
 
     prove pots_needed(few) == pots_needed(all)
   }
 }
 
-proof fn rimless_lots_add_no_rim(band: Band, lots: [Lot]) {
-  spec few = lots.filter(lot => lot.diameters is not none).filter(lot => band.holds(lot))
+proof fn rimless_lots_add_no_rim(band: Band, lots: [Lot], measured_forms: Set<Id?>) {
+  spec few = lots.filter(lot => is_telling(lot, measured_forms)).filter(lot => band.holds(lot))
   spec all = lots.filter(lot => band.holds(lot))
   claim few.size <= all.size and few.sum(lot => lot.rim) == all.sum(lot => lot.rim)
   claim few.count(lot => 2 * lot.rim > full_circle) == all.count(lot => 2 * lot.rim > full_circle)
 
-  if lots.size > 0 { rimless_lots_add_no_rim(band, lots[..lots.size - 1]) }
+  if lots.size > 0 {
+    rimless_lots_add_no_rim(band, lots[..lots.size - 1], measured_forms)
+  }
 }
 
 spec fn need_in(clays: [Id], bands: [Band], lots: [Lot]) -> Int {
@@ -321,21 +490,13 @@ spec fn are_best_for(clays: [Id], bands: [Band], lots: [Lot]) -> Bool {
   }
 }
 
-proof fn band_holds_its_own_clay(band: Band, lots: [Lot], clay: Id) {
-  require band.clay == clay
-  claim lots.filter(lot => lot.clay == clay).filter(lot => band.holds(lot))
-    == lots.filter(lot => band.holds(lot))
-
-  if lots.size > 0 { band_holds_its_own_clay(band, lots[..lots.size - 1], clay) }
-}
-
 proof fn band_sees_one_clay(band: Band, lots: [Lot], clay: Id) {
   claim band.needs(lots.filter(lot => lot.clay == clay))
     == if band.clay == clay { band.needs(lots) } else { 0 }
 
   of_clay = lots.filter(lot => lot.clay == clay)
   if band.clay == clay {
-    band_holds_its_own_clay(band, lots, clay)
+    filter_hides_nothing(band, lots, lot => lot.clay == clay)
   } else {
     unused_band_needs_nothing(band, of_clay)
   }

@@ -16,9 +16,15 @@ spec fn Pot.rim_of_lots(self, lots: [Lot]) -> Int {
 spec fn Pot.has_only_alike(self, lots: [Lot]) -> Bool {
   every a in lots {
     every b in lots {
-      if @has(a) and @has(b) { a.clay == b.clay and a.least_size() <= b.most_size() }
+      if @has(a) and @has(b) { are_alike(a, b) }
     }
   }
+}
+
+spec fn are_alike(a: Lot, b: Lot) -> Bool {
+  a.clay == b.clay
+    and (a.form is none or b.form is none or a.form == b.form)
+    and a.least_size() <= b.most_size()
 }
 
 spec fn cover(pots: [Pot], lots: [Lot]) -> Bool {
@@ -54,6 +60,7 @@ proof fn pots_hold_the_lots(
   require are_grouped(groups, fragments, joins) and stand_for(lots, lists)
 
   claim hold(pots, lots)
+  claim every pot in pots { lists.all(list => pot.keeps_whole(list, fragments)) }
 
   prove every pot in pots { lists.all(list => pot.keeps_whole(list, fragments)) } by {
     prove every group in groups {
@@ -72,9 +79,7 @@ proof fn pots_hold_the_lots(
   prove every pot in pots { pot.has_only_alike(lots) } by {
     prove every i in 0..lots.size {
       every j in 0..lots.size {
-        if pot.has(lots[i]) and pot.has(lots[j]) {
-          lots[i].clay == lots[j].clay and lots[i].least_size() <= lots[j].most_size()
-        }
+        if pot.has(lots[i]) and pot.has(lots[j]) { are_alike(lots[i], lots[j]) }
       }
     } by {
       lots_of_a_pot_are_alike(pot, fragments, lots[i], lists[i], lots[j], lists[j])
@@ -89,6 +94,36 @@ proof fn pots_hold_the_lots(
       lists_are_recorded(groups, fragments, joins, layer)
     }
   }
+}
+
+// The pots that have a piece of a form are enough to hold that form's lots.
+proof fn pots_of_a_form_hold_its_lots(pots: [Pot], fragments: [Fragment], lots: [Lot], form: Id) {
+  require hold(pots, lots)
+  require every pot in pots {
+    every lot in lots {
+      if pot.has(lot) and lot.form == form { pot.has_form(form, fragments) }
+    }
+  }
+
+  claim hold(
+    pots.filter(pot => pot.has_form(form, fragments)),
+    lots.filter(lot => lot.form == form),
+  )
+
+  prove every pot in pots {
+    pot.rim_of_lots(lots.filter(lot => lot.form == form)) <= pot.rim_of_lots(lots)
+  }
+}
+
+proof fn pot_has_its_lots_form(
+  pot: Pot,
+  fragments: [Fragment],
+  lot: Lot,
+  list: [Fragment],
+  form: Id,
+) {
+  require lot.stands_for(list) and pot.keeps_whole(list, fragments)
+  claim if pot.has(lot) and lot.form == form { pot.has_form(form, fragments) }
 }
 
 proof fn lists_reach_the_layer(groups: [Group], layer: Id?) {
@@ -135,7 +170,7 @@ proof fn lots_of_a_pot_are_alike(
   require could_be_one_pot(pot.pieces(fragments))
   require pot.has(a) and a.stands_for(of_a) and pot.keeps_whole(of_a, fragments)
   require pot.has(b) and b.stands_for(of_b) and pot.keeps_whole(of_b, fragments)
-  claim a.clay == b.clay and a.least_size() <= b.most_size()
+  claim are_alike(a, b)
 }
 
 proof fn lots_have_their_lists_rim(
