@@ -103,8 +103,10 @@ pub fn Group.forms(self) -> Set<Id> { Set.of(@pieces.filter_map(it => it.form)) 
 
 // A vessel has the form that's recorded on any of its pieces.
 pub fn Group.form(self) -> Id? {
-  proved require could_be_one_pot(@pieces)
-  claim every it in @pieces { it.form is none or it.form == result }
+  claim if could_be_one_pot(@pieces) {
+    every it in @pieces { it.form is none or it.form == result }
+  }
+
   claim any it in @pieces { it.form == result }
 
   @pieces.first_where(it => it.form is not none)?.form

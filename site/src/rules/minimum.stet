@@ -150,8 +150,8 @@ pub spec fn Pot.has_form(self, form: Id, fragments: [Fragment]) -> Bool {
   any it in fragments { @ids.has(it.id) and it.form == form }
 }
 
-// Fragments that differ in clay, or by over 2 cm of diameter, are never counted as one pot. So a
-// layer that has any fragment has a pot, and it has one for each of its clays.
+// Fragments that differ in clay, in form, or by over 2 cm of diameter, are never counted as one
+// pot. So a layer that has any fragment has a pot, and it has one for each of its clays.
 pub proof fn unlike_pieces_all_count(register: Register, layer: Id?, pieces: [Fragment]) {
   require every it in pieces {
     register.fragments.values().has(it) and was_found_in(it, layer)
@@ -178,9 +178,23 @@ pub proof fn unlike_pieces_all_count(register: Register, layer: Id?, pieces: [Fr
 
 pub spec fn are_unlike(a: Fragment, b: Fragment) -> Bool {
   a.clay != b.clay
+    or (a.form is not none and b.form is not none and a.form != b.form)
     or (a.part is :rim(one)
       and b.part is :rim(other)
       and (one.diameter - other.diameter).abs() > 20)
+}
+
+// With no forms recorded, every pot comes from a band for all forms, as before there were any.
+pub proof fn no_forms_change_no_count(register: Register, layer: Id?) {
+  require every _, it in register.fragments { it.form is none }
+  claim every line in count_pots(groups_in(register), layer).lines {
+    line.band.form is none or line.pots == 0
+  }
+
+  groups = groups_in(register)
+  count = count_pots(groups, layer)
+  lists_are_recorded(groups, register.fragments.values(), register.joins, layer)
+  prove every at in 0..count.lots.size { count.lots[at].form is none }
 }
 
 // Fragments that could all be one pot never count as two. This also shows that there are pots which

@@ -2,7 +2,7 @@
 import csv
 import ./finds { Form, Fragment, Id }
 import ./groups { Group, could_be_one_pot }
-import ./lots { lots_from, was_found_in }
+import ./lots { Lot, lots_from, was_found_in }
 import ./measures { tenths_text }
 import ./minimum { count_form, count_pots }
 import ./register { Register }
@@ -12,27 +12,70 @@ import ./register { Register }
 pub data FormRow { form: Id?, fragments: Int, rim: Int, pots: Int? }
 
 // A fragment, with the form that it's reported under.
-data Filed { form: Id?, piece: Fragment }
+pub data Filed { form: Id?, piece: Fragment }
 
 // The rows go by their forms' names, and no form comes last.
 pub fn rows_by_form(groups: [Group], layer: Id?, forms: Map<Id, Form>) -> List<FormRow> {
-  lots = lots_from(groups, layer)
-  by_form = groups.flat_map(group => file_pieces(group, layer)).group_by(it => it.form)
-  rows = by_form.map((form, found) => FormRow {
+  claim are_rows_of(result, groups.flat_map(group => filed_from(group, layer)))
+  claim every row in result { row.has_pots_of(lots_from(groups, layer)) }
+
+  rows = add_up(file_groups(groups, layer), lots_from(groups, layer))
+  rows.sorted_by(row => place_of(row.form, forms))
+}
+
+// Two names may sort alike, and the ids keep those in one order in every table.
+fn place_of(form: Id?, forms: Map<Id, Form>) -> (Bool, Text, Int) {
+  if form is some(id) { (false, forms[id].order(), id) } else { (true, "", 0) }
+}
+
+fn add_up(filed: [Filed], lots: [Lot]) -> List<FormRow> {
+  claim are_rows_of(result, filed) and every row in result { row.has_pots_of(lots) }
+
+  filed.group_by(it => it.form).map((form, found) => FormRow {
     form,
     fragments: found.size,
     rim: found.sum(it => it.piece.rim_share()),
-    pots: form.map(id => count_form(lots, id).pots),
-  })
-
-  rows.sorted_by(row => if row.form is some(id) {
-    (false, forms[id].order(), id)
-  } else {
-    (true, "", 1)
+    pots: if form is some(id) { count_form(lots, id).pots } else { none },
   })
 }
 
+pub spec fn FormRow.has_pots_of(self, lots: [Lot]) -> Bool {
+  if @form is some(form) { @pots == count_form(lots, form).pots } else { @pots is none }
+}
+
+// There's just one row for each form that any fragment is filed under, with those fragments'
+// figures.
+pub spec fn are_rows_of(rows: [FormRow], filed: [Filed]) -> Bool {
+  rows.all_distinct(row => row.form)
+    and (every it in filed {
+      any row in rows { row.form == it.form }
+    })
+    and every row in rows {
+      found = filed.filter(it => it.form == row.form)
+      row.fragments == found.size > 0 and row.rim == found.sum(it => it.piece.rim_share())
+    }
+}
+
+// The group's pieces that were found there. A vessel's go under its form, and any other's under its
+// own.
+pub spec fn filed_from(group: Group, layer: Id?) -> [Filed] {
+  group.pieces.filter(it => was_found_in(it, layer)).map(piece => Filed {
+    form: if could_be_one_pot(group.pieces) { group.form() } else { piece.form },
+    piece,
+  })
+}
+
+fn file_groups(groups: [Group], layer: Id?) -> List<Filed> {
+  claim result == groups.flat_map(group => filed_from(group, layer))
+
+  var filed = List<Filed>()
+  for group in groups { filed.append(file_pieces(group, layer)) }
+  filed
+}
+
 fn file_pieces(group: Group, layer: Id?) -> List<Filed> {
+  claim result == filed_from(group, layer)
+
   here = group.pieces.filter(it => layer is none or it.findspot.layer == layer)
   if here.is_empty() or group.is_loose() or not group.conflicts().is_empty() {
     return here.map(piece => Filed { form: piece.form, piece })

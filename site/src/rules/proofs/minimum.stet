@@ -100,9 +100,14 @@ proof fn bands_share_no_pot(lines: [Line], pots: [Pot], lots: [Lot]) {
 
 spec fn band_around(piece: Fragment) -> Band {
   if piece.part is :rim(rim) {
-    Band { clay: piece.clay, from: rim.diameter - diameter_tolerance, to: rim.diameter }
+    Band {
+      clay: piece.clay,
+      form: piece.form,
+      from: rim.diameter - diameter_tolerance,
+      to: rim.diameter,
+    }
   } else {
-    Band { clay: piece.clay, from: -diameter_tolerance, to: max_diameter }
+    Band { clay: piece.clay, form: piece.form, from: -diameter_tolerance, to: max_diameter }
   }
 }
 
