@@ -44,7 +44,9 @@ fn count_lots(take lots: List<Lot>) -> Count {
   claim result.lots == old lots
 
   lines = working_for(lots).sorted_by(line => line.band.clay)
-  Count { lots, pots: lines.sum(line => line.pots), lines }
+  var pots = 0
+  for line in lines { pots += line.pots }
+  Count { lots, lines, pots }
 }
 
 fn working_for(lots: [Lot]) -> List<Line> {
