@@ -154,8 +154,6 @@ fn best_for_clay(clay: Id, lots: [Lot]) -> List<Band> {
     invariant are_above(stretches, choices, clay, rising, choices[at].up_to)
 
     for_all_forms = best_up_to(to, clay, lots, choices)
-    proof order_changes_no_choice(for_all_forms, clay, rising, lots)
-    proof stretches_can_go_on(stretches, choices, clay, rising, choices[at].up_to, to)
     best = try_stretches(for_all_forms, clay, rising, choices, edit stretches)
     proof order_changes_no_choice(best, clay, rising, lots)
     proof trials_miss_nothing(for_all_forms.pots, best.pots, choices, clay, lots, rising, to)

@@ -40,7 +40,6 @@ fn Stretch.add_next(edit self, rising: [Lot]) {
   claim @done == old @done + 1 and @has_seen(rising[..@done]) and @begins_as(old self)
 
   lot = rising[@done]
-  proof scopes_take_their_lots(rising, @done)
   @done += 1
   form = lot.form else return
   if lot.least_size() <= @floor { return }
@@ -82,11 +81,7 @@ fn Stretch.challenge(edit self, edit best: Choice, below: Choice, lowest: Int, r
       lots: below.lots + sweeps.sum(sweep => sweep.best.lots),
       up_to: to,
     }
-
-    proof stack_is_valid(below, @bands(), best, @clay, rising)
   }
-
-  proof stays_at_most(@pots, rising, @floor, to, best.pots - below.pots)
 }
 
 // Tries the stretch above each earlier choice, and takes one only if it needs more pots than the
@@ -111,8 +106,10 @@ fn try_stretches(
   lowest = stretches[0].pots
   spec lowest_bands = stretches[0].bands()
   for at, below in choices {
-    invariant best.up_to == to and best.pots >= so_far.pots and best.is_valid(clay, rising)
     invariant are_above(stretches, choices, clay, rising, to)
+
+    // The best choice's bands do need its pots, and no stretch that's been tried needs more.
+    invariant best.up_to == to and best.pots >= so_far.pots and best.is_valid(clay, rising)
     invariant stretches_need_at_most(best.pots, choices[..at], rising, to)
 
     spec earlier = best.pots

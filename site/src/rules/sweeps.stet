@@ -26,7 +26,6 @@ fn Sweep.new(scope: Scope) -> Sweep {
   claim result.scope == scope and result.seen.size == 0 and result.best.pots == 0
 
   nothing = Choice { up_to: scope.floor }
-  proof nothing_needs_no_pots()
   Sweep { scope, best: nothing, open: [OpenBand { below: nothing }] }
 }
 
@@ -38,7 +37,6 @@ fn Sweep.add(edit self, lot: Lot) {
   leader = @open[add_to_each(edit @open, lot)]
   (pots, held) = (leader.pots(), leader.below.lots + leader.tally.lots)
   proof open_bands_are_kept(@open, was, @scope, @seen, lot)
-  proof steps_outlast_a_lot(@open, was, @scope.floor, @best.pots, @seen, lot)
   proof choice_outlasts_a_lot(@best, @scope, @seen, lot)
   proof open_bands_miss_nothing(@open, @scope, @seen, lot, @best.pots, max(pots, @best.pots))
   @seen = proof_only(@seen + [lot])
@@ -69,11 +67,6 @@ fn add_to_each(edit open: List<OpenBand>, lot: Lot) -> Int {
   least = lot.least_size()
   var leader = 0, most = 0
   for at in 0..open.size {
-    invariant open.size == old open.size and every i in 0..open.size {
-      if i < at { open[i].has_taken((old open)[i], lot) } else { open[i] == (old open)[i] }
-    }
-
-    invariant 0 <= leader < max(at, 1) and open[leader].takes(lot)
     invariant at == 0 or most == open[leader].pots()
     invariant every i in 0..at {
       if open[i].takes(lot) { open[i].pots() <= most }

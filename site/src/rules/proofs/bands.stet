@@ -131,20 +131,7 @@ proof fn unused_band_needs_nothing(band: Band, lots: [Lot]) {
   claim band.needs(lots) == 0
 }
 
-proof fn unused_bands_need_nothing(bands: [Band], lots: [Lot]) {
-  require every band in bands { not band.is_used(lots) }
-  claim total_need(bands, lots) == 0
-}
-
-proof fn no_lots_need_no_pots(lots: [Lot]) {
-  claim is_unbeaten(0, lots, Int.min_value())
-
-  prove every rival: Rival {
-    if hold_nothing_above(rival.bands, lots, Int.min_value()) { total_need(rival.bands, lots) == 0 }
-  } by {
-    unused_bands_need_nothing(rival.bands, lots)
-  }
-}
+proof fn no_lots_need_no_pots(lots: [Lot]) { claim is_unbeaten(0, lots, Int.min_value()) }
 
 proof fn stays_unbeaten(lots: [Lot], pots: Int, up_to: Int, more: Int, size: Int) {
   require is_unbeaten(pots, lots, up_to) and pots <= more
@@ -212,9 +199,6 @@ proof fn rival_is_beaten(bands: [Band], pots: Int, lots: [Lot], up_to: Int) {
   require is_unbeaten(pots, lots, up_to)
   require are_apart(bands) and hold_nothing_above(bands, lots, up_to)
   claim total_need(bands, lots) <= pots
-
-  rival = Rival { bands }
-  prove total_need(rival.bands, lots) <= pots
 }
 
 proof fn others_are_apart(bands: [Band], at: Int) {
@@ -378,7 +362,6 @@ proof fn stretch_was_tried(
   rival_is_beaten(lower, below.pots, lots, size)
   form_bands_are_beaten(upper, pots - below.pots, rising, below.up_to, to)
   order_changes_no_need(rising, lots)
-  prove total_need(upper, rising) == total_need(upper, lots)
 }
 
 // A rival's top band needs no more than one that was tried, and its others all lie below that.
@@ -404,10 +387,8 @@ proof fn top_band_was_tried(bands: [Band], at: Int, pots: Int, clay: Id, lots: [
   )
   tried = pots_needed(fitting(lots[..last + 1], to))
   prove top.needs(lots) <= tried
-  prove is_unbeaten(pots - tried, lots, lots[last].least_size() - 1)
 
   others_are_apart(bands, at)
-  prove hold_nothing_above(bands.without(at), lots, lots[last].least_size() - 1)
   rival_is_beaten(bands.without(at), pots - tried, lots, lots[last].least_size() - 1)
 }
 
@@ -416,7 +397,6 @@ proof fn order_changes_no_choice(choice: Choice, clay: Id, one: [Lot], other: [L
   claim choice.is_valid(clay, one) == choice.is_valid(clay, other)
 
   order_changes_no_need(one, other)
-  prove total_need(choice.bands, one) == total_need(choice.bands, other)
 }
 
 proof fn last_choice_is_best(last: Choice, clay: Id, lots: [Lot]) {
@@ -455,14 +435,11 @@ proof fn rimless_lots_add_nothing(lots: [Lot], measured_forms: Set<Id?>) {
     spec all = lots.filter(lot => band.holds(lot))
     rimless_lots_add_no_rim(band, lots, measured_forms)
     if lots.first_where(lot => band.holds(lot)) is some(held) {
-      if is_telling(held, measured_forms) {
-        prove few.has(held)
-      } else if with_rims.first_where(lot => held.form is none or lot.form == held.form)
-          is some(measured) {
+      // If that lot is left out, this measured one is in the band too.
+      alike = with_rims.first_where(lot => held.form is none or lot.form == held.form)
+      if not is_telling(held, measured_forms) and alike is some(measured) {
         prove few.has(measured)
       }
-
-      prove few.size > 0
     }
 
     prove pots_needed(few) == pots_needed(all)

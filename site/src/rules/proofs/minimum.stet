@@ -63,11 +63,6 @@ proof fn band_has_enough_pots(lots: [Lot], band: Band, forced: Int, pots: [Pot])
   pots_have_room(inside, held)
 }
 
-proof fn pot_is_in_one_band(pot: Pot, one: Band, other: Band, lots: [Lot]) {
-  require pot.has_only_alike(lots) and one.is_apart_from(other)
-  claim not (pot.is_in(one, lots) and pot.is_in(other, lots))
-}
-
 proof fn bands_share_no_pot(lines: [Line], pots: [Pot], lots: [Lot]) {
   require every pot in pots { pot.has_only_alike(lots) }
   require every line in lines { line.pots <= pots_in(line.band, pots, lots) }
@@ -86,8 +81,6 @@ proof fn bands_share_no_pot(lines: [Line], pots: [Pot], lots: [Lot]) {
     every pot in pots {
       not (pot.is_in(line.band, lots) and pot.is_in(last.band, lots))
     }
-  } by {
-    pot_is_in_one_band(pot, line.band, last.band, lots)
   }
 
   // Setting the last band's pots aside takes none from the other bands.

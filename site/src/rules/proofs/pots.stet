@@ -109,10 +109,6 @@ proof fn pots_of_a_form_hold_its_lots(pots: [Pot], fragments: [Fragment], lots: 
     pots.filter(pot => pot.has_form(form, fragments)),
     lots.filter(lot => lot.form == form),
   )
-
-  prove every pot in pots {
-    pot.rim_of_lots(lots.filter(lot => lot.form == form)) <= pot.rim_of_lots(lots)
-  }
 }
 
 proof fn pot_has_its_lots_form(

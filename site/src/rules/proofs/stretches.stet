@@ -83,26 +83,9 @@ spec fn are_above(
     }
 }
 
-proof fn scopes_take_their_lots(lots: [Lot], at: Int) {
-  require 0 <= at < lots.size
-  claim every scope: Scope {
-    earlier = lots[..at].filter(lot => scope.has(lot))
-    lots[..at + 1].filter(lot => scope.has(lot))
-      == if scope.has(lots[at]) { earlier + [lots[at]] } else { earlier }
-  }
-}
-
-proof fn stays_at_most(pots: Int, lots: [Lot], floor: Int, to: Int, more: Int) {
-  require forms_need_at_most(pots, lots, floor, to) and pots <= more
-  claim forms_need_at_most(more, lots, floor, to)
-}
-
 proof fn form_bands_are_beaten(bands: [Band], pots: Int, lots: [Lot], floor: Int, to: Int) {
   require forms_need_at_most(pots, lots, floor, to) and are_form_bands(bands, lots, floor, to)
   claim total_need(bands, lots) <= pots
-
-  rival = Rival { bands }
-  prove total_need(rival.bands, lots) <= pots
 }
 
 proof fn stretches_stay_counted(
@@ -117,20 +100,6 @@ proof fn stretches_stay_counted(
   require stretches_need_at_most(earlier, choices[..at], lots, to)
   require forms_need_at_most(pots - choices[at].pots, lots, choices[at].up_to, to)
   claim stretches_need_at_most(pots, choices[..at + 1], lots, to)
-
-  prove every it in choices[..at] { forms_need_at_most(pots - it.pots, lots, it.up_to, to) } by {
-    stays_at_most(earlier - it.pots, lots, it.up_to, to, pots - it.pots)
-  }
-}
-
-proof fn stack_is_valid(below: Choice, bands: [Band], choice: Choice, clay: Id, lots: [Lot]) {
-  require below.is_valid(clay, lots) and below.up_to <= choice.up_to
-  require are_stacked(bands, clay, below.up_to, choice.up_to)
-  require choice.bands == below.bands + bands
-  require 0 <= choice.pots <= below.pots + total_need(bands, lots)
-  claim choice.is_valid(clay, lots)
-
-  joined_bands_are_apart(below.bands, bands)
 }
 
 // Any bands in a stretch, with the lowest stretch's bands below them, are a rival to that one's.
@@ -152,6 +121,8 @@ proof fn lowest_gains_most(
     }
   } by {
     joined_bands_are_apart(stretch.bands_below, rival.bands)
+
+    // So the rival needs no more than the lowest stretch, less what that needed below the floor.
     form_bands_are_beaten(stretch.bands_below + rival.bands, lowest, lots, Int.min_value(), to)
   }
 }
@@ -193,10 +164,7 @@ proof fn sweeps_stack_up(sweeps: [Sweep], clay: Id, floor: Int, lots: [Lot], to:
   if sweeps.size == 0 { return }
   (earlier, last) = (sweeps[..sweeps.size - 1], sweeps[sweeps.size - 1])
   sweeps_stack_up(earlier, clay, floor, lots, to)
-  prove bands_of(sweeps) == bands_of(earlier) + last.best.bands
-  prove last.best.up_to <= to
   prove every band in bands_of(earlier) { band.form != last.scope.form }
-  joined_bands_are_apart(bands_of(earlier), last.best.bands)
   bands_see_their_scope(last.best.bands, last.scope, lots)
 }
 
@@ -212,10 +180,7 @@ proof fn sweeps_miss_nothing(sweeps: [Sweep], clay: Id, floor: Int, lots: [Lot],
   claim total_need(bands, lots) <= sweeps.sum(sweep => sweep.best.pots)
   decreases sweeps.size
 
-  if sweeps.size == 0 {
-    unused_bands_need_nothing(bands, lots)
-    return
-  }
+  if sweeps.size == 0 { return }
 
   (earlier, last) = (sweeps[..sweeps.size - 1], sweeps[sweeps.size - 1])
   own = bands.filter(band => band.form == last.scope.form)
@@ -239,7 +204,6 @@ proof fn first_lots_need_no_more(bands: [Band], lots: [Lot], done: Int) {
 
   if done == lots.size { return }
   first_lots_need_no_more(bands, lots, done + 1)
-  prove lots[..done + 1] == lots[..done] + [lots[done]]
   bands_with_a_lot_more(bands, lots[..done], lots[done])
 }
 
@@ -252,7 +216,6 @@ proof fn stretch_is_best(stretch: Stretch, rising: [Lot], to: Int) {
   claim 0 <= stretch.pots <= total_need(stretch.bands(), rising)
 
   (sweeps, seen) = (stretch.sweeps.values(), rising[..stretch.done])
-  prove have_swept(sweeps, stretch.clay, stretch.floor, seen)
   sweeps_stack_up(sweeps, stretch.clay, stretch.floor, seen, to)
   first_lots_need_no_more(stretch.bands(), rising, stretch.done)
   prove every rival: Rival {
@@ -263,16 +226,4 @@ proof fn stretch_is_best(stretch: Stretch, rising: [Lot], to: Int) {
     first_lots_need_no_more(rival.bands, rising, stretch.done)
     sweeps_miss_nothing(sweeps, stretch.clay, stretch.floor, seen, rival.bands)
   }
-}
-
-proof fn stretches_can_go_on(
-  stretches: [Stretch],
-  choices: [Choice],
-  clay: Id,
-  rising: [Lot],
-  size: Int,
-  to: Int,
-) {
-  require are_above(stretches, choices, clay, rising, size) and size <= to
-  claim are_above(stretches, choices, clay, rising, to)
 }

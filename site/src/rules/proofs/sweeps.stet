@@ -45,13 +45,6 @@ spec fn are_steps(open: [OpenBand], floor: Int, pots: Int, lots: [Lot]) -> Bool 
     }
 }
 
-proof fn nothing_needs_no_pots() {
-  claim is_unbeaten(0, [], max_diameter)
-
-  no_lots_need_no_pots([])
-  stays_unbeaten([], 0, Int.min_value(), 0, max_diameter)
-}
-
 proof fn fewer_picks_need_no_more(lots: [Lot], picks: fn(Lot) -> Bool, other: fn(Lot) -> Bool) {
   require every lot in lots {
     if picks(lot) { other(lot) }
@@ -62,15 +55,6 @@ proof fn fewer_picks_need_no_more(lots: [Lot], picks: fn(Lot) -> Bool, other: fn
   fewer_lots_need_no_more(lots, lots.size, picks, lots.size, other)
 }
 
-proof fn band_with_a_lot_more(band: Band, lots: [Lot], lot: Lot) {
-  claim band.needs(lots) <= band.needs(lots + [lot])
-  claim band.holds(lot) or band.needs(lots) == band.needs(lots + [lot])
-
-  spec held = lots.filter(it => band.holds(it))
-  prove (lots + [lot]).filter(it => band.holds(it))
-    == if band.holds(lot) { held + [lot] } else { held }
-}
-
 proof fn bands_with_a_lot_more(bands: [Band], lots: [Lot], lot: Lot) {
   claim total_need(bands, lots) <= total_need(bands, lots + [lot])
   claim if every band in bands { not band.holds(lot) } {
@@ -79,7 +63,6 @@ proof fn bands_with_a_lot_more(bands: [Band], lots: [Lot], lot: Lot) {
 
   if bands.size == 0 { return }
   bands_with_a_lot_more(bands[..bands.size - 1], lots, lot)
-  band_with_a_lot_more(bands[bands.size - 1], lots, lot)
 }
 
 proof fn choice_outlasts_a_lot(choice: Choice, scope: Scope, lots: [Lot], lot: Lot) {
@@ -94,8 +77,6 @@ proof fn open_band_is_kept(now: OpenBand, was: OpenBand, scope: Scope, lots: [Lo
   claim now.is_kept(scope, lots + [lot])
 
   choice_outlasts_a_lot(was.below, scope, lots, lot)
-  spec held = above(lots, was.below.up_to)
-  prove above(lots + [lot], was.below.up_to) == if was.takes(lot) { held + [lot] } else { held }
 }
 
 proof fn open_bands_are_kept(
@@ -120,8 +101,6 @@ proof fn unbeaten_below_a_lot(pots: Int, lots: [Lot], size: Int, lot: Lot) {
       total_need(rival.bands, lots + [lot]) <= pots
     }
   } by {
-    prove hold_nothing_above(rival.bands, lots, size)
-    prove every band in rival.bands { not band.holds(lot) }
     bands_with_a_lot_more(rival.bands, lots, lot)
   }
 }
@@ -130,27 +109,7 @@ proof fn best_was_a_step(pots: Int, lots: [Lot], lot: Lot) {
   require is_unbeaten(pots, lots, max_diameter)
   claim is_unbeaten(pots, lots + [lot], lot.most_size() - 1)
 
-  stays_unbeaten(lots, pots, max_diameter, pots, lot.most_size() - 1)
   unbeaten_below_a_lot(pots, lots, lot.most_size() - 1, lot)
-}
-
-proof fn steps_outlast_a_lot(
-  open: [OpenBand],
-  was: [OpenBand],
-  floor: Int,
-  pots: Int,
-  lots: [Lot],
-  lot: Lot,
-) {
-  require are_steps(was, floor, pots, lots) and have_taken(open, was, lot)
-  require every it in was { it.below.up_to <= lot.most_size() }
-  claim are_steps(open, floor, pots, lots + [lot])
-
-  prove every at in 1..open.size {
-    is_unbeaten(open[at - 1].below.pots, lots + [lot], open[at].below.up_to - 1)
-  } by {
-    unbeaten_below_a_lot(was[at - 1].below.pots, lots, was[at].below.up_to - 1, lot)
-  }
 }
 
 proof fn closed_band_is_valid(
@@ -168,8 +127,6 @@ proof fn closed_band_is_valid(
   claim choice.is_within(scope, lots)
 
   fewer_picks_need_no_more(lots, lot => open.below.up_to < lot.least_size(), lot => band.holds(lot))
-  prove open.tally.pots() == pots_needed(above(lots, open.below.up_to))
-  prove open.tally.pots() <= band.needs(lots)
 }
 
 // The open bands have taken the lot, and those that hold it need no more than `pots`.
