@@ -11,10 +11,10 @@ An excavation storehouse's register of pottery fragments, joins and boxes. It wo
 
 It opens on a made-up storehouse. Try things there, and then choose **Start my own register**.
 
-- **Fragments.** Record each piece's number, clay, findspot and home box, and for a rim, its diameter and share. Open one to correct it, or to see which pieces are worth trying against it.
+- **Fragments.** Record each piece's number, clay, findspot and home box, its form if you can tell, and for a rim, its diameter and share. Open one to correct it, or to see which pieces are worth trying against it. The lists of clays and forms are kept here too.
 - **Record a join** between two pieces, as physical or probable. You see what it would make before you save it.
 - **Vessels.** Each is drawn from above. Open one for its fetch list, to tick off or print, and for its joins, each of which says whether removing it would split the vessel.
-- **Layers** has each layer's minimum vessel count, and the working behind it.
+- **Layers** has each layer's minimum vessel count, its figures by form, and the working behind it. **Download the counts** is here.
 - **Boxes** shows the racks. Move a box, and the fetch lists follow.
 - **Files** has backups and CSV. Keep a backup, since the register is only in this browser.
 
@@ -35,15 +35,22 @@ Undo takes back the last 50 changes, until the page is reloaded or another tab s
 - **The fragments CSV has each piece's recorded form,** after its clay. In an added sheet that column is optional, an empty cell is no form, and a new name joins the list.
 - **A register with no forms** has the vessels, flags, suggestions and counts that it had before there were forms. Registers, backups and sheets from then open with no forms, and lose nothing.
 
+The ticket for forms left these open, and the owner hasn't yet seen them:
+
+- The working has lines for single forms only where they need more pots than a line for all forms would. So a layer with one bowl has the line "All forms".
+- An impossible group's card and page show every form that's recorded on its pieces, and the search finds it by any of them. If it has three or more, the flag names them all.
+- A group that's impossible for any reason lends no piece its form. A piece of it that has none goes in the row for no form.
+- The fragments table can also be filtered for the pieces with no form.
+
 ## Where the brief was open
 
 The owner has settled all of these.
 
-- **Too much rim is refused, and other impossibilities are flagged.** The brief asks both that rims never pass a full circle and that impossible groups are flagged. So a join, a correction or a file that would overfill a rim is refused, with the total. A group is flagged if it mixes clays, if its rims differ by more than 2 cm in diameter, or if it has an unmeasured rim chip beside a complete rim.
+- **Too much rim is refused, and other impossibilities are flagged.** The brief asks both that rims never pass a full circle and that impossible groups are flagged. So a join, a correction or a file that would overfill a rim is refused, with the total. A group is flagged if it mixes clays or forms, if its rims differ by more than 2 cm in diameter, or if it has an unmeasured rim chip beside a complete rim.
 - **Two pieces of one rim may measure up to 2 cm apart.** That can't be changed on the page.
 - **Probable joins are taken as right,** both in grouping and in counting. A vessel that needs one is marked Probable.
 - **A vessel counts in every layer that has a piece of it,** with its whole rim, and once for the whole storehouse. An impossible group's pieces count singly.
-- **The count is a floor, and not always the highest one.** It sorts rims by clay and into bands of diameter that no pot could span. A band needs a pot for each circle of rim that it begins, or for each vessel or piece with over half a rim, whichever is more. A clay with no measured rim needs one pot. It takes the bands that need the most pots. It doesn't try every way of fitting rims together, and it gives a rim chip no share. So it's never too high, but it can be too low. A complete rim and a loose chip of the same clay count as 1, though they must be two, and five rims of 40% count as 2, though they need 3. In return it has a short working.
+- **The count is a floor, and not always the highest one.** It sorts rims by clay and into bands of diameter that no pot could span, each for all forms or for one. A band needs a pot for each circle of rim that it begins, or for each vessel or piece with over half a rim, whichever is more. A clay with no measured rim needs one pot. It takes the bands that need the most pots. It doesn't try every way of fitting rims together, and it gives a rim chip no share. So it's never too high, but it can be too low. A complete rim and a loose chip of the same clay count as 1, though they must be two, and five rims of 40% count as 2, though they need 3. In return it has a short working.
 - **Shelves 2 and 02 are two places,** as are racks A and Å. A fetch list finishes one before it starts the other.
 - **Racks and layers aren't read as Roman numerals,** since a rack C or V may be a letter. So IX comes before V.
 - **An unreadable register doesn't block changes.** Its text takes up room until it's discarded. If the browser has no room for both it and a change, the text is kept, and the page warns of a failed save.
@@ -52,7 +59,7 @@ The owner has settled all of these.
 
 ## The rules, and what's proved
 
-The rules are in site/src/rules. Those in the tables are proved for every input, for calls that return. In all of them, a *possible pot* has one clay, at most a full circle of rim, diameters within 2 cm of each other, and no rim chip beside a complete rim.
+The rules are in site/src/rules. Those in the tables are proved for every input, for calls that return. In all of them, a *possible pot* has one clay, one form, at most a full circle of rim, diameters within 2 cm of each other, and no rim chip beside a complete rim.
 
 | The register | Where |
 |-|-|
@@ -61,20 +68,22 @@ The rules are in site/src/rules. Those in the tables are proved for every input,
 | A join is refused only if a fragment is missing, the two are already joined, or it would overfill a rim. | register |
 | Removing a join removes no other, and splits nothing if other joins still connect its two fragments. | register, joins |
 | Marking a join as physical or probable marks that join so, and no other. | register |
-| Adding, removing or confirming a join changes no fragment, layer, box or clay, and so no findspot or home box. | register |
-| Saving or removing a fragment, layer, box or clay changes that record alone, except that a fragment's joins go with it. If it's refused, nothing changes. | register |
-| A valid fragment, layer, box or clay is accepted, while ids remain. It's valid if its name is free and all that it names is there, and a corrected fragment also has to leave its vessel's rim within a circle. | register |
-| If no two layers, boxes or clays share a name, saving one keeps it so. | register |
+| Adding, removing or confirming a join changes no fragment, layer, box, clay or form, and so no findspot, home box or recorded form. | register |
+| Saving or removing a fragment, layer, box, clay or form changes that record alone, except that a fragment's joins go with it. If it's refused, nothing changes. | register |
+| A valid fragment, layer, box, clay or form is accepted, while ids remain. It's valid if its name is free and all that it names is there, and a corrected fragment also has to leave its vessel's rim within a circle. | register |
+| If no two layers, boxes, clays or forms share a name, saving one keeps it so. | register |
 | A correction or a removal touches only the record that the person saw. It's refused if that record has changed or gone since then, as it may in another tab. | register |
 | Adding many fragments and joins adds just those, as they were given, or else nothing. It's refused only if it would break one of the first two rules, or give two fragments the same internal id. | saving |
 | Any register passes the checks that it meets when it's read from storage, and loses nothing in them. | saving |
-| The fragment that's read from a sheet's row has the dig and the layer that the row gives, and a box on the rack and shelf that it gives. Reading a row changes no layer or box that was there. | spreadsheet |
+| The fragment that's read from a sheet's row has the dig and the layer that the row gives, a box on the rack and shelf that it gives, and the form that it names. It has no form only if the row names none. Reading a row changes no layer, box or form that was there. | spreadsheet |
+| The entry that follows a saved fragment, for "Save and add another", has no form. | entry |
 | A piece that's added, or that comes in a replacement of the register, gets that change's stamp, whatever its number. Any other keeps its identity, however it's corrected, so long as the new pieces' ids are above its own. | origins |
 
 | Vessels | Where |
 |-|-|
 | Each fragment is in just one group, and two share a group exactly when a chain of joins connects them. A group has its fragments and all their joins, as they were recorded, and no others. | groups, joins |
 | A group has a conflict, and is Impossible, exactly when it isn't a possible pot. | groups |
+| A vessel's form is the one that's recorded on any of its pieces, and is none only if they all have none. | groups |
 | A vessel is Certain if physical joins alone connect all its pieces, and otherwise Probable. | groups |
 | Without one of its joins, a group is one part if other joins connect that join's two fragments, and otherwise just two. The parts are those that the register's remaining joins would make. | groups |
 | The pieces worth trying are just those of the other groups that could be one pot with this one. | matching |
@@ -82,10 +91,14 @@ The rules are in site/src/rules. Those in the tables are proved for every input,
 
 | The count, for a layer or the whole storehouse | Where |
 |-|-|
-| It counts each vessel that has a piece there, with its whole rim, and each other piece that was found there, singly. | lots |
+| It counts each vessel that has a piece there, with its whole rim and its form, and each other piece that was found there, singly, with its own form. | lots |
 | It's never too high. Any possible pots that have all the fragments found there, and keep each vessel whole, are at least as many as the count. | minimum |
 | It's as high as the method above makes it. Each line of the working has just the pots that its band needs, and no other choice of bands needs more. | minimum, bands |
-| Fragments found there that all differ from one another, in clay or by over 2 cm, count a pot each. So a layer with any fragment has at least one. | minimum |
+| Fragments found there that all differ from one another, in clay, in form or by over 2 cm, count a pot each. So a layer with any fragment has at least one. | minimum |
+| If no fragment has a form, every pot comes from a band for all forms. | minimum |
+| The table by form has one row for each form that a fragment found there goes under, and one for no form if any has none. A row has just those fragments, and their rim. | report |
+| A row's pots are the count of that form's vessels and single pieces alone, and the row for no form has none. | report, minimum |
+| A form's count is never too high. Of any possible pots that account for the fragments as above, at least that many have a piece of that form. | minimum |
 
 It's also proved, in app.stet, that the function that discards an unreadable register is called only after a yes to a question.
 
@@ -94,29 +107,31 @@ It's also proved, in app.stet, that the function that discards an unreadable reg
 These feed the proved code or use its answers, and are only tested:
 
 - **The screens:** that they show and draw what the rules give them, and that a control makes the change that it names and saves it, and that a form passes on the record that it opened with. That includes the wording of a conflict, of the working, and of what removing a join would do.
-- **Which of two names comes first,** as with shelf 2 before shelf 10, or rack a before rack B, and which names count as the same. The claims leave both to Stet's libraries. The tests walk racks and shelves numbered 0 to 1099, and racks A to Z.
-- **Text:** writing and reading JSON and CSV, and reading a form. The tests of CSV write every possible diameter and share, and read generated registers back.
+- **Which of two names comes first,** as with shelf 2 before shelf 10, or rack a before rack B, and which names count as the same. The claims leave both to Stet's libraries. That includes the order of the table's rows. The tests walk racks and shelves numbered 0 to 1099, and racks A to Z.
+- **Text:** writing and reading JSON and CSV, and reading a form. The tests of CSV write every possible diameter and share, and read generated registers back. The download of the counts, and its order of layers, are only tested.
 - **Sheets as a whole:** that each row's fragment goes into the register, and that a row whose layer doesn't clash is accepted.
+- **That nothing has changed for older data:** that what was saved before there were forms opens whole, and that a form's count is what the same pieces would count with no form.
 - **The ticks,** which are kept by those identities: that every change passes on a fresh stamp, that new ids are above the others, and that a list shows just the pieces that were ticked. A stamp is one of a trillion, drawn at random.
 - **The measures themselves.** The code and most claims share the full circle, the 2 cm tolerance, and the function that reads a piece's share.
 
 All the rest is only tested too: which pieces a conflict names, the joins that it suspects, the order of the suggestions, keeping and offering unreadable registers, undo, and the rest of what two tabs do. The printed page and the dark colors have only been looked at. It has only been run in Chromium.
 
-At run time, each change or file that could overfill a rim is checked, and refused if it would. That check is proved right. A backup is also checked for a repeated layer, box or clay name as it's opened, and that check is only tested.
+At run time, each change or file that could overfill a rim is checked, and refused if it would. That check is proved right. A backup is also checked for a repeated layer, box, clay or form name as it's opened, and that check is only tested.
 
 ## Limits
 
 - A browser's storage should hold some 25,000 fragments that have no notes, or about a tenth fewer if each was recorded by hand, and the page warns if a save fails. With 5,000, it opened in about half a second, and each step that we timed took about a quarter of a second or less.
+- A dozen forms made little difference to those times, and a download of the counts took up to half a second. The count is slower where bands for all forms and for single forms stay level over many sizes. The slowest that we could make with rims of 8 to 50 cm had 5,000 large rims of one clay, measured to the millimeter, and took about a second.
 - No two layers can have the same title, even if their digs differ.
 - If two tabs correct the same record, the later save is refused, and its form has to be opened again.
 - Only the rim shares in a drawing are to scale.
-- CSV leaves out the layers' descriptions, the clays' colors, and any layer, box or clay that has no fragment. A backup has the whole register.
+- CSV leaves out the layers' descriptions, the clays' colors, and any layer, box, clay or form that has no fragment. A backup has the whole register.
 - When a CSV is added, a column that the page doesn't know is left out, and the page names it.
 - In a downloaded CSV, an apostrophe guards a name that a spreadsheet would change, such as `007` or `3.10`, and text that it would run as a formula, such as `=1+1`. Other programs may show it, and the page takes it off when the file is added.
 - Diameter and Share have no apostrophe. Each is a plain number, with a point for any decimal, or is empty if the piece has no measured rim. A file that has `'12.5` there, as older downloads do, is read as 12.5.
 
 ## The code
 
-In site/src, rules/ has no state or views, and rules/proofs/ has the lemmas behind its claims. storehouse.stet holds the saved register and its history, unreadable.stet the saved texts that can't be read, ticks.stet the ticks on fetch lists, and changes.stet and transfers.stet are what a person can do to it. drawing/ lays out the pots, and screens/, forms/ and views/ are the page.
+In site/src, rules/ has no state or views, and rules/proofs/ has the lemmas behind its claims. The count's search is in bands.stet, with stretches.stet and sweeps.stet for the bands of single forms. storehouse.stet holds the saved register and its history, unreadable.stet the saved texts that can't be read, ticks.stet the ticks on fetch lists, and changes.stet and transfers.stet are what a person can do to it. drawing/ lays out the pots, and screens/, forms/ and views/ are the page. There, forms/ has the dialogs, one of which edits a pot's form.
 
 It uses Stet's look, icons, data table, pagination, zoomable, undo, dialogs, toasts, tabs, menus, tooltips, shortcuts, combobox and file button. Two parts that might have fitted were left out. The racks and the digs aren't a tree_view, since they read better drawn as shelves and strata. The join form has two comboboxes and not a MultiSelect, since a join has exactly two ends.
