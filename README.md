@@ -11,7 +11,7 @@ An excavation storehouse's register of pottery fragments, joins and boxes. It wo
 
 It opens on a made-up storehouse. Try things there, and then choose **Start my own register**.
 
-- **Fragments.** Record each piece's number, clay, findspot and home box, its form if you can tell, and for a rim, its diameter and share. Open one to correct it, or to see which pieces are worth trying against it. The lists of clays and forms are kept here too.
+- **Fragments.** Record each piece's number, clay, findspot and home box, its form if you can tell, and for a rim, its diameter and share. Open one to correct it, to merge a duplicate into it, or to see which pieces are worth trying against it. The lists of clays and forms are kept here too.
 - **Record a join** between two pieces, as physical or probable. You see what it would make before you save it.
 - **Vessels.** Each is drawn from above. Open one for its fetch list, to tick off or print, and for its joins, each of which says whether removing it would split the vessel.
 - **Layers** has each layer's minimum vessel count, its figures by form, and the working behind it. **Download the counts** is here.
@@ -35,12 +35,27 @@ Undo takes back the last 50 changes, until the page is reloaded or another tab s
 - **The fragments CSV has each piece's recorded form,** after its clay. In an added sheet that column is optional, an empty cell is no form, and a new name joins the list.
 - **A register with no forms** has the vessels, flags, suggestions and counts that it had before there were forms. Registers, backups and sheets from then open with no forms, and lose nothing.
 
-The ticket for forms left these open, and the owner hasn't yet seen them:
+The ticket for forms left these open, and the owner has settled all four:
 
 - The working has lines for single forms only where they need more pots than a line for all forms would. So a layer with one bowl has the line "All forms".
 - An impossible group's card and page show every form that's recorded on its pieces, and the search finds it by any of them. If it has three or more, the flag names them all.
 - A group that's impossible for any reason lends no piece its form. A piece of it that has none goes in the row for no form.
 - The fragments table can also be filtered for the pieces with no form.
+
+## Merging a duplicate
+
+**Merge a duplicate**, on a fragment's page, is for a piece that was recorded twice. It shows both records and the group that they would make, and warns if that would be flagged.
+
+- **The record whose page it is stays exactly as it is,** ticked or not. It takes nothing from the duplicate but its joins.
+- **The duplicate goes,** and its number is free again. Its layer, box, clay and form stay in their lists.
+- **Its joins pass to the record that stays,** each as physical or probable as it was. If both were joined to one piece, one join is left, which is physical if either was. A join between the two goes. So whatever was connected to either is connected to the one that stays.
+- **No other record changes, and no join between two other pieces.** One Undo takes back the whole merge.
+- **A number that isn't in the register is refused, and so is the fragment's own.** A merge that's refused or cancelled changes nothing.
+
+The ticket for merging didn't name these two cases. They follow the register's older rules, and the owner hasn't yet seen them:
+
+- A merge that would give the vessel more than a full circle of rim is refused, with the total, as a join is. The duplicate's own share isn't in that total.
+- A merge is refused if either record has changed or gone since the dialog showed it, as it may in another tab.
 
 ## Where the brief was open
 
