@@ -5,6 +5,7 @@ import unicode { name_key }
 import ./finds { Clay, Form, Fragment, Id, Layer, StorageBox, max_id }
 import ./joins { Certainty, Join, Pair }
 import ./measures { percent }
+import ./merging { merged_joins }
 import ./rims { loose_piece_fits, overfull_rim, rims_fit, rims_fit_fewer_joins }
 
 part names
@@ -372,6 +373,26 @@ pub fn Register.remove_fragment(edit self, seen: Seen<Fragment>) {
   @joins.retain(it => not it.pair.has(seen.id))
   proof rims_fit_fewer_joins(@fragments.values(), @joins, old @joins)
   @fragments.retain((other, _) => other != seen.id)
+}
+
+// Two records of one piece. No record is its own duplicate.
+pub data Merge { kept: Seen<Fragment>, duplicate: Seen<Fragment> } where kept.id != duplicate.id
+
+pub fn Merge.between(kept: Seen<Fragment>, duplicate: Seen<Fragment>) -> Merge? {
+  if kept.id == duplicate.id { none } else { Merge { kept, duplicate } }
+}
+
+// The duplicate goes, and the record that's kept gets nothing from it but its joins.
+pub fn Register.merge_duplicate(edit self, merge: Merge) {
+  (kept, duplicate) = (merge.kept, merge.duplicate)
+  check_current(kept, @fragments)
+  check_current(duplicate, @fragments)
+  var fragments = @fragments
+  fragments.retain((id, _) => id != duplicate.id)
+  merged = merged_joins(@joins, kept.id, duplicate.id)
+  check_rims(fragments.values(), merged)
+  @fragments = fragments
+  @joins = merged
 }
 
 // Grouping never changes a fragment's findspot, home box or form, or anything else but the joins.
