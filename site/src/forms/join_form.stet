@@ -2,36 +2,24 @@
 import text_search
 import widgets/combobox { Combobox }
 import ../changes
-import ../drawing/pot { PotSketch }
 import ../rules/finds { Fragment }
-import ../rules/groups { Group, groups_in }
 import ../rules/joins { Certainty, Join, Pair }
-import ../rules/measures { percent }
 import ../rules/parts { describe }
-import ../rules/register { Refusal, Register }
+import ../rules/register { Register }
 import ../storehouse
-import ../views/conflicts { explain }
-import ../views/labels { pair_text }
 import ./form_dialog { FormDialog }
+import ./preview { Outcome, Preview, group_with, not_found }
 
-type Preview = unready(hint: Text) | refused(Refusal) | ready(Join, Group)
+const invitation = "Choose two fragments to see what they would make."
 
-fn preview(original: Register, numbers: (Str, Str), certainty: Certainty) -> Preview {
-  first = original.find_fragment(numbers.0) else return not_found(numbers.0)
-  second = original.find_fragment(numbers.1) else return not_found(numbers.1)
+fn preview(original: Register, numbers: (Str, Str), certainty: Certainty) -> Preview<Join> {
+  first = original.find_fragment(numbers.0) else return :unready(not_found(numbers.0, invitation))
+  second = original.find_fragment(numbers.1) else return :unready(not_found(numbers.1, invitation))
   pair = Pair.between(first, second) else return :unready("A fragment can't join itself.")
   join = Join { pair, certainty }
   var trial = copy original
   trial.add_join(join) catch refusal { return :refused(refusal) }
-  :ready(join, groups_in(trial).first_where(it => it.has(first)) else panic("it has a group"))
-}
-
-fn not_found(number: Str) -> Preview {
-  if number.is_blank() {
-    return :unready("Choose two fragments to see what they would make.")
-  }
-
-  :unready("No fragment has the number {number.trim()}.")
+  :ready(join, group_with(first, trial))
 }
 
 pub view JoinForm(first_number: Str = "", second_number: Str = "", on.close) {
@@ -81,38 +69,14 @@ pub view JoinForm(first_number: Str = "", second_number: Str = "", on.close) {
         "They probably belong together"
       </label>
     </fieldset>
-    <Outcome outcome={@outcome}/>
+    <Outcome
+      outcome={@outcome}
+      overfull_advice="If these two do belong together, then a share or another join is wrong."
+    />
     view buttons() {
       <button class="primary" disabled={@outcome is not :ready(_, _)}>"Save join"</button>
     }
   </FormDialog>
-}
-
-view Outcome(outcome: Preview) {
-  <div class="outcome" role="status">
-    match outcome {
-      :unready(hint) => <p class="muted">{hint}</p>
-      :refused(refusal) => <div>
-        <p class="danger">{refusal.explanation()}</p>
-        if refusal is :rim_overfull(_, _) {
-          <small>"If these two do belong together, then a share or another join is wrong."</small>
-        }
-      </div>
-      :ready(_, group) => {
-        <PotSketch group={group}/>
-        <div>
-          <p>
-            "{group.title()} would have {group.pieces.size} pieces and {percent(group.rim_total())} of its rim."
-          </p>
-          if group.standing() == :impossible {
-            <p class="danger">
-              "It would be flagged as impossible. {group.conflicts().map(it => explain(it)).join(" ")}"
-            </p>
-          }
-        </div>
-      }
-    }
-  </div>
 }
 
 const most_suggestions = 30

@@ -16,7 +16,8 @@ import ../rules/register { Seen }
 import ../storehouse
 import ../views/conflicts { ConflictAlert }
 import ../views/join_list { JoinList }
-import ../views/labels { ClayLabel, StandingBadge, findspot_text }
+import ../views/labels { StandingBadge }
+import ../views/record { Record }
 
 view FragmentScreen(id: Id) at "/fragments/{id}" in Frame {
   live found = storehouse.groups.first_where(it => it.has(id))
@@ -100,25 +101,6 @@ view Card(piece: Fragment, group: Group) {
       <Suggestions piece={piece} group={group} on.choose={@joining_to = value}/>
     </div>
   </div>
-}
-
-view Record(piece: Fragment) {
-  box = storehouse.register.boxes[piece.home_box]
-
-  <dl class="record">
-    <dt>"Part"</dt><dd>{describe(piece.part)}</dd>
-    <dt>"Clay"</dt><dd><ClayLabel clay={storehouse.register.clays[piece.clay]}/></dd>
-    if piece.form is not none {
-      <dt>"Form"</dt>
-      <dd>{storehouse.register.form_name(piece.form)}</dd>
-    }
-    <dt>"Findspot"</dt><dd>{findspot_text(piece.findspot)}</dd>
-    <dt>"Home box"</dt><dd>"Box {box.label} · {box.place()}"</dd>
-    if piece.note != "" {
-      <dt>"Note"</dt>
-      <dd>{piece.note}</dd>
-    }
-  </dl>
 }
 
 const suggestions_at_once = 6
