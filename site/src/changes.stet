@@ -1,7 +1,7 @@
 // The changes that a person can make, each with the words that report it and its undoing.
 import ./rules/finds { Clay, Form, Fragment, Id, Layer, StorageBox }
 import ./rules/joins { Certainty, Join, Pair }
-import ./rules/register { Seen }
+import ./rules/register { Merge, Seen }
 import ./storehouse { change }
 import ./views/labels { pair_text }
 
@@ -48,4 +48,9 @@ pub fn save_fragment(known: Seen<Fragment>?, fragment: Fragment) -> Id {
 
 pub fn remove_fragment(seen: Seen<Fragment>) {
   change("Removed fragment {seen.record.number}.", it => it.remove_fragment(seen))
+}
+
+pub fn merge_duplicate(merge: Merge) {
+  summary = "Merged {merge.duplicate.record.number} into {merge.kept.record.number}."
+  change(summary, it => it.merge_duplicate(merge))
 }

@@ -62,3 +62,17 @@ pub fn totals(tab: BrowserTab) -> Text {
   tab.click(role(:link, "Vessels"))
   tab.texts(css(".stats dd")).join(" ")
 }
+
+// This goes by a link, since loading an address would forget what can be undone.
+pub fn go_to(tab: BrowserTab, screen: Str) { tab.click(css("nav a", text: screen)) }
+
+pub fn download_backup(tab: BrowserTab) -> Text {
+  go_to(tab, "Files")
+  tab.click("Download a backup")
+  tab.downloads().last()?.text() else panic("nothing was downloaded")
+}
+
+// The open list's count, and then the numbers that are ticked on it.
+pub fn fetched(tab: BrowserTab) -> Text {
+  tab.texts(css(".progress, .pick:has(:checked) b")).join(", ")
+}

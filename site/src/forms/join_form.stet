@@ -81,8 +81,13 @@ pub view JoinForm(first_number: Str = "", second_number: Str = "", on.close) {
 
 const most_suggestions = 30
 
-view FragmentField(label: Str, edit number: Text, has_focus: Bool) {
+pub view FragmentField(label: Str, edit number: Text, has_focus: Bool, on.entered) {
   live suggestions = suggest(storehouse.register, @number)
+
+  fn enter(text: Str) {
+    @number = text
+    on.entered()
+  }
 
   <label>
     {label}
@@ -92,8 +97,8 @@ view FragmentField(label: Str, edit number: Text, has_focus: Bool) {
       options={@suggestions}
       mode={:auto_highlight}
       autofocus={has_focus}
-      on.input={@number = value}
-      on.pick={@number = value.number}
+      on.input={enter(value)}
+      on.pick={enter(value.number)}
     >
       view row(it) {
         <span><b>{it.number}</b><small class="muted">" {describe(it.part)}"</small></span>

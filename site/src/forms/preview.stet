@@ -31,7 +31,11 @@ pub view Outcome<T>(outcome: Preview<T>, overfull_advice: Str) {
         <PotSketch group={group}/>
         <div>
           <p>
-            "{group.title()} would have {group.pieces.size} pieces and {percent(group.rim_total())} of its rim."
+            if group.is_loose() {
+              "{group.title()} would be joined to nothing."
+            } else {
+              "{group.title()} would have {group.pieces.size} pieces and {percent(group.rim_total())} of its rim."
+            }
           </p>
           if group.standing() == :impossible {
             <p class="danger">

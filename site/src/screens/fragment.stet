@@ -8,6 +8,7 @@ import ../changes
 import ../drawing/pot { PotSketch }
 import ../forms/fragment_form { FragmentForm }
 import ../forms/join_form { JoinForm }
+import ../forms/merge_form { MergeForm }
 import ../rules/finds { Fragment, Id }
 import ../rules/groups { Group }
 import ../rules/matching { clue_between, worth_trying }
@@ -55,6 +56,7 @@ action remove(piece: Fragment, join_count: Int) {
 
 view Card(piece: Fragment, group: Group) {
   var is_editing = false
+  var is_merging = false
   var joining_to: Text? = none
   live joins = group.joins.filter(it => it.pair.has(piece.id))
 
@@ -63,6 +65,7 @@ view Card(piece: Fragment, group: Group) {
     <h1>"Fragment {piece.number}"</h1>
     <div class="row screen-only">
       <button class="ghost" on.click={remove(piece, @joins.size)}>"Remove"</button>
+      <button class="ghost" on.click={@is_merging = true}>"Merge a duplicate"</button>
       <button on.click={@is_editing = true}><Icon name={icons.pencil}/>"Edit"</button>
       <button class="primary" on.click={@joining_to = ""}>
         <Icon name={icons.link}/>"Record a join"
@@ -71,6 +74,9 @@ view Card(piece: Fragment, group: Group) {
   </header>
   if @is_editing {
     <FragmentForm id={piece.id} on.close={@is_editing = false}/>
+  }
+  if @is_merging {
+    <MergeForm key={piece.id} piece={piece} on.close={@is_merging = false}/>
   }
   if @joining_to is some(number) {
     <JoinForm first_number={piece.number} second_number={number} on.close={@joining_to = none}/>

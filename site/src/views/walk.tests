@@ -1,6 +1,6 @@
 import random
 import test_tabs { BrowserTab, css, open_tab, role }
-import ../helpers { choose, open_with, the_pair }
+import ../helpers { choose, download_backup, fetched, go_to, open_with, the_pair }
 import ../rules/register { Register }
 import ../rules/spreadsheet { with_rows_from }
 import ../storehouse { storage_key }
@@ -13,9 +13,6 @@ const other_pair = """
   N1,Ditch,4,Q1,B,1,Red,Rim,20,30,
   N2,Ditch,4,Q2,B,2,Red,Body,,,N1
   """
-
-// These go by links, since loading an address would forget what can be undone.
-fn go_to(tab: BrowserTab, screen: Str) { tab.click(css("nav a", text: screen)) }
 
 fn open_list(tab: BrowserTab) {
   go_to(tab, "Vessels")
@@ -40,12 +37,6 @@ fn start_empty(tab: BrowserTab) {
   tab.click("Replace it")
 }
 
-fn download_backup(tab: BrowserTab) -> Text {
-  go_to(tab, "Files")
-  tab.click("Download a backup")
-  tab.downloads().last()?.text() else panic("nothing was downloaded")
-}
-
 fn choose_backup(tab: BrowserTab, backup: Str, answer: Str) {
   go_to(tab, "Files")
   choose(tab, "json", backup)
@@ -63,11 +54,6 @@ fn correct(tab: BrowserTab, number: Str, field: Str, text: Str) {
   tab.click("Edit")
   tab.type(field, text)
   tab.click("Save fragment")
-}
-
-// The open list's count, and then the numbers that are ticked on it.
-fn fetched(tab: BrowserTab) -> Text {
-  tab.texts(css(".progress, .pick:has(:checked) b")).join(", ")
 }
 
 test "another register's piece doesn't get a tick by its number, and undo brings the tick back" {

@@ -1,0 +1,239 @@
+import csv
+import test_tabs { BrowserTab, css, open_tab, role }
+import ../helpers { download_backup, fetched, go_to, open_red, open_with }
+import ../rules/spreadsheet { with_rows_from }
+
+with test_tabs
+
+// In each register here, K is the first fragment.
+const page_of_k = "/fragments/1"
+
+// Red body pieces. Each row has a number, what it joins, and what it probably belongs with.
+fn open_bodies(rows: [Str]) -> BrowserTab {
+  sheet = "Dig,Layer,Box,Rack,Shelf,Clay,Part,Number,Joins,Probably with"
+    + rows.map(row => "\nHill,1,1,A,1,Red,Body,{row}").join("")
+  open_with(with_rows_from(Register(), sheet), page_of_k)
+}
+
+fn propose(tab: BrowserTab, number: Str) -> List<Text> {
+  tab.type("Duplicate's number", number)
+  tab.focus("Close")
+  tab.texts(css(".outcome p"))
+}
+
+fn merge(tab: BrowserTab, number: Str) {
+  tab.click("Merge a duplicate")
+  _ = propose(tab, number)
+  tab.click("Save merge")
+  expect tab.address() == page_of_k and tab.count(css("dialog")) == 0
+}
+
+fn numbers(tab: BrowserTab) -> List<Text> {
+  go_to(tab, "Fragments")
+  tab.texts(css("tbody a"))
+}
+
+fn counts(tab: BrowserTab) -> List<Text> {
+  go_to(tab, "Layers")
+  tab.texts(css(".count"))
+}
+
+// Each join on the open page, with its certainty.
+fn joins(tab: BrowserTab) -> List<Text> {
+  tab.texts(css(".joins b")).map(names => "{names}: {tab.value("Join of {names}")}")
+}
+
+test "a rim that was recorded twice counts once, and the duplicate's number is free again" {
+  set_time_limit(2m)
+  tab = open_red(["K,,Rim,20,60,", "D,,Rim,20,60,"], "/")
+  expect counts(tab) == ["2 pots", "2 pots"]
+  tab.visit(page_of_k)
+  merge(tab, "D")
+  expect tab.is_visible("Merged D into K.") and numbers(tab) == ["K"]
+  expect counts(tab) == ["1 pot", "1 pot"]
+  tab.click(css(".name b", text: "Layer 1"))
+  expect tab.texts(css(".by-form td")) == ["No form", "1", "60%", ""]
+
+  go_to(tab, "Fragments")
+  tab.click("Add a fragment")
+  tab.type("Fragment number", "D")
+  tab.click(role(:radio, "Body"))
+  tab.type("Clay type", "Red")
+  tab.type("Home box", "Box 1")
+  tab.type("Find layer", "Hill, layer 1")
+  tab.click("Save fragment")
+  expect numbers(tab).sorted() == ["D", "K"]
+}
+
+test "the duplicate's joins pass on as they were, to the vessel, its fetch list and the CSV" {
+  set_time_limit(2m)
+  tab = open_bodies(["K,A,", "D,B,C", "A,,", "B,,", "C,,"])
+  merge(tab, "D")
+  go_to(tab, "Vessels")
+  expect tab.texts(css(".vessel-card .badge")) == ["Probable"]
+  tab.visit("/vessels/1")
+  expect tab.texts(css(".pick b")) == ["A", "B", "C", "K"]
+  tab.click("Joins (3)")
+  expect joins(tab) == ["K and A: physical", "K and B: physical", "K and C: probable"]
+
+  go_to(tab, "Files")
+  tab.click("Download as CSV")
+  sheet = tab.downloads()[0].text()
+  expect csv.rows(sheet, ',')[1..].map(cells => cells.join(",")) == [
+    "K,Hill,1,,1,A,1,Red,,Body,,,A;B,C,",
+    "A,Hill,1,,1,A,1,Red,,Body,,,K,,",
+    "B,Hill,1,,1,A,1,Red,,Body,,,K,,",
+    "C,Hill,1,,1,A,1,Red,,Body,,,,K,",
+  ]
+
+  tab.visit("/fragments/4")
+  tab.click("Remove the join of K and B")
+  expect tab.is_visible("Fragment B") and tab.is_visible("Loose")
+}
+
+test "two joins to one piece leave one, and the join between the two records goes" {
+  set_time_limit(2m)
+  (kept, duplicate, certainty, standing) = each(
+    ("K,,A", "D,A;K,", "physical", "Certain"),
+    ("K,A,", "D,K,A", "physical", "Certain"),
+    ("K,,A", "D,K,A", "probable", "Probable"),
+  )
+  tab = open_bodies([kept, duplicate, "A,,"])
+  merge(tab, "D")
+  tab.click("Vessel K")
+  tab.click("Joins (1)")
+  expect joins(tab) == ["K and A: {certainty}"] and tab.is_visible(standing)
+}
+
+test "both records are shown first, and the one that stays takes nothing but the joins" {
+  set_time_limit(2m)
+  sheet = """
+    Number,Dig,Layer,Square,Box,Rack,Shelf,Clay,Form,Part,Joins,Note
+    K,Hill,1,,1,A,1,Red,,Body,,Painted
+    D,Hill,2,C4,2,A,2,Gray,Bowl,Base,A,Burnt
+    A,Hill,1,,1,A,1,Red,,Body,,
+    """
+  tab = open_with(with_rows_from(Register(), sheet), "/fragments/2")
+  expect tab.is_visible("Impossible")
+  tab.visit(page_of_k)
+  tab.click("Merge a duplicate")
+  expect propose(tab, "D") == ["Vessel K would have 2 pieces and 0% of its rim."]
+  record: List<Text> = ["Body", "Red", "Hill, layer 1", "Box 1 · Rack A, shelf 1", "Painted"]
+  expect tab.texts(css(".stays h3, .stays dd")) == ["K stays"] + record
+  expect tab.texts(css(".goes h3, .goes dd")) == [
+    "D goes",
+    "Base",
+    "Gray",
+    "Bowl",
+    "Hill, layer 2, square C4",
+    "Box 2 · Rack A, shelf 2",
+    "Burnt",
+  ]
+
+  tab.click("Save merge")
+  expect tab.texts(css(".record dd")) == record
+  tab.click("Vessel K")
+  expect tab.texts(css("hgroup :is(.badge, .form, .clay)")) == ["Certain", "Red"]
+  expect counts(tab) == ["1 pot", "0 pots", "1 pot"]
+
+  go_to(tab, "Fragments")
+  tab.click("Add a fragment")
+  offered = tab.texts(css("dialog option"))
+  for name in ["Hill, layer 2", "Box 2", "Gray", "Bowl"] { expect offered.has(name) }
+}
+
+test "a merge that makes an impossible group is warned about, and can be saved" {
+  set_time_limit(2m)
+  tab = open_red(["K,Bowl,Body,,,", "D,,Body,,,A", "A,Jar,Body,,,"], page_of_k)
+  tab.click("Merge a duplicate")
+  conflict = "K has the form Bowl, but A has the form Jar."
+  expect propose(tab, "D")[1] == "It would be flagged as impossible. {conflict}"
+  tab.click("Save merge")
+  expect tab.is_visible("Impossible") and tab.texts(css(".conflict")) == [conflict]
+  expect counts(tab) == ["2 pots", "2 pots"]
+}
+
+test "the duplicate's tick goes with it, and one Undo brings back all that there was" {
+  set_time_limit(2m)
+  tab = open_bodies(["K,A,", "D,B,", "A,,", "B,,"])
+  backup = download_backup(tab)
+  tab.visit("/vessels/2")
+  for number in ["D", "B"] { tab.click("Fetched {number}") }
+  tab.visit(page_of_k)
+  merge(tab, "D")
+  tab.click("Vessel K")
+  expect tab.texts(css(".pick b")) == ["A", "B", "K"] and fetched(tab) == "1 of 3 fetched, B"
+
+  tab.click("Undo")
+  expect tab.texts(css(".pick b")) == ["A", "K"] and fetched(tab) == "0 of 2 fetched"
+  expect tab.is_disabled("Undo") and download_backup(tab) == backup
+  go_to(tab, "Vessels")
+  tab.click(css(".vessel-card a[href='/vessels/2']"))
+  expect fetched(tab) == "2 of 2 fetched, B, D"
+
+  tab.click("Redo")
+  tab.visit("/vessels/1")
+  tab.reload()
+  expect tab.texts(css(".pick b")) == ["A", "B", "K"] and fetched(tab) == "1 of 3 fetched, B"
+}
+
+test "the record that stays keeps its own tick, or lack of one, even under the duplicate's number" {
+  set_time_limit(2m)
+  (ticked, expected) = each(("K", "1 of 2 fetched, D"), ("D", "0 of 2 fetched"))
+  tab = open_bodies(["K,A,", "D,A,", "A,,"])
+  tab.visit("/vessels/1")
+  tab.click("Fetched {ticked}")
+  tab.visit(page_of_k)
+  merge(tab, "D")
+  tab.click("Edit")
+  tab.type("Fragment number", "D")
+  tab.click("Save fragment")
+  tab.visit("/vessels/1")
+  expect fetched(tab) == expected
+}
+
+test "a merge that's refused or cancelled changes nothing, and a number may be in any case" {
+  set_time_limit(2m)
+  tab = open_bodies(["K,,", "D,,"])
+  backup = download_backup(tab)
+  attempts = [
+    ("K", "A fragment can't be its own duplicate."),
+    ("Z", "No fragment has the number Z."),
+    ("", "Choose the duplicate to see what the merge would make."),
+    ("D", "Fragment K would be joined to nothing."),
+  ]
+  for (number, outcome) in attempts {
+    tab.visit(page_of_k)
+    tab.click("Merge a duplicate")
+    expect propose(tab, number) == [outcome]
+    expect tab.is_disabled("Save merge") == (number != "D")
+    expect tab.is_visible(css(".goes")) == (number == "D")
+    tab.click("Close")
+    expect download_backup(tab) == backup and tab.is_disabled("Undo")
+  }
+
+  tab.visit(page_of_k)
+  merge(tab, "d")
+  expect numbers(tab) == ["K"]
+}
+
+test "a merge that would overfill a rim is refused, with the total" {
+  set_time_limit(2m)
+  tab = open_red(["K,,Rim,20,60,", "D,,Rim,20,55,A", "A,,Rim,20,45,"], page_of_k)
+  tab.click("Merge a duplicate")
+  expect propose(tab, "D")
+    == ["The vessel with K would have 105% of a rim, which is over a full circle."]
+  expect tab.is_disabled("Save merge") and tab.texts(css(".records h3")) == ["K stays", "D goes"]
+}
+
+test "a merge can be made from the keyboard, by the start of the number" {
+  set_time_limit(2m)
+  tab = open_bodies(["K,,", "D17,,"])
+  tab.click("Merge a duplicate")
+  expect tab.is_focused("Duplicate's number")
+  tab.type("Duplicate's number", "d")
+  tab.press("enter")
+  expect tab.is_visible("D17 goes")
+  tab.press("enter")
+  expect tab.is_visible("Merged D17 into K.")
+}
