@@ -1,6 +1,6 @@
 import csv
 import test_tabs { BrowserTab, css, open_tab, role }
-import ../helpers { download_backup, fetched, go_to, open_red, open_with }
+import ../helpers { choose, download_backup, fetched, go_to, open_red, open_with }
 import ../rules/spreadsheet { with_rows_from }
 
 with test_tabs
@@ -236,4 +236,75 @@ test "a merge can be made from the keyboard, by the start of the number" {
   expect tab.is_visible("D17 goes")
   tab.press("enter")
   expect tab.is_visible("Merged D17 into K.")
+}
+
+const changed_elsewhere =
+  "It has been changed in another tab since this was opened. Open it again to see how."
+
+test "a merge is refused if another tab has corrected either record since it was shown" {
+  set_time_limit(2m)
+  first = open_bodies(["K,,", "D,,"])
+  second = open_tab(each(page_of_k, "/fragments/2"))
+  first.click("Merge a duplicate")
+  expect propose(first, "D") == ["Fragment K would be joined to nothing."]
+  second.click("Edit")
+  second.type("Note (optional)", "Another piece after all")
+  second.click("Save fragment")
+  expect first.texts(css(".outcome p")) == [changed_elsewhere] and first.is_disabled("Save merge")
+
+  first.click("Close")
+  merge(first, "D")
+  expect numbers(second) == ["K"]
+}
+
+test "two tabs can't each merge away the record that the other keeps" {
+  set_time_limit(2m)
+  (first, second) = (open_bodies(["K,,", "D,A,", "A,,"]), open_tab("/fragments/2"))
+  for (tab, number) in [(first, "D"), (second, "K")] {
+    tab.click("Merge a duplicate")
+    expect propose(tab, number).size == 1 and not tab.is_disabled("Save merge")
+  }
+
+  second.click("Save merge")
+  expect first.is_visible("There's no such fragment") and first.count(css("dialog")) == 0
+  expect joins(second) == ["D and A: physical"]
+}
+
+test "a merge doesn't take a piece that another tab has since recorded under the number" {
+  set_time_limit(2m)
+  (first, second) = (open_bodies(["K,,", "D,,"]), open_tab(page_of_k))
+  first.click("Merge a duplicate")
+  _ = propose(first, "D")
+  merge(second, "D")
+  expect first.texts(css(".outcome p, .goes"))
+    == ["Something that this needs has been removed from the register."]
+
+  // The new piece gets the old one's id as well as its number.
+  go_to(second, "Files")
+  choose(second, "csv", "Number,Dig,Layer,Box,Rack,Shelf,Clay,Part\nD,Hill,1,1,A,1,Red,Base")
+  expect first.texts(css(".outcome p, .goes")) == [changed_elsewhere]
+  expect first.is_disabled("Save merge")
+}
+
+test "a join that another tab gives the duplicate shows in the preview, and passes on too" {
+  set_time_limit(2m)
+  (first, second) = (open_bodies(["K,,", "D,,", "A,,"]), open_tab("/fragments/2"))
+  first.click("Merge a duplicate")
+  _ = propose(first, "D")
+  second.click("Join to A")
+  second.click("Save join")
+  expect first.texts(css(".outcome p")) == ["Vessel K would have 2 pieces and 0% of its rim."]
+  first.click("Save merge")
+  expect joins(first) == ["K and A: physical"]
+}
+
+test "going back to another fragment's page doesn't carry a merge along" {
+  set_time_limit(2m)
+  tab = open_bodies(["K,,", "D,,", "A,,"])
+  tab.click(role(:link, "A"))
+  tab.click("Merge a duplicate")
+  _ = propose(tab, "D")
+  expect tab.texts(css(".records h3")) == ["A stays", "D goes"]
+  tab.back()
+  expect tab.texts(css("h1, .goes, .outcome svg")) == ["Fragment K"]
 }

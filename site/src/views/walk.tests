@@ -203,7 +203,7 @@ test "two tabs share their ticks, and a tick in one lasts through the other's un
 // A piece as the model knows it. No two ever have the same serial.
 data Piece { serial: Int, number: Text }
 
-type Step = tick | add | remove | renumber | open_backup | undo | redo | reload
+type Step = tick | add | remove | merge | renumber | open_backup | undo | redo | reload
 
 // Ticking and adding come more often, so that there's something to mix up.
 const steps: List<Step> = Step.all + [:tick, :tick, :add, :undo]
@@ -236,6 +236,13 @@ test "whatever is done, just the pieces that were ticked show as fetched" {
       }
       // The first two stay, so that there's always a vessel.
       :remove => if at >= 2 { remove(tab, pieces.remove(at).number) }
+      :merge => if at >= 2 {
+        tab.click(role(:link, pieces[dice.below(at)].number))
+        tab.click("Merge a duplicate")
+        tab.type("Duplicate's number", pieces.remove(at).number)
+        tab.focus("Close")
+        tab.click("Save merge")
+      }
       :renumber => if free is some(number) {
         correct(tab, pieces[at].number, "Fragment number", number)
         pieces[at].number = number
