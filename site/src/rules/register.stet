@@ -3,9 +3,12 @@
 import json { Json }
 import unicode { name_key }
 import ./finds { Clay, Form, Fragment, Id, Layer, StorageBox, max_id }
-import ./joins { Certainty, Join, Pair }
-import ./measures { percent }
-import ./merging { merged_joins }
+import ./joins { Certainty, Join, Pair, are_connected }
+import ./measures { full_circle, percent }
+import ./merging {
+  are_merged, is_with_either, merge_unites_two_groups, merged_joins, merged_rim, one_rim_decides,
+  unite_two_groups,
+}
 import ./rims { loose_piece_fits, overfull_rim, rims_fit, rims_fit_fewer_joins }
 
 part names
@@ -384,12 +387,43 @@ pub fn Merge.between(kept: Seen<Fragment>, duplicate: Seen<Fragment>) -> Merge? 
 
 // The duplicate goes, and the record that's kept gets nothing from it but its joins.
 pub fn Register.merge_duplicate(edit self, merge: Merge) {
+  claim if fails { identical(self, old self) }
+  claim succeeds
+    == (is_current(merge.kept, old @fragments)
+      and is_current(merge.duplicate, old @fragments)
+      and merged_rim((old @fragments).values(), old @joins, merge.kept.id, merge.duplicate.id)
+        <= full_circle)
+
+  // No record changes or goes but the duplicate that the person saw.
+  claim spares_unseen(@fragments, old @fragments, merge.duplicate)
+  claim if succeeds { is_gone_from(@fragments, old @fragments, merge.duplicate.id) }
+  claim if succeeds { @fragments.get(merge.kept.id) == merge.kept.record }
+  claim identical((@layers, @boxes, @clays, @forms), old (@layers, @boxes, @clays, @forms))
+  claim if succeeds {
+    are_merged(@joins, old @joins, merge.kept.id, merge.duplicate.id)
+  }
+
+  // No piece of either record's group is cut off, and no other group is drawn in or broken up.
+  claim if succeeds {
+    every id, _ in @fragments {
+      are_connected(@joins, id, merge.kept.id)
+        == is_with_either(old @joins, merge.kept.id, merge.duplicate.id, id)
+    }
+  }
+
+  claim if succeeds {
+    unite_two_groups(@joins, old @joins, merge.kept.id, merge.duplicate.id)
+  }
+
   (kept, duplicate) = (merge.kept, merge.duplicate)
   check_current(kept, @fragments)
   check_current(duplicate, @fragments)
   var fragments = @fragments
-  fragments.retain((id, _) => id != duplicate.id)
+  fragments.retain((_, it) => it.id != duplicate.id)
+  prove fragments.values() == @fragments.values().filter(it => it.id != duplicate.id)
   merged = merged_joins(@joins, kept.id, duplicate.id)
+  proof merge_unites_two_groups(merged, @joins, kept.id, duplicate.id)
+  proof one_rim_decides(@fragments.values(), merged, @joins, kept.id, duplicate.id)
   check_rims(fragments.values(), merged)
   @fragments = fragments
   @joins = merged

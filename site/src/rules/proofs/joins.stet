@@ -1,6 +1,6 @@
 part of joins
 
-proof fn join_has_one_leader(joins: [Join], a: Int, b: Int) {
+pub proof fn join_has_one_leader(joins: [Join], a: Int, b: Int) {
   require are_joined(joins, a, b)
   claim leader_of(joins, a) == leader_of(joins, b)
 
@@ -103,4 +103,15 @@ pub proof fn removal_leaves_two_sides(joins: [Join], rest: [Join], pair: Pair, i
 pub spec fn is_with_an_end(joins: [Join], pair: Pair, id: Int) -> Bool {
   leader_of(joins, id) == leader_of(joins, pair.first)
     or leader_of(joins, id) == leader_of(joins, pair.second)
+}
+
+// Whatever the two ends of each join have in common, a whole group has in common.
+pub proof fn group_shares_label(joins: [Join], a: Int, b: Int, label: fn(Int) -> Int) {
+  require every it in joins { label(it.pair.first) == label(it.pair.second) }
+  require leader_of(joins, a) == leader_of(joins, b)
+  claim label(a) == label(b)
+
+  one_leader_has_chain(joins, a, b)
+  ids = chain_between(joins, a, b).ids
+  prove every i in 0..ids.size { label(ids[i]) == label(a) }
 }
