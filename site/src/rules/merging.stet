@@ -40,12 +40,6 @@ pub fn merged_joins(joins: [Join], kept: Id, duplicate: Id) -> List<Join> {
 
   var merged = joins.filter(it => not it.pair.has(duplicate))
   for done, join in joins {
-    invariant merged.all_distinct(it => it.pair)
-    invariant every it in merged { not it.pair.has(duplicate) }
-    invariant every it: Join {
-      it.pair.has(kept) or it.pair.has(duplicate) or merged.has(it) == joins.has(it)
-    }
-
     invariant every other: Id {
       if other != kept and other != duplicate {
         are_joined(merged, kept, other)

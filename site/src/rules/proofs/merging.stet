@@ -50,9 +50,8 @@ proof fn merge_unites_no_others(
     united_leader(joins, kept, duplicate, it.pair.first)
       == united_leader(joins, kept, duplicate, it.pair.second)
   } by {
-    if are_joined(joins, it.pair.first, it.pair.second) {
-      join_has_one_leader(joins, it.pair.first, it.pair.second)
-    } else {
+    // A join that's new was the duplicate's.
+    if not are_joined(joins, it.pair.first, it.pair.second) {
       join_has_one_leader(joins, duplicate, it.pair.other_than(kept))
     }
   }
@@ -93,6 +92,7 @@ proof fn either_has_united_leader(joins: [Join], kept: Id, duplicate: Id, id: Id
   claim is_with_either(joins, kept, duplicate, id)
     == (united_leader(joins, kept, duplicate, id) == leader_of(joins, kept))
 
+  // For each of the two records, to be connected to it is to share its leader.
   groups_follow_chains(joins, id, kept)
   groups_follow_chains(joins, id, duplicate)
 }
@@ -104,7 +104,6 @@ pub proof fn merge_unites_two_groups(merged: [Join], joins: [Join], kept: Id, du
     id == duplicate or are_connected(merged, id, kept) == is_with_either(joins, kept, duplicate, id)
   }
 
-  either_has_united_leader(joins, kept, duplicate, kept)
   prove every a: Id {
     every b: Id {
       a == duplicate
@@ -121,10 +120,7 @@ pub proof fn merge_unites_two_groups(merged: [Join], joins: [Join], kept: Id, du
       leaders_after_merge(merged, joins, kept, duplicate, a, b)
     }
 
-    either_has_united_leader(joins, kept, duplicate, a)
-    either_has_united_leader(joins, kept, duplicate, b)
     groups_follow_chains(merged, a, b)
-    groups_follow_chains(joins, a, b)
   }
 }
 
@@ -161,7 +157,6 @@ pub proof fn one_rim_decides(
     if leader != own
         and rest.first_where(it => leader_of(merged, it.id) == leader) is some(member) {
       spec was = leader_of(joins, member.id)
-      leaders_after_merge(merged, joins, kept, duplicate, member.id, kept)
       prove every it in fragments {
         if it.id != duplicate and leader_of(merged, it.id) == leader {
           leader_of(joins, it.id) == was
@@ -172,9 +167,8 @@ pub proof fn one_rim_decides(
         }
       }
 
+      // Any other group is part of one that there was before, and that one fitted.
       prove rim_total(rest, merged, leader) <= rim_total(fragments, joins, was) <= full_circle
-    } else if leader != own {
-      prove rim_total(rest, merged, leader) == 0
     }
   }
 }
