@@ -61,7 +61,7 @@ The ticket for merging didn't name these two cases. They follow the register's o
 
 The owner has settled all of these.
 
-- **Too much rim is refused, and other impossibilities are flagged.** The brief asks both that rims never pass a full circle and that impossible groups are flagged. So a join, a correction or a file that would overfill a rim is refused, with the total. A group is flagged if it mixes clays or forms, if its rims differ by more than 2 cm in diameter, or if it has an unmeasured rim chip beside a complete rim.
+- **Too much rim is refused, and other impossibilities are flagged.** The brief asks both that rims never pass a full circle and that impossible groups are flagged. So a join, a correction, a merge or a file that would overfill a rim is refused, with the total. A group is flagged if it mixes clays or forms, if its rims differ by more than 2 cm in diameter, or if it has an unmeasured rim chip beside a complete rim.
 - **Two pieces of one rim may measure up to 2 cm apart.** That can't be changed on the page.
 - **Probable joins are taken as right,** both in grouping and in counting. A vessel that needs one is marked Probable.
 - **A vessel counts in every layer that has a piece of it,** with its whole rim, and once for the whole storehouse. An impossible group's pieces count singly.
@@ -88,6 +88,10 @@ The rules are in site/src/rules. Those in the tables are proved for every input,
 | A valid fragment, layer, box, clay or form is accepted, while ids remain. It's valid if its name is free and all that it names is there, and a corrected fragment also has to leave its vessel's rim within a circle. | register |
 | If no two layers, boxes, clays or forms share a name, saving one keeps it so. | register |
 | A correction or a removal touches only the record that the person saw. It's refused if that record has changed or gone since then, as it may in another tab. | register |
+| A merge removes the duplicate, and changes no other fragment, the one that stays included, and no layer, box, clay or form. If it's refused, nothing changes. | register |
+| After a merge, a piece is joined to the record that stays just if it was joined to either record, and physically just if either join was physical. No join between two other pieces comes, goes or changes. | register, merging |
+| After a merge, the pieces that are connected to the record that stays are just those that were connected to either record. Every other group has the pieces that it had. | register, merging |
+| A merge of two different records is refused only if one isn't as the person saw it, or if their two groups have over a circle of rim without the duplicate's share. | register, merging |
 | Adding many fragments and joins adds just those, as they were given, or else nothing. It's refused only if it would break one of the first two rules, or give two fragments the same internal id. | saving |
 | Any register passes the checks that it meets when it's read from storage, and loses nothing in them. | saving |
 | The fragment that's read from a sheet's row has the dig and the layer that the row gives, a box on the rack and shelf that it gives, and the form that it names. It has no form only if the row names none. Reading a row changes no layer, box or form that was there. | spreadsheet |
@@ -126,6 +130,7 @@ These feed the proved code or use its answers, and are only tested:
 - **Text:** writing and reading JSON and CSV, and reading a form. The tests of CSV write every possible diameter and share, and read generated registers back. The download of the counts, and its order of layers, are only tested.
 - **Sheets as a whole:** that each row's fragment goes into the register, and that a row whose layer doesn't clash is accepted.
 - **That nothing has changed for older data:** that what was saved before there were forms opens whole, and that a form's count is what the same pieces would count with no form.
+- **A merge on the page:** that the record whose page it is stays and the one with the typed number goes, what the preview shows, and that one Undo takes it all back.
 - **The ticks,** which are kept by those identities: that every change passes on a fresh stamp, that new ids are above the others, and that a list shows just the pieces that were ticked. A stamp is one of a trillion, drawn at random.
 - **The measures themselves.** The code and most claims share the full circle, the 2 cm tolerance, and the function that reads a piece's share.
 
@@ -137,6 +142,7 @@ At run time, each change or file that could overfill a rim is checked, and refus
 
 - A browser's storage should hold some 25,000 fragments that have no notes, or about a tenth fewer if each was recorded by hand, and the page warns if a save fails. With 5,000, it opened in about half a second, and each step that we timed took about a quarter of a second or less.
 - A dozen forms made little difference to those times, and a download of the counts took up to half a second. The count is slower where bands for all forms and for single forms stay level over many sizes. The slowest that we could make with rims of 8 to 50 cm had 5,000 large rims of one clay, measured to the millimeter, and took about a second.
+- Among 5,000 fragments, a merge took about a tenth of a second to save. Among 25,000, or for a duplicate with 300 joins, it took about two thirds of a second.
 - No two layers can have the same title, even if their digs differ.
 - If two tabs correct the same record, the later save is refused, and its form has to be opened again.
 - Only the rim shares in a drawing are to scale.
@@ -149,4 +155,4 @@ At run time, each change or file that could overfill a rim is checked, and refus
 
 In site/src, rules/ has no state or views, and rules/proofs/ has the lemmas behind its claims. The count's search is in bands.stet, with stretches.stet and sweeps.stet for the bands of single forms. storehouse.stet holds the saved register and its history, unreadable.stet the saved texts that can't be read, ticks.stet the ticks on fetch lists, and changes.stet and transfers.stet are what a person can do to it. drawing/ lays out the pots, and screens/, forms/ and views/ are the page. There, forms/ has the dialogs, one of which edits a pot's form.
 
-It uses Stet's look, icons, data table, pagination, zoomable, undo, dialogs, toasts, tabs, menus, tooltips, shortcuts, combobox and file button. Two parts that might have fitted were left out. The racks and the digs aren't a tree_view, since they read better drawn as shelves and strata. The join form has two comboboxes and not a MultiSelect, since a join has exactly two ends.
+It uses Stet's look, icons, data table, pagination, zoomable, undo, dialogs, toasts, tabs, menus, tooltips, shortcuts, combobox and file button. Three parts that might have fitted were left out. The racks and the digs aren't a tree_view, since they read better drawn as shelves and strata. The join form has two comboboxes and not a MultiSelect, since a join has exactly two ends. A merge's two records aren't a diff_view, since that compares texts, and they read better as the fragment's page shows them.
