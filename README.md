@@ -74,7 +74,7 @@ The owner has settled all of these.
 
 ## The rules, and what's proved
 
-The rules are in site/src/rules. Those in the tables are proved for every input, for calls that return. In all of them, a *possible pot* has one clay, one form, at most a full circle of rim, diameters within 2 cm of each other, and no rim chip beside a complete rim.
+The rules are in site/src/rules. Those in the tables are proved for every input, though it isn't proved that the work finishes, or how soon. They're about the register that one tab is working on, and not about saving it. In all of them, a *possible pot* has one clay, no two forms, at most a full circle of rim, diameters within 2 cm of each other, and no rim chip beside a complete rim.
 
 | The register | Where |
 |-|-|
@@ -85,18 +85,18 @@ The rules are in site/src/rules. Those in the tables are proved for every input,
 | Marking a join as physical or probable marks that join so, and no other. | register |
 | Adding, removing or confirming a join changes no fragment, layer, box, clay or form, and so no findspot, home box or recorded form. | register |
 | Saving or removing a fragment, layer, box, clay or form changes that record alone, except that a fragment's joins go with it. If it's refused, nothing changes. | register |
-| A valid fragment, layer, box, clay or form is accepted, while ids remain. It's valid if its name is free and all that it names is there, and a corrected fragment also has to leave its vessel's rim within a circle. | register |
+| A fragment, layer, box, clay or form is accepted if its name is free and all that it names is there, unless the register is full. A correction also needs the record to be as the person saw it, and mustn't overfill a rim. | register |
 | If no two layers, boxes, clays or forms share a name, saving one keeps it so. | register |
-| A correction or a removal touches only the record that the person saw. It's refused if that record has changed or gone since then, as it may in another tab. | register |
+| A correction or a removal never overwrites or removes a record that has changed since the person saw it. A removal is refused just if the record has changed or gone. | register |
 | A merge removes the duplicate, and changes no other fragment, the one that stays included, and no layer, box, clay or form. If it's refused, nothing changes. | register |
-| After a merge, a piece is joined to the record that stays just if it was joined to either record, and physically just if either join was physical. No join between two other pieces comes, goes or changes. | register, merging |
+| After a merge, the record that stays is joined to just the pieces that either record was joined to. Each of those joins is physical if either record's was, and otherwise probable. No join between two other pieces comes, goes or changes. | register, merging |
 | After a merge, the pieces that are connected to the record that stays are just those that were connected to either record. Every other group has the pieces that it had. | register, merging |
 | A merge of two different records is refused only if one isn't as the person saw it, or if their two groups have over a circle of rim without the duplicate's share. | register, merging |
-| Adding many fragments and joins adds just those, as they were given, or else nothing. It's refused only if it would break one of the first two rules, or give two fragments the same internal id. | saving |
+| Once a sheet or a backup has been read, its fragments and joins all go in unchanged, or none do. They're refused at that step only if they would break one of the first two rules, or if two fragments have the same internal id. | saving |
 | Any register passes the checks that it meets when it's read from storage, and loses nothing in them. | saving |
 | The fragment that's read from a sheet's row has the dig and the layer that the row gives, a box on the rack and shelf that it gives, and the form that it names. It has no form only if the row names none. Reading a row changes no layer, box or form that was there. | spreadsheet |
-| The entry that follows a saved fragment, for "Save and add another", has no form. | entry |
-| A piece that's added, or that comes in a replacement of the register, gets that change's stamp, whatever its number. Any other keeps its identity, however it's corrected, so long as the new pieces' ids are above its own. | origins |
+| After "Save and add another", the next fragment starts with no form. | entry |
+| Each piece has a hidden label, for its tick. A piece that's added, or comes in with another register, gets its label from that change, whatever its number. Correcting a piece doesn't change its label. | origins |
 
 | Vessels | Where |
 |-|-|
@@ -111,13 +111,13 @@ The rules are in site/src/rules. Those in the tables are proved for every input,
 | The count, for a layer or the whole storehouse | Where |
 |-|-|
 | It counts each vessel that has a piece there, with its whole rim and its form, and each other piece that was found there, singly, with its own form. | lots |
-| It's never too high. Any possible pots that have all the fragments found there, and keep each vessel whole, are at least as many as the count. | minimum |
+| It's never too high, if the records and the vessels are right, Probable ones included. The fragments found there can't have come from fewer possible pots, with each vessel kept whole. | minimum |
 | It's as high as the method above makes it. Each line of the working has just the pots that its band needs, and no other choice of bands needs more. | minimum, bands |
 | Fragments found there that all differ from one another, in clay, in form or by over 2 cm, count a pot each. So a layer with any fragment has at least one. | minimum |
 | If no fragment has a form, every pot comes from a band for all forms. | minimum |
 | The table by form has one row for each form that a fragment found there goes under, and one for no form if any has none. A row has just those fragments, and their rim. | report |
 | A row's pots are the count of that form's vessels and single pieces alone, and the row for no form has none. | report, minimum |
-| A form's count is never too high. Of any possible pots that account for the fragments as above, at least that many have a piece of that form. | minimum |
+| A form's count is never too high, on the same terms. At least that many of the pots had a piece of that form. | minimum |
 
 It's also proved, in app.stet, that the function that discards an unreadable register is called only after a yes to a question.
 
@@ -125,16 +125,18 @@ It's also proved, in app.stet, that the function that discards an unreadable reg
 
 These feed the proved code or use its answers, and are only tested:
 
-- **The screens:** that they show and draw what the rules give them, and that a control makes the change that it names and saves it, and that a form passes on the record that it opened with. That includes the wording of a conflict, of the working, and of what removing a join would do.
+- **Saving, and two tabs:** that a change reaches the browser's storage, and that one tab keeps another's changes. It doesn't always: adding a large sheet erases what another tab saves meanwhile (see REVIEWS.md).
+- **That a correction is refused if its record has changed or gone,** as it may in another tab. The claims alone would let it bring back a removed record.
+- **The screens:** that they show and draw what the rules give them, and that a control makes the change that it names and saves it, and that a form passes on the record that it opened with. That includes the wording of a conflict, of the working, and of what removing a join would do, and which working is shown when several give the same count.
 - **Which of two names comes first,** as with shelf 2 before shelf 10, or rack a before rack B, and which names count as the same. The claims leave both to Stet's libraries. That includes the order of the table's rows. The tests walk racks and shelves numbered 0 to 1099, and racks A to Z.
 - **Text:** writing and reading JSON and CSV, and reading a form. The tests of CSV write every possible diameter and share, and read generated registers back. The download of the counts, and its order of layers, are only tested.
-- **Sheets as a whole:** that each row's fragment goes into the register, and that a row whose layer doesn't clash is accepted.
+- **The rest of a sheet:** that a row's number, box label, clay, part, rim measures, square, note and joins are read as written, that each row's fragment goes into the register, and that a good row is accepted.
 - **That nothing has changed for older data:** that what was saved before there were forms opens whole, and that a form's count is what the same pieces would count with no form.
 - **A merge on the page:** that the record whose page it is stays and the one with the typed number goes, what the preview shows, and that one Undo takes it all back.
-- **The ticks,** which are kept by those identities: that every change passes on a fresh stamp, that new ids are above the others, and that a list shows just the pieces that were ticked. A stamp is one of a trillion, drawn at random.
+- **The ticks:** that a list shows just the pieces that were ticked, that a new piece's label was never another's, and that adding pieces leaves the others' labels alone. New labels have a random number in them, which is one of a trillion.
 - **The measures themselves.** The code and most claims share the full circle, the 2 cm tolerance, and the function that reads a piece's share.
 
-All the rest is only tested too: which pieces a conflict names, the joins that it suspects, the order of the suggestions, keeping and offering unreadable registers, undo, and the rest of what two tabs do. The printed page and the dark colors have only been looked at. It has only been run in Chromium.
+All the rest is only tested too: which pieces a conflict names, the joins that it suspects, the order of the suggestions, keeping and offering unreadable registers, and undo. The printed page and the dark colors have only been looked at. It has only been run in Chromium.
 
 At run time, each change or file that could overfill a rim is checked, and refused if it would. That check is proved right. A backup is also checked for a repeated layer, box, clay or form name as it's opened, and that check is only tested.
 
