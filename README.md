@@ -52,7 +52,7 @@ The ticket for forms left these open, and the owner has settled all four:
 - **No other record changes, and no join between two other pieces.** One Undo takes back the whole merge.
 - **A number that isn't in the register is refused, and so is the fragment's own.** A merge that's refused or cancelled changes nothing.
 
-The ticket for merging didn't name these two cases. They follow the register's older rules, and the owner hasn't yet seen them:
+The ticket for merging left these open, and the owner has settled both:
 
 - A merge that would give the vessel more than a full circle of rim is refused, with the total, as a join is. The duplicate's own share isn't in that total.
 - A merge is refused if either record has changed or gone since the dialog showed it, as it may in another tab.
