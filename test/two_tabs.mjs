@@ -8,10 +8,13 @@ import { withChromium } from "./chromium.mjs"
 const rowsOf = count => Array.from({ length: count }, (_, i) =>
   `N${i},Kastri,${Math.floor(i / 40)},B-${Math.floor(i / 20)},A,1,Red,Body`)
 
-async function openTwoTabs(browser) {
+const bodies = numbers => numbers.map(number => `${number},Hill,1,1,A,1,Red,Body`)
+const numbered = (prefix, count) => Array.from({ length: count }, (_, i) => `${prefix}${i}`)
+
+async function openTwoTabs(browser, others = []) {
   const first = await browser.open("/files")
   await first.startEmpty()
-  await first.chooseSheet("start.csv", ["K,Hill,1,1,A,1,Red,Body", "A,Hill,1,1,A,1,Red,Body"])
+  await first.chooseSheet("start.csv", bodies(["K", "A", ...others]))
   await first.hasAdded("start.csv")
   return [first, await browser.open("/fragments/1")]
 }
@@ -45,8 +48,42 @@ async function noteAndJoinAreKept(browser) {
   await second.shows(/Joined K and A/)
   await first.hasAdded("large.csv")
   assert.deepEqual(await saved(browser), { note: "Painted", joins: ["K and A"], fragments: "20,002" })
+  await browser.close()
+}
+
+// A note is saved `delay` ms after a sheet is chosen. Each of the two has to be kept, unless its
+// own tab says otherwise. Gives how long the sheet took.
+async function nothingIsLostSilently(browser, othersCount, delay) {
+  const [first, second] = await openTwoTabs(browser, numbered("F", othersCount))
+  await second.click("Edit")
+  await second.type("textarea", "Painted")
+
+  const start = Date.now()
+  await first.chooseSheet("large.csv", bodies(numbered("N", 8_000)))
+  const [took] = await Promise.all([
+    first.shows(/Added the fragments in large.csv|Nothing was added/).then(() => Date.now() - start),
+    sleep(delay).then(() => second.click("Save fragment")),
+  ])
+
+  const isWarned = async tab => /wasn't saved|Nothing was added/.test(await tab.texts("main"))
+  const found = await saved(browser), when = `among ${othersCount + 2} fragments, after ${delay} ms`
+  const hasSheet = found.fragments === (othersCount + 8_002).toLocaleString("en")
+  await sleep(300)  // Each tab has to hear what the other stored.
+  assert.equal(await isWarned(first), !hasSheet, `the sheet, ${when}`)
+  assert.equal(await isWarned(second), found.note !== "Painted", `the note, ${when}`)
+  console.log(`${when}: sheet ${hasSheet}, note ${found.note === "Painted"}, ${took} ms`)
+  await browser.close()
+  return took
 }
 
 await withChromium(async newBrowser => {
   await noteAndJoinAreKept(await newBrowser())
+
+  // In a large register the note is slow to save too, so the sheet can land in the middle of that.
+  for (const othersCount of [0, 8_000]) {
+    const took = await nothingIsLostSilently(await newBrowser(), othersCount, 0)
+    for (const part of [0.1, 0.2, 0.3, 0.45, 0.6]) {
+      await nothingIsLostSilently(await newBrowser(), othersCount, Math.round(took * part))
+    }
+  }
 })
