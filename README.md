@@ -20,6 +20,8 @@ It opens on a made-up storehouse. Try things there, and then choose **Start my o
 
 Undo takes back the last 50 changes, until the page is reloaded or another tab saves.
 
+**Adding a sheet keeps what another tab saves meanwhile,** however long the sheet takes. It starts again on the newer register. If that happens three times running, nothing is added, and the page says so.
+
 **A saved register that can't be read** is offered for download on every screen, exactly as it was saved, until you discard it and confirm that. If there are several, each is offered and discarded separately, and two that are the same text count as one. The warning calls the register the example only while it's the example, unchanged, and the warning isn't printed.
 
 **A tick belongs to the piece that was ticked.** It follows a corrected number, lasts through a reload, and isn't in a backup. A piece that's recorded or imported starts unticked, whatever its number. Starting an empty register, loading the example or opening a backup leaves no piece ticked, unless that changes nothing. Opening a backup of the example over the example does change something, since it becomes your own register. Undo and redo bring pieces back with their ticks.
@@ -125,7 +127,7 @@ It's also proved, in app.stet, that the function that discards an unreadable reg
 
 These feed the proved code or use its answers, and are only tested:
 
-- **Saving, and two tabs:** that a change reaches the browser's storage, and that one tab keeps another's changes. It doesn't always: adding a large sheet erases what another tab saves meanwhile (see REVIEWS.md).
+- **Saving, and two tabs:** that a change reaches the browser's storage, and that one tab keeps another's changes. That includes the warning when two saves collide. A script tries those in two real tabs.
 - **That a correction is refused if its record has changed or gone,** as it may in another tab. The claims alone would let it bring back a removed record.
 - **The screens:** that they show and draw what the rules give them, and that a control makes the change that it names and saves it, and that a form passes on the record that it opened with. That includes the wording of a conflict, of the working, and of what removing a join would do, and which working is shown when several give the same count.
 - **Which of two names comes first,** as with shelf 2 before shelf 10, or rack a before rack B, and which names count as the same. The claims leave both to Stet's libraries. That includes the order of the table's rows. The tests walk racks and shelves numbered 0 to 1099, and racks A to Z.
@@ -146,6 +148,7 @@ At run time, each change or file that could overfill a rim is checked, and refus
 - A dozen forms made little difference to those times, and a download of the counts took up to half a second. The count is slower where bands for all forms and for single forms stay level over many sizes. The slowest that we could make with rims of 8 to 50 cm had 5,000 large rims of one clay, measured to the millimeter, and took about a second.
 - Among 5,000 fragments, a merge took about a tenth of a second to save. Among 25,000, or for a duplicate with 300 joins, it took about two thirds of a second.
 - No two layers can have the same title, even if their digs differ.
+- A browser has no lock on its storage. So if two tabs save in the same instant, which is a few hundredths of a second among 20,000 fragments, one save replaces the other. The tab that lost its change then warns that it wasn't saved, unless it was closed or reloaded in that instant too.
 - If two tabs correct the same record, the later save is refused, and its form has to be opened again.
 - Only the rim shares in a drawing are to scale.
 - CSV leaves out the layers' descriptions, the clays' colors, and any layer, box, clay or form that has no fragment. A backup has the whole register.

@@ -38,17 +38,25 @@ async function noteAndJoinAreKept(browser) {
   const [first, second] = await openTwoTabs(browser)
 
   // This leaves the second tab time for both of its changes, however quick the page is.
-  await first.send("Emulation.setCPUThrottlingRate", { rate: 3 })
+  await first.send("Emulation.setCPUThrottlingRate", { rate: 20 })
   await first.chooseSheet("large.csv", rowsOf(20_000))
-  await sleep(200)
+  await sleep(500)
   await saveNote(second, "Painted")
   await second.click("Record a join")
   await second.type("[aria-label='Second fragment']", "A")
   await second.click("Save join")
   await second.shows(/Joined K and A/)
+  await first.send("Emulation.setCPUThrottlingRate", { rate: 1 })
   await first.hasAdded("large.csv")
   assert.deepEqual(await saved(browser), { note: "Painted", joins: ["K and A"], fragments: "20,002" })
   await browser.close()
+}
+
+// The tab may need a moment to hear what the other has stored.
+async function warnsJustIfLost(tab, isLost, what) {
+  const isWarned = async () => /wasn't saved|Nothing was added/.test(await tab.texts("main"))
+  for (let tries = 0; isLost && tries < 100 && !await isWarned(); tries++) await sleep(100)
+  assert.equal(await isWarned(), isLost, what)
 }
 
 // A note is saved `delay` ms after a sheet is chosen. Each of the two has to be kept, unless its
@@ -65,13 +73,10 @@ async function nothingIsLostSilently(browser, othersCount, delay) {
     sleep(delay).then(() => second.click("Save fragment")),
   ])
 
-  const isWarned = async tab => /wasn't saved|Nothing was added/.test(await tab.texts("main"))
   const found = await saved(browser), when = `among ${othersCount + 2} fragments, after ${delay} ms`
   const hasSheet = found.fragments === (othersCount + 8_002).toLocaleString("en")
-  await sleep(300)  // Each tab has to hear what the other stored.
-  assert.equal(await isWarned(first), !hasSheet, `the sheet, ${when}`)
-  assert.equal(await isWarned(second), found.note !== "Painted", `the note, ${when}`)
-  console.log(`${when}: sheet ${hasSheet}, note ${found.note === "Painted"}, ${took} ms`)
+  await warnsJustIfLost(first, !hasSheet, `the sheet, ${when}`)
+  await warnsJustIfLost(second, found.note !== "Painted", `the note, ${when}`)
   await browser.close()
   return took
 }

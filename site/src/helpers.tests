@@ -1,9 +1,9 @@
 // A storehouse for the page tests, which is small enough to work out by hand.
 import json
-import test_tabs { BrowserTab, css, open_tab, role }
+import test_tabs { BrowserTab, css, open_tab, role, wait }
 import ./rules/register { Register }
 import ./rules/spreadsheet
-import ./storehouse { Contents, storage_key }
+import ./storehouse { Contents, storage_key, time_to_hear }
 
 // A1, A2 and A3 join in a ring, and A4 probably goes with them. B1 and B2 are a second red pot.
 // C1 and C2 can't be one pot, as their diameters differ. L1 to L3 are loose.
@@ -51,8 +51,13 @@ pub fn open_red(rows: [Str], address: Str) -> BrowserTab {
   open_with(spreadsheet.with_rows_from(Register(), red_sheet(rows)), address)
 }
 
-// Opens a backup or adds a sheet, on the Files screen.
+// Opens a backup or adds a sheet, on the Files screen. A sheet is saved after a pause.
 pub fn choose(tab: BrowserTab, ending: Str, text: Str) {
+  begin_choosing(tab, ending, text)
+  wait(time_to_hear)
+}
+
+pub fn begin_choosing(tab: BrowserTab, ending: Str, text: Str) {
   tab.add_file("finds.{ending}", "text/plain", text.bytes)
   tab.type(css("input[accept^='.{ending}']"), "finds.{ending}")
 }

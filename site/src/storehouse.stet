@@ -7,6 +7,7 @@ import ./example { example_register }
 import ./rules/groups { groups_in }
 import ./rules/origins { Origins, Stamp }
 import ./rules/register { Register }
+import ./rules/saves { Saves }
 import ./unreadable
 
 pub const storage_key = "pottery-register"
@@ -15,6 +16,7 @@ pub data Contents is Json {
   register: Register,
   is_example: Bool = false,
   origins: Origins = Origins(),
+  saves: Saves = Saves(),
 }
 
 // If a register has been saved here, any ticks by number may be its own. So the example that stands
@@ -25,15 +27,29 @@ var example_origins = if Storage.keys(:unsent).any(key => key.starts_with(storag
   Origins()
 }
 
-// The area :unsent is the one that outlasts a crash of the browser. Once another tab has saved, an
-// undo here would erase its work, so the history is forgotten.
+// The area :unsent is the one that outlasts a crash of the browser.
 live saved = storage.slot(
   storage_key,
   Contents { register: example_register(), is_example: true, origins: @example_origins },
   area: :unsent,
   shows_notice: false,
-  on.outside_change: @history.clear(),
+  on.outside_change: hear_other_tab(),
 )
+
+// The saves up to this tab's latest.
+var own_saves = Saves()
+pub var is_overwritten = false
+
+// Once another tab has saved, an undo here would erase its work, so the history is forgotten.
+fn hear_other_tab() {
+  @history.clear()
+  if @saved.value.saves.leave_out(@own_saves) {
+    @is_overwritten = true
+    @own_saves = Saves()
+  }
+}
+
+pub fn dismiss_overwritten() { @is_overwritten = false }
 
 // The contents at one time, and the change that led to them.
 data Version { contents: Contents, summary: Text }
@@ -73,6 +89,29 @@ pub fn change<R: Owned, E>(summary: Str, make: pure fn(edit Register) -> R fails
   answer
 }
 
+const most_tries = 3
+pub const time_to_hear = 50ms
+
+// For a change that takes long to work out. A busy tab doesn't see what other tabs store, so this
+// pauses to hear from them before it saves, and starts again if the register has changed. Gives
+// false if it had changed every time.
+pub fn change_slowly<E>(summary: Str, make: pure fn(Register) -> Register fails E) -> Bool fails E {
+  for _ in 0..most_tries {
+    seen = copy @register
+    made = make(seen)
+    await sleep(time_to_hear)
+    is_saved = change(summary, it => {
+      if it != seen { return false }
+      it = made
+      true
+    })
+
+    if is_saved { return true }
+  }
+
+  false
+}
+
 // The pieces all count as new, unless this changes nothing.
 pub fn replace_all(register: Register, is_example: Bool, summary: Str) {
   stamp = new_stamp()
@@ -92,8 +131,19 @@ fn new_stamp() -> Stamp { Random.below(1_000_000_000_000) }
 // A tab whose save has failed doesn't hear of other tabs' saves. `set` would write over them, and
 // `change` won't.
 fn save<R: Owned, E>(make: pure fn(edit Contents) -> R fails E) -> R fails E {
-  answer = @saved.change(make)
+  stamp = new_stamp()
+  answer = @saved.change(contents => {
+    earlier = copy contents
+    made = make(edit contents)
+
+    // An undo brings back older contents, but is a new save.
+    contents.saves = earlier.saves
+    if contents != earlier { contents.saves.add(stamp) }
+    made
+  })
+
   shown = @saved.value
+  if shown.saves.latest() == stamp { @own_saves = shown.saves }
   if @saved.has_failed and unreadable.move_aside() { save_afresh(shown) }
   unreadable.look()
   answer

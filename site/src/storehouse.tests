@@ -1,6 +1,6 @@
 import json
-import test_tabs { BrowserTab, css, open_tab, role }
-import ./helpers { open_sample }
+import test_tabs { BrowserTab, css, open_tab, role, wait }
+import ./helpers { begin_choosing, open_sample, the_pair }
 import ./rules/fixtures { join }
 import ./rules/register { Saved }
 
@@ -133,6 +133,54 @@ test "undo in a tab that couldn't save doesn't erase what another tab has saved 
   move_box(second, "2", "Cellar")
   first.click("Undo")
   expect stored_register(second).boxes[2].rack == "Cellar"
+}
+
+test "a sheet starts again when another tab has saved, and says so if that keeps happening" {
+  set_time_limit(2m)
+  (first, second) = (open_sample("/files"), open_tab("/vessels/5?panel=joins"))
+  interruptions = each(1, 2, 3)
+  begin_choosing(first, "csv", the_pair)
+  for _ in 0..interruptions {
+    do_deed(second, :change)
+    wait(time_to_hear)
+  }
+
+  wait(1s)
+  expect stored_register(first).joins.has(join(5, 6, :probable)) == (interruptions != 2)
+  if interruptions == 3 {
+    expect stored_register(first).fragments.size == 11
+      and first.texts(role(:alert)) == [
+        "Nothing was added from finds.csv, since another tab kept saving meanwhile. Add it again.",
+      ]
+  } else {
+    expect stored_register(first).fragments.size == 13 and first.count(role(:alert)) == 0
+    first.click("Undo")
+    expect stored_register(first).fragments.size == 11
+    expect stored_register(first).joins.has(join(5, 6, :probable)) == (interruptions != 2)
+  }
+
+  expect second.count(role(:alert)) == 0
+}
+
+test "a tab says so if another saves over its change, its undo or its redo without seeing it" {
+  set_time_limit(2m)
+  (first, second) = (open_sample("/vessels/5?panel=joins"), open_tab("/boxes"))
+  deeds = [Deed.change, :undo, :redo][..each(1, 2, 3)].list()
+  var unseen: Text? = none
+  for deed in deeds {
+    unseen = first.stored(:unsent, storage_key)
+    do_deed(first, deed)
+  }
+
+  // This is what the second tab would go on from, if it hadn't yet heard the last of those.
+  first.store(:unsent, storage_key, unseen, is_heard: false)
+  move_box(second, "2", "Cellar")
+  expect first.has_text(role(:alert), "wasn't saved after all") and second.count(role(:alert)) == 0
+
+  do_deed(first, :change)
+  first.click("I've checked")
+  move_box(second, "2", "Attic")
+  expect first.count(role(:alert)) == 0
 }
 
 type Deed = change | undo | redo

@@ -61,11 +61,15 @@ pub fn add_spreadsheet(file: File) -> Text? {
   name = Files.name(file)
   sheet = await Files.read_text(file)
     else return "Nothing was added. Save {name} as “CSV UTF-8”, and try again."
-  storehouse.change(
+  is_added = await storehouse.change_slowly(
     "Added the fragments in {name}.",
-    it => it = spreadsheet.with_rows_from(it, sheet),
+    it => spreadsheet.with_rows_from(it, sheet),
   ) catch bad {
     return "Nothing was added from {name}. {bad.reason}"
+  }
+
+  if not is_added {
+    return "Nothing was added from {name}, since another tab kept saving meanwhile. Add it again."
   }
 
   unread = spreadsheet.unread_columns(sheet) catch _ { panic("the sheet has just been read") }
