@@ -1,5 +1,5 @@
 import test_tabs { BrowserTab, css, open_tab, role }
-import ../helpers { open_red, open_sample, open_with }
+import ../helpers { choose, open_red, open_sample, open_with, totals }
 import ../rules/register { Register }
 
 with test_tabs
@@ -134,4 +134,67 @@ test "a form needs a name of its own, and isn't saved over another tab's correct
 
   expect tabs[1].has_text(role(:alert), "changed in another tab")
   expect tabs[0].texts(css("td:nth-child(6)")) == ["Bowl", "Jug"]
+}
+
+const headings = "Number,Dig,Layer,Box,Rack,Shelf,Clay,Part,Form"
+
+fn record_of(tab: BrowserTab, id: Int) -> List<Text> {
+  tab.visit("/fragments/{id}")
+  tab.texts(css("h1, .record dd"))
+}
+
+test "choices aren't swapped for others when another tab adds a sheet again in another order" {
+  set_time_limit(2m)
+  rows = ["A,Hill,1,1,A,1,Red,Body,Bowl", "B,Ditch,4,2,B,3,Gray,Body,Jar"]
+  (first, second) = (open_with(Register(), "/files"), open_tab("/fragments"))
+  choose(first, "csv", "{headings}\n{rows[0]}\n{rows[1]}")
+  second.click("Add a fragment")
+  second.type("Fragment number", "N1")
+  second.click(role(:radio, "Body"))
+  choices = [
+    ("Clay type", "Red"), ("Pot form", "Bowl"), ("Find layer", "Hill, layer 1"),
+    ("Home box", "Box 1"),
+  ]
+  fill(second, choices)
+  first.click("Undo")
+  choose(first, "csv", "{headings}\n{rows[1]}\n{rows[0]}")
+
+  for (label, name) in choices {
+    second.click("Save fragment")
+    expect totals(first) == "2 2 0 0 2" and second.has_text(role(:alert), name)
+    expect second.value("Fragment number") == "N1" and second.is_checked(role(:radio, "Body"))
+    second.type(label, name)
+  }
+
+  second.click("Save fragment")
+  expect record_of(first, 3)
+    == ["Fragment N1", "Body", "Red", "Bowl", "Hill, layer 1", "Box 1 · Rack A, shelf 1"]
+}
+
+fn add_box(tab: BrowserTab, label: Str) {
+  tab.click("Add a box")
+  fill(tab, [("Box label", label), ("Rack", "A"), ("Shelf", "1")])
+  tab.click("Save box")
+}
+
+test "a correction doesn't go into a box that has taken the chosen one's place" {
+  set_time_limit(2m)
+  (first, second) = (open_red(["A,,Body,,,"], "/fragments/1"), open_tab("/boxes"))
+  add_box(second, "9")
+  first.click("Edit")
+  first.type("Home box", "Box 9")
+  is_removed = each(true, false)
+  if is_removed {
+    second.click("Edit box 9")
+    second.click("Remove")
+  }
+
+  add_box(second, "77")
+  first.click("Save fragment")
+  if is_removed {
+    expect first.texts(role(:alert))
+      == ["Box 9 has been changed or removed since it was chosen. Choose the box again."]
+  }
+
+  expect record_of(second, 1).last() == "Box {if is_removed { 1 } else { 9 }} · Rack A, shelf 1"
 }
