@@ -1,4 +1,6 @@
 // The changes that a person can make, each with the words that report it and its undoing.
+import unicode
+import ./rules/entry { Entry }
 import ./rules/finds { Clay, Form, Fragment, Id, Layer, StorageBox }
 import ./rules/joins { Certainty, Join, Pair }
 import ./rules/register { Merge, Seen }
@@ -42,8 +44,8 @@ pub fn save_form(known: Seen<Form>?, form: Form) -> Id {
 
 pub fn remove_form(seen: Seen<Form>) { change("Removed a form.", it => it.remove_form(seen)) }
 
-pub fn save_fragment(known: Seen<Fragment>?, fragment: Fragment) -> Id {
-  change("Saved fragment {fragment.number}.", it => it.save_fragment(known, fragment))
+pub fn save_fragment(known: Seen<Fragment>?, entry: Entry) -> Id {
+  change("Saved fragment {unicode.trim(entry.number)}.", it => entry.save(edit it, known))
 }
 
 pub fn remove_fragment(seen: Seen<Fragment>) {

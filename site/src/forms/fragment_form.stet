@@ -1,9 +1,9 @@
 import icons { Icon }
 import ../changes
-import ../rules/entry { Entry }
+import ../rules/entry { Choice, Entry, Unfinished }
 import ../rules/finds { Id }
 import ../rules/parts { PartKind, TypedPart }
-import ../rules/register { seen_in }
+import ../rules/register { Refusal, seen_in }
 import ../storehouse
 import ./box_form { BoxForm }
 import ./clay_form { ClayForm }
@@ -11,14 +11,12 @@ import ./form_dialog { FormDialog }
 import ./form_form { FormForm }
 import ./layer_form { LayerForm }
 
-type Extra = clay | form | layer | box
-
 // Corrects the fragment that has this id, or else adds one.
 pub view FragmentForm(id: Id? = none, on.close) {
   var opened = seen_in(storehouse.register.fragments, id)
-  var typed = @opened.map(it => Entry.of(it.record)) else Entry {}
+  var typed = @opened.map(it => Entry.of(it.record, storehouse.register)) else Entry {}
   var problem: Text? = none
-  var adding: Extra? = none
+  var adding: Choice? = none
   live clays = storehouse.clays.map(((clay, it)) => (clay, it.name))
   live forms = storehouse.forms.map(((form, it)) => (form, it.name))
   live layers = storehouse.layers.map(((layer, it)) => (layer, it.title()))
@@ -26,14 +24,17 @@ pub view FragmentForm(id: Id? = none, on.close) {
     .sorted_by(((_, it)) => it.order().2)
     .map(((box, it)) => (box, "Box {it.label}"))
 
+  fn choose(choice: Choice, chosen: Id?) { @typed.choose(choice, chosen, storehouse.register) }
+
   fn save() -> Bool {
-    fragment = @typed.read() catch unfinished {
-      @problem = unfinished.advice
-      return false
+    @problem = none
+    _ = changes.save_fragment(@opened, @typed) catch failure {
+      @problem = match failure {
+        Unfinished(unfinished) => unfinished.advice
+        Refusal(refusal) => refusal.explanation()
+      }
     }
 
-    @problem = none
-    _ = changes.save_fragment(@opened, fragment) catch refusal { @problem = refusal.explanation() }
     @problem is none
   }
 
@@ -54,33 +55,37 @@ pub view FragmentForm(id: Id? = none, on.close) {
     </label>
     <PartFields part={edit @typed.part}/>
     <div class="fields">
-      <Choice
+      <ChoiceField
         label="Clay type"
         options={@clays}
-        chosen={edit @typed.clay}
+        choice={:clay}
+        typed={edit @typed}
         on.add={@adding = :clay}
       />
-      <Choice
+      <ChoiceField
         label="Pot form"
         blank="None: can't tell"
         options={@forms}
-        chosen={edit @typed.form}
+        choice={:form}
+        typed={edit @typed}
         on.add={@adding = :form}
       />
     </div>
     <div class="fields">
-      <Choice
+      <ChoiceField
         label="Find layer"
         options={@layers}
-        chosen={edit @typed.layer}
+        choice={:layer}
+        typed={edit @typed}
         on.add={@adding = :layer}
       />
       <label>"Grid square (optional)" <input value={edit @typed.square}/></label>
     </div>
-    <Choice
+    <ChoiceField
       label="Home box"
       options={@boxes}
-      chosen={edit @typed.home_box}
+      choice={:box}
+      typed={edit @typed}
       on.add={@adding = :box}
     />
     <label>"Note (optional)" <textarea value={edit @typed.note}></textarea></label>
@@ -92,10 +97,10 @@ pub view FragmentForm(id: Id? = none, on.close) {
     }
   </FormDialog>
   match @adding {
-    some(:clay) => <ClayForm on.saved={@typed.clay = value} on.close={@adding = none}/>
-    some(:form) => <FormForm on.saved={@typed.form = value} on.close={@adding = none}/>
-    some(:layer) => <LayerForm on.saved={@typed.layer = value} on.close={@adding = none}/>
-    some(:box) => <BoxForm on.saved={@typed.home_box = value} on.close={@adding = none}/>
+    some(:clay) => <ClayForm on.saved={choose(:clay, value)} on.close={@adding = none}/>
+    some(:form) => <FormForm on.saved={choose(:form, value)} on.close={@adding = none}/>
+    some(:layer) => <LayerForm on.saved={choose(:layer, value)} on.close={@adding = none}/>
+    some(:box) => <BoxForm on.saved={choose(:box, value)} on.close={@adding = none}/>
     none => {}
   }
 }
@@ -129,11 +134,21 @@ view PartFields(edit part: TypedPart) {
 
 // A select with a button beside it, which adds an option without losing what's in the form. If
 // it may be left blank, `blank` says what that means.
-view Choice(label: Str, options: [(Id, Text)], edit chosen: Id?, blank: Str? = none, on.add) {
+view ChoiceField(
+  label: Str,
+  options: [(Id, Text)],
+  choice: Choice,
+  edit typed: Entry,
+  blank: Str? = none,
+  on.add,
+) {
   <div class="choice">
     <label>
       {label}
-      <select value={edit @chosen}>
+      <select
+        value={@typed.chosen(choice)}
+        on.change={@typed.choose(choice, value, storehouse.register)}
+      >
         <option value="">
           if blank is some(meaning) {
             {meaning}

@@ -1,47 +1,91 @@
 // A fragment as it stands in the form, where it may be half filled in.
 import unicode { trim }
-import ./finds { Findspot, Fragment, Id }
+import ./finds { Clay, Findspot, Form, Fragment, Id, Layer, StorageBox }
 import ./parts { TypedPart }
+import ./register { Register, Seen, seen_in }
 
+// Each choice is held as the person saw it, since another tab may give its id to another record.
 pub data Entry {
   number: Text = "",
-  layer: Id? = none,
+  layer: Seen<Layer>? = none,
   square: Text = "",
-  home_box: Id? = none,
-  clay: Id? = none,
-  form: Id? = none,
+  home_box: Seen<StorageBox>? = none,
+  clay: Seen<Clay>? = none,
+  form: Seen<Form>? = none,
   part: TypedPart = TypedPart { kind: :rim },
   note: Text = "",
 }
 
+// What's chosen from one of the register's lists.
+pub type Choice = clay | form | layer | box
+
 pub data Unfinished { advice: Text }
 
-pub fn Entry.of(fragment: Fragment) -> Entry {
+pub fn Entry.of(fragment: Fragment, register: Register) -> Entry {
   Entry {
     number: fragment.number,
-    layer: fragment.findspot.layer,
+    layer: seen_in(register.layers, fragment.findspot.layer),
     square: fragment.findspot.square,
-    home_box: fragment.home_box,
-    clay: fragment.clay,
-    form: fragment.form,
+    home_box: seen_in(register.boxes, fragment.home_box),
+    clay: seen_in(register.clays, fragment.clay),
+    form: seen_in(register.forms, fragment.form),
     part: TypedPart.of(fragment.part),
     note: fragment.note,
   }
 }
 
+pub fn Entry.choose(edit self, choice: Choice, id: Id?, register: Register) {
+  match choice {
+    :clay => @clay = seen_in(register.clays, id)
+    :form => @form = seen_in(register.forms, id)
+    :layer => @layer = seen_in(register.layers, id)
+    :box => @home_box = seen_in(register.boxes, id)
+  }
+}
+
+pub fn Entry.chosen(self, choice: Choice) -> Id? {
+  match choice {
+    :clay => @clay?.id
+    :form => @form?.id
+    :layer => @layer?.id
+    :box => @home_box?.id
+  }
+}
+
+// Adds the fragment, or corrects the one that's `known`.
+pub fn Entry.save(self, edit register: Register, known: Seen<Fragment>?) -> Id {
+  claim if fails { identical(register, old register) }
+
+  // Its findspot, box, clay and form are those that the person chose, by the names that they saw.
+  claim if succeeds {
+    register.fragments.get(result) is some(saved)
+      and register.layers.get(saved.findspot.layer)?.dig == @layer?.record.dig
+      and register.layers.get(saved.findspot.layer)?.name == @layer?.record.name
+      and register.boxes.get(saved.home_box)?.label == @home_box?.record.label
+      and register.clays.get(saved.clay)?.name == @clay?.record.name
+      and if saved.form is some(form) {
+        register.forms.get(form)?.name == @form?.record.name
+      } else {
+        @form is none
+      }
+  }
+
+  register.save_fragment(known, @read())
+}
+
 // The register gives the fragment its real id as it saves it.
-pub fn Entry.read(self) -> Fragment {
+fn Entry.read(self) -> Fragment {
   number = trim(@number)
   if number.is_empty() {
     fail Unfinished { advice: "Give the number that's marked on it." }
   }
 
   part = @part.read() catch bad { fail Unfinished { advice: bad.advice } }
-  clay = @clay else fail Unfinished { advice: "Choose its clay." }
-  layer = @layer else fail Unfinished { advice: "Choose the layer that it was found in." }
-  home_box = @home_box else fail Unfinished { advice: "Choose the box that it's kept in." }
+  clay = @clay?.id else fail Unfinished { advice: "Choose its clay." }
+  layer = @layer?.id else fail Unfinished { advice: "Choose the layer that it was found in." }
+  home_box = @home_box?.id else fail Unfinished { advice: "Choose the box that it's kept in." }
   findspot = Findspot { layer, square: trim(@square) }
-  Fragment { id: 1, number, findspot, home_box, clay, form: @form, part, note: trim(@note) }
+  Fragment { id: 1, number, findspot, home_box, clay, form: @form?.id, part, note: trim(@note) }
 }
 
 // The next fragment is usually from the same bag. Its part starts blank, so that a second press of
