@@ -22,6 +22,8 @@ Undo takes back the last 50 changes, until the page is reloaded or another tab s
 
 **Adding a sheet keeps what another tab saves meanwhile,** however long the sheet takes. It starts again on the newer register. If that happens three times running, nothing is added, and the page says so.
 
+**A fragment is saved only with the layer, box, clay and form that were chosen for it.** If one is removed or renamed while the fragment's form is open, nothing is saved until that choice is made again, and the rest of the form stays as it was typed. Moving a box, or changing a clay's color or a layer's description, doesn't affect a choice.
+
 **A saved register that can't be read** is offered for download on every screen, exactly as it was saved, until you discard it and confirm that. If there are several, each is offered and discarded separately, and two that are the same text count as one. The warning calls the register the example only while it's the example, unchanged, and the warning isn't printed.
 
 **A tick belongs to the piece that was ticked.** It follows a corrected number, lasts through a reload, and isn't in a backup. A piece that's recorded or imported starts unticked, whatever its number. Starting an empty register, loading the example or opening a backup leaves no piece ticked, unless that changes nothing. Opening a backup of the example over the example does change something, since it becomes your own register. Undo and redo bring pieces back with their ticks.
@@ -97,6 +99,7 @@ The rules are in site/src/rules. Those in the tables are proved for every input,
 | Once a sheet or a backup has been read, its fragments and joins all go in unchanged, or none do. They're refused at that step only if they would break one of the first two rules, or if two fragments have the same internal id. | saving |
 | Any register passes the checks that it meets when it's read from storage, and loses nothing in them. | saving |
 | The fragment that's read from a sheet's row has the dig and the layer that the row gives, a box on the rack and shelf that it gives, and the form that it names. It has no form only if the row names none. Reading a row changes no layer, box or form that was there. | spreadsheet |
+| A fragment that's saved from its form has the dig, layer, box, clay and form that were chosen there, by the names that they had then. It has no form only if none was chosen. | entry |
 | After "Save and add another", the next fragment starts with no form. | entry |
 | Each piece has a hidden label, for its tick. A piece that's added, or comes in with another register, gets its label from that change, whatever its number. Correcting a piece doesn't change its label. | origins |
 
@@ -129,7 +132,7 @@ These feed the proved code or use its answers, and are only tested:
 
 - **Saving, and two tabs:** that a change reaches the browser's storage, and that one tab keeps another's changes. That includes the warning when two saves collide. A script tries those in two real tabs.
 - **That a correction is refused if its record has changed or gone,** as it may in another tab. The claims alone would let it bring back a removed record.
-- **The screens:** that they show and draw what the rules give them, and that a control makes the change that it names and saves it, and that a form passes on the record that it opened with. That includes the wording of a conflict, of the working, and of what removing a join would do, and which working is shown when several give the same count.
+- **The screens:** that they show and draw what the rules give them, and that a control makes the change that it names and saves it, and that a form passes on the record that it opened with, and the choices that were made in it. So is that a choice which still stands is accepted. That includes the wording of a conflict, of the working, and of what removing a join would do, and which working is shown when several give the same count.
 - **Which of two names comes first,** as with shelf 2 before shelf 10, or rack a before rack B, and which names count as the same. The claims leave both to Stet's libraries. That includes the order of the table's rows. The tests walk racks and shelves numbered 0 to 1099, and racks A to Z.
 - **Text:** writing and reading JSON and CSV, and reading a form. The tests of CSV write every possible diameter and share, and read generated registers back. The download of the counts, and its order of layers, are only tested.
 - **The rest of a sheet:** that a row's number, box label, clay, part, rim measures, square, note and joins are read as written, that each row's fragment goes into the register, and that a good row is accepted.

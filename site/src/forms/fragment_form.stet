@@ -132,6 +132,9 @@ view PartFields(edit part: TypedPart) {
   }
 }
 
+// The option for a choice that has lapsed. The blank one won't do, since no form is a choice too.
+const no_id = 0
+
 // A select with a button beside it, which adds an option without losing what's in the form. If
 // it may be left blank, `blank` says what that means.
 view ChoiceField(
@@ -142,13 +145,17 @@ view ChoiceField(
   blank: Str? = none,
   on.add,
 ) {
+  live has_lapsed = @typed.lapsed(choice, storehouse.register) is not none
+  live shown: Int? = if @has_lapsed { no_id } else { @typed.chosen(choice) }
+
   <div class="choice">
     <label>
       {label}
       <select
-        value={@typed.chosen(choice)}
-        on.change={@typed.choose(choice, value, storehouse.register)}
+        value={@shown}
+        on.change={@typed.choose(choice, Id.of(value else no_id), storehouse.register)}
       >
+        if @has_lapsed { <option value="{no_id}" disabled>"Choose again…"</option> }
         <option value="">
           if blank is some(meaning) {
             {meaning}

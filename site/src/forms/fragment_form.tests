@@ -198,3 +198,26 @@ test "a correction doesn't go into a box that has taken the chosen one's place" 
 
   expect record_of(second, 1).last() == "Box {if is_removed { 1 } else { 9 }} · Rack A, shelf 1"
 }
+
+test "a form that has gone shows as one to choose again, and isn't taken for no form" {
+  set_time_limit(2m)
+  (first, second) = (open_red(["A,,Body,,,"], "/fragments/1"), open_tab("/fragments"))
+  first.click("Edit")
+  first.click("New pot form")
+  first.type("Name", "Bowl")
+  first.click("Save form")
+  second.click("Forms")
+  second.click(role(:menuitem, "Bowl"))
+  second.click("Remove")
+  expect first.texts(css("option:checked")) == ["Red", "Choose again…", "Hill, layer 1", "Box 1"]
+  first.type("Note (optional)", "Burnt")
+  for _ in 0..2 {
+    first.click("Save fragment")
+    expect first.has_text(role(:alert), "Choose the form again.")
+  }
+
+  first.type("Pot form", "None: can't tell")
+  first.click("Save fragment")
+  expect first.texts(css(".record dd"))
+    == ["Body", "Red", "Hill, layer 1", "Box 1 · Rack A, shelf 1", "Burnt"]
+}

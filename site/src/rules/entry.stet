@@ -52,6 +52,29 @@ pub fn Entry.chosen(self, choice: Choice) -> Id? {
   }
 }
 
+// The name that was chosen, if its id no longer stands for that name. A box that has only moved is
+// still the box that was chosen, and so is a clay with a new color or a layer with a new
+// description.
+pub fn Entry.lapsed(self, choice: Choice, register: Register) -> Text? {
+  match choice {
+    :clay => if @clay is some(it) and register.clays.get(it.id)?.name != it.record.name {
+      return it.record.name
+    }
+    :form => if @form is some(it) and register.forms.get(it.id)?.name != it.record.name {
+      return it.record.name
+    }
+    :layer => if @layer is some(it) {
+      now = register.layers.get(it.id)
+      if now?.dig != it.record.dig or now?.name != it.record.name { return it.record.title() }
+    }
+    :box => if @home_box is some(it) and register.boxes.get(it.id)?.label != it.record.label {
+      return "Box {it.record.label}"
+    }
+  }
+
+  none
+}
+
 // Adds the fragment, or corrects the one that's `known`.
 pub fn Entry.save(self, edit register: Register, known: Seen<Fragment>?) -> Id {
   claim if fails { identical(register, old register) }
@@ -70,7 +93,17 @@ pub fn Entry.save(self, edit register: Register, known: Seen<Fragment>?) -> Id {
       }
   }
 
-  register.save_fragment(known, @read())
+  fragment = @read()
+  var advice = List<Text>()
+  for choice in Choice.all {
+    name = @lapsed(choice, register) else continue
+    advice.push(
+      "{name} has been changed or removed since it was chosen. Choose the {choice.name} again."
+    )
+  }
+
+  if not advice.is_empty() { fail Unfinished { advice: advice.join(" ") } }
+  register.save_fragment(known, fragment)
 }
 
 // The register gives the fragment its real id as it saves it.
