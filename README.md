@@ -28,7 +28,13 @@ Undo takes back the last 50 changes, until the page is reloaded or another tab s
 
 **A tick belongs to the piece that was ticked.** It follows a corrected number, lasts through a reload, and isn't in a backup. A piece that's recorded or imported starts unticked, whatever its number. Starting an empty register, loading the example or opening a backup leaves no piece ticked, unless that changes nothing. Opening a backup of the example over the example does change something, since it becomes your own register. Undo and redo bring pieces back with their ticks.
 
-**A sheet's row goes into an existing layer** only if its dig and its layer name both match, whatever their capitals and surrounding spaces. If only the whole titles match, as with layer "2" of "Hill, layer 1" and layer "1, layer 2" of "Hill", the sheet is refused at that line. A box's rack and shelf each have to match too.
+**A sheet's row goes into an existing layer** only if its dig and its layer name both match, whatever their capitals and spaces. If only the whole titles match, as with layer "2" of "Hill, layer 1" and layer "1, layer 2" of "Hill", the sheet is refused at that line. A box's rack and shelf each have to match too.
+
+## Spaces in names
+
+- **Inside a name, any run of spaces, no-break spaces, tabs or line breaks counts as one space.** That goes for fragment numbers, digs, layers, boxes, racks, shelves, clays and forms, whether typed or in a sheet. A name is still saved as it was first written, and so is a note.
+- **Twins from before that rule stay as two records.** Twins are names that differ only in such spaces. A register or a backup that has them opens whole. Each twin can be corrected under the name that it has, but no new ones can be made. Racks, shelves and digs aren't records, so their twins are now one.
+- **A name that's typed or in a sheet means the twin that's spaced just as it is,** or else the older one. So one twin fragment can be merged into the other.
 
 ## Forms
 
@@ -83,14 +89,14 @@ The rules are in site/src/rules. Those in the tables are proved for every input,
 | The register | Where |
 |-|-|
 | A vessel's rim pieces never total more than a full circle, after any change, or in anything that's read from storage or a file. | register, saving, rims, groups |
-| No fragment or join names something that isn't in the register. No two fragments share a number, and no two are joined twice. | register |
+| No fragment or join names something that isn't in the register. No two fragments share a number, apart from twins, and no two are joined twice. | register |
 | A join is refused only if a fragment is missing, the two are already joined, or it would overfill a rim. | register |
 | Removing a join removes no other, and splits nothing if other joins still connect its two fragments. | register, joins |
 | Marking a join as physical or probable marks that join so, and no other. | register |
 | Adding, removing or confirming a join changes no fragment, layer, box, clay or form, and so no findspot, home box or recorded form. | register |
 | Saving or removing a fragment, layer, box, clay or form changes that record alone, except that a fragment's joins go with it. If it's refused, nothing changes. | register |
-| A fragment, layer, box, clay or form is accepted if its name is free and all that it names is there, unless the register is full. A correction also needs the record to be as the person saw it, and mustn't overfill a rim. | register |
-| If no two layers, boxes, clays or forms share a name, saving one keeps it so. | register |
+| A fragment, layer, box, clay or form is accepted if its name is free or already its own, and all that it names is there, unless the register is full. A correction also needs the record to be as the person saw it, and mustn't overfill a rim. | register |
+| Saving a fragment, layer, box, clay or form never gives it another's name, or makes it a twin. | register |
 | A correction or a removal never overwrites or removes a record that has changed since the person saw it. A removal is refused just if the record has changed or gone. | register |
 | A merge removes the duplicate, and changes no other fragment, the one that stays included, and no layer, box, clay or form. If it's refused, nothing changes. | register |
 | After a merge, the record that stays is joined to just the pieces that either record was joined to. Each of those joins is physical if either record's was, and otherwise probable. No join between two other pieces comes, goes or changes. | register, merging |
@@ -133,7 +139,7 @@ These feed the proved code or use its answers, and are only tested:
 - **Saving, and two tabs:** that a change reaches the browser's storage, and that one tab keeps another's changes. That includes the warning when two saves collide. A script tries those in two real tabs.
 - **That a correction is refused if its record has changed or gone,** as it may in another tab. The claims alone would let it bring back a removed record.
 - **The screens:** that they show and draw what the rules give them, and that a control makes the change that it names and saves it, and that a form passes on the record that it opened with, and the choices that were made in it. So is that a choice which still stands is accepted. That includes the wording of a conflict, of the working, and of what removing a join would do, and which working is shown when several give the same count.
-- **Which of two names comes first,** as with shelf 2 before shelf 10, or rack a before rack B, and which names count as the same. The claims leave both to Stet's libraries. That includes the order of the table's rows. The tests walk racks and shelves numbered 0 to 1099, and racks A to Z.
+- **Which of two names comes first,** as with shelf 2 before shelf 10, or rack a before rack B, and which names count as the same. The claims share those two functions with the code. That includes the order of the table's rows. The tests walk racks and shelves numbered 0 to 1099, and racks A to Z.
 - **Text:** writing and reading JSON and CSV, and reading a form. The tests of CSV write every possible diameter and share, and read generated registers back. The download of the counts, and its order of layers, are only tested.
 - **The rest of a sheet:** that a row's number, box label, clay, part, rim measures, square, note and joins are read as written, that each row's fragment goes into the register, and that a good row is accepted.
 - **That nothing has changed for older data:** that what was saved before there were forms opens whole, and that a form's count is what the same pieces would count with no form.
@@ -154,6 +160,8 @@ At run time, each change or file that could overfill a rim is checked, and refus
 - A browser has no lock on its storage. So if two tabs save in the same instant, which is a few hundredths of a second among 20,000 fragments, one save replaces the other. The tab that lost its change then warns that it wasn't saved, unless it was closed or reloaded in that instant too.
 - If two tabs correct the same record, the later save is refused, and its form has to be opened again.
 - Only the rim shares in a drawing are to scale.
+- A CSV of a register that has twins can't bring them back as two. Twin numbers, or twin boxes in two places, are refused at their line, and other twins become one. A backup keeps them.
+- In a sheet's Joins and “Probably with”, a line break still separates two numbers, as a semicolon does.
 - CSV leaves out the layers' descriptions, the clays' colors, and any layer, box, clay or form that has no fragment. A backup has the whole register.
 - When a CSV is added, a column that the page doesn't know is left out, and the page names it.
 - In a downloaded CSV, an apostrophe guards a name that a spreadsheet would change, such as `007` or `3.10`, and text that it would run as a formula, such as `=1+1`. Other programs may show it, and the page takes it off when the file is added.

@@ -4,6 +4,7 @@ import widgets/combobox { Combobox }
 import ../changes
 import ../rules/finds { Fragment }
 import ../rules/joins { Certainty, Join, Pair }
+import ../rules/naming { single_spaced }
 import ../rules/parts { describe }
 import ../rules/register { Register }
 import ../storehouse
@@ -110,8 +111,9 @@ pub view FragmentField(label: Str, edit number: Text, has_focus: Bool, on.entere
 // Enter picks the first. So that's the fragment with just this number, and then the shortest.
 fn suggest(among: Register, typed: Str) -> List<Fragment> {
   named = among.find_fragment(typed)
+  wanted = single_spaced(typed)
   var found = among.fragments.values()
-    .filter(it => it.id == named or text_search.contains(it.number, typed.trim()))
+    .filter(it => it.id == named or text_search.contains(single_spaced(it.number), wanted))
   found.sort_by(it => (it.id != named, it.number.size))
   found.truncate(most_suggestions)
   found

@@ -3,6 +3,7 @@ import unicode { trim }
 import widgets/combobox { Combobox }
 import ../changes
 import ../rules/finds { Id, Layer }
+import ../rules/naming { single_spaced }
 import ../rules/register { Seen, seen_in }
 import ../storehouse
 import ./form_dialog { FormDialog, RemoveButton }
@@ -12,8 +13,8 @@ pub view LayerForm(id: Id? = none, on.saved: Id, on.close) {
   var opened = seen_in(storehouse.register.layers, id)
   var typed = @opened?.record else Layer { dig: "", name: "" }
   var problem: Text? = none
-  live digs = Set.of(storehouse.layers.map(((_, it)) => it.dig))
-    .filter(dig => text_search.contains(dig, @typed.dig))
+  live digs = Set.of(storehouse.layers.map(((_, it)) => single_spaced(it.dig)))
+    .filter(dig => text_search.contains(dig, single_spaced(@typed.dig)))
     .keys()
 
   fn save() {

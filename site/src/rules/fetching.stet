@@ -1,13 +1,13 @@
 // The list for fetching a vessel's pieces, in the order of the shelves.
-import unicode { name_key }
 import extra/text_order { sort_key }
 import ./finds { Fragment, Id, StorageBox }
+import ./naming { known_as, name_order }
 
 pub data Pick { box: StorageBox, piece: Fragment }
 
 // The box's id keeps its pieces together, even beside a box whose label sorts the same.
 pub fn Pick.order(self) -> (((Text, Text), (Text, Text), Text), Id, Text) {
-  (@box.order(), @piece.home_box, sort_key(@piece.number))
+  (@box.order(), @piece.home_box, name_order(@piece.number))
 }
 
 pub fn fetch_list(pieces: [Fragment], boxes: Map<Id, StorageBox>) -> List<Pick> {
@@ -70,11 +70,11 @@ proof fn order_makes_no_detour(first: Pick, middle: Pick, last: Pick) {
 }
 
 pub spec fn Pick.shares_rack(self, other: Pick) -> Bool {
-  name_key(@box.rack) == name_key(other.box.rack)
+  known_as(@box.rack) == known_as(other.box.rack)
 }
 
 pub spec fn Pick.shares_shelf(self, other: Pick) -> Bool {
-  @shares_rack(other) and name_key(@box.shelf) == name_key(other.box.shelf)
+  @shares_rack(other) and known_as(@box.shelf) == known_as(other.box.shelf)
 }
 
 pub spec fn Pick.shares_box(self, other: Pick) -> Bool { @piece.home_box == other.piece.home_box }
@@ -82,15 +82,15 @@ pub spec fn Pick.shares_box(self, other: Pick) -> Bool { @piece.home_box == othe
 // Which of two names comes first is left to sort_key, and is only tested.
 pub spec fn Pick.may_precede(self, next: Pick) -> Bool {
   if not @shares_rack(next) {
-    return sort_key(name_key(@box.rack)) <= sort_key(name_key(next.box.rack))
+    return sort_key(known_as(@box.rack)) <= sort_key(known_as(next.box.rack))
   }
 
   if not @shares_shelf(next) {
-    return sort_key(name_key(@box.shelf)) <= sort_key(name_key(next.box.shelf))
+    return sort_key(known_as(@box.shelf)) <= sort_key(known_as(next.box.shelf))
   }
 
-  if not @shares_box(next) { return sort_key(@box.label) <= sort_key(next.box.label) }
-  sort_key(@piece.number) <= sort_key(next.piece.number)
+  if not @shares_box(next) { return name_order(@box.label) <= name_order(next.box.label) }
+  name_order(@piece.number) <= name_order(next.piece.number)
 }
 
 pub spec fn is_no_detour(first: Pick, middle: Pick, last: Pick) -> Bool {

@@ -1,9 +1,9 @@
 // The things that a specialist records: fragments, and the layers, boxes, clays and forms that they
 // name.
 import json { Json }
-import unicode { name_key }
 import extra/text_order { sort_key }
 import ./measures { Diameter, Share }
+import ./naming { known_as, name_order }
 
 // Grouping takes memory in proportion to the largest id, so a file can't name just any number. A
 // browser's storage fills up long before the ids run out.
@@ -15,10 +15,10 @@ pub data Layer is Json { dig: Text, name: Text, description: Text = "" }
 
 pub fn Layer.title(self) -> Text { "{@dig}, layer {@name}" }
 
-// Like any name here, a dig's may be written in any case.
-pub fn Layer.dig_key(self) -> Text { name_key(@dig) }
+// Like any name here, a dig's may be written in any case, and with any spaces.
+pub fn Layer.dig_key(self) -> Text { known_as(@dig) }
 
-pub fn Layer.order(self) -> (Text, Text) { (sort_key(@dig), sort_key(@name)) }
+pub fn Layer.order(self) -> (Text, Text) { (name_order(@dig), name_order(@name)) }
 
 pub data StorageBox is Json { label: Text, rack: Text, shelf: Text }
 
@@ -26,13 +26,13 @@ pub fn StorageBox.place(self) -> Text { "Rack {@rack}, shelf {@shelf}" }
 
 // The order in which someone walks past the boxes, where shelf 2 comes before shelf 10.
 pub fn StorageBox.order(self) -> ((Text, Text), (Text, Text), Text) {
-  (place_order(@rack), place_order(@shelf), sort_key(@label))
+  (place_order(@rack), place_order(@shelf), name_order(@label))
 }
 
 // Racks A and Å sort the same, but are two racks, so their names break the tie.
 fn place_order(name: Str) -> (Text, Text) {
-  known_as = name_key(name)
-  (sort_key(known_as), known_as)
+  place = known_as(name)
+  (sort_key(place), place)
 }
 
 pub table Tint | label: Str | color: Literal {
@@ -54,7 +54,7 @@ pub data Clay is Json { name: Text, tint: Tint }
 // A kind of pot, such as a bowl or a jar.
 pub data Form is Json { name: Text }
 
-pub fn Form.order(self) -> Text { sort_key(@name) }
+pub fn Form.order(self) -> Text { name_order(@name) }
 
 pub data Rim is Json { diameter: Diameter, share: Share }
 

@@ -1,6 +1,7 @@
 part of register
 
-// Finds a fragment by the number that's written on it. Like every name here, it may be in any case.
+// Finds a fragment by the number that's written on it. Like every name here, it may be in any case,
+// and have any spaces between its words.
 pub fn Register.find_fragment(self, number: Str) -> Id? {
   find_named(@fragments, number, it => it.number)
 }
@@ -22,16 +23,29 @@ pub fn Register.form_name(self, form: Id?) -> Text {
   if form is some(id) { @forms[id].name } else { "" }
 }
 
+// Of twins, this gives the one that's spaced as `name` is, or else the first.
 fn find_named<T>(records: Map<Id, T>, name: Str, name_of: fn(T) -> Text) -> Id? {
-  wanted = name_key(name)
+  (spelling, wanted) = (name_key(name), known_as(name))
+  var first: Id? = none
   for id, record in records {
-    if name_key(name_of(record)) == wanted { return id }
+    key = name_key(name_of(record))
+    if key == spelling { return id }
+    if first is none and single_spaced(key) == wanted { first = id }
   }
 
-  none
+  first
+}
+
+// A record may always keep the name that it has, so that twins can still be corrected.
+fn is_name_taken<T>(records: Map<Id, T>, id: Id, record: T, name_of: fn(T) -> Text) -> Bool {
+  name = name_of(record)
+  if records.get(id) is some(was) and name_key(name_of(was)) == name_key(name) { return false }
+  wanted = known_as(name)
+  records.any((other, it) => other != id and known_as(name_of(it)) == wanted)
 }
 
 // A name that two layers, boxes, clays or forms share, as they may in a file that's been edited.
+// Twins don't count, since the page used to make those.
 pub fn Register.repeated_name(self) -> Text? {
   kinds = [
     @layers.map((_, it) => it.title()),

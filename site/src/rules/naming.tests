@@ -1,6 +1,7 @@
+import json
 import ./fetching { fetch_list }
 import ./finds { Clay, Form, Fragment, Id, Layer, StorageBox }
-import ./fixtures { piece, register_of }
+import ./fixtures { join, piece, register_of, seen }
 import ./register { Refusal, Register }
 import ./spreadsheet { with_rows_from }
 
@@ -86,4 +87,46 @@ test "a rack, a shelf, a box or a number sorts as if each of its gaps were one s
   }
 
   expect fetch_list(pieces.reversed(), boxes).map(it => it.piece) == pieces
+}
+
+// Two of everything, as the page saved them when the spaces inside a name made a difference.
+fn register_of_twins() -> Register {
+  sheet = """
+    Number,Dig,Layer,Box,Rack,Shelf,Clay,Form,Part
+    K 1,Old hill,1,B 1,A,1,Red slip,Deep bowl,Body
+    K~1,Old~hill,1,B~1,Z,9,Red~slip,Deep~bowl,Body
+    """
+  saved = json.encode(with_rows_from(Register(), sheet))
+  json.decode<Register>(saved.replace("~", "  "))
+}
+
+test "twins of every kind open, and each can be corrected, but no more can be made" {
+  var register = register_of_twins()
+  expect register.repeated_name() is none
+  id: Id = each(1, 2)
+  (layer, box) = (seen(register.layers, id), seen(register.boxes, id))
+  (clay, form) = (seen(register.clays, id), seen(register.forms, id))
+  fragment = seen(register.fragments, id)
+  expect register.save_layer(layer, Layer { ..layer.record, description: "Ash" }) == id
+  expect register.save_box(box, StorageBox { ..box.record, shelf: "5" }) == id
+  expect register.save_clay(clay, Clay { ..clay.record, tint: :pink }) == id
+  expect register.save_form(form, Form { name: form.record.name.upper_ascii() }) == id
+  expect register.save_fragment(fragment, Fragment { ..fragment.record, note: "Burnt" }) == id
+  expect register.find_fragment(fragment.record.number) == id
+  expect register.find_fragment("K\t1") == 1
+
+  renamed = Form { name: "Jar" }
+  expect register.save_form(seen(register.forms, id), renamed) == id
+  expect register.save_form(seen(register.forms, id), form.record) fails Refusal.name_taken(_)
+}
+
+test "a row goes to the twin that's spaced as it is, or else to the first" {
+  sheet = """
+    Number,Dig,Layer,Box,Rack,Shelf,Clay,Form,Part,Joins
+    N1,Old  hill,1,B  1,Z,9,Red  slip,Deep  bowl,Body,K  1
+    N2,Old   hill,1,B   1,A,1,Red   slip,Deep   bowl,Body,K   1
+    """
+  register = with_rows_from(register_of_twins(), sheet)
+  expect outline(register).0[2..] == [(2, 2, 2, 2), (1, 1, 1, 1)]
+  expect register.joins == [join(2, 3), join(1, 4)]
 }

@@ -9,6 +9,7 @@ import ./merging {
   are_merged, is_with_either, merge_unites_two_groups, merged_joins, merged_rim, one_rim_decides,
   unite_two_groups,
 }
+import ./naming { known_as, single_spaced }
 import ./rims { loose_piece_fits, overfull_rim, rims_fit, rims_fit_fewer_joins }
 
 part names
@@ -37,7 +38,7 @@ pub type Register {
   }
   // Two fragments are joined once at most, so a pair has just one certainty.
   claim @joins.all_distinct(it => it.pair)
-  // No two fragments have the same number, in any case.
+  // No two fragments have the same number, in any case, though older ones may be twins.
   claim every id, it in @fragments {
     every other_id, other in @fragments {
       id == other_id or name_key(it.number) != name_key(other.number)
@@ -134,21 +135,26 @@ spec fn has_place<T: Equal + Copy>(known: Seen<T>?, records: Map<Id, T>) -> Bool
   if known is some(seen) { is_current(seen, records) } else { not records.has(max_id) }
 }
 
+// The name is the record's own already, or else no other has it.
 spec fn is_name_free<T>(
   records: Map<Id, T>,
   known: Seen<T>?,
   record: T,
   name_of: fn(T) -> Text,
 ) -> Bool {
-  every id, it in records {
-    known?.id == id or name_key(name_of(it)) != name_key(name_of(record))
-  }
+  (known is some(seen) and name_key(name_of(seen.record)) == name_key(name_of(record)))
+    or every id, it in records {
+      known?.id == id or known_as(name_of(it)) != known_as(name_of(record))
+    }
 }
 
-spec fn have_own_names<T>(records: Map<Id, T>, name_of: fn(T) -> Text) -> Bool {
-  every id, it in records {
-    every other_id, other in records {
-      id == other_id or name_key(name_of(it)) != name_key(name_of(other))
+// If two records share a name, then each already had the very name that it has.
+spec fn makes_no_twins<T>(now: Map<Id, T>, was: Map<Id, T>, name_of: fn(T) -> Text) -> Bool {
+  every id, it in now {
+    every other_id, other in now {
+      id == other_id
+        or known_as(name_of(it)) != known_as(name_of(other))
+        or (was.get(id) is some(earlier) and name_key(name_of(earlier)) == name_key(name_of(it)))
     }
   }
 }
@@ -163,10 +169,7 @@ pub fn Register.save_layer(edit self, known: Seen<Layer>?, layer: Layer) -> Id {
     succeeds
   }
 
-  claim if have_own_names(old @layers, it => it.title()) {
-    have_own_names(@layers, it => it.title())
-  }
-
+  claim makes_no_twins(@layers, old @layers, it => it.title())
   claim spares_unseen(@layers, old @layers, known)
   claim if fails { identical(self, old self) }
   claim if succeeds { is_saved_in(@layers, old @layers, known, result, layer) }
@@ -176,7 +179,7 @@ pub fn Register.save_layer(edit self, known: Seen<Layer>?, layer: Layer) -> Id {
   )
 
   id = id_for(known, @layers)
-  if @find_layer(layer) is some(other) and other != id { fail Refusal.name_taken(layer.title()) }
+  if is_name_taken(@layers, id, layer, it => it.title()) { fail Refusal.name_taken(layer.title()) }
 
   @layers[id] = layer
   id
@@ -187,7 +190,7 @@ pub fn Register.save_box(edit self, known: Seen<StorageBox>?, box: StorageBox) -
     succeeds
   }
 
-  claim if have_own_names(old @boxes, it => it.label) { have_own_names(@boxes, it => it.label) }
+  claim makes_no_twins(@boxes, old @boxes, it => it.label)
   claim spares_unseen(@boxes, old @boxes, known)
   claim if fails { identical(self, old self) }
   claim if succeeds { is_saved_in(@boxes, old @boxes, known, result, box) }
@@ -197,9 +200,7 @@ pub fn Register.save_box(edit self, known: Seen<StorageBox>?, box: StorageBox) -
   )
 
   id = id_for(known, @boxes)
-  if @find_box(box.label) is some(other) and other != id {
-    fail Refusal.name_taken("Box {box.label}")
-  }
+  if is_name_taken(@boxes, id, box, it => it.label) { fail Refusal.name_taken("Box {box.label}") }
 
   @boxes[id] = box
   id
@@ -210,7 +211,7 @@ pub fn Register.save_clay(edit self, known: Seen<Clay>?, clay: Clay) -> Id {
     succeeds
   }
 
-  claim if have_own_names(old @clays, it => it.name) { have_own_names(@clays, it => it.name) }
+  claim makes_no_twins(@clays, old @clays, it => it.name)
   claim spares_unseen(@clays, old @clays, known)
   claim if fails { identical(self, old self) }
   claim if succeeds { is_saved_in(@clays, old @clays, known, result, clay) }
@@ -220,7 +221,7 @@ pub fn Register.save_clay(edit self, known: Seen<Clay>?, clay: Clay) -> Id {
   )
 
   id = id_for(known, @clays)
-  if @find_clay(clay.name) is some(other) and other != id { fail Refusal.name_taken(clay.name) }
+  if is_name_taken(@clays, id, clay, it => it.name) { fail Refusal.name_taken(clay.name) }
 
   @clays[id] = clay
   id
@@ -231,7 +232,7 @@ pub fn Register.save_form(edit self, known: Seen<Form>?, form: Form) -> Id {
     succeeds
   }
 
-  claim if have_own_names(old @forms, it => it.name) { have_own_names(@forms, it => it.name) }
+  claim makes_no_twins(@forms, old @forms, it => it.name)
   claim spares_unseen(@forms, old @forms, known)
   claim if fails { identical(self, old self) }
   claim if succeeds { is_saved_in(@forms, old @forms, known, result, form) }
@@ -241,7 +242,7 @@ pub fn Register.save_form(edit self, known: Seen<Form>?, form: Form) -> Id {
   )
 
   id = id_for(known, @forms)
-  if @find_form(form.name) is some(other) and other != id { fail Refusal.name_taken(form.name) }
+  if is_name_taken(@forms, id, form, it => it.name) { fail Refusal.name_taken(form.name) }
 
   @forms[id] = form
   id
@@ -310,6 +311,7 @@ pub fn Register.remove_form(edit self, seen: Seen<Form>) {
 
 // Adds a fragment, or corrects the one that's `known`. The id in `entered` is ignored.
 pub fn Register.save_fragment(edit self, known: Seen<Fragment>?, entered: Fragment) -> Id {
+  claim makes_no_twins(@fragments, old @fragments, it => it.number)
   claim spares_unseen(@fragments, old @fragments, known)
   claim if fails { identical(self, old self) }
   claim if succeeds { @fragments.get(result) == Fragment { ..entered, id: result } }
@@ -337,7 +339,7 @@ pub fn Register.save_fragment(edit self, known: Seen<Fragment>?, entered: Fragme
 
   id = id_for(known, @fragments)
   if not @has_all_named_by(entered) { fail Refusal.missing }
-  if @find_fragment(entered.number) is some(other) and other != id {
+  if is_name_taken(@fragments, id, entered, it => it.number) {
     fail Refusal.name_taken(entered.number)
   }
 

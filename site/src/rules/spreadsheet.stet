@@ -3,6 +3,7 @@ import csv
 import unicode { name_key }
 import ./finds { Clay, Findspot, Form, Fragment, Id, Layer, StorageBox, Tint }
 import ./joins { Certainty, Join, Pair }
+import ./naming { NameIndex, known_as }
 import ./parts { BadMeasure, PartKind, TypedPart }
 import ./register { Refusal, Register, next_id }
 
@@ -95,17 +96,18 @@ fn add_rows(edit register: Register, sheet: Str) {
   var rows = csv.named_reader(repaired, separator)
   rows.rename_columns(it => column_name(it))
 
-  var ids = Map.of(register.fragments.values(), it => (name_key(it.number), it.id))
+  var ids = NameIndex.of(register.fragments, it => it.number)
   var fragments = List<Fragment>(), mentions = List<Mention>()
   first_id = next_id(register.fragments)
   while rows.next() {
     if rows.row.all(text => text.is_blank()) { continue }
     id = Id.of(first_id + fragments.size) else fail Refusal.full
     fragment = read_fragment(edit register, rows, id)
-    if ids.put(name_key(fragment.number), id) is not none {
+    if ids.find(fragment.number) is not none {
       fail at_line(rows.line, Refusal.name_taken(fragment.number).explanation())
     }
 
+    ids.add(fragment.number, id)
     fragments.push(fragment)
     mentions.append(read_mentions(rows, id, "joins", :physical))
     mentions.append(read_mentions(rows, id, "probably with", :probable))
@@ -163,7 +165,7 @@ fn required(row: csv.Reader, column: Str) -> Text {
 }
 
 spec fn says(row: csv.Reader, column: Str, name: Str) -> Bool {
-  name_key(optional(row, column)) == name_key(name)
+  known_as(optional(row, column)) == known_as(name)
 }
 
 fn read_fragment(edit register: Register, row: csv.Reader, id: Id) -> Fragment {
@@ -225,7 +227,7 @@ fn read_layer(edit register: Register, row: csv.Reader) -> Id {
   layer = Layer { dig: required(row, "dig"), name: required(row, "layer") }
   id = register.find_layer(layer) else register.save_layer(none, layer)
   known = register.layers[id]
-  if known.dig_key() != layer.dig_key() or name_key(known.name) != name_key(layer.name) {
+  if known.dig_key() != layer.dig_key() or known_as(known.name) != known_as(layer.name) {
     fail at_line(
       row.line,
       "Its layer clashes with {known.title()}, which is layer “{known.name}” of the dig “{known.dig}”.",
@@ -244,7 +246,7 @@ fn read_box(edit register: Register, row: csv.Reader) -> Id {
 
   id = register.find_box(box.label) else register.save_box(none, box)
   known = register.boxes[id]
-  if name_key(known.rack) != name_key(box.rack) or name_key(known.shelf) != name_key(box.shelf) {
+  if known_as(known.rack) != known_as(box.rack) or known_as(known.shelf) != known_as(box.shelf) {
     fail at_line(row.line, "Box {box.label} already has another place: {known.place()}.")
   }
 
@@ -254,7 +256,7 @@ fn read_box(edit register: Register, row: csv.Reader) -> Id {
 fn read_clay(edit register: Register, row: csv.Reader) -> Id {
   name = required(row, "clay")
   if register.find_clay(name) is some(id) { return id }
-  named_tint = Tint.all.first_where(tint => name.lower_ascii().words().list().has(tint.name))
+  named_tint = Tint.all.first_where(tint => unicode.words(name.lower_ascii()).has(tint.name))
   register.save_clay(none, Clay {
     name,
     tint: named_tint else Tint.all[register.clays.size % Tint.all.size],
@@ -273,11 +275,10 @@ fn read_mentions(row: csv.Reader, from: Id, column: Str, certainty: Certainty) -
 }
 
 // Either fragment's row may mention a join, or both. It's physical if either of them says so.
-fn joins_from(mentions: [Mention], ids: Map<Text, Id>) -> List<Join> {
+fn joins_from(mentions: [Mention], ids: NameIndex) -> List<Join> {
   var found = Map<Pair, Certainty>()
   for it in mentions {
-    other =
-      ids.get(name_key(it.number)) else fail at_line(it.line, "There's no fragment {it.number}.")
+    other = ids.find(it.number) else fail at_line(it.line, "There's no fragment {it.number}.")
     pair = Pair.between(it.from, other) else fail at_line(it.line, "A fragment can't join itself.")
     if it.certainty == :physical or not found.has(pair) { found[pair] = it.certainty }
   }

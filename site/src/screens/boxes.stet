@@ -1,16 +1,16 @@
 // The storehouse's racks, with each box on its shelf.
 import icons { Icon }
-import unicode { name_key }
 import ../app { Frame }
 import ../forms/box_form { BoxForm }
 import ../rules/finds { Fragment, Id, StorageBox }
+import ../rules/naming { known_as }
 import ../storehouse
 import ./fragments { address_of_box }
 
 view Boxes() at "/boxes" in Frame {
   var is_adding = false
   var editing: Id? = none
-  live racks = storehouse.boxes.group_by(((_, box)) => name_key(box.rack))
+  live racks = storehouse.boxes.group_by(((_, box)) => known_as(box.rack))
   live contents = storehouse.register.fragments.values().group_by(it => it.home_box)
 
   <title>"Boxes · Pottery Fragment Register"</title>
@@ -30,7 +30,7 @@ view Boxes() at "/boxes" in Frame {
     for rack, in_rack in @racks key rack {
       <div class="rack">
         <h2>"Rack {in_rack[0].1.rack}"</h2>
-        for shelf, on_shelf in in_rack.group_by(((_, box)) => name_key(box.shelf)) key shelf {
+        for shelf, on_shelf in in_rack.group_by(((_, box)) => known_as(box.shelf)) key shelf {
           <div class="shelf">
             <h3>"Shelf {on_shelf[0].1.shelf}"</h3>
             <ul>

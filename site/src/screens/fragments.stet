@@ -9,6 +9,7 @@ import ../forms/form_form { FormForm }
 import ../forms/fragment_form { FragmentForm }
 import ../rules/finds { Clay, Fragment, Id }
 import ../rules/groups { Group, Standing }
+import ../rules/naming { single_spaced }
 import ../storehouse
 import ../views/labels { ClayLabel, StandingBadge }
 import ../rules/parts { kind_of }
@@ -68,7 +69,7 @@ fn rows_for(group: Group) -> List<Row> {
   standing = group.standing()
   group.pieces.map(it => Row {
     id: it.id,
-    number: it.number,
+    number: single_spaced(it.number),
     part: kind_of(it.part).label,
     diameter: it.diameter().map(tenths => Tenths.units(tenths)),
     share: if it.part is :rim(rim) { Tenths.units(rim.share) } else { none },

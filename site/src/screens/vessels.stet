@@ -10,6 +10,7 @@ import ../forms/join_form { JoinForm }
 import ../rules/groups { Group }
 import ../rules/measures { percent }
 import ../rules/minimum { count_pots }
+import ../rules/naming { single_spaced }
 import ../storehouse
 
 const cards_per_page = 30
@@ -65,11 +66,12 @@ view Vessels(edit search: Text = "", edit page: Int = 1) at "/" in Frame {
 }
 
 fn matches(group: Group, search: Str) -> Bool {
-  search.is_blank() or group.pieces.any(it => {
+  wanted = single_spaced(search)
+  wanted.is_empty() or group.pieces.any(it => {
     text_search.contains(
-      "{it.number} {storehouse.register.clays[it.clay].name} {it.note}",
-      search.trim(),
-    ) or text_search.contains(storehouse.register.form_name(it.form), search.trim())
+      single_spaced("{it.number} {storehouse.register.clays[it.clay].name} {it.note}"),
+      wanted,
+    ) or text_search.contains(single_spaced(storehouse.register.form_name(it.form)), wanted)
   })
 }
 
