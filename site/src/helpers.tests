@@ -81,3 +81,16 @@ pub fn download_backup(tab: BrowserTab) -> Text {
 pub fn fetched(tab: BrowserTab) -> Text {
   tab.texts(css(".progress, .pick:has(:checked) b")).join(", ")
 }
+
+// K is a Bowl, and D1 joins A, which is a Jar. The others' numbers begin with D1 too.
+pub fn open_with_lookalikes(count: Int) -> BrowserTab {
+  rows: List<Text> = ["K,Bowl,Body,,,", "D1,,Body,,,A", "A,Jar,Body,,,"]
+  open_red((rows + List.filled_by(count, at => "D1{at},,Body,,,")).map(it => it[..]), "/fragments/1")
+}
+
+// Whether a list of suggestions lies over a record in the open dialog, or over what it would make.
+pub fn is_preview_covered(tab: BrowserTab) -> Bool {
+  if not tab.is_visible(css("[role=listbox]")) { return false }
+  parts = tab.bounding_boxes(css(".stays, .goes, .outcome"))
+  tab.bounding_boxes(css("[role=listbox]")).any(list => parts.any(it => it.overlaps(list)))
+}

@@ -1,6 +1,9 @@
 import csv
 import test_tabs { BrowserTab, css, open_tab, role }
-import ../helpers { choose, download_backup, fetched, go_to, open_red, open_with }
+import ../helpers {
+  choose, download_backup, fetched, go_to, is_preview_covered, open_red, open_with,
+  open_with_lookalikes,
+}
 import ../rules/spreadsheet { with_rows_from }
 
 with test_tabs
@@ -307,4 +310,18 @@ test "going back to another fragment's page doesn't carry a merge along" {
   expect tab.texts(css(".records h3")) == ["A stays", "D goes"]
   tab.back()
   expect tab.texts(css("h1, .goes, .outcome svg")) == ["Fragment K"]
+}
+
+test "the suggestions don't cover the records or the warning of a merge that can be saved" {
+  set_time_limit(2m)
+  tab = open_with_lookalikes(10)
+  tab.resize(1280, 900)
+  tab.click("Merge a duplicate")
+  tab.type("Duplicate's number", "D1")
+  expect tab.count(role(:option)) == 11 and tab.is_enabled("Save merge")
+  expect tab.texts(css(".records h3")) == ["K stays", "D1 goes"]
+  expect tab.has_text(css(".outcome"), "It would be flagged as impossible.")
+  expect not is_preview_covered(tab)
+  tab.click("Save merge")
+  expect tab.is_visible("Impossible") and joins(tab) == ["K and A: physical"]
 }
