@@ -54,7 +54,7 @@ The ticket for forms left these open, and the owner has settled all four:
 
 ## Merging a duplicate
 
-**Merge a duplicate**, on a fragment's page, is for a piece that was recorded twice. It shows both records and the group that they would make, and warns if that would be flagged.
+**Merge a duplicate**, on a fragment's page, is for a piece that was recorded twice. It shows both records and the group that they would make, and warns if that would be flagged. The suggested numbers take up room above those, and never cover them. The same goes for a join's.
 
 - **The record whose page it is stays exactly as it is,** ticked or not. It takes nothing from the duplicate but its joins.
 - **The duplicate goes,** and its number is free again. Its layer, box, clay and form stay in their lists.

@@ -85,7 +85,10 @@ pub fn fetched(tab: BrowserTab) -> Text {
 // K is a Bowl, and D1 joins A, which is a Jar. The others' numbers begin with D1 too.
 pub fn open_with_lookalikes(count: Int) -> BrowserTab {
   rows: List<Text> = ["K,Bowl,Body,,,", "D1,,Body,,,A", "A,Jar,Body,,,"]
-  open_red((rows + List.filled_by(count, at => "D1{at},,Body,,,")).map(it => it[..]), "/fragments/1")
+  open_red(
+    (rows + List.filled_by(count, at => "D1{at},,Body,,,")).map(it => it[..]),
+    "/fragments/1",
+  )
 }
 
 // Whether a list of suggestions lies over a record in the open dialog, or over what it would make.

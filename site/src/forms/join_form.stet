@@ -26,6 +26,7 @@ fn preview(original: Register, numbers: (Str, Str), certainty: Certainty) -> Pre
 pub view JoinForm(first_number: Str = "", second_number: Str = "", on.close) {
   var first: Text = first_number
   var second: Text = second_number
+  var suggesting: Text? = none
   var certainty = Certainty.physical
   var problem: Text? = none
   live outcome = preview(storehouse.register, (@first, @second), @certainty)
@@ -42,10 +43,16 @@ pub view JoinForm(first_number: Str = "", second_number: Str = "", on.close) {
 
   <FormDialog title="Record a join" problem={@problem} on.save={save()} on.close={on.close()}>
     <div class="fields">
-      <FragmentField label="First fragment" number={edit @first} has_focus={first_number == ""}/>
+      <FragmentField
+        label="First fragment"
+        number={edit @first}
+        suggesting={edit @suggesting}
+        has_focus={first_number == ""}
+      />
       <FragmentField
         label="Second fragment"
         number={edit @second}
+        suggesting={edit @suggesting}
         has_focus={first_number != "" and second_number == ""}
       />
     </div>
@@ -82,24 +89,45 @@ pub view JoinForm(first_number: Str = "", second_number: Str = "", on.close) {
 
 const most_suggestions = 30
 
-pub view FragmentField(label: Str, edit number: Text, has_focus: Bool, on.entered) {
-  live suggestions = suggest(storehouse.register, @number)
+// The suggestions take up room in the form, and don't float, so they can't cover its preview. They
+// stay when the focus leaves, or the form would shift in the middle of a click. `suggesting` is the
+// label of the form's one field that has any.
+pub view FragmentField(
+  label: Str,
+  edit number: Text,
+  edit suggesting: Text?,
+  has_focus: Bool,
+  on.entered,
+) {
+  live is_open = @suggesting == label
+  live suggestions = if @is_open { suggest(storehouse.register, @number) } else { [] }
 
-  fn enter(text: Str) {
+  fn enter(text: Str, is_picked: Bool) {
     @number = text
+    @suggesting = if is_picked { none } else { label }
     on.entered()
   }
 
-  <label>
+  <label class="fragment-field">
     {label}
     <Combobox
       aria-label={label}
       text={@number}
       options={@suggestions}
-      mode={:auto_highlight}
+      mode={:always_open}
+      no_options=""
       autofocus={has_focus}
-      on.input={enter(value)}
-      on.pick={enter(value.number)}
+      on.input={enter(value, false)}
+      on.pick={enter(value.number, true)}
+      on.click={@suggesting = label}
+      on.keydown={match event.key {
+        "ArrowDown" | "ArrowUp" => @suggesting = label
+        "Escape" if @is_open => {
+          @suggesting = none
+          event.prevent_default()
+        }
+        else => {}
+      }}
     >
       view row(it) {
         <span><b>{it.number}</b><small class="muted">" {describe(it.part)}"</small></span>

@@ -1,5 +1,5 @@
-import test_tabs { BrowserTab, css }
-import ../helpers { open_red, open_sample, open_with }
+import test_tabs { BrowserTab, css, role }
+import ../helpers { open_red, open_sample, open_with, open_with_lookalikes }
 import ../rules/fixtures { piece, register_of }
 
 with test_tabs
@@ -126,4 +126,24 @@ test "a number that's typed in full is the first suggestion, whatever the others
   for number in numbers {
     expect suggest(register, number).first()?.id == register.find_fragment(number)
   }
+}
+
+test "one field has suggestions at a time, and a click or the arrows pick one and close them" {
+  set_time_limit(2m)
+  tab = open_with_lookalikes(10)
+  tab.resize(1280, 900)
+  tab.click("Record a join")
+  tab.type("First fragment", "D")
+  tab.press("tab")
+  expect tab.is_focused("Second fragment")
+  tab.type("Second fragment", "D1")
+  expect tab.count(css("[role=listbox]")) == 1
+  tab.click(css("[role=option] b", text: "D19"))
+  expect tab.value("Second fragment") == "D19" and tab.count(role(:option)) == 0
+
+  tab.click("First fragment")
+  for key in ["down", "down", "enter"] { tab.press(key) }
+  expect tab.value("First fragment") == "D11" and tab.count(role(:option)) == 0
+  tab.press("escape")
+  expect tab.count(css("dialog")) == 0
 }

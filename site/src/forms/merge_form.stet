@@ -33,6 +33,7 @@ pub view MergeForm(piece: Fragment, on.close) {
   var kept = Seen { id: piece.id, record: piece }
   var duplicate: Seen<Fragment>? = none
   var number = ""
+  var suggesting: Text? = none
   var problem: Text? = none
   live outcome = preview(storehouse.register, @kept, @number, @duplicate)
 
@@ -54,6 +55,7 @@ pub view MergeForm(piece: Fragment, on.close) {
     <FragmentField
       label="Duplicate's number"
       number={edit @number}
+      suggesting={edit @suggesting}
       has_focus={true}
       on.entered={look_up()}
     />
