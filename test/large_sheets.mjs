@@ -31,6 +31,20 @@ await withChromium(async newBrowser => {
     assert.ok(took < usual * slowestRatio, `${what} took too long`)
   }
 
+  // Every row has a name of its own, which is new in the first sheet, and known in the second.
+  for (const [list, rowOf] of Object.entries({
+    digs: i => `Καστρί ${i},1,1,Red,`,
+    layers: i => `Kastri,Layer ${i},1,Red,`,
+    boxes: i => `Hill,1,Κιβώτιο ${i},Red,`,
+    clays: i => `Hill,1,1,Πηλός ${i},`,
+    forms: i => `Hill,1,1,Red,Σχήμα ${i}`,
+  })) {
+    await inEmptyRegister(async tab => {
+      expectQuick(`8,000 new ${list}`, await timeSheet(tab, "N", 8_000, rowOf))
+      expectQuick(`8,000 known ${list}`, await timeSheet(tab, "M", 8_000, rowOf))
+    })
+  }
+
   await inEmptyRegister(async tab => {
     const rowOf = i => `Καστρί,${Math.floor(i / 8)},Κ-${Math.floor(i / 8)},Red,`
     expectQuick("3,000 layers and boxes", await timeSheet(tab, "N", 24_000, rowOf))
