@@ -1,39 +1,23 @@
 part of register
 
 // Finds a fragment by the number that's written on it. Like every name here, it may be in any case,
-// and have any spaces between its words.
+// and have any spaces between its words. Of twins, this gives the one that's spaced as `number` is,
+// or else the first.
 pub fn Register.find_fragment(self, number: Str) -> Id? {
-  find_named(@fragments, number, it => it.number)
-}
-
-// Two digs may each have a layer 3, so a layer is known by its title, which has both names. Other
-// names can make the same title, so the layer that's found may not be of the same dig.
-pub fn Register.find_layer(self, layer: Layer) -> Id? {
-  find_named(@layers, layer.title(), it => it.title())
-}
-
-pub fn Register.find_box(self, label: Str) -> Id? { find_named(@boxes, label, it => it.label) }
-
-pub fn Register.find_clay(self, name: Str) -> Id? { find_named(@clays, name, it => it.name) }
-
-pub fn Register.find_form(self, name: Str) -> Id? { find_named(@forms, name, it => it.name) }
-
-// No form has no name.
-pub fn Register.form_name(self, form: Id?) -> Text {
-  if form is some(id) { @forms[id].name } else { "" }
-}
-
-// Of twins, this gives the one that's spaced as `name` is, or else the first.
-fn find_named<T>(records: Map<Id, T>, name: Str, name_of: fn(T) -> Text) -> Id? {
-  (spelling, wanted) = (name_key(name), known_as(name))
+  (spelling, wanted) = (name_key(number), known_as(number))
   var first: Id? = none
-  for id, record in records {
-    key = name_key(name_of(record))
+  for id, it in @fragments {
+    key = name_key(it.number)
     if key == spelling { return id }
     if first is none and single_spaced(key) == wanted { first = id }
   }
 
   first
+}
+
+// No form has no name.
+pub fn Register.form_name(self, form: Id?) -> Text {
+  if form is some(id) { @forms[id].name } else { "" }
 }
 
 // A record may always keep the name that it has, so that twins can still be corrected.

@@ -17,7 +17,18 @@ pub fn name_order(name: Str) -> Text { sort_key(single_spaced(name)) }
 // Finds one of many names quickly.
 pub type NameIndex { by_spelling: Map<Text, Id> = Map(), by_name: Map<Text, Id> = Map() }
 
+// Every record's name is here, and each name here leads to a record that has it.
+pub spec fn NameIndex.is_of<T>(self, records: Map<Id, T>, name_of: fn(T) -> Text) -> Bool {
+  (every _, it in records { @by_name.has(known_as(name_of(it))) })
+    and (every key, id in @by_name { records.get(id) is some(it) and known_as(name_of(it)) == key })
+    and every key, id in @by_spelling {
+      records.get(id) is some(it) and name_key(name_of(it)) == key
+    }
+}
+
 pub fn NameIndex.of<T>(records: Map<Id, T>, name_of: fn(T) -> Text) -> NameIndex {
+  claim result.is_of(records, name_of)
+
   var index = NameIndex {}
   for id, record in records { index.add(name_of(record), id) }
   index

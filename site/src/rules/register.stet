@@ -9,9 +9,10 @@ import ./merging {
   are_merged, is_with_either, merge_unites_two_groups, merged_joins, merged_rim, one_rim_decides,
   unite_two_groups,
 }
-import ./naming { known_as, single_spaced }
+import ./naming { NameIndex, known_as, single_spaced }
 import ./rims { loose_piece_fits, overfull_rim, rims_fit, rims_fit_fewer_joins }
 
+part intake
 part names
 part saving
 

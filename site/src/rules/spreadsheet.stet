@@ -5,7 +5,7 @@ import ./finds { Clay, Findspot, Form, Fragment, Id, Layer, StorageBox, Tint }
 import ./joins { Certainty, Join, Pair }
 import ./naming { NameIndex, known_as }
 import ./parts { BadMeasure, PartKind, TypedPart }
-import ./register { Refusal, Register, next_id }
+import ./register { Intake, Refusal, Register, next_id }
 
 const headings: List<Text> = [
   "Number", "Dig", "Layer", "Square", "Box", "Rack", "Shelf", "Clay", "Form", "Part", "Diameter",
@@ -78,31 +78,29 @@ data Mention { line: Int, from: Id, number: Text, certainty: Certainty }
 // Gives the register with the sheet's fragments added, and any layers, boxes, clays and forms that
 // are new.
 pub fn with_rows_from(original: Register, sheet: Str) -> Register fails BadSheet {
-  var register = copy original
-  add_rows(edit register, sheet) catch problem {
+  with_rows(original, sheet) catch problem {
     match problem {
       BadSheet(bad) => fail bad
       Refusal(refusal) => fail BadSheet { reason: refusal.explanation() }
       csv.ParseError(error) => fail BadSheet { reason: "It can't be read as CSV: {error}." }
     }
   }
-
-  register
 }
 
-fn add_rows(edit register: Register, sheet: Str) {
+fn with_rows(original: Register, sheet: Str) -> Register {
   separator = separator_of(sheet)
   repaired = csv.repair(sheet, separator)
   var rows = csv.named_reader(repaired, separator)
   rows.rename_columns(it => column_name(it))
 
-  var ids = NameIndex.of(register.fragments, it => it.number)
+  var intake = Intake(original)
+  var ids = NameIndex.of(original.fragments, it => it.number)
   var fragments = List<Fragment>(), mentions = List<Mention>()
-  first_id = next_id(register.fragments)
+  first_id = next_id(original.fragments)
   while rows.next() {
     if rows.row.all(text => text.is_blank()) { continue }
     id = Id.of(first_id + fragments.size) else fail Refusal.full
-    fragment = read_fragment(edit register, rows, id)
+    fragment = read_fragment(edit intake, rows, id)
     if ids.find(fragment.number) is not none {
       fail at_line(rows.line, Refusal.name_taken(fragment.number).explanation())
     }
@@ -117,7 +115,9 @@ fn add_rows(edit register: Register, sheet: Str) {
     fail BadSheet { reason: "It has no rows under its headings." }
   }
 
+  var register = intake.register
   register.add_all(fragments, joins_from(mentions, ids))
+  register
 }
 
 // Names the columns that have something in them, but aren't read.
@@ -168,16 +168,16 @@ spec fn says(row: csv.Reader, column: Str, name: Str) -> Bool {
   known_as(optional(row, column)) == known_as(name)
 }
 
-fn read_fragment(edit register: Register, row: csv.Reader, id: Id) -> Fragment {
+fn read_fragment(edit intake: Intake, row: csv.Reader, id: Id) -> Fragment {
   // The fragment has the dig and the layer that its row gives, and its box is where the row says.
   claim if succeeds {
-    register.layers.get(result.findspot.layer) is some(layer)
+    intake.register.layers.get(result.findspot.layer) is some(layer)
       and says(row, "dig", layer.dig)
       and says(row, "layer", layer.name)
   }
 
   claim if succeeds {
-    register.boxes.get(result.home_box) is some(box)
+    intake.register.boxes.get(result.home_box) is some(box)
       and says(row, "rack", box.rack)
       and says(row, "shelf", box.shelf)
   }
@@ -185,24 +185,24 @@ fn read_fragment(edit register: Register, row: csv.Reader, id: Id) -> Fragment {
   // It has the form that its row names, or none if the row names none.
   claim if succeeds {
     if result.form is some(known) {
-      register.forms.get(known) is some(form) and says(row, "form", form.name)
+      intake.register.forms.get(known) is some(form) and says(row, "form", form.name)
     } else {
       optional(row, "form") == ""
     }
   }
 
   // No later row changes that.
-  claim every known, it in old register.layers { register.layers.get(known) == it }
-  claim every known, it in old register.boxes { register.boxes.get(known) == it }
-  claim every known, it in old register.forms { register.forms.get(known) == it }
+  claim every known, it in old intake.register.layers { intake.register.layers.get(known) == it }
+  claim every known, it in old intake.register.boxes { intake.register.boxes.get(known) == it }
+  claim every known, it in old intake.register.forms { intake.register.forms.get(known) == it }
 
   Fragment {
     id,
     number: required(row, "number"),
-    findspot: Findspot { layer: read_layer(edit register, row), square: optional(row, "square") },
-    home_box: read_box(edit register, row),
-    clay: read_clay(edit register, row),
-    form: read_form(edit register, row),
+    findspot: Findspot { layer: read_layer(edit intake, row), square: optional(row, "square") },
+    home_box: read_box(edit intake, row),
+    clay: read_clay(edit intake, row),
+    form: read_form(edit intake, row),
     part: read_part(row),
     note: optional(row, "note"),
   }
@@ -223,10 +223,10 @@ fn read_part(row: csv.Reader) -> finds.Part {
   typed.read() catch bad { fail at_line(row.line, bad.advice) }
 }
 
-fn read_layer(edit register: Register, row: csv.Reader) -> Id {
+fn read_layer(edit intake: Intake, row: csv.Reader) -> Id {
   layer = Layer { dig: required(row, "dig"), name: required(row, "layer") }
-  id = register.find_layer(layer) else register.save_layer(none, layer)
-  known = register.layers[id]
+  id = intake.find_or_add_layer(layer)
+  known = intake.register.layers[id]
   if known.dig_key() != layer.dig_key() or known_as(known.name) != known_as(layer.name) {
     fail at_line(
       row.line,
@@ -237,15 +237,15 @@ fn read_layer(edit register: Register, row: csv.Reader) -> Id {
   id
 }
 
-fn read_box(edit register: Register, row: csv.Reader) -> Id {
+fn read_box(edit intake: Intake, row: csv.Reader) -> Id {
   box = StorageBox {
     label: required(row, "box"),
     rack: required(row, "rack"),
     shelf: required(row, "shelf"),
   }
 
-  id = register.find_box(box.label) else register.save_box(none, box)
-  known = register.boxes[id]
+  id = intake.find_or_add_box(box)
+  known = intake.register.boxes[id]
   if known_as(known.rack) != known_as(box.rack) or known_as(known.shelf) != known_as(box.shelf) {
     fail at_line(row.line, "Box {box.label} already has another place: {known.place()}.")
   }
@@ -253,20 +253,19 @@ fn read_box(edit register: Register, row: csv.Reader) -> Id {
   id
 }
 
-fn read_clay(edit register: Register, row: csv.Reader) -> Id {
+fn read_clay(edit intake: Intake, row: csv.Reader) -> Id {
   name = required(row, "clay")
-  if register.find_clay(name) is some(id) { return id }
   named_tint = Tint.all.first_where(tint => unicode.words(name.lower_ascii()).has(tint.name))
-  register.save_clay(none, Clay {
+  intake.find_or_add_clay(Clay {
     name,
-    tint: named_tint else Tint.all[register.clays.size % Tint.all.size],
+    tint: named_tint else Tint.all[intake.register.clays.size % Tint.all.size],
   })
 }
 
-fn read_form(edit register: Register, row: csv.Reader) -> Id? {
+fn read_form(edit intake: Intake, row: csv.Reader) -> Id? {
   name = optional(row, "form")
   if name.is_empty() { return none }
-  register.find_form(name) else register.save_form(none, Form { name })
+  intake.find_or_add_form(Form { name })
 }
 
 fn read_mentions(row: csv.Reader, from: Id, column: Str, certainty: Certainty) -> List<Mention> {

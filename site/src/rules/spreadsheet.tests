@@ -149,24 +149,22 @@ fn record(edit register: Register, drawn: DrawnFragment) {
 
   (layer, box) = (Layer { dig: name, name }, StorageBox { label: name, rack: name, shelf: name })
   form = Form { name: as_typed(drawn.form) }
+  var intake = Intake(register)
   fragment = Fragment {
     id: 1,
     number,
     findspot: Findspot {
-      layer: register.find_layer(layer) else register.save_layer(none, layer),
+      layer: intake.find_or_add_layer(layer),
       square: unicode.trim(drawn.square),
     },
-    home_box: register.find_box(name) else register.save_box(none, box),
-    clay: register.find_clay(name) else register.save_clay(none, Clay { name, tint: :red }),
-    form: if form.name == "" {
-      none
-    } else {
-      register.find_form(form.name) else register.save_form(none, form)
-    },
+    home_box: intake.find_or_add_box(box),
+    clay: intake.find_or_add_clay(Clay { name, tint: :red }),
+    form: if form.name == "" { none } else { intake.find_or_add_form(form) },
     part: drawn.part,
     note: as_typed(drawn.note),
   }
 
+  register = intake.register
   _ = register.save_fragment(none, fragment)
 }
 
