@@ -3,7 +3,7 @@
 import json { Json }
 import extra/text_order { sort_key }
 import ./measures { Diameter, Share }
-import ./naming { known_as, name_order }
+import ./naming { Named, known_as, name_order }
 
 // Grouping takes memory in proportion to the largest id, so a file can't name just any number. A
 // browser's storage fills up long before the ids run out.
@@ -82,4 +82,24 @@ pub fn Fragment.rim_share(self) -> Int {
 
 pub fn Fragment.diameter(self) -> Diameter? {
   if @part is :rim(rim) { rim.diameter } else { none }
+}
+
+pub Layer is Named {
+  fn listed_as(self) -> Text { @title() }
+}
+
+pub StorageBox is Named {
+  fn listed_as(self) -> Text { @label }
+}
+
+pub Clay is Named {
+  fn listed_as(self) -> Text { @name }
+}
+
+pub Form is Named {
+  fn listed_as(self) -> Text { @name }
+}
+
+pub Fragment is Named {
+  fn listed_as(self) -> Text { @number }
 }

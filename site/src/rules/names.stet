@@ -21,11 +21,11 @@ pub fn Register.form_name(self, form: Id?) -> Text {
 }
 
 // A record may always keep the name that it has, so that twins can still be corrected.
-fn is_name_taken<T>(records: Map<Id, T>, id: Id, record: T, name_of: fn(T) -> Text) -> Bool {
-  name = name_of(record)
-  if records.get(id) is some(was) and name_key(name_of(was)) == name_key(name) { return false }
+fn is_name_taken<T: Named>(records: Map<Id, T>, id: Id, record: T) -> Bool {
+  name = record.listed_as()
+  if records.get(id) is some(was) and name_key(was.listed_as()) == name_key(name) { return false }
   wanted = known_as(name)
-  records.any((other, it) => other != id and known_as(name_of(it)) == wanted)
+  records.any((other, it) => other != id and known_as(it.listed_as()) == wanted)
 }
 
 // A name that two layers, boxes, clays or forms share, as they may in a file that's been edited.

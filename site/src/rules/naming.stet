@@ -14,32 +14,37 @@ pub fn known_as(name: Str) -> Text { single_spaced(name_key(name)) }
 
 pub fn name_order(name: Str) -> Text { sort_key(single_spaced(name)) }
 
-// Finds one of many names quickly.
-pub type NameIndex { by_spelling: Map<Text, Id> = Map(), by_name: Map<Text, Id> = Map() }
+// A record, which its list knows by a name.
+pub trait Named { listed_as(self) -> Text }
 
-// Every record's name is here, and each name here leads to a record that has it.
-pub spec fn NameIndex.is_of<T>(self, records: Map<Id, T>, name_of: fn(T) -> Text) -> Bool {
-  (every _, it in records { @by_name.has(known_as(name_of(it))) })
-    and (every key, id in @by_name { records.get(id) is some(it) and known_as(name_of(it)) == key })
-    and every key, id in @by_spelling {
-      records.get(id) is some(it) and name_key(name_of(it)) == key
+// Finds one of many names quickly. A name has several bearers only if they're twins.
+pub type NameIndex { bearers: Map<Text, List<Bearer>> = Map() }
+
+data Bearer { id: Id, name: Text }
+
+// Every record's name is here, and each name here leads to records that have it.
+pub spec fn NameIndex.is_of<T: Named>(self, records: Map<Id, T>) -> Bool {
+  (every _, it in records { @bearers.has(known_as(it.listed_as())) })
+    and every name, twins in @bearers {
+      every twin in twins {
+        records.get(twin.id) is some(it) and known_as(it.listed_as()) == name
+      }
     }
 }
 
-pub fn NameIndex.of<T>(records: Map<Id, T>, name_of: fn(T) -> Text) -> NameIndex {
-  claim result.is_of(records, name_of)
+pub fn NameIndex.of<T: Named>(records: Map<Id, T>) -> NameIndex {
+  claim result.is_of(records)
 
-  var index = NameIndex {}
-  for id, record in records { index.add(name_of(record), id) }
-  index
+  bearers = records.map((id, it) => Bearer { id, name: it.listed_as() })
+  NameIndex { bearers: bearers.group_by(it => known_as(it.name)) }
 }
 
 pub fn NameIndex.add(edit self, name: Str, id: Id) {
-  _ = @by_spelling.get_or_insert(name_key(name), id)
-  _ = @by_name.get_or_insert(known_as(name), id)
+  @bearers.get_or_insert(known_as(name), []).push(Bearer { id, name })
 }
 
 // Of twins, this gives the one that's spaced as `name` is, or else the first.
 pub fn NameIndex.find(self, name: Str) -> Id? {
-  @by_spelling.get(name_key(name)) else @by_name.get(known_as(name))
+  twins = try @bearers.get(known_as(name))
+  twins.first_where(it => name_key(it.name) == name_key(name))?.id else twins[0].id
 }

@@ -9,7 +9,7 @@ import ./merging {
   are_merged, is_with_either, merge_unites_two_groups, merged_joins, merged_rim, one_rim_decides,
   unite_two_groups,
 }
-import ./naming { NameIndex, known_as, single_spaced }
+import ./naming { NameIndex, Named, known_as, single_spaced }
 import ./rims { loose_piece_fits, overfull_rim, rims_fit, rims_fit_fewer_joins }
 
 part intake
@@ -180,7 +180,7 @@ pub fn Register.save_layer(edit self, known: Seen<Layer>?, layer: Layer) -> Id {
   )
 
   id = id_for(known, @layers)
-  if is_name_taken(@layers, id, layer, it => it.title()) { fail Refusal.name_taken(layer.title()) }
+  if is_name_taken(@layers, id, layer) { fail Refusal.name_taken(layer.title()) }
 
   @layers[id] = layer
   id
@@ -201,7 +201,7 @@ pub fn Register.save_box(edit self, known: Seen<StorageBox>?, box: StorageBox) -
   )
 
   id = id_for(known, @boxes)
-  if is_name_taken(@boxes, id, box, it => it.label) { fail Refusal.name_taken("Box {box.label}") }
+  if is_name_taken(@boxes, id, box) { fail Refusal.name_taken("Box {box.label}") }
 
   @boxes[id] = box
   id
@@ -222,7 +222,7 @@ pub fn Register.save_clay(edit self, known: Seen<Clay>?, clay: Clay) -> Id {
   )
 
   id = id_for(known, @clays)
-  if is_name_taken(@clays, id, clay, it => it.name) { fail Refusal.name_taken(clay.name) }
+  if is_name_taken(@clays, id, clay) { fail Refusal.name_taken(clay.name) }
 
   @clays[id] = clay
   id
@@ -243,7 +243,7 @@ pub fn Register.save_form(edit self, known: Seen<Form>?, form: Form) -> Id {
   )
 
   id = id_for(known, @forms)
-  if is_name_taken(@forms, id, form, it => it.name) { fail Refusal.name_taken(form.name) }
+  if is_name_taken(@forms, id, form) { fail Refusal.name_taken(form.name) }
 
   @forms[id] = form
   id
@@ -340,9 +340,7 @@ pub fn Register.save_fragment(edit self, known: Seen<Fragment>?, entered: Fragme
 
   id = id_for(known, @fragments)
   if not @has_all_named_by(entered) { fail Refusal.missing }
-  if is_name_taken(@fragments, id, entered, it => it.number) {
-    fail Refusal.name_taken(entered.number)
-  }
+  if is_name_taken(@fragments, id, entered) { fail Refusal.name_taken(entered.number) }
 
   var fragments = @fragments
   fragments[id] = Fragment { ..entered, id }

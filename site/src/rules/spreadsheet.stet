@@ -94,7 +94,7 @@ fn with_rows(original: Register, sheet: Str) -> Register {
   rows.rename_columns(it => column_name(it))
 
   var intake = Intake(original)
-  var ids = NameIndex.of(original.fragments, it => it.number)
+  var ids = NameIndex.of(original.fragments)
   var fragments = List<Fragment>(), mentions = List<Mention>()
   first_id = next_id(original.fragments)
   while rows.next() {
