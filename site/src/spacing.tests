@@ -131,3 +131,16 @@ test "a twin can be merged into the other, by its own spacing" {
   tab.click("Save merge")
   expect tab.is_visible("Fragment K 1") and totals(tab) == "1 1 0 0 1"
 }
+
+// A field of one line drops line breaks from what it shows.
+test "a twin whose number has a line break can be corrected too" {
+  set_time_limit(2m)
+  tab = open_with(Register(), "/files")
+  tab.resize(1280, 900)
+  choose(tab, "json", register_with_twins.replace("K  1", `K\n1`))
+  tab.visit("/fragments/2")
+  tab.click("Edit")
+  tab.type("Note (optional)", "Burnt")
+  tab.click("Save fragment")
+  expect tab.texts(css("h1, .record dd:last-child")) == ["Fragment K 1", "Burnt"]
+}

@@ -109,6 +109,8 @@ pub fn change_slowly<E>(summary: Str, make: pure fn(Register) -> Register fails 
     if is_saved { return true }
   }
 
+  // The person may have left the screen that would have told them.
+  toasts.show("That change wasn't saved, since another tab kept saving meanwhile.", kind: :error)
   false
 }
 

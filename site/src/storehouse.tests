@@ -1,6 +1,6 @@
 import json
 import test_tabs { BrowserTab, css, open_tab, role, wait }
-import ./helpers { begin_choosing, open_sample, the_pair }
+import ./helpers { begin_choosing, go_to, open_sample, the_pair }
 import ./rules/fixtures { join }
 import ./rules/register { Saved }
 
@@ -160,6 +160,31 @@ test "a sheet starts again when another tab has saved, and says so if that keeps
   }
 
   expect second.count(role(:alert)) == 0
+}
+
+test "a sheet keeps a save that its tab never heard of, and goes in after its screen is left" {
+  set_time_limit(2m)
+  tab = open_sample("/files")
+  begin_choosing(tab, "csv", the_pair)
+  go_to(tab, "Boxes")
+  painted = tab.stored(:unsent, storage_key).map(it => it.replace("Painted", "Burnt"))
+  tab.store(:unsent, storage_key, painted, is_heard: false)
+  wait(1s)
+  kept = stored_register(tab)
+  expect kept.fragments.size == 13 and kept.fragments[1].note == "Burnt"
+}
+
+test "a sheet that's given up says so, even after its screen is left" {
+  set_time_limit(2m)
+  (first, second) = (open_sample("/files"), open_tab("/vessels/5?panel=joins"))
+  begin_choosing(first, "csv", the_pair)
+  go_to(first, "Boxes")
+  for _ in 0..most_tries {
+    do_deed(second, :change)
+    wait(time_to_hear)
+  }
+
+  expect stored_register(first).fragments.size == 11 and first.has_text(css("body"), "wasn't saved")
 }
 
 test "a tab says so if another saves over its change, its undo or its redo without seeing it" {
