@@ -5,6 +5,7 @@ An excavation storehouse's register of pottery fragments, joins and boxes. It wo
     stet run --watch    # serves it at http://127.0.0.1:8080
     stet prove          # proves the claims
     stet test           # runs the tests, which need Node 22.15 or later, and Chromium
+    stet test --scripts # also tries two real tabs, and times large sheets
     stet release        # writes site/dist, for a host that answers every address with index.html
 
 ## Using it
@@ -18,7 +19,7 @@ It opens on a made-up storehouse. Try things there, and then choose **Start my o
 - **Boxes** shows the racks. Move a box, and the fetch lists follow.
 - **Files** has backups and CSV. Keep a backup, since the register is only in this browser.
 
-Undo takes back the last 50 changes, until the page is reloaded or another tab saves.
+Undo takes back the last 50 changes to the register, which doesn't include ticks, until the page is reloaded or another tab saves.
 
 **Adding a sheet keeps what another tab saves meanwhile,** however long the sheet takes. It starts again on the newer register. If that happens three times running, nothing is added, and the page says so.
 
@@ -28,7 +29,7 @@ Undo takes back the last 50 changes, until the page is reloaded or another tab s
 
 **A tick belongs to the piece that was ticked.** It follows a corrected number, lasts through a reload, and isn't in a backup. A piece that's recorded or imported starts unticked, whatever its number. Starting an empty register, loading the example or opening a backup leaves no piece ticked, unless that changes nothing. Opening a backup of the example over the example does change something, since it becomes your own register. Undo and redo bring pieces back with their ticks.
 
-**A sheet's row goes into an existing layer** only if its dig and its layer name both match, whatever their capitals and spaces. If only the whole titles match, as with layer "2" of "Hill, layer 1" and layer "1, layer 2" of "Hill", the sheet is refused at that line. A box's rack and shelf each have to match too.
+**A sheet's row goes into an existing layer** only if its dig and its layer name both match, whatever their spaces and, with the exceptions under Limits, their capitals. If only the whole titles match, as with layer "2" of "Hill, layer 1" and layer "1, layer 2" of "Hill", the sheet is refused at that line. A box's rack and shelf each have to match too.
 
 ## Spaces in names
 
@@ -47,7 +48,7 @@ Undo takes back the last 50 changes, until the page is reloaded or another tab s
 
 The ticket for forms left these open, and the owner has settled all four:
 
-- The working has lines for single forms only where they need more pots than a line for all forms would. So a layer with one bowl has the line "All forms".
+- The working has lines for single forms only where they need more pots than a line for all forms would. So a layer with one bowl has the line "All forms". The page doesn't always keep to this (see Limits).
 - An impossible group's card and page show every form that's recorded on its pieces, and the search finds it by any of them. If it has three or more, the flag names them all.
 - A group that's impossible for any reason lends no piece its form. A piece of it that has none goes in the row for no form.
 - The fragments table can also be filtered for the pieces with no form.
@@ -60,7 +61,7 @@ The ticket for forms left these open, and the owner has settled all four:
 - **The duplicate goes,** and its number is free again. Its layer, box, clay and form stay in their lists.
 - **Its joins pass to the record that stays,** each as physical or probable as it was. If both were joined to one piece, one join is left, which is physical if either was. A join between the two goes. So whatever was connected to either is connected to the one that stays.
 - **No other record changes, and no join between two other pieces.** One Undo takes back the whole merge.
-- **A number that isn't in the register is refused, and so is the fragment's own.** A merge that's refused or cancelled changes nothing.
+- **A number that isn't in the register is refused, and so is the fragment's own.** But Enter first replaces what's typed with the highlighted suggestion (see Limits). A merge that's refused or cancelled changes nothing.
 
 The ticket for merging left these open, and the owner has settled both:
 
@@ -79,8 +80,8 @@ The owner has settled all of these.
 - **Shelves 2 and 02 are two places,** as are racks A and Å. A fetch list finishes one before it starts the other.
 - **Racks and layers aren't read as Roman numerals,** since a rack C or V may be a letter. So IX comes before V.
 - **An unreadable register doesn't block changes.** Its text takes up room until it's discarded. If the browser has no room for both it and a change, the text is kept, and the page warns of a failed save.
-- **Very large vessels are slow to draw.** The time grows with the square of the pieces. A page with a vessel of 300 opens in about a second, and with one of 1,000 in about five.
-- **If a tab's save fails and another tab then saves, the first tab saves nothing more.** It keeps its warning, and its changes can be downloaded as a backup until it's reloaded.
+- **Very large vessels are slow to draw.** The time grows with the square of the pieces, and faster if they have many joins each (see Limits). A page with a vessel of 300 opens in about a second, and with one of 1,000 in about five.
+- **If a tab's save fails and another tab then saves, the first tab saves nothing more.** It keeps its warning, and its changes can be downloaded as a backup, until it's reloaded or they're all undone. Then they're gone, with nothing to redo.
 
 ## The rules, and what's proved
 
@@ -105,6 +106,7 @@ The rules are in site/src/rules. Those in the tables are proved for every input,
 | Once a sheet or a backup has been read, its fragments and joins all go in unchanged, or none do. They're refused at that step only if they would break one of the first two rules, or if two fragments have the same internal id. | saving |
 | Any register passes the checks that it meets when it's read from storage, and loses nothing in them. | saving |
 | The fragment that's read from a sheet's row has the dig and the layer that the row gives, a box on the rack and shelf that it gives, and the form that it names. It has no form only if the row names none. Reading a row changes no layer, box or form that was there. | spreadsheet |
+| A layer, box, clay or form that a sheet names is added only if its list doesn't have that name. | intake |
 | A fragment that's saved from its form has the dig, layer, box, clay and form that were chosen there, by the names that they had then. It has no form only if none was chosen. | entry |
 | After "Save and add another", the next fragment starts with no form. | entry |
 | Each piece has a hidden label, for its tick. A piece that's added, or comes in with another register, gets its label from that change, whatever its number. Correcting a piece doesn't change its label. | origins |
@@ -138,12 +140,13 @@ These feed the proved code or use its answers, and are only tested:
 
 - **Saving, and two tabs:** that a change reaches the browser's storage, and that one tab keeps another's changes. That includes the warning when two saves collide. A script tries those in two real tabs.
 - **That a correction is refused if its record has changed or gone,** as it may in another tab. The claims alone would let it bring back a removed record.
-- **The screens:** that they show and draw what the rules give them, and that a control makes the change that it names and saves it, and that a form passes on the record that it opened with, and the choices that were made in it. So is that a choice which still stands is accepted. That includes the wording of a conflict, of the working, and of what removing a join would do, and which working is shown when several give the same count.
+- **The screens:** that they show and draw what the rules give them, and that a control makes the change that it names and saves it, and that a form passes on the record that it opened with, and the choices that were made in it. That includes the wording of a conflict, of the working, and of what removing a join would do, and which working is shown when several give the same count.
 - **Which of two names comes first,** as with shelf 2 before shelf 10, or rack a before rack B, and which names count as the same. The claims share those two functions with the code. That includes the order of the table's rows. The tests walk racks and shelves numbered 0 to 1099, and racks A to Z.
 - **Text:** writing and reading JSON and CSV, and reading a form. The tests of CSV write every possible diameter and share, and read generated registers back. The download of the counts, and its order of layers, are only tested.
 - **The rest of a sheet:** that a row's number, box label, clay, part, rim measures, square, note and joins are read as written, that each row's fragment goes into the register, and that a good row is accepted.
 - **That nothing has changed for older data:** that what was saved before there were forms opens whole, and that a form's count is what the same pieces would count with no form.
-- **A merge on the page:** that the record whose page it is stays and the one with the typed number goes, what the preview shows, and that one Undo takes it all back.
+- **Choices and twins:** that a choice is accepted while it keeps its name, which twin a name finds, and that a sheet makes no twin numbers.
+- **A merge on the page:** that the record whose page it is stays and the one with the typed number goes, what the preview shows and that nothing covers it, and that one Undo takes it all back.
 - **The ticks:** that a list shows just the pieces that were ticked, that a new piece's label was never another's, and that adding pieces leaves the others' labels alone. New labels have a random number in them, which is one of a trillion.
 - **The measures themselves.** The code and most claims share the full circle, the 2 cm tolerance, and the function that reads a piece's share.
 
@@ -156,6 +159,17 @@ At run time, each change or file that could overfill a rim is checked, and refus
 - A browser's storage should hold some 25,000 fragments that have no notes, or about a tenth fewer if each was recorded by hand, and the page warns if a save fails. With 5,000, it opened in about half a second, and each step that we timed took about a quarter of a second or less.
 - A dozen forms made little difference to those times, and a download of the counts took up to half a second. The count is slower where bands for all forms and for single forms stay level over many sizes. The slowest that we could make with rims of 8 to 50 cm had 5,000 large rims of one clay, measured to the millimeter, and took about a second.
 - Among 5,000 fragments, a merge took about a tenth of a second to save. Among 25,000, or for a duplicate with 300 joins, it took about two thirds of a second.
+- A sheet of 24,000 rows took about a second to add, in ten layers and boxes or in 3,000 of each. With 3,000, the Layers screen then took about two seconds to open.
+- A group whose pieces all name one another is very slow. With 200 such pieces, each step took 40 to 80 seconds, where a chain of them takes under one. Thirty vessels of 300 pieces took over four seconds on the first screen.
+- Greek and Turkish capitals can make a second name, which can raise the count. `Καστρί` and `ΚΑΣΤΡΙ` are two, since one has no accent, and so are `Kırmızı` and `KIRMIZI`.
+- Any text in a sheet's Form column is a form, even `?`, `-`, `unknown` or `No form`, and can raise the count. For "can't tell", leave the cell empty.
+- If a clay's working needs lines for single forms at one size, it may name a form at another too, where "All forms" would need as many pots. The count is the same.
+- In a join or a merge, Enter picks the highlighted suggestion. So `7` becomes Z7 if there's no 7, and a second Enter saves.
+- In a small window, a dialog's warning may be below the edge, where it has to be scrolled to. Enter still saves.
+- A piece that leaves a vessel keeps its tick, out of reach of Clear ticks, and shows it on its next fetch list. Undo doesn't bring back cleared ticks, but takes back the last change to the register.
+- Rack AA comes between A and B.
+- A sheet that's added to the example is mixed with it, and is still called made up. Choose **Start my own register** first.
+- In a hand-made sheet, a lone `"` for ditto opens a quotation, which can swallow the next row with no warning. A name that begins with an apostrophe, such as `'87.12`, can lose it.
 - No two layers can have the same title, even if their digs differ.
 - A browser has no lock on its storage. So if two tabs save in the same instant, which is a few hundredths of a second among 20,000 fragments, one save replaces the other. The tab that lost its change then warns that it wasn't saved, unless it was closed or reloaded in that instant too.
 - If two tabs correct the same record, the later save is refused, and its form has to be opened again.
@@ -164,11 +178,11 @@ At run time, each change or file that could overfill a rim is checked, and refus
 - In a sheet's Joins and “Probably with”, a line break still separates two numbers, as a semicolon does.
 - CSV leaves out the layers' descriptions, the clays' colors, and any layer, box, clay or form that has no fragment. A backup has the whole register.
 - When a CSV is added, a column that the page doesn't know is left out, and the page names it.
-- In a downloaded CSV, an apostrophe guards a name that a spreadsheet would change, such as `007` or `3.10`, and text that it would run as a formula, such as `=1+1`. Other programs may show it, and the page takes it off when the file is added.
+- In a downloaded CSV, an apostrophe guards a name that a spreadsheet would read as a number, such as `007` or `3.10`, and text that it would run as a formula, such as `=1+1`. Other programs may show it, and the page takes it off when the file is added. Names such as `MAR12` or `May 1987` get none, so a spreadsheet may turn them into dates.
 - Diameter and Share have no apostrophe. Each is a plain number, with a point for any decimal, or is empty if the piece has no measured rim. A file that has `'12.5` there, as older downloads do, is read as 12.5.
 
 ## The code
 
-In site/src, rules/ has no state or views, and rules/proofs/ has the lemmas behind its claims. The count's search is in bands.stet, with stretches.stet and sweeps.stet for the bands of single forms. storehouse.stet holds the saved register and its history, unreadable.stet the saved texts that can't be read, ticks.stet the ticks on fetch lists, and changes.stet and transfers.stet are what a person can do to it. drawing/ lays out the pots, and screens/, forms/ and views/ are the page. There, forms/ has the dialogs, one of which edits a pot's form.
+In site/src, rules/ has no state or views, and rules/proofs/ has the lemmas behind its claims. naming.stet says which names are the same. The count's search is in bands.stet, with stretches.stet and sweeps.stet for the bands of single forms. storehouse.stet holds the saved register and its history, unreadable.stet the saved texts that can't be read, ticks.stet the ticks on fetch lists, and changes.stet and transfers.stet are what a person can do to it. drawing/ lays out the pots, and screens/, forms/ and views/ are the page. There, forms/ has the dialogs, one of which edits a pot's form. The scripts in test/ drive the built page in Chromium.
 
 It uses Stet's look, icons, data table, pagination, zoomable, undo, dialogs, toasts, tabs, menus, tooltips, shortcuts, combobox and file button. Three parts that might have fitted were left out. The racks and the digs aren't a tree_view, since they read better drawn as shelves and strata. The join form has two comboboxes and not a MultiSelect, since a join has exactly two ends. A merge's two records aren't a diff_view, since that compares texts, and they read better as the fragment's page shows them.

@@ -1,5 +1,7 @@
 # Reviews
 
+Bugs 1, 2, 3 and 5 have since been fixed, and so have names that differ only in their spaces. The owner has left the other findings as they are, and README.md has them among its limits.
+
 ## 2027-01-08, of commit 7e2fbc0
 
 Four bugs were seen, all in the built page in Chromium. No count, group or merge came out wrong.
