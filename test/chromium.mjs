@@ -1,6 +1,7 @@
 // Drives the built page in Chromium, for what a page test can't show: tabs that run at the same
-// time, and real times. The scripts beside this file are given SITE and PORT by `stet test`.
+// time, and real times. The scripts beside this file are given the site in SITE by `stet test`.
 import { spawn } from "node:child_process"
+import { once } from "node:events"
 import { mkdtempSync, readFileSync, rmSync, statSync } from "node:fs"
 import { createServer } from "node:http"
 import { tmpdir } from "node:os"
@@ -19,7 +20,9 @@ function serve(request, response) {
 
 // Runs `steps`, which is given a function that makes a browser with nothing in its storage.
 export async function withChromium(steps) {
-  const server = createServer(serve).listen(process.env.PORT, "127.0.0.1")
+  const server = createServer(serve).listen(0, "127.0.0.1")
+  await once(server, "listening")
+  const site = `http://127.0.0.1:${server.address().port}`
   const profile = mkdtempSync(join(tmpdir(), "pottery-"))
   const chromium = spawn(
     process.env.CHROME ?? process.env.CHROME_PATH ?? "chromium",
@@ -29,7 +32,7 @@ export async function withChromium(steps) {
   const ended = new Promise(resolve => chromium.on("exit", resolve))
   const send = connect(chromium)
   try {
-    await steps(() => newBrowser(send))
+    await steps(() => newBrowser(send, site))
   } finally {
     send("Browser.close").catch(() => {})
     await ended
@@ -54,7 +57,7 @@ function connect(chromium) {
   })
 }
 
-async function newBrowser(send) {
+async function newBrowser(send, site) {
   const { browserContextId } = await send("Target.createBrowserContext")
   return {
     close: () => send("Target.disposeBrowserContext", { browserContextId }),
@@ -65,7 +68,7 @@ async function newBrowser(send) {
       const { targetId } = await send("Target.createTarget", target)
       const { sessionId } = await send("Target.attachToTarget", { targetId, flatten: true })
       const tab = new Tab((method, params) => send(method, params, sessionId))
-      await tab.visit(address)
+      await tab.visit(site + address)
       return tab
     },
   }
@@ -89,8 +92,8 @@ class Tab {
     }
   }
 
-  async visit(address) {
-    await this.send("Page.navigate", { url: `http://127.0.0.1:${process.env.PORT}${address}` })
+  async visit(url) {
+    await this.send("Page.navigate", { url })
     await this.until(() => document.querySelector("h1") !== null)
   }
 
