@@ -138,7 +138,7 @@ It's also proved, in app.stet, that the function that discards an unreadable reg
 
 These feed the proved code or use its answers, and are only tested:
 
-- **Saving, and two tabs:** that a change reaches the browser's storage, and that one tab keeps another's changes. That includes the warning when two saves collide. A script tries those in two real tabs.
+- **Saving, and two tabs:** that a change reaches the browser's storage, and that one tab keeps another's changes. That includes the warning when two saves collide. Scripts try those in two real tabs.
 - **That a correction is refused if its record has changed or gone,** as it may in another tab. The claims alone would let it bring back a removed record.
 - **The screens:** that they show and draw what the rules give them, and that a control makes the change that it names and saves it, and that a form passes on the record that it opened with, and the choices that were made in it. That includes the wording of a conflict, of the working, and of what removing a join would do, and which working is shown when several give the same count.
 - **Which of two names comes first,** as with shelf 2 before shelf 10, or rack a before rack B, and which names count as the same. The claims share those two functions with the code. That includes the order of the table's rows. The tests walk racks and shelves numbered 0 to 1099, and racks A to Z.
