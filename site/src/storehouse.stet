@@ -90,7 +90,16 @@ pub fn change<R: Owned, E>(summary: Str, make: pure fn(edit Register) -> R fails
 }
 
 const most_tries = 3
+
+// What other tabs stored while this one was busy reaches it within a few milliseconds of its being
+// free. This leaves room for a slow machine, and is still too short for a person to notice.
 pub const time_to_hear = 50ms
+
+fn pause_to_hear() {
+  // The tab may stay busy for a while after it asks for a pause, and that time mustn't count.
+  await sleep(0ms)
+  await sleep(time_to_hear)
+}
 
 // For a change that takes long to work out. A busy tab doesn't see what other tabs store, so this
 // pauses to hear from them before it saves, and starts again if the register has changed. Gives
@@ -99,7 +108,7 @@ pub fn change_slowly<E>(summary: Str, make: pure fn(Register) -> Register fails 
   for _ in 0..most_tries {
     seen = copy @register
     made = make(seen)
-    await sleep(time_to_hear)
+    await pause_to_hear()
     is_saved = change(summary, it => {
       if it != seen { return false }
       it = made
