@@ -1,6 +1,6 @@
 import json
 import test_tabs { css, open_tab }
-import ./helpers { open_red, open_sample, red_sheet }
+import ./helpers { open_rows, open_sample, sheet_of }
 import ./rules/register { Register }
 import ./rules/spreadsheet { with_rows_from }
 import ./storehouse { Contents, storage_key }
@@ -29,10 +29,17 @@ test "every screen fits a phone" {
 test "every screen follows when another tab takes the forms away" {
   set_time_limit(3m)
   address = screens[each(0..5)]
-  tab = open_red(["A,Bowl,Rim,20,10,B", "B,Jar,Rim,20,10,"], address)
+  tab = open_rows(
+    "Number,Form,Part,Diameter,Share,Joins",
+    ["A,Bowl,Rim,20,10,B", "B,Jar,Rim,20,10,"],
+    address,
+  )
   if address == "/layers" { tab.click(css(".name b", text: "Layer 1")) }
   expect tab.has_text(css("main"), "Bowl")
-  register = with_rows_from(Register(), red_sheet(["A,,Rim,20,10,B", "B,,Rim,20,10,"]))
+  register = with_rows_from(
+    Register(),
+    sheet_of("Number,Part,Diameter,Share,Joins", ["A,Rim,20,10,B", "B,Rim,20,10,"]),
+  )
   tab.store(:unsent, storage_key, json.encode(Contents { register }))
   expect tab.has_text(css("main"), "Vessel A") and not tab.has_text(css("main"), "Bowl")
 }

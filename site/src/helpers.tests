@@ -29,6 +29,21 @@ pub const the_pair = """
   N2,Hill,1,P2,A,2,Red,Body,,,N1
   """
 
+const usual_cells: List<(Text, Text)> = [
+  ("Dig", "Hill"), ("Layer", "1"), ("Box", "1"), ("Rack", "A"), ("Shelf", "1"), ("Clay", "Red"),
+  ("Part", "Body"),
+]
+
+// A sheet with these columns and rows. Unless they say otherwise, each row is a Red body piece from
+// Hill, layer 1, in box 1 on rack A, shelf 1.
+pub fn sheet_of(columns: Str, rows: [Str]) -> Text {
+  given = columns.split(',').list()
+  added = usual_cells.filter(((heading, _)) => not given.has(heading))
+  headings = added.map(((heading, _)) => "{heading},").join("")
+  cells = added.map(((_, cell)) => "{cell},").join("")
+  "{headings}{columns}{rows.map(row => "\n{cells}{row}").join("")}"
+}
+
 pub fn open_with(register: Register, address: Str) -> BrowserTab {
   tab = open_tab("/")
   tab.store(:unsent, storage_key, json.encode(Contents { register }))
@@ -36,28 +51,24 @@ pub fn open_with(register: Register, address: Str) -> BrowserTab {
   tab
 }
 
-pub fn open_sample(address: Str) -> BrowserTab {
-  open_with(spreadsheet.with_rows_from(Register(), sample), address)
+pub fn open_sheet(sheet: Str, address: Str) -> BrowserTab {
+  open_with(spreadsheet.with_rows_from(Register(), sheet), address)
 }
 
-// Red pieces from Hill, layer 1. Each row has a number, a form, a part, a diameter, a share and
-// joins.
-pub fn red_sheet(rows: [Str]) -> Text {
-  "Dig,Layer,Box,Rack,Shelf,Clay,Number,Form,Part,Diameter,Share,Joins"
-    + rows.map(row => "\nHill,1,1,A,1,Red,{row}").join("")
+pub fn open_sample(address: Str) -> BrowserTab { open_sheet(sample, address) }
+
+pub fn open_rows(columns: Str, rows: [Str], address: Str) -> BrowserTab {
+  open_sheet(sheet_of(columns, rows), address)
 }
 
-pub fn open_red(rows: [Str], address: Str) -> BrowserTab {
-  open_with(spreadsheet.with_rows_from(Register(), red_sheet(rows)), address)
-}
-
-// Opens a backup or adds a sheet, on the Files screen. A sheet is saved after a pause.
-pub fn choose(tab: BrowserTab, ending: Str, text: Str) {
-  begin_choosing(tab, ending, text)
+// Opens a "json" backup or adds a "csv" sheet, on the Files screen. A sheet is saved after a pause.
+pub fn choose_file(tab: BrowserTab, ending: Str, text: Str) {
+  begin_choosing_file(tab, ending, text)
   wait(time_to_hear)
 }
 
-pub fn begin_choosing(tab: BrowserTab, ending: Str, text: Str) {
+pub fn begin_choosing_file(tab: BrowserTab, ending: Str, text: Str) {
+  if tab.address() != "/files" { go_to(tab, "Files") }
   tab.add_file("finds.{ending}", "text/plain", text.bytes)
   tab.type(css("input[accept^='.{ending}']"), "finds.{ending}")
 }
@@ -84,11 +95,8 @@ pub fn fetched(tab: BrowserTab) -> Text {
 
 // K is a Bowl, and D1 joins A, which is a Jar. The others' numbers begin with D1 too.
 pub fn open_with_lookalikes(count: Int) -> BrowserTab {
-  rows: List<Text> = ["K,Bowl,Body,,,", "D1,,Body,,,A", "A,Jar,Body,,,"]
-  open_red(
-    (rows + List.filled_by(count, at => "D1{at},,Body,,,")).map(it => it[..]),
-    "/fragments/1",
-  )
+  rows: List<Text> = ["K,Bowl,", "D1,,A", "A,Jar,"] + List.filled_by(count, at => "D1{at},,")
+  open_rows("Number,Form,Joins", rows.map(it => it[..]), "/fragments/1")
 }
 
 // Whether a list of suggestions lies over a record in the open dialog, or over what it would make.

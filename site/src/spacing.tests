@@ -1,19 +1,11 @@
 // Names that differ only in the spaces inside them, on the page.
 import json
 import test_tabs { BrowserTab, css, role }
-import ./helpers { choose, go_to, open_with, totals }
+import ./helpers { choose_file, go_to, open_with, sheet_of, totals }
 import ./rules/register { Register }
 import ./storehouse { Contents, storage_key }
 
 with test_tabs
-
-// Body pieces, each with its number and its clay.
-fn add_bodies(tab: BrowserTab, rows: [Str]) {
-  go_to(tab, "Files")
-  sheet = "Dig,Layer,Box,Rack,Shelf,Part,Number,Clay"
-    + rows.map(row => "\nHill,1,1,A,1,Body,{row}").join("")
-  choose(tab, "csv", sheet)
-}
 
 fn clay_count(tab: BrowserTab) -> Int {
   go_to(tab, "Fragments")
@@ -26,7 +18,7 @@ fn clay_count(tab: BrowserTab) -> Int {
 test "a clay with a stray space is the same clay, and one with no space is another" {
   set_time_limit(2m)
   tab = open_with(Register(), "/")
-  add_bodies(tab, ["A,Red slip", "B,Red  slip", "C,Red\u{a0}slip"])
+  choose_file(tab, "csv", sheet_of("Number,Clay", ["A,Red slip", "B,Red  slip", "C,Red\u{a0}slip"]))
   expect clay_count(tab) == 1 and totals(tab) == "3 3 0 0 1"
 
   tab.click("Record a join")
@@ -44,19 +36,19 @@ test "a clay with a stray space is the same clay, and one with no space is anoth
   expect tab.texts(role(:alert)) == ["Red slip is already in the register."]
   tab.click("Close")
 
-  add_bodies(tab, ["D,Redslip"])
+  choose_file(tab, "csv", sheet_of("Number,Clay", ["D,Redslip"]))
   expect clay_count(tab) == 2 and totals(tab) == "4 2 1 0 2"
 }
 
 test "a number with a stray space is the same number, in a sheet, a join and a search" {
   set_time_limit(2m)
   tab = open_with(Register(), "/")
-  add_bodies(tab, ["K 1,Red", "K  1,Red"])
+  choose_file(tab, "csv", sheet_of("Number", ["K 1", "K  1"]))
   expect tab.texts(role(:alert))
     == ["Nothing was added from finds.csv. Line 3: K 1 is already in the register."]
   expect totals(tab) == "0 0 0 0 0"
 
-  add_bodies(tab, ["K 1,Red", "L\u{a0}20,Red"])
+  choose_file(tab, "csv", sheet_of("Number", ["K 1", "L\u{a0}20"]))
   go_to(tab, "Vessels")
   tab.click("Record a join")
   tab.type("First fragment", "K  1")
@@ -88,7 +80,7 @@ const register_with_twins =
 fn open_twins(is_backup: Bool) -> BrowserTab {
   tab = open_with(Register(), "/files")
   if is_backup {
-    choose(tab, "json", register_with_twins)
+    choose_file(tab, "json", register_with_twins)
   } else {
     tab.store(:unsent, storage_key, register_with_twins)
     tab.reload()
@@ -137,7 +129,7 @@ test "a twin whose number has a line break can be corrected too" {
   set_time_limit(2m)
   tab = open_with(Register(), "/files")
   tab.resize(1280, 900)
-  choose(tab, "json", register_with_twins.replace("K  1", `K\n1`))
+  choose_file(tab, "json", register_with_twins.replace("K  1", `K\n1`))
   tab.visit("/fragments/2")
   tab.click("Edit")
   tab.type("Note (optional)", "Burnt")

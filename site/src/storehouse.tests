@@ -1,6 +1,6 @@
 import json
 import test_tabs { BrowserTab, css, open_tab, role, wait }
-import ./helpers { begin_choosing, go_to, open_sample, the_pair }
+import ./helpers { begin_choosing_file, go_to, open_sample, the_pair }
 import ./rules/fixtures { join }
 import ./rules/register { Saved }
 
@@ -139,7 +139,7 @@ test "a sheet starts again when another tab has saved, and says so if that keeps
   set_time_limit(2m)
   (first, second) = (open_sample("/files"), open_tab("/vessels/5?panel=joins"))
   interruptions = each(1, 2, 3)
-  begin_choosing(first, "csv", the_pair)
+  begin_choosing_file(first, "csv", the_pair)
   for _ in 0..interruptions {
     do_deed(second, :change)
     wait(time_to_hear)
@@ -165,7 +165,7 @@ test "a sheet starts again when another tab has saved, and says so if that keeps
 test "a sheet keeps a save that its tab never heard of, and goes in after its screen is left" {
   set_time_limit(2m)
   tab = open_sample("/files")
-  begin_choosing(tab, "csv", the_pair)
+  begin_choosing_file(tab, "csv", the_pair)
   go_to(tab, "Boxes")
   painted = tab.stored(:unsent, storage_key).map(it => it.replace("Painted", "Burnt"))
   tab.store(:unsent, storage_key, painted, is_heard: false)
@@ -177,7 +177,7 @@ test "a sheet keeps a save that its tab never heard of, and goes in after its sc
 test "a sheet that's given up says so, even after its screen is left" {
   set_time_limit(2m)
   (first, second) = (open_sample("/files"), open_tab("/vessels/5?panel=joins"))
-  begin_choosing(first, "csv", the_pair)
+  begin_choosing_file(first, "csv", the_pair)
   go_to(first, "Boxes")
   for _ in 0..most_tries {
     do_deed(second, :change)

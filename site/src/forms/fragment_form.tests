@@ -1,5 +1,5 @@
 import test_tabs { BrowserTab, css, open_tab, role }
-import ../helpers { choose, open_red, open_sample, open_with, totals }
+import ../helpers { choose_file, open_rows, open_sample, open_with, sheet_of, totals }
 import ../rules/register { Register }
 
 with test_tabs
@@ -82,7 +82,7 @@ test "renaming a clay renames it on every fragment" {
 }
 
 test "a new fragment starts with no form, also after adding another" {
-  tab = open_red(["A,Bowl,Base,,,"], "/fragments")
+  tab = open_rows("Number,Form,Part", ["A,Bowl,Base"], "/fragments")
   tab.click("Add a fragment")
   expect tab.value("Pot form") == ""
   fill(tab, [
@@ -98,7 +98,7 @@ test "a new fragment starts with no form, also after adding another" {
 }
 
 test "a correction keeps the form, unless it takes it off" {
-  tab = open_red(["A,Bowl,Base,,,"], "/fragments/1")
+  tab = open_rows("Number,Form,Part", ["A,Bowl,Base"], "/fragments/1")
   for (label, text, record) in [
     ("Grid square (optional)", "B2", "Base Red Bowl"),
     ("Pot form", "None: can't tell", "Base Red Hill"),
@@ -112,7 +112,10 @@ test "a correction keeps the form, unless it takes it off" {
 
 test "a form needs a name of its own, and isn't saved over another tab's correction" {
   set_time_limit(2m)
-  tabs = [open_red(["A,Bowl,Base,,,", "B,Jar,Base,,,"], "/fragments"), open_tab("/fragments")]
+  tabs = [
+    open_rows("Number,Form,Part", ["A,Bowl,Base", "B,Jar,Base"], "/fragments"),
+    open_tab("/fragments"),
+  ]
   for tab in tabs {
     tab.click("Forms")
     tab.click(role(:menuitem, "Jar"))
@@ -136,8 +139,6 @@ test "a form needs a name of its own, and isn't saved over another tab's correct
   expect tabs[0].texts(css("td:nth-child(6)")) == ["Bowl", "Jug"]
 }
 
-const headings = "Number,Dig,Layer,Box,Rack,Shelf,Clay,Part,Form"
-
 fn record_of(tab: BrowserTab, id: Int) -> List<Text> {
   tab.visit("/fragments/{id}")
   tab.texts(css("h1, .record dd"))
@@ -145,9 +146,10 @@ fn record_of(tab: BrowserTab, id: Int) -> List<Text> {
 
 test "choices aren't swapped for others when another tab adds a sheet again in another order" {
   set_time_limit(2m)
-  rows = ["A,Hill,1,1,A,1,Red,Body,Bowl", "B,Ditch,4,2,B,3,Gray,Body,Jar"]
+  columns = "Number,Dig,Layer,Box,Rack,Shelf,Clay,Form"
+  (a, b) = ("A,Hill,1,1,A,1,Red,Bowl", "B,Ditch,4,2,B,3,Gray,Jar")
   (first, second) = (open_with(Register(), "/files"), open_tab("/fragments"))
-  choose(first, "csv", "{headings}\n{rows[0]}\n{rows[1]}")
+  choose_file(first, "csv", sheet_of(columns, [a, b]))
   second.click("Add a fragment")
   second.type("Fragment number", "N1")
   second.click(role(:radio, "Body"))
@@ -157,7 +159,7 @@ test "choices aren't swapped for others when another tab adds a sheet again in a
   ]
   fill(second, choices)
   first.click("Undo")
-  choose(first, "csv", "{headings}\n{rows[1]}\n{rows[0]}")
+  choose_file(first, "csv", sheet_of(columns, [b, a]))
 
   for (label, name) in choices {
     second.click("Save fragment")
@@ -179,7 +181,7 @@ fn add_box(tab: BrowserTab, label: Str) {
 
 test "a correction doesn't go into a box that has taken the chosen one's place" {
   set_time_limit(2m)
-  (first, second) = (open_red(["A,,Body,,,"], "/fragments/1"), open_tab("/boxes"))
+  (first, second) = (open_rows("Number", ["A"], "/fragments/1"), open_tab("/boxes"))
   add_box(second, "9")
   first.click("Edit")
   first.type("Home box", "Box 9")
@@ -201,7 +203,7 @@ test "a correction doesn't go into a box that has taken the chosen one's place" 
 
 test "a form that has gone shows as one to choose again, and isn't taken for no form" {
   set_time_limit(2m)
-  (first, second) = (open_red(["A,,Body,,,"], "/fragments/1"), open_tab("/fragments"))
+  (first, second) = (open_rows("Number", ["A"], "/fragments/1"), open_tab("/fragments"))
   first.click("Edit")
   first.click("New pot form")
   first.type("Name", "Bowl")

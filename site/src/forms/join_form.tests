@@ -1,5 +1,5 @@
 import test_tabs { BrowserTab, css, role }
-import ../helpers { open_red, open_sample, open_with, open_with_lookalikes }
+import ../helpers { open_rows, open_sample, open_with, open_with_lookalikes }
 import ../rules/fixtures { piece, register_of }
 
 with test_tabs
@@ -51,7 +51,11 @@ test "a join of two clays is warned about, and flagged once it's saved" {
 
 test "a join of two forms is warned about and flagged, and no join changes a recorded form" {
   set_time_limit(2m)
-  tab = open_red(["A,Bowl,Rim,20,10,", "B,,Body,,,", "C,Jar,Base,,,"], "/fragments/2")
+  tab = open_rows(
+    "Number,Form,Part,Diameter,Share",
+    ["A,Bowl,Rim,20,10", "B,,Body,,", "C,Jar,Base,,"],
+    "/fragments/2",
+  )
   record = tab.texts(css(".record dd"))
   expect tab.texts(css(".suggestions a")) == ["A", "C"]
   tab.click("Join to A")

@@ -1,22 +1,14 @@
 import csv
 import test_tabs { BrowserTab, css, open_tab, role }
 import ../helpers {
-  choose, download_backup, fetched, go_to, is_preview_covered, open_red, open_with,
-  open_with_lookalikes,
+  choose_file, download_backup, fetched, go_to, is_preview_covered, open_rows, open_sheet,
+  open_with_lookalikes, sheet_of,
 }
-import ../rules/spreadsheet { with_rows_from }
 
 with test_tabs
 
 // In each register here, K is the first fragment.
 const page_of_k = "/fragments/1"
-
-// Red body pieces. Each row has a number, what it joins, and what it probably belongs with.
-fn open_bodies(rows: [Str]) -> BrowserTab {
-  sheet = "Dig,Layer,Box,Rack,Shelf,Clay,Part,Number,Joins,Probably with"
-    + rows.map(row => "\nHill,1,1,A,1,Red,Body,{row}").join("")
-  open_with(with_rows_from(Register(), sheet), page_of_k)
-}
 
 fn propose(tab: BrowserTab, number: Str) -> List<Text> {
   tab.type("Duplicate's number", number)
@@ -48,7 +40,7 @@ fn joins(tab: BrowserTab) -> List<Text> {
 
 test "a rim that was recorded twice counts once, and the duplicate's number is free again" {
   set_time_limit(2m)
-  tab = open_red(["K,,Rim,20,60,", "D,,Rim,20,60,"], "/")
+  tab = open_rows("Number,Part,Diameter,Share", ["K,Rim,20,60", "D,Rim,20,60"], "/")
   expect counts(tab) == ["2 pots", "2 pots"]
   tab.visit(page_of_k)
   merge(tab, "D")
@@ -70,7 +62,7 @@ test "a rim that was recorded twice counts once, and the duplicate's number is f
 
 test "the duplicate's joins pass on as they were, to the vessel, its fetch list and the CSV" {
   set_time_limit(2m)
-  tab = open_bodies(["K,A,", "D,B,C", "A,,", "B,,", "C,,"])
+  tab = open_rows("Number,Joins,Probably with", ["K,A,", "D,B,C", "A,,", "B,,", "C,,"], page_of_k)
   merge(tab, "D")
   go_to(tab, "Vessels")
   expect tab.texts(css(".vessel-card .badge")) == ["Probable"]
@@ -101,7 +93,7 @@ test "two joins to one piece leave one, and the join between the two records goe
     ("K,A,", "D,K,A", "physical", "Certain"),
     ("K,,A", "D,K,A", "probable", "Probable"),
   )
-  tab = open_bodies([kept, duplicate, "A,,"])
+  tab = open_rows("Number,Joins,Probably with", [kept, duplicate, "A,,"], page_of_k)
   merge(tab, "D")
   tab.click("Vessel K")
   tab.click("Joins (1)")
@@ -116,7 +108,7 @@ test "both records are shown first, and the one that stays takes nothing but the
     D,Hill,2,C4,2,A,2,Gray,Bowl,Base,A,Burnt
     A,Hill,1,,1,A,1,Red,,Body,,
     """
-  tab = open_with(with_rows_from(Register(), sheet), "/fragments/2")
+  tab = open_sheet(sheet, "/fragments/2")
   expect tab.is_visible("Impossible")
   tab.visit(page_of_k)
   tab.click("Merge a duplicate")
@@ -147,7 +139,7 @@ test "both records are shown first, and the one that stays takes nothing but the
 
 test "a merge that makes an impossible group is warned about, and can be saved" {
   set_time_limit(2m)
-  tab = open_red(["K,Bowl,Body,,,", "D,,Body,,,A", "A,Jar,Body,,,"], page_of_k)
+  tab = open_rows("Number,Form,Joins", ["K,Bowl,", "D,,A", "A,Jar,"], page_of_k)
   tab.click("Merge a duplicate")
   conflict = "K has the form Bowl, but A has the form Jar."
   expect propose(tab, "D")[1] == "It would be flagged as impossible. {conflict}"
@@ -158,7 +150,7 @@ test "a merge that makes an impossible group is warned about, and can be saved" 
 
 test "the duplicate's tick goes with it, and one Undo brings back all that there was" {
   set_time_limit(2m)
-  tab = open_bodies(["K,A,", "D,B,", "A,,", "B,,"])
+  tab = open_rows("Number,Joins", ["K,A", "D,B", "A,", "B,"], page_of_k)
   backup = download_backup(tab)
   tab.visit("/vessels/2")
   for number in ["D", "B"] { tab.click("Fetched {number}") }
@@ -183,7 +175,7 @@ test "the duplicate's tick goes with it, and one Undo brings back all that there
 test "the record that stays keeps its own tick, or lack of one, even under the duplicate's number" {
   set_time_limit(2m)
   (ticked, expected) = each(("K", "1 of 2 fetched, D"), ("D", "0 of 2 fetched"))
-  tab = open_bodies(["K,A,", "D,A,", "A,,"])
+  tab = open_rows("Number,Joins", ["K,A", "D,A", "A,"], page_of_k)
   tab.visit("/vessels/1")
   tab.click("Fetched {ticked}")
   tab.visit(page_of_k)
@@ -197,7 +189,7 @@ test "the record that stays keeps its own tick, or lack of one, even under the d
 
 test "a merge that's refused or cancelled changes nothing, and a number may be in any case" {
   set_time_limit(2m)
-  tab = open_bodies(["K,,", "D,,"])
+  tab = open_rows("Number", ["K", "D"], page_of_k)
   backup = download_backup(tab)
   attempts = [
     ("K", "A fragment can't be its own duplicate."),
@@ -222,7 +214,11 @@ test "a merge that's refused or cancelled changes nothing, and a number may be i
 
 test "a merge that would overfill a rim is refused, with the total" {
   set_time_limit(2m)
-  tab = open_red(["K,,Rim,20,60,", "D,,Rim,20,55,A", "A,,Rim,20,45,"], page_of_k)
+  tab = open_rows(
+    "Number,Part,Diameter,Share,Joins",
+    ["K,Rim,20,60,", "D,Rim,20,55,A", "A,Rim,20,45,"],
+    page_of_k,
+  )
   tab.click("Merge a duplicate")
   expect propose(tab, "D")
     == ["The vessel with K would have 105% of a rim, which is over a full circle."]
@@ -231,7 +227,7 @@ test "a merge that would overfill a rim is refused, with the total" {
 
 test "a merge can be made from the keyboard, by the start of the number" {
   set_time_limit(2m)
-  tab = open_bodies(["K,,", "D17,,"])
+  tab = open_rows("Number", ["K", "D17"], page_of_k)
   tab.click("Merge a duplicate")
   expect tab.is_focused("Duplicate's number")
   tab.type("Duplicate's number", "d")
@@ -246,7 +242,7 @@ const changed_elsewhere =
 
 test "a merge is refused if another tab has corrected either record since it was shown" {
   set_time_limit(2m)
-  first = open_bodies(["K,,", "D,,"])
+  first = open_rows("Number", ["K", "D"], page_of_k)
   second = open_tab(each(page_of_k, "/fragments/2"))
   first.click("Merge a duplicate")
   expect propose(first, "D") == ["Fragment K would be joined to nothing."]
@@ -262,7 +258,8 @@ test "a merge is refused if another tab has corrected either record since it was
 
 test "two tabs can't each merge away the record that the other keeps" {
   set_time_limit(2m)
-  (first, second) = (open_bodies(["K,,", "D,A,", "A,,"]), open_tab("/fragments/2"))
+  (first, second) =
+    (open_rows("Number,Joins", ["K,", "D,A", "A,"], page_of_k), open_tab("/fragments/2"))
   for (tab, number) in [(first, "D"), (second, "K")] {
     tab.click("Merge a duplicate")
     expect propose(tab, number).size == 1 and not tab.is_disabled("Save merge")
@@ -275,7 +272,7 @@ test "two tabs can't each merge away the record that the other keeps" {
 
 test "a merge doesn't take a piece that another tab has since recorded under the number" {
   set_time_limit(2m)
-  (first, second) = (open_bodies(["K,,", "D,,"]), open_tab(page_of_k))
+  (first, second) = (open_rows("Number", ["K", "D"], page_of_k), open_tab(page_of_k))
   first.click("Merge a duplicate")
   _ = propose(first, "D")
   merge(second, "D")
@@ -283,15 +280,14 @@ test "a merge doesn't take a piece that another tab has since recorded under the
     == ["Something that this needs has been removed from the register."]
 
   // The new piece gets the old one's id as well as its number.
-  go_to(second, "Files")
-  choose(second, "csv", "Number,Dig,Layer,Box,Rack,Shelf,Clay,Part\nD,Hill,1,1,A,1,Red,Base")
+  choose_file(second, "csv", sheet_of("Number,Part", ["D,Base"]))
   expect first.texts(css(".outcome p, .goes")) == [changed_elsewhere]
   expect first.is_disabled("Save merge")
 }
 
 test "a join that another tab gives the duplicate shows in the preview, and passes on too" {
   set_time_limit(2m)
-  (first, second) = (open_bodies(["K,,", "D,,", "A,,"]), open_tab("/fragments/2"))
+  (first, second) = (open_rows("Number", ["K", "D", "A"], page_of_k), open_tab("/fragments/2"))
   first.click("Merge a duplicate")
   _ = propose(first, "D")
   second.click("Join to A")
@@ -303,7 +299,7 @@ test "a join that another tab gives the duplicate shows in the preview, and pass
 
 test "going back to another fragment's page doesn't carry a merge along" {
   set_time_limit(2m)
-  tab = open_bodies(["K,,", "D,,", "A,,"])
+  tab = open_rows("Number", ["K", "D", "A"], page_of_k)
   tab.click(role(:link, "A"))
   tab.click("Merge a duplicate")
   _ = propose(tab, "D")

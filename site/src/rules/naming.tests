@@ -22,7 +22,7 @@ fn Name.cell(self, start: Str, is_tidy: Bool) -> Text {
 
 data Row { number: Name, dig: Name, layer: Name, box: Name, clay: Name, form: Name, place: Gap }
 
-fn sheet_of(rows: [Row], is_tidy: Bool) -> Text {
+fn spaced_sheet(rows: [Row], is_tidy: Bool) -> Text {
   var sheet = Text("Number,Dig,Layer,Box,Rack,Shelf,Clay,Form,Part")
   for at, row in rows {
     place = Name { is_second: row.box.is_second, gap: row.place }
@@ -49,8 +49,8 @@ test "a sheet's names make the same register and the same walk, however they're 
   more: List<Row>,
 ) {
   rows = [first].list() + more
-  expect outline(with_rows_from(Register(), sheet_of(rows, false)))
-    == outline(with_rows_from(Register(), sheet_of(rows, true)))
+  expect outline(with_rows_from(Register(), spaced_sheet(rows, false)))
+    == outline(with_rows_from(Register(), spaced_sheet(rows, true)))
 }
 
 test "a name that's typed with other spaces is found, and can't be added again" (a: Gap, b: Gap) {

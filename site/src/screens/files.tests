@@ -1,7 +1,7 @@
 import csv
 import json
 import test_tabs { BrowserTab, css, open_tab, role }
-import ../helpers { choose, open_sample, open_with, red_sheet, the_pair, totals }
+import ../helpers { choose_file, open_sample, open_with, sheet_of, the_pair, totals }
 import ../rules/finds { Layer }
 import ../rules/fixtures { jar, piece, register_of }
 import ../rules/register { Register }
@@ -50,8 +50,7 @@ test "a backup brings the register back after it has been emptied" {
   tab.click("Start an empty register")
   tab.click("Replace it")
   expect totals(tab) == "0 0 0 0 0"
-  tab.click("Files")
-  choose(tab, "json", tab.downloads()[0].text())
+  choose_file(tab, "json", tab.downloads()[0].text())
   expect totals(tab) == "11 3 2 1 5"
 }
 
@@ -60,7 +59,7 @@ test "a spreadsheet carries the register to another browser, but only once" {
   first.click("Download as CSV")
   second = open_tab("/files", browser: "other")
   second.click("Start my own register")
-  for _ in 0..2 { choose(second, "csv", first.downloads()[0].text()) }
+  for _ in 0..2 { choose_file(second, "csv", first.downloads()[0].text()) }
   expect second.texts(role(:alert))
     == ["Nothing was added from finds.csv. Line 2: A1 is already in the register."]
   expect totals(second) == "11 3 2 1 5" and not second.is_visible("Start my own register")
@@ -99,7 +98,7 @@ test "apostrophes guard names and notes but not measures, and come off when the 
 
   tab.click("Start an empty register")
   tab.click("Replace it")
-  choose(tab, "csv", sheet)
+  choose_file(tab, "csv", sheet)
   tab.visit("/fragments")
   expect tab.texts(css("td"))[..7] == ["007", "Rim", "18.5", "12.5", "Red", "", "Hill, layer 3.10"]
   tab.visit("/fragments/1")
@@ -108,7 +107,7 @@ test "apostrophes guard names and notes but not measures, and come off when the 
 
 test "an older download, with apostrophes on its measures, is still read" {
   tab = open_with(Register(), "/files")
-  choose(
+  choose_file(
     tab,
     "csv",
     """
@@ -126,23 +125,16 @@ test "the example's download gives an empty register the same totals" {
   sheet = download_csv(tab)
   tab.click("Start an empty register")
   expect totals(tab) == "0 0 0 0 0"
-  tab.click("Files")
-  choose(tab, "csv", sheet)
+  choose_file(tab, "csv", sheet)
   expect totals(tab) == "86 21 8 2 20"
 }
 
 // A sheet of two pieces, whose last column names the other piece.
-fn sheet_ending_in(heading: Str) -> Text {
-  """
-    Number,Dig,Layer,Box,Rack,Shelf,Clay,Part,{heading}
-    N1,Hill,1,1,B,1,Red,Body,N2
-    N2,Hill,1,1,B,1,Red,Body,
-    """
-}
+fn sheet_ending_in(heading: Str) -> Text { sheet_of("Number,{heading}", ["N1,N2", "N2,"]) }
 
 test "adding a sheet says that a misspelled column was left out" {
   tab = open_with(Register(), "/files")
-  choose(tab, "csv", sheet_ending_in("Join"))
+  choose_file(tab, "csv", sheet_ending_in("Join"))
   expect tab.texts(role(:alert)) == [
     "The fragments in finds.csv were added without “Join”. If that's a mistake, undo, correct the headings, and add the file again.",
   ]
@@ -161,16 +153,12 @@ test "under any heading, a cell is either read or said to be left out" {
   )
 
   tab = open_with(Register(), "/files")
-  choose(tab, "csv", sheet_ending_in(heading))
+  choose_file(tab, "csv", sheet_ending_in(heading))
   if left_out == "" {
     expect tab.count(role(:alert)) == 0 and totals(tab) == "2 0 1 0 1"
   } else {
     expect tab.has_text(role(:alert), "without {left_out}.")
   }
-}
-
-fn sheet_of(rows: [Str]) -> Text {
-  "Number,Dig,Layer,Box,Rack,Shelf,Clay,Part\n{rows.join("\n")}"
 }
 
 // The titles of all the layers, even those that have no fragment.
@@ -183,32 +171,31 @@ fn layer_titles(tab: BrowserTab) -> List<Text> {
 
 test "a row is refused if only its layer's whole title matches another's" {
   set_time_limit(2m)
-  first = `N1,"Hill, layer 1",2,1,A,1,Red,Body`
-  second = `N2,Hill,"1, layer 2",1,A,1,Red,Body`
+  (first, second) = (`N1,"Hill, layer 1",2`, `N2,Hill,"1, layer 2"`)
   clash =
     "Its layer clashes with Hill, layer 1, layer 2, which is layer “2” of the dig “Hill, layer 1”."
   tab = open_with(Register(), "/files")
-  choose(tab, "csv", sheet_of([first, second]))
+  choose_file(tab, "csv", sheet_of("Number,Dig,Layer", [first, second]))
   expect tab.texts(role(:alert)) == ["Nothing was added from finds.csv. Line 3: {clash}"]
   expect totals(tab) == "0 0 0 0 0" and layer_titles(tab).is_empty()
-  choose(tab, "csv", sheet_of([first]))
+  choose_file(tab, "csv", sheet_of("Number,Dig,Layer", [first]))
   expect tab.count(role(:alert)) == 0
-  choose(tab, "csv", sheet_of([second]))
+  choose_file(tab, "csv", sheet_of("Number,Dig,Layer", [second]))
   expect tab.texts(role(:alert)) == ["Nothing was added from finds.csv. Line 2: {clash}"]
   expect cells(download_csv(tab), ["Number", "Dig", "Layer"]) == [["N1", "Hill, layer 1", "2"]]
 }
 
 test "a row goes into a layer whose dig is written in other capitals" {
   tab = open_with(Register(), "/files")
-  choose(tab, "csv", the_pair)
-  choose(tab, "csv", sheet_of(["N3,HILL,1,P1,A,1,Red,Body"]))
+  choose_file(tab, "csv", the_pair)
+  choose_file(tab, "csv", sheet_of("Number,Dig,Box", ["N3,HILL,P1"]))
   expect totals(tab) == "3 1 1 0 1" and layer_titles(tab) == ["Hill, layer 1"]
 }
 
 test "a backup that overfills a rim is refused" {
   tab = open_sample("/files")
   tab.click("Download a backup")
-  choose(tab, "json", tab.downloads()[0].text().replace(`"share":250`, `"share":700`))
+  choose_file(tab, "json", tab.downloads()[0].text().replace(`"share":250`, `"share":700`))
   expect tab.has_text(role(:alert), "it's damaged") and totals(tab) == "11 3 2 1 5"
 }
 
@@ -221,7 +208,7 @@ test "a backup that gives two layers, boxes or clays the same name is refused" {
 
   tab = open_sample("/files")
   tab.click("Download a backup")
-  choose(tab, "json", tab.downloads()[0].text().replace(good, bad))
+  choose_file(tab, "json", tab.downloads()[0].text().replace(good, bad))
   expect tab.texts(role(:alert)) == ["{name} is in finds.json twice. Nothing was changed."]
   expect totals(tab) == "11 3 2 1 5"
 }
@@ -244,7 +231,9 @@ fn forms_shown(tab: BrowserTab) -> (List<Text>, List<Text>) {
 test "a sheet's forms join the list, which a backup keeps whole, and a CSV as far as it's used" {
   set_time_limit(2m)
   tab = open_with(Register(), "/files")
-  choose(tab, "csv", red_sheet(["A,Bowl,Rim,20,10,", "B, BOWL ,Rim,20,10,", "C,,Rim,20,10,"]))
+  choose_file(tab, "csv", sheet_of("Number,Form,Part,Diameter,Share", [
+    "A,Bowl,Rim,20,10", "B, BOWL ,Rim,20,10", "C,,Rim,20,10",
+  ]))
   expect forms_shown(tab) == (["Bowl"], ["Bowl", "Bowl", ""]) and totals(tab) == "3 3 0 0 1"
   edit_form(tab, "Bowl")
   tab.click("Remove")
@@ -263,10 +252,10 @@ test "a sheet's forms join the list, which a backup keeps whole, and a CSV as fa
   tab.click("Start an empty register")
   tab.click("Replace it")
   if each(true, false) {
-    choose(tab, "json", tab.downloads()[1].text())
+    choose_file(tab, "json", tab.downloads()[1].text())
     expect forms_shown(tab) == (["Cup", "Deep bowl"], recorded)
   } else {
-    choose(tab, "csv", sheet)
+    choose_file(tab, "csv", sheet)
     expect forms_shown(tab) == (["Deep bowl"], recorded)
   }
 }
@@ -280,7 +269,7 @@ test "a backup is refused if a fragment's form isn't in its list, or a form is t
   tab = open_with(register_of([piece(:base, form: jar)]), "/files")
   saved = tab.stored(:unsent, storage_key)
   tab.click("Download a backup")
-  choose(tab, "json", tab.downloads()[0].text().replace(good, bad))
+  choose_file(tab, "json", tab.downloads()[0].text().replace(good, bad))
   expect tab.texts(role(:alert)) == ["{problem} Nothing was changed."]
   expect tab.stored(:unsent, storage_key) == saved and totals(tab) == "1 1 0 0 1"
 }
@@ -315,8 +304,8 @@ test "a saved register, a backup and a sheet from before there were forms all lo
       tab.visit("/vessels/1")
       expect tab.is_checked("Fetched A") and not tab.is_checked("Fetched B")
     }
-    "backup" => choose(tab, "json", contents + `}`)
-    else => choose(tab, "csv", sheet_before_forms)
+    "backup" => choose_file(tab, "json", contents + `}`)
+    else => choose_file(tab, "csv", sheet_before_forms)
   }
 
   expect tab.count(css(".alert")) == 0 and totals(tab) == "3 1 1 0 2"

@@ -1,5 +1,5 @@
 import test_tabs { css, open_tab, role }
-import ../helpers { open_red, open_sample, open_with }
+import ../helpers { open_rows, open_sample, open_with }
 import ../rules/fixtures { join, piece, register_of }
 
 with test_tabs
@@ -81,8 +81,9 @@ test "an empty list of suggestions doesn't blame the clay or the rim when neithe
 }
 
 test "a correction may give a group another form, and the flag names them all" {
-  tab = open_red(
-    ["A,Bowl,Neck,,,B", "B,,Body,,,C", "C,Jar,Base,,,", "D,Cup,Base,,,"],
+  tab = open_rows(
+    "Number,Form,Part,Joins",
+    ["A,Bowl,Neck,B", "B,,Body,C", "C,Jar,Base,", "D,Cup,Base,"],
     "/fragments/2",
   )
   expect tab.texts(css(".conflict")) == ["A has the form Bowl, but C has the form Jar."]

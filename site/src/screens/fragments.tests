@@ -1,5 +1,5 @@
 import test_tabs { css }
-import ../helpers { open_red, open_sample }
+import ../helpers { open_rows, open_sample }
 
 with test_tabs
 
@@ -18,7 +18,11 @@ test "a box opens to the fragments that are kept in it" {
 
 test "the table shows and filters by the recorded form, and not by the vessel's" {
   set_time_limit(2m)
-  tab = open_red(["A,Bowl,Rim,20,10,B", "B,,Body,,,", "C,Jar,Base,,,"], "/fragments")
+  tab = open_rows(
+    "Number,Form,Part,Diameter,Share,Joins",
+    ["A,Bowl,Rim,20,10,B", "B,,Body,,,", "C,Jar,Base,,,"],
+    "/fragments",
+  )
   expect tab.texts(css("td:nth-child(6)")) == ["Bowl", "", "Jar"]
   (form, number) = each(("Bowl", "A"), ("No form", "B"))
   tab.click("Filter by Form")

@@ -1,6 +1,6 @@
 import csv
 import test_tabs { BrowserTab, css, role }
-import ../helpers { open_red, open_sample, open_with }
+import ../helpers { open_rows, open_sample, open_sheet, open_with, sheet_of }
 import ../rules/fixtures { piece, register_of, rim }
 import ../rules/register { Register }
 import ../rules/spreadsheet { with_rows_from }
@@ -33,8 +33,8 @@ test "the working says when large rims decide the count, and what was left out" 
 }
 
 test "the working names each line's form, if it has one" {
-  rows = ["A,Bowl,Rim,20,10,", "B,Jar,Rim,20,10,", "C,,Rim,22.1,10,", "D,Bowl,Rim,19,5,"]
-  tab = open_red(rows, "/layers")
+  rows = ["A,Bowl,Rim,20,10", "B,Jar,Rim,20,10", "C,,Rim,22.1,10", "D,Bowl,Rim,19,5"]
+  tab = open_rows("Number,Form,Part,Diameter,Share", rows, "/layers")
   tab.click(css(".name b", text: "Layer 1"))
   expect tab.texts(css(".lines td")) == [
     "Red", "Bowl", "19–20 cm", "A (10%), D (5%)", "15% of a rim", "1",
@@ -44,8 +44,8 @@ test "the working names each line's form, if it has one" {
 }
 
 test "a layer and the storehouse each have a table by form, which says why it may add up to less" {
-  rows = ["A,Bowl,Rim,20,60,", "B,Jar,Rim,20,10,", "C,,Rim,20,60,", "D,,Rim,20,60,"]
-  tab = open_red(rows, "/layers")
+  rows = ["A,Bowl,Rim,20,60", "B,Jar,Rim,20,10", "C,,Rim,20,60", "D,,Rim,20,60"]
+  tab = open_rows("Number,Form,Part,Diameter,Share", rows, "/layers")
   tab.click(css(".name b", text: each("Layer 1", "Whole storehouse")))
   expect tab.texts(css(".count")) == ["3 pots", "3 pots"]
   expect tab.texts(css(".by-form td")) == [
@@ -87,12 +87,7 @@ test "the counts download with each layer's own rim, and its vessels' whole rims
 }
 
 test "the counts go in the screen's order, even for digs whose names sort alike" {
-  var sheet = Text("Number,Dig,Layer,Box,Rack,Shelf,Clay,Part")
-  for at, place in ["As,10", "Ås,3", "as,2", "Ås,11"] {
-    sheet.add("\nN{at},{place},1,B,1,Red,Body")
-  }
-
-  tab = open_with(with_rows_from(Register(), sheet), "/layers")
+  tab = open_rows("Number,Dig,Layer", ["N0,As,10", "N1,Ås,3", "N2,as,2", "N3,Ås,11"], "/layers")
   expect tab.texts(css(".name b"))[..4] == ["Layer 2", "Layer 10", "Layer 3", "Layer 11"]
   expect counts(tab)[1..]
     == ["as,2,,1,0,,1", "As,10,,1,0,,1", "Ås,3,,1,0,,1", "Ås,11,,1,0,,1", ",,,4,0,,1"]
@@ -104,8 +99,8 @@ test "the counts guard names but not numbers, and an empty register has just the
     return
   }
 
-  sheet = "Number,Dig,Layer,Box,Rack,Shelf,Clay,Form,Part,Diameter,Share\nA,007,3.10,1,B,1,Red,=1+1,Rim,20,12.5"
-  rows = counts(open_with(with_rows_from(Register(), sheet), "/layers"))
+  sheet = sheet_of("Number,Dig,Layer,Form,Part,Diameter,Share", ["A,007,3.10,=1+1,Rim,20,12.5"])
+  rows = counts(open_sheet(sheet, "/layers"))
   expect csv.rows(rows[1], ',') == [["'007", "'3.10", "'=1+1", "1", "12.5", "1", "1"]]
 }
 

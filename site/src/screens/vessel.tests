@@ -1,7 +1,5 @@
 import test_tabs { BrowserTab, css }
-import ../helpers { open_sample, open_with, sample }
-import ../rules/register { Register }
-import ../rules/spreadsheet
+import ../helpers { open_sample, open_sheet, sample }
 
 with test_tabs
 
@@ -27,7 +25,7 @@ test "opening a vessel lists its pieces in shelf order" {
 
 test "a dig that's written in two ways is one dig, as it is under Layers" {
   sheet = sample.replace("A2,Hill", "A2,HILL")
-  tab = open_with(spreadsheet.with_rows_from(Register(), sheet), "/layers")
+  tab = open_sheet(sheet, "/layers")
   expect tab.texts(css(".dig h2")) == ["Ditch", "Hill", "All digs"]
   tab.visit("/vessels/1")
   expect tab.texts(css(".stats dt"))[3] == "From 2 digs"

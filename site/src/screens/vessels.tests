@@ -1,5 +1,5 @@
 import test_tabs { css }
-import ../helpers { open_red, open_sample, open_with }
+import ../helpers { open_rows, open_sample, open_with }
 import ../rules/fixtures { join, piece, register_of }
 
 with test_tabs
@@ -39,8 +39,8 @@ test "an empty register says what to do" {
 }
 
 test "a vessel shows the form of any of its pieces, and is found by it" {
-  rows = ["A,,Body,,,B", "B,Deep bowl,Base,,,", "C,,Body,,,D", "D,,Base,,,"]
-  tab = open_red(rows, "/")
+  rows = ["A,,Body,B", "B,Deep bowl,Base,", "C,,Body,D", "D,,Base,"]
+  tab = open_rows("Number,Form,Part,Joins", rows, "/")
   expect tab.count(css(".vessel-card")) == 2 and tab.texts(css(".form")) == ["Deep bowl"]
   tab.type("Search vessels", "BOWL")
   tab.click(css(".vessel-card a"))

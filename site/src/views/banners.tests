@@ -1,6 +1,6 @@
 import random
 import test_tabs { BrowserTab, in_row, open_tab, role, wait }
-import ../helpers { choose, open_sample, the_pair, totals }
+import ../helpers { choose_file, open_sample, the_pair, totals }
 import ../storehouse { storage_key }
 
 with test_tabs
@@ -39,7 +39,7 @@ test "an unreadable register is still offered after starting another, and after 
   tab = open_unreadable("scrambled")
   expect calls_it_the_example(tab)
   tab.click("Start my own register")
-  choose(tab, "csv", the_pair)
+  choose_file(tab, "csv", the_pair)
   tab.reload()
   expect totals(tab) == "2 0 1 0 1" and not calls_it_the_example(tab)
   for _ in 0..2 { expect offered(tab) == ["scrambled"] }
@@ -71,7 +71,7 @@ fn discard(tab: BrowserTab, place: Int) {
 test "a copy is discarded only once that's confirmed, and the register stays" {
   tab = open_unreadable("scrambled")
   tab.click("Start my own register")
-  choose(tab, "csv", the_pair)
+  choose_file(tab, "csv", the_pair)
   tab.reload()
   tab.click("Discard this copy")
   tab.click("Cancel")
@@ -94,7 +94,7 @@ test "the offer is on every screen" {
 
 test "the warning says that this is the example only while it is" {
   tab = open_unreadable("scrambled")
-  choose(tab, "csv", the_pair)
+  choose_file(tab, "csv", the_pair)
   expect not calls_it_the_example(tab)
   tab.click("Undo")
   expect calls_it_the_example(tab)
@@ -145,7 +145,7 @@ test "with no room for a change, the text is kept and the page warns" {
   expect offered(tab) == ["scrambled"]
   if each(true, false) {
     tab.set_storage_full(false)
-    choose(tab, "csv", the_pair)
+    choose_file(tab, "csv", the_pair)
     expect not tab.is_visible(save_failed)
   }
 
@@ -157,7 +157,7 @@ test "discarding a text to make room saves the change that didn't fit" {
   set_time_limit(2m)
   tab = if each(true, false) { open_with_no_room() } else { open_unreadable("x".repeat(5_242_780)) }
   tab.click("Start my own register")
-  choose(tab, "csv", the_pair)
+  choose_file(tab, "csv", the_pair)
   expect tab.is_visible(save_failed)
   tab.set_storage_full(false)
   discard(tab, 1)
@@ -173,7 +173,7 @@ test "a large unreadable register blocks a change only if there's no room for bo
   text = "x".repeat(size)
   tab = open_unreadable(text)
   tab.click("Start my own register")
-  choose(tab, "csv", the_pair)
+  choose_file(tab, "csv", the_pair)
   expect tab.is_visible(save_failed) != has_room
   tab.reload()
   expect offered(tab) == [text]
@@ -222,7 +222,7 @@ test "whatever is done, just the texts that couldn't be read are offered, as the
       }
       :start_empty => replace_register(tab, "Start an empty register")
       :load_example => replace_register(tab, "Load the example")
-      :add_sheet => choose(tab, "csv", the_pair)
+      :add_sheet => choose_file(tab, "csv", the_pair)
       :undo => tab.press("ctrl+z")
       :redo => tab.press("ctrl+shift+z")
       :reload => tab.reload()

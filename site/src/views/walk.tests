@@ -1,8 +1,9 @@
 import random
 import test_tabs { BrowserTab, css, open_tab, role }
-import ../helpers { choose, download_backup, fetched, go_to, open_with, the_pair }
+import ../helpers {
+  choose_file, download_backup, fetched, go_to, open_sheet, open_with, sheet_of, the_pair,
+}
 import ../rules/register { Register }
-import ../rules/spreadsheet { with_rows_from }
 import ../storehouse { storage_key }
 
 with test_tabs
@@ -20,8 +21,7 @@ fn open_list(tab: BrowserTab) {
 }
 
 fn add_sheet(tab: BrowserTab, sheet: Str) {
-  go_to(tab, "Files")
-  choose(tab, "csv", sheet)
+  choose_file(tab, "csv", sheet)
   open_list(tab)
 }
 
@@ -38,8 +38,7 @@ fn start_empty(tab: BrowserTab) {
 }
 
 fn choose_backup(tab: BrowserTab, backup: Str, answer: Str) {
-  go_to(tab, "Files")
-  choose(tab, "json", backup)
+  choose_file(tab, "json", backup)
   tab.click(answer)
 }
 
@@ -113,7 +112,7 @@ test "a backup has no ticks, and one that's refused or changes nothing leaves th
   tab.click("Fetched N1")
   backup = download_backup(tab)
   expect backup == saved_before_stamps.replace(`"fragments":`, `"forms":[],"fragments":`)
-  choose(tab, "json", "scrambled")
+  choose_file(tab, "json", "scrambled")
   expect tab.has_text(role(:alert), "it's damaged")
   choose_backup(tab, backup, "Replace it")
   open_list(tab)
@@ -159,7 +158,7 @@ test "loading the example clears its ticks, unless it's there unchanged" {
 
 test "the example that stands in for an unreadable register doesn't get its ticks" {
   set_time_limit(2m)
-  tab = open_with(with_rows_from(Register(), the_pair.replace("N1", "K62.2")), "/vessels/1")
+  tab = open_sheet(the_pair.replace("N1", "K62.2"), "/vessels/1")
   tab.click("Fetched K62.2")
   tab.store(:unsent, storage_key, "scrambled")
   tab.visit("/vessels/2")
@@ -213,7 +212,7 @@ const numbers: List<Text> = ["N1", "N2", "N3", "N4"]
 test "whatever is done, just the pieces that were ticked show as fetched" {
   set_time_limit(3m)
   var dice = random.new(each(1, 2, 3, 4, 5, 6))
-  tab = open_with(with_rows_from(Register(), the_pair), "/")
+  tab = open_sheet(the_pair, "/")
   backup = download_backup(tab)
   open_list(tab)
 
@@ -230,8 +229,7 @@ test "whatever is done, just the pieces that were ticked show as fetched" {
         if not ticked.add(pieces[at].serial) { _ = ticked.swap_remove(pieces[at].serial) }
       }
       :add => if free is some(number) {
-        row = "{number},Hill,1,P2,A,2,Red,Body,,,{pieces[0].number}"
-        add_sheet(tab, "{the_pair.lines()[0]}\n{row}")
+        add_sheet(tab, sheet_of("Number,Box,Shelf,Joins", ["{number},P2,2,{pieces[0].number}"]))
         pieces.push(Piece { serial: 2 * turn, number })
       }
       // The first two stay, so that there's always a vessel.
