@@ -1,4 +1,5 @@
-// A storehouse for the page tests, which is small enough to work out by hand.
+// What the page tests share: registers that are small enough to work out by hand, the steps that a
+// person takes, and the figures that they read back.
 import json
 import test_tabs { BrowserTab, css, open_tab, role, wait }
 import ./rules/register { Register }
@@ -61,6 +62,92 @@ pub fn open_rows(columns: Str, rows: [Str], address: Str) -> BrowserTab {
   open_sheet(sheet_of(columns, rows), address)
 }
 
+// K is a Bowl, and D1 joins A, which is a Jar. The others' numbers begin with D1 too.
+pub fn open_with_lookalikes(count: Int) -> BrowserTab {
+  rows: List<Text> = ["K,Bowl,", "D1,,A", "A,Jar,"] + List.filled_by(count, at => "D1{at},,")
+  open_rows("Number,Form,Joins", rows.map(it => it[..]), "/fragments/1")
+}
+
+// This goes by a link, since loading an address would forget what can be undone.
+pub fn go_to(tab: BrowserTab, screen: Str) { tab.click(css("nav a", text: screen)) }
+
+// Types into each field, or chooses from it, by its label.
+pub fn fill(tab: BrowserTab, fields: [(Str, Str)]) {
+  for (label, text) in fields { tab.type(label, text) }
+}
+
+// Fills in Add a fragment, for a Red piece from Hill. `more` has any other fields.
+pub fn enter_fragment(
+  tab: BrowserTab,
+  number: Str,
+  part: Str = "Body",
+  layer: Str = "1",
+  box: Str = "1",
+  more: [(Str, Str)] = [],
+) {
+  go_to(tab, "Fragments")
+  tab.click("Add a fragment")
+  tab.type("Fragment number", number)
+  tab.click(role(:radio, part))
+  tab.type("Clay type", "Red")
+  tab.type("Find layer", "Hill, layer {layer}")
+  tab.type("Home box", "Box {box}")
+  fill(tab, more)
+}
+
+// Changes one field of the fragment whose page is open.
+pub fn correct(tab: BrowserTab, field: Str, text: Str) {
+  tab.click("Edit")
+  tab.type(field, text)
+  tab.click("Save fragment")
+}
+
+// Fills in Record a join, which may be open already, and gives what it says that they would make.
+pub fn propose_join(tab: BrowserTab, first: Str, second: Str) -> ignorable List<Text> {
+  propose(tab, "Record a join", [("First fragment", first), ("Second fragment", second)])
+}
+
+// The same for Merge a duplicate, on the page of the fragment that stays.
+pub fn propose_merge(tab: BrowserTab, duplicate: Str) -> ignorable List<Text> {
+  propose(tab, "Merge a duplicate", [("Duplicate's number", duplicate)])
+}
+
+fn propose(tab: BrowserTab, button: Str, fields: [(Str, Str)]) -> List<Text> {
+  if tab.count(css("dialog")) == 0 { tab.click(button) }
+  fill(tab, fields)
+  tab.focus("Close")
+  tab.texts(css(".outcome p"))
+}
+
+// Chooses from the menu of clay types, or of forms.
+pub fn open_menu_item(tab: BrowserTab, menu: Str, item: Str) {
+  go_to(tab, "Fragments")
+  tab.click(menu)
+  tab.click(role(:menuitem, item))
+}
+
+// The clay types or the forms, without the item that adds one.
+pub fn listed_in(tab: BrowserTab, menu: Str) -> List<Text> {
+  go_to(tab, "Fragments")
+  tab.click(menu)
+  items = tab.texts(role(:menuitem))
+  tab.press("escape")
+  items[..items.size - 1].list()
+}
+
+// The Boxes screen has to be open.
+pub fn move_box(tab: BrowserTab, label: Str, rack: Str) {
+  tab.click("Edit box {label}")
+  tab.type("Rack", rack)
+  tab.click("Save box")
+}
+
+pub fn start_empty(tab: BrowserTab) {
+  go_to(tab, "Files")
+  tab.click("Start an empty register")
+  tab.click("Replace it")
+}
+
 // Opens a "json" backup or adds a "csv" sheet, on the Files screen. A sheet is saved after a pause.
 pub fn choose_file(tab: BrowserTab, ending: Str, text: Str) {
   begin_choosing_file(tab, ending, text)
@@ -73,30 +160,38 @@ pub fn begin_choosing_file(tab: BrowserTab, ending: Str, text: Str) {
   tab.type(css("input[accept^='.{ending}']"), "finds.{ending}")
 }
 
-// The figures on the first screen, which begin with the number of fragments.
-pub fn totals(tab: BrowserTab) -> Text {
-  tab.click(role(:link, "Vessels"))
-  tab.texts(css(".stats dd")).join(" ")
+// Gives the file that the button downloads.
+pub fn download(tab: BrowserTab, button: Str) -> Text {
+  earlier = tab.downloads().size
+  tab.click(button)
+  tab.downloads().get(earlier)?.text() else panic("nothing was downloaded")
 }
-
-// This goes by a link, since loading an address would forget what can be undone.
-pub fn go_to(tab: BrowserTab, screen: Str) { tab.click(css("nav a", text: screen)) }
 
 pub fn download_backup(tab: BrowserTab) -> Text {
   go_to(tab, "Files")
-  tab.click("Download a backup")
-  tab.downloads().last()?.text() else panic("nothing was downloaded")
+  download(tab, "Download a backup")
+}
+
+pub fn download_csv(tab: BrowserTab) -> Text {
+  go_to(tab, "Files")
+  download(tab, "Download as CSV")
+}
+
+// The figures on the first screen, which begin with the number of fragments.
+pub fn totals(tab: BrowserTab) -> Text {
+  go_to(tab, "Vessels")
+  tab.texts(css(".stats dd")).join(" ")
+}
+
+// The pots of each layer, and then of the whole storehouse.
+pub fn pot_counts(tab: BrowserTab) -> List<Text> {
+  go_to(tab, "Layers")
+  tab.texts(css(".count"))
 }
 
 // The open list's count, and then the numbers that are ticked on it.
 pub fn fetched(tab: BrowserTab) -> Text {
   tab.texts(css(".progress, .pick:has(:checked) b")).join(", ")
-}
-
-// K is a Bowl, and D1 joins A, which is a Jar. The others' numbers begin with D1 too.
-pub fn open_with_lookalikes(count: Int) -> BrowserTab {
-  rows: List<Text> = ["K,Bowl,", "D1,,A", "A,Jar,"] + List.filled_by(count, at => "D1{at},,")
-  open_rows("Number,Form,Joins", rows.map(it => it[..]), "/fragments/1")
 }
 
 // Whether a list of suggestions lies over a record in the open dialog, or over what it would make.

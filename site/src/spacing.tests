@@ -1,19 +1,16 @@
 // Names that differ only in the spaces inside them, on the page.
 import json
 import test_tabs { BrowserTab, css, role }
-import ./helpers { choose_file, go_to, open_with, sheet_of, totals }
+import ./helpers {
+  choose_file, correct, go_to, listed_in, open_menu_item, open_with, propose_join, propose_merge,
+  sheet_of, totals,
+}
 import ./rules/register { Register }
 import ./storehouse { Contents, storage_key }
 
 with test_tabs
 
-fn clay_count(tab: BrowserTab) -> Int {
-  go_to(tab, "Fragments")
-  tab.click("Clay types")
-  count = tab.count(css("[role=menuitem] .clay"))
-  tab.press("escape")
-  count
-}
+fn clay_count(tab: BrowserTab) -> Int { listed_in(tab, "Clay types").size }
 
 test "a clay with a stray space is the same clay, and one with no space is another" {
   set_time_limit(2m)
@@ -21,16 +18,12 @@ test "a clay with a stray space is the same clay, and one with no space is anoth
   choose_file(tab, "csv", sheet_of("Number,Clay", ["A,Red slip", "B,Red  slip", "C,Red\u{a0}slip"]))
   expect clay_count(tab) == 1 and totals(tab) == "3 3 0 0 1"
 
-  tab.click("Record a join")
-  tab.type("First fragment", "A")
-  tab.type("Second fragment", "B")
-  tab.press("enter")
+  propose_join(tab, "A", "B")
+  tab.press_in("Second fragment", "enter")
   tab.click("Save join")
   expect tab.texts(css(".vessel-card .badge")) == ["Certain"]
 
-  go_to(tab, "Fragments")
-  tab.click("Clay types")
-  tab.click(role(:menuitem, "Add a clay…"))
+  open_menu_item(tab, "Clay types", "Add a clay…")
   tab.type("Name", "Red  slip")
   tab.click("Save clay")
   expect tab.texts(role(:alert)) == ["Red slip is already in the register."]
@@ -50,10 +43,8 @@ test "a number with a stray space is the same number, in a sheet, a join and a s
 
   choose_file(tab, "csv", sheet_of("Number", ["K 1", "L\u{a0}20"]))
   go_to(tab, "Vessels")
-  tab.click("Record a join")
-  tab.type("First fragment", "K  1")
-  tab.type("Second fragment", "L  2")
-  tab.press("enter")
+  propose_join(tab, "K  1", "L  2")
+  tab.press_in("Second fragment", "enter")
   tab.click("Save join")
   expect totals(tab) == "2 0 1 0 1"
   for search in ["K  1", "L 20"] {
@@ -95,9 +86,7 @@ test "a register or a backup with twin names opens whole, and each twin can be c
   expect tab.count(role(:alert)) == 0 and clay_count(tab) == 2 and totals(tab) == "2 2 0 0 2"
   for id in [1, 2] {
     tab.visit("/fragments/{id}")
-    tab.click("Edit")
-    tab.type("Note (optional)", "Two  spaces")
-    tab.click("Save fragment")
+    correct(tab, "Note (optional)", "Two  spaces")
     expect tab.texts(css(".record dd")).last() == "Two spaces"
   }
 
@@ -117,9 +106,8 @@ test "a twin can be merged into the other, by its own spacing" {
   (kept, duplicate) = each((1, "K  1"), (2, "K 1"))
   tab = open_twins(false)
   tab.visit("/fragments/{kept}")
-  tab.click("Merge a duplicate")
-  tab.type("Duplicate's number", duplicate)
-  tab.press("enter")
+  propose_merge(tab, duplicate)
+  tab.press_in("Duplicate's number", "enter")
   tab.click("Save merge")
   expect tab.is_visible("Fragment K 1") and totals(tab) == "1 1 0 0 1"
 }
@@ -131,8 +119,6 @@ test "a twin whose number has a line break can be corrected too" {
   tab.resize(1280, 900)
   choose_file(tab, "json", register_with_twins.replace("K  1", `K\n1`))
   tab.visit("/fragments/2")
-  tab.click("Edit")
-  tab.type("Note (optional)", "Burnt")
-  tab.click("Save fragment")
+  correct(tab, "Note (optional)", "Burnt")
   expect tab.texts(css("h1, .record dd:last-child")) == ["Fragment K 1", "Burnt"]
 }

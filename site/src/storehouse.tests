@@ -1,6 +1,9 @@
 import json
 import test_tabs { BrowserTab, css, open_tab, role, wait }
-import ./helpers { begin_choosing_file, go_to, open_sample, the_pair }
+import ./helpers {
+  begin_choosing_file, correct, enter_fragment, go_to, move_box, open_sample, propose_join,
+  the_pair,
+}
 import ./rules/fixtures { join }
 import ./rules/register { Saved }
 
@@ -38,13 +41,6 @@ fn stored_register(tab: BrowserTab) -> Register {
   json.decode<Contents>(tab.stored(:unsent, storage_key) else panic("nothing is saved")).register
 }
 
-fn propose_join(tab: BrowserTab, first: Str, second: Str) {
-  tab.click("Record a join")
-  tab.type("First fragment", first)
-  tab.type("Second fragment", second)
-  tab.focus("They physically join")
-}
-
 test "adding, confirming and removing joins saves those joins, and changes nothing else" {
   tab = open_sample("/vessels/1?panel=joins")
   before = stored_register(tab).stand_in()
@@ -68,7 +64,7 @@ test "two tabs can't overfill a rim by joins that would each fit alone" {
   expect not second.is_disabled("Save join")
   first.click("Save join")
   expect second.has_text(css(".outcome"), "145% of a rim") and second.is_disabled("Save join")
-  second.press("enter")
+  second.press_in("They physically join", "enter")
   expect stored_register(second).joins.filter(it => it.pair.has(9)) == [join(1, 9)]
 }
 
@@ -91,9 +87,7 @@ test "saving a note doesn't move a fragment back to the box that another tab too
   set_time_limit(2m)
   (first, second) = (open_sample("/fragments/1"), open_tab("/fragments/1"))
   first.click("Edit")
-  second.click("Edit")
-  second.type("Home box", "Box 2")
-  second.click("Save fragment")
+  correct(second, "Home box", "Box 2")
   first.type("Note (optional)", "Burnt")
   first.click("Save fragment")
   expect stored_register(first).fragments[1].home_box == 2
@@ -106,22 +100,11 @@ test "agreeing to remove a fragment doesn't remove one that another tab has reco
   first.click("Remove")
   second.click("Remove")
   second.click("Remove it")
-  second.click("Add a fragment")
-  second.type("Fragment number", "N1")
-  second.click(role(:radio, "Body"))
-  second.type("Clay type", "Red")
-  second.type("Home box", "Box 1")
-  second.type("Find layer", "Hill, layer 2")
+  enter_fragment(second, "N1", layer: "2")
   second.click("Save fragment")
   first.click("Remove it")
   expect stored_register(first).find_fragment("N1") is not none
   expect first.has_text(css("body"), changed_elsewhere)
-}
-
-fn move_box(tab: BrowserTab, label: Str, rack: Str) {
-  tab.click("Edit box {label}")
-  tab.type("Rack", rack)
-  tab.click("Save box")
 }
 
 test "undo in a tab that couldn't save doesn't erase what another tab has saved since" {

@@ -1,12 +1,11 @@
 import test_tabs { BrowserTab, css, open_tab, role }
-import ../helpers { choose_file, open_rows, open_sample, open_with, sheet_of, totals }
+import ../helpers {
+  choose_file, correct, enter_fragment, fill, open_menu_item, open_rows, open_sample, open_with,
+  sheet_of, totals,
+}
 import ../rules/register { Register }
 
 with test_tabs
-
-fn fill(tab: BrowserTab, entries: [(Str, Str)]) {
-  for (label, text) in entries { tab.type(label, text) }
-}
 
 test "the first fragment is recorded with its new clay, form, box and layer" {
   tab = open_with(Register(), "/fragments")
@@ -59,12 +58,7 @@ test "a form that's half filled in says what it still needs" {
 
 test "adding another keeps the place and counts on, and a second press saves no copy" {
   tab = open_sample("/fragments")
-  tab.click("Add a fragment")
-  fill(tab, [
-    ("Fragment number", "N09"), ("Clay type", "Red"), ("Find layer", "Hill, layer 2"),
-    ("Home box", "Box 2"),
-  ])
-  tab.click(role(:radio, "Body"))
+  enter_fragment(tab, "N09", layer: "2", box: "2")
   tab.click("Save and add another")
   expect tab.value("Fragment number") == "N10" and tab.value("Home box") == "2"
   tab.click("Save and add another")
@@ -74,8 +68,7 @@ test "adding another keeps the place and counts on, and a second press saves no 
 
 test "renaming a clay renames it on every fragment" {
   tab = open_sample("/fragments")
-  tab.click("Clay types")
-  tab.click(role(:menuitem, "Gray"))
+  open_menu_item(tab, "Clay types", "Gray")
   tab.type("Name", "Ashen")
   tab.click("Save clay")
   expect tab.count(css("td .clay", text: "Ashen")) == 3
@@ -85,11 +78,8 @@ test "a new fragment starts with no form, also after adding another" {
   tab = open_rows("Number,Form,Part", ["A,Bowl,Base"], "/fragments")
   tab.click("Add a fragment")
   expect tab.value("Pot form") == ""
-  fill(tab, [
-    ("Fragment number", "N1"), ("Clay type", "Red"), ("Pot form", "Bowl"),
-    ("Find layer", "Hill, layer 1"), ("Home box", "Box 1"),
-  ])
-  tab.click(role(:radio, "Body"))
+  tab.click("Close")
+  enter_fragment(tab, "N1", more: [("Pot form", "Bowl")])
   tab.click("Save and add another")
   expect tab.value("Pot form") == ""
   tab.click(role(:radio, "Body"))
@@ -103,9 +93,7 @@ test "a correction keeps the form, unless it takes it off" {
     ("Grid square (optional)", "B2", "Base Red Bowl"),
     ("Pot form", "None: can't tell", "Base Red Hill"),
   ] {
-    tab.click("Edit")
-    tab.type(label, text)
-    tab.click("Save fragment")
+    correct(tab, label, text)
     expect tab.texts(css(".record dd")).join(" ").starts_with(record)
   }
 }
@@ -116,10 +104,7 @@ test "a form needs a name of its own, and isn't saved over another tab's correct
     open_rows("Number,Form,Part", ["A,Bowl,Base", "B,Jar,Base"], "/fragments"),
     open_tab("/fragments"),
   ]
-  for tab in tabs {
-    tab.click("Forms")
-    tab.click(role(:menuitem, "Jar"))
-  }
+  for tab in tabs { open_menu_item(tab, "Forms", "Jar") }
 
   for (name, problem) in [
     (" ", "Give the form a name."),
@@ -150,14 +135,11 @@ test "choices aren't swapped for others when another tab adds a sheet again in a
   (a, b) = ("A,Hill,1,1,A,1,Red,Bowl", "B,Ditch,4,2,B,3,Gray,Jar")
   (first, second) = (open_with(Register(), "/files"), open_tab("/fragments"))
   choose_file(first, "csv", sheet_of(columns, [a, b]))
-  second.click("Add a fragment")
-  second.type("Fragment number", "N1")
-  second.click(role(:radio, "Body"))
+  enter_fragment(second, "N1", more: [("Pot form", "Bowl")])
   choices = [
     ("Clay type", "Red"), ("Pot form", "Bowl"), ("Find layer", "Hill, layer 1"),
     ("Home box", "Box 1"),
   ]
-  fill(second, choices)
   first.click("Undo")
   choose_file(first, "csv", sheet_of(columns, [b, a]))
 
@@ -208,8 +190,7 @@ test "a form that has gone shows as one to choose again, and isn't taken for no 
   first.click("New pot form")
   first.type("Name", "Bowl")
   first.click("Save form")
-  second.click("Forms")
-  second.click(role(:menuitem, "Bowl"))
+  open_menu_item(second, "Forms", "Bowl")
   second.click("Remove")
   expect first.texts(css("option:checked")) == ["Red", "Choose again…", "Hill, layer 1", "Box 1"]
   first.type("Note (optional)", "Burnt")

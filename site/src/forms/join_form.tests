@@ -1,20 +1,14 @@
-import test_tabs { BrowserTab, css, role }
-import ../helpers { open_rows, open_sample, open_with, open_with_lookalikes }
+import test_tabs { css, role }
+import ../helpers {
+  download_csv, open_rows, open_sample, open_with, open_with_lookalikes, propose_join,
+}
 import ../rules/fixtures { piece, register_of }
 
 with test_tabs
 
-fn propose(tab: BrowserTab, first: Str, second: Str) -> List<Text> {
-  tab.type("First fragment", first)
-  tab.type("Second fragment", second)
-  tab.focus("They physically join")
-  tab.texts(css(".outcome p"))
-}
-
 test "a join closes a rim, and its pieces keep their findspots and boxes" {
   tab = open_sample("/vessels/1")
-  tab.click("Record a join")
-  expect propose(tab, "l1", "A2") == ["Vessel A1 would have 5 pieces and 100% of its rim."]
+  expect propose_join(tab, "l1", "A2") == ["Vessel A1 would have 5 pieces and 100% of its rim."]
   tab.click("They probably belong together")
   tab.click("Save join")
   expect tab.texts(css(".stats dd"))[..2] == ["5", "100%"]
@@ -34,16 +28,14 @@ test "a join that can't be made says why, and can't be saved" {
     ("A1", "", "Choose two fragments to see what they would make."),
   ]
   tab = open_sample("/")
-  tab.click("Record a join")
   for (first, second, reason) in attempts {
-    expect propose(tab, first, second) == [reason] and tab.is_disabled("Save join")
+    expect propose_join(tab, first, second) == [reason] and tab.is_disabled("Save join")
   }
 }
 
 test "a join of two clays is warned about, and flagged once it's saved" {
   tab = open_sample("/")
-  tab.click("Record a join")
-  expect propose(tab, "B2", "L2")[1]
+  expect propose_join(tab, "B2", "L2")[1]
     == "It would be flagged as impossible. B1 is Red, but L2 is Gray."
   tab.click("Save join")
   expect tab.texts(css(".impossible h2")) == ["Group B1", "Group C1"]
@@ -62,15 +54,13 @@ test "a join of two forms is warned about and flagged, and no join changes a rec
   tab.click("Save join")
   expect tab.is_visible("Certain") and tab.texts(css(".record dd")) == record
   expect tab.count(css(".suggestions a")) == 0
-  tab.visit("/files")
-  tab.click("Download as CSV")
-  expect tab.downloads()[0].text().contains("B,Hill,1,,1,A,1,Red,,Body,,,A,,")
+  tab.reload()
+  expect download_csv(tab).contains("B,Hill,1,,1,A,1,Red,,Body,,,A,,")
 
   tab.visit("/vessels/2")
   expect tab.texts(css("h1, .form")) == ["Vessel A", "Bowl"]
-  tab.click("Record a join")
   conflict = "A has the form Bowl, but C has the form Jar."
-  expect propose(tab, "B", "C")[1] == "It would be flagged as impossible. {conflict}"
+  expect propose_join(tab, "B", "C")[1] == "It would be flagged as impossible. {conflict}"
   tab.click("Save join")
   expect tab.is_visible("Impossible") and tab.texts(css(".conflict")) == [conflict]
 

@@ -1,8 +1,9 @@
 import csv
 import test_tabs { BrowserTab, css, open_tab, role }
 import ../helpers {
-  choose_file, download_backup, fetched, go_to, is_preview_covered, open_rows, open_sheet,
-  open_with_lookalikes, sheet_of,
+  choose_file, correct, download_backup, download_csv, enter_fragment, fetched, go_to,
+  is_preview_covered, open_rows, open_sheet, open_with_lookalikes, pot_counts, propose_merge,
+  sheet_of,
 }
 
 with test_tabs
@@ -10,15 +11,8 @@ with test_tabs
 // In each register here, K is the first fragment.
 const page_of_k = "/fragments/1"
 
-fn propose(tab: BrowserTab, number: Str) -> List<Text> {
-  tab.type("Duplicate's number", number)
-  tab.focus("Close")
-  tab.texts(css(".outcome p"))
-}
-
 fn merge(tab: BrowserTab, number: Str) {
-  tab.click("Merge a duplicate")
-  _ = propose(tab, number)
+  propose_merge(tab, number)
   tab.click("Save merge")
   expect tab.address() == page_of_k and tab.count(css("dialog")) == 0
 }
@@ -26,11 +20,6 @@ fn merge(tab: BrowserTab, number: Str) {
 fn numbers(tab: BrowserTab) -> List<Text> {
   go_to(tab, "Fragments")
   tab.texts(css("tbody a"))
-}
-
-fn counts(tab: BrowserTab) -> List<Text> {
-  go_to(tab, "Layers")
-  tab.texts(css(".count"))
 }
 
 // Each join on the open page, with its certainty.
@@ -41,21 +30,15 @@ fn joins(tab: BrowserTab) -> List<Text> {
 test "a rim that was recorded twice counts once, and the duplicate's number is free again" {
   set_time_limit(2m)
   tab = open_rows("Number,Part,Diameter,Share", ["K,Rim,20,60", "D,Rim,20,60"], "/")
-  expect counts(tab) == ["2 pots", "2 pots"]
+  expect pot_counts(tab) == ["2 pots", "2 pots"]
   tab.visit(page_of_k)
   merge(tab, "D")
   expect tab.is_visible("Merged D into K.") and numbers(tab) == ["K"]
-  expect counts(tab) == ["1 pot", "1 pot"]
+  expect pot_counts(tab) == ["1 pot", "1 pot"]
   tab.click(css(".name b", text: "Layer 1"))
   expect tab.texts(css(".by-form td")) == ["No form", "1", "60%", ""]
 
-  go_to(tab, "Fragments")
-  tab.click("Add a fragment")
-  tab.type("Fragment number", "D")
-  tab.click(role(:radio, "Body"))
-  tab.type("Clay type", "Red")
-  tab.type("Home box", "Box 1")
-  tab.type("Find layer", "Hill, layer 1")
+  enter_fragment(tab, "D")
   tab.click("Save fragment")
   expect numbers(tab).sorted() == ["D", "K"]
 }
@@ -71,9 +54,7 @@ test "the duplicate's joins pass on as they were, to the vessel, its fetch list 
   tab.click("Joins (3)")
   expect joins(tab) == ["K and A: physical", "K and B: physical", "K and C: probable"]
 
-  go_to(tab, "Files")
-  tab.click("Download as CSV")
-  sheet = tab.downloads()[0].text()
+  sheet = download_csv(tab)
   expect csv.rows(sheet, ',')[1..].map(cells => cells.join(",")) == [
     "K,Hill,1,,1,A,1,Red,,Body,,,A;B,C,",
     "A,Hill,1,,1,A,1,Red,,Body,,,K,,",
@@ -111,8 +92,7 @@ test "both records are shown first, and the one that stays takes nothing but the
   tab = open_sheet(sheet, "/fragments/2")
   expect tab.is_visible("Impossible")
   tab.visit(page_of_k)
-  tab.click("Merge a duplicate")
-  expect propose(tab, "D") == ["Vessel K would have 2 pieces and 0% of its rim."]
+  expect propose_merge(tab, "D") == ["Vessel K would have 2 pieces and 0% of its rim."]
   record: List<Text> = ["Body", "Red", "Hill, layer 1", "Box 1 · Rack A, shelf 1", "Painted"]
   expect tab.texts(css(".stays h3, .stays dd")) == ["K stays"] + record
   expect tab.texts(css(".goes h3, .goes dd")) == [
@@ -129,7 +109,7 @@ test "both records are shown first, and the one that stays takes nothing but the
   expect tab.texts(css(".record dd")) == record
   tab.click("Vessel K")
   expect tab.texts(css("hgroup :is(.badge, .form, .clay)")) == ["Certain", "Red"]
-  expect counts(tab) == ["1 pot", "0 pots", "1 pot"]
+  expect pot_counts(tab) == ["1 pot", "0 pots", "1 pot"]
 
   go_to(tab, "Fragments")
   tab.click("Add a fragment")
@@ -140,12 +120,11 @@ test "both records are shown first, and the one that stays takes nothing but the
 test "a merge that makes an impossible group is warned about, and can be saved" {
   set_time_limit(2m)
   tab = open_rows("Number,Form,Joins", ["K,Bowl,", "D,,A", "A,Jar,"], page_of_k)
-  tab.click("Merge a duplicate")
   conflict = "K has the form Bowl, but A has the form Jar."
-  expect propose(tab, "D")[1] == "It would be flagged as impossible. {conflict}"
+  expect propose_merge(tab, "D")[1] == "It would be flagged as impossible. {conflict}"
   tab.click("Save merge")
   expect tab.is_visible("Impossible") and tab.texts(css(".conflict")) == [conflict]
-  expect counts(tab) == ["2 pots", "2 pots"]
+  expect pot_counts(tab) == ["2 pots", "2 pots"]
 }
 
 test "the duplicate's tick goes with it, and one Undo brings back all that there was" {
@@ -180,9 +159,7 @@ test "the record that stays keeps its own tick, or lack of one, even under the d
   tab.click("Fetched {ticked}")
   tab.visit(page_of_k)
   merge(tab, "D")
-  tab.click("Edit")
-  tab.type("Fragment number", "D")
-  tab.click("Save fragment")
+  correct(tab, "Fragment number", "D")
   tab.visit("/vessels/1")
   expect fetched(tab) == expected
 }
@@ -199,8 +176,7 @@ test "a merge that's refused or cancelled changes nothing, and a number may be i
   ]
   for (number, outcome) in attempts {
     tab.visit(page_of_k)
-    tab.click("Merge a duplicate")
-    expect propose(tab, number) == [outcome]
+    expect propose_merge(tab, number) == [outcome]
     expect tab.is_disabled("Save merge") == (number != "D")
     expect tab.is_visible(css(".goes")) == (number == "D")
     tab.click("Close")
@@ -219,8 +195,7 @@ test "a merge that would overfill a rim is refused, with the total" {
     ["K,Rim,20,60,", "D,Rim,20,55,A", "A,Rim,20,45,"],
     page_of_k,
   )
-  tab.click("Merge a duplicate")
-  expect propose(tab, "D")
+  expect propose_merge(tab, "D")
     == ["The vessel with K would have 105% of a rim, which is over a full circle."]
   expect tab.is_disabled("Save merge") and tab.texts(css(".records h3")) == ["K stays", "D goes"]
 }
@@ -244,11 +219,8 @@ test "a merge is refused if another tab has corrected either record since it was
   set_time_limit(2m)
   first = open_rows("Number", ["K", "D"], page_of_k)
   second = open_tab(each(page_of_k, "/fragments/2"))
-  first.click("Merge a duplicate")
-  expect propose(first, "D") == ["Fragment K would be joined to nothing."]
-  second.click("Edit")
-  second.type("Note (optional)", "Another piece after all")
-  second.click("Save fragment")
+  expect propose_merge(first, "D") == ["Fragment K would be joined to nothing."]
+  correct(second, "Note (optional)", "Another piece after all")
   expect first.texts(css(".outcome p")) == [changed_elsewhere] and first.is_disabled("Save merge")
 
   first.click("Close")
@@ -261,8 +233,7 @@ test "two tabs can't each merge away the record that the other keeps" {
   (first, second) =
     (open_rows("Number,Joins", ["K,", "D,A", "A,"], page_of_k), open_tab("/fragments/2"))
   for (tab, number) in [(first, "D"), (second, "K")] {
-    tab.click("Merge a duplicate")
-    expect propose(tab, number).size == 1 and not tab.is_disabled("Save merge")
+    expect propose_merge(tab, number).size == 1 and not tab.is_disabled("Save merge")
   }
 
   second.click("Save merge")
@@ -273,8 +244,7 @@ test "two tabs can't each merge away the record that the other keeps" {
 test "a merge doesn't take a piece that another tab has since recorded under the number" {
   set_time_limit(2m)
   (first, second) = (open_rows("Number", ["K", "D"], page_of_k), open_tab(page_of_k))
-  first.click("Merge a duplicate")
-  _ = propose(first, "D")
+  propose_merge(first, "D")
   merge(second, "D")
   expect first.texts(css(".outcome p, .goes"))
     == ["Something that this needs has been removed from the register."]
@@ -288,8 +258,7 @@ test "a merge doesn't take a piece that another tab has since recorded under the
 test "a join that another tab gives the duplicate shows in the preview, and passes on too" {
   set_time_limit(2m)
   (first, second) = (open_rows("Number", ["K", "D", "A"], page_of_k), open_tab("/fragments/2"))
-  first.click("Merge a duplicate")
-  _ = propose(first, "D")
+  propose_merge(first, "D")
   second.click("Join to A")
   second.click("Save join")
   expect first.texts(css(".outcome p")) == ["Vessel K would have 2 pieces and 0% of its rim."]
@@ -301,8 +270,7 @@ test "going back to another fragment's page doesn't carry a merge along" {
   set_time_limit(2m)
   tab = open_rows("Number", ["K", "D", "A"], page_of_k)
   tab.click(role(:link, "A"))
-  tab.click("Merge a duplicate")
-  _ = propose(tab, "D")
+  propose_merge(tab, "D")
   expect tab.texts(css(".records h3")) == ["A stays", "D goes"]
   tab.back()
   expect tab.texts(css("h1, .goes, .outcome svg")) == ["Fragment K"]

@@ -1,6 +1,4 @@
-fn join(first: Id, second: Id) -> Join {
-  Join { pair: Pair { first, second }, certainty: :physical }
-}
+import ./fixtures { join }
 
 test "each fragment is led by the earliest one that its joins reach" {
   expect find_leaders([join(4, 6), join(2, 5), join(1, 6)], 7) == [0, 1, 2, 3, 1, 2, 1]

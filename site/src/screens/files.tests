@@ -1,7 +1,10 @@
 import csv
 import json
 import test_tabs { BrowserTab, css, open_tab, role }
-import ../helpers { choose_file, open_sample, open_with, sheet_of, the_pair, totals }
+import ../helpers {
+  choose_file, download, download_backup, download_csv, enter_fragment, fill, listed_in, move_box,
+  open_menu_item, open_sample, open_with, sheet_of, start_empty, the_pair, totals,
+}
 import ../rules/finds { Layer }
 import ../rules/fixtures { jar, piece, register_of }
 import ../rules/register { Register }
@@ -11,27 +14,13 @@ with test_tabs
 
 // Records a rim with this diameter and share, or else a rim chip.
 fn record(tab: BrowserTab, number: Str, measures: (Str, Str)?, layer: Str = "1", note: Str = "") {
-  tab.visit("/fragments")
-  tab.click("Add a fragment")
-  tab.type("Fragment number", number)
+  part = if measures is none { "Rim chip" } else { "Rim" }
+  enter_fragment(tab, number, part: part, layer: layer, more: [("Note (optional)", note)])
   if measures is some((diameter, share)) {
-    tab.type("Rim diameter in cm", diameter)
-    tab.type("Share of the rim in %", share)
-  } else {
-    tab.click(role(:radio, "Rim chip"))
+    fill(tab, [("Rim diameter in cm", diameter), ("Share of the rim in %", share)])
   }
 
-  tab.type("Clay type", "Red")
-  tab.type("Home box", "Box 1")
-  tab.type("Find layer", "Hill, layer {layer}")
-  tab.type("Note (optional)", note)
   tab.click("Save fragment")
-}
-
-fn download_csv(tab: BrowserTab) -> Text {
-  tab.click(role(:link, "Files"))
-  tab.click("Download as CSV")
-  tab.downloads().last()?.text() else panic("nothing was downloaded")
 }
 
 // Each row's cells in these columns, as another program finds them, with any apostrophes left on.
@@ -46,20 +35,18 @@ fn cells(sheet: Str, columns: [Str]) -> List<List<Text>> {
 
 test "a backup brings the register back after it has been emptied" {
   tab = open_sample("/files")
-  tab.click("Download a backup")
-  tab.click("Start an empty register")
-  tab.click("Replace it")
+  backup = download_backup(tab)
+  start_empty(tab)
   expect totals(tab) == "0 0 0 0 0"
-  choose_file(tab, "json", tab.downloads()[0].text())
+  choose_file(tab, "json", backup)
   expect totals(tab) == "11 3 2 1 5"
 }
 
 test "a spreadsheet carries the register to another browser, but only once" {
-  first = open_sample("/files")
-  first.click("Download as CSV")
+  sheet = download_csv(open_sample("/files"))
   second = open_tab("/files", browser: "other")
   second.click("Start my own register")
-  for _ in 0..2 { choose_file(second, "csv", first.downloads()[0].text()) }
+  for _ in 0..2 { choose_file(second, "csv", sheet) }
   expect second.texts(role(:alert))
     == ["Nothing was added from finds.csv. Line 2: A1 is already in the register."]
   expect totals(second) == "11 3 2 1 5" and not second.is_visible("Start my own register")
@@ -96,8 +83,7 @@ test "apostrophes guard names and notes but not measures, and come off when the 
   expect cells(sheet, ["Number", "Layer", "Diameter", "Share", "Note"])
     == [["'007", "'3.10", "18.5", "12.5", "'=1+1"]]
 
-  tab.click("Start an empty register")
-  tab.click("Replace it")
+  start_empty(tab)
   choose_file(tab, "csv", sheet)
   tab.visit("/fragments")
   expect tab.texts(css("td"))[..7] == ["007", "Rim", "18.5", "12.5", "Red", "", "Hill, layer 3.10"]
@@ -163,10 +149,8 @@ test "under any heading, a cell is either read or said to be left out" {
 
 // The titles of all the layers, even those that have no fragment.
 fn layer_titles(tab: BrowserTab) -> List<Text> {
-  tab.visit("/files")
-  tab.click("Download a backup")
-  backup = tab.downloads().last()?.text() else panic("nothing was downloaded")
-  json.decode<Contents>(backup).register.layers.map((_, it) => it.title())
+  tab.reload()
+  json.decode<Contents>(download_backup(tab)).register.layers.map((_, it) => it.title())
 }
 
 test "a row is refused if only its layer's whole title matches another's" {
@@ -194,8 +178,7 @@ test "a row goes into a layer whose dig is written in other capitals" {
 
 test "a backup that overfills a rim is refused" {
   tab = open_sample("/files")
-  tab.click("Download a backup")
-  choose_file(tab, "json", tab.downloads()[0].text().replace(`"share":250`, `"share":700`))
+  choose_file(tab, "json", download_backup(tab).replace(`"share":250`, `"share":700`))
   expect tab.has_text(role(:alert), "it's damaged") and totals(tab) == "11 3 2 1 5"
 }
 
@@ -207,25 +190,14 @@ test "a backup that gives two layers, boxes or clays the same name is refused" {
   )
 
   tab = open_sample("/files")
-  tab.click("Download a backup")
-  choose_file(tab, "json", tab.downloads()[0].text().replace(good, bad))
+  choose_file(tab, "json", download_backup(tab).replace(good, bad))
   expect tab.texts(role(:alert)) == ["{name} is in finds.json twice. Nothing was changed."]
   expect totals(tab) == "11 3 2 1 5"
 }
 
-fn edit_form(tab: BrowserTab, item: Str) {
-  tab.click(role(:link, "Fragments"))
-  tab.click("Forms")
-  tab.click(role(:menuitem, item))
-}
-
 // The list of forms, and then each fragment's.
 fn forms_shown(tab: BrowserTab) -> (List<Text>, List<Text>) {
-  tab.click(role(:link, "Fragments"))
-  tab.click("Forms")
-  listed = tab.texts(role(:menuitem)).filter(it => it != "Add a form…")
-  tab.press("escape")
-  (listed, tab.texts(css("td:nth-child(6)")))
+  (listed_in(tab, "Forms"), tab.texts(css("td:nth-child(6)")))
 }
 
 test "a sheet's forms join the list, which a backup keeps whole, and a CSV as far as it's used" {
@@ -235,12 +207,12 @@ test "a sheet's forms join the list, which a backup keeps whole, and a CSV as fa
     "A,Bowl,Rim,20,10", "B, BOWL ,Rim,20,10", "C,,Rim,20,10",
   ]))
   expect forms_shown(tab) == (["Bowl"], ["Bowl", "Bowl", ""]) and totals(tab) == "3 3 0 0 1"
-  edit_form(tab, "Bowl")
+  open_menu_item(tab, "Forms", "Bowl")
   tab.click("Remove")
   expect tab.texts(role(:alert)) == ["It can't be removed while fragments are recorded under it."]
   tab.type("Name", "Deep bowl")
   tab.click("Save form")
-  edit_form(tab, "Add a form…")
+  open_menu_item(tab, "Forms", "Add a form…")
   tab.type("Name", "Cup")
   tab.click("Save form")
   recorded: List<Text> = ["Deep bowl", "Deep bowl", ""]
@@ -248,11 +220,10 @@ test "a sheet's forms join the list, which a backup keeps whole, and a CSV as fa
 
   sheet = download_csv(tab)
   expect sheet.contains(",Clay,Form,Part,")
-  tab.click("Download a backup")
-  tab.click("Start an empty register")
-  tab.click("Replace it")
+  backup = download_backup(tab)
+  start_empty(tab)
   if each(true, false) {
-    choose_file(tab, "json", tab.downloads()[1].text())
+    choose_file(tab, "json", backup)
     expect forms_shown(tab) == (["Cup", "Deep bowl"], recorded)
   } else {
     choose_file(tab, "csv", sheet)
@@ -268,8 +239,7 @@ test "a backup is refused if a fragment's form isn't in its list, or a form is t
 
   tab = open_with(register_of([piece(:base, form: jar)]), "/files")
   saved = tab.stored(:unsent, storage_key)
-  tab.click("Download a backup")
-  choose_file(tab, "json", tab.downloads()[0].text().replace(good, bad))
+  choose_file(tab, "json", download_backup(tab).replace(good, bad))
   expect tab.texts(role(:alert)) == ["{problem} Nothing was changed."]
   expect tab.stored(:unsent, storage_key) == saved and totals(tab) == "1 1 0 0 1"
 }
@@ -312,9 +282,7 @@ test "a saved register, a backup and a sheet from before there were forms all lo
   tab.click("Layers")
   tab.click(css(".name b", text: "Layer 1"))
   expect tab.texts(css(".by-form td")) == ["No form", "3", "30%", ""]
-  tab.click("Files")
-  tab.click("Download a backup")
-  expect tab.downloads()[0].text().replace(`"forms":[],`, "") == contents + `}`
+  expect download_backup(tab).replace(`"forms":[],`, "") == contents + `}`
 }
 
 test "replacing the register can be declined, or undone" {
@@ -331,24 +299,11 @@ test "replacing the register can be declined, or undone" {
   expect totals(tab) == "11 3 2 1 5"
 }
 
-test "a register that can't be read is offered for download" {
-  tab = open_tab("/")
-  tab.store(:unsent, storage_key, "scrambled")
-  tab.reload()
-  tab.click("Download what was saved")
-  expect tab.downloads()[0].text() == "scrambled"
-}
-
 test "when the browser's storage is full, a backup still has the unsaved changes" {
   set_time_limit(2m)
   tab = open_sample("/boxes")
   tab.set_storage_full(true)
-  for box in ["1", "2"] {
-    tab.click("Edit box {box}")
-    tab.type("Rack", "Annex {box}")
-    tab.click("Save box")
-  }
-
-  tab.click("Download it now")
-  expect ["Annex 1", "Annex 2"].all(rack => tab.downloads()[0].text().contains(rack))
+  for box in ["1", "2"] { move_box(tab, box, "Annex {box}") }
+  backup = download(tab, "Download it now")
+  expect ["Annex 1", "Annex 2"].all(rack => backup.contains(rack))
 }

@@ -1,5 +1,5 @@
 import test_tabs { css, open_tab, role }
-import ../helpers { open_rows, open_sample, open_with }
+import ../helpers { correct, open_rows, open_sample, open_with }
 import ../rules/fixtures { join, piece, register_of }
 
 with test_tabs
@@ -23,9 +23,7 @@ test "joining and unjoining a suggested piece leaves the fragment's record as it
 test "a corrected share may close the rim, but not pass it" {
   tab = open_sample("/vessels/1")
   tab.click("A1")
-  tab.click("Edit")
-  tab.type("Share of the rim in %", "62.6")
-  tab.click("Save fragment")
+  correct(tab, "Share of the rim in %", "62.6")
   expect tab.has_text(role(:alert), "would have 100.1% of a rim")
   tab.type("Share of the rim in %", "62.5")
   tab.click("Save fragment")
@@ -41,9 +39,7 @@ test "a corrected share may close the rim, but not pass it" {
 test "correcting a diameter turns an impossible group into a vessel" {
   tab = open_sample("/fragments/8")
   expect tab.is_visible("Group C1")
-  tab.click("Edit")
-  tab.type("Rim diameter in cm", "13")
-  tab.click("Save fragment")
+  correct(tab, "Rim diameter in cm", "13")
   expect tab.is_visible("Vessel C1") and tab.count(css(".conflict")) == 0
 }
 
@@ -87,9 +83,7 @@ test "a correction may give a group another form, and the flag names them all" {
     "/fragments/2",
   )
   expect tab.texts(css(".conflict")) == ["A has the form Bowl, but C has the form Jar."]
-  tab.click("Edit")
-  tab.type("Pot form", "Cup")
-  tab.click("Save fragment")
+  correct(tab, "Pot form", "Cup")
   expect tab.texts(css(".conflict"))
     == ["A has the form Bowl, but B has the form Cup and C has the form Jar."]
 }

@@ -1,6 +1,6 @@
 import csv
 import test_tabs { BrowserTab, css, role }
-import ../helpers { open_rows, open_sample, open_sheet, open_with, sheet_of }
+import ../helpers { download, open_rows, open_sample, open_sheet, open_with, sheet_of }
 import ../rules/fixtures { piece, register_of, rim }
 import ../rules/register { Register }
 import ../rules/spreadsheet { with_rows_from }
@@ -58,9 +58,8 @@ test "a layer and the storehouse each have a table by form, which says why it ma
 
 const headings = "Dig,Layer,Form,Fragments,Rim %,Pots,Pots of all forms"
 
-fn counts(tab: BrowserTab) -> List<Text> {
-  tab.click("Download the counts")
-  sheet = tab.downloads()[0].text()
+fn download_counts(tab: BrowserTab) -> List<Text> {
+  sheet = download(tab, "Download the counts")
   (sheet.strip_prefix("\u{feff}") else panic("Excel needs the mark")).lines().map(it => Text(it))
 }
 
@@ -74,7 +73,7 @@ test "the counts download with each layer's own rim, and its vessels' whole rims
     C,Hill,2,1,B,1,Red,Bowl,Rim,20,50,
     F,Hill,2,1,B,1,Gray,Bowl,Rim,20,10,
     """
-  expect counts(open_with(with_rows_from(register_of([]), sheet), "/layers")) == [
+  expect download_counts(open_with(with_rows_from(register_of([]), sheet), "/layers")) == [
     headings,
     "Hill,1,Bowl,1,30,1,2",
     "Hill,1,Jar,1,12.5,1,2",
@@ -89,18 +88,18 @@ test "the counts download with each layer's own rim, and its vessels' whole rims
 test "the counts go in the screen's order, even for digs whose names sort alike" {
   tab = open_rows("Number,Dig,Layer", ["N0,As,10", "N1,Ås,3", "N2,as,2", "N3,Ås,11"], "/layers")
   expect tab.texts(css(".name b"))[..4] == ["Layer 2", "Layer 10", "Layer 3", "Layer 11"]
-  expect counts(tab)[1..]
+  expect download_counts(tab)[1..]
     == ["as,2,,1,0,,1", "As,10,,1,0,,1", "Ås,3,,1,0,,1", "Ås,11,,1,0,,1", ",,,4,0,,1"]
 }
 
 test "the counts guard names but not numbers, and an empty register has just the headings" {
   if each(true, false) {
-    expect counts(open_with(Register(), "/layers")) == [headings]
+    expect download_counts(open_with(Register(), "/layers")) == [headings]
     return
   }
 
   sheet = sheet_of("Number,Dig,Layer,Form,Part,Diameter,Share", ["A,007,3.10,=1+1,Rim,20,12.5"])
-  rows = counts(open_sheet(sheet, "/layers"))
+  rows = download_counts(open_sheet(sheet, "/layers"))
   expect csv.rows(rows[1], ',') == [["'007", "'3.10", "'=1+1", "1", "12.5", "1", "1"]]
 }
 

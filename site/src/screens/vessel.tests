@@ -1,4 +1,4 @@
-import test_tabs { BrowserTab, css }
+import test_tabs { css }
 import ../helpers { open_sample, open_sheet, sample }
 
 with test_tabs
@@ -29,59 +29,6 @@ test "a dig that's written in two ways is one dig, as it is under Layers" {
   expect tab.texts(css(".dig h2")) == ["Ditch", "Hill", "All digs"]
   tab.visit("/vessels/1")
   expect tab.texts(css(".stats dt"))[3] == "From 2 digs"
-}
-
-test "ticks last through a reload, and are cleared for one vessel at a time" {
-  tab = open_sample("/vessels/5")
-  tab.click("Fetched B2")
-  tab.visit("/vessels/3")
-  for number in ["A1", "A2", "A3", "A2"] { tab.click("Fetched {number}") }
-  tab.reload()
-  expect tab.is_visible("2 of 4 fetched") and tab.is_checked("Fetched A3")
-  tab.click("Clear ticks")
-  expect tab.is_visible("0 of 4 fetched")
-  tab.visit("/vessels/5")
-  expect tab.is_visible("1 of 2 fetched")
-}
-
-// Starts and ends at the vessel's fetch list.
-fn renumber(tab: BrowserTab, from: Str, to: Str) {
-  tab.click(from)
-  tab.click("Edit")
-  tab.type("Fragment number", to)
-  tab.click("Save fragment")
-  tab.back()
-}
-
-test "a tick stays with its piece when two numbers are corrected" {
-  set_time_limit(2m)
-  tab = open_sample("/vessels/5")
-  tab.click("Fetched B1")
-  renumber(tab, "B1", "B3")
-  renumber(tab, "B2", "B1")
-  expect (tab.is_checked("Fetched B3"), tab.is_checked("Fetched B1")) == (true, false)
-}
-
-test "the same pieces are ticked after any renumbering, and after its undoing and redoing" {
-  set_time_limit(2m)
-  (ticked, part) = each(("B1", "Rim"), ("B2", "Body"))
-  tab = open_sample("/vessels/5")
-  tab.click("Fetched {ticked}")
-  for (from, to) in [("B1", "X"), ("B2", "B1"), ("X", "B2"), ("B1", "b1")] {
-    renumber(tab, from, to)
-    expect is_only_tick(tab, part)
-  }
-
-  for button in ["Undo", "Redo"] {
-    for _ in 0..4 {
-      tab.click(button)
-      expect is_only_tick(tab, part)
-    }
-  }
-}
-
-fn is_only_tick(tab: BrowserTab, part: Str) -> Bool {
-  tab.texts(css(".pick:has(:checked) .what")) is [only] and only.contains(part)
 }
 
 test "the drawing has each piece and join, and is numbered as the list is" {

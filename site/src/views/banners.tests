@@ -1,6 +1,6 @@
 import random
 import test_tabs { BrowserTab, in_row, open_tab, role, wait }
-import ../helpers { choose_file, open_sample, the_pair, totals }
+import ../helpers { choose_file, download, open_sample, the_pair, totals }
 import ../storehouse { storage_key }
 
 with test_tabs
@@ -16,7 +16,7 @@ fn spoil(tab: BrowserTab, text: Str) {
   tab.reload()
 }
 
-const download = "Download what was saved"
+const offer = "Download what was saved"
 
 // A button of the copy that's at this place on the page, counting from 1.
 fn of_copy(tab: BrowserTab, place: Int, button: Str) -> Text {
@@ -26,13 +26,17 @@ fn of_copy(tab: BrowserTab, place: Int, button: Str) -> Text {
 // Downloads all that's on offer.
 fn offered(tab: BrowserTab) -> List<Text> {
   wait(2s)  // A browser drops what comes after ten downloads in a burst.
-  earlier = tab.downloads().size
-  for place in 1..=tab.count(role(:button, download)) { tab.click(of_copy(tab, place, download)) }
-  tab.downloads()[earlier..].map(it => it.text())
+  List.filled_by(tab.count(role(:button, offer)), at => download(tab, of_copy(tab, at + 1, offer)))
 }
 
 fn calls_it_the_example(tab: BrowserTab) -> Bool {
   tab.texts(role(:alert)).any(it => it.contains("this is the example"))
+}
+
+test "a register that can't be read is offered for download" {
+  tab = open_tab("/")
+  spoil(tab, "scrambled")
+  expect download(tab, offer) == "scrambled"
 }
 
 test "an unreadable register is still offered after starting another, and after a download" {
@@ -88,7 +92,7 @@ test "the offer is on every screen" {
   tab.click("Start my own register")
   for address in ["/", "/vessels/1", "/fragments", "/fragments/1", "/layers", "/boxes", "/none"] {
     tab.visit(address)
-    expect tab.is_visible(download)
+    expect tab.is_visible(offer)
   }
 }
 

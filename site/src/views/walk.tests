@@ -1,7 +1,8 @@
 import random
 import test_tabs { BrowserTab, css, open_tab, role }
 import ../helpers {
-  choose_file, download_backup, fetched, go_to, open_sheet, open_with, sheet_of, the_pair,
+  choose_file, correct, download_backup, enter_fragment, fetched, go_to, open_sample, open_sheet,
+  open_with, propose_join, propose_merge, sheet_of, start_empty, the_pair,
 }
 import ../rules/register { Register }
 import ../storehouse { storage_key }
@@ -20,21 +21,15 @@ fn open_list(tab: BrowserTab) {
   tab.click(css(".vessel-card:first-child a"))
 }
 
-fn add_sheet(tab: BrowserTab, sheet: Str) {
+fn add_and_open_list(tab: BrowserTab, sheet: Str) {
   choose_file(tab, "csv", sheet)
   open_list(tab)
 }
 
 fn open_pair() -> BrowserTab {
   tab = open_with(Register(), "/")
-  add_sheet(tab, the_pair)
+  add_and_open_list(tab, the_pair)
   tab
-}
-
-fn start_empty(tab: BrowserTab) {
-  go_to(tab, "Files")
-  tab.click("Start an empty register")
-  tab.click("Replace it")
 }
 
 fn choose_backup(tab: BrowserTab, backup: Str, answer: Str) {
@@ -48,11 +43,55 @@ fn remove(tab: BrowserTab, number: Str) {
   tab.click("Remove it")
 }
 
-fn correct(tab: BrowserTab, number: Str, field: Str, text: Str) {
-  tab.click(role(:link, number))
-  tab.click("Edit")
-  tab.type(field, text)
-  tab.click("Save fragment")
+// Starts and ends at the vessel's fetch list.
+fn renumber(tab: BrowserTab, from: Str, to: Str) {
+  tab.click(role(:link, from))
+  correct(tab, "Fragment number", to)
+  tab.back()
+}
+
+test "ticks last through a reload, and are cleared for one vessel at a time" {
+  tab = open_sample("/vessels/5")
+  tab.click("Fetched B2")
+  tab.visit("/vessels/3")
+  for number in ["A1", "A2", "A3", "A2"] { tab.click("Fetched {number}") }
+  tab.reload()
+  expect tab.is_visible("2 of 4 fetched") and tab.is_checked("Fetched A3")
+  tab.click("Clear ticks")
+  expect tab.is_visible("0 of 4 fetched")
+  tab.visit("/vessels/5")
+  expect tab.is_visible("1 of 2 fetched")
+}
+
+test "a tick stays with its piece when two numbers are corrected" {
+  set_time_limit(2m)
+  tab = open_sample("/vessels/5")
+  tab.click("Fetched B1")
+  renumber(tab, "B1", "B3")
+  renumber(tab, "B2", "B1")
+  expect (tab.is_checked("Fetched B3"), tab.is_checked("Fetched B1")) == (true, false)
+}
+
+test "the same pieces are ticked after any renumbering, and after its undoing and redoing" {
+  set_time_limit(2m)
+  (ticked, part) = each(("B1", "Rim"), ("B2", "Body"))
+  tab = open_sample("/vessels/5")
+  tab.click("Fetched {ticked}")
+  for (from, to) in [("B1", "X"), ("B2", "B1"), ("X", "B2"), ("B1", "b1")] {
+    renumber(tab, from, to)
+    expect is_only_tick(tab, part)
+  }
+
+  for button in ["Undo", "Redo"] {
+    for _ in 0..4 {
+      tab.click(button)
+      expect is_only_tick(tab, part)
+    }
+  }
+}
+
+fn is_only_tick(tab: BrowserTab, part: Str) -> Bool {
+  tab.texts(css(".pick:has(:checked) .what")) is [only] and only.contains(part)
 }
 
 test "another register's piece doesn't get a tick by its number, and undo brings the tick back" {
@@ -60,7 +99,7 @@ test "another register's piece doesn't get a tick by its number, and undo brings
   tab = open_pair()
   tab.click("Fetched N1")
   start_empty(tab)
-  add_sheet(tab, other_pair)
+  add_and_open_list(tab, other_pair)
   expect fetched(tab) == "0 of 2 fetched"
   for _ in 0..2 { tab.click("Undo") }
   expect fetched(tab) == "1 of 2 fetched, N1"
@@ -73,18 +112,10 @@ test "a piece that's recorded under a removed piece's number starts unticked" {
   tab = open_pair()
   for number in ["N1", "N2"] { tab.click("Fetched {number}") }
   remove(tab, "N1")
-  tab.click("Add a fragment")
-  tab.type("Fragment number", "N1")
-  tab.click(role(:radio, "Body"))
-  tab.type("Clay type", "Red")
-  tab.type("Home box", "Box P1")
-  tab.type("Find layer", "Hill, layer 1")
+  enter_fragment(tab, "N1", box: "P1")
   tab.click("Save fragment")
   go_to(tab, "Vessels")
-  tab.click("Record a join")
-  tab.type("First fragment", "N1")
-  tab.type("Second fragment", "N2")
-  tab.focus("They physically join")
+  propose_join(tab, "N1", "N2")
   tab.click("Save join")
   open_list(tab)
   expect fetched(tab) == "1 of 2 fetched, N2"
@@ -98,7 +129,8 @@ test "opening a backup leaves no piece ticked, unless it's cancelled" {
   tab.click("Fetched N1")
   backup = download_backup(tab)
   open_list(tab)
-  correct(tab, "N2", "Note (optional)", "Burnt")
+  tab.click(role(:link, "N2"))
+  correct(tab, "Note (optional)", "Burnt")
   for (answer, expected) in [("Cancel", "1 of 2 fetched, N1"), ("Replace it", "0 of 2 fetched")] {
     choose_backup(tab, backup, answer)
     open_list(tab)
@@ -137,9 +169,8 @@ test "ticks that were saved by number are kept, and stay with their pieces" {
   tab.store(:unsent, storage_key, saved_before_stamps)
   tab.visit("/vessels/1")
   expect fetched(tab) == "1 of 2 fetched, N1"
-  correct(tab, "N2", "Fragment number", "N9")
-  open_list(tab)
-  correct(tab, "N1", "Fragment number", "N2")
+  renumber(tab, "N2", "N9")
+  renumber(tab, "N1", "N2")
   tab.visit("/vessels/1")
   expect fetched(tab) == "1 of 2 fetched, N2"
 }
@@ -175,13 +206,13 @@ test "a tick on a piece that couldn't be saved goes to no other piece" {
   tab = open_pair()
   tab.set_storage_full(true)
   start_empty(tab)
-  add_sheet(tab, other_pair)
+  add_and_open_list(tab, other_pair)
   tab.set_storage_full(false)
   tab.click("Fetched N1")
   tab.reload()
   expect tab.is_visible("Box P1") and fetched(tab) == "0 of 2 fetched"
   start_empty(tab)
-  add_sheet(tab, the_pair)
+  add_and_open_list(tab, the_pair)
   expect fetched(tab) == "0 of 2 fetched"
 }
 
@@ -190,7 +221,7 @@ test "two tabs share their ticks, and a tick in one lasts through the other's un
   (first, second) = (open_pair(), open_tab("/vessels/1"))
   first.click("Fetched N1")
   start_empty(first)
-  add_sheet(first, other_pair)
+  add_and_open_list(first, other_pair)
   expect fetched(second) == "0 of 2 fetched"
   second.click("Fetched N2")
   for _ in 0..2 { first.click("Undo") }
@@ -229,20 +260,20 @@ test "whatever is done, just the pieces that were ticked show as fetched" {
         if not ticked.add(pieces[at].serial) { _ = ticked.swap_remove(pieces[at].serial) }
       }
       :add => if free is some(number) {
-        add_sheet(tab, sheet_of("Number,Box,Shelf,Joins", ["{number},P2,2,{pieces[0].number}"]))
+        add_and_open_list(tab, sheet_of("Number,Box,Shelf,Joins", [
+          "{number},P2,2,{pieces[0].number}",
+        ]))
         pieces.push(Piece { serial: 2 * turn, number })
       }
       // The first two stay, so that there's always a vessel.
       :remove => if at >= 2 { remove(tab, pieces.remove(at).number) }
       :merge => if at >= 2 {
         tab.click(role(:link, pieces[dice.below(at)].number))
-        tab.click("Merge a duplicate")
-        tab.type("Duplicate's number", pieces.remove(at).number)
-        tab.focus("Close")
+        propose_merge(tab, pieces.remove(at).number)
         tab.click("Save merge")
       }
       :renumber => if free is some(number) {
-        correct(tab, pieces[at].number, "Fragment number", number)
+        renumber(tab, pieces[at].number, number)
         pieces[at].number = number
       }
       :open_backup => {
