@@ -190,7 +190,7 @@ pub fn pot_counts(tab: BrowserTab) -> List<Text> {
 }
 
 // The open list's count, and then the numbers that are ticked on it.
-pub fn fetched(tab: BrowserTab) -> Text {
+pub fn ticks_shown(tab: BrowserTab) -> Text {
   tab.texts(css(".progress, .pick:has(:checked) b")).join(", ")
 }
 

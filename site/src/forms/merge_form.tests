@@ -1,9 +1,8 @@
 import csv
 import test_tabs { BrowserTab, css, open_tab, role }
 import ../helpers {
-  choose_file, correct, download_backup, download_csv, enter_fragment, fetched, go_to,
-  is_preview_covered, open_rows, open_sheet, open_with_lookalikes, pot_counts, propose_merge,
-  sheet_of,
+  choose_file, correct, download_backup, download_csv, enter_fragment, go_to, is_preview_covered,
+  open_rows, open_sheet, open_with_lookalikes, pot_counts, propose_merge, sheet_of, ticks_shown,
 }
 
 with test_tabs
@@ -136,19 +135,19 @@ test "the duplicate's tick goes with it, and one Undo brings back all that there
   tab.visit(page_of_k)
   merge(tab, "D")
   tab.click("Vessel K")
-  expect tab.texts(css(".pick b")) == ["A", "B", "K"] and fetched(tab) == "1 of 3 fetched, B"
+  expect tab.texts(css(".pick b")) == ["A", "B", "K"] and ticks_shown(tab) == "1 of 3 fetched, B"
 
   tab.click("Undo")
-  expect tab.texts(css(".pick b")) == ["A", "K"] and fetched(tab) == "0 of 2 fetched"
+  expect tab.texts(css(".pick b")) == ["A", "K"] and ticks_shown(tab) == "0 of 2 fetched"
   expect tab.is_disabled("Undo") and download_backup(tab) == backup
   go_to(tab, "Vessels")
   tab.click(css(".vessel-card a[href='/vessels/2']"))
-  expect fetched(tab) == "2 of 2 fetched, B, D"
+  expect ticks_shown(tab) == "2 of 2 fetched, B, D"
 
   tab.click("Redo")
   tab.visit("/vessels/1")
   tab.reload()
-  expect tab.texts(css(".pick b")) == ["A", "B", "K"] and fetched(tab) == "1 of 3 fetched, B"
+  expect tab.texts(css(".pick b")) == ["A", "B", "K"] and ticks_shown(tab) == "1 of 3 fetched, B"
 }
 
 test "the record that stays keeps its own tick, or lack of one, even under the duplicate's number" {
@@ -161,7 +160,7 @@ test "the record that stays keeps its own tick, or lack of one, even under the d
   merge(tab, "D")
   correct(tab, "Fragment number", "D")
   tab.visit("/vessels/1")
-  expect fetched(tab) == expected
+  expect ticks_shown(tab) == expected
 }
 
 test "a merge that's refused or cancelled changes nothing, and a number may be in any case" {

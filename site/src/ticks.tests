@@ -1,11 +1,11 @@
 import random
 import test_tabs { BrowserTab, css, open_tab, role }
-import ../helpers {
-  choose_file, correct, download_backup, enter_fragment, fetched, go_to, open_sample, open_sheet,
-  open_with, propose_join, propose_merge, sheet_of, start_empty, the_pair,
+import ./helpers {
+  choose_file, correct, download_backup, enter_fragment, go_to, open_sample, open_sheet, open_with,
+  propose_join, propose_merge, sheet_of, start_empty, the_pair, ticks_shown,
 }
-import ../rules/register { Register }
-import ../storehouse { storage_key }
+import ./rules/register { Register }
+import ./storehouse { storage_key }
 
 with test_tabs
 
@@ -100,11 +100,11 @@ test "another register's piece doesn't get a tick by its number, and undo brings
   tab.click("Fetched N1")
   start_empty(tab)
   add_and_open_list(tab, other_pair)
-  expect fetched(tab) == "0 of 2 fetched"
+  expect ticks_shown(tab) == "0 of 2 fetched"
   for _ in 0..2 { tab.click("Undo") }
-  expect fetched(tab) == "1 of 2 fetched, N1"
+  expect ticks_shown(tab) == "1 of 2 fetched, N1"
   for _ in 0..2 { tab.click("Redo") }
-  expect fetched(tab) == "0 of 2 fetched"
+  expect ticks_shown(tab) == "0 of 2 fetched"
 }
 
 test "a piece that's recorded under a removed piece's number starts unticked" {
@@ -118,9 +118,9 @@ test "a piece that's recorded under a removed piece's number starts unticked" {
   propose_join(tab, "N1", "N2")
   tab.click("Save join")
   open_list(tab)
-  expect fetched(tab) == "1 of 2 fetched, N2"
+  expect ticks_shown(tab) == "1 of 2 fetched, N2"
   tab.reload()
-  expect fetched(tab) == "1 of 2 fetched, N2"
+  expect ticks_shown(tab) == "1 of 2 fetched, N2"
 }
 
 test "opening a backup leaves no piece ticked, unless it's cancelled" {
@@ -134,7 +134,7 @@ test "opening a backup leaves no piece ticked, unless it's cancelled" {
   for (answer, expected) in [("Cancel", "1 of 2 fetched, N1"), ("Replace it", "0 of 2 fetched")] {
     choose_backup(tab, backup, answer)
     open_list(tab)
-    expect fetched(tab) == expected
+    expect ticks_shown(tab) == expected
   }
 }
 
@@ -148,7 +148,7 @@ test "a backup has no ticks, and one that's refused or changes nothing leaves th
   expect tab.has_text(role(:alert), "it's damaged")
   choose_backup(tab, backup, "Replace it")
   open_list(tab)
-  expect fetched(tab) == "1 of 2 fetched, N1"
+  expect ticks_shown(tab) == "1 of 2 fetched, N1"
 }
 
 // The pair, as the page saved it while ticks went by number.
@@ -168,11 +168,11 @@ test "ticks that were saved by number are kept, and stay with their pieces" {
   tab.store(:local, "fetched", `{"numbers":["N1","N9"]}`)
   tab.store(:unsent, storage_key, saved_before_stamps)
   tab.visit("/vessels/1")
-  expect fetched(tab) == "1 of 2 fetched, N1"
+  expect ticks_shown(tab) == "1 of 2 fetched, N1"
   renumber(tab, "N2", "N9")
   renumber(tab, "N1", "N2")
   tab.visit("/vessels/1")
-  expect fetched(tab) == "1 of 2 fetched, N2"
+  expect ticks_shown(tab) == "1 of 2 fetched, N2"
 }
 
 test "loading the example clears its ticks, unless it's there unchanged" {
@@ -184,7 +184,7 @@ test "loading the example clears its ticks, unless it's there unchanged" {
   if not is_unchanged { tab.click("Start an empty register") }
   tab.click("Load the example")
   tab.visit("/vessels/2")
-  expect fetched(tab) == if is_unchanged { "1 of 5 fetched, K62.2" } else { "0 of 5 fetched" }
+  expect ticks_shown(tab) == if is_unchanged { "1 of 5 fetched, K62.2" } else { "0 of 5 fetched" }
 }
 
 test "the example that stands in for an unreadable register doesn't get its ticks" {
@@ -193,12 +193,12 @@ test "the example that stands in for an unreadable register doesn't get its tick
   tab.click("Fetched K62.2")
   tab.store(:unsent, storage_key, "scrambled")
   tab.visit("/vessels/2")
-  expect fetched(tab) == "0 of 5 fetched"
+  expect ticks_shown(tab) == "0 of 5 fetched"
   tab.click("Fetched K62.15")
   tab.click("Discard this copy")
   tab.click("Discard it")
   tab.reload()
-  expect fetched(tab) == "1 of 5 fetched, K62.15"
+  expect ticks_shown(tab) == "1 of 5 fetched, K62.15"
 }
 
 test "a tick on a piece that couldn't be saved goes to no other piece" {
@@ -210,10 +210,10 @@ test "a tick on a piece that couldn't be saved goes to no other piece" {
   tab.set_storage_full(false)
   tab.click("Fetched N1")
   tab.reload()
-  expect tab.is_visible("Box P1") and fetched(tab) == "0 of 2 fetched"
+  expect tab.is_visible("Box P1") and ticks_shown(tab) == "0 of 2 fetched"
   start_empty(tab)
   add_and_open_list(tab, the_pair)
-  expect fetched(tab) == "0 of 2 fetched"
+  expect ticks_shown(tab) == "0 of 2 fetched"
 }
 
 test "two tabs share their ticks, and a tick in one lasts through the other's undo" {
@@ -222,12 +222,12 @@ test "two tabs share their ticks, and a tick in one lasts through the other's un
   first.click("Fetched N1")
   start_empty(first)
   add_and_open_list(first, other_pair)
-  expect fetched(second) == "0 of 2 fetched"
+  expect ticks_shown(second) == "0 of 2 fetched"
   second.click("Fetched N2")
   for _ in 0..2 { first.click("Undo") }
-  expect fetched(second) == "1 of 2 fetched, N1"
+  expect ticks_shown(second) == "1 of 2 fetched, N1"
   for _ in 0..2 { first.click("Redo") }
-  expect fetched(first) == "1 of 2 fetched, N2"
+  expect ticks_shown(first) == "1 of 2 fetched, N2"
 }
 
 // A piece as the model knows it. No two ever have the same serial.
