@@ -30,6 +30,9 @@ pub const the_pair = """
   N2,Hill,1,P2,A,2,Red,Body,,,N1
   """
 
+pub const changed_elsewhere =
+  "It has been changed in another tab since this was opened. Open it again to see how."
+
 const usual_cells: List<(Text, Text)> = [
   ("Dig", "Hill"), ("Layer", "1"), ("Box", "1"), ("Rack", "A"), ("Shelf", "1"), ("Clay", "Red"),
   ("Part", "Body"),
@@ -175,6 +178,10 @@ pub fn download_backup(tab: BrowserTab) -> Text {
 pub fn download_csv(tab: BrowserTab) -> Text {
   go_to(tab, "Files")
   download(tab, "Download as CSV")
+}
+
+pub fn stored_register(tab: BrowserTab) -> Register {
+  json.decode<Contents>(tab.stored(:unsent, storage_key) else panic("nothing is saved")).register
 }
 
 // The figures on the first screen, which begin with the number of fragments.

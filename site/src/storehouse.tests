@@ -1,8 +1,7 @@
-import json
 import test_tabs { BrowserTab, css, open_tab, role, wait }
 import ./helpers {
-  begin_choosing_file, correct, enter_fragment, go_to, move_box, open_sample, propose_join,
-  the_pair,
+  begin_choosing_file, changed_elsewhere, correct, enter_fragment, go_to, move_box, open_sample,
+  propose_join, stored_register, the_pair,
 }
 import ./rules/fixtures { join }
 import ./rules/register { Saved }
@@ -37,10 +36,6 @@ test "two tabs keep each other's changes, and neither can undo the other's" {
   expect first.is_visible("Joins (2)") and first.is_disabled("Undo")
 }
 
-fn stored_register(tab: BrowserTab) -> Register {
-  json.decode<Contents>(tab.stored(:unsent, storage_key) else panic("nothing is saved")).register
-}
-
 test "adding, confirming and removing joins saves those joins, and changes nothing else" {
   tab = open_sample("/vessels/1?panel=joins")
   before = stored_register(tab).stand_in()
@@ -67,8 +62,6 @@ test "two tabs can't overfill a rim by joins that would each fit alone" {
   second.press_in("They physically join", "enter")
   expect stored_register(second).joins.filter(it => it.pair.has(9)) == [join(1, 9)]
 }
-
-const changed_elsewhere = "It has been changed in another tab"
 
 test "a form doesn't take back what another tab has corrected since it was opened" {
   set_time_limit(2m)

@@ -204,3 +204,15 @@ test "a form that has gone shows as one to choose again, and isn't taken for no 
   expect first.texts(css(".record dd"))
     == ["Body", "Red", "Hill, layer 1", "Box 1 · Rack A, shelf 1", "Burnt"]
 }
+
+test "clays are offered as they came, layers and boxes by name, and the racks go by place" {
+  rows = ["A,Sandy,1,10,A,1", "B,Buff,10,2,B,1", "C,Buff,2,9,A,2"]
+  tab = open_rows("Number,Clay,Layer,Box,Rack,Shelf", rows, "/fragments")
+  tab.click("Add a fragment")
+  expect tab.texts(css("dialog option:not([value=''])")) == [
+    "Sandy", "Buff", "Hill, layer 1", "Hill, layer 2", "Hill, layer 10", "Box 2", "Box 9", "Box 10",
+  ]
+
+  tab.visit("/boxes")
+  expect tab.texts(css(".ticket b")) == ["Box 10", "Box 9", "Box 2"]
+}

@@ -1,8 +1,9 @@
 import csv
 import test_tabs { BrowserTab, css, open_tab, role }
 import ../helpers {
-  choose_file, correct, download_backup, download_csv, enter_fragment, go_to, is_preview_covered,
-  open_rows, open_sheet, open_with_lookalikes, pot_counts, propose_merge, sheet_of, ticks_shown,
+  changed_elsewhere, choose_file, correct, download_backup, download_csv, enter_fragment, go_to,
+  is_preview_covered, open_rows, open_sheet, open_with_lookalikes, pot_counts, propose_merge,
+  sheet_of, ticks_shown,
 }
 
 with test_tabs
@@ -210,9 +211,6 @@ test "a merge can be made from the keyboard, by the start of the number" {
   tab.press("enter")
   expect tab.is_visible("Merged D17 into K.")
 }
-
-const changed_elsewhere =
-  "It has been changed in another tab since this was opened. Open it again to see how."
 
 test "a merge is refused if another tab has corrected either record since it was shown" {
   set_time_limit(2m)

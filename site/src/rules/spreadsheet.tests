@@ -34,6 +34,13 @@ test "a sheet's form is found whatever its capitals, or else is new, and an empt
   expect unread_columns(sheet).is_empty()
 }
 
+test "a new clay has the color that's a word of its name, or else one by its place in the list" {
+  clays = ["Sandy", "Fine GRAY", "Coarse", "Reddish"]
+  rows = List.filled_by(clays.size, at => "N{at},Hill,1,1,A,1,{clays[at]},Body,,,")
+  expect with_rows_from(Register(), top + rows.join("\n")).clays.map((_, it) => it.tint.label)
+    == ["Red", "Gray", "Pink", "Buff"]
+}
+
 test "a sheet that's wrong says where and why" {
   expect problem_with("") == "It has no rows under its headings."
   expect problem_with("f1,Hill,1,1,B,1,Red,Body,,,") == "Line 2: f1 is already in the register."

@@ -3,10 +3,10 @@ import json
 import test_tabs { BrowserTab, css, open_tab, role }
 import ../helpers {
   choose_file, download, download_backup, download_csv, enter_fragment, fill, listed_in, move_box,
-  open_menu_item, open_sample, open_with, sheet_of, start_empty, the_pair, totals,
+  open_menu_item, open_sample, open_with, sheet_of, start_empty, stored_register, the_pair, totals,
 }
 import ../rules/finds { Layer }
-import ../rules/fixtures { jar, piece, register_of }
+import ../rules/fixtures { jar, join, piece, register_of }
 import ../rules/register { Register }
 import ../storehouse { Contents, storage_key }
 
@@ -306,4 +306,13 @@ test "when the browser's storage is full, a backup still has the unsaved changes
   for box in ["1", "2"] { move_box(tab, box, "Annex {box}") }
   backup = download(tab, "Download it now")
   expect ["Annex 1", "Annex 2"].all(rack => backup.contains(rack))
+}
+
+test "a join that one row calls probable and the other physical is one physical join" {
+  tab = open_with(Register(), "/files")
+  rows = each(["A,,B", "B,A,"], ["B,A,", "A,,B"])
+  choose_file(tab, "csv", sheet_of("Number,Joins,Probably with", rows))
+  tab.visit("/vessels/1?panel=joins")
+  expect tab.texts(css("hgroup .badge")) == ["Certain"]
+  expect stored_register(tab).joins == [join(1, 2, :physical)]
 }

@@ -1,6 +1,7 @@
 import test_tabs { css, open_tab, role }
-import ../helpers { correct, open_rows, open_sample, open_with }
+import ../helpers { choose_file, correct, open_rows, open_sample, open_with, sheet_of, totals }
 import ../rules/fixtures { join, piece, register_of }
+import ../rules/register { Register }
 
 with test_tabs
 
@@ -86,4 +87,32 @@ test "a correction may give a group another form, and the flag names them all" {
   correct(tab, "Pot form", "Cup")
   expect tab.texts(css(".conflict"))
     == ["A has the form Bowl, but B has the form Cup and C has the form Jar."]
+}
+
+test "the pieces worth trying go by square, then layer, then clay, and six show at first" {
+  rows = ["K,1,C4", "F1,2,C4", "F2,2,C4", "F3,2,C4", "F4,2,C4", "F5,2,C4", "L,1,D5", "S,1,C4"]
+  tab = open_rows("Number,Layer,Square", rows, "/fragments/1")
+  expect tab.texts(css(".suggestions a")) == ["S", "L", "F1", "F2", "F3", "F4"]
+  expect tab.texts(css(".suggestions small"))
+    == [
+      "Same layer and square",
+      "Same layer",
+      "Same clay",
+      "Same clay",
+      "Same clay",
+      "Same clay",
+    ].map(clue => "{clue} · in box 1")
+  tab.click("Show more of the 7")
+  expect tab.texts(css(".suggestions a")) == ["S", "L", "F1", "F2", "F3", "F4", "F5"]
+}
+
+test "a chip that joins a complete rim is flagged, and nothing is worth trying against it" {
+  tab = open_with(Register(), "/files")
+  sheet = sheet_of("Number,Part,Diameter,Share,Joins", ["R,Rim,20,100,", "C,Rim chip,,,R"])
+  choose_file(tab, "csv", sheet)
+  expect totals(tab) == "2 0 0 1 1"
+  tab.visit("/fragments/2")
+  expect tab.texts(css(".conflict"))
+    == ["The rim is already complete, so there's no room for the chip C."]
+  expect tab.texts(css("p.muted")).last() == "Settle its group's conflict first."
 }

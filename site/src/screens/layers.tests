@@ -1,6 +1,10 @@
 import csv
-import test_tabs { BrowserTab, css, role }
-import ../helpers { download, open_rows, open_sample, open_sheet, open_with, sheet_of }
+import test_tabs { BrowserTab, css, open_tab, role }
+import ../helpers {
+  changed_elsewhere, download, fill, open_rows, open_sample, open_sheet, open_with, pot_counts,
+  sheet_of, stored_register,
+}
+import ../rules/finds { Layer }
 import ../rules/fixtures { piece, register_of, rim }
 import ../rules/register { Register }
 import ../rules/spreadsheet { with_rows_from }
@@ -123,4 +127,39 @@ test "a layer is added, renamed and removed, but not while it has fragments" {
   tab.click("Edit this layer")
   tab.click("Remove")
   expect tab.texts(role(:alert)) == ["It can't be removed while fragments are recorded under it."]
+}
+
+test "a layer that another tab has corrected is neither removed nor saved over" {
+  set_time_limit(2m)
+  (first, second) = (open_rows("Number", ["A"], "/layers"), open_tab("/layers"))
+  first.click("Add a layer")
+  fill(first, [("Dig", "Hill"), ("Layer name or number", "2")])
+  first.click("Save layer")
+  for tab in [first, second] {
+    tab.click(css(".name b", text: "Layer 2"))
+    tab.click("Edit this layer")
+  }
+
+  second.type("Description (optional)", " Ash ")
+  second.click("Save layer")
+  for button in ["Remove", "Save layer"] {
+    first.click(button)
+    expect first.texts(role(:alert)) == [changed_elsewhere]
+  }
+
+  expect stored_register(first).layers.values()
+    == [Layer { dig: "Hill", name: "1" }, Layer { dig: "Hill", name: "2", description: "Ash" }]
+  expect first.texts(css(".name > *"))[2..4] == ["Layer 2", "Ash"]
+}
+
+test "a line of the working names twelve pieces at most, and a form needs a pot without a rim" {
+  rows = List.filled_by(14, at => "N{at + 1},Bowl") + ["J,Jar"]
+  tab = open_rows("Number,Form", rows.map(it => it[..]), "/layers")
+  expect pot_counts(tab) == ["2 pots", "2 pots"]
+  tab.click(css(".name b", text: "Layer 1"))
+  bowls = "N1, N2, N3, N4, N5, N6, N7, N8, N9, N10, N11, N12, and 2 more"
+  expect tab.texts(css(".lines td")) == [
+    "Red", "Bowl", "Unknown", bowls, "This form is present", "1",
+    "Red", "Jar", "Unknown", "J", "This form is present", "1",
+  ]
 }
