@@ -21,28 +21,28 @@ pub fn set_certainty(pair: Pair, certainty: Certainty) {
 }
 
 pub fn save_layer(known: Seen<Layer>?, layer: Layer) -> Id {
-  change("Saved {layer.title()}.", it => it.save_layer(known, layer))
+  change("Saved {layer.title()}.", it => it.save(known, layer))
 }
 
-pub fn remove_layer(seen: Seen<Layer>) { change("Removed a layer.", it => it.remove_layer(seen)) }
+pub fn remove_layer(seen: Seen<Layer>) { change("Removed a layer.", it => it.remove(seen)) }
 
 pub fn save_box(known: Seen<StorageBox>?, box: StorageBox) -> Id {
-  change("Saved box {box.label}.", it => it.save_box(known, box))
+  change("Saved box {box.label}.", it => it.save(known, box))
 }
 
-pub fn remove_box(seen: Seen<StorageBox>) { change("Removed a box.", it => it.remove_box(seen)) }
+pub fn remove_box(seen: Seen<StorageBox>) { change("Removed a box.", it => it.remove(seen)) }
 
 pub fn save_clay(known: Seen<Clay>?, clay: Clay) -> Id {
-  change("Saved {clay.name}.", it => it.save_clay(known, clay))
+  change("Saved {clay.name}.", it => it.save(known, clay))
 }
 
-pub fn remove_clay(seen: Seen<Clay>) { change("Removed a clay.", it => it.remove_clay(seen)) }
+pub fn remove_clay(seen: Seen<Clay>) { change("Removed a clay.", it => it.remove(seen)) }
 
 pub fn save_form(known: Seen<Form>?, form: Form) -> Id {
-  change("Saved {form.name}.", it => it.save_form(known, form))
+  change("Saved {form.name}.", it => it.save(known, form))
 }
 
-pub fn remove_form(seen: Seen<Form>) { change("Removed a form.", it => it.remove_form(seen)) }
+pub fn remove_form(seen: Seen<Form>) { change("Removed a form.", it => it.remove(seen)) }
 
 pub fn save_fragment(known: Seen<Fragment>?, entry: Entry) -> Id {
   change("Saved fragment {unicode.trim(entry.number)}.", it => entry.save(edit it, known))

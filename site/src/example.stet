@@ -21,6 +21,6 @@ pub fn example_register() -> Register {
 
 fn build() -> Register {
   var register = Register()
-  for layer in layers { _ = register.save_layer(none, layer) }
+  for layer in layers { _ = register.save(none, layer) }
   spreadsheet.with_rows_from(register, sheet)
 }

@@ -1,7 +1,7 @@
 import icons { Icon }
 import ../changes
-import ../rules/entry { Choice, Entry, Unfinished }
-import ../rules/finds { Id }
+import ../rules/entry { Entry, Unfinished }
+import ../rules/finds { Id, ListKind }
 import ../rules/parts { PartKind, TypedPart }
 import ../rules/register { Refusal, seen_in }
 import ../storehouse
@@ -16,7 +16,7 @@ pub view FragmentForm(id: Id? = none, on.close) {
   var opened = seen_in(storehouse.register.fragments, id)
   var typed = @opened.map(it => Entry.of(it.record, storehouse.register)) else Entry {}
   var problem: Text? = none
-  var adding: Choice? = none
+  var adding: ListKind? = none
   live clays = storehouse.clays.map(((clay, it)) => (clay, it.name))
   live forms = storehouse.forms.map(((form, it)) => (form, it.name))
   live layers = storehouse.layers.map(((layer, it)) => (layer, it.title()))
@@ -24,7 +24,7 @@ pub view FragmentForm(id: Id? = none, on.close) {
     .sorted_by(((_, it)) => it.order().2)
     .map(((box, it)) => (box, "Box {it.label}"))
 
-  fn choose(choice: Choice, chosen: Id?) { @typed.choose(choice, chosen, storehouse.register) }
+  fn choose(kind: ListKind, chosen: Id?) { @typed.choose(kind, chosen, storehouse.register) }
 
   fn save() -> Bool {
     @problem = none
@@ -58,7 +58,7 @@ pub view FragmentForm(id: Id? = none, on.close) {
       <ChoiceField
         label="Clay type"
         options={@clays}
-        choice={:clay}
+        kind={:clay}
         typed={edit @typed}
         on.add={@adding = :clay}
       />
@@ -66,7 +66,7 @@ pub view FragmentForm(id: Id? = none, on.close) {
         label="Pot form"
         blank="None: can't tell"
         options={@forms}
-        choice={:form}
+        kind={:form}
         typed={edit @typed}
         on.add={@adding = :form}
       />
@@ -75,7 +75,7 @@ pub view FragmentForm(id: Id? = none, on.close) {
       <ChoiceField
         label="Find layer"
         options={@layers}
-        choice={:layer}
+        kind={:layer}
         typed={edit @typed}
         on.add={@adding = :layer}
       />
@@ -84,7 +84,7 @@ pub view FragmentForm(id: Id? = none, on.close) {
     <ChoiceField
       label="Home box"
       options={@boxes}
-      choice={:box}
+      kind={:box}
       typed={edit @typed}
       on.add={@adding = :box}
     />
@@ -140,20 +140,20 @@ const no_id = 0
 view ChoiceField(
   label: Str,
   options: [(Id, Text)],
-  choice: Choice,
+  kind: ListKind,
   edit typed: Entry,
   blank: Str? = none,
   on.add,
 ) {
-  live has_lapsed = @typed.lapsed(choice, storehouse.register) is not none
-  live shown: Int? = if @has_lapsed { no_id } else { @typed.chosen(choice) }
+  live has_lapsed = @typed.lapsed(kind, storehouse.register) is not none
+  live shown: Int? = if @has_lapsed { no_id } else { @typed.chosen(kind) }
 
   <div class="choice">
     <label>
       {label}
       <select
         value={@shown}
-        on.change={@typed.choose(choice, Id.of(value else no_id), storehouse.register)}
+        on.change={@typed.choose(kind, Id.of(value else no_id), storehouse.register)}
       >
         if @has_lapsed { <option value="{no_id}" disabled>"Choose again…"</option> }
         <option value="">

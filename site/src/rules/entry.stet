@@ -1,6 +1,6 @@
 // A fragment as it stands in the form, where it may be half filled in.
 import unicode { trim }
-import ./finds { Clay, Findspot, Form, Fragment, Id, Layer, StorageBox }
+import ./finds { Clay, Findspot, Form, Fragment, Id, Layer, ListKind, StorageBox }
 import ./parts { TypedPart }
 import ./register { Register, Seen, seen_in }
 
@@ -15,9 +15,6 @@ pub data Entry {
   part: TypedPart = TypedPart { kind: :rim },
   note: Text = "",
 }
-
-// What's chosen from one of the register's lists.
-pub type Choice = clay | form | layer | box
 
 pub data Unfinished { advice: Text }
 
@@ -34,8 +31,8 @@ pub fn Entry.of(fragment: Fragment, register: Register) -> Entry {
   }
 }
 
-pub fn Entry.choose(edit self, choice: Choice, id: Id?, register: Register) {
-  match choice {
+pub fn Entry.choose(edit self, kind: ListKind, id: Id?, register: Register) {
+  match kind {
     :clay => @clay = seen_in(register.clays, id)
     :form => @form = seen_in(register.forms, id)
     :layer => @layer = seen_in(register.layers, id)
@@ -43,8 +40,8 @@ pub fn Entry.choose(edit self, choice: Choice, id: Id?, register: Register) {
   }
 }
 
-pub fn Entry.chosen(self, choice: Choice) -> Id? {
-  match choice {
+pub fn Entry.chosen(self, kind: ListKind) -> Id? {
+  match kind {
     :clay => @clay?.id
     :form => @form?.id
     :layer => @layer?.id
@@ -55,8 +52,8 @@ pub fn Entry.chosen(self, choice: Choice) -> Id? {
 // The name that was chosen, if its id no longer stands for that name. A box that has only moved is
 // still the box that was chosen, and so is a clay with a new color or a layer with a new
 // description.
-pub fn Entry.lapsed(self, choice: Choice, register: Register) -> Text? {
-  match choice {
+pub fn Entry.lapsed(self, kind: ListKind, register: Register) -> Text? {
+  match kind {
     :clay => if @clay is some(it) and register.clays.get(it.id)?.name != it.record.name {
       return it.record.name
     }
@@ -95,10 +92,10 @@ pub fn Entry.save(self, edit register: Register, known: Seen<Fragment>?) -> Id {
 
   fragment = @read()
   var advice = List<Text>()
-  for choice in Choice.all {
-    name = @lapsed(choice, register) else continue
+  for kind in ListKind.all {
+    name = @lapsed(kind, register) else continue
     advice.push(
-      "{name} has been changed or removed since it was chosen. Choose the {choice.name} again."
+      "{name} has been changed or removed since it was chosen. Choose the {kind.name} again."
     )
   }
 

@@ -84,6 +84,18 @@ pub fn Fragment.diameter(self) -> Diameter? {
   if @part is :rim(rim) { rim.diameter } else { none }
 }
 
+// The lists that a fragment names a record from, in the order in which its dialog asks for them.
+pub type ListKind = clay | form | layer | box
+
+pub fn Fragment.id_in(self, kind: ListKind) -> Id? {
+  match kind {
+    :clay => @clay
+    :form => @form
+    :layer => @findspot.layer
+    :box => @home_box
+  }
+}
+
 pub Layer is Named {
   fn listed_as(self) -> Text { @title() }
 }
@@ -102,4 +114,10 @@ pub Form is Named {
 
 pub Fragment is Named {
   fn listed_as(self) -> Text { @number }
+}
+
+// The claims about names go by `listed_as`, as the code does, so this says what that has to be.
+pub proof fn records_go_by_their_names(layer: Layer, box: StorageBox, clay: Clay, form: Form) {
+  claim layer.listed_as() == layer.title() and box.listed_as() == box.label
+  claim clay.listed_as() == clay.name and form.listed_as() == form.name
 }

@@ -29,15 +29,15 @@ pub fn seen<T: Copy + Owned>(records: Map<Id, T>, id: Id) -> Seen<T> {
 // 2, 1. The list of forms goes as far as the pieces need.
 pub fn register_of(pieces: [Fragment], joins: [Join] = []) -> Register {
   var register = Register()
-  for name in ["1", "2", "3"] { _ = register.save_layer(none, Layer { dig: "Hill", name }) }
+  for name in ["1", "2", "3"] { _ = register.save(none, Layer { dig: "Hill", name }) }
   for (label, rack, shelf) in [("1", "B", "1"), ("2", "A", "10"), ("3", "A", "2")] {
-    _ = register.save_box(none, StorageBox { label, rack, shelf })
+    _ = register.save(none, StorageBox { label, rack, shelf })
   }
 
-  _ = register.save_clay(none, Clay { name: "Red", tint: :red })
-  _ = register.save_clay(none, Clay { name: "Gray", tint: :gray })
+  _ = register.save(none, Clay { name: "Red", tint: :red })
+  _ = register.save(none, Clay { name: "Gray", tint: :gray })
   form_count: Int = pieces.filter_map(it => it.form).max() else 0
-  for name in ["Bowl", "Jar", "Cup"][..form_count] { _ = register.save_form(none, Form { name }) }
+  for name in ["Bowl", "Jar", "Cup"][..form_count] { _ = register.save(none, Form { name }) }
   for at, it in pieces {
     _ = register.save_fragment(none, Fragment { ..it, number: "F{at + 1}" })
   }

@@ -24,51 +24,29 @@ pub fn Intake.new(take register: Register) -> Intake {
   }
 }
 
-// Two digs may each have a layer 3, so a layer is known by its title, which has both names. Other
-// names can make the same title, so the layer that's found may not be of the same dig.
-pub fn Intake.find_or_add_layer(edit self, layer: Layer) -> Id {
-  claim only_adds(@register.layers, old @register.layers)
-  claim if succeeds { has_name_of(@register.layers, result, layer) }
+// Gives the record that has this one's name, and adds this one if there's none.
+pub fn Intake.find_or_add<T: Listed>(edit self, record: T) -> Id {
+  claim only_adds(T.list_in(@register), T.list_in(old @register))
+  claim if succeeds { has_name_of(T.list_in(@register), result, record) }
+  claim only_list_differs(T.kind, @register, old @register)
 
-  claim identical(
-    (@register.boxes, @register.clays, @register.forms),
-    old (@register.boxes, @register.clays, @register.forms),
-  )
-
-  @layers.find_or_add(edit @register.layers, layer)
+  name = record.listed_as()
+  edit listing = @listing_of(T.kind)
+  if listing.names.find(name) is some(known) { return known }
+  id = Id.of(listing.last_id + 1) else fail Refusal.full
+  listing.names.add(name, id)
+  listing.last_id = id
+  record.write_to(edit @register, id)
+  id
 }
 
-pub fn Intake.find_or_add_box(edit self, box: StorageBox) -> Id {
-  claim only_adds(@register.boxes, old @register.boxes)
-  claim if succeeds { has_name_of(@register.boxes, result, box) }
-  claim identical(
-    (@register.layers, @register.clays, @register.forms),
-    old (@register.layers, @register.clays, @register.forms),
-  )
-
-  @boxes.find_or_add(edit @register.boxes, box)
-}
-
-pub fn Intake.find_or_add_clay(edit self, clay: Clay) -> Id {
-  claim only_adds(@register.clays, old @register.clays)
-  claim if succeeds { has_name_of(@register.clays, result, clay) }
-  claim identical(
-    (@register.layers, @register.boxes, @register.forms),
-    old (@register.layers, @register.boxes, @register.forms),
-  )
-
-  @clays.find_or_add(edit @register.clays, clay)
-}
-
-pub fn Intake.find_or_add_form(edit self, form: Form) -> Id {
-  claim only_adds(@register.forms, old @register.forms)
-  claim if succeeds { has_name_of(@register.forms, result, form) }
-  claim identical(
-    (@register.layers, @register.boxes, @register.clays),
-    old (@register.layers, @register.boxes, @register.clays),
-  )
-
-  @forms.find_or_add(edit @register.forms, form)
+fn Intake.listing_of(self, kind: ListKind) -> edit Listing {
+  match kind {
+    :layer => @layers
+    :box => @boxes
+    :clay => @clays
+    :form => @forms
+  }
 }
 
 // No record has changed or gone, and none that's new has another's name.
@@ -88,23 +66,4 @@ spec fn Listing.is_of<T: Named>(self, records: Map<Id, T>) -> Bool {
 
 fn Listing.of<T: Named>(records: Map<Id, T>) -> Listing {
   Listing { names: NameIndex.of(records), last_id: records.keys().max() else 0 }
-}
-
-fn Listing.find_or_add<T: Named + Equal + Copy + Owned>(
-  edit self,
-  edit records: Map<Id, T>,
-  record: T,
-) -> Id {
-  proved require @is_of(records)
-  claim @is_of(records)
-  claim only_adds(records, old records)
-  claim if succeeds { has_name_of(records, result, record) }
-
-  name = record.listed_as()
-  if @names.find(name) is some(known) { return known }
-  id = Id.of(@last_id + 1) else fail Refusal.full
-  records[id] = record
-  @names.add(name, id)
-  @last_id = id
-  id
 }

@@ -57,20 +57,20 @@ test "a name that's typed with other spaces is found, and can't be added again" 
   (known, typed) = ("Old{a.text()}red", "OLD{b.text()}RED")
   var register = register_of([])
   id = register.save_fragment(none, Fragment { ..piece(:body), number: known })
-  _ = register.save_layer(none, Layer { dig: known, name: known })
-  _ = register.save_box(none, StorageBox { label: known, rack: "A", shelf: "1" })
-  _ = register.save_clay(none, Clay { name: known, tint: :red })
-  _ = register.save_form(none, Form { name: known })
+  _ = register.save(none, Layer { dig: known, name: known })
+  _ = register.save(none, StorageBox { label: known, rack: "A", shelf: "1" })
+  _ = register.save(none, Clay { name: known, tint: :red })
+  _ = register.save(none, Form { name: known })
 
   expect register.find_fragment(typed) == id and register.find_fragment("Oldred") is none
   (fragment, layer) =
     (Fragment { ..piece(:body), number: typed }, Layer { dig: typed, name: typed })
   box = StorageBox { label: typed, rack: "B", shelf: "2" }
   expect register.save_fragment(none, fragment) fails Refusal.name_taken(_)
-  expect register.save_layer(none, layer) fails Refusal.name_taken(_)
-  expect register.save_box(none, box) fails Refusal.name_taken(_)
-  expect register.save_clay(none, Clay { name: typed, tint: :red }) fails Refusal.name_taken(_)
-  expect register.save_form(none, Form { name: typed }) fails Refusal.name_taken(_)
+  expect register.save(none, layer) fails Refusal.name_taken(_)
+  expect register.save(none, box) fails Refusal.name_taken(_)
+  expect register.save(none, Clay { name: typed, tint: :red }) fails Refusal.name_taken(_)
+  expect register.save(none, Form { name: typed }) fails Refusal.name_taken(_)
 }
 
 test "a rack, a shelf, a box or a number sorts as if each of its gaps were one space" (gap: Gap) {
@@ -107,17 +107,17 @@ test "twins of every kind open, and each can be corrected, but no more can be ma
   (layer, box) = (seen(register.layers, id), seen(register.boxes, id))
   (clay, form) = (seen(register.clays, id), seen(register.forms, id))
   fragment = seen(register.fragments, id)
-  expect register.save_layer(layer, Layer { ..layer.record, description: "Ash" }) == id
-  expect register.save_box(box, StorageBox { ..box.record, shelf: "5" }) == id
-  expect register.save_clay(clay, Clay { ..clay.record, tint: :pink }) == id
-  expect register.save_form(form, Form { name: form.record.name.upper_ascii() }) == id
+  expect register.save(layer, Layer { ..layer.record, description: "Ash" }) == id
+  expect register.save(box, StorageBox { ..box.record, shelf: "5" }) == id
+  expect register.save(clay, Clay { ..clay.record, tint: :pink }) == id
+  expect register.save(form, Form { name: form.record.name.upper_ascii() }) == id
   expect register.save_fragment(fragment, Fragment { ..fragment.record, note: "Burnt" }) == id
   expect register.find_fragment(fragment.record.number) == id
   expect register.find_fragment("K\t1") == 1
 
   renamed = Form { name: "Jar" }
-  expect register.save_form(seen(register.forms, id), renamed) == id
-  expect register.save_form(seen(register.forms, id), form.record) fails Refusal.name_taken(_)
+  expect register.save(seen(register.forms, id), renamed) == id
+  expect register.save(seen(register.forms, id), form.record) fails Refusal.name_taken(_)
 }
 
 test "a row goes to the twin that's spaced as it is, or else to the first" {

@@ -1,8 +1,8 @@
-// The register, and every change that can be made to it. A change that's refused leaves it as it
-// was.
+// The register, and the changes to its fragments and joins. Those to its layers, boxes, clays and
+// forms are in listed.stet. A change that's refused leaves it as it was.
 import json { Json }
 import unicode { name_key }
-import ./finds { Clay, Form, Fragment, Id, Layer, StorageBox, max_id }
+import ./finds { Clay, Form, Fragment, Id, Layer, ListKind, StorageBox, max_id }
 import ./joins { Certainty, Join, Pair, are_connected }
 import ./measures { full_circle, percent }
 import ./merging {
@@ -13,6 +13,7 @@ import ./naming { NameIndex, Named, known_as, single_spaced }
 import ./rims { loose_piece_fits, overfull_rim, rims_fit, rims_fit_fewer_joins }
 
 part intake
+part listed
 part names
 part saving
 
@@ -162,152 +163,6 @@ spec fn makes_no_twins<T>(now: Map<Id, T>, was: Map<Id, T>, name_of: fn(T) -> Te
 
 spec fn is_gone_from<T: Equal + Copy>(now: Map<Id, T>, was: Map<Id, T>, id: Id) -> Bool {
   not now.has(id) and every other: Id { other == id or now.get(other) == was.get(other) }
-}
-
-pub fn Register.save_layer(edit self, known: Seen<Layer>?, layer: Layer) -> Id {
-  claim if has_place(known, old @layers)
-      and is_name_free(old @layers, known, layer, it => it.title()) {
-    succeeds
-  }
-
-  claim makes_no_twins(@layers, old @layers, it => it.title())
-  claim spares_unseen(@layers, old @layers, known)
-  claim if fails { identical(self, old self) }
-  claim if succeeds { is_saved_in(@layers, old @layers, known, result, layer) }
-  claim identical(
-    (@boxes, @clays, @forms, @fragments, @joins),
-    old (@boxes, @clays, @forms, @fragments, @joins),
-  )
-
-  id = id_for(known, @layers)
-  if is_name_taken(@layers, id, layer) { fail Refusal.name_taken(layer.title()) }
-
-  @layers[id] = layer
-  id
-}
-
-pub fn Register.save_box(edit self, known: Seen<StorageBox>?, box: StorageBox) -> Id {
-  claim if has_place(known, old @boxes) and is_name_free(old @boxes, known, box, it => it.label) {
-    succeeds
-  }
-
-  claim makes_no_twins(@boxes, old @boxes, it => it.label)
-  claim spares_unseen(@boxes, old @boxes, known)
-  claim if fails { identical(self, old self) }
-  claim if succeeds { is_saved_in(@boxes, old @boxes, known, result, box) }
-  claim identical(
-    (@layers, @clays, @forms, @fragments, @joins),
-    old (@layers, @clays, @forms, @fragments, @joins),
-  )
-
-  id = id_for(known, @boxes)
-  if is_name_taken(@boxes, id, box) { fail Refusal.name_taken("Box {box.label}") }
-
-  @boxes[id] = box
-  id
-}
-
-pub fn Register.save_clay(edit self, known: Seen<Clay>?, clay: Clay) -> Id {
-  claim if has_place(known, old @clays) and is_name_free(old @clays, known, clay, it => it.name) {
-    succeeds
-  }
-
-  claim makes_no_twins(@clays, old @clays, it => it.name)
-  claim spares_unseen(@clays, old @clays, known)
-  claim if fails { identical(self, old self) }
-  claim if succeeds { is_saved_in(@clays, old @clays, known, result, clay) }
-  claim identical(
-    (@layers, @boxes, @forms, @fragments, @joins),
-    old (@layers, @boxes, @forms, @fragments, @joins),
-  )
-
-  id = id_for(known, @clays)
-  if is_name_taken(@clays, id, clay) { fail Refusal.name_taken(clay.name) }
-
-  @clays[id] = clay
-  id
-}
-
-pub fn Register.save_form(edit self, known: Seen<Form>?, form: Form) -> Id {
-  claim if has_place(known, old @forms) and is_name_free(old @forms, known, form, it => it.name) {
-    succeeds
-  }
-
-  claim makes_no_twins(@forms, old @forms, it => it.name)
-  claim spares_unseen(@forms, old @forms, known)
-  claim if fails { identical(self, old self) }
-  claim if succeeds { is_saved_in(@forms, old @forms, known, result, form) }
-  claim identical(
-    (@layers, @boxes, @clays, @fragments, @joins),
-    old (@layers, @boxes, @clays, @fragments, @joins),
-  )
-
-  id = id_for(known, @forms)
-  if is_name_taken(@forms, id, form) { fail Refusal.name_taken(form.name) }
-
-  @forms[id] = form
-  id
-}
-
-pub fn Register.remove_layer(edit self, seen: Seen<Layer>) {
-  claim spares_unseen(@layers, old @layers, seen)
-  claim succeeds
-    == (is_current(seen, old @layers)
-      and every _, it in @fragments { it.findspot.layer != seen.id })
-  claim if fails { identical(self, old self) } else { is_gone_from(@layers, old @layers, seen.id) }
-  claim identical(
-    (@boxes, @clays, @forms, @fragments, @joins),
-    old (@boxes, @clays, @forms, @fragments, @joins),
-  )
-
-  check_current(seen, @layers)
-  if @fragments.any((_, it) => it.findspot.layer == seen.id) { fail Refusal.in_use }
-  @layers.retain((other, _) => other != seen.id)
-}
-
-pub fn Register.remove_box(edit self, seen: Seen<StorageBox>) {
-  claim spares_unseen(@boxes, old @boxes, seen)
-  claim succeeds
-    == (is_current(seen, old @boxes) and every _, it in @fragments { it.home_box != seen.id })
-  claim if fails { identical(self, old self) } else { is_gone_from(@boxes, old @boxes, seen.id) }
-  claim identical(
-    (@layers, @clays, @forms, @fragments, @joins),
-    old (@layers, @clays, @forms, @fragments, @joins),
-  )
-
-  check_current(seen, @boxes)
-  if @fragments.any((_, it) => it.home_box == seen.id) { fail Refusal.in_use }
-  @boxes.retain((other, _) => other != seen.id)
-}
-
-pub fn Register.remove_clay(edit self, seen: Seen<Clay>) {
-  claim spares_unseen(@clays, old @clays, seen)
-  claim succeeds
-    == (is_current(seen, old @clays) and every _, it in @fragments { it.clay != seen.id })
-  claim if fails { identical(self, old self) } else { is_gone_from(@clays, old @clays, seen.id) }
-  claim identical(
-    (@layers, @boxes, @forms, @fragments, @joins),
-    old (@layers, @boxes, @forms, @fragments, @joins),
-  )
-
-  check_current(seen, @clays)
-  if @fragments.any((_, it) => it.clay == seen.id) { fail Refusal.in_use }
-  @clays.retain((other, _) => other != seen.id)
-}
-
-pub fn Register.remove_form(edit self, seen: Seen<Form>) {
-  claim spares_unseen(@forms, old @forms, seen)
-  claim succeeds
-    == (is_current(seen, old @forms) and every _, it in @fragments { it.form != seen.id })
-  claim if fails { identical(self, old self) } else { is_gone_from(@forms, old @forms, seen.id) }
-  claim identical(
-    (@layers, @boxes, @clays, @fragments, @joins),
-    old (@layers, @boxes, @clays, @fragments, @joins),
-  )
-
-  check_current(seen, @forms)
-  if @fragments.any((_, it) => it.form == seen.id) { fail Refusal.in_use }
-  @forms.retain((other, _) => other != seen.id)
 }
 
 // Adds a fragment, or corrects the one that's `known`. The id in `entered` is ignored.

@@ -49,24 +49,24 @@ test "no two records of a kind share a name, whatever its case" {
   }) fails Refusal.name_taken(_)
 
   (red, gray) = (seen(register.clays, 1), seen(register.clays, 2))
-  expect register.save_clay(gray, Clay { name: "RED", tint: :pink }) fails Refusal.name_taken(_)
-  expect register.save_layer(none, Layer { dig: "hill", name: "1" }) fails Refusal.name_taken(_)
-  expect register.save_box(none, StorageBox {
+  expect register.save(gray, Clay { name: "RED", tint: :pink }) fails Refusal.name_taken(_)
+  expect register.save(none, Layer { dig: "hill", name: "1" }) fails Refusal.name_taken(_)
+  expect register.save(none, StorageBox {
     label: "1",
     rack: "Z",
     shelf: "9",
   }) fails Refusal.name_taken(_)
 
-  expect register.save_layer(none, Layer { dig: "Ditch", name: "1" }) == 4
-  expect register.save_clay(red, Clay { name: "RED", tint: :pink }) == 1
+  expect register.save(none, Layer { dig: "Ditch", name: "1" }) == 4
+  expect register.save(red, Clay { name: "RED", tint: :pink }) == 1
 }
 
 test "a layer, a box or a clay stays while a fragment names it" {
   var register = register_of([piece(:body, clay: 1, layer: 2, box: 3)])
-  expect register.remove_clay(seen(register.clays, 1)) fails Refusal.in_use
-  expect register.remove_layer(seen(register.layers, 2)) fails Refusal.in_use
-  expect register.remove_box(seen(register.boxes, 3)) fails Refusal.in_use
-  register.remove_box(seen(register.boxes, 1))
+  expect register.remove(seen(register.clays, 1)) fails Refusal.in_use
+  expect register.remove(seen(register.layers, 2)) fails Refusal.in_use
+  expect register.remove(seen(register.boxes, 3)) fails Refusal.in_use
+  register.remove(seen(register.boxes, 1))
   expect register.save_fragment(none, piece(:body, box: 1)) fails Refusal.missing
 }
 
@@ -111,10 +111,10 @@ test "many fragments and joins are added after the earlier ones, all of them or 
 
 test "a form has its own name, and stays while a fragment has it" {
   var register = register_of([piece(:body, form: jar), piece(:base)])
-  expect register.save_form(none, Form { name: "JAR" }) fails Refusal.name_taken("JAR")
-  expect register.save_form(seen(register.forms, jar), Form { name: "JAR" }) == jar
-  expect register.remove_form(seen(register.forms, jar)) fails Refusal.in_use
-  register.remove_form(seen(register.forms, bowl))
+  expect register.save(none, Form { name: "JAR" }) fails Refusal.name_taken("JAR")
+  expect register.save(seen(register.forms, jar), Form { name: "JAR" }) == jar
+  expect register.remove(seen(register.forms, jar)) fails Refusal.in_use
+  register.remove(seen(register.forms, bowl))
   expect register.forms.values() == [Form { name: "JAR" }]
   expect register.save_fragment(none, piece(:body, form: bowl)) fails Refusal.missing
 }

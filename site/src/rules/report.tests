@@ -41,7 +41,7 @@ test "a group that's impossible for its clays lends no piece its form" {
 test "the rows go by name, whatever their capitals, with numbers by value" {
   var register = register_of([piece(:body)])
   for name in ["Type 10", "Urn", "amphora", "Type 2", "Unused"] {
-    form = register.save_form(none, Form { name })
+    form = register.save(none, Form { name })
     if name != "Unused" {
       _ = register.save_fragment(none, Fragment { ..piece(:body, form: form), number: name })
     }

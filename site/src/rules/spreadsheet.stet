@@ -223,9 +223,11 @@ fn read_part(row: csv.Reader) -> finds.Part {
   typed.read() catch bad { fail at_line(row.line, bad.advice) }
 }
 
+// Two digs may each have a layer 3, so a layer is known by its title, which has both names. Other
+// names can make the same title, so the layer that's found may not be of the same dig.
 fn read_layer(edit intake: Intake, row: csv.Reader) -> Id {
   layer = Layer { dig: required(row, "dig"), name: required(row, "layer") }
-  id = intake.find_or_add_layer(layer)
+  id = intake.find_or_add(layer)
   known = intake.register.layers[id]
   if known.dig_key() != layer.dig_key() or known_as(known.name) != known_as(layer.name) {
     fail at_line(
@@ -244,7 +246,7 @@ fn read_box(edit intake: Intake, row: csv.Reader) -> Id {
     shelf: required(row, "shelf"),
   }
 
-  id = intake.find_or_add_box(box)
+  id = intake.find_or_add(box)
   known = intake.register.boxes[id]
   if known_as(known.rack) != known_as(box.rack) or known_as(known.shelf) != known_as(box.shelf) {
     fail at_line(row.line, "Box {box.label} already has another place: {known.place()}.")
@@ -256,7 +258,7 @@ fn read_box(edit intake: Intake, row: csv.Reader) -> Id {
 fn read_clay(edit intake: Intake, row: csv.Reader) -> Id {
   name = required(row, "clay")
   named_tint = Tint.all.first_where(tint => unicode.words(name.lower_ascii()).has(tint.name))
-  intake.find_or_add_clay(Clay {
+  intake.find_or_add(Clay {
     name,
     tint: named_tint else Tint.all[intake.register.clays.size % Tint.all.size],
   })
@@ -265,7 +267,7 @@ fn read_clay(edit intake: Intake, row: csv.Reader) -> Id {
 fn read_form(edit intake: Intake, row: csv.Reader) -> Id? {
   name = optional(row, "form")
   if name.is_empty() { return none }
-  intake.find_or_add_form(Form { name })
+  intake.find_or_add(Form { name })
 }
 
 fn read_mentions(row: csv.Reader, from: Id, column: Str, certainty: Certainty) -> List<Mention> {

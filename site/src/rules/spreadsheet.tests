@@ -160,13 +160,10 @@ fn record(edit register: Register, drawn: DrawnFragment) {
   fragment = Fragment {
     id: 1,
     number,
-    findspot: Findspot {
-      layer: intake.find_or_add_layer(layer),
-      square: unicode.trim(drawn.square),
-    },
-    home_box: intake.find_or_add_box(box),
-    clay: intake.find_or_add_clay(Clay { name, tint: :red }),
-    form: if form.name == "" { none } else { intake.find_or_add_form(form) },
+    findspot: Findspot { layer: intake.find_or_add(layer), square: unicode.trim(drawn.square) },
+    home_box: intake.find_or_add(box),
+    clay: intake.find_or_add(Clay { name, tint: :red }),
+    form: if form.name == "" { none } else { intake.find_or_add(form) },
     part: drawn.part,
     note: as_typed(drawn.note),
   }

@@ -76,7 +76,7 @@ test "a typed measure is downloaded as a plain number, and a chip's cells are em
 test "apostrophes guard names and notes but not measures, and come off when the file is added" {
   set_time_limit(2m)
   var register = register_of([])
-  _ = register.save_layer(none, Layer { dig: "Hill", name: "3.10" })
+  _ = register.save(none, Layer { dig: "Hill", name: "3.10" })
   tab = open_with(register, "/")
   record(tab, "007", ("18.5", "12.5"), layer: "3.10", note: "=1+1")
   sheet = download_csv(tab)
