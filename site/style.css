@@ -56,6 +56,6 @@ h2 { font-size: 1.3rem }
 .tight { --gap: 0.35rem }
 .list > li > div:first-child { flex: 1; min-inline-size: 0; overflow-wrap: anywhere }
 
-.form-dialog { inline-size: 36rem }
+.dialog-frame { inline-size: 36rem }
 .fields { display: grid; grid-template-columns: repeat(auto-fit, minmax(8.5rem, 1fr)); align-items: start; gap: 0.9rem }
 .fields :is(input:not([type="radio"]), select) { inline-size: 100%; min-inline-size: 0 }

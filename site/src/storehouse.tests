@@ -63,7 +63,7 @@ test "two tabs can't overfill a rim by joins that would each fit alone" {
   expect stored_register(second).joins.filter(it => it.pair.has(9)) == [join(1, 9)]
 }
 
-test "a form doesn't take back what another tab has corrected since it was opened" {
+test "a dialog doesn't take back what another tab has corrected since it was opened" {
   set_time_limit(2m)
   (first, second) = (open_sample("/boxes"), open_tab("/boxes"))
   first.click("Edit box 1")

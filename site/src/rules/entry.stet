@@ -1,4 +1,4 @@
-// A fragment as it stands in the form, where it may be half filled in.
+// A fragment as it stands in the dialog, where it may be half filled in.
 import unicode { trim }
 import ./finds { Clay, Findspot, Form, Fragment, Id, Layer, ListKind, StorageBox }
 import ./parts { TypedPart }

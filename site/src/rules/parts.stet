@@ -25,7 +25,7 @@ pub fn describe(part: Part) -> Text {
   "Rim, {percent(rim.share)} of Ø {centimeters(rim.diameter)}"
 }
 
-// A part as it stands in a form, or in a spreadsheet's cells.
+// A part as it stands in a dialog, or in a spreadsheet's cells.
 pub data TypedPart { kind: PartKind, diameter: Text = "", share: Text = "" }
 
 pub table BadMeasure | advice: Str {

@@ -146,10 +146,10 @@ data DrawnFragment {
   note: List<Scrap>,
 }
 
-// The forms trim what's typed.
+// The dialogs trim what's typed.
 fn as_typed(picked: [Scrap]) -> Text { unicode.trim(picked.map(it => scraps[it]).join("")) }
 
-// Records a fragment, unless the forms would refuse it.
+// Records a fragment, unless the dialogs would refuse it.
 fn record(edit register: Register, drawn: DrawnFragment) {
   (number, name) = (as_typed(drawn.number), as_typed(drawn.name))
   if number == "" or name == "" or register.find_fragment(number) is not none { return }

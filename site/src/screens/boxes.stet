@@ -1,7 +1,7 @@
 // The storehouse's racks, with each box on its shelf.
 import icons { Icon }
 import ../app { Frame }
-import ../forms/box_form { BoxForm }
+import ../dialogs/box_dialog { BoxDialog }
 import ../rules/finds { Fragment, Id, StorageBox }
 import ../rules/naming { known_as }
 import ../storehouse
@@ -23,8 +23,8 @@ view Boxes() at "/boxes" in Frame {
       <Icon name={icons.plus}/>"Add a box"
     </button>
   </header>
-  if @is_adding { <BoxForm on.close={@is_adding = false}/> }
-  if @editing is some(id) { <BoxForm id={id} on.close={@editing = none}/> }
+  if @is_adding { <BoxDialog on.close={@is_adding = false}/> }
+  if @editing is some(id) { <BoxDialog id={id} on.close={@editing = none}/> }
   if @racks.is_empty() { <p class="empty">"There are no boxes yet."</p> }
   <div class="racks">
     for rack, in_rack in @racks key rack {

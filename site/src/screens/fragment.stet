@@ -6,9 +6,9 @@ import widgets/toasts
 import ../app { Frame, Missing }
 import ../changes
 import ../drawing/pot { PotSketch }
-import ../forms/fragment_form { FragmentForm }
-import ../forms/join_form { JoinForm }
-import ../forms/merge_form { MergeForm }
+import ../dialogs/fragment_dialog { FragmentDialog }
+import ../dialogs/join_dialog { JoinDialog }
+import ../dialogs/merge_dialog { MergeDialog }
 import ../rules/finds { Fragment, Id }
 import ../rules/groups { Group }
 import ../rules/matching { clue_between, worth_trying }
@@ -73,13 +73,13 @@ view Card(piece: Fragment, group: Group) {
     </div>
   </header>
   if @is_editing {
-    <FragmentForm id={piece.id} on.close={@is_editing = false}/>
+    <FragmentDialog id={piece.id} on.close={@is_editing = false}/>
   }
   if @is_merging {
-    <MergeForm key={piece.id} piece={piece} on.close={@is_merging = false}/>
+    <MergeDialog key={piece.id} piece={piece} on.close={@is_merging = false}/>
   }
   if @joining_to is some(number) {
-    <JoinForm first_number={piece.number} second_number={number} on.close={@joining_to = none}/>
+    <JoinDialog first_number={piece.number} second_number={number} on.close={@joining_to = none}/>
   }
   <ConflictAlert group={group} on.remove={changes.remove_join(value)}/>
   <div class="beside-drawing">

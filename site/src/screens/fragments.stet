@@ -4,9 +4,9 @@ import icons { Icon }
 import extra/data_table { DataTable, FilterOption, Query, column }
 import widgets/menus { Menu, MenuItem }
 import ../app { Frame }
-import ../forms/clay_form { ClayForm }
-import ../forms/form_form { FormForm }
-import ../forms/fragment_form { FragmentForm }
+import ../dialogs/clay_dialog { ClayDialog }
+import ../dialogs/pot_form_dialog { PotFormDialog }
+import ../dialogs/fragment_dialog { FragmentDialog }
 import ../rules/finds { Clay, Fragment, Id }
 import ../rules/groups { Group, Standing }
 import ../rules/naming { single_spaced }
@@ -123,7 +123,7 @@ view Fragments(
       <Icon name={icons.plus}/>"Add a fragment"
     </button>
   </header>
-  if @is_adding { <FragmentForm on.close={@is_adding = false}/> }
+  if @is_adding { <FragmentDialog on.close={@is_adding = false}/> }
   <DataTable table={@table} label="Fragments" empty="There are no fragments yet.">
     view cell(row, field) {
       match field {
@@ -150,7 +150,7 @@ view ClayMenu() {
     }
     <MenuItem on.click={(@is_open, @chosen) = (true, none)}>"Add a clay…"</MenuItem>
   </Menu>
-  if @is_open { <ClayForm id={@chosen} on.close={@is_open = false}/> }
+  if @is_open { <ClayDialog id={@chosen} on.close={@is_open = false}/> }
 }
 
 view FormMenu() {
@@ -164,5 +164,7 @@ view FormMenu() {
     }
     <MenuItem on.click={(@is_open, @chosen) = (true, none)}>"Add a form…"</MenuItem>
   </Menu>
-  if @is_open { <FormForm id={@chosen} on.close={@is_open = false}/> }
+  if @is_open {
+    <PotFormDialog id={@chosen} on.close={@is_open = false}/>
+  }
 }

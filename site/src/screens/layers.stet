@@ -1,7 +1,7 @@
 // Each layer's minimum vessel count, which opens to show its working.
 import icons { Icon }
 import ../app { Frame }
-import ../forms/layer_form { LayerForm }
+import ../dialogs/layer_dialog { LayerDialog }
 import ../rules/finds { Id }
 import ../rules/minimum { Line, count_pots }
 import ../storehouse
@@ -27,7 +27,7 @@ view Layers() at "/layers" in Frame {
       <Icon name={icons.plus}/>"Add a layer"
     </button>
   </header>
-  if @is_adding { <LayerForm on.close={@is_adding = false}/> }
+  if @is_adding { <LayerDialog on.close={@is_adding = false}/> }
   for dig, layers in storehouse.digs key dig {
     <div class="dig">
       <h2>{layers[0].1.dig}</h2>
@@ -81,7 +81,7 @@ view Stratum(layer: Id?, title: Str, description: Str) {
         }
       </div>
     }
-    if @is_editing { <LayerForm id={layer} on.close={@is_editing = false}/> }
+    if @is_editing { <LayerDialog id={layer} on.close={@is_editing = false}/> }
   </div>
 }
 

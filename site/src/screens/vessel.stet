@@ -6,7 +6,7 @@ import widgets/tabs
 import ../app { Frame, Missing }
 import ../changes
 import ../drawing/pot { Legend, PotDiagram }
-import ../forms/join_form { JoinForm }
+import ../dialogs/join_dialog { JoinDialog }
 import ../rules/fetching { fetch_list }
 import ../rules/finds { Id }
 import ../rules/groups { Group }
@@ -59,7 +59,7 @@ view Workbench(group: Group, edit panel: Panel) {
       <Icon name={icons.link}/>"Record a join"
     </button>
   </header>
-  if @is_joining { <JoinForm on.close={@is_joining = false}/> }
+  if @is_joining { <JoinDialog on.close={@is_joining = false}/> }
   <ConflictAlert group={group} on.remove={remove(value)}/>
   <Measures group={group}/>
   <div class="beside-drawing">

@@ -6,7 +6,7 @@ import ../app { Frame }
 import ../views/banners { ExampleBanner }
 import ../views/labels { ClayLabel, GroupClays, GroupForms, StandingBadge }
 import ../drawing/pot { PotSketch }
-import ../forms/join_form { JoinForm }
+import ../dialogs/join_dialog { JoinDialog }
 import ../rules/groups { Group }
 import ../rules/measures { percent }
 import ../rules/minimum { count_pots }
@@ -40,7 +40,7 @@ view Vessels(edit search: Text = "", edit page: Int = 1) at "/" in Frame {
       <Icon name={icons.link}/>"Record a join"
     </button>
   </header>
-  if @is_joining { <JoinForm on.close={@is_joining = false}/> }
+  if @is_joining { <JoinDialog on.close={@is_joining = false}/> }
   <Totals/>
   if @joined.is_empty() {
     <div class="empty">

@@ -3,10 +3,10 @@ import ../changes
 import ../rules/finds { Form, Id }
 import ../rules/register { Seen, seen_in }
 import ../storehouse
-import ./form_dialog { FormDialog, RemoveButton }
+import ./frame { DialogFrame, RemoveButton }
 
 // Edits the pot form that has this id, or else adds one.
-pub view FormForm(id: Id? = none, on.saved: Id, on.close) {
+pub view PotFormDialog(id: Id? = none, on.saved: Id, on.close) {
   var opened = seen_in(storehouse.register.forms, id)
   var typed = @opened?.record else Form { name: "" }
   var problem: Text? = none
@@ -36,7 +36,7 @@ pub view FormForm(id: Id? = none, on.saved: Id, on.close) {
     on.close()
   }
 
-  <FormDialog
+  <DialogFrame
     title={if id is none { "Add a form" } else { "Edit form" }}
     problem={@problem}
     on.save={save()}
@@ -47,5 +47,5 @@ pub view FormForm(id: Id? = none, on.saved: Id, on.close) {
       if @opened is some(known) { <RemoveButton on.click={remove(known)}/> }
       <button class="primary">"Save form"</button>
     }
-  </FormDialog>
+  </DialogFrame>
 }

@@ -5,14 +5,14 @@ import ../rules/finds { Id, ListKind }
 import ../rules/parts { PartKind, TypedPart }
 import ../rules/register { Refusal, seen_in }
 import ../storehouse
-import ./box_form { BoxForm }
-import ./clay_form { ClayForm }
-import ./form_dialog { FormDialog }
-import ./form_form { FormForm }
-import ./layer_form { LayerForm }
+import ./box_dialog { BoxDialog }
+import ./clay_dialog { ClayDialog }
+import ./frame { DialogFrame }
+import ./pot_form_dialog { PotFormDialog }
+import ./layer_dialog { LayerDialog }
 
 // Corrects the fragment that has this id, or else adds one.
-pub view FragmentForm(id: Id? = none, on.close) {
+pub view FragmentDialog(id: Id? = none, on.close) {
   var opened = seen_in(storehouse.register.fragments, id)
   var typed = @opened.map(it => Entry.of(it.record, storehouse.register)) else Entry {}
   var problem: Text? = none
@@ -44,7 +44,7 @@ pub view FragmentForm(id: Id? = none, on.close) {
     Window.focus("fragment-number")
   }
 
-  <FormDialog
+  <DialogFrame
     title={if id is none { "Add a fragment" } else { "Edit fragment" }}
     problem={@problem}
     on.save={if save() { on.close() }}
@@ -95,12 +95,12 @@ pub view FragmentForm(id: Id? = none, on.close) {
       }
       <button class="primary">"Save fragment"</button>
     }
-  </FormDialog>
+  </DialogFrame>
   match @adding {
-    some(:clay) => <ClayForm on.saved={choose(:clay, value)} on.close={@adding = none}/>
-    some(:form) => <FormForm on.saved={choose(:form, value)} on.close={@adding = none}/>
-    some(:layer) => <LayerForm on.saved={choose(:layer, value)} on.close={@adding = none}/>
-    some(:box) => <BoxForm on.saved={choose(:box, value)} on.close={@adding = none}/>
+    some(:clay) => <ClayDialog on.saved={choose(:clay, value)} on.close={@adding = none}/>
+    some(:form) => <PotFormDialog on.saved={choose(:form, value)} on.close={@adding = none}/>
+    some(:layer) => <LayerDialog on.saved={choose(:layer, value)} on.close={@adding = none}/>
+    some(:box) => <BoxDialog on.saved={choose(:box, value)} on.close={@adding = none}/>
     none => {}
   }
 }
@@ -135,7 +135,7 @@ view PartFields(edit part: TypedPart) {
 // The option for a choice that has lapsed. The blank one won't do, since no form is a choice too.
 const no_id = 0
 
-// A select with a button beside it, which adds an option without losing what's in the form. If
+// A select with a button beside it, which adds an option without losing what's in the dialog. If
 // it may be left blank, `blank` says what that means.
 view ChoiceField(
   label: Str,

@@ -4,10 +4,10 @@ import ../rules/finds { Clay, Id, Tint }
 import ../rules/register { Seen, seen_in }
 import ../storehouse
 import ../views/labels { ClayLabel }
-import ./form_dialog { FormDialog, RemoveButton }
+import ./frame { DialogFrame, RemoveButton }
 
 // Edits the clay that has this id, or else adds one.
-pub view ClayForm(id: Id? = none, on.saved: Id, on.close) {
+pub view ClayDialog(id: Id? = none, on.saved: Id, on.close) {
   var opened = seen_in(storehouse.register.clays, id)
   var typed = @opened?.record else Clay { name: "", tint: :red }
   var problem: Text? = none
@@ -37,7 +37,7 @@ pub view ClayForm(id: Id? = none, on.saved: Id, on.close) {
     on.close()
   }
 
-  <FormDialog
+  <DialogFrame
     title={if id is none { "Add a clay" } else { "Edit clay" }}
     problem={@problem}
     on.save={save()}
@@ -64,5 +64,5 @@ pub view ClayForm(id: Id? = none, on.saved: Id, on.close) {
       if @opened is some(known) { <RemoveButton on.click={remove(known)}/> }
       <button class="primary">"Save clay"</button>
     }
-  </FormDialog>
+  </DialogFrame>
 }

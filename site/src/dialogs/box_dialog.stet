@@ -3,10 +3,10 @@ import ../changes
 import ../rules/finds { Id, StorageBox }
 import ../rules/register { Seen, seen_in }
 import ../storehouse
-import ./form_dialog { FormDialog, RemoveButton }
+import ./frame { DialogFrame, RemoveButton }
 
 // Edits the box that has this id, or else adds one.
-pub view BoxForm(id: Id? = none, on.saved: Id, on.close) {
+pub view BoxDialog(id: Id? = none, on.saved: Id, on.close) {
   var opened = seen_in(storehouse.register.boxes, id)
   var typed = @opened?.record else StorageBox { label: "", rack: "", shelf: "" }
   var problem: Text? = none
@@ -41,7 +41,7 @@ pub view BoxForm(id: Id? = none, on.saved: Id, on.close) {
     on.close()
   }
 
-  <FormDialog
+  <DialogFrame
     title={if id is none { "Add a box" } else { "Edit box" }}
     problem={@problem}
     on.save={save()}
@@ -56,5 +56,5 @@ pub view BoxForm(id: Id? = none, on.saved: Id, on.close) {
       if @opened is some(known) { <RemoveButton on.click={remove(known)}/> }
       <button class="primary">"Save box"</button>
     }
-  </FormDialog>
+  </DialogFrame>
 }

@@ -1,7 +1,7 @@
 import widgets/dialog { AlertDialog }
 
-// The frame of every form. A click outside it does nothing, so a slip can't lose what was typed.
-pub view FormDialog(
+// The frame of every dialog. A click outside it does nothing, so a slip can't lose what was typed.
+pub view DialogFrame(
   title: Str,
   problem: Str?,
   children: view(),
@@ -9,7 +9,7 @@ pub view FormDialog(
   on.save,
   on.close,
 ) {
-  <AlertDialog class="form-dialog" aria-label={title} on.close={on.close()}>
+  <AlertDialog class="dialog-frame" aria-label={title} on.close={on.close()}>
     <form on.submit={on.save()}>
       <h2>{title}</h2>
       children()

@@ -6,10 +6,10 @@ import ../rules/finds { Id, Layer }
 import ../rules/naming { single_spaced }
 import ../rules/register { Seen, seen_in }
 import ../storehouse
-import ./form_dialog { FormDialog, RemoveButton }
+import ./frame { DialogFrame, RemoveButton }
 
 // Edits the layer that has this id, or else adds one.
-pub view LayerForm(id: Id? = none, on.saved: Id, on.close) {
+pub view LayerDialog(id: Id? = none, on.saved: Id, on.close) {
   var opened = seen_in(storehouse.register.layers, id)
   var typed = @opened?.record else Layer { dig: "", name: "" }
   var problem: Text? = none
@@ -47,7 +47,7 @@ pub view LayerForm(id: Id? = none, on.saved: Id, on.close) {
     on.close()
   }
 
-  <FormDialog
+  <DialogFrame
     title={if id is none { "Add a layer" } else { "Edit layer" }}
     problem={@problem}
     on.save={save()}
@@ -74,5 +74,5 @@ pub view LayerForm(id: Id? = none, on.saved: Id, on.close) {
       if @opened is some(known) { <RemoveButton on.click={remove(known)}/> }
       <button class="primary">"Save layer"</button>
     }
-  </FormDialog>
+  </DialogFrame>
 }

@@ -1,12 +1,12 @@
-// The form that merges a duplicate into a fragment. It shows both records, and what they would
+// The dialog that merges a duplicate into a fragment. It shows both records, and what they would
 // make, before anything is saved.
 import ../changes
 import ../rules/finds { Fragment }
 import ../rules/register { Merge, Register, Seen, seen_in }
 import ../storehouse
 import ../views/record { Record }
-import ./form_dialog { FormDialog }
-import ./join_form { FragmentField }
+import ./fragment_field { FragmentField }
+import ./frame { DialogFrame }
 import ./preview { Outcome, Preview, group_with, not_found }
 
 fn preview(
@@ -27,7 +27,7 @@ fn preview(
   :ready(merge, group_with(kept.id, trial))
 }
 
-pub view MergeForm(piece: Fragment, on.close) {
+pub view MergeDialog(piece: Fragment, on.close) {
   // Each record is held as it was first shown, so another tab can't put a different one in its
   // place.
   var kept = Seen { id: piece.id, record: piece }
@@ -51,7 +51,7 @@ pub view MergeForm(piece: Fragment, on.close) {
     on.close()
   }
 
-  <FormDialog title="Merge a duplicate" problem={@problem} on.save={save()} on.close={on.close()}>
+  <DialogFrame title="Merge a duplicate" problem={@problem} on.save={save()} on.close={on.close()}>
     <FragmentField
       label="Duplicate's number"
       number={edit @number}
@@ -82,5 +82,5 @@ pub view MergeForm(piece: Fragment, on.close) {
     view buttons() {
       <button class="primary" disabled={@outcome is not :ready(_, _)}>"Save merge"</button>
     }
-  </FormDialog>
+  </DialogFrame>
 }

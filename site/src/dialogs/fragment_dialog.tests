@@ -33,7 +33,7 @@ test "the first fragment is recorded with its new clay, form, box and layer" {
     == ["N1", "Rim", "18.5", "7.5", "Sandy", "Bowl", "Hill, layer 4", "B2", "8"]
 }
 
-test "a form that's half filled in says what it still needs" {
+test "a dialog that's half filled in says what it still needs" {
   tab = open_sample("/fragments")
   tab.click("Add a fragment")
   steps = [
