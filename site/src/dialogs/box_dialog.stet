@@ -1,50 +1,20 @@
 import unicode { trim }
 import ../changes
+import ../rules/entry { Unfinished }
 import ../rules/finds { Id, StorageBox }
-import ../rules/register { Seen, seen_in }
-import ../storehouse
-import ./frame { DialogFrame, RemoveButton }
+import ./listed_dialog { ListedDialog, record_or }
 
 // Edits the box that has this id, or else adds one.
 pub view BoxDialog(id: Id? = none, on.saved: Id, on.close) {
-  var opened = seen_in(storehouse.register.boxes, id)
-  var typed = @opened?.record else StorageBox { label: "", rack: "", shelf: "" }
-  var problem: Text? = none
+  var typed = record_or(id, StorageBox { label: "", rack: "", shelf: "" })
 
-  fn save() {
-    box = StorageBox {
-      label: trim(@typed.label),
-      rack: trim(@typed.rack),
-      shelf: trim(@typed.shelf),
-    }
-
-    if box.label == "" or box.rack == "" or box.shelf == "" {
-      @problem = "Give the box's label, its rack and its shelf."
-      return
-    }
-
-    saved = changes.save_box(@opened, box) catch refusal {
-      @problem = refusal.explanation()
-      return
-    }
-
-    on.saved(saved)
-    on.close()
-  }
-
-  fn remove(known: Seen<StorageBox>) {
-    changes.remove_box(known) catch refusal {
-      @problem = refusal.explanation()
-      return
-    }
-
-    on.close()
-  }
-
-  <DialogFrame
-    title={if id is none { "Add a box" } else { "Edit box" }}
-    problem={@problem}
-    on.save={save()}
+  <ListedDialog
+    id={id}
+    typed={edit @typed}
+    read={read_box}
+    save={changes.save_box}
+    remove={changes.remove_box}
+    on.saved={on.saved(value)}
     on.close={on.close()}
   >
     <div class="fields">
@@ -52,9 +22,14 @@ pub view BoxDialog(id: Id? = none, on.saved: Id, on.close) {
       <label>"Rack" <input value={edit @typed.rack}/></label>
       <label>"Shelf" <input value={edit @typed.shelf}/></label>
     </div>
-    view buttons() {
-      if @opened is some(known) { <RemoveButton on.click={remove(known)}/> }
-      <button class="primary">"Save box"</button>
-    }
-  </DialogFrame>
+  </ListedDialog>
+}
+
+fn read_box(typed: StorageBox) -> StorageBox {
+  box = StorageBox { label: trim(typed.label), rack: trim(typed.rack), shelf: trim(typed.shelf) }
+  if box.label == "" or box.rack == "" or box.shelf == "" {
+    fail Unfinished { advice: "Give the box's label, its rack and its shelf." }
+  }
+
+  box
 }

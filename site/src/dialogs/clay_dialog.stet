@@ -1,46 +1,21 @@
 import unicode { trim }
 import ../changes
+import ../rules/entry { Unfinished }
 import ../rules/finds { Clay, Id, Tint }
-import ../rules/register { Seen, seen_in }
-import ../storehouse
 import ../views/labels { ClayLabel }
-import ./frame { DialogFrame, RemoveButton }
+import ./listed_dialog { ListedDialog, record_or }
 
 // Edits the clay that has this id, or else adds one.
 pub view ClayDialog(id: Id? = none, on.saved: Id, on.close) {
-  var opened = seen_in(storehouse.register.clays, id)
-  var typed = @opened?.record else Clay { name: "", tint: :red }
-  var problem: Text? = none
+  var typed = record_or(id, Clay { name: "", tint: :red })
 
-  fn save() {
-    clay = Clay { name: trim(@typed.name), tint: @typed.tint }
-    if clay.name == "" {
-      @problem = "Give the clay a name."
-      return
-    }
-
-    saved = changes.save_clay(@opened, clay) catch refusal {
-      @problem = refusal.explanation()
-      return
-    }
-
-    on.saved(saved)
-    on.close()
-  }
-
-  fn remove(known: Seen<Clay>) {
-    changes.remove_clay(known) catch refusal {
-      @problem = refusal.explanation()
-      return
-    }
-
-    on.close()
-  }
-
-  <DialogFrame
-    title={if id is none { "Add a clay" } else { "Edit clay" }}
-    problem={@problem}
-    on.save={save()}
+  <ListedDialog
+    id={id}
+    typed={edit @typed}
+    read={read_clay}
+    save={changes.save_clay}
+    remove={changes.remove_clay}
+    on.saved={on.saved(value)}
     on.close={on.close()}
   >
     <label>"Name" <input value={edit @typed.name}/></label>
@@ -60,9 +35,11 @@ pub view ClayDialog(id: Id? = none, on.saved: Id, on.close) {
         }
       </div>
     </fieldset>
-    view buttons() {
-      if @opened is some(known) { <RemoveButton on.click={remove(known)}/> }
-      <button class="primary">"Save clay"</button>
-    }
-  </DialogFrame>
+  </ListedDialog>
+}
+
+fn read_clay(typed: Clay) -> Clay {
+  name = trim(typed.name)
+  if name == "" { fail Unfinished { advice: "Give the clay a name." } }
+  Clay { name, tint: typed.tint }
 }

@@ -21,5 +21,3 @@ pub view DialogFrame(
     </form>
   </AlertDialog>
 }
-
-pub view RemoveButton(...button) {<button type="button" class="ghost danger" ...>"Remove"</button>}

@@ -2,55 +2,26 @@ import text_search
 import unicode { trim }
 import widgets/combobox { Combobox }
 import ../changes
+import ../rules/entry { Unfinished }
 import ../rules/finds { Id, Layer }
 import ../rules/naming { single_spaced }
-import ../rules/register { Seen, seen_in }
 import ../storehouse
-import ./frame { DialogFrame, RemoveButton }
+import ./listed_dialog { ListedDialog, record_or }
 
 // Edits the layer that has this id, or else adds one.
 pub view LayerDialog(id: Id? = none, on.saved: Id, on.close) {
-  var opened = seen_in(storehouse.register.layers, id)
-  var typed = @opened?.record else Layer { dig: "", name: "" }
-  var problem: Text? = none
+  var typed = record_or(id, Layer { dig: "", name: "" })
   live digs = Set.of(storehouse.layers.map(((_, it)) => single_spaced(it.dig)))
     .filter(dig => text_search.contains(dig, single_spaced(@typed.dig)))
     .keys()
 
-  fn save() {
-    layer = Layer {
-      dig: trim(@typed.dig),
-      name: trim(@typed.name),
-      description: trim(@typed.description),
-    }
-
-    if layer.dig == "" or layer.name == "" {
-      @problem = "Give both the dig and the layer."
-      return
-    }
-
-    saved = changes.save_layer(@opened, layer) catch refusal {
-      @problem = refusal.explanation()
-      return
-    }
-
-    on.saved(saved)
-    on.close()
-  }
-
-  fn remove(known: Seen<Layer>) {
-    changes.remove_layer(known) catch refusal {
-      @problem = refusal.explanation()
-      return
-    }
-
-    on.close()
-  }
-
-  <DialogFrame
-    title={if id is none { "Add a layer" } else { "Edit layer" }}
-    problem={@problem}
-    on.save={save()}
+  <ListedDialog
+    id={id}
+    typed={edit @typed}
+    read={read_layer}
+    save={changes.save_layer}
+    remove={changes.remove_layer}
+    on.saved={on.saved(value)}
     on.close={on.close()}
   >
     <div class="fields">
@@ -70,9 +41,14 @@ pub view LayerDialog(id: Id? = none, on.saved: Id, on.close) {
       <label>"Layer name or number" <input value={edit @typed.name}/></label>
     </div>
     <label>"Description (optional)" <input value={edit @typed.description}/></label>
-    view buttons() {
-      if @opened is some(known) { <RemoveButton on.click={remove(known)}/> }
-      <button class="primary">"Save layer"</button>
-    }
-  </DialogFrame>
+  </ListedDialog>
+}
+
+fn read_layer(typed: Layer) -> Layer {
+  (dig, name) = (trim(typed.dig), trim(typed.name))
+  if dig == "" or name == "" {
+    fail Unfinished { advice: "Give both the dig and the layer." }
+  }
+
+  Layer { dig, name, description: trim(typed.description) }
 }

@@ -1,51 +1,28 @@
 import unicode { trim }
 import ../changes
+import ../rules/entry { Unfinished }
 import ../rules/finds { Form, Id }
-import ../rules/register { Seen, seen_in }
-import ../storehouse
-import ./frame { DialogFrame, RemoveButton }
+import ./listed_dialog { ListedDialog, record_or }
 
 // Edits the pot form that has this id, or else adds one.
 pub view PotFormDialog(id: Id? = none, on.saved: Id, on.close) {
-  var opened = seen_in(storehouse.register.forms, id)
-  var typed = @opened?.record else Form { name: "" }
-  var problem: Text? = none
+  var typed = record_or(id, Form { name: "" })
 
-  fn save() {
-    form = Form { name: trim(@typed.name) }
-    if form.name == "" {
-      @problem = "Give the form a name."
-      return
-    }
-
-    saved = changes.save_form(@opened, form) catch refusal {
-      @problem = refusal.explanation()
-      return
-    }
-
-    on.saved(saved)
-    on.close()
-  }
-
-  fn remove(known: Seen<Form>) {
-    changes.remove_form(known) catch refusal {
-      @problem = refusal.explanation()
-      return
-    }
-
-    on.close()
-  }
-
-  <DialogFrame
-    title={if id is none { "Add a form" } else { "Edit form" }}
-    problem={@problem}
-    on.save={save()}
+  <ListedDialog
+    id={id}
+    typed={edit @typed}
+    read={read_form}
+    save={changes.save_form}
+    remove={changes.remove_form}
+    on.saved={on.saved(value)}
     on.close={on.close()}
   >
     <label>"Name" <input placeholder="Such as Bowl or Jar" value={edit @typed.name}/></label>
-    view buttons() {
-      if @opened is some(known) { <RemoveButton on.click={remove(known)}/> }
-      <button class="primary">"Save form"</button>
-    }
-  </DialogFrame>
+  </ListedDialog>
+}
+
+fn read_form(typed: Form) -> Form {
+  name = trim(typed.name)
+  if name == "" { fail Unfinished { advice: "Give the form a name." } }
+  Form { name }
 }

@@ -4,7 +4,7 @@ part of register
 // differ only in what's given here.
 pub trait Listed: Named + Writable + Equal + Copy + Owned {
   const kind: ListKind
-  list_in(register: Register) -> read Map<Id, Self>
+  list_in(register: Register) -> read Map<Id, Self> uses nothing
 
   // Its name where nothing else says what kind of thing it is.
   shown_as(self) -> Text { @listed_as() }
