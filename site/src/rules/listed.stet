@@ -76,6 +76,23 @@ pub fn Register.remove<T: Listed>(edit self, seen: Seen<T>) {
   }
 }
 
+// This is empty if no form is given.
+pub fn Register.form_name(self, form: Id?) -> Text {
+  if form is some(id) { @forms[id].name } else { "" }
+}
+
+// A name that two records of one list share, as they may in a file that's been edited.
+pub fn Register.repeated_name(self) -> Text? {
+  lists = [
+    @layers.map((_, it) => it.title()),
+    @boxes.map((_, it) => "Box {unicode.trim(it.label)}"),
+    @clays.map((_, it) => it.name),
+    @forms.map((_, it) => it.name),
+  ]
+
+  lists.filter_map(names => first_repeat(names)).first()
+}
+
 spec fn is_under(piece: Fragment, kind: ListKind, id: Id) -> Bool {
   (kind == :layer and piece.findspot.layer == id)
     or (kind == :box and piece.home_box == id)

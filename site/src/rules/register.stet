@@ -1,7 +1,7 @@
 // The register, and the changes to its fragments and joins. Those to its layers, boxes, clays and
 // forms are in listed.stet. A change that's refused leaves it as it was.
 import json { Json }
-import unicode { name_key }
+import unicode
 import ./finds { Clay, Form, Fragment, Id, Layer, ListKind, StorageBox, max_id }
 import ./joins { Certainty, Join, Pair, are_connected }
 import ./measures { full_circle, percent }
@@ -9,12 +9,11 @@ import ./merging {
   are_merged, is_with_either, merge_unites_two_groups, merged_joins, merged_rim, one_rim_decides,
   unite_two_groups,
 }
-import ./naming { NameIndex, Named, known_as, single_spaced }
+import ./naming { NameIndex, Named, first_repeat, is_name_taken, known_as, meant_by, spelling_of }
 import ./rims { loose_piece_fits, overfull_rim, rims_fit, rims_fit_fewer_joins }
 
 part intake
 part listed
-part names
 part saving
 
 pub type Register {
@@ -40,10 +39,10 @@ pub type Register {
   }
   // Two fragments are joined once at most, so a pair has just one certainty.
   claim @joins.all_distinct(it => it.pair)
-  // No two fragments have the same number, in any case, though older ones may be twins.
+  // No two fragments' numbers are spelled the same, though older ones may be twins.
   claim every id, it in @fragments {
     every other_id, other in @fragments {
-      id == other_id or name_key(it.number) != name_key(other.number)
+      id == other_id or spelling_of(it.number) != spelling_of(other.number)
     }
   }
 
@@ -71,6 +70,12 @@ pub fn Refusal.explanation(self) -> Text {
 }
 
 pub fn Register.new() -> Register { Register {} }
+
+// Finds a fragment by the number that's written on it.
+pub fn Register.find_fragment(self, number: Str) -> Id? {
+  pieces = @fragments.values()
+  meant_by(spelling_of(number), pieces).map(at => pieces[at].id)
+}
 
 // A record as a person saw it, when they chose to correct or remove it. By the time that they save,
 // another tab may have changed it, or given its id to a new record.
@@ -144,7 +149,7 @@ spec fn is_name_free<T>(
   record: T,
   name_of: fn(T) -> Text,
 ) -> Bool {
-  (known is some(seen) and name_key(name_of(seen.record)) == name_key(name_of(record)))
+  (known is some(seen) and spelling_of(name_of(seen.record)) == spelling_of(name_of(record)))
     or every id, it in records {
       known?.id == id or known_as(name_of(it)) != known_as(name_of(record))
     }
@@ -156,7 +161,8 @@ spec fn makes_no_twins<T>(now: Map<Id, T>, was: Map<Id, T>, name_of: fn(T) -> Te
     every other_id, other in now {
       id == other_id
         or known_as(name_of(it)) != known_as(name_of(other))
-        or (was.get(id) is some(earlier) and name_key(name_of(earlier)) == name_key(name_of(it)))
+        or (was.get(id) is some(earlier)
+          and spelling_of(name_of(earlier)) == spelling_of(name_of(it)))
     }
   }
 }

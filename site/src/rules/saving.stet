@@ -41,6 +41,7 @@ pub Register is StandIn {
 }
 
 // Adds many fragments, which bring their own ids, and many joins. It adds all of them or none.
+// It lets twins in, since a saved register may have them. A sheet's are refused as it's read.
 pub fn Register.add_all(edit self, new_fragments: [Fragment], new_joins: [Join]) {
   claim if fails { identical(self, old self) }
   claim every id, it in old @fragments { @fragments.get(id) == it }
@@ -62,15 +63,15 @@ pub fn Register.add_all(edit self, new_fragments: [Fragment], new_joins: [Join])
   }
 
   var fragments = @fragments
-  var numbers = Set.of(@fragments.map((_, it) => name_key(it.number)))
+  var numbers = Set.of(@fragments.map((_, it) => spelling_of(it.number)))
   for at, it in new_fragments {
     invariant fragments.values() == @fragments.values() + new_fragments[..at]
-    invariant every _, piece in fragments { numbers.has(name_key(piece.number)) }
+    invariant every _, piece in fragments { numbers.has(spelling_of(piece.number)) }
     invariant every number in numbers {
-      any piece in @fragments.values() + new_fragments[..at] { name_key(piece.number) == number }
+      any piece in @fragments.values() + new_fragments[..at] { spelling_of(piece.number) == number }
     }
 
-    if fragments.has(it.id) or not numbers.add(name_key(it.number)) {
+    if fragments.has(it.id) or not numbers.add(spelling_of(it.number)) {
       fail Refusal.name_taken(it.number)
     }
 
@@ -101,7 +102,7 @@ spec fn Register.could_hold(self, fragments: [Fragment], joins: [Join]) -> Bool 
     and (every later in 0..fragments.size {
       every at in 0..later {
         fragments[at].id != fragments[later].id
-          and name_key(fragments[at].number) != name_key(fragments[later].number)
+          and spelling_of(fragments[at].number) != spelling_of(fragments[later].number)
       }
     })
     and (every join in joins {
