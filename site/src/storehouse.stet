@@ -5,9 +5,10 @@ import extra/undo { History }
 import widgets/toasts
 import ./example { example_register }
 import ./rules/groups { groups_in }
-import ./rules/origins { Origins, Stamp }
+import ./rules/origins { Origins }
 import ./rules/register { Register }
-import ./rules/saves { Saves }
+import ./rules/save_trail { SaveTrail }
+import ./rules/stamps { new_stamp }
 import ./unreadable
 
 pub const storage_key = "pottery-register"
@@ -16,7 +17,7 @@ pub data Contents is Json {
   register: Register,
   is_example: Bool = false,
   origins: Origins = Origins(),
-  saves: Saves = Saves(),
+  saves: SaveTrail = SaveTrail(),
 }
 
 // If a register has been saved here, any ticks by number may be its own. So the example that stands
@@ -37,7 +38,7 @@ live saved = storage.slot(
 )
 
 // The saves up to this tab's latest.
-var own_saves = Saves()
+var own_saves = SaveTrail()
 pub var is_overwritten = false
 
 // Once another tab has saved, an undo here would erase its work, so the history is forgotten.
@@ -45,7 +46,7 @@ fn hear_other_tab() {
   @history.clear()
   if @saved.value.saves.leave_out(@own_saves) {
     @is_overwritten = true
-    @own_saves = Saves()
+    @own_saves = SaveTrail()
   }
 }
 
@@ -134,10 +135,6 @@ pub fn replace_all(register: Register, is_example: Bool, summary: Str) {
 
   remember(before, summary)
 }
-
-// A count wouldn't do, since a change that's undone, or that isn't saved, would give its stamp
-// back.
-fn new_stamp() -> Stamp { Random.below(1_000_000_000_000) }
 
 // A tab whose save has failed doesn't hear of other tabs' saves. `set` would write over them, and
 // `change` won't.

@@ -3,7 +3,7 @@
 import json { Json }
 import storage
 import ./rules/finds { Fragment, Id }
-import ./rules/origins { Stamp }
+import ./rules/stamps { Stamp }
 import ./storehouse
 
 // The identities of the pieces that were ticked. A piece that has gone stays here, since an undo

@@ -3,12 +3,10 @@
 import json { Json }
 import ./finds { Fragment, Id }
 import ./register { Register }
+import ./stamps { Stamp }
 
-// Each change that brings in pieces draws a stamp for them at random.
-pub type Stamp = Int
-
-// A piece that has no stamp was saved before there were any, or is in a first visit's example. It
-// goes by the number that it had then.
+// A piece has the stamp of the change that brought it in. One that has none was saved before there
+// were any, or is in a first visit's example, and goes by the number that it had then.
 pub type Identity = stamped(Stamp, Id) | numbered(Text)
 
 pub type Origins {
@@ -31,7 +29,7 @@ pub fn Origins.all_from(stamp: Stamp) -> Origins {
 }
 
 pub fn Origins.identity(self, piece: Fragment) -> Identity {
-  if @arrivals.last_where(it => it.0 <= piece.id) is some((_, stamp)) {
+  if @arrivals.last_where(((first, _)) => first <= piece.id) is some((_, stamp)) {
     :stamped(stamp, piece.id)
   } else {
     :numbered(@first_numbers.get(piece.id) else piece.number)
