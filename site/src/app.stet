@@ -14,7 +14,8 @@ import ./screens/layers
 import ./screens/vessel
 import ./screens/vessels
 import ./storehouse
-import ./unreadable
+import ./storehouse/history
+import ./storehouse/unreadable
 import ./views/banners { StorageWarnings }
 
 // A register that can't be read is discarded only once the person has agreed.
@@ -57,7 +58,7 @@ pub view Frame(children: view()) {
           class="ghost icon"
           aria-label="Undo"
           data-tip="Undo"
-          disabled={not storehouse.can_undo}
+          disabled={not history.can_undo}
           on.click={run(:undo)}
         >
           <Icon name={icons.undo_2}/>
@@ -66,7 +67,7 @@ pub view Frame(children: view()) {
           class="ghost icon"
           aria-label="Redo"
           data-tip="Redo"
-          disabled={not storehouse.can_redo}
+          disabled={not history.can_redo}
           on.click={run(:redo)}
         >
           <Icon name={icons.redo_2}/>

@@ -3,7 +3,7 @@ import test_tabs { css, open_tab }
 import ./helpers { open_rows, open_sample, sheet_of }
 import ./rules/register { Register }
 import ./rules/spreadsheet { with_rows_from }
-import ./storehouse { Contents, storage_key }
+import ./storehouse/contents { Contents, storage_key }
 
 with test_tabs
 

@@ -4,7 +4,8 @@ import json
 import test_tabs { BrowserTab, css, open_tab, role, wait }
 import ./rules/register { Register }
 import ./rules/spreadsheet
-import ./storehouse { Contents, storage_key, time_to_hear }
+import ./storehouse/contents { Contents, storage_key }
+import ./storehouse/retrying { time_to_hear }
 
 // A1, A2 and A3 join in a ring, and A4 probably goes with them. B1 and B2 are a second red pot.
 // C1 and C2 can't be one pot, as their diameters differ. L1 to L3 are loose.

@@ -6,7 +6,7 @@ import ./helpers {
   sheet_of, totals,
 }
 import ./rules/register { Register }
-import ./storehouse { Contents, storage_key }
+import ./storehouse/contents { Contents, storage_key }
 
 with test_tabs
 

@@ -5,6 +5,8 @@ import ./helpers {
 }
 import ./rules/fixtures { join }
 import ./rules/register { Saved }
+import ./storehouse/contents { storage_key }
+import ./storehouse/retrying { time_to_hear }
 
 with test_tabs
 
@@ -155,7 +157,7 @@ test "a sheet that's given up says so, even after its screen is left" {
   (first, second) = (open_sample("/files"), open_tab("/vessels/5?panel=joins"))
   begin_choosing_file(first, "csv", the_pair)
   go_to(first, "Boxes")
-  for _ in 0..most_tries {
+  for _ in 0..3 {
     do_deed(second, :change)
     wait(time_to_hear)
   }

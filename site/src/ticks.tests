@@ -5,7 +5,7 @@ import ./helpers {
   propose_join, propose_merge, sheet_of, start_empty, the_pair, ticks_shown,
 }
 import ./rules/register { Register }
-import ./storehouse { storage_key }
+import ./storehouse/contents { storage_key }
 
 with test_tabs
 

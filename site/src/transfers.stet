@@ -4,11 +4,13 @@ import json { Json }
 import locale
 import widgets/dialog
 import ./example { example_register }
+import ./lists
 import ./rules/register { Register }
 import ./rules/report
 import ./rules/spreadsheet
 import ./storehouse
-import ./unreadable
+import ./storehouse/retrying
+import ./storehouse/unreadable
 
 // A backup leaves out the pieces' origins, which only serve this browser's ticks.
 data Backup { register: Register, is_example: Bool = false }
@@ -27,7 +29,7 @@ pub fn download_spreadsheet() { download(spreadsheet.to_csv(storehouse.register)
 
 // The layers go dig by dig, as on their screen.
 pub fn download_counts() {
-  layers = storehouse.digs.values().flat_map(of_dig => of_dig.map(((id, _)) => id))
+  layers = lists.digs.values().flat_map(of_dig => of_dig.map(((id, _)) => id))
   download(report.to_csv(storehouse.register, storehouse.groups, layers), "counts.csv")
 }
 
@@ -61,7 +63,7 @@ pub fn add_spreadsheet(file: File) -> Text? {
   name = Files.name(file)
   sheet = await Files.read_text(file)
     else return "Nothing was added. Save {name} as “CSV UTF-8”, and try again."
-  is_added = await storehouse.change_slowly(
+  is_added = await retrying.change_slowly(
     "Added the fragments in {name}.",
     it => spreadsheet.with_rows_from(it, sheet),
   ) catch bad {

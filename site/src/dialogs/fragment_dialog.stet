@@ -1,5 +1,6 @@
 import icons { Icon }
 import ../changes
+import ../lists
 import ../rules/entry { Entry, Unfinished }
 import ../rules/finds { Id, ListKind }
 import ../rules/parts { PartKind, TypedPart }
@@ -17,12 +18,11 @@ pub view FragmentDialog(id: Id? = none, on.close) {
   var typed = @opened.map(it => Entry.of(it.record, storehouse.register)) else Entry {}
   var problem: Text? = none
   var adding: ListKind? = none
-  live clays = storehouse.clays.map(((clay, it)) => (clay, it.name))
-  live forms = storehouse.forms.map(((form, it)) => (form, it.name))
-  live layers = storehouse.layers.map(((layer, it)) => (layer, it.title()))
-  live boxes = storehouse.boxes
-    .sorted_by(((_, it)) => it.order().2)
-    .map(((box, it)) => (box, "Box {it.label}"))
+  live clays = lists.clays.map(((clay, it)) => (clay, it.name))
+  live forms = lists.forms.map(((form, it)) => (form, it.name))
+  live layers = lists.layers.map(((layer, it)) => (layer, it.title()))
+  live boxes =
+    lists.boxes.sorted_by(((_, it)) => it.order().2).map(((box, it)) => (box, "Box {it.label}"))
 
   fn choose(kind: ListKind, chosen: Id?) { @typed.choose(kind, chosen, storehouse.register) }
 

@@ -2,16 +2,16 @@ import text_search
 import unicode { trim }
 import widgets/combobox { Combobox }
 import ../changes
+import ../lists
 import ../rules/entry { Unfinished }
 import ../rules/finds { Id, Layer }
 import ../rules/naming { single_spaced }
-import ../storehouse
 import ./listed_dialog { ListedDialog, record_or }
 
 // Edits the layer that has this id, or else adds one.
 pub view LayerDialog(id: Id? = none, on.saved: Id, on.close) {
   var typed = record_or(id, Layer { dig: "", name: "" })
-  live digs = Set.of(storehouse.layers.map(((_, it)) => single_spaced(it.dig)))
+  live digs = Set.of(lists.layers.map(((_, it)) => single_spaced(it.dig)))
     .filter(dig => text_search.contains(dig, single_spaced(@typed.dig)))
     .keys()
 

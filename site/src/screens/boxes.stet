@@ -2,6 +2,7 @@
 import icons { Icon }
 import ../app { Frame }
 import ../dialogs/box_dialog { BoxDialog }
+import ../lists
 import ../rules/finds { Fragment, Id, StorageBox }
 import ../rules/naming { known_as }
 import ../storehouse
@@ -10,7 +11,7 @@ import ./fragments { address_of_box }
 view Boxes() at "/boxes" in Frame {
   var is_adding = false
   var editing: Id? = none
-  live racks = storehouse.boxes.group_by(((_, box)) => known_as(box.rack))
+  live racks = lists.boxes.group_by(((_, box)) => known_as(box.rack))
   live contents = storehouse.register.fragments.values().group_by(it => it.home_box)
 
   <title>"Boxes · Pottery Fragment Register"</title>

@@ -8,7 +8,7 @@ import ../helpers {
 import ../rules/finds { Layer }
 import ../rules/fixtures { jar, join, piece, register_of }
 import ../rules/register { Register }
-import ../storehouse { Contents, storage_key }
+import ../storehouse/contents { Contents, storage_key }
 
 with test_tabs
 

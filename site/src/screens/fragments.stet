@@ -7,6 +7,7 @@ import ../app { Frame }
 import ../dialogs/clay_dialog { ClayDialog }
 import ../dialogs/pot_form_dialog { PotFormDialog }
 import ../dialogs/fragment_dialog { FragmentDialog }
+import ../lists
 import ../rules/finds { Clay, Fragment, Id }
 import ../rules/groups { Group, Standing }
 import ../rules/naming { single_spaced }
@@ -36,10 +37,8 @@ data Row is fields.Fields {
 // The table can't filter by an empty text, and no form can have a space for its name.
 const no_form = " "
 
-live form_options = storehouse.forms.map(((_, it)) => FilterOption {
-  value: it.name,
-  label: it.name,
-}) + [FilterOption { value: no_form, label: "No form" }]
+live form_options = lists.forms.map(((_, it)) => FilterOption { value: it.name, label: it.name })
+  + [FilterOption { value: no_form, label: "No form" }]
 
 live columns = [
   column("number", "Number", also_shows: ["note"]),
@@ -145,7 +144,7 @@ view ClayMenu() {
 
   <Menu>
     view label() { "Clay types" <Icon name={icons.chevron_down}/> }
-    for (id, clay) in storehouse.clays key id {
+    for (id, clay) in lists.clays key id {
       <MenuItem on.click={(@is_open, @chosen) = (true, id)}><ClayLabel clay={clay}/></MenuItem>
     }
     <MenuItem on.click={(@is_open, @chosen) = (true, none)}>"Add a clay…"</MenuItem>
@@ -159,7 +158,7 @@ view FormMenu() {
 
   <Menu>
     view label() { "Forms" <Icon name={icons.chevron_down}/> }
-    for (id, form) in storehouse.forms key id {
+    for (id, form) in lists.forms key id {
       <MenuItem on.click={(@is_open, @chosen) = (true, id)}>{form.name}</MenuItem>
     }
     <MenuItem on.click={(@is_open, @chosen) = (true, none)}>"Add a form…"</MenuItem>

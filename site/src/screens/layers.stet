@@ -2,6 +2,7 @@
 import icons { Icon }
 import ../app { Frame }
 import ../dialogs/layer_dialog { LayerDialog }
+import ../lists
 import ../rules/finds { Id }
 import ../rules/minimum { Line, count_pots }
 import ../storehouse
@@ -28,7 +29,7 @@ view Layers() at "/layers" in Frame {
     </button>
   </header>
   if @is_adding { <LayerDialog on.close={@is_adding = false}/> }
-  for dig, layers in storehouse.digs key dig {
+  for dig, layers in lists.digs key dig {
     <div class="dig">
       <h2>{layers[0].1.dig}</h2>
       for (id, layer) in layers key id {
@@ -36,7 +37,7 @@ view Layers() at "/layers" in Frame {
       }
     </div>
   }
-  if storehouse.digs.is_empty() {
+  if lists.digs.is_empty() {
     <p class="empty">"There are no layers yet."</p>
   } else {
     <div class="dig">

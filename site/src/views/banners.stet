@@ -1,7 +1,8 @@
 // Notices about the register as a whole.
 import ../storehouse
+import ../storehouse/collisions
+import ../storehouse/unreadable
 import ../transfers
-import ../unreadable
 
 pub view ExampleBanner() {
   if not storehouse.is_example { return }
@@ -20,12 +21,12 @@ pub view StorageWarnings() {
       <button class="small" on.click={transfers.download_backup()}>"Download it now"</button>
     </div>
   }
-  if storehouse.is_overwritten {
+  if collisions.is_overwritten {
     <div class="alert danger" role="alert">
       <span>
         "A change that you made here wasn't saved after all, since another tab saved at the same instant. Check your latest work."
       </span>
-      <button class="small" on.click={storehouse.dismiss_overwritten()}>"I've checked"</button>
+      <button class="small" on.click={collisions.dismiss()}>"I've checked"</button>
     </div>
   }
   if not unreadable.texts.is_empty() { <UnreadableCopies texts={unreadable.texts}/> }

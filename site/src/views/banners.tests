@@ -1,7 +1,7 @@
 import random
 import test_tabs { BrowserTab, in_row, open_tab, role, wait }
 import ../helpers { choose_file, download, open_sample, the_pair, totals }
-import ../storehouse { storage_key }
+import ../storehouse/contents { storage_key }
 
 with test_tabs
 

@@ -2,7 +2,8 @@
 // it was until they discard it.
 import json
 import storage
-import ./storehouse { Contents, storage_key }
+import ./contents { Contents, storage_key }
+import ./slot
 
 // Before the register's slot saves over such a text, it copies it to this key, or else to the next
 // that's free of "….unread.2", "….unread.3" and so on. If there's no room, the save fails.
@@ -14,7 +15,7 @@ var writes_heard = 0
 live _other_tabs = storage.watch(storage_key, on.outside_change: @writes_heard += 1)
 
 task follow_storage {
-  restart on @writes_heard, storehouse.may_be_unreadable
+  restart on @writes_heard, slot.may_be_unreadable
 
   look()
 }
@@ -46,9 +47,9 @@ pub fn move_aside() -> Bool {
 
 pub fn discard(text: Str) {
   if text_in_place() == text {
-    shown = storehouse.contents
+    shown = slot.value
     _ = store(storage_key, none)
-    storehouse.save_afresh(shown)
+    slot.save_afresh(shown)
   }
 
   for key in copy_keys() {
@@ -60,7 +61,7 @@ pub fn discard(text: Str) {
 
 // The text that's in the register's place, if it can't be read.
 fn text_in_place() -> Text? {
-  if not storehouse.may_be_unreadable { return none }
+  if not slot.may_be_unreadable { return none }
   text = try stored(storage_key)
   if json.try_decode<Contents>(text) is none { text } else { none }
 }
