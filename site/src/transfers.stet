@@ -29,7 +29,7 @@ pub fn download_spreadsheet() { download(spreadsheet.to_csv(storehouse.register)
 
 // The layers go dig by dig, as on their screen.
 pub fn download_counts() {
-  layers = lists.digs.values().flat_map(of_dig => of_dig.map(((id, _)) => id))
+  layers = lists.digs.flat_map(dig => dig.items.map(it => it.id))
   download(report.to_csv(storehouse.register, storehouse.groups, layers), "counts.csv")
 }
 

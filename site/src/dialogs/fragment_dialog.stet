@@ -1,10 +1,10 @@
 import icons { Icon }
 import ../changes
-import ../lists
+import ../lists { Item }
 import ../rules/entry { Entry, Unfinished }
 import ../rules/finds { Id, ListKind }
 import ../rules/parts { PartKind, TypedPart }
-import ../rules/register { Refusal, seen_in }
+import ../rules/register { Listed, Refusal, seen_in }
 import ../storehouse
 import ./box_dialog { BoxDialog }
 import ./clay_dialog { ClayDialog }
@@ -18,11 +18,10 @@ pub view FragmentDialog(id: Id? = none, on.close) {
   var typed = @opened.map(it => Entry.of(it.record, storehouse.register)) else Entry {}
   var problem: Text? = none
   var adding: ListKind? = none
-  live clays = lists.clays.map(((clay, it)) => (clay, it.name))
-  live forms = lists.forms.map(((form, it)) => (form, it.name))
-  live layers = lists.layers.map(((layer, it)) => (layer, it.title()))
-  live boxes =
-    lists.boxes.sorted_by(((_, it)) => it.order().2).map(((box, it)) => (box, "Box {it.label}"))
+  live clays = options_for(lists.clays)
+  live forms = options_for(lists.forms)
+  live layers = options_for(lists.layers)
+  live boxes = options_for(lists.boxes.sorted_by(it => it.record.order().label))
 
   fn choose(kind: ListKind, chosen: Id?) { @typed.choose(kind, chosen, storehouse.register) }
 
@@ -132,6 +131,12 @@ view PartFields(edit part: TypedPart) {
   }
 }
 
+data Option { key id: Id, name: Text }
+
+fn options_for<T: Listed>(items: [Item<T>]) -> List<Option> {
+  items.map(it => Option { id: it.id, name: it.record.shown_as() })
+}
+
 // The option for a choice that has lapsed. The blank one won't do, since no form is a choice too.
 const no_id = 0
 
@@ -139,7 +144,7 @@ const no_id = 0
 // it may be left blank, `blank` says what that means.
 view ChoiceField(
   label: Str,
-  options: [(Id, Text)],
+  options: [Option],
   kind: ListKind,
   edit typed: Entry,
   blank: Str? = none,
@@ -165,7 +170,7 @@ view ChoiceField(
             "Choose…"
           }
         </option>
-        for (id, name) in options key id { <option value="{id}">{name}</option> }
+        for it in options { <option value="{it.id}">{it.name}</option> }
       </select>
     </label>
     tip = "New {label.lower_ascii()}"

@@ -11,7 +11,7 @@ import ./listed_dialog { ListedDialog, record_or }
 // Edits the layer that has this id, or else adds one.
 pub view LayerDialog(id: Id? = none, on.saved: Id, on.close) {
   var typed = record_or(id, Layer { dig: "", name: "" })
-  live digs = Set.of(lists.layers.map(((_, it)) => single_spaced(it.dig)))
+  live digs = Set.of(lists.layers.map(it => single_spaced(it.record.dig)))
     .filter(dig => text_search.contains(dig, single_spaced(@typed.dig)))
     .keys()
 

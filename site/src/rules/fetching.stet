@@ -1,13 +1,15 @@
 // The list for fetching a vessel's pieces, in the order of the shelves.
 import extra/text_order { sort_key }
-import ./finds { Fragment, Id, StorageBox }
+import ./finds { BoxOrder, Fragment, Id, StorageBox }
 import ./naming { known_as, name_order }
 
 pub data Pick { box: StorageBox, piece: Fragment }
 
 // The box's id keeps its pieces together, even beside a box whose label sorts the same.
-pub fn Pick.order(self) -> (((Text, Text), (Text, Text), Text), Id, Text) {
-  (@box.order(), @piece.home_box, name_order(@piece.number))
+pub data PickOrder is Ordered { box: BoxOrder, box_id: Id, number: Text }
+
+pub fn Pick.order(self) -> PickOrder {
+  PickOrder { box: @box.order(), box_id: @piece.home_box, number: name_order(@piece.number) }
 }
 
 pub fn fetch_list(pieces: [Fragment], boxes: Map<Id, StorageBox>) -> List<Pick> {

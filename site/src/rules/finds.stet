@@ -18,21 +18,29 @@ pub fn Layer.title(self) -> Text { "{@dig}, layer {@name}" }
 // Like any name here, a dig's may be written in any case, and with any spaces.
 pub fn Layer.dig_key(self) -> Text { known_as(@dig) }
 
-pub fn Layer.order(self) -> (Text, Text) { (name_order(@dig), name_order(@name)) }
+pub data LayerOrder is Ordered { dig: Text, name: Text }
+
+pub fn Layer.order(self) -> LayerOrder {
+  LayerOrder { dig: name_order(@dig), name: name_order(@name) }
+}
 
 pub data StorageBox is Json { label: Text, rack: Text, shelf: Text }
 
 pub fn StorageBox.place(self) -> Text { "Rack {@rack}, shelf {@shelf}" }
 
 // The order in which someone walks past the boxes, where shelf 2 comes before shelf 10.
-pub fn StorageBox.order(self) -> ((Text, Text), (Text, Text), Text) {
-  (place_order(@rack), place_order(@shelf), name_order(@label))
-}
+pub data BoxOrder is Ordered { rack: PlaceOrder, shelf: PlaceOrder, label: Text }
 
 // Racks A and Å sort the same, but are two racks, so their names break the tie.
-fn place_order(name: Str) -> (Text, Text) {
+pub data PlaceOrder is Ordered { sort_key: Text, name: Text }
+
+pub fn StorageBox.order(self) -> BoxOrder {
+  BoxOrder { rack: place_order(@rack), shelf: place_order(@shelf), label: name_order(@label) }
+}
+
+fn place_order(name: Str) -> PlaceOrder {
   place = known_as(name)
-  (sort_key(place), place)
+  PlaceOrder { sort_key: sort_key(place), name: place }
 }
 
 pub table Tint | label: Str | color: Literal {

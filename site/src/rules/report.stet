@@ -24,8 +24,11 @@ pub fn rows_by_form(groups: [Group], layer: Id?, forms: Map<Id, Form>) -> List<F
 }
 
 // Two names may sort alike, and the ids keep those in one order in every table.
-fn place_of(form: Id?, forms: Map<Id, Form>) -> (Bool, Text, Int) {
-  if form is some(id) { (false, forms[id].order(), id) } else { (true, "", 0) }
+data RowOrder is Ordered { has_no_form: Bool = false, name: Text = "", id: Int = 0 }
+
+fn place_of(form: Id?, forms: Map<Id, Form>) -> RowOrder {
+  id = form else return RowOrder { has_no_form: true }
+  RowOrder { name: forms[id].order(), id }
 }
 
 fn add_up(filed: [Filed], lots: [Lot]) -> List<FormRow> {
@@ -93,8 +96,8 @@ const columns: List<(Text, csv.ColumnFormat)> = [
 
 // The rows of these layers, in this order, and then the storehouse's.
 pub fn to_csv(register: Register, groups: [Group], layers: [Id]) -> Text {
-  var sheet = csv.Writer.for_people(',', columns.map(it => it.1))
-  sheet.write_row(columns.map(it => it.0))
+  var sheet = csv.Writer.for_people(',', columns.map(((_, format)) => format))
+  sheet.write_row(columns.map(((heading, _)) => heading))
   for layer in layers.map(id => some(id)) + [none] {
     place = layer.map(id => register.layers[id])
     all_forms = count_pots(groups, layer).pots

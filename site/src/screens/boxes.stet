@@ -2,16 +2,15 @@
 import icons { Icon }
 import ../app { Frame }
 import ../dialogs/box_dialog { BoxDialog }
-import ../lists
+import ../lists { sections_of }
 import ../rules/finds { Fragment, Id, StorageBox }
-import ../rules/naming { known_as }
 import ../storehouse
 import ./fragments { address_of_box }
 
 view Boxes() at "/boxes" in Frame {
   var is_adding = false
   var editing: Id? = none
-  live racks = lists.boxes.group_by(((_, box)) => known_as(box.rack))
+  live racks = sections_of(lists.boxes, box => box.rack)
   live contents = storehouse.register.fragments.values().group_by(it => it.home_box)
 
   <title>"Boxes · Pottery Fragment Register"</title>
@@ -28,15 +27,19 @@ view Boxes() at "/boxes" in Frame {
   if @editing is some(id) { <BoxDialog id={id} on.close={@editing = none}/> }
   if @racks.is_empty() { <p class="empty">"There are no boxes yet."</p> }
   <div class="racks">
-    for rack, in_rack in @racks key rack {
+    for rack in @racks {
       <div class="rack">
-        <h2>"Rack {in_rack[0].1.rack}"</h2>
-        for shelf, on_shelf in in_rack.group_by(((_, box)) => known_as(box.shelf)) key shelf {
+        <h2>"Rack {rack.name}"</h2>
+        for shelf in sections_of(rack.items, box => box.shelf) {
           <div class="shelf">
-            <h3>"Shelf {on_shelf[0].1.shelf}"</h3>
+            <h3>"Shelf {shelf.name}"</h3>
             <ul>
-              for (id, box) in on_shelf key id {
-                <Carton box={box} contents={@contents.get(id) else []} on.open={@editing = id}/>
+              for box in shelf.items {
+                <Carton
+                  box={box.record}
+                  contents={@contents.get(box.id) else []}
+                  on.open={@editing = box.id}
+                />
               }
             </ul>
           </div>

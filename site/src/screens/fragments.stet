@@ -7,10 +7,11 @@ import ../app { Frame }
 import ../dialogs/clay_dialog { ClayDialog }
 import ../dialogs/pot_form_dialog { PotFormDialog }
 import ../dialogs/fragment_dialog { FragmentDialog }
-import ../lists
-import ../rules/finds { Clay, Fragment, Id }
+import ../lists { Item }
+import ../rules/finds { Id }
 import ../rules/groups { Group, Standing }
 import ../rules/naming { single_spaced }
+import ../rules/register { Listed }
 import ../storehouse
 import ../views/labels { ClayLabel, StandingBadge }
 import ../rules/parts { kind_of }
@@ -37,8 +38,10 @@ data Row is fields.Fields {
 // The table can't filter by an empty text, and no form can have a space for its name.
 const no_form = " "
 
-live form_options = lists.forms.map(((_, it)) => FilterOption { value: it.name, label: it.name })
-  + [FilterOption { value: no_form, label: "No form" }]
+live form_options = lists.forms.map(it => FilterOption {
+  value: it.record.name,
+  label: it.record.name,
+}) + [FilterOption { value: no_form, label: "No form" }]
 
 live columns = [
   column("number", "Number", also_shows: ["note"]),
@@ -84,6 +87,9 @@ fn rows_for(group: Group) -> List<Row> {
   })
 }
 
+// With no id, it's a new one.
+type Editing = nothing | clay(Id?) | form(Id?)
+
 view Fragments(
   edit search: Text = "",
   edit filter: Text = "",
@@ -92,6 +98,7 @@ view Fragments(
   edit page_size: Int = 25,
 ) at "/fragments" in Frame {
   var is_adding = false
+  var editing = Editing.nothing
   live rows = storehouse.groups.flat_map(group => rows_for(group))
   live query = Query {
     search: @search,
@@ -116,8 +123,17 @@ view Fragments(
       <h1>"Fragments"</h1>
       <p>"Every piece, with where it was found and where it's kept."</p>
     </hgroup>
-    <ClayMenu/>
-    <FormMenu/>
+    <ListMenu title="Clay types" items={lists.clays} on.choose={@editing = :clay(value)}>
+      view row(clay) { <ClayLabel clay={clay}/> }
+    </ListMenu>
+    <ListMenu title="Forms" items={lists.forms} on.choose={@editing = :form(value)}>
+      view row(form) { {form.name} }
+    </ListMenu>
+    match @editing {
+      :clay(id) => <ClayDialog id={id} on.close={@editing = :nothing}/>
+      :form(id) => <PotFormDialog id={id} on.close={@editing = :nothing}/>
+      :nothing => {}
+    }
     <button class="primary screen-only" on.click={@is_adding = true}>
       <Icon name={icons.plus}/>"Add a fragment"
     </button>
@@ -138,32 +154,13 @@ view Fragments(
   </DataTable>
 }
 
-view ClayMenu() {
-  var is_open = false
-  var chosen: Id? = none
-
+// `on.choose` is given a record's id, or none to add one.
+view ListMenu<T: Listed>(title: Str, items: [Item<T>], row: view(T), on.choose: Id?) {
   <Menu>
-    view label() { "Clay types" <Icon name={icons.chevron_down}/> }
-    for (id, clay) in lists.clays key id {
-      <MenuItem on.click={(@is_open, @chosen) = (true, id)}><ClayLabel clay={clay}/></MenuItem>
+    view label() { {title} <Icon name={icons.chevron_down}/> }
+    for item in items {
+      <MenuItem on.click={on.choose(item.id)}>row(item.record)</MenuItem>
     }
-    <MenuItem on.click={(@is_open, @chosen) = (true, none)}>"Add a clay…"</MenuItem>
+    <MenuItem on.click={on.choose(none)}>"Add a {T.kind.name}…"</MenuItem>
   </Menu>
-  if @is_open { <ClayDialog id={@chosen} on.close={@is_open = false}/> }
-}
-
-view FormMenu() {
-  var is_open = false
-  var chosen: Id? = none
-
-  <Menu>
-    view label() { "Forms" <Icon name={icons.chevron_down}/> }
-    for (id, form) in lists.forms key id {
-      <MenuItem on.click={(@is_open, @chosen) = (true, id)}>{form.name}</MenuItem>
-    }
-    <MenuItem on.click={(@is_open, @chosen) = (true, none)}>"Add a form…"</MenuItem>
-  </Menu>
-  if @is_open {
-    <PotFormDialog id={@chosen} on.close={@is_open = false}/>
-  }
 }

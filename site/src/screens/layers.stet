@@ -29,11 +29,15 @@ view Layers() at "/layers" in Frame {
     </button>
   </header>
   if @is_adding { <LayerDialog on.close={@is_adding = false}/> }
-  for dig, layers in lists.digs key dig {
+  for dig in lists.digs {
     <div class="dig">
-      <h2>{layers[0].1.dig}</h2>
-      for (id, layer) in layers key id {
-        <Stratum layer={id} title="Layer {layer.name}" description={layer.description}/>
+      <h2>{dig.name}</h2>
+      for layer in dig.items {
+        <Stratum
+          layer={layer.id}
+          title="Layer {layer.record.name}"
+          description={layer.record.description}
+        />
       }
     </div>
   }
