@@ -84,6 +84,9 @@ pub data Fragment is Json {
   note: Text = "",
 }
 
+// With no layer, this asks about the whole storehouse.
+pub fn Fragment.is_from(self, layer: Id?) -> Bool { layer is none or @findspot.layer == layer }
+
 pub fn Fragment.rim_share(self) -> Int {
   if @part is :rim(rim) { rim.share } else { 0 }
 }

@@ -85,6 +85,10 @@ pub fn Group.without(self, pair: Pair) -> List<Group> {
 
 pub fn Group.is_loose(self) -> Bool { @pieces.size == 1 }
 
+// A vessel's pieces count together. An impossible group's joins can't all be right, so its pieces
+// count singly.
+pub fn Group.is_vessel(self) -> Bool { not @is_loose() and @conflicts().is_empty() }
+
 pub fn Group.has(self, id: Id) -> Bool { @pieces.any(it => it.id == id) }
 
 pub fn Group.rim_total(self) -> Int {

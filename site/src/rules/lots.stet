@@ -27,8 +27,7 @@ pub fn Lot.extremes(self) -> List<Diameter> {
 pub fn Lot.is_over_half(self) -> Bool { @rim > full_circle / 2 }
 
 // The lots that have a piece in this layer, or all of them if no layer is given. A vessel brings
-// its whole rim, wherever that was found. An impossible group's joins can't all be right, so its
-// pieces count singly.
+// its whole rim, wherever that was found. Any other piece is a lot by itself.
 pub fn lots_from(groups: [Group], layer: Id?) -> List<Lot> {
   claim stand_for(result, groups.flat_map(group => counted_together(group, layer)))
 
@@ -82,8 +81,8 @@ pub spec fn any_measures(pieces: [Fragment], diameter: Int) -> Bool {
 fn lots_of_group(group: Group, layer: Id?) -> List<Lot> {
   claim stand_for(result, counted_together(group, layer))
 
-  here = group.pieces.filter(it => layer is none or it.findspot.layer == layer)
-  if here.is_empty() or group.is_loose() or not group.conflicts().is_empty() {
+  here = group.pieces.filter(it => it.is_from(layer))
+  if here.is_empty() or not group.is_vessel() {
     here.map(lot_of_piece)
   } else {
     [lot_of_vessel(group)]

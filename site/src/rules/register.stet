@@ -176,8 +176,6 @@ pub fn Register.save_fragment(edit self, known: Seen<Fragment>?, entered: Fragme
   claim makes_no_twins(@fragments, old @fragments, it => it.number)
   claim spares_unseen(@fragments, old @fragments, known)
   claim if fails { identical(self, old self) }
-  claim if succeeds { @fragments.get(result) == Fragment { ..entered, id: result } }
-  claim every id, it in old @fragments { known?.id == id or @fragments.get(id) == it }
   claim @joins == old @joins
   claim if succeeds {
     is_saved_in(@fragments, old @fragments, known, result, Fragment { ..entered, id: result })

@@ -79,8 +79,8 @@ fn file_groups(groups: [Group], layer: Id?) -> List<Filed> {
 fn file_pieces(group: Group, layer: Id?) -> List<Filed> {
   claim result == filed_from(group, layer)
 
-  here = group.pieces.filter(it => layer is none or it.findspot.layer == layer)
-  if here.is_empty() or group.is_loose() or not group.conflicts().is_empty() {
+  here = group.pieces.filter(it => it.is_from(layer))
+  if here.is_empty() or not group.is_vessel() {
     return here.map(piece => Filed { form: piece.form, piece })
   }
 

@@ -4,7 +4,7 @@ import unicode { name_key }
 import ./finds { Clay, Findspot, Form, Fragment, Id, Layer, StorageBox, Tint }
 import ./joins { Certainty, Join, Pair }
 import ./naming { NameIndex, known_as }
-import ./parts { BadMeasure, PartKind, TypedPart }
+import ./parts { PartKind, TypedPart }
 import ./register { Intake, Refusal, Register, next_id }
 
 const headings: List<Text> = [
@@ -88,9 +88,8 @@ pub fn with_rows_from(original: Register, sheet: Str) -> Register fails BadSheet
 }
 
 fn with_rows(original: Register, sheet: Str) -> Register {
-  separator = separator_of(sheet)
-  repaired = csv.repair(sheet, separator)
-  var rows = csv.named_reader(repaired, separator)
+  repaired = repair(sheet)
+  var rows = repaired.reader()
   rows.rename_columns(it => column_name(it))
 
   var intake = Intake(original)
@@ -122,9 +121,8 @@ fn with_rows(original: Register, sheet: Str) -> Register {
 
 // Names the columns that have something in them, but aren't read.
 pub fn unread_columns(sheet: Str) -> List<Text> {
-  separator = separator_of(sheet)
-  repaired = csv.repair(sheet, separator)
-  var reader = csv.named_reader(repaired, separator)
+  repaired = repair(sheet)
+  var reader = repaired.reader()
   rows = reader.read_all()
   var unread = List<Text>()
   for at, heading in reader.names {
@@ -140,16 +138,29 @@ fn column_name(heading: Str) -> Text { name_key(heading) }
 
 const separators: List<csv.Separator> = [',', ';', '\t', '|']
 
-// The headings decide, since a guess can take the lines of a note for rows. A sheet that has no
-// Number heading will be refused, and there the guess only helps to say why.
-fn separator_of(sheet: Str) -> csv.Separator {
-  separators.first_where(it => has_number_heading(sheet, it)) else csv.guess_separator(sheet)
+// A sheet as strict CSV.
+data Repaired { text: Text, separator: csv.Separator }
+
+fn Repaired.new(sheet: Str, separator: csv.Separator) -> Repaired {
+  Repaired { text: csv.repair(sheet, separator), separator }
 }
 
-fn has_number_heading(sheet: Str, separator: csv.Separator) -> Bool {
-  repaired = csv.repair(sheet, separator)
-  rows = csv.named_reader(repaired, separator) catch _ { return false }
+fn Repaired.reader(self) -> csv.Reader { csv.named_reader(@text, @separator) }
+
+fn Repaired.has_number_heading(self) -> Bool {
+  rows = @reader() catch _ { return false }
   rows.names.any(it => column_name(it) == "number")
+}
+
+// The headings decide the separator, since a guess can take the lines of a note for rows. A sheet
+// that has no Number heading will be refused, and there the guess only helps to say why.
+fn repair(sheet: Str) -> Repaired {
+  for separator in separators {
+    repaired = Repaired(sheet, separator)
+    if repaired.has_number_heading() { return repaired }
+  }
+
+  Repaired(sheet, csv.guess_separator(sheet))
 }
 
 fn at_line(line: Int, reason: Str) -> BadSheet { BadSheet { reason: "Line {line}: {reason}" } }

@@ -61,8 +61,7 @@ view Stratum(layer: Id?, title: Str, description: Str) {
   var is_open = false
   var is_editing = false
   live count = count_pots(storehouse.groups, layer)
-  live fragments =
-    storehouse.register.fragments.count((_, it) => layer is none or it.findspot.layer == layer)
+  live fragments = storehouse.register.fragments.count((_, it) => it.is_from(layer))
 
   <div class="stratum">
     <button class="plain" aria-expanded={@is_open} on.click={@is_open = not @is_open}>

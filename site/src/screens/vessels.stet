@@ -4,7 +4,7 @@ import text_search
 import extra/data_table/pagination { Pagination }
 import ../app { Frame }
 import ../views/banners { ExampleBanner }
-import ../views/labels { ClayLabel, GroupClays, GroupForms, StandingBadge }
+import ../views/labels { GroupClays, GroupForms, StandingBadge }
 import ../drawing/pot { PotSketch }
 import ../dialogs/join_dialog { JoinDialog }
 import ../rules/groups { Group }
