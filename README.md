@@ -47,6 +47,7 @@ What the screens show is only tested. So are saving in the browser, working in t
 ### Names
 
 - A name may be written with any capitals, and any run of spaces, no-break spaces, tabs or line breaks inside it counts as one space. That goes for fragment numbers, digs, layers, boxes, racks, shelves, clays and forms, whether they're typed or in a sheet. A name is saved as it was first written, and so is a note.
+- Greek and Turkish capitals are the exception. They can make a second name, which can raise the count. `Καστρί` and `ΚΑΣΤΡΙ` are two, since one has no accent, and so are `Kırmızı` and `KIRMIZI`.
 - No two fragments, layers, boxes, clays or forms may have the same name. A layer's name is its whole title, as in "Hill, layer 1", so two layers can't have one title even if their digs differ.
 - An older register may have *twins*, which are two records whose names differ only in their inner spaces. They stay as two records, and each can be corrected under the name that it has, but no new ones can be made. Racks, shelves and digs aren't records, so they have no twins.
 - A name that's typed or in a sheet means the twin that's spaced just as it is, or else the older one. So one twin fragment can be merged into the other.
@@ -119,9 +120,8 @@ What the screens show is only tested. So are saving in the browser, working in t
 - The time to draw a vessel grows with the square of its pieces. A page with one of 300 opens in about a second, and with one of 1,000 in about five. Thirty vessels of 300 pieces took over four seconds on the first screen.
 - A group whose pieces all name one another is far slower. With 200 such pieces, each step took 40 to 80 seconds, where a chain of them takes under one.
 
-### Names and their order
+### The order of names
 
-- Greek and Turkish capitals can make a second name, which can raise the count. `Καστρί` and `ΚΑΣΤΡΙ` are two, since one has no accent, and so are `Kırmızı` and `KIRMIZI`.
 - Racks and layers aren't read as Roman numerals, since a rack C or V may be a letter. So IX comes before V.
 - Rack AA comes between A and B. Spaces and hyphens affect the order too, so racks `R 10`, `R-3` and `R2` come in that order.
 

@@ -20,6 +20,8 @@ pub fn set_certainty(pair: Pair, certainty: Certainty) {
   change(summary, it => it.set_certainty(pair, certainty))
 }
 
+// These name their types, since the prover would have to prove the lists' claims for every possible
+// type if a public generic function called `Register.save` or `Register.remove`.
 pub fn save_layer(known: Seen<Layer>?, layer: Layer) -> Id {
   change("Saved {layer.title()}.", it => it.save(known, layer))
 }
